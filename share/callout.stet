@@ -1,0 +1,16 @@
+// What a debrief is about, and how far it has got.
+import time
+
+// A form shows the message that follows each `where`.
+pub type Title = Text
+  where not it.is_blank() and it.char_count() <= 100, "Name the callout in up to 100 characters."
+
+pub type Place = Text where it.char_count() <= 100, "Keep the place to 100 characters."
+
+pub data Callout { title: Title, date: time.Date, place: Place }
+
+pub table Stage | label: Str {
+  draft         | "Draft"
+  open          | "Open"
+  closed        | "Closed"
+}
