@@ -51,11 +51,16 @@ fn logged_chain(events: [Event], earlier: Int, later: Int) -> List<Link>? {
 pub fn Precedence.chain(self, from: Int, to: Int) -> List<Link>? { @chains[from][to] }
 
 // Whether `from` came before `to`, or is the same event.
-pub fn Precedence.reaches(self, from: Int, to: Int) -> Bool { @chains[from][to] is not none }
+pub fn Precedence.reaches(self, from: Int, to: Int) -> Bool {
+  0 <= from < @events.size and 0 <= to < @events.size and @chains[from][to] is not none
+}
 
 pub fn Precedence.accept(edit self, statement: Statement) {
   require statement.is_about(@events) and not @reaches(statement.later, statement.earlier)
   claim @accepted == old @accepted + [statement] and identical(@events, old @events)
+  claim every a in 0..@events.size {
+    every b in 0..@events.size { if (old self).reaches(a, b) { @reaches(a, b) } }
+  }
 
   link = Link {
     earlier: statement.earlier,

@@ -1,0 +1,177 @@
+// Merges the radio log and the crew's recollections into one timeline.
+import ./events { Event }
+import ./precedence { Link, Precedence, Statement, leads, rests_on }
+import ./recollection { Recollection, support_for }
+
+// An event, and the first and last positions that it could have without breaking what's settled.
+pub data Placing { event: Int, earliest: Int, latest: Int }
+
+// A rejected statement, and the chain that leads from its later event to its earlier one.
+pub data Conflict { statement: Statement, chain: List<Link> }
+
+// The other fields know an event by its index in `events`.
+pub data Timeline {
+  events: List<Event>,
+  order: List<Placing>,
+  accepted: List<Statement>,
+  rejected: List<Conflict>,
+  account_count: Int,
+}
+
+// Statements that have equal support are taken in the order of `events`.
+pub fn merge(events: [Event], recollections: [Recollection]) -> Timeline {
+  claim identical(result.events[..], events) and result.account_count == recollections.size
+  claim is_arrangement(result.order, events.size)
+  claim result.follows_the_log()
+  claim every statement in result.accepted { result.satisfies(statement) }
+  claim every conflict in result.rejected { result.justifies(conflict) }
+
+  // Nothing is rejected that the order could have kept.
+  claim every conflict in result.rejected {
+    puts_first(result.order, conflict.statement.later, conflict.statement.earlier)
+  }
+
+  // Each account counts once, and nothing that anyone said goes missing.
+  claim every statement in result.accepted { is_counted(statement, events, recollections) }
+  claim every conflict in result.rejected { is_counted(conflict.statement, events, recollections) }
+  claim every earlier, first in events {
+    every later, second in events {
+      support = support_for(recollections, first, second)
+      earlier == later
+        or support == 0
+        or is_decided(Statement { earlier, later, support }, result.accepted, result.rejected)
+    }
+  }
+
+  statements = recollection.tally(events, recollections).sorted_by(statement => -statement.support)
+  var known = Precedence(events), rejected = List<Conflict>()
+  for done, statement in statements {
+    invariant every taken in known.accepted {
+      every i in done..statements.size { taken.support >= statements[i].support }
+    }
+
+    invariant every i in 0..done { is_decided(statements[i], known.accepted, rejected) }
+    invariant every conflict in rejected {
+      is_outweighed(conflict)
+        and known.reaches(conflict.statement.later, conflict.statement.earlier)
+    }
+
+    if known.chain(statement.later, statement.earlier) is some(chain) {
+      rejected.push(Conflict { statement, chain })
+    } else {
+      known.accept(statement)
+    }
+  }
+
+  order = place_events(known)
+  Timeline { events, order, accepted: known.accepted, rejected, account_count: recollections.size }
+}
+
+// An event that's only loosely tied down goes near the middle of the positions that it could have.
+fn place_events(known: Precedence) -> List<Placing> {
+  claim is_arrangement(result, known.events.size)
+  claim every i, first in result {
+    every j, second in result {
+      if first.event != second.event and known.reaches(first.event, second.event) { i < j }
+    }
+  }
+
+  indexes = List.filled_by(known.events.size, index => index)
+  placings = indexes.map(event => Placing {
+    event,
+    earliest: count_up_to(known, indexes, event) - 1,
+    latest: indexes.size - count_from(known, indexes, event),
+  })
+
+  prove every first in placings {
+    every second in placings {
+      if first.event != second.event and known.reaches(first.event, second.event) {
+        first.earliest < second.earliest and first.latest <= second.latest
+      }
+    }
+  } by {
+    counts_follow_the_order(known, indexes, first.event, second.event)
+  }
+
+  placings.sorted_by(placing => placing.earliest + placing.latest)
+}
+
+fn count_up_to(known: Precedence, indexes: [Int], event: Int) -> Int {
+  indexes.count(other => known.reaches(other, event))
+}
+
+fn count_from(known: Precedence, indexes: [Int], event: Int) -> Int {
+  indexes.count(other => known.reaches(event, other))
+}
+
+// A later event has everything before it that an earlier one has, and itself too.
+proof fn counts_follow_the_order(known: Precedence, indexes: [Int], earlier: Int, later: Int) {
+  require every index in indexes { 0 <= index < known.events.size }
+  require 0 <= earlier < known.events.size and 0 <= later < known.events.size
+  require earlier != later and known.reaches(earlier, later)
+  claim count_up_to(known, indexes, earlier) + Int(indexes.has(later))
+    <= count_up_to(known, indexes, later)
+  claim count_from(known, indexes, earlier) >= count_from(known, indexes, later)
+
+  if indexes.size > 0 {
+    counts_follow_the_order(known, indexes[..indexes.size - 1], earlier, later)
+  }
+}
+
+// ## What a timeline promises
+
+// It has each event exactly once.
+spec fn is_arrangement(order: [Placing], size: Int) -> Bool {
+  order.size == size
+    and (every placing in order { 0 <= placing.event < size })
+    and every event in 0..size {
+      any placing in order { placing.event == event }
+    }
+}
+
+pub spec fn Timeline.follows_the_log(self) -> Bool {
+  every j in 0..@order.size {
+    every i in 0..j {
+      if @events[@order[i].event].logged_at is some(first)
+          and @events[@order[j].event].logged_at is some(second) {
+        first <= second
+      }
+    }
+  }
+}
+
+pub spec fn Timeline.satisfies(self, statement: Statement) -> Bool {
+  puts_first(@order, statement.earlier, statement.later)
+}
+
+spec fn puts_first(order: [Placing], earlier: Int, later: Int) -> Bool {
+  every i, first in order {
+    every j, second in order {
+      if first.event == earlier and second.event == later { i < j }
+    }
+  }
+}
+
+// The chain does contradict the statement, and no memory in it has less support.
+pub spec fn Timeline.justifies(self, conflict: Conflict) -> Bool {
+  leads(conflict.chain, conflict.statement.later, conflict.statement.earlier)
+    and rests_on(conflict.chain, @events, @accepted)
+    and is_outweighed(conflict)
+}
+
+spec fn is_outweighed(conflict: Conflict) -> Bool {
+  every link in conflict.chain {
+    if link.basis is :memory(support) { support >= conflict.statement.support }
+  }
+}
+
+spec fn is_counted(statement: Statement, events: [Event], recollections: [Recollection]) -> Bool {
+  statement.is_about(events)
+    and statement.support > 0
+    and statement.support
+      == support_for(recollections, events[statement.earlier], events[statement.later])
+}
+
+spec fn is_decided(statement: Statement, accepted: [Statement], rejected: [Conflict]) -> Bool {
+  accepted.has(statement) or any conflict in rejected { conflict.statement == statement }
+}
