@@ -59,7 +59,9 @@ pub fn Precedence.accept(edit self, statement: Statement) {
   require statement.is_about(@events) and not @reaches(statement.later, statement.earlier)
   claim @accepted == old @accepted + [statement] and identical(@events, old @events)
   claim every a in 0..@events.size {
-    every b in 0..@events.size { if (old self).reaches(a, b) { @reaches(a, b) } }
+    every b in 0..@events.size {
+      if (old self).reaches(a, b) { @reaches(a, b) }
+    }
   }
 
   link = Link {

@@ -5,7 +5,7 @@ import ./roles { Role }
 import ./state { Debrief, State }
 
 fn may_see(user: User, debrief: Debrief) -> Bool {
-  debrief.stage is not :draft or user.role >= Role.staff.rank()
+  debrief.stage is not :draft or user.role >= Role.facilitator.rank()
 }
 
 // The debriefs that the user may see, each with its id.

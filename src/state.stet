@@ -36,7 +36,7 @@ pub const store_options: saved_state.Options = saved_state.Options {
 pub State is saved_state.Stored {
   keeps_members = true
   keeps_jobs = true
-  staff_role = Role.staff.rank()  // The lowest rank for an export that takes `Staff`.
+  staff_role = Role.facilitator.rank()  // The lowest rank for an export that takes `Staff`.
 
   // This runs after every change, whichever mutation, job or sign-up made it. If a rule is broken,
   // nothing is saved. To add a rule, copy one of these, and test it in state.tests.
@@ -46,12 +46,12 @@ pub State is saved_state.Stored {
 
     only_own_name = names.all_changes(before.names, (member_id, _, _) => member_id == tx.user_id)
     tx.guard_rule(
-      "only staff can set someone else's name",
-      only_own_name or tx.role >= Role.staff.rank(),
+      "only a facilitator can set someone else's name",
+      only_own_name or tx.role >= Role.facilitator.rank(),
     )
 
-    by_facilitator =
-      tx.role >= Role.staff.rank() or debriefs.all_changes(before.debriefs, (_, _, _) => false)
+    by_facilitator = tx.role >= Role.facilitator.rank()
+      or debriefs.all_changes(before.debriefs, (_, _, _) => false)
     kept_by_facilitator = tx.keeps_rule("only a facilitator changes a debrief", by_facilitator)
     proved require kept_by_facilitator
   }

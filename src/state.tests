@@ -18,14 +18,18 @@ fn is_allowed(user_id: Str, role: Int = 0, make_edit: fn(edit State)) -> Bool {
   tx.broken_rule is none  // It's an Error, whose text() is the rule's message, or else its name.
 }
 
-test "only staff can set someone else's name" {
+test "only a facilitator can set someone else's name" {
   expect is_allowed("ann", current => current.names.put("ann", "Ann"))
   expect not is_allowed("bo", current => current.names.put("ann", "Ann"))
-  expect is_allowed("bo", Role.staff.rank(), current => current.names.put("ann", "Ann"))
+  expect is_allowed("bo", Role.facilitator.rank(), current => current.names.put("ann", "Ann"))
 }
 
 test "only a facilitator changes a debrief" {
-  expect is_allowed("fay", Role.staff.rank(), current => current.debriefs.put("new", shed_fire()))
+  expect is_allowed(
+    "fay",
+    Role.facilitator.rank(),
+    current => current.debriefs.put("new", shed_fire()),
+  )
   expect not is_allowed("ann", current => current.debriefs.put("new", shed_fire()))
   expect not is_allowed("ann", current => current.debriefs.remove("shed"))
 }

@@ -3,11 +3,11 @@
 import calls { CallError }
 import site
 import ./layout { Layout }
-import ./account_screen
 import ./home_screen
 import ./people_screen
 import ./reset_screens
-import ./sign_in { SignInForm }
+import ./settings_screen
+import ./sign_in { Welcome }
 
 // The page's settings, which an ordinary app leaves as they are.
 const config = site.Config {}
@@ -17,9 +17,11 @@ const config = site.Config {}
 view ErrorPage(error: CallError) at else in Layout {
   // If a session has just ended, the layout is already offering a sign-in.
   if error.kind is :signed_out and not Server.session_ended {
-    <SignInForm/>
+    <Welcome/>
   } else {
-    <h1>{error.message}</h1>
-    <a href="/">"Go to the debriefs"</a>
+    <div class="empty">
+      <h1>{error.message}</h1>
+      <a href="/">"Go to the debriefs"</a>
+    </div>
   }
 }
