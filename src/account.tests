@@ -80,3 +80,13 @@ test "nobody joins without the code that was mailed to their address" with scena
     expect anonymous().send(Server.account.sign_in("bo@example.com", "a-password")) fails _
   })
 }
+
+test "the first admin replaces their made-up name" with scenarios, test_tabs {
+  play(() => {
+    admin = signed_in("admin")
+    tab = admin.open_tab("/settings")
+    tab.type("Your name", "Ada Marsh")
+    tab.click("Save name")
+    expect admin.send(Server.account.my_name()) == "Ada Marsh"
+  })
+}

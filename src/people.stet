@@ -4,9 +4,12 @@
 //
 // Nothing here sets a password or an address, since whoever can do that can sign in as anyone, and
 // read what's private to them. People choose their own passwords, by a link that's mailed to them.
+import calls
+import fields
 import server/backend { After, Staff, Tx }
 import server/members
 import server/password_reset
+import ../share/ranks { Rank }
 import ./account
 import ./account { UserName }
 import ./account_mail
@@ -31,10 +34,13 @@ pub data Person {
   name: Text,
   email: Text,
   role: Role,
+  rank: Rank,
   is_invited: Bool,
   is_disabled: Bool,
   may_change: Bool,
 }
+
+pub Person is fields.Fields
 
 export query list(staff: Staff) -> List<Person> {
   database.members().list().items.map(member => Person {
@@ -42,6 +48,7 @@ export query list(staff: Staff) -> List<Person> {
     name: account.name_of(database.state(), member.id),
     email: member.name,
     role: roles.with_rank(member.role),
+    rank: account.rank_of(database.state(), member.id),
     is_invited: member.invited,
     is_disabled: member.disabled,
     may_change: member.role < staff.role
@@ -72,6 +79,12 @@ Invitation is backend.Change {
 export mutation withdraw(staff: Staff, edit db: State, edit tx: Tx, id: Text) {
   members.withdraw_invitation(edit tx, id, members.as_staff(staff), database)
   db.names.remove(id)
+  db.ranks.remove(id)
+}
+
+export mutation set_rank(_: Staff, edit db: State, id: Text, rank: Rank) {
+  if not db.names.has(id) { fail calls.not_found("They're no longer in the brigade.") }
+  db.ranks.put(id, rank)
 }
 
 export mutation set_role(staff: Staff, edit _db: State, edit tx: Tx, id: Text, role: Role) {

@@ -24,6 +24,7 @@ test "an admin invites someone as a facilitator, demotes them, and disables them
   play(() => {
     (office, since) = (signed_in("admin").open_tab("/"), checkpoint())
     office.click("Brigade")
+    office.click("Invite someone")
     office.type("Their name", "ann")
     office.type("Their email", "ann@example.com")
     office.type("Their role", "facilitator")
@@ -32,9 +33,11 @@ test "an admin invites someone as a facilitator, demotes them, and disables them
 
     ann = signed_in("ann")
     expect ann.send(Server.people.list()).size == 2
-    office.click("Make ann@example.com member")
+    office.click("Change ann@example.com")
+    office.click("Make member")
     expect ann.send(Server.people.list()) fails e and e.kind is :forbidden
-    office.click("Disable ann@example.com")
+    office.click("Change ann@example.com")
+    office.click("Disable")
     expect ann.send(Server.people.list()) fails e and e.kind is :signed_out
   })
 }
@@ -56,5 +59,16 @@ test "an admin can disable another, even the first, but not themselves" with sce
     ann.send(Server.people.set_disabled(id_of(ann, "admin"), true))
     expect first.send(Server.people.list()) fails e and e.kind is :signed_out
     expect ann.send(Server.people.set_disabled(ann_id, true)) fails e and e.kind is :forbidden
+  })
+}
+
+test "a facilitator records a rank, and a member can't" with scenarios, test_tabs {
+  play(() => {
+    ((fay, _), (ann, ann_id)) = (invited("fay", :facilitator), invited("ann"))
+    tab = fay.open_tab("/people")
+    tab.type("Rank of ann", "captain")
+    expect ann.send(Server.people.set_rank(ann_id, :recruit)) fails e and e.kind is :forbidden
+    tab.reload()
+    expect tab.value("Rank of ann") == "captain" and tab.value("Rank of fay") == "firefighter"
   })
 }

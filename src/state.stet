@@ -4,6 +4,7 @@ import server/members
 import server/saved_state
 import server/store
 import ../share/callout { Callout, Stage }
+import ../share/ranks { Rank }
 import ./roles { Role }
 
 // A form shows the message that follows each `where`.
@@ -15,6 +16,7 @@ pub data Debrief { callout: Callout, stage: Stage = :draft }
 pub type State {
   // By user id. Show these to others, and not email addresses.
   pub names: store.Table<Text, UserName> = store.Table(),
+  pub ranks: store.Table<Text, Rank> = store.Table(),        // by user id
   pub debriefs: store.Table<Text, Debrief> = store.Table(),  // by id
 }
 
@@ -42,12 +44,18 @@ pub State is saved_state.Stored {
   // nothing is saved. To add a rule, copy one of these, and test it in state.tests.
   fn rules(before: State, after: State, edit tx: saved_state.Tx) {
     // A new table won't compile until it's listed here. Give it a rule, or write `name: _`.
-    State { names, debriefs } = after
+    State { names, ranks, debriefs } = after
 
     only_own_name = names.all_changes(before.names, (member_id, _, _) => member_id == tx.user_id)
     tx.guard_rule(
       "only a facilitator can set someone else's name",
       only_own_name or tx.role >= Role.facilitator.rank(),
+    )
+
+    same_ranks = ranks.all_changes(before.ranks, (_, _, _) => false)
+    tx.guard_rule(
+      "only a facilitator records a rank",
+      same_ranks or tx.role >= Role.facilitator.rank(),
     )
 
     by_facilitator = tx.role >= Role.facilitator.rank()

@@ -33,3 +33,8 @@ test "only a facilitator changes a debrief" {
   expect not is_allowed("ann", current => current.debriefs.put("new", shed_fire()))
   expect not is_allowed("ann", current => current.debriefs.remove("shed"))
 }
+
+test "only a facilitator records a rank" {
+  expect is_allowed("fay", Role.facilitator.rank(), current => current.ranks.put("ann", :captain))
+  expect not is_allowed("ann", current => current.ranks.put("ann", :captain))
+}
