@@ -1,14 +1,45 @@
 // Who may see and do what. Queries and mutations get their rows from these functions, and don't
 // test the user themselves.
-import server/backend { User }
+import calls
+import server/backend { Staff, User }
+import ../share/callout { Stage }
 import ./roles { Role }
 import ./state { Debrief, State }
 
+const no_such_debrief = "There's no such debrief. It may have been discarded."
+
+pub fn is_facilitator(user: User) -> Bool { user.role >= Role.facilitator.rank() }
+
 fn may_see(user: User, debrief: Debrief) -> Bool {
-  debrief.stage is not :draft or user.role >= Role.facilitator.rank()
+  debrief.stage is not :draft or is_facilitator(user)
 }
 
 // The debriefs that the user may see, each with its id.
 pub fn debriefs(db: State, user: User) -> List<(Text, Debrief)> {
   db.debriefs.all().to_list().filter(((_, debrief)) => may_see(user, debrief))
+}
+
+pub fn debrief(db: State, user: User, id: Str) -> Debrief {
+  if db.debriefs.get(id) is some(found) and may_see(user, found) { return found }
+  fail calls.not_found(no_such_debrief)
+}
+
+// ## Facilitators
+
+// To amend a debrief is to add to it or correct a fact. To rework it is to change something that an
+// account may already rest on.
+pub type Task = read | amend | rework
+
+// Why a task can't be done at this stage, or none if it can. The first row that matches wins.
+table refusal(task: Task, stage: Stage) -> Str? {
+  :read   | _       => none
+  _       | :closed => "This debrief has been closed, so it can't be changed."
+  :rework | :open   => "This debrief is open, so nothing can be reworded or removed."
+  _       | _       => none
+}
+
+pub fn debrief_to(task: Task, db: State, _: Staff, id: Str) -> Debrief {
+  found = db.debriefs.get(id) else fail calls.not_found(no_such_debrief)
+  if refusal(task, found.stage) is some(reason) { fail calls.invalid(reason) }
+  found
 }

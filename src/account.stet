@@ -3,6 +3,7 @@ import calls { Edit }
 import server/backend { Password, Session, User }
 import ../share/joining { anyone_may_join }
 import ../share/ranks { Rank }
+import ./access
 import ./account_mail
 import ./roles { Role }
 import ./state { database, State }
@@ -20,7 +21,7 @@ export mutation rename(user: User, edit db: State, name: Edit<UserName>) -> User
   new_name
 }
 
-export query is_facilitator(user: User) -> Bool { user.role >= Role.facilitator.rank() }
+export query is_facilitator(user: User) -> Bool { access.is_facilitator(user) }
 export query is_admin(user: User) -> Bool { user.role >= Role.admin.rank() }
 
 // The page calls this twice: the first call mails a code, and the second brings it. Without that, a

@@ -3,6 +3,7 @@
 import calls { CallError }
 import site
 import ./layout { Layout }
+import ./debrief_frame
 import ./home_screen
 import ./people_screen
 import ./reset_screens

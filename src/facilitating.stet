@@ -1,0 +1,41 @@
+// How a facilitator takes a debrief from a draft to its timeline.
+import calls { Edit, Seen }
+import time
+import server/backend { Staff, Tx }
+import ../share/callout { Callout, Stage }
+import ./access
+import ./state { Debrief, State }
+
+export mutation create(_: Staff, edit db: State, edit tx: Tx, callout: Callout) -> Text {
+  check_has_happened(callout, tx.now)
+  id = tx.new_id()
+  db.debriefs.insert(id, Debrief { callout })
+  id
+}
+
+export mutation correct(
+  staff: Staff,
+  edit db: State,
+  edit tx: Tx,
+  id: Text,
+  change: Edit<Callout>,
+) -> Callout {
+  debrief = access.debrief_to(:amend, db, staff, id)
+  callout = change.over(debrief.callout)
+  check_has_happened(callout, tx.now)
+  db.debriefs.put(id, Debrief { ..debrief, callout })
+  callout
+}
+
+// The server doesn't know the brigade's time zone, and none is more than 14 hours ahead of UTC.
+fn check_has_happened(callout: Callout, now: Moment) {
+  if callout.date > time.date(now + 14h) {
+    fail calls.invalid("That date is still to come.", field: "date")
+  }
+}
+
+// Someone who means to discard a draft mustn't discard one that has been opened meanwhile.
+export mutation discard(staff: Staff, edit db: State, id: Text, seen: Seen<Stage>) {
+  seen.check_unchanged(access.debrief_to(:amend, db, staff, id).stage)
+  db.debriefs.remove(id)
+}
