@@ -38,3 +38,14 @@
 .sign-in-again > .row { order: -1 }
 .sign-in-again::backdrop { background: var(--background) }
 fieldset[name=code] { display: contents }
+
+.label { overflow-wrap: anywhere }
+.log-time {
+  display: inline-flex;
+  align-items: center;
+  gap: 0.35em;
+  color: var(--primary-text);
+  font-variant-numeric: tabular-nums;
+  font-weight: 600;
+  white-space: nowrap;
+}

@@ -38,8 +38,12 @@ table refusal(task: Task, stage: Stage) -> Str? {
   _       | _       => none
 }
 
+pub fn check_stage(task: Task, debrief: Debrief) {
+  if refusal(task, debrief.stage) is some(reason) { fail calls.invalid(reason) }
+}
+
 pub fn debrief_to(task: Task, db: State, _: Staff, id: Str) -> Debrief {
   found = db.debriefs.get(id) else fail calls.not_found(no_such_debrief)
-  if refusal(task, found.stage) is some(reason) { fail calls.invalid(reason) }
+  check_stage(task, found)
   found
 }

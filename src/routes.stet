@@ -4,6 +4,7 @@ import server/http
 import ./account
 import ./account_mail
 import ./debriefs
+import ./event_list
 import ./facilitating
 import ./people
 import ./reset
@@ -20,6 +21,7 @@ pub fn config() -> http.Config {
 pub fn add(edit router: backend.Router) {
   account.add_routes(edit router)
   debriefs.add_routes(edit router)
+  event_list.add_routes(edit router)
   facilitating.add_routes(edit router)
   people.add_routes(edit router)
   reset.add_routes(edit router)

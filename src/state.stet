@@ -4,6 +4,7 @@ import server/members
 import server/saved_state
 import server/store
 import ../share/callout { Callout, Stage }
+import ../share/events { Event, EventId }
 import ../share/ranks { Rank }
 import ./roles { Role }
 
@@ -11,7 +12,12 @@ import ./roles { Role }
 pub type UserName = Text
   where not it.is_blank() and it.char_count() <= 100, "Enter a name of up to 100 characters."
 
-pub data Debrief { callout: Callout, stage: Stage = :draft }
+pub data Debrief {
+  callout: Callout,
+  stage: Stage = :draft,
+  events: List<Event> = [],
+  next_event_id: EventId = 1,
+}
 
 pub type State {
   // By user id. Show these to others, and not email addresses.

@@ -4,10 +4,17 @@ import icons { Icon }
 import router
 import widgets/dialog
 import ../../src/debriefs { Summary }
+import ../../src/event_list
 import ../../src/facilitating
 import ./callout_forms { EditCalloutDialog }
+import ./event_editor { EventEditor }
 
 pub view Setup(summary: Summary) {
+  live events = Server.event_list.list(summary.id)
+
+  if @events is some(events) {
+    <section class="stack"><EventEditor summary={summary} events={events}/></section>
+  }
   <Housekeeping summary={summary}/>
 }
 

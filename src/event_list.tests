@@ -1,0 +1,80 @@
+import test_tabs { css }
+import server/scenarios { TestClient }
+import ./facilitating { shed_fire }
+import ./main { play }
+import ./people { invited }
+
+fn drafted() -> (TestClient, Text) {
+  (fay, _) = invited("fay", :facilitator)
+  id = fay.send(Server.facilitating.create(shed_fire))
+  (fay, id)
+}
+
+test "a facilitator lists events, with times on both sides of midnight" with scenarios, test_tabs {
+  play(() => {
+    (fay, id) = drafted()
+    tab = fay.open_tab("/debriefs/{id}")
+    for (label, clock, day) in [
+      ("Paged", "2358", "0"), ("Water on", "", "0"), ("On scene", "0:06:30", "1"),
+    ] {
+      tab.type("What happened", label)
+      tab.type("Log time", clock)
+      tab.type("Day", day)
+      tab.click("Add event")
+    }
+
+    expect tab.texts(css(".events .label")) == ["Paged", "Water on", "On scene"]
+    expect tab.texts(css(".events .log-time")) == ["23:58", "00:06:30 Feb 27"]
+
+    tab.click("Edit Water on")
+    tab.type(css("dialog .clock"), "23:59")
+    tab.click("Save")
+    tab.click("Remove Paged")
+    expect tab.texts(css(".events .log-time")) == ["23:59", "00:06:30 Feb 27"]
+  })
+}
+
+test "a bad time or a repeated event is explained" with scenarios, test_tabs {
+  play(() => {
+    (fay, id) = drafted()
+    fay.send(Server.event_list.add(id, Entry { label: "Water on" }))
+    tab = fay.open_tab("/debriefs/{id}")
+    tab.type("What happened", "water ON ")
+    tab.click("Add event")
+    expect tab.is_visible("That event is already listed.")
+    tab.type("What happened", "Roof falls")
+    tab.type("Log time", "11pm")
+    tab.click("Add event")
+    expect tab.is_visible("Enter a 24-hour time, such as 23:14 or 23:14:05.")
+    expect tab.value("What happened") == "Roof falls"
+  })
+}
+
+test "one facilitator doesn't undo another's correction unseen" with scenarios {
+  play(() => {
+    (fay, id) = drafted()
+    fay.send(Server.event_list.add(id, Entry { label: "Paged" }))
+    seen = copy fay.send(Server.event_list.list(id))[0]
+    correction = Server.event_list.update(id, seen.id, Edit.of(seen.entry, Entry {
+      label: "Paged",
+      clock: "2358",
+    }))
+
+    _ = invited("gus", :facilitator).0.send(correction)
+    expect fay.send(correction) fails e and e.code == "changed_elsewhere"
+    expect fay.send(Server.event_list.remove(id, Seen.of(seen))) fails e
+      and e.code == "changed_elsewhere"
+  })
+}
+
+test "a debrief has up to 40 events" with scenarios {
+  play(() => {
+    (fay, id) = drafted()
+    for number in 1..=40 {
+      fay.send(Server.event_list.add(id, Entry { label: "{number}" }))
+    }
+
+    expect fay.send(Server.event_list.add(id, Entry { label: "41" })) fails e
+      and e.message == "A debrief can have up to 40 events."
+  })
+}
