@@ -1,6 +1,9 @@
 // What a debrief is about, and how far it has got.
 import time
 
+// With fewer accounts than this, the timeline would show who said what.
+pub const min_accounts = 3
+
 // A form shows the message that follows each `where`.
 pub type Title = Text
   where not it.is_blank() and it.char_count() <= 100, "Name the callout in up to 100 characters."

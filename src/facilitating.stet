@@ -2,7 +2,7 @@
 import calls { Edit, Seen }
 import time
 import server/backend { Staff, Tx }
-import ../share/callout { Callout, Stage }
+import ../share/callout { Callout, Stage, min_accounts }
 import ./access
 import ./state { Debrief, State }
 
@@ -32,6 +32,21 @@ fn check_has_happened(callout: Callout, now: Moment) {
   if callout.date > time.date(now + 14h) {
     fail calls.invalid("That date is still to come.", field: "date")
   }
+}
+
+// What opening a debrief fixes, as the facilitator saw it.
+pub data Plan { labels: Set<Text>, crew: Set<Text> }
+
+export mutation open(staff: Staff, edit db: State, id: Text, seen: Seen<Plan>) {
+  debrief = access.debrief_to(:amend, db, staff, id)
+  labels = Set.of(debrief.events.map(event => Text(event.label)))
+  seen.check_unchanged(Plan { labels, crew: Set.of(debrief.crew) })
+  if debrief.events.size < 2 { fail calls.invalid("List at least two events first.") }
+  if debrief.crew.size < min_accounts {
+    fail calls.invalid("Choose a crew of at least {min_accounts} first.")
+  }
+
+  db.debriefs.put(id, Debrief { ..debrief, stage: :open })
 }
 
 // Someone who means to discard a draft mustn't discard one that has been opened meanwhile.

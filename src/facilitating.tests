@@ -2,7 +2,10 @@ import test_tabs { css }
 import server/scenarios
 import ./main { play }
 import ./people { invited }
+import ./brigade { Brigade, paged, plan_of, with_draft, with_open_debrief }
+import ./crew
 import ./debriefs
+import ./event_list { Entry }
 
 pub const shed_fire = Callout {
   title: "Shed fire",
@@ -39,5 +42,49 @@ test "a member can't see a draft, or make one" with scenarios {
     expect ann.send(Server.debriefs.list()).is_empty()
     expect ann.send(Server.debriefs.one(id)) fails e and e.kind is :not_found
     expect ann.send(Server.facilitating.create(shed_fire)) fails e and e.kind is :forbidden
+  })
+}
+
+test "a debrief opens only with two events and a crew of three" with scenarios {
+  play(() => {
+    ((fay, fay_id), (_, ann_id)) = (invited("fay", :facilitator), invited("ann"))
+    id = brigade.draft(fay, shed_fire, [Entry { label: "Paged" }], [fay_id, ann_id, ann_id])
+    expect brigade.open(fay, id) fails e and e.message == "List at least two events first."
+    fay.send(Server.event_list.add(id, Entry { label: "On scene" }))
+    expect brigade.open(fay, id) fails e and e.message == "Choose a crew of at least 3 first."
+    expect fay.send(Server.crew.add(id, "nobody")) fails e and e.kind is :not_found
+    fay.send(Server.crew.add(id, invited("bo").1))
+    brigade.open(fay, id)
+  })
+}
+
+test "a draft that has changed isn't opened unseen, nor an opened one discarded" with scenarios {
+  play(() => {
+    Brigade { id, fay, .. } = with_draft()
+    seen = plan_of(fay, id)
+    fay.send(Server.event_list.add(id, Entry { label: "Tanker leaves" }))
+    expect fay.send(Server.facilitating.open(id, seen)) fails e and e.code == "changed_elsewhere"
+    brigade.open(fay, id)
+    expect fay.send(Server.facilitating.discard(id, Seen.of(:draft))) fails e
+      and e.code == "changed_elsewhere"
+  })
+}
+
+test "an open debrief can be added to and its times corrected, but not reworded" with scenarios {
+  play(() => {
+    Brigade { id, fay, ann, .. } = with_open_debrief()
+    first = copy fay.send(Server.event_list.list(id))[0]
+    ann_id = copy ann.send(Server.debriefs.one(id)).crew[0].id
+    reworded = Edit.of(first.entry, Entry { label: "Siren" })
+    refusal = "This debrief is open, so nothing can be reworded or removed."
+    expect fay.send(Server.event_list.update(id, paged, reworded)) fails e and e.message == refusal
+    expect fay.send(Server.event_list.remove(id, Seen.of(first))) fails e and e.message == refusal
+    expect fay.send(Server.crew.remove(id, ann_id)) fails e and e.message == refusal
+
+    retimed = Edit.of(first.entry, Entry { label: "Paged", clock: "23:57" })
+    _ = fay.send(Server.event_list.update(id, paged, retimed))
+    fay.send(Server.event_list.add(id, Entry { label: "Tanker leaves" }))
+    fay.send(Server.crew.add(id, invited("al").1))
+    expect ann.send(Server.debriefs.one(id)).crew.map(it => it.name) == ["al", "ann", "bo", "cy"]
   })
 }

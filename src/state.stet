@@ -17,6 +17,13 @@ pub data Debrief {
   stage: Stage = :draft,
   events: List<Event> = [],
   next_event_id: EventId = 1,
+  crew: List<Text> = [],  // The ids of the members who attended.
+}
+
+fn Debrief.extends(self, earlier: Debrief) -> Bool {
+  @stage is not :draft
+    and earlier.crew.all(id => @crew.has(id))
+    and earlier.events.all(was => @events.any(now => now.id == was.id and now.label == was.label))
 }
 
 pub type State {
@@ -68,5 +75,15 @@ pub State is saved_state.Stored {
       or debriefs.all_changes(before.debriefs, (_, _, _) => false)
     kept_by_facilitator = tx.keeps_rule("only a facilitator changes a debrief", by_facilitator)
     proved require kept_by_facilitator
+
+    only_grows = debriefs.all_changes(before.debriefs, (_, was, now) => {
+      if was is some(opened) and opened.stage is :open and now is some(changed) {
+        changed.extends(opened)
+      } else {
+        true
+      }
+    })
+
+    tx.guard_rule("an open debrief keeps its events' wording and its crew", only_grows)
   }
 }

@@ -2,13 +2,20 @@
 // would notice if a rule were weakened or removed. The same works for a rule that you add.
 
 import time
+import ../share/recollection { lettered }
 
 fn shed_fire() -> Debrief {
   date = time.Date { year: 2027, month: 2, day: 26 }
-  Debrief { callout: Callout { title: "Shed fire", date, place: "" } }
+  Debrief {
+    callout: Callout { title: "Shed fire", date, place: "" },
+    stage: :open,
+    events: lettered("ab"),
+    crew: ["ann", "bo", "cy", "di"],
+  }
 }
 
-// Returns whether the rules let `user_id` make this edit, starting from a State with one debrief.
+// Returns whether the rules let `user_id` make this edit, starting from a State with an open
+// debrief.
 fn is_allowed(user_id: Str, role: Int = 0, make_edit: fn(edit State)) -> Bool {
   var before = State {}
   before.debriefs.insert("shed", shed_fire())
@@ -37,4 +44,20 @@ test "only a facilitator changes a debrief" {
 test "only a facilitator records a rank" {
   expect is_allowed("fay", Role.facilitator.rank(), current => current.ranks.put("ann", :captain))
   expect not is_allowed("ann", current => current.ranks.put("ann", :captain))
+}
+
+fn may_edit_debrief(make_edit: fn(edit Debrief)) -> Bool {
+  is_allowed("fay", Role.facilitator.rank(), current => {
+    _ = current.debriefs.update("shed", make_edit)
+  })
+}
+
+test "an open debrief keeps its events' wording and its crew" {
+  expect may_edit_debrief(debrief => { debrief.events = lettered("abc") })
+  expect may_edit_debrief(debrief => { debrief.events[0].logged_at = 60 })
+  expect may_edit_debrief(debrief => debrief.crew.push("ed"))
+  expect not may_edit_debrief(debrief => { debrief.events[0].label = "Reworded" })
+  expect not may_edit_debrief(debrief => debrief.events.truncate(1))
+  expect not may_edit_debrief(debrief => debrief.crew.truncate(3))
+  expect not may_edit_debrief(debrief => { debrief.stage = :draft })
 }

@@ -6,7 +6,8 @@ import ./layout { Shell }
 import ./setup_screen { Setup }
 
 pub view DebriefFrame(id: Text, children: view()) at "/debriefs/{id}" in Shell {
-  live summary = await Server.debriefs.one(id)
+  live overview = await Server.debriefs.one(id)
+  live summary = @overview.summary
 
   <title>{@summary.callout.title}</title>
   <header>
@@ -17,7 +18,8 @@ pub view DebriefFrame(id: Text, children: view()) at "/debriefs/{id}" in Shell {
 }
 
 view DebriefScreen(id: Text) at "/debriefs/{id}" in DebriefFrame {
-  live summary = await Server.debriefs.one(id)
+  live overview = await Server.debriefs.one(id)
+  live summary = @overview.summary
 
   <Setup summary={@summary}/>
 }

@@ -1,0 +1,57 @@
+// The brigade and the callout that most scenes use.
+import calls { Seen }
+import server/scenarios { TestClient }
+import ../share/callout { Callout }
+import ./crew
+import ./debriefs
+import ./event_list { Entry }
+import ./facilitating { Plan, shed_fire }
+import ./people { invited }
+
+// The events' ids, which go by the order in which they're listed.
+pub const paged = 1
+pub const on_scene = 2
+pub const power_off = 3
+pub const water_on = 4
+pub const roof_falls = 5
+
+const entries: List<Entry> = [
+  Entry { label: "Paged", clock: "23:58" },
+  Entry { label: "On scene", clock: "00:06", day: 1 },
+  Entry { label: "Power off" },
+  Entry { label: "Water on" },
+  Entry { label: "Roof falls" },
+]
+
+// Fay facilitates the debrief that has this id, and the other three are its crew.
+pub data Brigade { id: Text, fay: TestClient, ann: TestClient, bo: TestClient, cy: TestClient }
+
+pub fn with_draft() -> Brigade {
+  (fay, _) = invited("fay", :facilitator)
+  ((ann, ann_id), (bo, bo_id), (cy, cy_id)) = (invited("ann"), invited("bo"), invited("cy"))
+  id = draft(fay, shed_fire, entries, [cy_id, ann_id, bo_id])
+  Brigade { id, fay, ann, bo, cy }
+}
+
+pub fn with_open_debrief() -> Brigade {
+  brigade = with_draft()
+  open(brigade.fay, brigade.id)
+  brigade
+}
+
+pub fn draft(facilitator: TestClient, callout: Callout, listed: [Entry], crew_ids: [Text]) -> Text {
+  id = facilitator.send(Server.facilitating.create(callout))
+  for entry in listed { facilitator.send(Server.event_list.add(id, entry)) }
+  for member_id in crew_ids { facilitator.send(Server.crew.add(id, member_id)) }
+  id
+}
+
+pub fn plan_of(facilitator: TestClient, id: Str) -> Seen<Plan> {
+  labels = facilitator.send(Server.event_list.list(id)).map(listed => Text(listed.entry.label))
+  crew_ids = facilitator.send(Server.debriefs.one(id)).crew.map(member => member.id)
+  Seen.of(Plan { labels: Set.of(labels), crew: Set.of(crew_ids) })
+}
+
+pub fn open(facilitator: TestClient, id: Str) {
+  facilitator.send(Server.facilitating.open(id, plan_of(facilitator, id)))
+}
