@@ -49,3 +49,14 @@ fieldset[name=code] { display: contents }
   font-weight: 600;
   white-space: nowrap;
 }
+
+.debrief { gap: 1.75rem }
+.with-sidebar {
+  display: grid;
+  grid-template-columns: minmax(0, 3fr) minmax(0, 2fr);
+  align-items: start;
+  gap: 2rem 3rem;
+}
+@media (width < 52rem) {
+  .with-sidebar { grid-template-columns: minmax(0, 1fr) }
+}

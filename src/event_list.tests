@@ -13,7 +13,7 @@ fn drafted() -> (TestClient, Text) {
 test "a facilitator lists events, with times on both sides of midnight" with scenarios, test_tabs {
   play(() => {
     (fay, id) = drafted()
-    tab = fay.open_tab("/debriefs/{id}")
+    tab = fay.open_tab("/debriefs/{id}/setup")
     for (label, clock, day) in [
       ("Paged", "2358", "0"), ("Water on", "", "0"), ("On scene", "0:06:30", "1"),
     ] {
@@ -38,7 +38,7 @@ test "a bad time or a repeated event is explained" with scenarios, test_tabs {
   play(() => {
     (fay, id) = drafted()
     fay.send(Server.event_list.add(id, Entry { label: "Water on" }))
-    tab = fay.open_tab("/debriefs/{id}")
+    tab = fay.open_tab("/debriefs/{id}/setup")
     tab.type("What happened", "water ON ")
     tab.click("Add event")
     expect tab.is_visible("That event is already listed.")

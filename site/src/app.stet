@@ -3,11 +3,12 @@
 import calls { CallError }
 import site
 import ./layout { Layout }
-import ./debrief_frame
 import ./home_screen
+import ./overview_screen
 import ./people_screen
 import ./reset_screens
 import ./settings_screen
+import ./setup_screen
 import ./sign_in { Welcome }
 
 // The page's settings, which an ordinary app leaves as they are.

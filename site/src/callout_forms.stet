@@ -15,7 +15,7 @@ pub view NewDebriefDialog(on.close) {
       key={1}
       on.submit={
         id = await Server.facilitating.create(form)
-        router.push("/debriefs/{id}")
+        router.push("/debriefs/{id}/setup")
       }
     >
       <h2>"Start a debrief"</h2>

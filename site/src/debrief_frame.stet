@@ -1,27 +1,52 @@
 // What goes around each of a debrief's screens.
 import locale
+import router
+import widgets/tabs
 import ../../share/callout { Callout, Stage }
-import ../../src/debriefs
+import ../../src/debriefs { Overview }
 import ./layout { Shell }
-import ./setup_screen { Setup }
+
+table Tab  | label: Str {
+  overview | "Overview"
+  setup    | "Setup"
+}
+
+fn tabs_for(overview: Overview) -> List<Tab> {
+  var shown = List<Tab>()
+  if overview.summary.stage is not :draft { shown.push(:overview) }
+  if overview.may_facilitate { shown.push(:setup) }
+  shown
+}
+
+fn Tab.address(self, id: Str) -> Href {
+  match self {
+    :overview => "/debriefs/{id}"
+    :setup => "/debriefs/{id}/setup"
+  }
+}
 
 pub view DebriefFrame(id: Text, children: view()) at "/debriefs/{id}" in Shell {
   live overview = await Server.debriefs.one(id)
-  live summary = @overview.summary
+  live callout = @overview.summary.callout
+  live shown = tabs_for(@overview)
+  live current =
+    Tab.from_name(router.segments().get(2) else "") else (@shown.first() else :overview)
 
-  <title>{@summary.callout.title}</title>
+  <title>{@callout.title}</title>
   <header>
-    <hgroup><h1>{@summary.callout.title}</h1><p>{when_and_where(@summary.callout)}</p></hgroup>
-    <StageBadge stage={@summary.stage}/>
+    <hgroup><h1>{@callout.title}</h1><p>{when_and_where(@callout)}</p></hgroup>
+    <StageBadge stage={@overview.summary.stage}/>
   </header>
-  children()
-}
-
-view DebriefScreen(id: Text) at "/debriefs/{id}" in DebriefFrame {
-  live overview = await Server.debriefs.one(id)
-  live summary = @overview.summary
-
-  <Setup summary={@summary}/>
+  <tabs.Tabs
+    id="debrief"
+    aria-label="This debrief"
+    items={@shown}
+    selected={@current}
+    on.select={router.push(value.address(id))}
+  >
+    view label(tab) { {tab.label} }
+  </tabs.Tabs>
+  <tabs.Panel id="debrief" class="stack debrief">children()</tabs.Panel>
 }
 
 pub fn when_and_where(callout: Callout) -> Text {

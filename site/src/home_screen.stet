@@ -48,6 +48,10 @@ fn Row.new(summary: Summary) -> Row {
   Row { id, title: callout.title, date: callout.date, place: callout.place, stage }
 }
 
+fn Row.address(self) -> Href {
+  if @stage is :draft { "/debriefs/{@id}/setup" } else { "/debriefs/{@id}" }
+}
+
 view DebriefTable(summaries: List<Summary>) {
   live columns = [
     data_table.column("title", "Callout", cell_class: "wrap"),
@@ -65,7 +69,7 @@ view DebriefTable(summaries: List<Summary>) {
   <DataTable table={@table} label="Debriefs">
     view cell(row, field) {
       match field {
-        "title" => <a class="row-link" href="/debriefs/{row.id}">{row.title}</a>
+        "title" => <a class="row-link" href={row.address()}>{row.title}</a>
         "stage" => <StageBadge stage={row.stage}/>
         else => "{@table.cell_text(row, field)}"
       }

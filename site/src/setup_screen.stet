@@ -3,19 +3,58 @@ import calls
 import icons { Icon }
 import router
 import widgets/dialog
-import ../../src/debriefs { Summary }
-import ../../src/event_list
-import ../../src/facilitating
+import ../../share/callout { min_accounts }
+import ../../src/crew
+import ../../src/debriefs { Overview, Summary }
+import ../../src/event_list { Listed }
+import ../../src/facilitating { Plan }
 import ./callout_forms { EditCalloutDialog }
+import ./crew_views { CrewPicker }
+import ./debrief_frame { DebriefFrame }
 import ./event_editor { EventEditor }
 
-pub view Setup(summary: Summary) {
-  live events = Server.event_list.list(summary.id)
+view SetupScreen(id: Text) at "/debriefs/{id}/setup" in DebriefFrame {
+  live overview = await Server.debriefs.one(id)
+  live events = await Server.event_list.list(id)
+  live candidates = await Server.crew.candidates()
+  live stage = @overview.summary.stage
 
-  if @events is some(events) {
-    <section class="stack"><EventEditor summary={summary} events={events}/></section>
+  if @stage is :closed {
+    <p class="empty">"This debrief has been closed, so it can't be changed."</p>
+  } else {
+    <div class="with-sidebar">
+      <div class="stack"><EventEditor summary={@overview.summary} events={@events}/></div>
+      <div class="stack">
+        <CrewPicker overview={@overview} candidates={@candidates}/>
+        if @stage is :draft { <Opening overview={@overview} events={@events}/> }
+        <Housekeeping summary={@overview.summary}/>
+      </div>
+    </div>
   }
-  <Housekeeping summary={summary}/>
+}
+
+view Opening(overview: Overview, events: List<Listed>) {
+  live id = overview.summary.id
+  live decision = calls.deciding_on(Plan {
+    labels: Set.of(events.map(listed => Text(listed.entry.label))),
+    crew: Set.of(overview.crew.map(member => member.id)),
+  })
+
+  <div class="card stack">
+    <h2>"Ready?"</h2>
+    <p class="muted">
+      "You need two events and a crew of {min_accounts}. Once it's open, you can add to both and correct times, but you can't reword or remove anything."
+    </p>
+    <button
+      class="primary"
+      on.click={
+        await Server.facilitating.open(@id, @decision.seen)
+        router.push("/debriefs/{@id}")
+      }
+    >
+      "Open for accounts"
+    </button>
+  </div>
 }
 
 view Housekeeping(summary: Summary) {
