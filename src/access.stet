@@ -2,7 +2,9 @@
 // test the user themselves.
 import calls
 import server/backend { Staff, User }
+import server/private_rows
 import ../share/callout { Stage }
+import ../share/recollection { Recollection }
 import ./roles { Role }
 import ./state { Debrief, State }
 
@@ -22,6 +24,32 @@ pub fn debriefs(db: State, user: User) -> List<(Text, Debrief)> {
 pub fn debrief(db: State, user: User, id: Str) -> Debrief {
   if db.debriefs.get(id) is some(found) and may_see(user, found) { return found }
   fail calls.not_found(no_such_debrief)
+}
+
+// ## The crew
+
+pub fn is_on_crew(user: User, debrief: Debrief) -> Bool { debrief.crew.has(user.id) }
+
+pub fn attended_debrief(db: State, user: User, id: Str) -> Debrief {
+  found = debrief(db, user, id)
+  if not is_on_crew(user, found) {
+    fail calls.forbidden("Only the crew of this callout can give an account of it.")
+  }
+
+  found
+}
+
+pub fn debrief_to_recall(db: State, user: User, id: Str) -> Debrief {
+  found = attended_debrief(db, user, id)
+  if found.stage is not :open { fail calls.invalid("This debrief isn't open for accounts.") }
+  found
+}
+
+pub fn own_recollection(db: State, user: User, id: Str) -> Recollection {
+  claim before private_rows.read_as(owner) { owner == user.id }
+
+  account = db.accounts.get((id, user.id)) else return Recollection {}
+  account.recollection.read(private_rows.read_as(user.id)) else panic("an account is its author's")
 }
 
 // ## Facilitators

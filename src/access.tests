@@ -2,8 +2,11 @@ import server/access_test { Customer }
 import server/scenarios { anonymous }
 import server/two_worlds
 import ./account { joined, signed_in }
+import ./brigade { paged, water_on }
+import ./facilitating { shed_fire }
 import ./main { play }
 import ./people { invited }
+import ./recalling
 
 // This fails if a user can see or change what's another's, or use what's only for staff. It finds
 // each export by itself, so keep it when you replace the example. If the app is meant to share
@@ -42,10 +45,14 @@ const only_for_admins = """
 // This is called for each of two users, on one server. If the test can't make an export work, it
 // prints a line to add here, and a release waits for that.
 fn set_up_users(name: Str) -> Customer {
-  (user, signed_out, admin) = (joined(name), joined("old-{name}"), signed_in("admin"))
+  ((user, user_id), signed_out, admin) = (invited(name), joined("old-{name}"), signed_in("admin"))
   expect signed_out.post("/_calls/sign_out", "").status() == 204
-  ((clerk, _), (leaver, leaver_id)) =
+  ((clerk, clerk_id), (leaver, leaver_id)) =
     (invited("clerk-{name}", :facilitator), invited("left-{name}", :facilitator))
+  id = brigade.draft(admin, shed_fire, brigade.entries, [user_id, clerk_id, leaver_id])
+  brigade.open(admin, id)
+  brigade.hand_in(user, id, [[paged, water_on]])
+  user.send(Server.recalling.take_back(id))
   Customer {
     people: [user],
     staff: [copy admin, copy clerk],  // They may see every user's data.

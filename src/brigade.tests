@@ -2,11 +2,13 @@
 import calls { Seen }
 import server/scenarios { TestClient }
 import ../share/callout { Callout }
+import ../share/recollection { Recollection, Sequence }
 import ./crew
 import ./debriefs
 import ./event_list { Entry }
 import ./facilitating { Plan, shed_fire }
 import ./people { invited }
+import ./recalling
 
 // The events' ids, which go by the order in which they're listed.
 pub const paged = 1
@@ -15,7 +17,7 @@ pub const power_off = 3
 pub const water_on = 4
 pub const roof_falls = 5
 
-const entries: List<Entry> = [
+pub const entries: List<Entry> = [
   Entry { label: "Paged", clock: "23:58" },
   Entry { label: "On scene", clock: "00:06", day: 1 },
   Entry { label: "Power off" },
@@ -54,4 +56,17 @@ pub fn plan_of(facilitator: TestClient, id: Str) -> Seen<Plan> {
 
 pub fn open(facilitator: TestClient, id: Str) {
   facilitator.send(Server.facilitating.open(id, plan_of(facilitator, id)))
+}
+
+pub fn seen_account(member: TestClient, id: Str) -> Seen<Recollection> {
+  Seen.of(member.send(Server.recalling.mine(id)).recollection)
+}
+
+pub fn arrange(member: TestClient, id: Str, sequences: List<Sequence>) {
+  member.send(Server.recalling.arrange(id, seen_account(member, id), Recollection { sequences }))
+}
+
+pub fn hand_in(member: TestClient, id: Str, sequences: List<Sequence>) {
+  arrange(member, id, sequences)
+  member.send(Server.recalling.hand_in(id, seen_account(member, id)))
 }

@@ -51,6 +51,8 @@ export mutation open(staff: Staff, edit db: State, id: Text, seen: Seen<Plan>) {
 
 // Someone who means to discard a draft mustn't discard one that has been opened meanwhile.
 export mutation discard(staff: Staff, edit db: State, id: Text, seen: Seen<Stage>) {
-  seen.check_unchanged(access.debrief_to(:amend, db, staff, id).stage)
+  debrief = access.debrief_to(:amend, db, staff, id)
+  seen.check_unchanged(debrief.stage)
+  for member_id in debrief.crew { db.accounts.remove((id, member_id)) }
   db.debriefs.remove(id)
 }

@@ -8,6 +8,7 @@ import ./debriefs
 import ./event_list
 import ./facilitating
 import ./people
+import ./recalling
 import ./reset
 import ./state { database }
 
@@ -26,6 +27,7 @@ pub fn add(edit router: backend.Router) {
   event_list.add_routes(edit router)
   facilitating.add_routes(edit router)
   people.add_routes(edit router)
+  recalling.add_routes(edit router)
   reset.add_routes(edit router)
   backend.add_sign_out(edit router, database)
   router.background(() => account_mail.send_codes(database))

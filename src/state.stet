@@ -1,12 +1,15 @@
 // What the server saves, and the rules that it follows. Rows are held in memory, and each change is
 // synced to a log on disk before the reply is sent.
 import server/members
+import server/private_rows { Private }
 import server/saved_state
 import server/store
 import ../share/callout { Callout, Stage }
 import ../share/events { Event, EventId }
 import ../share/ranks { Rank }
+import ../share/recollection { Recollection }
 import ./roles { Role }
+import ./rules
 
 // A form shows the message that follows each `where`.
 pub type UserName = Text
@@ -20,20 +23,26 @@ pub data Debrief {
   crew: List<Text> = [],  // The ids of the members who attended.
 }
 
-fn Debrief.extends(self, earlier: Debrief) -> Bool {
-  @stage is not :draft
-    and earlier.crew.all(id => @crew.has(id))
-    and earlier.events.all(was => @events.any(now => now.id == was.id and now.label == was.label))
-}
+// A member's account of a callout. It counts only once it's handed in.
+pub data Account { recollection: Private<Recollection>, is_handed_in: Bool }
 
 pub type State {
   // By user id. Show these to others, and not email addresses.
   pub names: store.Table<Text, UserName> = store.Table(),
-  pub ranks: store.Table<Text, Rank> = store.Table(),        // by user id
-  pub debriefs: store.Table<Text, Debrief> = store.Table(),  // by id
+  pub ranks: store.Table<Text, Rank> = store.Table(),                // by user id
+  pub debriefs: store.Table<Text, Debrief> = store.Table(),          // by id
+  pub accounts: store.Table<(Text, Text), Account> = store.Table(),  // by debrief and author
 }
 
 pub State is store.Tables
+
+pub fn State.has_handed_in(self, id: Str, member_id: Str) -> Bool {
+  @accounts.get((id, member_id))?.is_handed_in else false
+}
+
+pub fn State.handed_in_count(self, id: Str, debrief: Debrief) -> Int {
+  debrief.crew.count(member_id => @has_handed_in(id, member_id))
+}
 
 pub const database = saved_state.Database<State>.new()
 
@@ -54,10 +63,10 @@ pub State is saved_state.Stored {
   staff_role = Role.facilitator.rank()  // The lowest rank for an export that takes `Staff`.
 
   // This runs after every change, whichever mutation, job or sign-up made it. If a rule is broken,
-  // nothing is saved. To add a rule, copy one of these, and test it in state.tests.
+  // nothing is saved. Those that have a `proved require` are also proved for every mutation.
   fn rules(before: State, after: State, edit tx: saved_state.Tx) {
     // A new table won't compile until it's listed here. Give it a rule, or write `name: _`.
-    State { names, ranks, debriefs } = after
+    State { names, ranks, debriefs, accounts } = after
 
     only_own_name = names.all_changes(before.names, (member_id, _, _) => member_id == tx.user_id)
     tx.guard_rule(
@@ -76,14 +85,17 @@ pub State is saved_state.Stored {
     kept_by_facilitator = tx.keeps_rule("only a facilitator changes a debrief", by_facilitator)
     proved require kept_by_facilitator
 
-    only_grows = debriefs.all_changes(before.debriefs, (_, was, now) => {
-      if was is some(opened) and opened.stage is :open and now is some(changed) {
-        changed.extends(opened)
-      } else {
-        true
-      }
+    in_order = debriefs.all_changes(before.debriefs, (_, was, now) => rules.is_fair_step(was, now))
+    kept_in_order = tx.keeps_rule("an open debrief keeps its wording and its crew", in_order)
+    proved require kept_in_order
+
+    own_accounts = accounts.all_changes(before.accounts, (key, _, now) => {
+      rules.is_authors_change(before, tx.user_id, key, now)
+        or (now is none and not debriefs.has(key.0))
     })
 
-    tx.guard_rule("an open debrief keeps its events' wording and its crew", only_grows)
+    kept_own_accounts =
+      tx.keeps_rule("only its author changes an account, and only while it's open", own_accounts)
+    proved require kept_own_accounts
   }
 }

@@ -19,6 +19,7 @@ fn shed_fire() -> Debrief {
 fn is_allowed(user_id: Str, role: Int = 0, make_edit: fn(edit State)) -> Bool {
   var before = State {}
   before.debriefs.insert("shed", shed_fire())
+  for author_id in ["ann", "bo", "cy"] { put_account(edit before, author_id) }
   var after = copy before, tx = saved_state.fake_tx(user_id, Moment.epoch(), role)
   make_edit(edit after)
   saved_state.run_rules(before, after, edit tx)
@@ -60,4 +61,24 @@ test "an open debrief keeps its events' wording and its crew" {
   expect not may_edit_debrief(debrief => debrief.events.truncate(1))
   expect not may_edit_debrief(debrief => debrief.crew.truncate(3))
   expect not may_edit_debrief(debrief => { debrief.stage = :draft })
+}
+
+fn account_by(author_id: Str) -> Account {
+  Account { recollection: Private(author_id, Recollection {}), is_handed_in: true }
+}
+
+fn put_account(edit current: State, author_id: Str) {
+  current.accounts.put(("shed", author_id), account_by(author_id))
+}
+
+test "only its author changes an account, and only if they were on the crew" {
+  expect is_allowed("di", current => put_account(edit current, "di"))
+  expect not is_allowed("ed", current => put_account(edit current, "ed"))
+  expect not is_allowed("di", current => current.accounts.put(("shed", "di"), account_by("bo")))
+  expect not is_allowed("bo", Role.admin.rank(), current => put_account(edit current, "di"))
+  expect not is_allowed(
+    "bo",
+    Role.admin.rank(),
+    current => current.accounts.remove(("shed", "ann")),
+  )
 }

@@ -1,0 +1,24 @@
+// The tests that `State.rules` makes of each row that changes. No mutation calls them, so that a
+// slip in one can't hide the same slip in a mutation.
+import ./state { Account, Debrief, State }
+
+// A row is none before it's added, and after it's removed.
+pub fn is_fair_step(was: Debrief?, now: Debrief?) -> Bool {
+  earlier = was else return true
+  later = now else return true
+  earlier.stage is :draft or (later.stage is not :draft and keeps_all_of(earlier, later))
+}
+
+fn keeps_all_of(earlier: Debrief, later: Debrief) -> Bool {
+  earlier.crew.all(id => later.crew.has(id))
+    and earlier.events.all(
+      was => later.events.any(now => now.id == was.id and now.label == was.label)
+    )
+}
+
+pub fn is_authors_change(before: State, user_id: Str, key: (Text, Text), now: Account?) -> Bool {
+  (id, author_id) = key
+  debrief = before.debriefs.get(id) else return false
+  if now is some(account) and account.recollection.owner != author_id { return false }
+  user_id == author_id and debrief.stage is :open and debrief.crew.has(author_id)
+}
