@@ -5,11 +5,13 @@
 
 /* Navy is for what's settled, so that the orange of a conflict stands out. */
 :root {
+  --font-size: 0.9375rem;
+  --navy-wash: color-mix(in srgb, var(--primary-text) 9%, var(--background));
   --ember: light-dark(#b4400b, #fb9a5b);
   --ember-wash: light-dark(#fff3ea, #37210f);
 }
 
-.brand svg { color: var(--ember) }
+.brand svg { background: #d9480f; color: white }
 .short-form { max-width: 28rem }
 
 .welcome { display: grid; align-items: center; min-height: 100dvh; grid-template-columns: 1.1fr 1fr }
@@ -59,4 +61,31 @@ fieldset[name=code] { display: contents }
 }
 @media (width < 52rem) {
   .with-sidebar { grid-template-columns: minmax(0, 1fr) }
+}
+
+.notice {
+  display: flex;
+  flex-wrap: wrap;
+  align-items: center;
+  gap: 0.75rem 1rem;
+  padding: 1rem 1.25rem;
+  border-radius: var(--radius);
+  background: var(--navy-wash);
+}
+.notice > svg { width: 1.5rem; height: 1.5rem; color: var(--primary-text) }
+.notice > hgroup { flex: 1 1 14rem }
+
+/* An event's position in an order. */
+.pin {
+  display: inline-grid;
+  flex: none;
+  place-items: center;
+  width: 1.75rem;
+  height: 1.75rem;
+  border: 2px solid var(--primary-text);
+  border-radius: 50%;
+  background: var(--background);
+  color: var(--primary-text);
+  font-size: 0.8125rem;
+  font-weight: 700;
 }

@@ -3,24 +3,28 @@ import locale
 import router
 import widgets/tabs
 import ../../share/callout { Callout, Stage }
-import ../../src/debriefs { Overview }
+import ../../src/debriefs { Overview, Summary }
 import ./layout { Shell }
 
 table Tab  | label: Str {
   overview | "Overview"
+  account  | "Your account"
   setup    | "Setup"
 }
 
 fn tabs_for(overview: Overview) -> List<Tab> {
   var shown = List<Tab>()
-  if overview.summary.stage is not :draft { shown.push(:overview) }
-  if overview.may_facilitate { shown.push(:setup) }
+  Summary { stage, own_part, .. } = overview.summary
+  if stage is not :draft { shown.push(:overview) }
+  if stage is not :draft and own_part is not :not_on_crew { shown.push(:account) }
+  if stage is not :closed and overview.may_facilitate { shown.push(:setup) }
   shown
 }
 
 fn Tab.address(self, id: Str) -> Href {
   match self {
     :overview => "/debriefs/{id}"
+    :account => "/debriefs/{id}/account"
     :setup => "/debriefs/{id}/setup"
   }
 }

@@ -1,0 +1,74 @@
+// A member's own account of a callout.
+import icons { Icon }
+import locale
+import ../../share/events { Event, EventId }
+import ../../src/debriefs
+import ../../src/recalling { OwnAccount }
+import ./account_editor { AccountEditor }
+import ./debrief_frame { DebriefFrame }
+
+view AccountScreen(id: Text) at "/debriefs/{id}/account" in DebriefFrame {
+  live overview = await Server.debriefs.one(id)
+  live account = await Server.recalling.mine(id)
+
+  match (@overview.summary.stage, @account.is_handed_in) {
+    (:draft, _) => <p class="empty">"This debrief isn't open for accounts yet."</p>
+    (:open, false) => <AccountEditor id={id} account={@account}/>
+    (:open, true) => {
+      <Notice
+        title="Your account is in"
+        detail="Only you can see it. You can take it back until the debrief closes, and it then counts only if you hand it in again."
+      >
+        <button on.click={await Server.recalling.take_back(id)}>"Take it back"</button>
+      </Notice>
+      <SavedAccount account={@account}/>
+    }
+    (:closed, true) => {
+      <Notice
+        title="Your account was counted"
+        detail="It's still the case that only you can see it."
+      />
+      <SavedAccount account={@account}/>
+    }
+    (:closed, false) => {
+      <Notice
+        title="You didn't hand in an account"
+        detail="The debrief has closed, and the timeline was made without one from you."
+      />
+      if not @account.recollection.is_empty() { <SavedAccount account={@account}/> }
+    }
+  }
+}
+
+pub view Notice(title: Str, detail: Str, children: view()) {
+  <div class="notice">
+    <Icon name={icons.lock_keyhole}/>
+    <hgroup><h2>{title}</h2><p>{detail}</p></hgroup>
+    children()
+  </div>
+}
+
+pub fn with_ids(events: [Event], ids: [EventId]) -> List<Event> {
+  ids.flat_map(id => events.filter(event => event.id == id))
+}
+
+view SavedAccount(account: OwnAccount) {
+  live sequences = account.recollection.sequences.filter(sequence => sequence.size > 1)
+  live left_out = account.events.filter(event => not @sequences.any(it => it.has(event.id)))
+
+  <div class="columns">
+    for at, sequence in @sequences key at {
+      <div class="card stack">
+        <h3>"Sequence {at + 1}"</h3>
+        <ol class="list recalled">
+          for position, event in with_ids(account.events, sequence) {
+            <li><span class="pin">"{position + 1}"</span><div class="label">{event.label}</div></li>
+          }
+        </ol>
+      </div>
+    }
+  </div>
+  if not @left_out.is_empty() {
+    <p class="muted">"You left out {locale.list(@left_out.map(event => "“{event.label}”"))}."</p>
+  }
+}

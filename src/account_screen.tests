@@ -1,0 +1,65 @@
+// Giving an account through the page.
+import test_tabs { BrowserTab, css }
+import server/scenarios { kill, start, wait }
+import ./brigade {
+  Brigade, paged, power_off, roof_falls, seen_account, water_on, with_open_debrief,
+}
+import ./main { play }
+
+fn placed(tab: BrowserTab) -> List<Text> { tab.texts(css(".placed .label")) }
+
+test "a member picks events, moves one, leaves one out and hands in" with scenarios, test_tabs {
+  play(() => {
+    Brigade { id, ann, .. } = with_open_debrief()
+    tab = ann.open_tab("/debriefs/{id}")
+    tab.click("Your account")
+    tab.click("Hand in my account")
+    expect tab.is_visible("Put at least two events in order first.")
+
+    for label in ["Paged", "Roof falls", "On scene", "Water on", "Power off"] {
+      tab.click("Add {label}")
+    }
+
+    tab.click("Leave out Roof falls")
+    tab.focus(css(".placed li:last-child button:not(.ghost)"))
+    for key in ["space", "arrowup", "space"] { tab.press(key) }
+    tab.reload()
+    expect placed(tab) == ["Paged", "On scene", "Power off", "Water on"]
+    expect not tab.screen().contains("23:58")
+
+    tab.click("Hand in my account")
+    expect tab.texts(css(".recalled .label")) == ["Paged", "On scene", "Power off", "Water on"]
+    expect tab.is_visible("You left out “Roof falls”.")
+    tab.click("Take it back")
+    expect placed(tab).size == 4
+  })
+}
+
+test "a member is shown where their sequences contradict each other" with scenarios, test_tabs {
+  play(() => {
+    Brigade { id, ann, .. } = with_open_debrief()
+    brigade.arrange(ann, id, [[power_off, water_on, roof_falls]])
+    tab = ann.open_tab("/debriefs/{id}/account")
+    for label in ["Add a sequence", "Add Roof falls", "Add Power off"] { tab.click(label) }
+    expect tab.texts(css(".alert")) == [
+      "These can't all be true: “Roof falls” before “Power off” before “Water on” before “Roof falls”.",
+    ]
+    tab.click("Delete sequence 1")
+    expect tab.count(css(".alert")) == 0 and placed(tab) == ["Roof falls", "Power off"]
+  })
+}
+
+test "quick moves are each saved once on a bad line, and outlast a restart"
+    with scenarios, test_tabs {
+  play(() => {
+    Brigade { id, ann, .. } = with_open_debrief()
+    tab = ann.open_tab("/debriefs/{id}/account")
+    tab.set_network(each(:lost_reply(1), :lost_request(1), :late_request(5s)))
+    for label in ["Add Paged", "Add Water on", "Add Roof falls"] { tab.click(label) }
+    expect placed(tab) == ["Paged", "Water on", "Roof falls"]
+    wait(45s)
+    kill()
+    start([])
+    expect seen_account(ann, id).value.sequences == [[paged, water_on, roof_falls]]
+  })
+}
