@@ -1,4 +1,5 @@
 // Merges the radio log and the crew's recollections into one timeline.
+import json { Json }
 import ./events { Event }
 import ./precedence { Link, Precedence, Statement, leads, rests_on }
 import ./recollection { Recollection, support_for }
@@ -17,6 +18,9 @@ pub data Timeline {
   rejected: List<Conflict>,
   account_count: Int,
 }
+
+// Every member is sent all of this, so it must never have a field that says who said what.
+pub Timeline is Json
 
 // Statements that have equal support are taken in the order of `events`.
 pub fn merge(events: [Event], recollections: [Recollection]) -> Timeline {

@@ -5,6 +5,8 @@ import server/backend { Staff, User }
 import server/private_rows
 import ../share/callout { Stage }
 import ../share/recollection { Recollection }
+import ../share/timeline { Timeline }
+import ./lot
 import ./roles { Role }
 import ./state { Debrief, State }
 
@@ -41,8 +43,11 @@ pub fn attended_debrief(db: State, user: User, id: Str) -> Debrief {
 
 pub fn debrief_to_recall(db: State, user: User, id: Str) -> Debrief {
   found = attended_debrief(db, user, id)
-  if found.stage is not :open { fail calls.invalid("This debrief isn't open for accounts.") }
-  found
+  match found.stage {
+    :draft => fail calls.invalid("This debrief isn't open for accounts yet.")
+    :closed => fail calls.invalid("This debrief has closed, so your account stays as it was.")
+    :open => found
+  }
 }
 
 pub fn own_recollection(db: State, user: User, id: Str) -> Recollection {
@@ -74,4 +79,24 @@ pub fn debrief_to(task: Task, db: State, _: Staff, id: Str) -> Debrief {
   found = db.debriefs.get(id) else fail calls.not_found(no_such_debrief)
   check_stage(task, found)
   found
+}
+
+// ## Closing
+
+// This is the only code that reads other people's accounts. It gives the merge no name or rank, and
+// returns nothing but the timeline.
+pub fn merge_accounts(db: State, id: Str, closing: Debrief, seed: Str) -> Timeline {
+  claim is_permutation(result.events, closing.events)
+  claim result.account_count == db.handed_in_count(id, closing)
+
+  var recollections = List<Recollection>()
+  for member_id in closing.crew {
+    account = db.accounts.get((id, member_id)) else continue
+    if not account.is_handed_in { continue }
+    recalled = account.recollection.read(private_rows.read_as(member_id))
+      else panic("an account is its author's")
+    recollections.push(recalled)
+  }
+
+  timeline.merge(lot.shuffled(closing.events, seed), recollections)
 }

@@ -1,8 +1,10 @@
+import calls { Edit }
 import server/access_test { Customer }
 import server/scenarios { anonymous }
 import server/two_worlds
 import ./account { joined, signed_in }
 import ./brigade { paged, water_on }
+import ./event_list { Entry }
 import ./facilitating { shed_fire }
 import ./main { play }
 import ./people { invited }
@@ -17,6 +19,7 @@ test "each route keeps users apart" with scenarios {
     :shared("/_calls/account/join"),
     :shared("/_calls/reset/*"),
     :shared("/_calls/debriefs/*"),
+    :shared("/_calls/closing/timeline_of"),
   ])
 }
 
@@ -50,6 +53,8 @@ fn set_up_users(name: Str) -> Customer {
   ((clerk, clerk_id), (leaver, leaver_id)) =
     (invited("clerk-{name}", :facilitator), invited("left-{name}", :facilitator))
   id = brigade.draft(admin, shed_fire, brigade.entries, [user_id, clerk_id, leaver_id])
+  retimed = Edit.of(brigade.entries[0], Entry { label: "Paged", clock: "23:57" })
+  _ = admin.send(Server.event_list.update(id, paged, retimed))
   brigade.open(admin, id)
   brigade.hand_in(user, id, [[paged, water_on]])
   user.send(Server.recalling.take_back(id))
@@ -58,6 +63,7 @@ fn set_up_users(name: Str) -> Customer {
     staff: [copy admin, copy clerk],  // They may see every user's data.
     staff_only: [
       "/_calls/people/*", "/_calls/facilitating/*", "/_calls/event_list/*", "/_calls/crew/*",
+      "/_calls/closing/close",
     ],
     refused: [(signed_out, "/_calls/account/my_name"), (clerk, only_for_admins)],
     leavers: [(leaver, admin.new_call(Server.people.set_disabled(leaver_id, true)))],

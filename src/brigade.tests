@@ -3,6 +3,7 @@ import calls { Seen }
 import server/scenarios { TestClient }
 import ../share/callout { Callout }
 import ../share/recollection { Recollection, Sequence }
+import ./closing
 import ./crew
 import ./debriefs
 import ./event_list { Entry }
@@ -69,4 +70,19 @@ pub fn arrange(member: TestClient, id: Str, sequences: List<Sequence>) {
 pub fn hand_in(member: TestClient, id: Str, sequences: List<Sequence>) {
   arrange(member, id, sequences)
   member.send(Server.recalling.hand_in(id, seen_account(member, id)))
+}
+
+// Ann has the water on before the power was off, which the other two outweigh. Cy has the roof down
+// before the page, which would put it before the water, by way of the log. No tie matters.
+pub fn with_three_accounts() -> Brigade {
+  brigade = with_open_debrief()
+  hand_in(brigade.ann, brigade.id, [[on_scene, water_on, power_off, roof_falls]])
+  hand_in(brigade.bo, brigade.id, [[on_scene, power_off, water_on, roof_falls]])
+  hand_in(brigade.cy, brigade.id, [[on_scene, power_off, water_on], [roof_falls, paged]])
+  brigade
+}
+
+pub fn close(facilitator: TestClient, id: Str) {
+  count = facilitator.send(Server.debriefs.one(id)).summary.account_count
+  facilitator.send(Server.closing.close(id, Seen.of(count)))
 }

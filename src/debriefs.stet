@@ -39,13 +39,14 @@ export query list(user: User, db: State) -> List<Summary> {
   access.debriefs(db, user).map(((id, debrief)) => summarize(db, user, id, debrief))
 }
 
+// `crew` is empty once the debrief has closed, so that no names are shown beside a timeline.
 pub data Overview { summary: Summary, crew: List<Member>, may_facilitate: Bool }
 
 export query one(user: User, db: State, id: Text) -> Overview {
   debrief = access.debrief(db, user, id)
   Overview {
     summary: summarize(db, user, id, debrief),
-    crew: crew.named(db, debrief.crew),
+    crew: if debrief.stage is :closed { [] } else { crew.named(db, debrief.crew) },
     may_facilitate: access.is_facilitator(user),
   }
 }

@@ -1,4 +1,4 @@
-// How a facilitator takes a debrief from a draft to its timeline.
+// How a facilitator drafts, opens and discards a debrief.
 import calls { Edit, Seen }
 import time
 import server/backend { Staff, Tx }

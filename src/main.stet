@@ -13,12 +13,14 @@ import server/http
 import server/private_rows
 import server/saved_state
 import ./access
+import ./closing
 import ./people
 import ./routes
 import ./state { database }
 
-// No other code can look inside a saved account.
-claim never uses private_rows.read_as except [access.own_recollection]
+// A saved account is read only for its author, or to be merged when its debrief closes.
+claim never uses private_rows.read_as except [access.own_recollection, access.merge_accounts]
+claim never uses access.merge_accounts except [closing.close_debrief]
 
 fn main() {
   system.private_file_modes()  // so that this machine's other users can't read what it saves

@@ -3,6 +3,7 @@ import server/backend
 import server/http
 import ./account
 import ./account_mail
+import ./closing
 import ./crew
 import ./debriefs
 import ./event_list
@@ -22,6 +23,7 @@ pub fn config() -> http.Config {
 // A file's add_routes serves its queries and mutations.
 pub fn add(edit router: backend.Router) {
   account.add_routes(edit router)
+  closing.add_routes(edit router)
   crew.add_routes(edit router)
   debriefs.add_routes(edit router)
   event_list.add_routes(edit router)

@@ -1,5 +1,7 @@
 // The tests that `State.rules` makes of each row that changes. No mutation calls them, so that a
 // slip in one can't hide the same slip in a mutation.
+import ../share/callout { min_accounts }
+import ../share/timeline { Timeline }
 import ./state { Account, Debrief, State }
 
 // A row is none before it's added, and after it's removed.
@@ -21,4 +23,10 @@ pub fn is_authors_change(before: State, user_id: Str, key: (Text, Text), now: Ac
   debrief = before.debriefs.get(id) else return false
   if now is some(account) and account.recollection.owner != author_id { return false }
   user_id == author_id and debrief.stage is :open and debrief.crew.has(author_id)
+}
+
+pub fn is_made_at_closing(before: State, after: State, id: Str, made: Timeline?) -> Bool {
+  before.debriefs.get(id)?.stage == :open
+    and after.debriefs.get(id)?.stage == :closed
+    and (made?.account_count else 0) >= min_accounts
 }

@@ -8,6 +8,7 @@ import ../share/callout { Callout, Stage }
 import ../share/events { Event, EventId }
 import ../share/ranks { Rank }
 import ../share/recollection { Recollection }
+import ../share/timeline { Timeline }
 import ./roles { Role }
 import ./rules
 
@@ -32,6 +33,7 @@ pub type State {
   pub ranks: store.Table<Text, Rank> = store.Table(),                // by user id
   pub debriefs: store.Table<Text, Debrief> = store.Table(),          // by id
   pub accounts: store.Table<(Text, Text), Account> = store.Table(),  // by debrief and author
+  pub timelines: store.Table<Text, Timeline> = store.Table(),        // by debrief
 }
 
 pub State is store.Tables
@@ -66,7 +68,7 @@ pub State is saved_state.Stored {
   // nothing is saved. Those that have a `proved require` are also proved for every mutation.
   fn rules(before: State, after: State, edit tx: saved_state.Tx) {
     // A new table won't compile until it's listed here. Give it a rule, or write `name: _`.
-    State { names, ranks, debriefs, accounts } = after
+    State { names, ranks, debriefs, accounts, timelines } = after
 
     only_own_name = names.all_changes(before.names, (member_id, _, _) => member_id == tx.user_id)
     tx.guard_rule(
@@ -97,5 +99,18 @@ pub State is saved_state.Stored {
     kept_own_accounts =
       tx.keeps_rule("only its author changes an account, and only while it's open", own_accounts)
     proved require kept_own_accounts
+
+    stays_closed = debriefs.all_old_rows(before.debriefs, debrief => debrief.stage is not :closed)
+      and timelines.all_old_rows(before.timelines, _ => false)
+    kept_closed = tx.keeps_rule("a closed debrief and its timeline never change", stays_closed)
+    proved require kept_closed
+
+    at_closing = timelines.all_changes(
+      before.timelines,
+      (id, _, now) => rules.is_made_at_closing(before, after, id, now),
+    )
+    kept_at_closing =
+      tx.keeps_rule("a timeline is made only at closing, from enough accounts", at_closing)
+    proved require kept_at_closing
   }
 }

@@ -14,11 +14,17 @@ fn shed_fire() -> Debrief {
   }
 }
 
-// Returns whether the rules let `user_id` make this edit, starting from a State with an open
+// Returns whether the rules let `user_id` make this edit, starting from a State with one
 // debrief.
-fn is_allowed(user_id: Str, role: Int = 0, make_edit: fn(edit State)) -> Bool {
+fn is_allowed(
+  user_id: Str,
+  role: Int = 0,
+  stage: Stage = :open,
+  make_edit: fn(edit State),
+) -> Bool {
   var before = State {}
-  before.debriefs.insert("shed", shed_fire())
+  before.debriefs.insert("shed", Debrief { ..shed_fire(), stage })
+  if stage is :closed { close(edit before, 3) }
   for author_id in ["ann", "bo", "cy"] { put_account(edit before, author_id) }
   var after = copy before, tx = saved_state.fake_tx(user_id, Moment.epoch(), role)
   make_edit(edit after)
@@ -81,4 +87,29 @@ test "only its author changes an account, and only if they were on the crew" {
     Role.admin.rank(),
     current => current.accounts.remove(("shed", "ann")),
   )
+}
+
+fn put_timeline(edit current: State, account_count: Int) {
+  current.timelines.put("shed", Timeline { ..timeline.merge(lettered("ab"), []), account_count })
+}
+
+fn close(edit current: State, account_count: Int) {
+  current.debriefs.put("shed", Debrief { ..shed_fire(), stage: :closed })
+  put_timeline(edit current, account_count)
+}
+
+test "a timeline is made only at closing, from enough accounts" {
+  admin = Role.admin.rank()
+  expect is_allowed("fay", admin, current => close(edit current, 3))
+  expect not is_allowed("fay", admin, current => close(edit current, 2))
+  expect not is_allowed("fay", admin, current => put_timeline(edit current, 3))
+  expect not is_allowed("fay", admin, :draft, current => close(edit current, 3))
+}
+
+test "a closed debrief, its accounts and its timeline never change" {
+  admin = Role.admin.rank()
+  expect not is_allowed("di", admin, :closed, current => put_account(edit current, "di"))
+  expect not is_allowed("di", admin, :closed, current => current.debriefs.put("shed", shed_fire()))
+  expect not is_allowed("di", admin, :closed, current => current.debriefs.remove("shed"))
+  expect not is_allowed("di", admin, :closed, current => put_timeline(edit current, 4))
 }

@@ -10,10 +10,12 @@ import ./account_screen { Notice, with_ids }
 pub view AccountEditor(id: Text, account: OwnAccount) {
   live shown = Server.recalling.arrange.pending_for(id)?.arranged else account.recollection
   live circle = @shown.circle(account.events)
+  live decision = calls.deciding_on(@shown)
   var chosen = 0
   live active = min(@chosen, @shown.sequences.size - 1)
 
   fn save(sequences: List<Sequence>) {
+    // allow(unchecked-edit): a move is made on the latest order, so it undoes no other change.
     Server.recalling.arrange(id, Seen.of(@shown), Recollection { sequences })
   }
 
@@ -67,7 +69,7 @@ pub view AccountEditor(id: Text, account: OwnAccount) {
     <small class="muted">
       "For events that you can order among themselves, but not against the rest."
     </small>
-    <button class="primary end" on.click={await Server.recalling.hand_in(id, Seen.of(@shown))}>
+    <button class="primary end" on.click={await Server.recalling.hand_in(id, @decision.seen)}>
       "Hand in my account"
     </button>
   </div>

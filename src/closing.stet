@@ -1,0 +1,43 @@
+// Closing a debrief, and reading the timeline that comes of it.
+import calls { Seen }
+import server/backend { Staff, Tx, User }
+import ../share/callout { min_accounts }
+import ../share/timeline { Timeline }
+import ./access
+import ./state { Debrief, State }
+
+// `seen` is the number of accounts that were in, since someone may just have taken theirs back.
+export mutation close(staff: Staff, edit db: State, edit tx: Tx, id: Text, seen: Seen<Int>) {
+  debrief = access.debrief_to(:amend, db, staff, id)
+  count = db.handed_in_count(id, debrief)
+  seen.check_unchanged(
+    count,
+    message: "The number of accounts has just changed. Check it and try again.",
+  )
+  if debrief.stage is :draft or count < min_accounts {
+    fail calls.invalid(
+      "It takes {min_accounts} accounts to close, so that none can be singled out."
+    )
+  }
+
+  // Nobody can know a new id in advance, so nobody can arrange how ties will fall.
+  close_debrief(edit db, id, debrief, seed: tx.new_id())
+}
+
+pub fn close_debrief(edit db: State, id: Str, debrief: Debrief, seed: Str) {
+  claim db.timelines.row(id) is some(saved)
+    and is_permutation(saved.events, debrief.events)
+    and saved.follows_the_log()
+    and (every statement in saved.accepted { saved.satisfies(statement) })
+    and every conflict in saved.rejected { saved.justifies(conflict) }
+
+  merged = access.merge_accounts(db, id, debrief, seed)
+  db.timelines.insert(id, merged)
+  db.debriefs.put(id, Debrief { ..debrief, stage: :closed })
+}
+
+// It's none until the debrief is closed.
+export query timeline_of(user: User, db: State, id: Text) -> Timeline? {
+  _ = access.debrief(db, user, id)
+  db.timelines.get(id)
+}

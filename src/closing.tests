@@ -1,0 +1,100 @@
+import calls { Edit }
+import server/scenarios { TestClient }
+import ./brigade {
+  Brigade, on_scene, paged, power_off, water_on, with_open_debrief, with_three_accounts,
+}
+import ./crew
+import ./debriefs
+import ./event_list { Entry }
+import ./facilitating
+import ./main { play }
+import ./people { invited }
+import ./recalling
+
+pub fn timeline_for(member: TestClient, id: Str) -> Timeline {
+  member.send(Server.closing.timeline_of(id)) else panic("it's closed")
+}
+
+fn labels_in_order(merged: Timeline) -> List<Text> {
+  merged.order.map(placing => Text(merged.events[placing.event].label))
+}
+
+test "closing gives the whole brigade one timeline, with no names in it" with scenarios {
+  play(() => {
+    Brigade { id, fay, ann, .. } = with_three_accounts()
+    members = fay.send(Server.debriefs.one(id)).crew
+    expect fay.send(Server.closing.timeline_of(id)) is none
+    expect brigade.close(ann, id) fails e and e.kind is :forbidden
+    brigade.close(fay, id)
+    merged = timeline_for(invited("di").0, id)
+    expect labels_in_order(merged) == ["Paged", "On scene", "Power off", "Water on", "Roof falls"]
+    expect timeline_for(ann, id) == merged and timeline_for(fay, id) == merged
+
+    reply = fay.post_call(Server.closing.timeline_of(id))
+    for member in members {
+      expect not reply.contains(member.id) and not reply.contains("\"{member.name}")
+    }
+  })
+}
+
+test "two recruits outweigh a captain who is an admin, and says it three times" with scenarios {
+  play(() => {
+    ((cap, cap_id), (ann, ann_id), (bo, bo_id)) =
+      (invited("cap", :admin), invited("ann"), invited("bo"))
+    cap.send(Server.people.set_rank(cap_id, :captain))
+    for recruit_id in [copy ann_id, copy bo_id] {
+      cap.send(Server.people.set_rank(recruit_id, :recruit))
+    }
+
+    id = brigade.draft(
+      cap,
+      facilitating.shed_fire,
+      [Entry { label: "Water on" }, Entry { label: "Power off" }],
+      [cap_id, ann_id, bo_id],
+    )
+    brigade.open(cap, id)
+    brigade.hand_in(cap, id, [[1, 2], [1, 2], [1, 2]])
+    for recruit in [ann, bo] { brigade.hand_in(recruit, id, [[2, 1]]) }
+    brigade.close(cap, id)
+    expect labels_in_order(timeline_for(cap, id)) == ["Power off", "Water on"]
+  })
+}
+
+test "closing takes three accounts, and one that isn't handed in adds nothing" with scenarios {
+  play(() => {
+    Brigade { id, fay, ann, bo, cy } = with_open_debrief()
+    for member in [ann, bo] { brigade.hand_in(member, id, [[power_off, water_on]]) }
+    brigade.arrange(cy, id, [[on_scene, paged]])
+    expect brigade.close(fay, id) fails e and e.message.contains("It takes 3 accounts")
+
+    (di, di_id) = invited("di")
+    fay.send(Server.crew.add(id, di_id))
+    brigade.hand_in(di, id, [[power_off, water_on]])
+
+    // Disabling a member mustn't be a way to silence them.
+    fay.send(Server.people.set_disabled(di_id, true))
+    brigade.close(fay, id)
+    merged = timeline_for(fay, id)
+    expect merged.accepted.map(it => it.support) == [3] and merged.rejected.is_empty()
+  })
+}
+
+test "nothing about a closed debrief can be changed" with scenarios {
+  play(() => {
+    Brigade { id, fay, ann, .. } = with_three_accounts()
+    brigade.close(fay, id)
+    (first, callout) = (brigade.entries[0], facilitating.shed_fire)
+    for reply in [
+      fay.post_call(Server.closing.close(id, Seen.of(3))),
+      fay.post_call(Server.facilitating.open(id, brigade.plan_of(fay, id))),
+      fay.post_call(Server.facilitating.correct(id, Edit.of(callout, callout))),
+      fay.post_call(Server.facilitating.discard(id, Seen.of(:closed))),
+      fay.post_call(Server.event_list.add(id, Entry { label: "More" })),
+      fay.post_call(Server.event_list.update(id, paged, Edit.of(first, Entry { label: "Paged" }))),
+      fay.post_call(Server.crew.add(id, invited("di").1)),
+      ann.post_call(Server.recalling.take_back(id)),
+    ] {
+      expect reply.status() == 400 and reply.contains("closed")
+    }
+  })
+}
