@@ -89,3 +89,16 @@ fieldset[name=code] { display: contents }
   font-size: 0.8125rem;
   font-weight: 700;
 }
+
+.handed-in { width: 100%; font-weight: 600 }
+.handed-in progress { width: 100% }
+.reminder {
+  display: flex;
+  flex-wrap: wrap;
+  align-items: center;
+  gap: 1rem 2rem;
+  border-color: transparent;
+  background: var(--navy-wash);
+}
+.reminder > hgroup { flex: 2 1 14rem }
+.reminder > .handed-in { flex: 1 1 10rem }

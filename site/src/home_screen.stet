@@ -1,14 +1,16 @@
 // The first screen lists the brigade's debriefs.
 import fields
 import icons { Icon }
+import locale
 import time
 import extra/data_table { DataTable }
 import ../../share/callout { Stage }
 import ../../src/account
 import ../../src/debriefs { Summary }
 import ./callout_forms { NewDebriefDialog }
-import ./debrief_frame { StageBadge }
+import ./debrief_frame { StageBadge, when_and_where }
 import ./layout { Shell }
+import ./overview_screen { Progress }
 
 view HomeScreen() at "/" in Shell {
   live summaries = await Server.debriefs.list()
@@ -34,18 +36,45 @@ view HomeScreen() at "/" in Shell {
       </p>
     </div>
   } else {
+    for summary in @summaries if summary.stage is :open and summary.own_part is :not_handed_in {
+      <Reminder summary={summary}/>
+    }
     <DebriefTable summaries={@summaries}/>
   }
   if @is_creating { <NewDebriefDialog on.close={@is_creating = false}/> }
 }
 
-data Row { id: Text, title: Text, date: time.Date, place: Text, stage: Stage }
+view Reminder(summary: Summary) {
+  <div class="card reminder">
+    <hgroup><h2>{summary.callout.title}</h2><p>{when_and_where(summary.callout)}</p></hgroup>
+    <Progress summary={summary}/>
+    <a class="button primary" href="/debriefs/{summary.id}/account">"Give your account"</a>
+  </div>
+}
+
+data Row {
+  id: Text,
+  title: Text,
+  date: time.Date,
+  place: Text,
+  stage: Stage,
+  account_count: Int,
+  crew_size: Int,
+}
 
 Row is fields.Fields
 
 fn Row.new(summary: Summary) -> Row {
-  Summary { id, callout, stage, .. } = summary
-  Row { id, title: callout.title, date: callout.date, place: callout.place, stage }
+  Summary { id, callout, stage, account_count, crew_size, .. } = summary
+  Row {
+    id,
+    title: callout.title,
+    date: callout.date,
+    place: callout.place,
+    stage,
+    account_count,
+    crew_size,
+  }
 }
 
 fn Row.address(self) -> Href {
@@ -58,6 +87,7 @@ view DebriefTable(summaries: List<Summary>) {
     data_table.column("date", "Date"),
     data_table.column("place", "Place", cell_class: "wrap"),
     data_table.column("stage", "Stage", filter: true),
+    data_table.column("account_count", "Accounts"),
   ]
   live table = data_table.table(
     summaries.map(summary => Row(summary)),
@@ -70,7 +100,9 @@ view DebriefTable(summaries: List<Summary>) {
     view cell(row, field) {
       match field {
         "title" => <a class="row-link" href={row.address()}>{row.title}</a>
+        "date" => "{locale.date(row.date)}"
         "stage" => <StageBadge stage={row.stage}/>
+        "account_count" => if row.stage is not :draft { "{row.account_count} of {row.crew_size}" }
         else => "{@table.cell_text(row, field)}"
       }
     }

@@ -1,10 +1,82 @@
-// A debrief's first screen.
-import ../../src/debriefs
+// A debrief's first screen. While it's open, that shows how many accounts are in.
+import calls { Seen }
+import widgets/dialog
+import ../../share/callout { min_accounts }
+import ../../src/closing
+import ../../src/debriefs { Overview, Summary }
 import ./crew_views { CrewList }
 import ./debrief_frame { DebriefFrame }
 
 view OverviewScreen(id: Text) at "/debriefs/{id}" in DebriefFrame {
   live overview = await Server.debriefs.one(id)
 
-  <section class="stack"><h2>"Crew"</h2><CrewList crew={@overview.crew}/></section>
+  match @overview.summary.stage {
+    :draft => <p class="empty">
+      "This is still a draft." <a href="/debriefs/{id}/setup">"Go on setting it up"</a>
+    </p>
+    :open => <Collecting overview={@overview}/>
+    :closed => <p class="empty">"This debrief has closed."</p>
+  }
+}
+
+view Collecting(overview: Overview) {
+  live summary = overview.summary
+
+  <div class="with-sidebar">
+    <div class="stack">
+      <div class="card stack">
+        <hgroup><h2>"Accounts"</h2><p>"Nobody is shown whose are in, or what they say."</p></hgroup>
+        <Progress summary={@summary}/>
+        match @summary.own_part {
+          :not_on_crew => <p class="muted">
+            "You aren't listed on this crew. You'll see the timeline once the debrief closes."
+          </p>
+          :not_handed_in => <a class="button primary" href="/debriefs/{@summary.id}/account">
+            "Give your account"
+          </a>
+          :handed_in => <p class="status success">
+            "Yours is in. Try not to compare notes until the debrief closes."
+          </p>
+        }
+      </div>
+      if overview.may_facilitate { <Closing summary={@summary}/> }
+    </div>
+    <div class="stack"><h2>"Crew"</h2><CrewList crew={overview.crew}/></div>
+  </div>
+}
+
+pub view Progress(summary: Summary) {
+  <label class="handed-in">
+    "{summary.account_count} of {summary.crew_size} handed in"
+    <progress value="{summary.account_count}" max="{summary.crew_size}"></progress>
+  </label>
+}
+
+view Closing(summary: Summary) {
+  action close() {
+    skip if running
+
+    count = summary.account_count
+    detail = "The timeline will be made from {count} of {summary.crew_size} accounts. It can't be reopened."
+    if await dialog.confirm("Close this debrief?", detail, accept: "Close it") {
+      // allow(unchecked-edit): this is the count that the question showed.
+      await Server.closing.close(summary.id, Seen.of(count))
+    }
+  }
+
+  <div class="card stack">
+    <hgroup>
+      <h2>"Closing"</h2>
+      <p>
+        "Check the log times first, since closing is final. It takes at least {min_accounts} accounts, so that none can be singled out."
+      </p>
+    </hgroup>
+    <button
+      class.primary={summary.own_part is not :not_handed_in}
+      disabled={summary.account_count < min_accounts}
+      on.click={close()}
+    >
+      "Close and merge"
+    </button>
+  </div>
 }
