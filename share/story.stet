@@ -1,0 +1,93 @@
+// A timeline as it's read: its events numbered in order, with the evidence for each step.
+import ./events { Event }
+import ./precedence { strength }
+import ./timeline { Conflict, Placing, Timeline }
+
+// Why one event is shown before another. `against` counts the accounts that say the opposite.
+pub type Evidence = logged(against: Int) | recalled(support: Int, against: Int) | unsettled
+
+// An event's `number` could be anything from `lowest` to `highest`, for all that's settled.
+// `onward` is about the step to the next stop in the same list, if there is one.
+pub data Stop { key number: Int, event: Event, lowest: Int, highest: Int, onward: Evidence? }
+
+// `support` accounts put the last event of `chain` before its first.
+pub data Dispute { key index: Int, support: Int, chain: List<Stop>, verdict: Verdict }
+
+pub table Verdict | label: Str {
+  logged          | "The radio log says otherwise"
+  outweighed      | "Outweighed"
+  toss_up         | "Toss-up, settled by lot"
+}
+
+// Neither the log nor any account ties an `unplaced` event to another.
+pub data Story { stops: List<Stop>, unplaced: List<Event>, disputes: List<Dispute> }
+
+pub fn Story.new(merged: Timeline) -> Story {
+  placed = merged.order.filter(placing => not is_unplaced(merged, placing))
+  unplaced = merged.order.filter(placing => is_unplaced(merged, placing))
+  Story {
+    stops: stops_along(merged, placed, placed.map(placing => placing.event)),
+    unplaced: unplaced.map(placing => merged.events[placing.event]),
+    disputes: disputes_in(merged, placed),
+  }
+}
+
+fn is_unplaced(merged: Timeline, placing: Placing) -> Bool {
+  placing.earliest == 0 and placing.latest == merged.order.size - 1
+}
+
+fn stops_along(merged: Timeline, placed: [Placing], path: [Int]) -> List<Stop> {
+  unplaced_count = merged.order.size - placed.size
+  List.filled_by(path.size, step => {
+    at = placed.find_where(placing => placing.event == path[step])
+      else panic("it's linked to another")
+    Stop {
+      number: at + 1,
+      event: merged.events[path[step]],
+      lowest: placed[at].earliest + 1,
+      highest: placed[at].latest + 1 - unplaced_count,
+      onward: path.get(step + 1).map(next => evidence(merged, path[step], next)),
+    }
+  })
+}
+
+fn evidence(merged: Timeline, earlier: Int, later: Int) -> Evidence {
+  opposite = merged.rejected.first_where(
+    it => it.statement.earlier == later and it.statement.later == earlier
+  )
+  against = opposite?.statement.support else 0
+  if merged.events[earlier].is_logged_before(merged.events[later]) { return :logged(against) }
+  statement = merged.accepted.first_where(it => it.earlier == earlier and it.later == later)
+    else return :unsettled
+  :recalled(statement.support, against)
+}
+
+// The best supported come first, since they most need talking through.
+fn disputes_in(merged: Timeline, placed: [Placing]) -> List<Dispute> {
+  var disputes = List<Dispute>()
+  for index, conflict in merged.rejected {
+    var path = conflict.chain.map(link => link.earlier)
+    path.push(conflict.statement.earlier)
+    chain = stops_along(merged, placed, path)
+    disputes.push(Dispute {
+      index,
+      support: conflict.statement.support,
+      chain,
+      verdict: verdict_on(conflict),
+    })
+  }
+
+  disputes.sorted_by(dispute => (-dispute.support, dispute.start().number, dispute.end().number))
+}
+
+fn verdict_on(conflict: Conflict) -> Verdict {
+  if conflict.chain.all(link => link.basis is :radio_log) { return :logged }
+  if strength(conflict.chain) > conflict.statement.support { :outweighed } else { :toss_up }
+}
+
+pub fn Dispute.start(self) -> Stop { @chain[0] }
+pub fn Dispute.end(self) -> Stop { @chain[@chain.size - 1] }
+
+pub fn Dispute.is_about(self, number: Int) -> Bool {
+  @start().number == number or @end().number == number
+}

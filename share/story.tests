@@ -1,0 +1,35 @@
+import ./timeline { merged }
+
+fn spelled(stops: [Stop]) -> Text { stops.map(stop => stop.event.label).join("") }
+
+test "each step says what it rests on, and how many had it the other way" {
+  story = Story(merged("abcd", ["bacd", "bcd", "bdc"], log: "ab"))
+  expect spelled(story.stops) == "abcd"
+  expect story.stops.filter_map(stop => stop.onward)
+    == [:logged(1), :recalled(3, 0), :recalled(2, 1)]
+  expect story.disputes.map(dispute => dispute.verdict) == [:logged, :outweighed]
+}
+
+test "an event that nobody placed gets no number, and widens no other's range" {
+  story = Story(merged("zabcd", ["abd", "acd"]))
+  expect story.unplaced.map(event => event.label) == ["z"]
+  expect story.stops.map(stop => (stop.lowest, stop.highest)) == [(1, 1), (2, 3), (2, 3), (4, 4)]
+  expect story.stops[1].onward == :unsettled
+}
+
+test "a statement is a toss-up if the chain's weakest link is no better supported" {
+  story = Story(merged("abc", ["ab", "ab", "bc", "ca"]))
+  expect story.disputes.map(dispute => (spelled(dispute.chain), dispute.verdict))
+    == [("abc", :toss_up)]
+}
+
+test "a tie isn't a toss-up if a stronger chain had already settled it" {
+  story = Story(merged(each("abc", "cba"), ["ab", "ab", "bc", "bc", "ac", "ca"]))
+  expect story.disputes.map(dispute => (spelled(dispute.chain), dispute.verdict))
+    == [("abc", :outweighed)]
+}
+
+test "the best supported dispute comes first" {
+  story = Story(merged("abc", ["ba", "cb", "cb"], log: "abc"))
+  expect story.disputes.map(dispute => dispute.support) == [2, 1]
+}
