@@ -52,7 +52,7 @@ fn stops_along(merged: Timeline, placed: [Placing], path: [Int]) -> List<Stop> {
 }
 
 fn evidence(merged: Timeline, earlier: Int, later: Int) -> Evidence {
-  opposite = merged.rejected.first_where(
+  opposite: read Conflict? = merged.rejected.first_where(
     it => it.statement.earlier == later and it.statement.later == earlier
   )
   against = opposite?.statement.support else 0

@@ -102,3 +102,4 @@ fieldset[name=code] { display: contents }
 }
 .reminder > hgroup { flex: 2 1 14rem }
 .reminder > .handed-in { flex: 1 1 10rem }
+.pin.logged { background: var(--primary-text); color: var(--background); print-color-adjust: exact }

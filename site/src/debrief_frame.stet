@@ -48,7 +48,9 @@ pub view DebriefFrame(id: Text, children: view()) at "/debriefs/{id}" in Shell {
     selected={@current}
     on.select={router.push(value.address(id))}
   >
-    view label(tab) { {tab.label} }
+    view label(tab) {
+      if tab is :overview and @overview.summary.stage is :closed { "Timeline" } else { {tab.label} }
+    }
   </tabs.Tabs>
   <tabs.Panel id="debrief" class="stack debrief">children()</tabs.Panel>
 }

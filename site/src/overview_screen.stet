@@ -1,4 +1,5 @@
-// A debrief's first screen. While it's open, that shows how many accounts are in.
+// A debrief's first screen. While it's open, that shows how many accounts are in, and after that it
+// has the timeline.
 import calls { Seen }
 import widgets/dialog
 import ../../share/callout { min_accounts }
@@ -6,16 +7,20 @@ import ../../src/closing
 import ../../src/debriefs { Overview, Summary }
 import ./crew_views { CrewList }
 import ./debrief_frame { DebriefFrame }
+import ./story_view { StoryView }
 
 view OverviewScreen(id: Text) at "/debriefs/{id}" in DebriefFrame {
   live overview = await Server.debriefs.one(id)
+  live merged = await Server.closing.timeline_of(id)
 
   match @overview.summary.stage {
     :draft => <p class="empty">
       "This is still a draft." <a href="/debriefs/{id}/setup">"Go on setting it up"</a>
     </p>
     :open => <Collecting overview={@overview}/>
-    :closed => <p class="empty">"This debrief has closed."</p>
+    :closed => if @merged is some(merged) {
+      <StoryView merged={merged} date={@overview.summary.callout.date}/>
+    }
   }
 }
 

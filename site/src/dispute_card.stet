@@ -1,0 +1,22 @@
+// One rejected statement, beside the chain that it contradicts.
+import time
+import ../../share/story { Dispute, Stop }
+import ./timeline_view { EventName, Pin, Step }
+
+pub view DisputeCard(dispute: Dispute, account_count: Int, date: time.Date, ...article) {
+  <article class="dispute" tabindex="0" ...>
+    <div class="claimed">
+      <h3>"{dispute.support} of {account_count} recalled"</h3>
+      <p><Pin stop={dispute.end()}/><span class="label">{dispute.end().event.label}</span></p>
+      <div class="between"><small class="muted">"came before"</small></div>
+      <p><Pin stop={dispute.start()}/><span class="label">{dispute.start().event.label}</span></p>
+    </div>
+    <div class="chain">
+      <h3>{dispute.verdict.label}</h3>
+      for stop in dispute.chain {
+        <p><Pin stop={stop}/><EventName happening={stop.event} date={date}/></p>
+        if stop.onward is some(evidence) { <div class="between"><Step evidence={evidence}/></div> }
+      }
+    </div>
+  </article>
+}

@@ -1,0 +1,7 @@
+.story { display: grid; grid-template-columns: minmax(0, 1fr); align-items: start; gap: 2.5rem }
+
+/* The timeline stays in view while the room goes down the list beside it. */
+@media screen and (width >= 60rem) {
+  .story { grid-template-columns: minmax(0, 5fr) minmax(0, 6fr) }
+  .order { position: sticky; top: 4.5rem; max-height: calc(100dvh - 5.5rem); overflow-y: auto }
+}

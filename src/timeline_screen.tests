@@ -1,0 +1,79 @@
+// Reading a closed debrief. The answers were worked out by hand from `with_three_accounts`.
+import test_tabs { BrowserTab, css }
+import server/scenarios
+import ./brigade { Brigade, on_scene, power_off, water_on, with_open_debrief, with_three_accounts }
+import ./main { play }
+
+fn closed_tab() -> BrowserTab {
+  Brigade { id, fay, .. } = with_three_accounts()
+  brigade.close(fay, id)
+  fay.open_tab("/debriefs/{id}")
+}
+
+test "the timeline shows the order, what each step rests on, and no names"
+    with scenarios, test_tabs {
+  play(() => {
+    tab = closed_tab()
+    expect tab.texts(css(".stats dd")) == ["3", "2", "6", "2"]
+    expect tab.texts(css(".stop .label"))
+      == ["Paged", "On scene", "Power off", "Water on", "Roof falls"]
+    expect tab.texts(css(".stop .log-time")) == ["23:58", "00:06 Feb 27"]
+    expect tab.texts(css(".stop .step")) == [
+      "then, by the radio log",
+      "then, by 3 accounts",
+      "then, by 2 accounts (1 against)",
+      "then, by 2 accounts",
+    ]
+    for name in ["ann", "bo", "cy"] { expect not tab.is_visible(name) }
+  })
+}
+
+test "each rejected statement is beside its chain, and has an arc" with scenarios, test_tabs {
+  play(() => {
+    tab = closed_tab()
+    expect tab.texts(css(".dispute h3"))
+      == ["1 of 3 recalled", "Outweighed", "1 of 3 recalled", "Outweighed"]
+    expect tab.texts(css(".claimed .label")) == ["Roof falls", "Paged", "Water on", "Power off"]
+    expect tab.texts(css(".chain .label"))
+      == ["Paged", "On scene", "Roof falls", "Power off", "Water on"]
+    expect tab.texts(css(".chain .step"))
+      == ["then, by the radio log", "then, by 2 accounts", "then, by 2 accounts (1 against)"]
+
+    pins = tab.bounding_boxes(css(".stop .pin")).map(pin => pin.y + pin.height / 2.0)
+    pin_at = tab.bounding_boxes(css(".arc")).map(
+      arc => (
+        pins.find_where(y => (y - arc.y).abs() < 2.0) else 99,
+        pins.find_where(y => (y - arc.y - arc.height).abs() < 2.0) else 99,
+      )
+    )
+    expect pin_at == [(0, 4), (2, 3)]
+  })
+}
+
+test "pointing at a statement traces its chain, and picking an event narrows the list"
+    with scenarios, test_tabs {
+  play(() => {
+    tab = closed_tab()
+    tab.hover(css(".dispute:first-of-type"))
+    expect tab.texts(css(".stop.traced .pin")) == ["1", "2", "5"]
+    tab.click(css(".stop button", text: "Water on"))
+    expect tab.texts(css(".claimed .label")) == ["Water on", "Power off"]
+    expect tab.is_visible("Showing 1 of 2, about event 4.")
+    tab.click("Show all")
+    expect tab.count(css(".dispute")) == 2
+  })
+}
+
+test "the timeline admits what nobody's account settles" with scenarios, test_tabs {
+  play(() => {
+    Brigade { id, fay, ann, bo, cy } = with_open_debrief()
+    brigade.hand_in(ann, id, [[on_scene, power_off]])
+    for member in [bo, cy] { brigade.hand_in(member, id, [[on_scene, water_on]]) }
+    brigade.close(fay, id)
+    tab = ann.open_tab("/debriefs/{id}")
+    expect tab.texts(css(".stop .badge")) == ["Could be 3 to 4", "Could be 3 to 4"]
+    expect tab.texts(css(".stop .step"))[2] == "nothing settles which came first"
+    expect tab.texts(css(".unplaced li")) == ["Roof falls"]
+    expect tab.is_visible("No account contradicts another, or the radio log.")
+  })
+}
