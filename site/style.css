@@ -72,7 +72,7 @@ fieldset[name=code] { display: contents }
   border-radius: var(--radius);
   background: var(--navy-wash);
 }
-.notice > svg { width: 1.5rem; height: 1.5rem; color: var(--primary-text) }
+.notice > svg, .point > svg { width: 1.5rem; height: 1.5rem; color: var(--primary-text) }
 .notice > hgroup { flex: 1 1 14rem }
 
 /* An event's position in an order. */

@@ -3,6 +3,7 @@ import test_tabs { BrowserTab, css }
 import server/scenarios
 import ./brigade { Brigade, on_scene, power_off, water_on, with_open_debrief, with_three_accounts }
 import ./main { play }
+import ./people { invited }
 
 fn closed_tab() -> BrowserTab {
   Brigade { id, fay, .. } = with_three_accounts()
@@ -75,5 +76,18 @@ test "the timeline admits what nobody's account settles" with scenarios, test_ta
     expect tab.texts(css(".stop .step"))[2] == "nothing settles which came first"
     expect tab.texts(css(".unplaced li")) == ["Roof falls"]
     expect tab.is_visible("No account contradicts another, or the radio log.")
+  })
+}
+
+test "the guide's example has a close call, a longer chain and a clash with the log"
+    with scenarios, test_tabs {
+  play(() => {
+    tab = invited("ann").0.open_tab("/")
+    tab.click("See an example")
+    expect tab.texts(css(".claimed h3"))
+      == ["2 of 6 recalled", "1 of 6 recalled", "1 of 6 recalled"]
+    expect tab.texts(css(".chain h3"))
+      == ["Outweighed", "Outweighed", "The radio log says otherwise"]
+    expect tab.texts(css(".chain .pin")) == ["3", "4", "2", "3", "5", "6", "7"]
   })
 }

@@ -34,6 +34,7 @@ view HomeScreen() at "/" in Shell {
       <p>
         "After a callout, a facilitator lists what happened and asks the crew for their accounts."
       </p>
+      <a href="/guide">"See an example"</a>
     </div>
   } else {
     for summary in @summaries if summary.stage is :open and summary.own_part is :not_handed_in {

@@ -43,6 +43,9 @@ pub view Shell(children: view()) in Layout {
             <Icon name={icons.users}/>"Brigade"
           </a>
         }
+        <a href="/guide" aria-current={if @section == "guide" { "page" }}>
+          <Icon name={icons.book_open}/>"How it works"
+        </a>
         <a href="/settings" aria-current={if @section == "settings" { "page" }}>
           <Icon name={icons.settings}/>"Settings"
         </a>
