@@ -91,3 +91,20 @@ pub fn Dispute.end(self) -> Stop { @chain[@chain.size - 1] }
 pub fn Dispute.is_about(self, number: Int) -> Bool {
   @start().number == number or @end().number == number
 }
+
+pub fn Stop.leeway(self) -> Text {
+  word = if @highest == @lowest + 1 { "or" } else { "to" }
+  "{ordinal(@lowest)} {word} {ordinal(@highest)}"
+}
+
+fn ordinal(number: Int) -> Text {
+  ending = match number % 10 {
+    _ if 11 <= number <= 13 => "th"
+    1 => "st"
+    2 => "nd"
+    3 => "rd"
+    else => "th"
+  }
+
+  "{number}{ending}"
+}

@@ -33,3 +33,9 @@ test "the best supported dispute comes first" {
   story = Story(merged("abc", ["ba", "cb", "cb"], log: "abc"))
   expect story.disputes.map(dispute => dispute.support) == [2, 1]
 }
+
+test "a range of positions is put in words" {
+  stop = copy Story(merged("ab", ["ab"])).stops[0]
+  expect Stop { ..stop, lowest: 1, highest: 2 }.leeway() == "1st or 2nd"
+  expect Stop { ..stop, lowest: 12, highest: 23 }.leeway() == "12th to 23rd"
+}

@@ -6,11 +6,19 @@
 /* Navy is for what's settled, so that the orange of a conflict stands out. */
 :root {
   --font-size: 0.9375rem;
+  --chevrons: repeating-linear-gradient(-45deg, #f6c431 0 1rem, #d9480f 1rem 2rem);
+  --navy: #12283f;
   --navy-wash: color-mix(in srgb, var(--primary-text) 9%, var(--background));
   --ember: light-dark(#b4400b, #fb9a5b);
   --ember-wash: light-dark(#fff3ea, #37210f);
 }
 
+.shell > header {
+  --background: var(--navy);
+  border-bottom: 4px solid;
+  border-image: var(--chevrons) 4;
+  background: var(--navy);
+}
 .brand svg { background: #d9480f; color: white }
 .short-form { max-width: 28rem }
 
@@ -21,8 +29,8 @@
   justify-content: center;
   padding: clamp(1.5rem, 6vw, 5rem);
   border-bottom: 0.75rem solid;
-  border-image: repeating-linear-gradient(-45deg, #f6c431 0 1rem, #d9480f 1rem 2rem) 12;
-  background: #12283f;
+  border-image: var(--chevrons) 12;
+  background: var(--navy);
   color: #dbe6f2;
   font-size: 1.125rem;
 }
@@ -41,6 +49,8 @@
 .sign-in-again::backdrop { background: var(--background) }
 fieldset[name=code] { display: contents }
 
+.crew > li, .recalled > li { align-items: center }
+.row-link { font-weight: 600 }
 .label { overflow-wrap: anywhere }
 .log-time {
   display: inline-flex;

@@ -33,7 +33,7 @@ test "each rejected statement is beside its chain, and has an arc" with scenario
   play(() => {
     tab = closed_tab()
     expect tab.texts(css(".dispute h3"))
-      == ["1 of 3 recalled", "Outweighed", "1 of 3 recalled", "Outweighed"]
+      == ["Rejected: 1 of 3 recalled", "Outweighed", "Rejected: 1 of 3 recalled", "Outweighed"]
     expect tab.texts(css(".claimed .label")) == ["Roof falls", "Paged", "Water on", "Power off"]
     expect tab.texts(css(".chain .label"))
       == ["Paged", "On scene", "Roof falls", "Power off", "Water on"]
@@ -72,7 +72,7 @@ test "the timeline admits what nobody's account settles" with scenarios, test_ta
     for member in [bo, cy] { brigade.hand_in(member, id, [[on_scene, water_on]]) }
     brigade.close(fay, id)
     tab = ann.open_tab("/debriefs/{id}")
-    expect tab.texts(css(".stop .badge")) == ["Could be 3 to 4", "Could be 3 to 4"]
+    expect tab.texts(css(".stop .badge")) == ["3rd or 4th", "3rd or 4th"]
     expect tab.texts(css(".stop .step"))[2] == "nothing settles which came first"
     expect tab.texts(css(".unplaced li")) == ["Roof falls"]
     expect tab.is_visible("No account contradicts another, or the radio log.")
@@ -85,7 +85,7 @@ test "the guide's example has a close call, a longer chain and a clash with the 
     tab = invited("ann").0.open_tab("/")
     tab.click("See an example")
     expect tab.texts(css(".claimed h3"))
-      == ["2 of 6 recalled", "1 of 6 recalled", "1 of 6 recalled"]
+      == ["Rejected: 2 of 6 recalled", "Rejected: 1 of 6 recalled", "Rejected: 1 of 6 recalled"]
     expect tab.texts(css(".chain h3"))
       == ["Outweighed", "Outweighed", "The radio log says otherwise"]
     expect tab.texts(css(".chain .pin")) == ["3", "4", "2", "3", "5", "6", "7"]

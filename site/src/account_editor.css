@@ -12,3 +12,4 @@
 .choices .plain:hover { background: var(--muted) }
 .choices :global(svg) { flex: none; color: var(--primary-text) }
 .label { flex: 1 }
+.pin { margin-inline-end: 0.4rem }

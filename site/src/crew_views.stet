@@ -51,8 +51,7 @@ pub view CrewPicker(overview: Overview, candidates: List<Member>) {
     }
   }
 
-  <h2>"Crew"</h2>
-  <p class="muted">"Only those who attended can give an account."</p>
+  <hgroup><h2>"Crew"</h2><p>"Only those who attended can give an account."</p></hgroup>
   <MultiSelect
     aria-label="Add to the crew"
     placeholder="Add a member"

@@ -7,14 +7,15 @@
   break-inside: avoid;
 }
 .dispute:hover { border-color: var(--ember) }
-.dispute > div { padding: 0.9rem 1rem 1rem }
+.dispute > div { margin: 0; padding: 0.9rem 1rem 1rem }
 .claimed { background: var(--ember-wash) }
 
 h3 { margin-bottom: 0.6rem; color: var(--primary-text); font-size: 0.875rem }
 .claimed h3 { color: var(--ember) }
-p { display: flex; align-items: center; gap: 0.6rem; line-height: 1.3 }
+p { display: flex; align-items: center; gap: 0.6rem; margin: 0; line-height: 1.3 }
 
 .between {
+  margin-block: 0;
   margin-inline-start: calc(0.875rem - 1px);
   padding-block: 0.2rem;
   padding-inline-start: 1.4rem;

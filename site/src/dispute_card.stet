@@ -6,7 +6,7 @@ import ./timeline_view { EventName, Pin, Step }
 pub view DisputeCard(dispute: Dispute, account_count: Int, date: time.Date, ...article) {
   <article class="dispute" tabindex="0" ...>
     <div class="claimed">
-      <h3>"{dispute.support} of {account_count} recalled"</h3>
+      <h3>"Rejected: {dispute.support} of {account_count} recalled"</h3>
       <p><Pin stop={dispute.end()}/><span class="label">{dispute.end().event.label}</span></p>
       <div class="between"><small class="muted">"came before"</small></div>
       <p><Pin stop={dispute.start()}/><span class="label">{dispute.start().event.label}</span></p>

@@ -11,10 +11,12 @@ import ./layout { Field }
 import ./log_time { LoggedAt, day_name }
 
 pub view EventEditor(summary: Summary, events: List<Listed>) {
-  <h2>"Events"</h2>
-  <p class="muted">
-    "Word each one without blame or hints such as “then”. Each of the crew gets them in a different order, without the times."
-  </p>
+  <hgroup>
+    <h2>"Events"</h2>
+    <p>
+      "Word each one without blame or hints such as “then”. Each of the crew gets them in a different order, without the times."
+    </p>
+  </hgroup>
   if events.is_empty() {
     <p class="empty">"List what happened, such as “First water on the fire”."</p>
   }

@@ -32,7 +32,7 @@ pub view Shell(children: view()) in Layout {
   task live { await Server.follow_changes() }
 
   <div class="shell">
-    <header>
+    <header class="dark">
       <a class="brand" href="/"><Icon name={icons.flame}/>"Brigade Debrief"</a>
       <nav>
         <a href="/" aria-current={if @section == "debriefs" { "page" }}>

@@ -5,3 +5,6 @@
   .story { grid-template-columns: minmax(0, 5fr) minmax(0, 6fr) }
   .order { position: sticky; top: 4.5rem; max-height: calc(100dvh - 5.5rem); overflow-y: auto }
 }
+
+.stats { padding: 1rem 1.25rem; border-radius: var(--radius); background: var(--navy-wash) }
+.stats > div { padding: 0; border: 0 }

@@ -17,7 +17,7 @@ pub view StoryView(merged: Timeline, date: time.Date) {
   <div class="story">
     <div class="stack order">
       <hgroup>
-        <h2>"What happened"</h2>
+        <h2>"The merged order"</h2>
         <p>"Each arc is a rejected statement. Pick an event to see just its own."</p>
       </hgroup>
       <TimelineView

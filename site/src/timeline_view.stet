@@ -31,7 +31,7 @@ pub view TimelineView(
             <EventName happening={stop.event} date={date}/>
           </button>
           if stop.lowest < stop.highest {
-            <span class="badge">"Could be {stop.lowest} to {stop.highest}"</span>
+            <span class="badge">{stop.leeway()}</span>
           }
           if stop.onward is some(evidence) { <Step evidence={evidence}/> }
         </div>
