@@ -3,6 +3,7 @@ import test_tabs { BrowserTab, css }
 import server/scenarios { kill, start, wait }
 import ./brigade {
   Brigade, paged, power_off, roof_falls, seen_account, water_on, with_open_debrief,
+  with_three_accounts,
 }
 import ./main { play }
 
@@ -61,5 +62,20 @@ test "quick moves are each saved once on a bad line, and outlast a restart"
     kill()
     start([])
     expect seen_account(ann, id).value.sequences == [[paged, water_on, roof_falls]]
+  })
+}
+
+test "after closing, each member sees which of their own statements were rejected"
+    with scenarios, test_tabs {
+  play(() => {
+    Brigade { id, fay, ann, bo, cy } = with_three_accounts()
+    brigade.close(fay, id)
+    address = "/debriefs/{id}/account"
+    expect ann.open_tab(address).texts(css(".claimed .label")) == ["Water on", "Power off"]
+    expect cy.open_tab(address).texts(css(".claimed .label")) == ["Roof falls", "Paged"]
+    expect bo.open_tab(address).is_visible("The timeline agrees with everything that you said.")
+
+    timelines = [ann, bo].map(member => member.open_tab("/debriefs/{id}").texts(css("main")))
+    expect timelines[0] == timelines[1]
   })
 }

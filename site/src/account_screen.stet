@@ -1,15 +1,21 @@
 // A member's own account of a callout.
 import icons { Icon }
 import locale
+import time
 import ../../share/events { Event, EventId }
+import ../../share/story { Story }
+import ../../share/timeline { Timeline }
+import ../../src/closing
 import ../../src/debriefs
 import ../../src/recalling { OwnAccount }
 import ./account_editor { AccountEditor }
 import ./debrief_frame { DebriefFrame }
+import ./dispute_card { DisputeCard }
 
 view AccountScreen(id: Text) at "/debriefs/{id}/account" in DebriefFrame {
   live overview = await Server.debriefs.one(id)
   live account = await Server.recalling.mine(id)
+  live merged = await Server.closing.timeline_of(id)
 
   match (@overview.summary.stage, @account.is_handed_in) {
     (:draft, _) => <p class="empty">"This debrief isn't open for accounts yet."</p>
@@ -26,9 +32,12 @@ view AccountScreen(id: Text) at "/debriefs/{id}/account" in DebriefFrame {
     (:closed, true) => {
       <Notice
         title="Your account was counted"
-        detail="It's still the case that only you can see it."
+        detail="Only you can see this tab, so keep it off a shared screen."
       />
       <SavedAccount account={@account}/>
+      if @merged is some(merged) {
+        <OwnDisputes account={@account} merged={merged} date={@overview.summary.callout.date}/>
+      }
     }
     (:closed, false) => {
       <Notice
@@ -70,5 +79,25 @@ view SavedAccount(account: OwnAccount) {
   </div>
   if not @left_out.is_empty() {
     <p class="muted">"You left out {locale.list(@left_out.map(event => "“{event.label}”"))}."</p>
+  }
+}
+
+// This is kept off the timeline's own tab, which may be on a projector.
+view OwnDisputes(account: OwnAccount, merged: Timeline, date: time.Date) {
+  live own = Story(merged).disputes
+    .filter(dispute => account.recollection.says(dispute.end().event.id, dispute.start().event.id))
+
+  <hgroup>
+    <h2>"Where yours differs"</h2>
+    <p>
+      if @own.is_empty() {
+        "The timeline agrees with everything that you said."
+      } else {
+        "You may have seen something that the others missed. Whether you say so is up to you."
+      }
+    </p>
+  </hgroup>
+  for dispute in @own {
+    <DisputeCard dispute={dispute} account_count={merged.account_count} date={date}/>
   }
 }
