@@ -17,3 +17,6 @@ pub table Stage | label: Str {
   open          | "Open"
   closed        | "Closed"
 }
+
+pub type LessonText = Text
+  where not it.is_blank() and it.char_count() <= 500, "Write a lesson of up to 500 characters."

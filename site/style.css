@@ -113,3 +113,7 @@ fieldset[name=code] { display: contents }
 .reminder > hgroup { flex: 2 1 14rem }
 .reminder > .handed-in { flex: 1 1 10rem }
 .pin.logged { background: var(--primary-text); color: var(--background); print-color-adjust: exact }
+
+@media print {
+  .screen-only, .shell > header, [role="tablist"] { display: none }
+}

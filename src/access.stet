@@ -61,14 +61,16 @@ pub fn own_recollection(db: State, user: User, id: Str) -> Recollection {
 
 // To amend a debrief is to add to it or correct a fact. To rework it is to change something that an
 // account may already rest on.
-pub type Task = read | amend | rework
+pub type Task = read | amend | rework | draw_lessons
 
 // Why a task can't be done at this stage, or none if it can. The first row that matches wins.
 table refusal(task: Task, stage: Stage) -> Str? {
-  :read   | _       => none
-  _       | :closed => "This debrief has been closed, so it can't be changed."
-  :rework | :open   => "This debrief is open, so nothing can be reworded or removed."
-  _       | _       => none
+  :read         | _       => none
+  :draw_lessons | :closed => none
+  :draw_lessons | _       => "Lessons wait until the debrief has closed, so that they steer nobody."
+  _             | :closed => "This debrief has been closed, so it can't be changed."
+  :rework       | :open   => "This debrief is open, so nothing can be reworded or removed."
+  _             | _       => none
 }
 
 pub fn check_stage(task: Task, debrief: Debrief) {

@@ -19,6 +19,7 @@ test "each route keeps users apart" with scenarios {
     :shared("/_calls/account/join"),
     :shared("/_calls/reset/*"),
     :shared("/_calls/debriefs/*"),
+    :shared("/_calls/lessons/list"),
     :shared("/_calls/closing/timeline_of"),
   ])
 }
@@ -63,7 +64,7 @@ fn set_up_users(name: Str) -> Customer {
     staff: [copy admin, copy clerk],  // They may see every user's data.
     staff_only: [
       "/_calls/people/*", "/_calls/facilitating/*", "/_calls/event_list/*", "/_calls/crew/*",
-      "/_calls/closing/close",
+      "/_calls/closing/close", "/_calls/lessons/add", "/_calls/lessons/remove",
     ],
     refused: [(signed_out, "/_calls/account/my_name"), (clerk, only_for_admins)],
     leavers: [(leaver, admin.new_call(Server.people.set_disabled(leaver_id, true)))],

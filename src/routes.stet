@@ -8,6 +8,7 @@ import ./crew
 import ./debriefs
 import ./event_list
 import ./facilitating
+import ./lessons
 import ./people
 import ./recalling
 import ./reset
@@ -28,6 +29,7 @@ pub fn add(edit router: backend.Router) {
   debriefs.add_routes(edit router)
   event_list.add_routes(edit router)
   facilitating.add_routes(edit router)
+  lessons.add_routes(edit router)
   people.add_routes(edit router)
   recalling.add_routes(edit router)
   reset.add_routes(edit router)

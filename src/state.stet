@@ -4,7 +4,7 @@ import server/members
 import server/private_rows { Private }
 import server/saved_state
 import server/store
-import ../share/callout { Callout, Stage }
+import ../share/callout { Callout, LessonText, Stage }
 import ../share/events { Event, EventId }
 import ../share/ranks { Rank }
 import ../share/recollection { Recollection }
@@ -30,10 +30,11 @@ pub data Account { recollection: Private<Recollection>, is_handed_in: Bool }
 pub type State {
   // By user id. Show these to others, and not email addresses.
   pub names: store.Table<Text, UserName> = store.Table(),
-  pub ranks: store.Table<Text, Rank> = store.Table(),                // by user id
-  pub debriefs: store.Table<Text, Debrief> = store.Table(),          // by id
-  pub accounts: store.Table<(Text, Text), Account> = store.Table(),  // by debrief and author
-  pub timelines: store.Table<Text, Timeline> = store.Table(),        // by debrief
+  pub ranks: store.Table<Text, Rank> = store.Table(),                  // by user id
+  pub debriefs: store.Table<Text, Debrief> = store.Table(),            // by id
+  pub accounts: store.Table<(Text, Text), Account> = store.Table(),    // by debrief and author
+  pub timelines: store.Table<Text, Timeline> = store.Table(),          // by debrief
+  pub lessons: store.Table<(Text, Text), LessonText> = store.Table(),  // by debrief and id
 }
 
 pub State is store.Tables
@@ -68,7 +69,7 @@ pub State is saved_state.Stored {
   // nothing is saved. Those that have a `proved require` are also proved for every mutation.
   fn rules(before: State, after: State, edit tx: saved_state.Tx) {
     // A new table won't compile until it's listed here. Give it a rule, or write `name: _`.
-    State { names, ranks, debriefs, accounts, timelines } = after
+    State { names, ranks, debriefs, accounts, timelines, lessons } = after
 
     only_own_name = names.all_changes(before.names, (member_id, _, _) => member_id == tx.user_id)
     tx.guard_rule(
@@ -112,5 +113,11 @@ pub State is saved_state.Stored {
     kept_at_closing =
       tx.keeps_rule("a timeline is made only at closing, from enough accounts", at_closing)
     proved require kept_at_closing
+
+    after_closing = lessons.all_changes(
+      before.lessons,
+      (key, _, _) => tx.role >= Role.facilitator.rank() and timelines.has(key.0),
+    )
+    tx.guard_rule("only a facilitator records lessons, and only after closing", after_closing)
   }
 }

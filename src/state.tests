@@ -113,3 +113,12 @@ test "a closed debrief, its accounts and its timeline never change" {
   expect not is_allowed("di", admin, :closed, current => current.debriefs.remove("shed"))
   expect not is_allowed("di", admin, :closed, current => put_timeline(edit current, 4))
 }
+
+fn add_lesson(edit current: State) { current.lessons.put(("shed", "1"), "Check the power.") }
+
+test "only a facilitator records lessons, and only after closing" {
+  facilitator = Role.facilitator.rank()
+  expect is_allowed("fay", facilitator, :closed, add_lesson)
+  expect not is_allowed("fay", facilitator, :open, add_lesson)
+  expect not is_allowed("ann", Role.member.rank(), :closed, add_lesson)
+}

@@ -1,4 +1,5 @@
 // What goes around each of a debrief's screens.
+import icons { Icon }
 import locale
 import router
 import widgets/tabs
@@ -40,6 +41,11 @@ pub view DebriefFrame(id: Text, children: view()) at "/debriefs/{id}" in Shell {
   <header>
     <hgroup><h1>{@callout.title}</h1><p>{when_and_where(@callout)}</p></hgroup>
     <StageBadge stage={@overview.summary.stage}/>
+    if @overview.summary.stage is :closed and @current is :overview {
+      <button class="ghost wide-only screen-only" on.click={Window.print()}>
+        <Icon name={icons.printer}/>"Print"
+      </button>
+    }
   </header>
   <tabs.Tabs
     id="debrief"

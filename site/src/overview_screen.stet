@@ -5,13 +5,16 @@ import widgets/dialog
 import ../../share/callout { min_accounts }
 import ../../src/closing
 import ../../src/debriefs { Overview, Summary }
+import ../../src/lessons
 import ./crew_views { CrewList }
 import ./debrief_frame { DebriefFrame }
+import ./lesson_list { LessonList }
 import ./story_view { StoryView }
 
 view OverviewScreen(id: Text) at "/debriefs/{id}" in DebriefFrame {
   live overview = await Server.debriefs.one(id)
   live merged = await Server.closing.timeline_of(id)
+  live noted = await Server.lessons.list(id)
 
   match @overview.summary.stage {
     :draft => <p class="empty">
@@ -20,6 +23,7 @@ view OverviewScreen(id: Text) at "/debriefs/{id}" in DebriefFrame {
     :open => <Collecting overview={@overview}/>
     :closed => if @merged is some(merged) {
       <StoryView merged={merged} date={@overview.summary.callout.date}/>
+      <LessonList id={id} noted={@noted} may_edit={@overview.may_facilitate}/>
     }
   }
 }
