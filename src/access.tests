@@ -10,9 +10,8 @@ import ./main { play }
 import ./people { invited }
 import ./recalling
 
-// This fails if a user can see or change what's another's, or use what's only for staff. It finds
-// each export by itself, so keep it when you replace the example. If the app is meant to share
-// something, list that here.
+// This fails if a member can see or change what's another's, or use what's only for facilitators.
+// It finds each export by itself. What the whole brigade is meant to see is listed here.
 test "each route keeps users apart" with scenarios {
   set_time_limit(5m)
   access_test.run(play, set_up_users, [
@@ -25,8 +24,8 @@ test "each route keeps users apart" with scenarios {
 }
 
 // The test above lets a `:shared` route send anything. This one plays a scene twice, changing only
-// a secret, and fails if any route then sends an outsider something different. Copy it for each
-// thing that your app hides, such as a private title or a bid.
+// a secret, and fails if any route then sends an outsider something different. secrets.tests has
+// more like it.
 test "only facilitators can tell what a member's email address is" with scenarios {
   set_time_limit(5m)
   two_worlds.run(play, worlds => {
@@ -54,11 +53,11 @@ fn set_up_users(name: Str) -> Customer {
   ((clerk, clerk_id), (leaver, leaver_id)) =
     (invited("clerk-{name}", :facilitator), invited("left-{name}", :facilitator))
   id = brigade.draft(admin, shed_fire, brigade.entries, [user_id, clerk_id, leaver_id])
-  retimed = Edit.of(brigade.entries[0], Entry { label: "Paged", clock: "23:57" })
-  _ = admin.send(Server.event_list.update(id, paged, retimed))
   brigade.open(admin, id)
   brigade.hand_in(user, id, [[paged, water_on]])
   user.send(Server.recalling.take_back(id))
+  retimed = Edit.of(brigade.entries[0], Entry { label: "Paged", clock: "23:57" })
+  _ = admin.send(Server.event_list.update(id, paged, retimed))
   Customer {
     people: [user],
     staff: [copy admin, copy clerk],  // They may see every user's data.

@@ -2,6 +2,7 @@
 import calls { Seen }
 import server/backend { Staff, Tx, User }
 import ../share/callout { min_accounts }
+import ../share/ranks { Rank }
 import ../share/timeline { Timeline }
 import ./access
 import ./state { Debrief, State }
@@ -40,4 +41,20 @@ pub fn close_debrief(edit db: State, id: Str, debrief: Debrief, seed: Str) {
 export query timeline_of(user: User, db: State, id: Text) -> Timeline? {
   _ = access.debrief(db, user, id)
   db.timelines.get(id)
+}
+
+// Nothing calls this. It proves that changing anyone's rank makes no difference to a timeline.
+pub fn rank_adds_no_weight(
+  edit db: State,
+  id: Str,
+  debrief: Debrief,
+  seed: Str,
+  member_id: Str,
+  rank: Rank,
+) -> Bool fails nothing {
+  claim result
+
+  before = access.merge_accounts(db, id, debrief, seed)
+  db.ranks.put(member_id, rank)
+  before == access.merge_accounts(db, id, debrief, seed)
 }
