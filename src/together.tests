@@ -1,0 +1,93 @@
+// What happens between people: races, screens that are out of date, and crashes.
+import calls { Seen }
+import tasks
+import test_tabs { css }
+import server/scenarios { becomes_true, kill, start, wait }
+import ./brigade { Brigade, paged, seen_account, water_on, with_open_debrief, with_three_accounts }
+import ./closing { timeline_for }
+import ./crew
+import ./debriefs
+import ./facilitating
+import ./main { play }
+import ./people { invited }
+import ./recalling
+
+test "an account that races two closings is either counted or refused, and one closing wins"
+    with scenarios {
+  set_time_limit(2m)
+  play(() => {
+    Brigade { id, fay, .. } = with_three_accounts()
+    ((di, di_id), (gus, _)) = (invited("di"), invited("gus", :facilitator))
+    fay.send(Server.crew.add(id, di_id))
+    brigade.arrange(di, id, [[paged, water_on]])
+    closing_it = Server.closing.close(id, Seen.of(3))
+    racers = [
+      (copy fay, copy closing_it),
+      (copy di, Server.recalling.hand_in(id, seen_account(di, id))),
+      (gus, closing_it),
+    ]
+    simulate(only: [], () => {
+      won = tasks.map_index(3, at => racers[at].0.post_call(racers[at].1).status() == 200)
+      expect won.count(it => it) == 1
+      if won[1] { brigade.close(fay, id) }
+      expect timeline_for(fay, id).account_count == 3 + Int(won[1])
+    })
+  })
+}
+
+test "closing is all or nothing, even if the server crashes or its disk fails" with scenarios {
+  set_time_limit(2m)
+  play(() => {
+    Brigade { id, fay, .. } = with_three_accounts()
+    (same_call, closing_it) =
+      (fay.with_header("idempotency-key", "closing"), Server.closing.close(id, Seen.of(3)))
+    _ = simulate(() => same_call.post_call(closing_it))
+    is_closed = fay.send(Server.debriefs.one(id)).summary.stage is :closed
+    expect is_closed == (fay.send(Server.closing.timeline_of(id)) is not none)
+
+    same_call.send(closing_it)
+    merged = timeline_for(fay, id)
+    kill()
+    start([])
+    expect timeline_for(fay, id) == merged and merged.account_count == 3
+  })
+}
+
+test "a member whose account arrives after closing is told that it wasn't counted"
+    with scenarios, test_tabs {
+  play(() => {
+    Brigade { id, fay, .. } = with_three_accounts()
+    (di, di_id) = invited("di")
+    fay.send(Server.crew.add(id, di_id))
+    brigade.arrange(di, id, [[paged, water_on]])
+    tab = di.open_tab("/debriefs/{id}/account")
+    tab.set_network(:late_request(2s))
+    tab.click("Hand in my account")
+    brigade.close(fay, id)
+    wait(15s)
+    expect tab.is_visible("You didn't hand in an account")
+    expect tab.has_text(css("body"), "This debrief has closed, so your account stays as it was.")
+  })
+}
+
+test "handing in while moves are still on their way hands in all of them"
+    with scenarios, test_tabs {
+  play(() => {
+    Brigade { id, ann, .. } = with_open_debrief()
+    tab = ann.open_tab("/debriefs/{id}/account")
+    tab.set_network(each(:late_request(2s), :lost_reply(1)))
+    for label in ["Add Paged", "Add Water on", "Hand in my account"] { tab.click(label) }
+    expect becomes_true(45s, () => tab.is_visible("Your account is in"))
+    expect seen_account(ann, id).value.sequences == [[paged, water_on]]
+  })
+}
+
+test "a member is told if the debrief that they're working on is discarded"
+    with scenarios, test_tabs {
+  play(() => {
+    Brigade { id, fay, ann, .. } = with_three_accounts()
+    tab = ann.open_tab("/debriefs/{id}/account")
+    fay.send(Server.facilitating.discard(id, Seen.of(:open)))
+    expect becomes_true(15s, () => tab.has_text(css("h1"), "It may have been discarded."))
+  })
+}
