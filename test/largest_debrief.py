@@ -1,0 +1,86 @@
+#!/usr/bin/env python3
+"""Closes a debrief of the most events, with a crew who all disagree, on the built server."""
+import json, os, random, re, subprocess, time, urllib.request
+
+EVENTS, CREW, SEQUENCES = 40, 8, 12
+PASSWORD = "a-long-test-password"
+
+
+def client():
+    opener = urllib.request.build_opener(
+        urllib.request.ProxyHandler({}), urllib.request.HTTPCookieProcessor())
+
+    def call(export, **arguments):
+        request = urllib.request.Request(
+            f"{os.environ['URL']}/_calls/{export}", json.dumps(arguments).encode(),
+            {"content-type": "application/json", "origin": os.environ["URL"]})
+        return json.loads(opener.open(request, timeout=60).read() or "null")
+
+    return call
+
+
+def signed_in(name):
+    call = client()
+    call("account/sign_in", email=f"{name}@example.com", password=PASSWORD)
+    return call
+
+
+def eventually(attempt):
+    for _ in range(300):
+        try:
+            return attempt()
+        except (OSError, IndexError):
+            time.sleep(0.1)
+    return attempt()
+
+
+def invite(admin, number):
+    admin("people/invite", name=f"m{number}", email=f"m{number}@example.com", role="member")
+    code = eventually(lambda: re.findall(r"/reset#([\w.-]+)", open("server.log").read())[number])
+    client()("reset/set_password", code=code, password=PASSWORD)
+    return signed_in(f"m{number}")
+
+
+def open_debrief(admin):
+    id = admin("facilitating/create", callout={"title": "Fire", "date": "2020-01-01", "place": ""})
+    labels = [f"Event {number}" for number in range(EVENTS)]
+    for number, label in enumerate(labels):
+        clock = f"10:{number:02}" if number % 8 == 0 else ""
+        admin("event_list/add", id=id, entry={"label": label, "clock": clock})
+    crew = [member["id"] for member in admin("crew/candidates")]
+    for member_id in crew:
+        admin("crew/add", id=id, member_id=member_id)
+    admin("facilitating/open", id=id, seen={"labels": labels, "crew": crew})
+    return id
+
+
+def play():
+    admin = eventually(lambda: signed_in("admin"))
+    members = [invite(admin, number) for number in range(CREW)]
+    id = open_debrief(admin)
+    for seed, member in enumerate(members):
+        order = random.Random(seed).sample(range(1, EVENTS + 1), EVENTS)
+        account = {"sequences": [order] * SEQUENCES}
+        member("recalling/arrange", id=id, seen={"sequences": [[]]}, arranged=account)
+        member("recalling/hand_in", id=id, seen=account)
+
+    started = time.monotonic()
+    admin("closing/close", id=id, seen=CREW)
+    print(f"closing took {time.monotonic() - started:.2f} s")
+
+    timeline = members[0]("closing/timeline_of", id=id)
+    position = {placing["event"]: at for at, placing in enumerate(timeline["order"])}
+    statements = timeline["accepted"] + [conflict["statement"] for conflict in timeline["rejected"]]
+    assert len(position) == EVENTS
+    assert all(position[it["earlier"]] < position[it["later"]] for it in timeline["accepted"])
+    assert sum(it["support"] for it in statements) == CREW * EVENTS * (EVENTS - 1) // 2
+
+
+settings = dict(os.environ, ADMIN_EMAIL="admin@example.com", ADMIN_PASSWORD=PASSWORD, SMTP="log")
+with open("server.log", "w") as log:
+    server = subprocess.Popen([os.environ["PROGRAM"]], env=settings, stdout=log, stderr=log)
+    try:
+        play()
+    finally:
+        server.terminate()
+        server.wait()
