@@ -120,4 +120,13 @@ pub State is saved_state.Stored {
     )
     tx.guard_rule("only a facilitator records lessons, and only after closing", after_closing)
   }
+
+  fn invariants(before: State, after: State, edit checks: saved_state.Checks) {
+    State { debriefs, accounts, .. } = after
+    none_left = debriefs.all_changes(
+      before.debriefs,
+      (id, _, now) => now is not none or accounts.count_under(id) == 0,
+    )
+    checks.guard_rule("a discarded debrief leaves no account behind", none_left)
+  }
 }

@@ -106,11 +106,16 @@ test "a timeline is made only at closing, from enough accounts" {
   expect not is_allowed("fay", admin, :draft, current => close(edit current, 3))
 }
 
+fn discard(edit current: State) {
+  current.debriefs.remove("shed")
+  for author_id in ["ann", "bo", "cy"] { current.accounts.remove(("shed", author_id)) }
+}
+
 test "a closed debrief, its accounts and its timeline never change" {
   admin = Role.admin.rank()
   expect not is_allowed("di", admin, :closed, current => put_account(edit current, "di"))
   expect not is_allowed("di", admin, :closed, current => current.debriefs.put("shed", shed_fire()))
-  expect not is_allowed("di", admin, :closed, current => current.debriefs.remove("shed"))
+  expect not is_allowed("di", admin, :closed, discard)
   expect not is_allowed("di", admin, :closed, current => put_timeline(edit current, 4))
 }
 
@@ -121,4 +126,10 @@ test "only a facilitator records lessons, and only after closing" {
   expect is_allowed("fay", facilitator, :closed, add_lesson)
   expect not is_allowed("fay", facilitator, :open, add_lesson)
   expect not is_allowed("ann", Role.member.rank(), :closed, add_lesson)
+}
+
+test "a discarded debrief leaves no account behind" {
+  facilitator = Role.facilitator.rank()
+  expect not is_allowed("fay", facilitator, current => current.debriefs.remove("shed"))
+  expect is_allowed("fay", facilitator, discard)
 }
