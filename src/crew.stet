@@ -1,6 +1,6 @@
 // Who attended a callout, and so may give an account of it.
 import calls
-import server/backend { Staff }
+import server/backend { Staff, Tx }
 import ../share/ranks { Rank }
 import ./access
 import ./account
@@ -20,9 +20,12 @@ export query candidates(_: Staff) -> List<Member> {
   named(database.state(), serving.map(member => member.id))
 }
 
-export mutation add(staff: Staff, edit db: State, id: Text, member_id: Text) {
+export mutation add(staff: Staff, edit db: State, edit tx: Tx, id: Text, member_id: Text) {
   var debrief = access.debrief_to(:amend, db, staff, id)
-  if not db.names.has(member_id) { fail calls.not_found("They're no longer in the brigade.") }
+  if tx.members.get(member_id)?.disabled != false {
+    fail calls.not_found("They're no longer in the brigade.")
+  }
+
   if not debrief.crew.has(member_id) { debrief.crew.push(member_id) }
   db.debriefs.put(id, debrief)
 }

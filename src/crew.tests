@@ -30,3 +30,14 @@ test "a facilitator chooses a crew, opens the debrief, and adds a latecomer"
     expect tab.texts(css(".crew li > div")) == ["ann", "bo", "cy", "di"]
   })
 }
+
+test "a disabled member isn't offered for a crew, and can't be put on one" with scenarios {
+  play(() => {
+    Brigade { id, fay, .. } = with_draft()
+    (_, di_id) = invited("di")
+    fay.send(Server.people.set_disabled(di_id, true))
+    expect fay.send(Server.crew.candidates()).all(member => member.id != di_id)
+    expect fay.send(Server.crew.add(id, di_id)) fails e
+      and e.message == "They're no longer in the brigade."
+  })
+}
