@@ -46,6 +46,7 @@ test "a member is shown where their sequences contradict each other" with scenar
       "These can't all be true: “Roof falls” before “Power off” before “Water on” before “Roof falls”.",
     ]
     tab.click("Delete sequence 1")
+    tab.click("Delete it")
     expect tab.count(css(".alert")) == 0 and placed(tab) == ["Roof falls", "Power off"]
   })
 }

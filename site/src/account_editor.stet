@@ -2,6 +2,7 @@
 import calls { Seen }
 import icons { Icon }
 import extra/sortable { Sortable }
+import widgets/dialog
 import ../../share/events { Event }
 import ../../share/recollection { Recollection, Sequence, max_sequences }
 import ../../src/recalling { OwnAccount }
@@ -23,6 +24,19 @@ pub view AccountEditor(id: Text, account: OwnAccount) {
     save(@shown.sequences[..at] + replacements + @shown.sequences[at + 1..])
   }
 
+  action delete_sequence(at: Int) {
+    skip if running
+
+    asked_about = copy @shown
+    is_sure = @shown.sequences[at].size < 2
+      or await dialog.confirm(
+        "Delete sequence {at + 1}?",
+        accept: "Delete it",
+        is_destructive: true,
+      )
+    if is_sure and @shown == asked_about { replace_sequence(at, []) }
+  }
+
   fn add_sequence() {
     var sequences = copy @shown.sequences
     @chosen = sequences.size
@@ -42,7 +56,7 @@ pub view AccountEditor(id: Text, account: OwnAccount) {
           <button
             class="ghost small end"
             aria-label="Delete sequence {at + 1}"
-            on.click={replace_sequence(at, [])}
+            on.click={delete_sequence(at)}
           >
             "Delete"
           </button>
