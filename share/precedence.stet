@@ -117,7 +117,9 @@ pub spec fn leads(chain: [Link], from: Int, to: Int) -> Bool {
 pub spec fn rests_on(chain: [Link], events: [Event], accepted: [Statement]) -> Bool {
   every link in chain {
     0 <= link.earlier < events.size and 0 <= link.later < events.size and match link.basis {
-      :radio_log => events[link.earlier].is_logged_before(events[link.later])
+      :radio_log => events[link.earlier].logged_at is some(first)
+        and events[link.later].logged_at is some(second)
+        and first < second
       :memory(support) =>
         accepted.has(Statement { earlier: link.earlier, later: link.later, support })
     }
