@@ -15,10 +15,12 @@
 
 .shell > header {
   --background: var(--navy);
+  --muted-foreground: #b9c8d9;
   border-bottom: 4px solid;
   border-image: var(--chevrons) 4;
   background: var(--navy);
 }
+.shell > header nav a:is([aria-current], :hover) { background: #ffffff1f }
 .brand svg { background: #d9480f; color: white }
 .short-form { max-width: 28rem }
 

@@ -17,7 +17,7 @@ export mutation close(staff: Staff, edit db: State, edit tx: Tx, id: Text, seen:
   )
   if debrief.stage is :draft or count < min_accounts {
     fail calls.invalid(
-      "It takes {min_accounts} accounts to close, so that none can be singled out."
+      "It takes {min_accounts} accounts to close, since fewer would show who said what."
     )
   }
 

@@ -13,3 +13,4 @@
 .choices :global(svg) { flex: none; color: var(--primary-text) }
 .label { flex: 1 }
 .pin { margin-inline-end: 0.4rem }
+.empty { border-radius: var(--radius); background: var(--muted) }

@@ -102,7 +102,10 @@ view SequenceEditor(
   <div class="with-sidebar">
     <div class="stack">
       if sequence.is_empty() {
-        <p class="empty">"Pick the earliest thing that you remember, and go on from there."</p>
+        <div class="empty">
+          <Icon name={icons.list_ordered}/>
+          <p>"Pick the earliest thing that you remember, and go on from there."</p>
+        </div>
       } else {
         <small class="muted">"Earliest first. Drag an event to move it."</small>
         <PlacedEvents events={events} sequence={sequence} on.change={on.change(value)}/>

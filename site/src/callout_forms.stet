@@ -51,7 +51,12 @@ pub view EditCalloutDialog(id: Text, saved: Callout, on.close) {
 }
 
 view CalloutFields(edit callout: Draft<Callout>) {
-  <Field label="Callout" value={edit @callout.title} placeholder="Machinery shed fire" required/>
+  <Field
+    label="Callout"
+    value={edit @callout.title}
+    placeholder="Such as: Machinery shed fire"
+    required
+  />
   <Field label="Date" type="date" value={edit @callout.date} required/>
   <Field label="Place" value={edit @callout.place}/>
 }

@@ -16,7 +16,7 @@ view GuideScreen() at "/guide" in Shell {
       "They add the times that the radio log has. No number of memories can overrule those."
     </Point>
     <Point icon={icons.lock_keyhole} title="You put them in order, alone">
-      "Each pair in your order is a statement that one came before the other. No other member can see your account, or whether you gave one."
+      "Each pair in your order is a statement that one came before the other. Other members see only how many accounts are in."
     </Point>
     <Point icon={icons.merge} title="The best supported go first">
       "Every account counts once, whatever its author's rank. A statement is skipped if it contradicts those already accepted, and ties go by lot."

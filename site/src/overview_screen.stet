@@ -77,7 +77,7 @@ view Closing(summary: Summary) {
     <hgroup>
       <h2>"Closing"</h2>
       <p>
-        "Check the log times first, since closing is final. It takes at least {min_accounts} accounts, so that none can be singled out."
+        "Check the log times first, since closing is final. It takes at least {min_accounts} accounts, since fewer would show who said what."
       </p>
     </hgroup>
     <button

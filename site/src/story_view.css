@@ -8,3 +8,6 @@
 
 .stats { padding: 1rem 1.25rem; border-radius: var(--radius); background: var(--navy-wash) }
 .stats > div { padding: 0; border: 0 }
+@media (width >= 40rem) {
+  .stats { display: grid; grid-template-columns: repeat(4, 1fr) }
+}

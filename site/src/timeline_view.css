@@ -15,6 +15,7 @@
 .stop button { padding: 0.15rem 0.4rem; border-radius: var(--radius); font-weight: 600; text-align: start }
 .stop button:hover, .stop button[aria-pressed="true"] { background: var(--navy-wash) }
 .stop.traced button { background: var(--ember-wash); box-shadow: inset 0 0 0 1px var(--ember) }
+.stop .badge { margin-inline-start: 0.4rem }
 .stop .step { padding: 0.1rem 0.4rem 0.5rem }
 
 .event-name { display: inline-flex; flex-wrap: wrap; gap: 0 0.6rem }
