@@ -98,3 +98,23 @@ test "nothing about a closed debrief can be changed" with scenarios {
     }
   })
 }
+
+test "a tie doesn't always go the way that the facilitator listed the events" with scenarios {
+  play(() => {
+    Brigade { id, fay, ann, bo, cy } = with_open_debrief()
+    crew_ids = fay.send(Server.debriefs.one(id)).crew.map(member => member.id)
+    var losers = Set<Int>()
+    for _ in 0..16 {
+      tied = brigade.draft(fay, facilitating.shed_fire, brigade.entries, crew_ids)
+      brigade.open(fay, tied)
+      brigade.hand_in(ann, tied, [[power_off, water_on]])
+      brigade.hand_in(bo, tied, [[water_on, power_off]])
+      brigade.hand_in(cy, tied, [[paged, on_scene]])
+      brigade.close(fay, tied)
+      merged = timeline_for(fay, tied)
+      _ = losers.add(merged.events[merged.rejected[0].statement.earlier].id)
+    }
+
+    expect losers.size == 2
+  })
+}
