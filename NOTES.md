@@ -10,11 +10,11 @@
 Who may see and do what:
 - A **visitor** sees no debrief, and can't join without an invitation.
 - A **member** sees every debrief that's been opened, and the timeline of each closed one. They give an account of a callout only if they were on its crew.
-- A **facilitator** is a member who also prepares, opens and closes debriefs, invites members and records ranks.
+- A **facilitator** is a member who also prepares, opens and closes debriefs, notes their lessons, invites members and records ranks.
 - An **admin** is a facilitator who also gives out roles.
 
 Accounts:
-- Nobody but me sees my account, or whether I gave one. That includes facilitators and admins, before closing and after.
+- Nobody but me sees my account. That includes facilitators and admins, before closing and after. Others see how many accounts are in, but not whose.
 - Nobody but me changes my account, and I can change it only while the debrief is open.
 - Once a debrief is open, no event is reworded or removed, and nobody is taken off the crew.
 
@@ -25,3 +25,18 @@ The timeline:
 - Statements are accepted from best supported to least. One is rejected only if it contradicts a chain of logged times and accepted statements that are at least as well supported, and it's shown beside that chain.
 - The merged order satisfies every accepted statement.
 - Memory never overrides the radio log.
+
+## Other rules
+- Any facilitator can run any debrief. Members don't see drafts.
+- A debrief opens with at least two events and a crew of three. It can have up to 40 events, no two worded alike. Its date can't be one that's still to come everywhere on Earth.
+- While it's open, a facilitator can add events and crew, and correct the log times and the callout's details. Accounts that are already in stay in.
+- A debrief that hasn't closed can be discarded, which deletes its accounts. There's no deadline, and the app sends no reminders by mail.
+- A log time is a 24-hour time on the callout's date or one of the six days after it, with no time zone. If the clocks change during a callout, enter all its times by one of them. A time with no seconds counts as :00, and memory orders events that have the same time.
+- Each of the crew gets the events in an order of their own, so that the facilitator's doesn't steer them.
+- An account is up to 12 sequences. It states that each event in a sequence came before every later one in that sequence, and nothing about events that share no sequence.
+- An account is saved as it's made, but counts only while it's handed in. To hand it in, it must order at least two events and not contradict itself. To change it, its author takes it back.
+- An account that's been handed in still counts if its author is then disabled. A disabled member can't be added to a crew.
+- Where nothing settles the order, the timeline says so, and gives the positions that an event could have. An event that nothing ties to another is listed as not placed.
+- The crew's names aren't shown once a debrief has closed. Each of them can see, in private, which of their own statements were rejected.
+- Lessons can be added and removed only after closing.
+- A member's rank is Firefighter until a facilitator records another.

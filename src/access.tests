@@ -60,7 +60,7 @@ fn set_up_users(name: Str) -> Customer {
   _ = admin.send(Server.event_list.update(id, paged, retimed))
   Customer {
     people: [user],
-    staff: [copy admin, copy clerk],  // They may see every user's data.
+    staff: [copy admin, copy clerk],  // secrets.tests shows what even they can't see.
     staff_only: [
       "/_calls/people/*", "/_calls/facilitating/*", "/_calls/event_list/*", "/_calls/crew/*",
       "/_calls/closing/close", "/_calls/lessons/add", "/_calls/lessons/remove",

@@ -1,4 +1,4 @@
-// The tests that `State.rules` makes of each row that changes. No mutation calls them, so that a
+// What `State.rules` asks of each row that changes. No mutation calls them, so that a
 // slip in one can't hide the same slip in a mutation.
 import ../share/callout { min_accounts }
 import ../share/timeline { Timeline }

@@ -12,7 +12,6 @@ import ../share/timeline { Timeline }
 import ./roles { Role }
 import ./rules
 
-// A form shows the message that follows each `where`.
 pub type UserName = Text
   where not it.is_blank() and it.char_count() <= 100, "Enter a name of up to 100 characters."
 
@@ -55,7 +54,7 @@ pub const store_options: saved_state.Options = saved_state.Options {
     token_transport: :cookie,
     names: :confirmed_emails,
     // So that an admin who leaves can be removed by another. Any admin can then demote or disable
-    // the rest, so say that in your README.
+    // the rest.
     top_role: Role.admin.rank(),
   },
 }
@@ -88,9 +87,9 @@ pub State is saved_state.Stored {
     kept_by_facilitator = tx.keeps_rule("only a facilitator changes a debrief", by_facilitator)
     proved require kept_by_facilitator
 
-    in_order = debriefs.all_changes(before.debriefs, (_, was, now) => rules.is_fair_step(was, now))
-    kept_in_order = tx.keeps_rule("an open debrief keeps its wording and its crew", in_order)
-    proved require kept_in_order
+    is_fair = debriefs.all_changes(before.debriefs, (_, was, now) => rules.is_fair_step(was, now))
+    kept_is_fair = tx.keeps_rule("an open debrief keeps its wording and its crew", is_fair)
+    proved require kept_is_fair
 
     own_accounts = accounts.all_changes(before.accounts, (key, _, now) => {
       rules.is_authors_change(before, tx.user_id, key, now)
