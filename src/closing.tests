@@ -30,6 +30,7 @@ test "closing gives the whole brigade one timeline, with no names in it" with sc
     expect labels_in_order(merged) == ["Paged", "On scene", "Power off", "Water on", "Roof falls"]
     expect timeline_for(ann, id) == merged and timeline_for(fay, id) == merged
 
+    expect fay.send(Server.debriefs.one(id)).crew.is_empty()
     reply = fay.post_call(Server.closing.timeline_of(id))
     for member in members {
       expect not reply.contains(member.id) and not reply.contains("\"{member.name}")

@@ -60,6 +60,8 @@ test "pointing at a statement traces its chain, and picking an event narrows the
     tab.click(css(".stop button", text: "Water on"))
     expect tab.texts(css(".claimed .label")) == ["Water on", "Power off"]
     expect tab.is_visible("Showing 1 of 2, about event 4.")
+    tab.click(css(".stop button", text: "Power off"))
+    expect tab.is_visible("Showing 1 of 2, about event 3.")
     tab.click("Show all")
     expect tab.count(css(".dispute")) == 2
   })
