@@ -33,6 +33,16 @@ pub type Precedence {
       if @chains[a][b] is some(chain) { leads(chain, a, b) and rests_on(chain, @events, @accepted) }
     }
   }
+  // Each chain is as strong as any single link between its ends, and as any way round.
+  claim every a, first in @events {
+    every b, second in @events {
+      if a == b or first.is_logged_before(second) { grip(@chains[a][b]) == Int.max_value() }
+    }
+  }
+  claim every statement in @accepted {
+    grip(@chains[statement.earlier][statement.later]) >= statement.support
+  }
+  claim has_no_stronger_detour(@chains, @events.size)
 
 pub fn Precedence.new(events: [Event]) -> Precedence {
   claim identical(result.events[..], events) and result.accepted.is_empty()
@@ -64,6 +74,12 @@ pub fn Precedence.accept(edit self, statement: Statement) {
     }
   }
 
+  claim every a in 0..@events.size {
+    every b in 0..@events.size {
+      @strength_between(a, b) <= max((old self).strength_between(a, b), statement.support)
+    }
+  }
+
   link = Link {
     earlier: statement.earlier,
     later: statement.later,
@@ -77,6 +93,11 @@ pub fn Precedence.accept(edit self, statement: Statement) {
 
 // The best chain between two events, once `link` may be part of it.
 fn chain_with(chains: Chains, link: Link, from: Int, to: Int) -> List<Link>? {
+  claim if chains[from][link.earlier] is some(head) and chains[link.later][to] is some(tail) {
+    grip(result)
+      == max(grip(chains[from][to]), min(min(strength(head), strength(tail)), weight(link)))
+  }
+
   known = chains[from][to]
   head = chains[from][link.earlier] else return known
   tail = chains[link.later][to] else return known
@@ -84,7 +105,11 @@ fn chain_with(chains: Chains, link: Link, from: Int, to: Int) -> List<Link>? {
   if known is some(chain) and not is_better(joined, chain) { known } else { joined }
 }
 
-fn join(head: [Link], link: Link, tail: [Link]) -> List<Link> { head + [link] + tail }
+fn join(head: [Link], link: Link, tail: [Link]) -> List<Link> {
+  claim strength(result) == min(min(strength(head), weight(link)), strength(tail))
+
+  head + [link] + tail
+}
 
 // A chain is as strong as its weakest link. Of two that are as strong, the shorter reads better.
 fn is_better(chain: [Link], other: [Link]) -> Bool {
@@ -93,6 +118,9 @@ fn is_better(chain: [Link], other: [Link]) -> Bool {
 
 // No number of accounts is as strong as the log.
 pub fn strength(chain: [Link]) -> Int {
+  claim every link in chain { result <= weight(link) }
+  claim result == Int.max_value() or any link in chain { result == weight(link) }
+
   var weakest = Int.max_value()
   for link in chain {
     if link.basis is :memory(support) { weakest = min(weakest, support) }
@@ -139,4 +167,59 @@ spec fn is_partial_order(chains: Chains, size: Int) -> Bool {
         }
       }
     }
+}
+
+// ## No chain is stronger than the one that's kept
+
+pub spec fn weight(link: Link) -> Int {
+  if link.basis is :memory(support) { support } else { Int.max_value() }
+}
+
+// This is `strength`, where having no chain is weaker than having any.
+spec fn grip(chain: List<Link>?) -> Int {
+  if chain is some(links) { strength(links) } else { Int.min_value() - 1 }
+}
+
+spec fn has_no_stronger_detour(chains: Chains, size: Int) -> Bool {
+  every a in 0..size {
+    every b in 0..size {
+      every c in 0..size {
+        grip(chains[a][c]) >= min(grip(chains[a][b]), grip(chains[b][c]))
+      }
+    }
+  }
+}
+
+pub spec fn Precedence.strength_between(self, from: Int, to: Int) -> Int { grip(@chains[from][to]) }
+
+pub spec fn Precedence.has_strongest_chain(self, from: Int, to: Int) -> Bool {
+  every chain: List<Link> {
+    if leads(chain, from, to) and rests_on(chain, @events, @accepted) {
+      strength(chain) <= @strength_between(from, to)
+    }
+  }
+}
+
+pub proof fn keeps_the_strongest(known: Precedence, from: Int, to: Int) {
+  require 0 <= from < known.events.size
+  claim known.has_strongest_chain(from, to)
+
+  prove every chain: List<Link> {
+    if leads(chain, from, to) and rests_on(chain, known.events, known.accepted) {
+      strength(chain) <= known.strength_between(from, to)
+    }
+  } by {
+    no_chain_is_stronger(known, chain, from, to, strength(chain))
+  }
+}
+
+proof fn no_chain_is_stronger(known: Precedence, chain: [Link], from: Int, to: Int, least: Int) {
+  require 0 <= from < known.events.size and least <= Int.max_value()
+  require leads(chain, from, to) and rests_on(chain, known.events, known.accepted)
+  require every link in chain { weight(link) >= least }
+  claim known.strength_between(from, to) >= least
+
+  if chain.size > 0 {
+    no_chain_is_stronger(known, chain[..chain.size - 1], from, chain[chain.size - 1].earlier, least)
+  }
 }

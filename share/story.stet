@@ -1,6 +1,7 @@
 // A timeline as it's read: its events numbered in order, with the evidence for each step.
 import ./events { Event }
-import ./precedence { strength }
+import ./precedence { Link, Statement, leads, rests_on, strength }
+import ./recollection { Recollection }
 import ./timeline { Conflict, Placing, Timeline }
 
 // Why one event is shown before another. `against` counts the accounts that say the opposite.
@@ -23,6 +24,12 @@ pub table Verdict | label: Str {
 pub data Story { stops: List<Stop>, unplaced: List<Event>, disputes: List<Dispute> }
 
 pub fn Story.new(merged: Timeline) -> Story {
+  // Each rejected statement is shown once, with its support and the verdict on it.
+  claim result.disputes.size == merged.rejected.size
+  claim every conflict in merged.rejected {
+    any dispute in result.disputes { shows(dispute, conflict, merged.events) }
+  }
+
   placed = merged.order.filter(placing => not is_unplaced(merged, placing))
   unplaced = merged.order.filter(placing => is_unplaced(merged, placing))
   Story {
@@ -37,6 +44,9 @@ fn is_unplaced(merged: Timeline, placing: Placing) -> Bool {
 }
 
 fn stops_along(merged: Timeline, placed: [Placing], path: [Int]) -> List<Stop> {
+  claim result.size == path.size
+  claim every step, stop in result { stop.event == merged.events[path[step]] }
+
   unplaced_count = merged.order.size - placed.size
   List.filled_by(path.size, step => {
     at = placed.find_where(placing => placing.event == path[step])
@@ -107,4 +117,66 @@ fn ordinal(number: Int) -> Text {
   }
 
   "{number}{ending}"
+}
+
+// ## What a verdict means
+
+// The dispute has the conflict's chain, event for event.
+spec fn shows(dispute: Dispute, conflict: Conflict, events: [Event]) -> Bool {
+  dispute.support == conflict.statement.support
+    and dispute.verdict == verdict_on(conflict)
+    and dispute.chain.size == conflict.chain.size + 1
+    and events.get(conflict.statement.earlier) == dispute.chain[conflict.chain.size].event
+    and every step, link in conflict.chain { events.get(link.earlier) == dispute.chain[step].event }
+}
+
+// Neither of these looks at the chain that's shown.
+spec fn is_against_the_log(events: [Event], earlier: Int, later: Int) -> Bool {
+  events[later].logged_at is some(first)
+    and events[earlier].logged_at is some(second)
+    and first < second
+}
+
+spec fn loses_without_a_tie(merged: Timeline, lost: Statement) -> Bool {
+  any chain: List<Link> {
+    merged.opposes(chain, lost) and every link in chain {
+      if link.basis is :memory(support) { support > lost.support }
+    }
+  }
+}
+
+pub proof fn verdicts_are_right(
+  events: [Event],
+  recollections: [Recollection],
+  merged: Timeline,
+  conflict: Conflict,
+) {
+  require identical(merged, timeline.merge(events, recollections)) and merged.rejected.has(conflict)
+
+  spec lost = conflict.statement
+  claim (verdict_on(conflict) is :logged) == is_against_the_log(events, lost.earlier, lost.later)
+  claim (verdict_on(conflict) is :toss_up) == not loses_without_a_tie(merged, lost)
+
+  prove merged.justifies(conflict) and merged.has_no_stronger_chain(conflict)
+  prove lost.is_about(events) and lost.support <= recollections.size
+  prove every statement in merged.accepted { statement.support <= recollections.size }
+  if conflict.chain.all(link => link.basis is :radio_log) {
+    times_rise(conflict.chain, lost.later, lost.earlier, merged)
+  }
+
+  // Only a chain that's all from the log is as strong as one link from it.
+  if is_against_the_log(events, lost.earlier, lost.later) {
+    direct: List<Link> = [Link { earlier: lost.later, later: lost.earlier, basis: :radio_log }]
+    prove merged.opposes(direct, lost) and strength(direct) == Int.max_value()
+  }
+}
+
+proof fn times_rise(chain: [Link], from: Int, to: Int, merged: Timeline) {
+  require chain.size > 0 and chain.all(link => link.basis is :radio_log)
+  require leads(chain, from, to) and rests_on(chain, merged.events, merged.accepted)
+  claim is_against_the_log(merged.events, to, from)
+
+  if chain.size > 1 {
+    times_rise(chain[..chain.size - 1], from, chain[chain.size - 1].earlier, merged)
+  }
 }

@@ -1,7 +1,7 @@
 // Merges the radio log and the crew's recollections into one timeline.
 import json { Json }
 import ./events { Event }
-import ./precedence { Link, Precedence, Statement, leads, rests_on }
+import ./precedence { Link, Precedence, Statement, leads, rests_on, strength }
 import ./recollection { Recollection, support_for }
 
 // An event, and the first and last positions that it could have without breaking what's settled.
@@ -29,6 +29,7 @@ pub fn merge(events: [Event], recollections: [Recollection]) -> Timeline {
   claim result.follows_the_log()
   claim every statement in result.accepted { result.satisfies(statement) }
   claim every conflict in result.rejected { result.justifies(conflict) }
+  claim every conflict in result.rejected { result.has_no_stronger_chain(conflict) }
 
   // Nothing is rejected that the order could have kept.
   claim every conflict in result.rejected {
@@ -60,11 +61,26 @@ pub fn merge(events: [Event], recollections: [Recollection]) -> Timeline {
         and known.reaches(conflict.statement.later, conflict.statement.earlier)
     }
 
+    invariant every conflict in rejected {
+      every i in done..statements.size { conflict.statement.support >= statements[i].support }
+    }
+
+    invariant every conflict in rejected {
+      known.strength_between(conflict.statement.later, conflict.statement.earlier)
+        <= strength(conflict.chain)
+    }
+
     if known.chain(statement.later, statement.earlier) is some(chain) {
       rejected.push(Conflict { statement, chain })
     } else {
       known.accept(statement)
     }
+  }
+
+  prove every conflict in rejected {
+    known.has_strongest_chain(conflict.statement.later, conflict.statement.earlier)
+  } by {
+    precedence.keeps_the_strongest(known, conflict.statement.later, conflict.statement.earlier)
   }
 
   order = place_events(known)
@@ -156,11 +172,21 @@ spec fn puts_first(order: [Placing], earlier: Int, later: Int) -> Bool {
   }
 }
 
+// The chain is made of logged times and accepted statements, and contradicts the statement.
+pub spec fn Timeline.opposes(self, chain: [Link], statement: Statement) -> Bool {
+  leads(chain, statement.later, statement.earlier) and rests_on(chain, @events, @accepted)
+}
+
 // The chain does contradict the statement, and no memory in it has less support.
 pub spec fn Timeline.justifies(self, conflict: Conflict) -> Bool {
-  leads(conflict.chain, conflict.statement.later, conflict.statement.earlier)
-    and rests_on(conflict.chain, @events, @accepted)
-    and is_outweighed(conflict)
+  @opposes(conflict.chain, conflict.statement) and is_outweighed(conflict)
+}
+
+// This covers the statements that were accepted after it had been rejected, too.
+pub spec fn Timeline.has_no_stronger_chain(self, conflict: Conflict) -> Bool {
+  every chain: List<Link> {
+    if @opposes(chain, conflict.statement) { strength(chain) <= strength(conflict.chain) }
+  }
 }
 
 spec fn is_outweighed(conflict: Conflict) -> Bool {
