@@ -30,3 +30,31 @@ pub fn is_made_at_closing(before: State, after: State, id: Str, made: Timeline?)
     and after.debriefs.get(id)?.stage == :closed
     and (made?.account_count else 0) >= min_accounts
 }
+
+pub fn has_no_repeats(crew: [Text]) -> Bool {
+  claim result == crew.all_distinct(member_id => member_id)
+
+  for at, member_id in crew {
+    if crew[..at].has(member_id) { return false }
+  }
+
+  true
+}
+
+// Accounts know an event by its id, so it can't be shared, even with an event that's yet to come.
+pub fn has_own_ids(debrief: Debrief) -> Bool {
+  claim result == (debrief.events.all_distinct(event => event.id)
+    and every event in debrief.events { event.id < debrief.next_event_id })
+
+  for at, event in debrief.events {
+    if event.id >= debrief.next_event_id or debrief.events[..at].any(other => other.id == event.id) { return false }
+  }
+
+  true
+}
+
+pub fn is_from_crew(db: State, id: Str, author_id: Str) -> Bool {
+  account = db.accounts.get((id, author_id)) else return true
+  debrief = db.debriefs.get(id) else return false
+  account.recollection.owner == author_id and debrief.stage is not :draft and debrief.crew.has(author_id)
+}

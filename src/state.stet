@@ -118,8 +118,14 @@ pub State is saved_state.Stored {
       (key, _, _) => tx.role >= Role.facilitator.rank() and timelines.has(key.0),
     )
     tx.guard_rule("only a facilitator records lessons, and only after closing", after_closing)
+
+    // No mutation needs the invariants' guards to stop it. Only state.tests skips the proof.
+    if not tx.skips_proof {
+      proved require if before.is_valid() { after.is_valid() }
+    }
   }
 
+  // These are true of all the rows. A release doesn't start on data that breaks one.
   fn invariants(before: State, after: State, edit checks: saved_state.Checks) {
     State { debriefs, accounts, .. } = after
     none_left = debriefs.all_changes(
@@ -127,5 +133,52 @@ pub State is saved_state.Stored {
       (id, _, now) => now is not none or accounts.count_under(id) == 0,
     )
     checks.guard_rule("a discarded debrief leaves no account behind", none_left)
+
+    once_each = debriefs.all_new_values(
+      before.debriefs,
+      debrief => debrief.crew,
+      crew => rules.has_no_repeats(crew),
+    )
+    checks.guard_rule("nobody is on a crew twice", once_each)
+
+    own_ids = debriefs.all_changes(
+      before.debriefs,
+      (_, _, now) => now is not some(debrief) or rules.has_own_ids(debrief),
+    )
+    checks.guard_rule("each event has an id of its own", own_ids)
+
+    from_crew = accounts.all_changes(
+      before.accounts,
+      (key, _, _) => rules.is_from_crew(after, key.0, key.1),
+    )
+      and debriefs.all_changes(before.debriefs, (id, was, _) => {
+        was is not some(debrief)
+          or debrief.crew.all(member_id => rules.is_from_crew(after, id, member_id))
+      })
+
+    checks.guard_rule("an account is from the crew of a debrief that's been opened", from_crew)
+
+    proved require if before.is_valid() and checks.have_passed() { after.is_valid() }
   }
 }
+
+// What the invariants add up to, which the proofs about closing rest on.
+pub spec fn State.is_valid(self) -> Bool {
+  (every id: Text {
+    if @debriefs.row(id) is some(debrief) {
+      debrief.crew.all_distinct(member_id => member_id)
+        and debrief.events.all_distinct(event => event.id)
+        and every event in debrief.events { event.id < debrief.next_event_id }
+    }
+  })
+    and every key: (Text, Text) {
+      if @accounts.row(key) is some(account) {
+        account.recollection.owner == key.1
+          and @debriefs.row(key.0) is some(debrief)
+          and debrief.stage is not :draft
+          and debrief.crew.has(key.1)
+      }
+    }
+}
+
+pub proof fn new_state_is_valid() { claim State {}.is_valid() }

@@ -10,63 +10,100 @@ fn shed_fire() -> Debrief {
     callout: Callout { title: "Shed fire", date, place: "" },
     stage: :open,
     events: lettered("ab"),
+    next_event_id: 200,
     crew: ["ann", "bo", "cy", "di"],
   }
 }
 
-// Returns whether the rules let `user_id` make this edit, starting from a State with one
-// debrief.
-fn is_allowed(
+const facilitator = Role.facilitator.rank()
+const admin = Role.admin.rank()
+
+// A State with one debrief. Unless that's a draft, three of its crew have handed in an account.
+fn state_at(stage: Stage) -> State {
+  var current = State {}
+  current.debriefs.insert("shed", Debrief { ..shed_fire(), stage })
+  if stage is :draft { return current }
+  for author_id in ["ann", "bo", "cy"] { put_account(edit current, author_id) }
+  if stage is :closed { close(edit current, 3) }
+  current
+}
+
+// Returns the first rule that `user_id` would break by this edit. The tests name the rule, since
+// another may stand in for one that has been weakened.
+fn broken_from(before: State, user_id: Str, role: Int, make_edit: fn(edit State)) -> Text? {
+  var after = copy before, tx = saved_state.fake_tx(user_id, Moment.epoch(), role)
+  make_edit(edit after)
+  saved_state.run_rules(before, after, edit tx)
+  tx.broken_rule.map(rule => "{rule.text()}")
+}
+
+fn broken_by(
   user_id: Str,
   role: Int = 0,
   stage: Stage = :open,
   make_edit: fn(edit State),
-) -> Bool {
-  var before = State {}
-  before.debriefs.insert("shed", Debrief { ..shed_fire(), stage })
-  if stage is :closed { close(edit before, 3) }
-  for author_id in ["ann", "bo", "cy"] { put_account(edit before, author_id) }
-  var after = copy before, tx = saved_state.fake_tx(user_id, Moment.epoch(), role)
-  make_edit(edit after)
-  saved_state.run_rules(before, after, edit tx)
-  tx.broken_rule is none  // It's an Error, whose text() is the rule's message, or else its name.
+) -> Text? {
+  broken_from(state_at(stage), user_id, role, make_edit)
 }
 
 test "only a facilitator can set someone else's name" {
-  expect is_allowed("ann", current => current.names.put("ann", "Ann"))
-  expect not is_allowed("bo", current => current.names.put("ann", "Ann"))
-  expect is_allowed("bo", Role.facilitator.rank(), current => current.names.put("ann", "Ann"))
+  expect broken_by("ann", current => current.names.put("ann", "Ann")) is none
+  expect broken_by("bo", current => current.names.put("ann", "Ann"))
+    == "only a facilitator can set someone else's name"
+  expect broken_by("bo", facilitator, current => current.names.put("ann", "Ann")) is none
 }
 
 test "only a facilitator changes a debrief" {
-  expect is_allowed(
-    "fay",
-    Role.facilitator.rank(),
-    current => current.debriefs.put("new", shed_fire()),
-  )
-  expect not is_allowed("ann", current => current.debriefs.put("new", shed_fire()))
-  expect not is_allowed("ann", current => current.debriefs.remove("shed"))
+  rule = "only a facilitator changes a debrief"
+  expect broken_by("fay", facilitator, current => current.debriefs.put("new", shed_fire())) is none
+  expect broken_by("ann", current => current.debriefs.put("new", shed_fire())) == rule
+  expect broken_by("ann", current => current.debriefs.remove("shed")) == rule
 }
 
 test "only a facilitator records a rank" {
-  expect is_allowed("fay", Role.facilitator.rank(), current => current.ranks.put("ann", :captain))
-  expect not is_allowed("ann", current => current.ranks.put("ann", :captain))
+  expect broken_by("fay", facilitator, current => current.ranks.put("ann", :captain)) is none
+  expect broken_by("ann", current => current.ranks.put("ann", :captain))
+    == "only a facilitator records a rank"
 }
 
-fn may_edit_debrief(make_edit: fn(edit Debrief)) -> Bool {
-  is_allowed("fay", Role.facilitator.rank(), current => {
+fn broken_by_editing(stage: Stage = :open, make_edit: fn(edit Debrief)) -> Text? {
+  broken_by("fay", facilitator, stage, current => {
     _ = current.debriefs.update("shed", make_edit)
   })
 }
 
 test "an open debrief keeps its events' wording and its crew" {
-  expect may_edit_debrief(debrief => { debrief.events = lettered("abc") })
-  expect may_edit_debrief(debrief => { debrief.events[0].logged_at = 60 })
-  expect may_edit_debrief(debrief => debrief.crew.push("ed"))
-  expect not may_edit_debrief(debrief => { debrief.events[0].label = "Reworded" })
-  expect not may_edit_debrief(debrief => debrief.events.truncate(1))
-  expect not may_edit_debrief(debrief => debrief.crew.truncate(3))
-  expect not may_edit_debrief(debrief => { debrief.stage = :draft })
+  rule = "an open debrief keeps its wording and its crew"
+  expect broken_by_editing(debrief => { debrief.events = lettered("abc") }) is none
+  expect broken_by_editing(debrief => { debrief.events[0].logged_at = 60 }) is none
+  expect broken_by_editing(debrief => debrief.crew.push("ed")) is none
+  expect broken_by_editing(debrief => { debrief.events[0].label = "Reworded" }) == rule
+  expect broken_by_editing(debrief => debrief.events.truncate(1)) == rule
+  expect broken_by_editing(debrief => debrief.crew.truncate(3)) == rule
+  expect broken_by_editing(debrief => { debrief.stage = :draft }) == rule
+}
+
+test "nobody is on a crew twice" {
+  expect broken_by_editing(each(:draft, :open), debrief => debrief.crew.push("bo"))
+    == "nobody is on a crew twice"
+}
+
+test "each event has an id of its own" {
+  rule = "each event has an id of its own"
+  expect broken_by_editing(debrief => { debrief.events = lettered("aba") }) == rule
+  expect broken_by_editing(debrief => { debrief.next_event_id = debrief.events[1].id }) == rule
+}
+
+// The other rules stop any change from making such an account, so this starts with one.
+test "an account is from the crew of a debrief that's been opened" {
+  (stage, owner_id) = each((Stage.draft, "ann"), (Stage.open, "bo"))
+  var before = state_at(stage)
+  before.accounts.put(("shed", "ann"), account_by(owner_id))
+  broken = broken_from(before, "fay", facilitator, current => {
+    _ = current.debriefs.update("shed", debrief => debrief.crew.push("ed"))
+  })
+
+  expect broken == "an account is from the crew of a debrief that's been opened"
 }
 
 fn account_by(author_id: Str) -> Account {
@@ -77,16 +114,19 @@ fn put_account(edit current: State, author_id: Str) {
   current.accounts.put(("shed", author_id), account_by(author_id))
 }
 
+const only_its_author = "only its author changes an account, and only while it's open"
+
 test "only its author changes an account, and only if they were on the crew" {
-  expect is_allowed("di", current => put_account(edit current, "di"))
-  expect not is_allowed("ed", current => put_account(edit current, "ed"))
-  expect not is_allowed("di", current => current.accounts.put(("shed", "di"), account_by("bo")))
-  expect not is_allowed("bo", Role.admin.rank(), current => put_account(edit current, "di"))
-  expect not is_allowed(
-    "bo",
-    Role.admin.rank(),
-    current => current.accounts.remove(("shed", "ann")),
-  )
+  expect broken_by("di", current => put_account(edit current, "di")) is none
+  for broken in [
+    broken_by("ed", current => put_account(edit current, "ed")),
+    broken_by("di", current => current.accounts.put(("shed", "di"), account_by("bo"))),
+    broken_by("di", stage: :draft, current => put_account(edit current, "di")),
+    broken_by("bo", admin, current => put_account(edit current, "di")),
+    broken_by("bo", admin, current => current.accounts.remove(("shed", "ann"))),
+  ] {
+    expect broken == only_its_author
+  }
 }
 
 fn put_timeline(edit current: State, account_count: Int) {
@@ -99,11 +139,11 @@ fn close(edit current: State, account_count: Int) {
 }
 
 test "a timeline is made only at closing, from enough accounts" {
-  admin = Role.admin.rank()
-  expect is_allowed("fay", admin, current => close(edit current, 3))
-  expect not is_allowed("fay", admin, current => close(edit current, 2))
-  expect not is_allowed("fay", admin, current => put_timeline(edit current, 3))
-  expect not is_allowed("fay", admin, :draft, current => close(edit current, 3))
+  rule = "a timeline is made only at closing, from enough accounts"
+  expect broken_by("fay", admin, current => close(edit current, 3)) is none
+  expect broken_by("fay", admin, current => close(edit current, 2)) == rule
+  expect broken_by("fay", admin, current => put_timeline(edit current, 3)) == rule
+  expect broken_by("fay", admin, :draft, current => close(edit current, 3)) == rule
 }
 
 fn discard(edit current: State) {
@@ -112,24 +152,26 @@ fn discard(edit current: State) {
 }
 
 test "a closed debrief, its accounts and its timeline never change" {
-  admin = Role.admin.rank()
-  expect not is_allowed("di", admin, :closed, current => put_account(edit current, "di"))
-  expect not is_allowed("di", admin, :closed, current => current.debriefs.put("shed", shed_fire()))
-  expect not is_allowed("di", admin, :closed, discard)
-  expect not is_allowed("di", admin, :closed, current => put_timeline(edit current, 4))
+  rule = "a closed debrief and its timeline never change"
+  expect broken_by("di", admin, :closed, current => put_account(edit current, "di"))
+    == only_its_author
+  expect broken_by("di", admin, :closed, current => current.debriefs.put("shed", shed_fire()))
+    == rule
+  expect broken_by("di", admin, :closed, discard) == rule
+  expect broken_by("di", admin, :closed, current => put_timeline(edit current, 4)) == rule
 }
 
 fn add_lesson(edit current: State) { current.lessons.put(("shed", "1"), "Check the power.") }
 
 test "only a facilitator records lessons, and only after closing" {
-  facilitator = Role.facilitator.rank()
-  expect is_allowed("fay", facilitator, :closed, add_lesson)
-  expect not is_allowed("fay", facilitator, :open, add_lesson)
-  expect not is_allowed("ann", Role.member.rank(), :closed, add_lesson)
+  rule = "only a facilitator records lessons, and only after closing"
+  expect broken_by("fay", facilitator, :closed, add_lesson) is none
+  expect broken_by("fay", facilitator, :open, add_lesson) == rule
+  expect broken_by("ann", Role.member.rank(), :closed, add_lesson) == rule
 }
 
 test "a discarded debrief leaves no account behind" {
-  facilitator = Role.facilitator.rank()
-  expect not is_allowed("fay", facilitator, current => current.debriefs.remove("shed"))
-  expect is_allowed("fay", facilitator, discard)
+  expect broken_by("fay", facilitator, current => current.debriefs.remove("shed"))
+    == "a discarded debrief leaves no account behind"
+  expect broken_by("fay", facilitator, discard) is none
 }
