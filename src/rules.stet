@@ -31,6 +31,18 @@ pub fn is_made_at_closing(before: State, after: State, id: Str, made: Timeline?)
     and (made?.account_count else 0) >= min_accounts
 }
 
+// A timeline has the events in another order, which was drawn by lot.
+pub fn is_own_timeline(db: State, id: Str, made: Timeline) -> Bool {
+  debrief = db.debriefs.get(id) else return false
+  made.events.size == debrief.events.size
+    and debrief.events.all(event => made.events.has(event))
+    and made.account_count == debrief.crew.count(member_id => db.accounts.get((id, member_id))?.is_handed_in == true)
+}
+
+pub fn has_timeline_if_closed(db: State, id: Str) -> Bool {
+  db.timelines.has(id) == (db.debriefs.get(id)?.stage == :closed)
+}
+
 pub fn has_no_repeats(crew: [Text]) -> Bool {
   claim result == crew.all_distinct(member_id => member_id)
 

@@ -65,22 +65,24 @@ pub State is saved_state.Stored {
   staff_role = Role.facilitator.rank()  // The lowest rank for an export that takes `Staff`.
 
   // This runs after every change, whichever mutation, job or sign-up made it. If a rule is broken,
-  // nothing is saved. Those that have a `proved require` are also proved for every mutation.
+  // nothing is saved. Each `proved require` shows that no mutation breaks one.
   fn rules(before: State, after: State, edit tx: saved_state.Tx) {
     // A new table won't compile until it's listed here. Give it a rule, or write `name: _`.
     State { names, ranks, debriefs, accounts, timelines, lessons } = after
 
     only_own_name = names.all_changes(before.names, (member_id, _, _) => member_id == tx.user_id)
-    tx.guard_rule(
+    kept_names = tx.keeps_rule(
       "only a facilitator can set someone else's name",
       only_own_name or tx.role >= Role.facilitator.rank(),
     )
+    proved require kept_names
 
     same_ranks = ranks.all_changes(before.ranks, (_, _, _) => false)
-    tx.guard_rule(
+    kept_ranks = tx.keeps_rule(
       "only a facilitator records a rank",
       same_ranks or tx.role >= Role.facilitator.rank(),
     )
+    proved require kept_ranks
 
     by_facilitator = tx.role >= Role.facilitator.rank()
       or debriefs.all_changes(before.debriefs, (_, _, _) => false)
@@ -113,21 +115,39 @@ pub State is saved_state.Stored {
       tx.keeps_rule("a timeline is made only at closing, from enough accounts", at_closing)
     proved require kept_at_closing
 
+    its_own = timelines.all_changes(
+      before.timelines,
+      (id, _, now) => now is not some(made) or rules.is_own_timeline(after, id, made),
+    )
+    kept_its_own = tx.keeps_rule(
+      "a timeline has its debrief's events, log times and number of accounts",
+      its_own,
+    )
+    proved require kept_its_own
+
+    only_stage = debriefs.all_changes(before.debriefs, (_, was, now) => {
+      now?.stage != :closed or (was is some(open) and now == Debrief { ..open, stage: :closed })
+    })
+
+    kept_only_stage = tx.keeps_rule("closing changes nothing else about a debrief", only_stage)
+    proved require kept_only_stage
+
     after_closing = lessons.all_changes(
       before.lessons,
       (key, _, _) => tx.role >= Role.facilitator.rank() and timelines.has(key.0),
     )
     tx.guard_rule("only a facilitator records lessons, and only after closing", after_closing)
 
-    // No mutation needs the invariants' guards to stop it. Only state.tests skips the proof.
+    // These rest on the invariants. Only state.tests skips their proofs.
     if not tx.skips_proof {
+      proved require if before.is_valid() { after_closing }
       proved require if before.is_valid() { after.is_valid() }
     }
   }
 
   // These are true of all the rows. A release doesn't start on data that breaks one.
   fn invariants(before: State, after: State, edit checks: saved_state.Checks) {
-    State { debriefs, accounts, .. } = after
+    State { debriefs, accounts, timelines, .. } = after
     none_left = debriefs.all_changes(
       before.debriefs,
       (id, _, now) => now is not none or accounts.count_under(id) == 0,
@@ -158,6 +178,16 @@ pub State is saved_state.Stored {
 
     checks.guard_rule("an account is from the crew of a debrief that's been opened", from_crew)
 
+    in_step = debriefs.all_changes(
+      before.debriefs,
+      (id, _, _) => rules.has_timeline_if_closed(after, id),
+    )
+      and timelines.all_changes(
+        before.timelines,
+        (id, _, _) => rules.has_timeline_if_closed(after, id),
+      )
+    checks.guard_rule("a debrief has a timeline just if it's closed", in_step)
+
     proved require if before.is_valid() and checks.have_passed() { after.is_valid() }
   }
 }
@@ -171,6 +201,9 @@ pub spec fn State.is_valid(self) -> Bool {
         and every event in debrief.events { event.id < debrief.next_event_id }
     }
   })
+    and (every id: Text {
+      (@timelines.row(id) is not none) == (@debriefs.row(id)?.stage == :closed)
+    })
     and every key: (Text, Text) {
       if @accounts.row(key) is some(account) {
         account.recollection.owner == key.1

@@ -146,6 +146,43 @@ test "a timeline is made only at closing, from enough accounts" {
   expect broken_by("fay", admin, :draft, current => close(edit current, 3)) == rule
 }
 
+test "a debrief doesn't close without a timeline" {
+  expect broken_by_editing(each(:draft, :open), debrief => { debrief.stage = :closed })
+    == "a debrief has a timeline just if it's closed"
+}
+
+fn broken_by_closing_with(tamper: fn(edit Timeline)) -> Text? {
+  broken_by("fay", admin, current => {
+    close(edit current, 3)
+    _ = current.timelines.update("shed", tamper)
+  })
+}
+
+test "a timeline has its debrief's events, log times and number of accounts" {
+  for broken in [
+    broken_by_closing_with(made => { made.events = lettered("a") }),
+    broken_by_closing_with(made => { made.events = lettered("aa") }),
+    broken_by_closing_with(made => { made.events = lettered("abc") }),
+    broken_by_closing_with(made => { made.events[0].label = "Reworded" }),
+    broken_by_closing_with(made => { made.events[0].logged_at = 60 }),
+    broken_by_closing_with(made => { made.account_count = 4 }),
+  ] {
+    expect broken == "a timeline has its debrief's events, log times and number of accounts"
+  }
+
+  expect broken_by_closing_with(made => made.events.reverse()) is none
+}
+
+test "closing changes nothing else about a debrief" {
+  retimed = broken_by("fay", admin, current => {
+    close(edit current, 3)
+    _ = current.debriefs.update("shed", debrief => { debrief.events[0].logged_at = 60 })
+    _ = current.timelines.update("shed", made => { made.events[0].logged_at = 60 })
+  })
+
+  expect retimed == "closing changes nothing else about a debrief"
+}
+
 fn discard(edit current: State) {
   current.debriefs.remove("shed")
   for author_id in ["ann", "bo", "cy"] { current.accounts.remove(("shed", author_id)) }
