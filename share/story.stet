@@ -146,13 +146,13 @@ spec fn loses_without_a_tie(merged: Timeline, lost: Statement) -> Bool {
 }
 
 pub proof fn verdicts_are_right(
-  events: [Event],
-  recollections: [Recollection],
   merged: Timeline,
+  recollections: [Recollection],
   conflict: Conflict,
 ) {
-  require identical(merged, timeline.merge(events, recollections)) and merged.rejected.has(conflict)
+  require merged.is_consistent() and merged.counts(recollections) and merged.rejected.has(conflict)
 
+  spec events = merged.events
   spec lost = conflict.statement
   claim (verdict_on(conflict) is :logged) == is_against_the_log(events, lost.earlier, lost.later)
   claim (verdict_on(conflict) is :toss_up) == not loses_without_a_tie(merged, lost)

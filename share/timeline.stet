@@ -24,7 +24,8 @@ pub Timeline is Json
 
 // Statements that have equal support are taken in the order of `events`.
 pub fn merge(events: [Event], recollections: [Recollection]) -> Timeline {
-  claim identical(result.events[..], events) and result.account_count == recollections.size
+  claim identical(result.events[..], events)
+  claim result.counts(recollections)
   claim is_arrangement(result.order, events.size)
   claim result.follows_the_log()
   claim every statement in result.accepted { result.satisfies(statement) }
@@ -34,18 +35,6 @@ pub fn merge(events: [Event], recollections: [Recollection]) -> Timeline {
   // Nothing is rejected that the order could have kept.
   claim every conflict in result.rejected {
     puts_first(result.order, conflict.statement.later, conflict.statement.earlier)
-  }
-
-  // Each account counts once, and nothing that anyone said goes missing.
-  claim every statement in result.accepted { is_counted(statement, events, recollections) }
-  claim every conflict in result.rejected { is_counted(conflict.statement, events, recollections) }
-  claim every earlier, first in events {
-    every later, second in events {
-      support = support_for(recollections, first, second)
-      earlier == later
-        or support == 0
-        or is_decided(Statement { earlier, later, support }, result.accepted, result.rejected)
-    }
   }
 
   statements = recollection.tally(events, recollections).sorted_by(statement => -statement.support)
@@ -139,6 +128,33 @@ proof fn counts_follow_the_order(known: Precedence, indexes: [Int], earlier: Int
 }
 
 // ## What a timeline promises
+
+// All that `merge` claims about its order and its chains, for other claims to name.
+pub spec fn Timeline.is_consistent(self) -> Bool {
+  is_arrangement(@order, @events.size)
+    and @follows_the_log()
+    and (every statement in @accepted { @satisfies(statement) })
+    and (every conflict in @rejected { @justifies(conflict) })
+    and (every conflict in @rejected { @has_no_stronger_chain(conflict) })
+    and every conflict in @rejected {
+      puts_first(@order, conflict.statement.later, conflict.statement.earlier)
+    }
+}
+
+// Each of these accounts counts once, and nothing that anyone said goes missing.
+pub spec fn Timeline.counts(self, recollections: [Recollection]) -> Bool {
+  @account_count == recollections.size
+    and (every statement in @accepted { is_counted(statement, @events, recollections) })
+    and (every conflict in @rejected { is_counted(conflict.statement, @events, recollections) })
+    and every earlier, first in @events {
+      every later, second in @events {
+        support = support_for(recollections, first, second)
+        earlier == later
+          or support == 0
+          or is_decided(Statement { earlier, later, support }, @accepted, @rejected)
+      }
+    }
+}
 
 // It has each event exactly once.
 spec fn is_arrangement(order: [Placing], size: Int) -> Bool {

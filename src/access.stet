@@ -6,6 +6,7 @@ import server/private_rows
 import ../share/callout { Stage }
 import ../share/recollection { Recollection }
 import ../share/timeline { Timeline }
+import ./fairness { accounts_by, authors_among }
 import ./lot
 import ./roles { Role }
 import ./state { Debrief, State }
@@ -90,9 +91,16 @@ pub fn debrief_to(task: Task, db: State, _: Staff, id: Str) -> Debrief {
 pub fn merge_accounts(db: State, id: Str, closing: Debrief, seed: Str) -> Timeline {
   claim is_permutation(result.events, closing.events)
   claim result.account_count == db.handed_in_count(id, closing)
+  claim result.is_consistent()
+  claim result.counts(accounts_by(authors_among(closing.crew, db, id), db, id))
 
   var recollections = List<Recollection>()
-  for member_id in closing.crew {
+  for at, member_id in closing.crew {
+    invariant identical(
+      recollections[..],
+      accounts_by(authors_among(closing.crew[..at], db, id), db, id),
+    )
+
     account = db.accounts.get((id, member_id)) else continue
     if not account.is_handed_in { continue }
     recalled = account.recollection.read(private_rows.read_as(member_id))

@@ -5,10 +5,19 @@ import ../share/callout { min_accounts }
 import ../share/ranks { Rank }
 import ../share/timeline { Timeline }
 import ./access
+import ./fairness
 import ./state { Debrief, State }
 
 // `seen` is the number of accounts that were in, since someone may just have taken theirs back.
 export mutation close(staff: Staff, edit db: State, edit tx: Tx, id: Text, seen: Seen<Int>) {
+  // A server that never closed anything would keep all of `State.rules`.
+  spec is_due = (old db).debriefs.row(id) is some(found)
+    and found.stage is :open
+    and fairness.authors_among(found.crew, old db, id).size == seen.value
+    and seen.value >= 3
+  claim succeeds == is_due
+  claim if succeeds { db.debriefs.row(id)?.stage == :closed }
+
   debrief = access.debrief_to(:amend, db, staff, id)
   count = db.handed_in_count(id, debrief)
   seen.check_unchanged(
@@ -28,9 +37,7 @@ export mutation close(staff: Staff, edit db: State, edit tx: Tx, id: Text, seen:
 pub fn close_debrief(edit db: State, id: Str, debrief: Debrief, seed: Str) {
   claim db.timelines.row(id) is some(saved)
     and is_permutation(saved.events, debrief.events)
-    and saved.follows_the_log()
-    and (every statement in saved.accepted { saved.satisfies(statement) })
-    and every conflict in saved.rejected { saved.justifies(conflict) }
+    and saved.is_consistent()
 
   merged = access.merge_accounts(db, id, debrief, seed)
   db.timelines.insert(id, merged)
@@ -39,6 +46,9 @@ pub fn close_debrief(edit db: State, id: Str, debrief: Debrief, seed: Str) {
 
 // It's none until the debrief is closed.
 export query timeline_of(user: User, db: State, id: Text) -> Timeline? {
+  claim if succeeds { identical(result, db.timelines.row(id)) }
+  claim if db.debriefs.row(id)?.stage == :closed { succeeds }
+
   _ = access.debrief(db, user, id)
   db.timelines.get(id)
 }

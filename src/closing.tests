@@ -80,6 +80,28 @@ test "closing takes three accounts, and one that isn't handed in adds nothing" w
   })
 }
 
+test "an account that was taken back, or is of another callout, adds nothing" with scenarios {
+  play(() => {
+    Brigade { id, fay, ann, bo, cy } = with_open_debrief()
+    (di, di_id) = invited("di")
+    fay.send(Server.crew.add(id, di_id))
+    crew_ids = fay.send(Server.debriefs.one(id)).crew.map(member => member.id)
+    other_id = brigade.draft(fay, facilitating.shed_fire, brigade.entries, crew_ids)
+    brigade.open(fay, other_id)
+    for member in [ann, bo, cy] {
+      brigade.hand_in(member, id, [[power_off, water_on]])
+      brigade.hand_in(member, other_id, [[water_on, power_off]])
+    }
+
+    brigade.hand_in(di, id, [[water_on, power_off]])
+    di.send(Server.recalling.take_back(id))
+    brigade.close(fay, id)
+    merged = timeline_for(fay, id)
+    expect merged.accepted.map(it => it.support) == [3] and merged.rejected.is_empty()
+    expect merged.account_count == 3 and fay.send(Server.closing.timeline_of(other_id)) is none
+  })
+}
+
 test "nothing about a closed debrief can be changed" with scenarios {
   play(() => {
     Brigade { id, fay, ann, .. } = with_three_accounts()

@@ -36,7 +36,8 @@ pub fn is_own_timeline(db: State, id: Str, made: Timeline) -> Bool {
   debrief = db.debriefs.get(id) else return false
   made.events.size == debrief.events.size
     and debrief.events.all(event => made.events.has(event))
-    and made.account_count == debrief.crew.count(member_id => db.accounts.get((id, member_id))?.is_handed_in == true)
+    and made.account_count
+      == debrief.crew.count(member_id => db.accounts.get((id, member_id))?.is_handed_in == true)
 }
 
 pub fn has_timeline_if_closed(db: State, id: Str) -> Bool {
@@ -55,11 +56,15 @@ pub fn has_no_repeats(crew: [Text]) -> Bool {
 
 // Accounts know an event by its id, so it can't be shared, even with an event that's yet to come.
 pub fn has_own_ids(debrief: Debrief) -> Bool {
-  claim result == (debrief.events.all_distinct(event => event.id)
-    and every event in debrief.events { event.id < debrief.next_event_id })
+  claim result
+    == (debrief.events.all_distinct(event => event.id)
+      and every event in debrief.events { event.id < debrief.next_event_id })
 
   for at, event in debrief.events {
-    if event.id >= debrief.next_event_id or debrief.events[..at].any(other => other.id == event.id) { return false }
+    if event.id >= debrief.next_event_id
+        or debrief.events[..at].any(other => other.id == event.id) {
+      return false
+    }
   }
 
   true
@@ -68,5 +73,7 @@ pub fn has_own_ids(debrief: Debrief) -> Bool {
 pub fn is_from_crew(db: State, id: Str, author_id: Str) -> Bool {
   account = db.accounts.get((id, author_id)) else return true
   debrief = db.debriefs.get(id) else return false
-  account.recollection.owner == author_id and debrief.stage is not :draft and debrief.crew.has(author_id)
+  account.recollection.owner == author_id
+    and debrief.stage is not :draft
+    and debrief.crew.has(author_id)
 }

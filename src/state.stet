@@ -9,6 +9,7 @@ import ../share/events { Event, EventId }
 import ../share/ranks { Rank }
 import ../share/recollection { Recollection }
 import ../share/timeline { Timeline }
+import ./fairness
 import ./roles { Role }
 import ./rules
 
@@ -142,6 +143,13 @@ pub State is saved_state.Stored {
     if not tx.skips_proof {
       proved require if before.is_valid() { after_closing }
       proved require if before.is_valid() { after.is_valid() }
+      proved require every id: Text {
+        if before.is_valid()
+            and before.timelines.row(id) is none
+            and timelines.row(id) is some(made) {
+          fairness.is_fair(made, before, id)
+        }
+      }
     }
   }
 
