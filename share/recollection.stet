@@ -72,13 +72,38 @@ pub fn tally(events: [Event], recollections: [Recollection]) -> List<Statement> 
     }
   }
 
+  statements_in(supports(events, recollections))
+}
+
+// `result[a][b]` accounts put event a before event b.
+fn supports(events: [Event], recollections: [Recollection]) -> List<List<Int>> {
+  events.map(first => events.map(second => {
+    Int(recollections.count(recollection => recollection.says(first.id, second.id)))
+  }))
+}
+
+fn statements_in(counted: [List<Int>]) -> List<Statement> {
   var statements = List<Statement>()
-  for earlier, first in events {
-    for later, second in events {
-      support = recollections.count(recollection => recollection.says(first.id, second.id))
+  for earlier, row in counted {
+    for later, support in row {
       if earlier != later and support > 0 { statements.push(Statement { earlier, later, support }) }
     }
   }
 
   statements
+}
+
+// A tally doesn't show which account came from whom.
+pub proof fn tally_ignores_order(events: [Event], given: [Recollection], swapped: [Recollection]) {
+  require is_permutation(given, swapped)
+  claim tally(events, given) == tally(events, swapped)
+
+  prove every first in events {
+    every second in events {
+      support_for(given, first, second) == support_for(swapped, first, second)
+    }
+  }
+
+  prove every at in 0..events.size { supports(events, given)[at] == supports(events, swapped)[at] }
+  prove supports(events, given) == supports(events, swapped)
 }

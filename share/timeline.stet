@@ -25,7 +25,19 @@ pub Timeline is Json
 // Statements that have equal support are taken in the order of `events`.
 pub fn merge(events: [Event], recollections: [Recollection]) -> Timeline {
   claim identical(result.events[..], events)
+  claim result.is_consistent()
   claim result.counts(recollections)
+
+  decide(events, recollection.tally(events, recollections), recollections.size)
+}
+
+// This is given only counts, so it can't tell one account from another.
+fn decide(events: [Event], tallied: [Statement], account_count: Int) -> Timeline {
+  proved require every statement in tallied { statement.is_about(events) }
+  claim identical(result.events[..], events) and result.account_count == account_count
+  claim every statement in tallied { is_decided(statement, result.accepted, result.rejected) }
+  claim every statement in result.accepted { tallied.has(statement) }
+  claim every conflict in result.rejected { tallied.has(conflict.statement) }
   claim is_arrangement(result.order, events.size)
   claim result.follows_the_log()
   claim every statement in result.accepted { result.satisfies(statement) }
@@ -37,7 +49,7 @@ pub fn merge(events: [Event], recollections: [Recollection]) -> Timeline {
     puts_first(result.order, conflict.statement.later, conflict.statement.earlier)
   }
 
-  statements = recollection.tally(events, recollections).sorted_by(statement => -statement.support)
+  statements = tallied.sorted_by(statement => -statement.support)
   var known = Precedence(events), rejected = List<Conflict>()
   for done, statement in statements {
     invariant every taken in known.accepted {
@@ -73,7 +85,7 @@ pub fn merge(events: [Event], recollections: [Recollection]) -> Timeline {
   }
 
   order = place_events(known)
-  Timeline { events, order, accepted: known.accepted, rejected, account_count: recollections.size }
+  Timeline { events, order, accepted: known.accepted, rejected, account_count }
 }
 
 // An event that's only loosely tied down goes near the middle of the positions that it could have.
@@ -129,7 +141,7 @@ proof fn counts_follow_the_order(known: Precedence, indexes: [Int], earlier: Int
 
 // ## What a timeline promises
 
-// All that `merge` claims about its order and its chains, for other claims to name.
+// The order keeps to the log and to all that's accepted, and each rejection has its reason.
 pub spec fn Timeline.is_consistent(self) -> Bool {
   is_arrangement(@order, @events.size)
     and @follows_the_log()
@@ -220,4 +232,15 @@ spec fn is_counted(statement: Statement, events: [Event], recollections: [Recoll
 
 spec fn is_decided(statement: Statement, accepted: [Statement], rejected: [Conflict]) -> Bool {
   accepted.has(statement) or any conflict in rejected { conflict.statement == statement }
+}
+
+pub proof fn whose_account_is_ignored(
+  events: [Event],
+  given: [Recollection],
+  swapped: [Recollection],
+) {
+  require is_permutation(given, swapped)
+  claim identical(merge(events, given), merge(events, swapped))
+
+  recollection.tally_ignores_order(events, given, swapped)
 }

@@ -94,6 +94,12 @@ pub fn merge_accounts(db: State, id: Str, closing: Debrief, seed: Str) -> Timeli
   claim result.is_consistent()
   claim result.counts(accounts_by(authors_among(closing.crew, db, id), db, id))
 
+  timeline.merge(lot.shuffled(closing.events, seed), handed_in(db, id, closing))
+}
+
+fn handed_in(db: State, id: Str, closing: Debrief) -> List<Recollection> {
+  claim result == accounts_by(authors_among(closing.crew, db, id), db, id)
+
   var recollections = List<Recollection>()
   for at, member_id in closing.crew {
     invariant identical(
@@ -108,5 +114,23 @@ pub fn merge_accounts(db: State, id: Str, closing: Debrief, seed: Str) -> Timeli
     recollections.push(recalled)
   }
 
-  timeline.merge(lot.shuffled(closing.events, seed), recollections)
+  recollections
+}
+
+// Nothing in the data matters to a timeline but its debrief, and what the accounts say.
+pub proof fn merges_agree(db: State, other: State, id: Str, closing: Debrief, seed: Str) {
+  require is_permutation(
+    accounts_by(authors_among(closing.crew, db, id), db, id),
+    accounts_by(authors_among(closing.crew, other, id), other, id),
+  )
+  claim if merge_accounts(db, id, closing, seed) returns made
+      and merge_accounts(other, id, closing, seed) returns remade {
+    identical(made, remade)
+  }
+
+  timeline.whose_account_is_ignored(
+    lot.shuffled(closing.events, seed),
+    handed_in(db, id, closing),
+    handed_in(other, id, closing),
+  )
 }

@@ -2,7 +2,6 @@
 import calls { Seen }
 import server/backend { Staff, Tx, User }
 import ../share/callout { min_accounts }
-import ../share/ranks { Rank }
 import ../share/timeline { Timeline }
 import ./access
 import ./fairness
@@ -31,15 +30,7 @@ export mutation close(staff: Staff, edit db: State, edit tx: Tx, id: Text, seen:
   }
 
   // Nobody can know a new id in advance, so nobody can arrange how ties will fall.
-  close_debrief(edit db, id, debrief, seed: tx.new_id())
-}
-
-pub fn close_debrief(edit db: State, id: Str, debrief: Debrief, seed: Str) {
-  claim db.timelines.row(id) is some(saved)
-    and is_permutation(saved.events, debrief.events)
-    and saved.is_consistent()
-
-  merged = access.merge_accounts(db, id, debrief, seed)
+  merged = access.merge_accounts(db, id, debrief, seed: tx.new_id())
   db.timelines.insert(id, merged)
   db.debriefs.put(id, Debrief { ..debrief, stage: :closed })
 }
@@ -53,18 +44,40 @@ export query timeline_of(user: User, db: State, id: Text) -> Timeline? {
   db.timelines.get(id)
 }
 
-// Nothing calls this. It proves that changing anyone's rank makes no difference to a timeline.
-pub fn rank_adds_no_weight(
+// Nothing calls this. It proves that closing gives the same timeline, or is refused alike, whoever
+// closes, whatever anyone's rank or name is, and whichever of the crew gave which account. Both
+// closings draw the same lot.
+pub fn only_what_was_said_matters(
   edit db: State,
-  id: Str,
-  debrief: Debrief,
-  seed: Str,
-  member_id: Str,
-  rank: Rank,
-) -> Bool fails nothing {
+  edit other: State,
+  edit tx: Tx,
+  edit same_tx: Tx,
+  staff: Staff,
+  other_staff: Staff,
+  id: Text,
+  seen: Seen<Int>,
+) -> ProofOnly<Bool> fails nothing {
+  proved require identical(tx, same_tx) and identical(db.debriefs.row(id), other.debriefs.row(id))
+  proved require is_permutation(fairness.handed_in(db, id), fairness.handed_in(other, id))
   claim result
 
-  before = access.merge_accounts(db, id, debrief, seed)
-  db.ranks.put(member_id, rank)
-  before == access.merge_accounts(db, id, debrief, seed)
+  if db.debriefs.get(id) is some(debrief) {
+    prove every seed: Text {
+      if access.merge_accounts(db, id, debrief, seed) returns made
+          and access.merge_accounts(other, id, debrief, seed) returns remade {
+        identical(made, remade)
+      }
+    } by {
+      access.merges_agree(db, other, id, debrief, seed)
+    }
+  }
+
+  first = closed_by(staff, edit db, edit tx, id, seen)
+  second = closed_by(other_staff, edit other, edit same_tx, id, seen)
+  proof_only(identical(first, second))
+}
+
+fn closed_by(staff: Staff, edit db: State, edit tx: Tx, id: Text, seen: Seen<Int>) -> Timeline? {
+  close(staff, edit db, edit tx, id, seen) catch _ { return none }
+  db.timelines.get(id)
 }

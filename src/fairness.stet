@@ -21,6 +21,11 @@ spec fn are_all_the_authors(authors: [Text], db: State, id: Str) -> Bool {
     and every anyone: Text { authors.has(anyone) == is_author(anyone, db, id) }
 }
 
+pub spec fn handed_in(db: State, id: Str) -> [Recollection] {
+  debrief = db.debriefs.row(id) else return []
+  accounts_by(authors_among(debrief.crew, db, id), db, id)
+}
+
 pub spec fn is_author(member_id: Str, db: State, id: Str) -> Bool {
   db.accounts.row((id, member_id)) is some(account) and account.is_handed_in
 }

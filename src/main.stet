@@ -20,7 +20,7 @@ import ./state { database }
 
 // A saved account is read only for its author, or to be merged when its debrief closes.
 claim never uses private_rows.read_as except [access.own_recollection, access.merge_accounts]
-claim never uses access.merge_accounts except [closing.close_debrief]
+claim never uses access.merge_accounts except [closing.close]
 
 fn main() {
   system.private_file_modes()  // so that this machine's other users can't read what it saves
