@@ -53,6 +53,7 @@ pub fn debrief_to_recall(db: State, user: User, id: Str) -> Debrief {
 
 pub fn own_recollection(db: State, user: User, id: Str) -> Recollection {
   claim before private_rows.read_as(owner) { owner == user.id }
+  claim result == fairness.account_by(user.id, db, id)
 
   account = db.accounts.get((id, user.id)) else return Recollection {}
   account.recollection.read(private_rows.read_as(user.id)) else panic("an account is its author's")

@@ -53,6 +53,19 @@ export mutation open(staff: Staff, edit db: State, id: Text, seen: Seen<Plan>) {
 export mutation discard(staff: Staff, edit db: State, id: Text, seen: Seen<Stage>) {
   debrief = access.debrief_to(:amend, db, staff, id)
   seen.check_unchanged(debrief.stage)
-  for member_id in debrief.crew { db.accounts.remove((id, member_id)) }
+  delete_accounts(edit db, id, debrief.crew)
   db.debriefs.remove(id)
+}
+
+fn delete_accounts(edit db: State, id: Text, authors: [Text]) {
+  claim identical(db, State { ..old db, accounts: db.accounts })
+  claim every key: (Text, Text) {
+    if key.0 == id and authors.has(key.1) {
+      db.accounts.row(key) is none
+    } else {
+      identical(db.accounts.row(key), (old db).accounts.row(key))
+    }
+  }
+
+  for author_id in authors { db.accounts.remove((id, author_id)) }
 }
