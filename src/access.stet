@@ -21,10 +21,18 @@ fn may_see(user: User, debrief: Debrief) -> Bool {
 
 // The debriefs that the user may see, each with its id.
 pub fn debriefs(db: State, user: User) -> List<(Text, Debrief)> {
+  claim if succeeds and user.role < Role.facilitator.rank() {
+    every (_, found) in result { found.stage is not :draft }
+  }
+
   db.debriefs.all().to_list().filter(((_, debrief)) => may_see(user, debrief))
 }
 
 pub fn debrief(db: State, user: User, id: Str) -> Debrief {
+  claim succeeds
+    == (db.debriefs.row(id) is some(saved)
+      and (saved.stage is not :draft or user.role >= Role.facilitator.rank()))
+
   if db.debriefs.get(id) is some(found) and may_see(user, found) { return found }
   fail calls.not_found(no_such_debrief)
 }

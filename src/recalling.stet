@@ -6,6 +6,7 @@ import server/private_rows { Private }
 import ../share/events { Event }
 import ../share/recollection { Recollection }
 import ./access
+import ./fairness { account_by, is_author }
 import ./lot
 import ./state { Account, State }
 
@@ -15,6 +16,11 @@ pub data OwnAccount { events: List<Event>, recollection: Recollection, is_handed
 const changed_elsewhere = "You've changed your account on another screen. Check it and try again."
 
 export query mine(user: User, db: State, id: Text) -> OwnAccount {
+  claim if succeeds { result.recollection == account_by(user.id, db, id) }
+  claim if succeeds {
+    every event in result.events { event.logged_at is none }
+  }
+
   debrief = access.attended_debrief(db, user, id)
   untimed = debrief.events.map(event => Event { id: event.id, label: event.label })
   OwnAccount {
@@ -32,6 +38,10 @@ export mutation arrange(
   seen: Seen<Recollection>,
   arranged: Recollection,
 ) {
+  claim if succeeds {
+    account_by(user.id, db, id) == arranged and not is_author(user.id, db, id)
+  }
+
   debrief = access.debrief_to_recall(db, user, id)
   if db.has_handed_in(id, user.id) {
     fail calls.invalid("You've handed in your account. Take it back to change it.")
@@ -46,6 +56,21 @@ export mutation arrange(
 }
 
 export mutation hand_in(user: User, edit db: State, id: Text, seen: Seen<Recollection>) {
+  // What's counted is what its author was looking at.
+  claim if succeeds {
+    account_by(user.id, db, id) == seen.value and is_author(user.id, db, id)
+  }
+
+  // Nobody on the crew is turned away, whatever their rank, and whoever disagrees with them.
+  claim if (old db).debriefs.row(id) is some(found)
+      and found.stage is :open
+      and found.crew.has(user.id)
+      and seen.value == account_by(user.id, old db, id)
+      and seen.value.sequences.any(sequence => sequence.size >= 2)
+      and seen.value.circle(found.events) is none {
+    succeeds
+  }
+
   debrief = access.debrief_to_recall(db, user, id)
   saved = access.own_recollection(db, user, id)
   seen.check_unchanged(saved, message: changed_elsewhere)
@@ -61,6 +86,13 @@ export mutation hand_in(user: User, edit db: State, id: Text, seen: Seen<Recolle
 }
 
 export mutation take_back(user: User, edit db: State, id: Text) {
+  claim succeeds
+    == ((old db).debriefs.row(id) is some(found)
+      and found.stage is :open
+      and found.crew.has(user.id))
+  claim if succeeds { not is_author(user.id, db, id) }
+  claim account_by(user.id, db, id) == account_by(user.id, old db, id)
+
   _ = access.debrief_to_recall(db, user, id)
   saved = access.own_recollection(db, user, id)
   save(edit db, user, id, saved, is_handed_in: false)
