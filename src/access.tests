@@ -9,6 +9,7 @@ import ./facilitating { shed_fire }
 import ./main { play }
 import ./people { invited }
 import ./recalling
+import ./secrets
 
 // This fails if a member can see or change what's another's, or use what's only for facilitators.
 // It finds each export by itself. What the whole brigade is meant to see is listed here.
@@ -32,10 +33,11 @@ test "only facilitators can tell what a member's email address is" with scenario
     (admin, (bo, _)) = (signed_in("admin"), invited("bo"))
     _ = worlds.secretly_either(
       owner: admin,
-      outsiders: [bo, anonymous()],
+      outsiders: [copy bo, anonymous()],
       () => admin.post_call(Server.people.invite("Ann", "ann@example.com", :member)),
       () => admin.post_call(Server.people.invite("Ann", "amy@example.com", :member)),
     )
+    secrets.try_facilitating(bo, "none")
   })
 }
 

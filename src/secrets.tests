@@ -6,8 +6,14 @@ import server/two_worlds
 import ../share/recollection { Sequence }
 import ./account { signed_in }
 import ./brigade { Brigade, paged, on_scene, power_off, seen_account, water_on, with_open_debrief }
+import ./closing
+import ./crew
+import ./debriefs
 import ./event_list { Entry }
+import ./facilitating { shed_fire }
+import ./lessons
 import ./main { play }
+import ./people { invited }
 import ./recalling
 
 fn give(member: TestClient, id: Str, sequence: Sequence) -> Reply {
@@ -15,28 +21,96 @@ fn give(member: TestClient, id: Str, sequence: Sequence) -> Reply {
   member.post_call(Server.recalling.hand_in(id, seen_account(member, id)))
 }
 
+// Gus is the one whom a junior would most fear: an admin and so a facilitator, who was on the crew.
+fn captain_on_crew(facilitator: TestClient, id: Str) -> TestClient {
+  (gus, gus_id) = invited("gus", :admin)
+  facilitator.send(Server.crew.add(id, gus_id))
+  facilitator.send(Server.people.set_rank(gus_id, :captain))
+  gus
+}
+
+// two_worlds can't make up arguments for these writes, but compares their replies and refusals.
+fn try_other_writes(outsider: TestClient, id: Str) {
+  name = outsider.send(Server.account.my_name())
+  _ = outsider.send(Server.account.rename(Edit.of(name, "ann")))
+  _ = outsider.post_call(Server.recalling.take_back(id))
+  if not outsider.send(Server.account.is_facilitator()) { return try_facilitating(outsider, id) }
+
+  // These times contradict some of the secret accounts, and agree with others.
+  listed = outsider.send(Server.event_list.list(id))
+  for (event_id, clock) in [(power_off, "00:10"), (water_on, "00:20")] {
+    was = listed[event_id - 1].entry
+    timed = Edit.of(was, Entry { ..was, clock, day: 1 })
+    _ = outsider.post_call(Server.event_list.update(id, event_id, timed))
+  }
+
+  _ = outsider.post_call(Server.event_list.add(id, Entry { label: "Tanker {listed.size} leaves" }))
+  for count in 0..3 {
+    _ = outsider.post_call(Server.closing.close(id, Seen.of(count)))
+  }
+
+  try_lessons(outsider, id)
+  outsider.send(Server.people.invite("Ed", "ed@example.com", :member))
+  for person in outsider.send(Server.people.list()).filter(it => it.name == "Ed") {
+    outsider.send(Server.people.withdraw(person.id))
+  }
+}
+
+pub fn try_facilitating(member: TestClient, id: Str) {
+  first = brigade.entries[0]
+  for reply in [
+    member.post_call(Server.event_list.add(id, first)),
+    member.post_call(Server.event_list.update(id, paged, Edit.of(first, first))),
+    member.post_call(Server.closing.close(id, Seen.of(3))),
+    member.post_call(Server.lessons.add(id, "Power off first")),
+    member.post_call(Server.lessons.remove(id, "none")),
+  ] {
+    expect reply.status() == 403
+  }
+}
+
+fn try_lessons(facilitator: TestClient, id: Str) {
+  _ = facilitator.post_call(Server.lessons.add(id, "Power off first"))
+  lesson_id = facilitator.send(Server.lessons.list(id)).first()?.id else "none"
+  _ = facilitator.post_call(Server.lessons.remove(id, lesson_id))
+}
+
+// While the secret's debrief is open, closing and lessons can only succeed on another one.
+fn close_another(facilitator: TestClient, id: Str, members: [TestClient]) {
+  crew_ids = facilitator.send(Server.debriefs.one(id)).crew.map(member => member.id)
+  other_id = brigade.draft(facilitator, shed_fire, brigade.entries, crew_ids)
+  last = copy facilitator.send(Server.event_list.list(other_id))[4]
+  facilitator.send(Server.event_list.remove(other_id, Seen.of(last)))
+  brigade.open(facilitator, other_id)
+  for member in members { brigade.hand_in(member, other_id, [[power_off, water_on]]) }
+  brigade.close(facilitator, other_id)
+  try_lessons(facilitator, other_id)
+}
+
 test "nobody else can tell what an account says, or who handed it in" with scenarios {
   set_time_limit(5m)
   two_worlds.run(play, worlds => {
-    Brigade { id, ann, bo, cy, .. } = with_open_debrief()
+    Brigade { id, fay, ann, bo, cy } = with_open_debrief()
+    outsiders = [copy cy, signed_in("admin"), captain_on_crew(fay, id)]
     _ = worlds.secretly_either(
       owner: ann,
-      outsiders: [cy, signed_in("admin")],
+      outsiders: outsiders,
       () => give(ann, id, [power_off, water_on]),
       () => give(bo, id, [water_on, power_off]),
     )
+    for outsider in outsiders { try_other_writes(outsider, id) }
+    for facilitator in outsiders[1..] { close_another(facilitator, id, [ann, bo, cy]) }
   })
 }
 
 test "after closing, nobody else can tell which of two members gave which account" with scenarios {
   set_time_limit(5m)
   two_worlds.run(play, worlds => {
-    Brigade { id, ann, bo, cy, .. } = with_open_debrief()
-    admin = signed_in("admin")
-    _ = give(cy, id, [power_off, water_on])
+    Brigade { id, fay, ann, bo, cy } = with_open_debrief()
+    outsiders = [copy cy, signed_in("admin"), captain_on_crew(fay, id)]
     _ = worlds.secretly_either(
       owner: ann,
-      outsiders: [cy, copy admin],
+      outsiders: outsiders,
       () => {
         _ = give(bo, id, [water_on, power_off])
         give(ann, id, [power_off, water_on])
@@ -46,7 +120,43 @@ test "after closing, nobody else can tell which of two members gave which accoun
         give(ann, id, [water_on, power_off])
       },
     )
-    brigade.close(admin, id)
+    for outsider in outsiders { try_other_writes(outsider, id) }
+    _ = give(cy, id, [power_off, water_on])
+    brigade.close(outsiders[1], id)
+    for outsider in outsiders { try_other_writes(outsider, id) }
+  })
+}
+
+test "nobody else can tell of an account that was never handed in, or was taken back"
+    with scenarios {
+  set_time_limit(5m)
+  withhold_accounts(is_closed: false)
+}
+
+test "closing doesn't tell of an account that was never handed in, or was taken back"
+    with scenarios {
+  set_time_limit(5m)
+  withhold_accounts(is_closed: true)
+}
+
+// Ann never hands hers in, and Bo takes his back. In the other world, neither has begun one.
+fn withhold_accounts(is_closed: Bool) {
+  two_worlds.run(play, worlds => {
+    Brigade { id, fay, ann, bo, cy } = with_open_debrief()
+    ((di, di_id), gus) = (invited("di"), captain_on_crew(fay, id))
+    fay.send(Server.crew.add(id, di_id))
+    outsiders = [cy, copy gus]
+    _ = worlds.secretly(owner: ann, outsiders: outsiders, () => {
+      brigade.arrange(ann, id, [[water_on, power_off]])
+      brigade.hand_in(bo, id, [[water_on, paged]])
+      bo.post_call(Server.recalling.take_back(id))
+    })
+
+    for outsider in outsiders { try_other_writes(outsider, id) }
+    if not is_closed { return close_another(gus, id, [ann, bo, di]) }
+    for member in outsiders[..] + [di] { brigade.hand_in(member, id, [[power_off, water_on]]) }
+    brigade.close(gus, id)
+    for outsider in outsiders { try_other_writes(outsider, id) }
   })
 }
 
@@ -59,6 +169,8 @@ test "until closing, a member can't tell what the radio log says" with scenarios
       fay.post_call(Server.event_list.update(id, paged, Edit.of(was, Entry { ..was, day: 1 })))
     })
 
+    _ = give(ann, id, [paged, on_scene])
+    try_other_writes(ann, id)
     _ = give(ann, id, [paged, on_scene])
   })
 }
