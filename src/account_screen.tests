@@ -6,6 +6,7 @@ import ./brigade {
   with_three_accounts,
 }
 import ./main { play }
+import ./recalling
 
 fn placed(tab: BrowserTab) -> List<Text> { tab.texts(css(".placed .label")) }
 
@@ -26,6 +27,7 @@ test "a member picks events, moves one, leaves one out and hands in" with scenar
     for key in ["space", "arrowup", "space"] { tab.press(key) }
     tab.reload()
     expect placed(tab) == ["Paged", "On scene", "Power off", "Water on"]
+    expect tab.texts(css(".placed .pin")) == ["1", "2", "3", "4"]
     expect not tab.screen().contains("23:58")
 
     tab.click("Hand in my account")
@@ -74,9 +76,63 @@ test "after closing, each member sees which of their own statements were rejecte
     address = "/debriefs/{id}/account"
     expect ann.open_tab(address).texts(css(".claimed .label")) == ["Water on", "Power off"]
     expect cy.open_tab(address).texts(css(".claimed .label")) == ["Roof falls", "Paged"]
+    expect cy.open_tab(address).texts(css(".claimed h3")) == ["Rejected: 1 of 3 recalled"]
+    expect bo.open_tab(address).texts(css(".notice h2")) == ["Your account was counted"]
     expect bo.open_tab(address).is_visible("The timeline agrees with everything that you said.")
 
     timelines = [ann, bo].map(member => member.open_tab("/debriefs/{id}").texts(css("main")))
     expect timelines[0] == timelines[1]
+  })
+}
+
+test "the events are offered in the member's own order" with scenarios, test_tabs {
+  play(() => {
+    Brigade { id, ann, bo, cy, .. } = with_open_debrief()
+    for member in [ann, bo, cy] {
+      drawn = member.send(Server.recalling.mine(id)).events.map(event => Text(event.label))
+      expect member.open_tab("/debriefs/{id}/account").texts(css(".choices .label")) == drawn
+    }
+  })
+}
+
+test "an event goes into the sequence that was chosen, and each sequence is read back"
+    with scenarios, test_tabs {
+  play(() => {
+    Brigade { id, ann, .. } = with_open_debrief()
+    brigade.arrange(ann, id, [[paged, water_on], [power_off], [roof_falls]])
+    tab = ann.open_tab("/debriefs/{id}/account")
+    tab.click(css(`[aria-label="Sequence 2"] .choices button`))
+    tab.click("Add Water on")
+    tab.click("Add On scene")
+    tab.click("Hand in my account")
+    expect tab.texts(css(".recalled .label"))
+      == ["Paged", "Water on", "Power off", "Water on", "On scene"]
+    expect tab.texts(css(".recalled .pin")) == ["1", "2", "1", "2", "3"]
+
+    // An event that's alone in its sequence says nothing.
+    expect tab.is_visible("You left out “Roof falls”.")
+  })
+}
+
+test "a twelfth sequence is the last" with scenarios, test_tabs {
+  play(() => {
+    Brigade { id, ann, .. } = with_open_debrief()
+    brigade.arrange(ann, id, List.filled(11, List<Int>()))
+    tab = ann.open_tab("/debriefs/{id}/account")
+    tab.click("Add a sequence")
+    expect tab.is_visible("Sequence 12") and tab.is_disabled("Add a sequence")
+  })
+}
+
+test "after closing, an account that wasn't handed in is shown as not counted"
+    with scenarios, test_tabs {
+  play(() => {
+    Brigade { id, fay, .. } = with_three_accounts()
+    di = brigade.latecomer(fay, id, "di")
+    brigade.arrange(di, id, [[water_on, power_off]])
+    brigade.close(fay, id)
+    tab = di.open_tab("/debriefs/{id}/account")
+    expect tab.texts(css("main h2")) == ["You didn't hand in an account"]
+    expect tab.texts(css(".recalled .label")) == ["Water on", "Power off"]
   })
 }

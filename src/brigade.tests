@@ -59,6 +59,13 @@ pub fn open(facilitator: TestClient, id: Str) {
   facilitator.send(Server.facilitating.open(id, plan_of(facilitator, id)))
 }
 
+// Invites someone, and adds them to the crew.
+pub fn latecomer(facilitator: TestClient, id: Str, name: Str) -> TestClient {
+  (member, member_id) = invited(name)
+  facilitator.send(Server.crew.add(id, member_id))
+  member
+}
+
 pub fn seen_account(member: TestClient, id: Str) -> Seen<Recollection> {
   Seen.of(member.send(Server.recalling.mine(id)).recollection)
 }

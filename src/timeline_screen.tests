@@ -1,7 +1,11 @@
-// Reading a closed debrief. The answers were worked out by hand from `with_three_accounts`.
+// Reading a closed debrief. The answers were worked out by hand.
 import test_tabs { BrowserTab, css }
 import server/scenarios
-import ./brigade { Brigade, on_scene, power_off, water_on, with_open_debrief, with_three_accounts }
+import ./brigade {
+  Brigade, on_scene, paged, power_off, roof_falls, water_on, with_open_debrief, with_three_accounts,
+}
+import ./crew
+import ./event_list { Entry }
 import ./main { play }
 import ./people { invited }
 
@@ -76,8 +80,99 @@ test "the timeline admits what nobody's account settles" with scenarios, test_ta
     tab = ann.open_tab("/debriefs/{id}")
     expect tab.texts(css(".stop .badge")) == ["3rd or 4th", "3rd or 4th"]
     expect tab.texts(css(".stop .step"))[2] == "nothing settles which came first"
+    expect tab.texts(css(".stop.unsettled .pin")) == ["3"]
     expect tab.texts(css(".unplaced li")) == ["Roof falls"]
     expect tab.is_visible("No account contradicts another, or the radio log.")
+  })
+}
+
+// Every total differs. Two go against the log, and the same two lose a vote by three to two.
+fn tab_with_five_accounts() -> BrowserTab {
+  Brigade { id, fay, ann, bo, cy } = with_open_debrief()
+  (di, ed) = (brigade.latecomer(fay, id, "di"), brigade.latecomer(fay, id, "ed"))
+  fay.send(Server.event_list.add(id, Entry { label: "Tanker leaves", clock: "06:30", day: 2 }))
+  tanker_leaves = 6
+  for member in [ann, bo] {
+    brigade.hand_in(member, id, [[on_scene, paged], [water_on, power_off]])
+  }
+
+  brigade.hand_in(cy, id, [[power_off, water_on], [on_scene, power_off]])
+  brigade.hand_in(di, id, [[power_off, water_on], [water_on, roof_falls]])
+  brigade.hand_in(ed, id, [[power_off, water_on], [roof_falls, tanker_leaves]])
+  brigade.close(fay, id)
+  fay.open_tab("/debriefs/{id}")
+}
+
+test "each figure on a timeline of five accounts is its own" with scenarios, test_tabs {
+  play(() => {
+    tab = tab_with_five_accounts()
+    expect tab.texts(css(".stats dt, .stats dd")) == [
+      "Accounts merged",
+      "5",
+      "Times from the log",
+      "3",
+      "Statements accepted",
+      "4",
+      "Statements rejected",
+      "2",
+    ]
+    expect tab.texts(css(".stop .log-time")) == ["23:58", "00:06 Feb 27", "06:30 Feb 28"]
+    expect tab.texts(css(".stop .pin.logged")) == ["1", "2", "6"]
+    expect tab.texts(css(".stop .step")) == [
+      "then, by the radio log (2 against)",
+      "then, by 1 account",
+      "then, by 3 accounts (2 against)",
+      "then, by 1 account",
+      "then, by 1 account",
+    ]
+    expect tab.texts(css(".dispute h3")) == [
+      "Rejected: 2 of 5 recalled",
+      "The radio log says otherwise",
+      "Rejected: 2 of 5 recalled",
+      "Outweighed",
+    ]
+    expect tab.texts(css(".claimed .pin")) == ["2", "1", "4", "3"]
+    expect tab.count(css(".stop .badge")) == 0 and not tab.is_visible("Not placed")
+  })
+}
+
+test "the arcs follow what's traced and what's picked" with scenarios, test_tabs {
+  play(() => {
+    tab = tab_with_five_accounts()
+    tab.hover(css(".dispute:first-of-type"))
+    tab.hover(css("h1"))
+    expect tab.count(css(".traced")) == 0
+    tab.focus(css(".dispute:last-of-type"))
+    expect tab.texts(css(".stop.traced .pin")) == ["3", "4"]
+    expect tab.count(css(".arc.traced")) == 1 and tab.count(css(".arc.traced:last-child")) == 1
+
+    undisputed = css(".stop button", text: "Roof falls")
+    tab.click(undisputed)
+    expect tab.is_visible("Showing 0 of 2, about event 5.") and tab.count(css(".arc")) == 0
+    expect not tab.is_visible("No account contradicts another, or the radio log.")
+    tab.click(undisputed)
+    expect tab.count(css(".arc")) == 2
+  })
+}
+
+test "a tie is shown as a toss-up, whichever way it fell" with scenarios, test_tabs {
+  play(() => {
+    Brigade { id, fay, ann, bo, cy } = with_open_debrief()
+    di = brigade.latecomer(fay, id, "di")
+    for member in [ann, bo] {
+      brigade.hand_in(member, id, [[on_scene, power_off, water_on]])
+    }
+
+    for member in [cy, di] {
+      brigade.hand_in(member, id, [[on_scene, water_on, power_off]])
+    }
+
+    brigade.close(fay, id)
+    tab = fay.open_tab("/debriefs/{id}")
+    expect tab.texts(css(".dispute h3")) == ["Rejected: 2 of 4 recalled", "Toss-up, settled by lot"]
+    expect tab.texts(css(".stop .step"))
+      == ["then, by the radio log", "then, by 4 accounts", "then, by 2 accounts (2 against)"]
+    expect tab.texts(css(".claimed .label")) == tab.texts(css(".stop .label"))[2..].reversed()
   })
 }
 
