@@ -102,6 +102,23 @@ test "an account that was taken back, or is of another callout, adds nothing" wi
   })
 }
 
+test "a log time that's entered after the accounts are in still overrules them all" with scenarios {
+  play(() => {
+    Brigade { id, fay, ann, bo, cy } = with_open_debrief()
+    for member in [ann, bo, cy] { brigade.hand_in(member, id, [[on_scene, water_on]]) }
+    was = brigade.entries[water_on - 1]
+    _ = fay.send(Server.event_list.update(id, water_on, Edit.of(was, Entry {
+      ..was,
+      clock: "23:59",
+    })))
+
+    brigade.close(fay, id)
+    merged = timeline_for(fay, id)
+    expect merged.accepted.is_empty() and merged.rejected.map(it => it.statement.support) == [3]
+    expect merged.rejected[0].chain.map(link => link.basis) == [:radio_log]
+  })
+}
+
 test "nothing about a closed debrief can be changed" with scenarios {
   play(() => {
     Brigade { id, fay, ann, .. } = with_three_accounts()

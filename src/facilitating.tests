@@ -3,9 +3,12 @@ import server/scenarios
 import ./main { play }
 import ./people { invited }
 import ./brigade { Brigade, paged, plan_of, with_draft, with_open_debrief }
+import ./closing
 import ./crew
 import ./debriefs
 import ./event_list { Entry }
+import ./lessons
+import ./recalling
 
 pub const shed_fire = Callout {
   title: "Shed fire",
@@ -42,6 +45,28 @@ test "a member can't see a draft, or make one" with scenarios {
     expect ann.send(Server.debriefs.list()).is_empty()
     expect ann.send(Server.debriefs.one(id)) fails e and e.kind is :not_found
     expect ann.send(Server.facilitating.create(shed_fire)) fails e and e.kind is :forbidden
+  })
+}
+
+test "a callout can have any date that has begun somewhere on Earth" {
+  midnight_at_utc_14 = time.parse("2027-02-25T10:00:00Z") else panic("it's a time")
+  expect check_has_happened(shed_fire, midnight_at_utc_14) succeeds
+  expect check_has_happened(shed_fire, midnight_at_utc_14 - 1s) fails _
+}
+
+test "a draft is hidden even from its crew" with scenarios {
+  play(() => {
+    Brigade { id, ann, .. } = with_draft()
+    expect ann.send(Server.debriefs.list()).is_empty()
+    for reply in [
+      ann.post_call(Server.debriefs.one(id)),
+      ann.post_call(Server.recalling.mine(id)),
+      ann.post_call(Server.recalling.take_back(id)),
+      ann.post_call(Server.closing.timeline_of(id)),
+      ann.post_call(Server.lessons.list(id)),
+    ] {
+      expect reply.status() == 404
+    }
   })
 }
 

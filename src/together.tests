@@ -35,6 +35,24 @@ test "an account that races two closings is either counted or refused, and one c
   })
 }
 
+test "an account that's taken back as its debrief closes is counted, or else stops the closing"
+    with scenarios {
+  set_time_limit(2m)
+  play(() => {
+    Brigade { id, fay, ann, .. } = with_three_accounts()
+    racers = [
+      (copy fay, Server.closing.close(id, Seen.of(3))),
+      (copy ann, Server.recalling.take_back(id)),
+    ]
+    simulate(only: [], () => {
+      won = tasks.map_index(2, at => racers[at].0.post_call(racers[at].1).status() == 200)
+      expect won[0] != won[1] and ann.send(Server.recalling.mine(id)).is_handed_in == won[0]
+      counted = fay.send(Server.closing.timeline_of(id))?.account_count
+      expect counted == if won[0] { some(3) } else { none }
+    })
+  })
+}
+
 test "closing is all or nothing, even if the server crashes or its disk fails" with scenarios {
   set_time_limit(2m)
   play(() => {
