@@ -92,18 +92,3 @@ fn statements_in(counted: [List<Int>]) -> List<Statement> {
 
   statements
 }
-
-// A tally doesn't show which account came from whom.
-pub proof fn tally_ignores_order(events: [Event], given: [Recollection], swapped: [Recollection]) {
-  require is_permutation(given, swapped)
-  claim tally(events, given) == tally(events, swapped)
-
-  prove every first in events {
-    every second in events {
-      support_for(given, first, second) == support_for(swapped, first, second)
-    }
-  }
-
-  prove every at in 0..events.size { supports(events, given)[at] == supports(events, swapped)[at] }
-  prove supports(events, given) == supports(events, swapped)
-}

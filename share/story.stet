@@ -145,6 +145,8 @@ spec fn loses_without_a_tie(merged: Timeline, lost: Statement) -> Bool {
   }
 }
 
+// Any other rejected statement is "Outweighed". A saved timeline meets the `require`
+// (src/fairness.stet).
 pub proof fn verdicts_are_right(
   merged: Timeline,
   recollections: [Recollection],
@@ -158,7 +160,6 @@ pub proof fn verdicts_are_right(
   claim (verdict_on(conflict) is :toss_up) == not loses_without_a_tie(merged, lost)
 
   prove merged.justifies(conflict) and merged.has_no_stronger_chain(conflict)
-  prove lost.is_about(events) and lost.support <= recollections.size
   prove every statement in merged.accepted { statement.support <= recollections.size }
   if conflict.chain.all(link => link.basis is :radio_log) {
     times_rise(conflict.chain, lost.later, lost.earlier, merged)

@@ -59,10 +59,9 @@ export mutation discard(staff: Staff, edit db: State, id: Text, seen: Seen<Stage
 
 fn delete_accounts(edit db: State, id: Text, authors: [Text]) {
   claim identical(db, State { ..old db, accounts: db.accounts })
+  claim every author_id in authors { db.accounts.row((id, author_id)) is none }
   claim every key: (Text, Text) {
-    if key.0 == id and authors.has(key.1) {
-      db.accounts.row(key) is none
-    } else {
+    if key.0 != id or not authors.has(key.1) {
       identical(db.accounts.row(key), (old db).accounts.row(key))
     }
   }

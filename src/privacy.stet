@@ -1,7 +1,7 @@
 // Proves that no reply shows what someone else's account says, or who has one. Nothing calls this.
 //
 // Each proof makes the same call on two sets of data that differ in other people's accounts. Add
-// one for each new export that takes `db`.
+// one for each new export that takes `db`. secrets.tests also covers those that have none.
 import calls { Edit, Seen }
 import server/backend { Staff, Tx, User }
 import ../share/callout { Callout, LessonText, Stage }
@@ -44,6 +44,7 @@ spec fn others_in(db: State, id: Str, members: [Text], viewer_id: Str) -> Int {
   members.count(member_id => member_id != viewer_id and is_author(member_id, db, id))
 }
 
+// The user's own account adds as much to one count as to the other.
 proof fn own_part_agrees(twins: Twins, id: Text, members: [Text]) {
   claim members.count(member_id => twins.first.has_handed_in(id, member_id))
       - others_in(twins.first, id, members, twins.user.id)

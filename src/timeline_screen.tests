@@ -4,7 +4,6 @@ import server/scenarios
 import ./brigade {
   Brigade, on_scene, paged, power_off, roof_falls, water_on, with_open_debrief, with_three_accounts,
 }
-import ./crew
 import ./event_list { Entry }
 import ./main { play }
 import ./people { invited }
