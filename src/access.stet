@@ -25,6 +25,12 @@ pub fn debriefs(db: State, user: User) -> List<(Text, Debrief)> {
     every (_, found) in result { found.stage is not :draft }
   }
 
+  claim if succeeds {
+    every (id, saved) in db.debriefs.entries() {
+      saved.stage is :draft or any (listed_id, _) in result { listed_id == id }
+    }
+  }
+
   db.debriefs.all().to_list().filter(((_, debrief)) => may_see(user, debrief))
 }
 

@@ -17,6 +17,7 @@ import ./fairness { is_author }
 import ./lessons
 import ./people
 import ./recalling
+import ./roles { Role }
 import ./state { State }
 
 // Two sets of data that `user` mustn't be able to tell apart. The user may have any role, and may
@@ -249,6 +250,20 @@ pub fn withdraw(twins: Twins, member_id: Text) -> Kept {
   claim result
 
   twins.change_alike((db, tx) => people.withdraw(twins.staff, edit db, edit tx, member_id))
+}
+
+pub fn set_role(twins: Twins, member_id: Text, role: Role) -> Kept {
+  claim result
+
+  twins.change_alike((db, tx) => people.set_role(twins.staff, edit db, edit tx, member_id, role))
+}
+
+pub fn set_disabled(twins: Twins, member_id: Text, is_disabled: Bool) -> Kept {
+  claim result
+
+  twins.change_alike(
+    (db, tx) => people.set_disabled(twins.staff, edit db, edit tx, member_id, is_disabled)
+  )
 }
 
 // Only the reply is compared, since a timeline is meant to depend on what the accounts say.
