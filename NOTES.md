@@ -2,6 +2,7 @@
 
 ## Open questions
 - **Is three accounts the right minimum for closing?** The brief sets none. With one, the timeline is that person's account, and with two, each can subtract their own and read the other's. So a crew of two can't use the app. Even with three, a count such as "3 of 3" tells what each of them said, and people who pool their accounts can work out the rest.
+- **Should the count of accounts be shown as it changes?** We assume so, since a facilitator needs it to know when to close. But someone who sees a member put their phone down as the count goes up can tell that they've handed in, though not what they said.
 - **How should a tie be settled?** The brief doesn't say. Statements with equal support are taken in an order that's drawn by lot at closing, and one that loses only by the lot is marked as a toss-up.
 - **Should the crew see the logged times while they recall?** We assume not, since the times would steer them. A facilitator who was on the crew can still see them.
 - **May the captain be a facilitator?** We allow it. A facilitator reads nobody else's account, but is trusted to copy the radio log honestly, to invite only real people, and to wait for the crew before closing.
@@ -14,15 +15,16 @@ Who may see and do what:
 - An **admin** is a facilitator who also gives out roles.
 
 Accounts:
-- Nobody but me sees my account. That includes facilitators and admins, before closing and after. Others see how many accounts are in, but not whose.
+- Nobody but me sees my account. That includes facilitators and admins, before closing and after. Others see how many accounts are in, but not whose, and nothing of one that was never handed in or was taken back.
 - Nobody but me changes my account, and I can change it only while the debrief is open.
 - Once a debrief is open, no event is reworded or removed, and nobody is taken off the crew.
 
 The timeline:
-- There's no timeline until the debrief is closed, and after that neither of them ever changes.
+- There's no timeline until the debrief is closed. It then has one, of its own events and log times, and neither of them ever changes.
+- The timeline counts each account that was handed in for its debrief once, and no other. Nobody is on a crew twice.
 - The timeline names no source.
 - A statement's support is the number of accounts that make it. Rank and role add nothing, and nor does saying it twice.
-- Statements are accepted from best supported to least. One is rejected only if it contradicts a chain of logged times and accepted statements that are at least as well supported, and it's shown beside that chain.
+- Statements are accepted from best supported to least. One is rejected only if it contradicts a chain of logged times and accepted statements that are at least as well supported, and it's shown beside the strongest such chain. A chain is as strong as its weakest link.
 - The merged order satisfies every accepted statement.
 - Memory never overrides the radio log.
 
@@ -36,6 +38,7 @@ The timeline:
 - An account is up to 12 sequences. It states that each event in a sequence came before every later one in that sequence, and nothing about events that share no sequence.
 - An account is saved as it's made, but counts only while it's handed in. To hand it in, it must order at least two events and not contradict itself. To change it, its author takes it back.
 - An account that's been handed in still counts if its author is then disabled. A disabled member can't be added to a crew.
+- A rejected statement is marked "The radio log says otherwise" if the log alone contradicts it, "Outweighed" if it takes better supported statements to do so, and "Toss-up" if it takes one with equal support.
 - Where nothing settles the order, the timeline says so, and gives the positions that an event could have. An event that nothing ties to another is listed as not placed.
 - The crew's names aren't shown once a debrief has closed. Each of them can see, in private, which of their own statements were rejected.
 - Lessons can be added and removed only after closing.

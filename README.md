@@ -16,33 +16,51 @@ Open http://127.0.0.1:8081, sign in, and invite people from the Brigade screen. 
 To check it, run `stet prove --thorough` and `stet test --thorough --scripts`.
 
 ## What's proved
-Of the merge (share/timeline.stet), for any events and accounts:
-- The order has each event once, satisfies every accepted statement, and never puts a later logged time before an earlier one.
-- Every statement that anyone made is accepted or rejected, and its support is the number of accounts that make it.
-- A rejected statement is one that the order breaks. It comes with an unbroken chain against it, of logged times and of accepted statements that have at least as much support.
-- Changing anyone's rank makes no difference to the timeline (src/closing.stet).
+Of every timeline that any mutation saves (src/fairness.stet):
+- It has its debrief's events and log times. Its order has each event once, satisfies every accepted statement, and never puts a later logged time before an earlier one.
+- It counts each account that was handed in for that debrief exactly once, and no other, and there are at least three. Every statement in them is accepted or rejected, and its support is the number of them that make it.
+- A rejected statement is one that the order breaks. It comes with an unbroken chain against it, of logged times and of accepted statements that have at least as much support. No other chain against it has a stronger weakest link.
+
+Of closing (src/closing.stet):
+- It succeeds just if the debrief is open, at least three accounts are in, and that's the number the facilitator saw.
+- For the same lot, the timeline is the same whoever closes, whatever anyone's rank or name is, and whichever of the crew gave which account. So it names no source.
+
+Of the verdicts (share/story.stet):
+- A rejected statement gets "The radio log says otherwise" just if the log has its two events the other way round. It's a "Toss-up" just if no chain of logged times and better supported accepted statements contradicts it. Any other is "Outweighed".
+
+Of replies (src/privacy.stet):
+- No reply or refusal depends on what other people's accounts say, whose they are, or whether there are any that aren't handed in. All that shows is how many are in, and the timeline once it's made. That holds for a facilitator or an admin too, on the crew or not.
+- That's proved for each of today's exports that takes `db`. It leaves out the roll, the list of members to choose a crew from, inviting, signing in and passwords. It says nothing of timing.
+- The compiler checks, of all the code, that a saved account is looked inside only for its author or by closing.
 
 Of every mutation (src/state.stet):
-- Only its author changes an account, and only if they're on the crew and the debrief is open. Discarding a debrief may delete its accounts.
-- Only a facilitator or an admin changes a debrief. While it's open, it loses no crew, and no event is reworded or removed.
-- A timeline is made only at closing, from at least the minimum number of accounts. After that, neither it nor its debrief changes.
+- Only its author changes an account, and only if they're on the crew and the debrief is open. Discarding a debrief deletes its accounts.
+- Only a facilitator or an admin changes a debrief, a rank, a lesson or someone else's name. Lessons wait for closing.
+- While a debrief is open, it loses no crew, and no event is reworded or removed. Nobody is on a crew twice, and no two of its events share an id.
+- A debrief has a timeline just if it's closed. Closing changes nothing else about it, and after that neither of them changes.
 
-The compiler checks that only two functions look inside a saved account. One reads the caller's own, and the other is used only for closing.
+Those last four are also checked on every change. A new release checks the saved crews, event ids and accounts' authors before it starts, and that each closed debrief has a timeline. It doesn't check the timelines that an earlier release made.
 
-These are about calls that finish, and don't show that a proper request succeeds.
+Of a member's own account (src/recalling.stet):
+- What they arrange is what's saved and shown back, and what's handed in is what they were looking at. The events that they're given have no times.
+- While it's open, any of the crew can take theirs back, or hand in one that orders two events and passes the check for contradictions. That check is only tested.
+
+All of these are about calls that finish without a panic. They trust Stet's store, and its sign-in to say who is calling.
 
 ## What's only tested
-- That closing gives the merge the right accounts, that the minimum is three, and that ties go by lot.
-- That no reply tells what someone else's account says, whose it is, or, to a member before closing, what the log says. Those tests play a scene with and without the secret, and compare the replies.
-- Reading typed times, and refusing an account that contradicts itself.
-- All that the page shows, including which statements it calls toss-ups, and an event's range of positions.
+- That the lot is even, and that ties go by it.
+- That the remaining exports leak no account, and that a member can't learn the log's times before closing. Those tests play a scene with and without the secret, and compare the replies of every route.
+- That visitors and members are kept from what isn't for them. The functions that hide a draft from a member are proved, but not that every export asks them.
+- Reading typed times, the limits on a debrief, and what it takes to open one.
+- An event's number and range of positions, what each step rests on, and finding that an account contradicts itself. share/slow_model.tests compares those, the merge and the verdicts with a search of every order of five events.
+- All that the page draws, including that it shows the order and the verdicts that it's given.
 - Races, lost replies, crashes, and a debrief of the largest size.
 
 Accounts are private from other users, but not from whoever runs the server. Its data folder has them, and its log says who handed one in. So have someone outside the chain of command run it.
 
 ## Finding your way
 - share/ has the merge, in plain functions. Read events, recollection, precedence, timeline and story, in that order.
-- src/ is the server. state.stet has the data and its rules, and access.stet says who may see and do what.
+- src/ is the server. state.stet has the data and its rules, and access.stet says who may see and do what. fairness.stet and privacy.stet are only for proofs.
 - site/ is the page, which starts in site/src/app.stet.
 
 The page uses Stet's look, data table, sortable list, icons, dialogs, tabs, menus, toasts, tooltips and MultiSelect. The timeline and its arcs are drawn here, since there's no part for them. An account uses a plain sortable list and not a board, because an event may be in several sequences at once, which a board doesn't allow.
