@@ -158,3 +158,20 @@ test "a tie doesn't always go the way that the facilitator listed the events" wi
     expect losers.size == 2
   })
 }
+
+// Whatever the timeline said of those two events could only have come from Di.
+test "a facilitator can't single out an account by adding events that only its author is shown"
+    with scenarios {
+  play(() => {
+    Brigade { id, fay, .. } = with_three_accounts()
+    for label in ["Entry ordered", "Gas reported"] {
+      _ = fay.post_call(Server.event_list.add(id, Entry { label }))
+    }
+
+    di = brigade.latecomer(fay, id, "di")
+    brigade.hand_in(di, id, [di.send(Server.recalling.mine(id)).events.map(event => event.id)])
+    brigade.close(fay, id)
+    expect labels_in_order(timeline_for(fay, id)).sorted()
+      == ["On scene", "Paged", "Power off", "Roof falls", "Water on"]
+  })
+}
