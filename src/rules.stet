@@ -18,6 +18,16 @@ fn keeps_all_of(earlier: Debrief, later: Debrief) -> Bool {
     )
 }
 
+// If only some authors had been offered an event, what the timeline says of it would be traced to
+// them. `is_fair_step` keeps the events that there were, so it's enough to count them.
+pub fn offers_every_event(after: State, id: Str, was: Debrief?, now: Debrief?) -> Bool {
+  earlier = was else return true
+  later = now else return true
+  earlier.stage is :draft
+    or later.events.size == earlier.events.size
+    or later.crew.all(member_id => after.accounts.get((id, member_id))?.is_handed_in != true)
+}
+
 pub fn is_authors_change(before: State, user_id: Str, key: (Text, Text), now: Account?) -> Bool {
   (id, author_id) = key
   debrief = before.debriefs.get(id) else return false

@@ -94,6 +94,14 @@ pub State is saved_state.Stored {
     kept_is_fair = tx.keeps_rule("an open debrief keeps its wording and its crew", is_fair)
     proved require kept_is_fair
 
+    same_events = debriefs.all_changes(
+      before.debriefs,
+      (id, was, now) => rules.offers_every_event(after, id, was, now),
+    )
+    kept_same_events =
+      tx.keeps_rule("every account that's in was given of the same events", same_events)
+    proved require kept_same_events
+
     own_accounts = accounts.all_changes(before.accounts, (key, _, now) => {
       rules.is_authors_change(before, tx.user_id, key, now)
         or (now is none and not debriefs.has(key.0))

@@ -74,13 +74,28 @@ fn broken_by_editing(stage: Stage = :open, make_edit: fn(edit Debrief)) -> Text?
 
 test "an open debrief keeps its events' wording and its crew" {
   rule = "an open debrief keeps its wording and its crew"
-  expect broken_by_editing(debrief => { debrief.events = lettered("abc") }) is none
   expect broken_by_editing(debrief => { debrief.events[0].logged_at = 60 }) is none
   expect broken_by_editing(debrief => debrief.crew.push("ed")) is none
   expect broken_by_editing(debrief => { debrief.events[0].label = "Reworded" }) == rule
   expect broken_by_editing(debrief => debrief.events.truncate(1)) == rule
   expect broken_by_editing(debrief => debrief.crew.truncate(3)) == rule
   expect broken_by_editing(debrief => { debrief.stage = :draft }) == rule
+}
+
+test "an event is added only while no account is in" {
+  (stage, is_handed_in) = each((Stage.draft, false), (Stage.open, false), (Stage.open, true))
+  var before = state_at(:draft)
+  _ = before.debriefs.update("shed", debrief => { debrief.stage = stage })
+  if stage is :open {
+    before.accounts.put(("shed", "di"), Account { ..account_by("di"), is_handed_in })
+  }
+
+  broken = broken_from(before, "fay", facilitator, current => {
+    _ = current.debriefs.update("shed", debrief => { debrief.events = lettered("abc") })
+  })
+
+  rule: Text = "every account that's in was given of the same events"
+  expect broken == if is_handed_in { some(rule) } else { none }
 }
 
 test "nobody is on a crew twice" {
@@ -90,7 +105,7 @@ test "nobody is on a crew twice" {
 
 test "each event has an id of its own" {
   rule = "each event has an id of its own"
-  expect broken_by_editing(debrief => { debrief.events = lettered("aba") }) == rule
+  expect broken_by_editing(:draft, debrief => { debrief.events = lettered("aba") }) == rule
   expect broken_by_editing(debrief => { debrief.next_event_id = debrief.events[1].id }) == rule
 }
 
