@@ -18,6 +18,7 @@ Accounts:
 - Nobody but me sees my account. That includes facilitators and admins, before closing and after. Others see how many accounts are in, but not whose, and nothing of one that was never handed in or was taken back.
 - Nobody but me changes my account, and I can change it only while the debrief is open.
 - Once a debrief is open, no event is reworded or removed, and nobody is taken off the crew.
+- No event is added while an account is in.
 
 The timeline:
 - There's no timeline until the debrief is closed. It then has one, of its own events and log times, and neither of them ever changes.
@@ -31,7 +32,7 @@ The timeline:
 ## Other rules
 - Any facilitator can run any debrief. Members don't see drafts.
 - A debrief opens with at least two events and a crew of three. It can have up to 40 events, no two worded alike. Its date can't be one that's still to come everywhere on Earth.
-- While it's open, a facilitator can add events and crew, and correct the log times and the callout's details. Accounts that are already in stay in.
+- While it's open, a facilitator can add crew, and correct the log times and the callout's details. Accounts that are already in stay in. To add a forgotten event, everyone who has handed in has to take theirs back first.
 - A debrief that hasn't closed can be discarded, which deletes its accounts. There's no deadline, and the app sends no reminders by mail.
 - A log time is a 24-hour time on the callout's date or one of the six days after it, with no time zone. If the clocks change during a callout, enter all its times by one of them. A time with no seconds counts as :00, and memory orders events that have the same time.
 - Each of the crew gets the events in an order of their own, so that the facilitator's doesn't steer them.

@@ -36,7 +36,7 @@ Of replies (src/privacy.stet):
 Of every mutation (src/state.stet):
 - Only its author changes an account, and only if they're on the crew and the debrief is open. Discarding a debrief deletes its accounts.
 - Only a facilitator or an admin changes a debrief, a rank, a lesson or someone else's name. Lessons wait for closing.
-- While a debrief is open, it loses no crew, and no event is reworded or removed. Nobody is on a crew twice, and no two of its events share an id.
+- While a debrief is open, it loses no crew, and no event is reworded or removed. None is added while an account is in. Nobody is on a crew twice, and no two of its events share an id.
 - A debrief has a timeline just if it's closed. Closing changes nothing else about it, and after that neither of them changes.
 
 Those last four are also checked on every change. A new release checks the saved crews, event ids and accounts' authors before it starts, and that each closed debrief has a timeline. It doesn't check the timelines that an earlier release made.

@@ -6,6 +6,8 @@ pub const max_events = 40
 // A callout may run past midnight, or for up to a week.
 pub const max_days = 7
 
+pub const too_late_to_add = "No event can be added while an account is in, since the timeline would show that only the later ones spoke of it."
+
 const seconds_per_day = 24 * 60 * 60
 
 pub type EventId = Int

@@ -26,6 +26,7 @@ export query list(staff: Staff, db: State, id: Text) -> List<Listed> {
 
 export mutation add(staff: Staff, edit db: State, id: Text, entry: Entry) {
   var debrief = access.debrief_to(:amend, db, staff, id)
+  if db.handed_in_count(id, debrief) > 0 { fail calls.invalid(events.too_late_to_add) }
   if debrief.events.size >= max_events {
     fail calls.invalid("A debrief can have up to {max_events} events.")
   }

@@ -1,8 +1,10 @@
 import test_tabs { css }
-import server/scenarios { TestClient }
+import server/scenarios { TestClient, becomes_true }
+import ./brigade { Brigade, paged, water_on, with_open_debrief }
 import ./facilitating { shed_fire }
 import ./main { play }
 import ./people { invited }
+import ./recalling
 
 fn drafted() -> (TestClient, Text) {
   (fay, _) = invited("fay", :facilitator)
@@ -64,6 +66,26 @@ test "one facilitator doesn't undo another's correction unseen" with scenarios {
     expect fay.send(correction) fails e and e.code == "changed_elsewhere"
     expect fay.send(Server.event_list.remove(id, Seen.of(seen))) fails e
       and e.code == "changed_elsewhere"
+  })
+}
+
+test "an event can be added until an account is in, and again if that's taken back"
+    with scenarios, test_tabs {
+  play(() => {
+    Brigade { id, fay, ann, .. } = with_open_debrief()
+    brigade.arrange(ann, id, [[paged, water_on]])
+    fay.send(Server.event_list.add(id, Entry { label: "Entry ordered" }))
+    tab = fay.open_tab("/debriefs/{id}/setup")
+
+    brigade.hand_in(ann, id, [[paged, water_on]])
+    adding = Server.event_list.add(id, Entry { label: "Gas reported" })
+    expect fay.send(adding) fails e and e.message.starts_with("No event can be added")
+    expect becomes_true(15s, () => not tab.is_visible("Add event"))
+    expect tab.screen().contains("No event can be added")
+
+    ann.send(Server.recalling.take_back(id))
+    expect becomes_true(15s, () => tab.is_visible("Add event"))
+    fay.send(adding)
   })
 }
 

@@ -201,6 +201,7 @@ pub fn discard(twins: Twins, id: Text, seen: Seen<Stage>) -> Kept {
 pub fn add_event(twins: Twins, id: Text, entry: Entry) -> Kept {
   claim result
 
+  proof counts_agree(twins, id)
   twins.change_alike((db, _) => event_list.add(twins.staff, edit db, id, entry))
 }
 

@@ -4,7 +4,7 @@ import editing { Draft }
 import icons { Icon }
 import time
 import widgets/dialog
-import ../../share/events { max_days }
+import ../../share/events { max_days, too_late_to_add }
 import ../../src/debriefs { Summary }
 import ../../src/event_list { Entry, Listed }
 import ./layout { Field }
@@ -23,7 +23,11 @@ pub view EventEditor(summary: Summary, events: List<Listed>) {
   <ul class="list events">
     for listed in events { <EventRow summary={summary} listed={listed}/> }
   </ul>
-  <NewEventForm summary={summary}/>
+  if summary.account_count == 0 {
+    <NewEventForm summary={summary}/>
+  } else {
+    <p class="muted">{too_late_to_add}</p>
+  }
 }
 
 view EventRow(summary: Summary, listed: Listed) {

@@ -43,7 +43,7 @@ view Opening(overview: Overview, events: List<Listed>) {
   <div class="card stack">
     <h2>"Ready?"</h2>
     <p class="muted">
-      "You need two events and a crew of {min_accounts}. Once it's open, you can add to both and correct times, but you can't reword or remove anything."
+      "You need two events and a crew of {min_accounts}. Once it's open, you can add crew and correct times, but you can't reword or remove anything. You can add events only until the first account is in."
     </p>
     <button
       class="primary"
