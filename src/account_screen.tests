@@ -68,6 +68,24 @@ test "quick moves are each saved once on a bad line, and outlast a restart"
   })
 }
 
+// The page gives up on a save after 30 seconds, so here it gives up on just the first.
+test "a member who works through an outage keeps their moves" with scenarios, test_tabs {
+  play(() => {
+    Brigade { id, ann, .. } = with_open_debrief()
+    tab = ann.open_tab("/debriefs/{id}/account")
+    tab.set_network(:offline)
+    tab.click("Add Paged")
+    wait(20s)
+    for label in ["Add Water on", "Add Roof falls"] { tab.click(label) }
+    wait(15s)
+    tab.set_network(:ok)
+    wait(45s)
+    expect seen_account(ann, id).value.sequences == [[paged, water_on, roof_falls]]
+    expect placed(tab) == ["Paged", "Water on", "Roof falls"]
+    expect not tab.screen().contains("another screen")
+  })
+}
+
 test "after closing, each member sees which of their own statements were rejected"
     with scenarios, test_tabs {
   play(() => {
