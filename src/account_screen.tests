@@ -86,6 +86,45 @@ test "a member who works through an outage keeps their moves" with scenarios, te
   })
 }
 
+test "if a member's last move gets through, all that they were looking at is saved"
+    with scenarios, test_tabs {
+  set_time_limit(2m)
+  (outage_starts_at, pause) = (each(0..4), each(6s, 12s, 18s))
+  play(() => {
+    Brigade { id, ann, .. } = with_open_debrief()
+    tab = ann.open_tab("/debriefs/{id}/account")
+    moves = ["Add Paged", "Add Water on", "Leave out Paged", "Add a sequence", "Add Roof falls"]
+    for at, label in moves {
+      if at == outage_starts_at { tab.set_network(:offline) }
+      tab.click(label)
+      wait(pause)
+    }
+
+    tab.set_network(:ok)
+    wait(45s)
+    expect seen_account(ann, id).value.sequences == [[water_on], [roof_falls]]
+    expect placed(tab) == ["Water on", "Roof falls"] and not tab.screen().contains("another screen")
+  })
+}
+
+test "moves that were made in an outage don't undo what another screen has saved"
+    with scenarios, test_tabs {
+  play(() => {
+    Brigade { id, ann, .. } = with_open_debrief()
+    tab = ann.open_tab("/debriefs/{id}/account")
+    tab.set_network(:offline)
+    for label in ["Add Paged", "Add Water on"] {
+      tab.click(label)
+      wait(18s)
+    }
+
+    brigade.arrange(ann, id, [[power_off, roof_falls]])
+    tab.set_network(:ok)
+    wait(45s)
+    expect placed(tab) == ["Power off", "Roof falls"] and tab.screen().contains("another screen")
+  })
+}
+
 test "after closing, each member sees which of their own statements were rejected"
     with scenarios, test_tabs {
   play(() => {
