@@ -38,6 +38,7 @@ The timeline:
 - Each of the crew gets the events in an order of their own, so that the facilitator's doesn't steer them.
 - An account is up to 12 sequences. It states that each event in a sequence came before every later one in that sequence, and nothing about events that share no sequence.
 - An account is saved as it's made, but counts only while it's handed in. To hand it in, it must order at least two events and not contradict itself. To change it, its author takes it back.
+- In an outage, a member's moves are all saved if the connection returns within about 30 seconds of their last one. Otherwise the page says so, and goes back to what was saved.
 - An account that's been handed in still counts if its author is then disabled. A disabled member can't be added to a crew.
 - A rejected statement is marked "The radio log says otherwise" if the log alone contradicts it, "Outweighed" if it takes better supported statements to do so, and "Toss-up" if it takes one with equal support.
 - Where nothing settles the order, the timeline says so, and gives the positions that an event could have. An event that nothing ties to another is listed as not placed.

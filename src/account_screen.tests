@@ -107,6 +107,23 @@ test "if a member's last move gets through, all that they were looking at is sav
   })
 }
 
+test "a move that follows a slow one and a lost one is saved" with scenarios, test_tabs {
+  play(() => {
+    Brigade { id, ann, .. } = with_open_debrief()
+    tab = ann.open_tab("/debriefs/{id}/account")
+    tab.set_network(:late_request(1s))
+    for label in ["Add Paged", "Add Water on"] { tab.click(label) }
+    tab.set_network(:lost_request(99), only: "/_calls/")
+    wait(20s)
+    expect seen_account(ann, id).value.sequences == [[paged]]
+    tab.click("Add Roof falls")
+    wait(15s)
+    tab.set_network(:ok)
+    wait(45s)
+    expect seen_account(ann, id).value.sequences == [[paged, water_on, roof_falls]]
+  })
+}
+
 test "moves that were made in an outage don't undo what another screen has saved"
     with scenarios, test_tabs {
   play(() => {

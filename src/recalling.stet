@@ -30,24 +30,31 @@ export query mine(user: User, db: State, id: Text) -> OwnAccount {
   }
 }
 
-// Saves work in progress, which may still contradict itself.
+// Saves work in progress, which may still contradict itself. `unconfirmed` has what the same screen
+// has sent since `seen`, any of which may have been saved or lost.
 export mutation arrange(
   user: User,
   edit db: State,
   id: Text,
   seen: Seen<Recollection>,
   arranged: Recollection,
+  unconfirmed: List<Recollection> = [],
 ) {
   claim if succeeds {
     account_by(user.id, db, id) == arranged and not is_author(user.id, db, id)
   }
+
+  // A screen replaces only what it has shown.
+  spec replaced = account_by(user.id, old db, id)
+  claim if succeeds { seen.value == replaced or unconfirmed.has(replaced) }
 
   debrief = access.debrief_to_recall(db, user, id)
   if db.has_handed_in(id, user.id) {
     fail calls.invalid("You've handed in your account. Take it back to change it.")
   }
 
-  seen.check_unchanged(access.own_recollection(db, user, id), message: changed_elsewhere)
+  saved = access.own_recollection(db, user, id)
+  if not unconfirmed.has(saved) { seen.check_unchanged(saved, message: changed_elsewhere) }
   if not arranged.fits(debrief.events) {
     fail calls.invalid("A sequence can only have this debrief's events, once each.")
   }
