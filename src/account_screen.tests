@@ -188,6 +188,18 @@ test "an event goes into the sequence that was chosen, and each sequence is read
   })
 }
 
+test "deleting an earlier sequence doesn't send the next event to a later one"
+    with scenarios, test_tabs {
+  play(() => {
+    Brigade { id, ann, .. } = with_open_debrief()
+    brigade.arrange(ann, id, [[paged], [power_off], [roof_falls]])
+    tab = ann.open_tab("/debriefs/{id}/account")
+    tab.click(css(`[aria-label="Sequence 2"] .choices button`))
+    for label in ["Delete sequence 1", "Add Water on"] { tab.click(label) }
+    expect seen_account(ann, id).value.sequences == [[power_off, water_on], [roof_falls]]
+  })
+}
+
 test "a twelfth sequence is the last" with scenarios, test_tabs {
   play(() => {
     Brigade { id, ann, .. } = with_open_debrief()
