@@ -188,15 +188,24 @@ test "an event goes into the sequence that was chosen, and each sequence is read
   })
 }
 
-test "deleting an earlier sequence doesn't send the next event to a later one"
-    with scenarios, test_tabs {
+test "the chosen sequence stays chosen, whichever other is deleted" with scenarios, test_tabs {
+  set_time_limit(2m)
+  (chosen, deleted) = each((0, 1), (0, 2), (1, 0), (1, 2), (2, 0), (2, 1))
   play(() => {
     Brigade { id, ann, .. } = with_open_debrief()
-    brigade.arrange(ann, id, [[paged], [power_off], [roof_falls]])
+    var sequences: List<List<Int>> = [[paged], [power_off], [roof_falls]]
+    brigade.arrange(ann, id, sequences)
     tab = ann.open_tab("/debriefs/{id}/account")
-    tab.click(css(`[aria-label="Sequence 2"] .choices button`))
-    for label in ["Delete sequence 1", "Add Water on"] { tab.click(label) }
-    expect seen_account(ann, id).value.sequences == [[power_off, water_on], [roof_falls]]
+    if chosen > 0 {
+      tab.click(css("[aria-label='Sequence {chosen + 1}'] .choices button"))
+    }
+
+    tab.click("Delete sequence {deleted + 1}")
+    tab.click("Add Water on")
+
+    sequences[chosen].push(water_on)
+    _ = sequences.remove(deleted)
+    expect seen_account(ann, id).value.sequences == sequences
   })
 }
 
