@@ -36,7 +36,9 @@ pub view AccountEditor(id: Text, account: OwnAccount) {
         accept: "Delete it",
         is_destructive: true,
       )
-    if is_sure and @shown == asked_about { replace_sequence(at, []) }
+    if not is_sure or @shown != asked_about { return }
+    if at < @active { @chosen = @active - 1 }
+    replace_sequence(at, [])
   }
 
   fn add_sequence() {
