@@ -1,6 +1,8 @@
+import calls { Edit }
 import test_tabs { BrowserTab, css, role }
 import server/scenarios
-import ./brigade { Brigade, with_draft }
+import ./brigade { Brigade, with_draft, with_open_debrief }
+import ./debriefs
 import ./main { play }
 import ./people { invited }
 
@@ -28,6 +30,23 @@ test "a facilitator chooses a crew, opens the debrief, and adds a latecomer"
     pick(tab, "bo")
     tab.click("Add them")
     expect tab.texts(css(".crew li > div")) == ["ann", "bo", "cy", "di"]
+  })
+}
+
+// Relatives may share a name, and any member may take another's.
+test "a facilitator can tell apart members who have the same name" with scenarios, test_tabs {
+  play(() => {
+    Brigade { id, fay, .. } = with_open_debrief()
+    ((di, _), (ed, _)) = (invited("di"), invited("ed"))
+    _ = ed.send(Server.account.rename(Edit.of("ed", "di")))
+    (wanted, email) = each((copy di, "di@example.com"), (copy ed, "ed@example.com"))
+    tab = fay.open_tab("/debriefs/{id}/setup")
+    tab.type("Add to the crew", "di")
+    expect tab.texts(css(`[role="option"]`)).sorted() == ["di di@example.com", "di ed@example.com"]
+    tab.click(role(:option, "di {email}"))
+    expect tab.has_text(css("dialog"), "Add di ({email}) to the crew?")
+    tab.click("Add them")
+    expect wanted.send(Server.debriefs.one(id)).summary.own_part is :not_handed_in
   })
 }
 
