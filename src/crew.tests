@@ -1,6 +1,7 @@
 import calls { Edit }
 import test_tabs { BrowserTab, css, role }
 import server/scenarios
+import ./account { UserName }
 import ./brigade { Brigade, with_draft, with_open_debrief }
 import ./debriefs
 import ./main { play }
@@ -47,6 +48,19 @@ test "a facilitator can tell apart members who have the same name" with scenario
     expect tab.has_text(css("dialog"), "Add di ({email}) to the crew?")
     tab.click("Add them")
     expect wanted.send(Server.debriefs.one(id)).summary.own_part is :not_handed_in
+  })
+}
+
+test "whatever a member calls themselves, they're offered with their own address"
+    with scenarios, test_tabs {
+  name: UserName = each("ed", "FAY", "f\u{430}y", "fay fay@example.com")
+  play(() => {
+    Brigade { id, fay, .. } = with_draft()
+    _ = invited("ed").0.send(Server.account.rename(Edit.of("ed", name)))
+    tab = fay.open_tab("/debriefs/{id}/setup")
+    tab.press_in("Add to the crew", "arrowdown")
+    expect Set.of(tab.texts(css(`[role="option"]`)))
+      == Set.of<Text>(["Admin admin@example.com", "fay fay@example.com", "{name} ed@example.com"])
   })
 }
 
