@@ -44,4 +44,5 @@ The timeline:
 - Where nothing settles the order, the timeline says so, and gives the positions that an event could have. An event that nothing ties to another is listed as not placed.
 - The crew's names aren't shown once a debrief has closed. Each of them can see, in private, which of their own statements were rejected.
 - Lessons can be added and removed only after closing.
+- Members choose their own names, and two may have the same one. A facilitator who is choosing a crew sees each one's email address too.
 - A member's rank is Firefighter until a facilitator records another.

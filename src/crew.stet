@@ -15,9 +15,18 @@ pub fn named(db: State, ids: [Text]) -> List<Member> {
   members.sorted_by(member => member.name.lower_ascii())
 }
 
-export query candidates(_: Staff) -> List<Member> {
+// Members choose their own names, so it takes an address to tell two of them apart.
+pub data Candidate { key id: Text, name: Text, email: Text }
+
+export query candidates(_: Staff) -> List<Candidate> {
   serving = database.members().list().items.filter(member => not member.disabled)
-  named(database.state(), serving.map(member => member.id))
+  serving
+    .map(member => Candidate {
+      id: member.id,
+      name: account.name_of(database.state(), member.id),
+      email: member.name,
+    })
+    .sorted_by(candidate => candidate.name.lower_ascii())
 }
 
 export mutation add(staff: Staff, edit db: State, edit tx: Tx, id: Text, member_id: Text) {

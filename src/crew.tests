@@ -9,7 +9,7 @@ import ./people { invited }
 
 fn pick(tab: BrowserTab, name: Str) {
   tab.type("Add to the crew", name)
-  tab.click(role(:option, name))
+  tab.click(role(:option, "{name} {name}@example.com"))
 }
 
 test "a facilitator chooses a crew, opens the debrief, and adds a latecomer"

@@ -150,10 +150,18 @@ pub fn list_lessons(twins: Twins, id: Text) -> Kept {
 
 // ## Mutations
 
-pub fn arrange(twins: Twins, id: Text, seen: Seen<Recollection>, arranged: Recollection, unconfirmed: List<Recollection>) -> Kept {
+pub fn arrange(
+  twins: Twins,
+  id: Text,
+  seen: Seen<Recollection>,
+  arranged: Recollection,
+  unconfirmed: List<Recollection>,
+) -> Kept {
   claim result
 
-  twins.change_alike((db, _) => recalling.arrange(twins.user, edit db, id, seen, arranged, unconfirmed: unconfirmed))
+  twins.change_alike(
+    (db, _) => recalling.arrange(twins.user, edit db, id, seen, arranged, unconfirmed: unconfirmed)
+  )
 }
 
 pub fn hand_in(twins: Twins, id: Text, seen: Seen<Recollection>) -> Kept {

@@ -19,7 +19,12 @@ pub view AccountEditor(id: Text, account: OwnAccount) {
     on_their_way = Server.recalling.arrange.pending.filter(call => call.args.id == id)
 
     // allow(unchecked-edit): a move is made on the latest order, so it undoes no other change.
-    Server.recalling.arrange(id, Seen.of(account.recollection), Recollection { sequences }, unconfirmed: on_their_way.map(call => call.args.arranged))
+    Server.recalling.arrange(
+      id,
+      Seen.of(account.recollection),
+      Recollection { sequences },
+      unconfirmed: on_their_way.map(call => call.args.arranged),
+    )
   }
 
   fn replace_sequence(at: Int, replacements: [Sequence]) {

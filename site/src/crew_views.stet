@@ -3,7 +3,7 @@ import avatar { Avatar }
 import text_search
 import widgets/combobox { MultiSelect, Option }
 import widgets/dialog
-import ../../src/crew { Member }
+import ../../src/crew { Candidate, Member }
 import ../../src/debriefs { Overview }
 
 pub view CrewList(crew: List<Member>) {
@@ -18,25 +18,31 @@ pub view CrewList(crew: List<Member>) {
   </ul>
 }
 
-fn option_for(member: Member) -> Option { Option { value: member.id, label: member.name } }
+// A member who has just been disabled is no longer a candidate.
+fn email_of(option: Option, candidates: [Candidate]) -> Text {
+  candidates.first_where(candidate => candidate.id == option.value)?.email else "disabled"
+}
 
-pub view CrewPicker(overview: Overview, candidates: List<Member>) {
+pub view CrewPicker(overview: Overview, candidates: List<Candidate>) {
   var search = ""
   live id = overview.summary.id
   live is_draft = overview.summary.stage is :draft
 
   // Chips can be removed, so an open debrief's crew is shown as a list instead.
-  live chips = overview.crew.filter(_ => @is_draft).map(option_for)
+  live chips = overview.crew
+    .filter(_ => @is_draft)
+    .map(member => Option { value: member.id, label: member.name })
   live offered = candidates
-    .filter(member => not overview.crew.has(member) and text_search.contains(member.name, @search))
-    .map(option_for)
+    .filter(candidate => overview.crew.all(member => member.id != candidate.id))
+    .filter(candidate => text_search.contains(candidate.name, @search))
+    .map(candidate => Option { value: candidate.id, label: candidate.name })
 
   action add(member: Option) {
     queue if running
 
     detail = "The debrief is open, so they can't be taken off again."
-    if @is_draft
-        or await dialog.confirm("Add {member.label} to the crew?", detail, accept: "Add them") {
+    question = "Add {member.label} ({email_of(member, candidates)}) to the crew?"
+    if @is_draft or await dialog.confirm(question, detail, accept: "Add them") {
       await Server.crew.add(@id, member.value)
     }
   }
@@ -59,6 +65,10 @@ pub view CrewPicker(overview: Overview, candidates: List<Member>) {
     options={@offered}
     on.search={@search = value}
     on.change={choose(value)}
-  />
+  >
+    view row(option) {
+      <span>"{option.label} " <small class="muted">{email_of(option, candidates)}</small></span>
+    }
+  </MultiSelect>
   if not @is_draft { <CrewList crew={overview.crew}/> }
 }
