@@ -52,6 +52,15 @@ test "a bad time or a repeated event is explained" with scenarios, test_tabs {
   })
 }
 
+test "an event isn't listed again with an extra space in it" with scenarios {
+  play(() => {
+    (fay, id) = drafted()
+    fay.send(Server.event_list.add(id, Entry { label: "Water on" }))
+    expect fay.send(Server.event_list.add(id, Entry { label: "Water  on" })) fails e
+      and e.message == "That event is already listed."
+  })
+}
+
 test "one facilitator doesn't undo another's correction unseen" with scenarios {
   play(() => {
     (fay, id) = drafted()
