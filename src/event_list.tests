@@ -61,6 +61,25 @@ test "an event isn't listed again with an extra space in it" with scenarios {
   })
 }
 
+fn listing(labels: [Label]) -> Debrief {
+  listed = List.filled_by(labels.size, id => Event { id, label: labels[id] })
+  Debrief { callout: shed_fire, events: listed }
+}
+
+test "an event is a repeat just if it reads the same, however it's spaced" {
+  gap = each(" ", "  ", "\t", "\n", "\u{a0}", "\u{202f}", "\u{3000}", " \u{200b} ")
+  unseen = each("", "\u{ad}", "\u{200b}", "\u{200e}")
+  listed = listing(["Pump 1 2"])
+  expect checked_event(listed, 9, Entry { label: "{gap}Pu{unseen}mp{gap}1{gap}2{unseen}" }) fails _
+  expect checked_event(listed, 9, Entry { label: "Pu{unseen}mp{gap}12" }) succeeds
+}
+
+// An earlier release may have saved such a pair, and an open debrief can't be reworded.
+test "an event that already has a twin can still have its time corrected" {
+  listed = listing(["Water on", "Water  on"])
+  expect checked_event(listed, 0, Entry { label: "Water on", clock: "23:59" }) succeeds
+}
+
 test "one facilitator doesn't undo another's correction unseen" with scenarios {
   play(() => {
     (fay, id) = drafted()
