@@ -31,7 +31,7 @@ The timeline:
 
 ## Other rules
 - Any facilitator can run any debrief. Members don't see drafts.
-- A debrief opens with at least two events and a crew of three. It can have up to 40 events, no two worded alike. Its date can't be one that's still to come everywhere on Earth.
+- A debrief opens with at least two events and a crew of three. It can have up to 40 events, no two of which differ only in case or spacing. Its date can't be one that's still to come everywhere on Earth.
 - While it's open, a facilitator can add crew, and correct the log times and the callout's details. Accounts that are already in stay in. To add a forgotten event, everyone who has handed in has to take theirs back first.
 - A debrief that hasn't closed can be discarded, which deletes its accounts. There's no deadline, and the app sends no reminders by mail.
 - A log time is a 24-hour time on the callout's date or one of the six days after it, with no time zone. If the clocks change during a callout, enter all its times by one of them. A time with no seconds counts as :00, and memory orders events that have the same time.

@@ -66,8 +66,10 @@ fn position_of(debrief: Debrief, event_id: EventId) -> Size {
 }
 
 fn checked_event(debrief: Debrief, id: EventId, entry: Entry) -> Event {
-  wording = unicode.name_key(entry.label)
-  if debrief.events.any(other => other.id != id and unicode.name_key(other.label) == wording) {
+  keeps_its_label = debrief.events.any(event => event.id == id and event.label == entry.label)
+  wording = as_read(entry.label)
+  if not keeps_its_label
+      and debrief.events.any(other => other.id != id and as_read(other.label) == wording) {
     fail calls.invalid("That event is already listed.", field: "label")
   }
 
@@ -75,4 +77,14 @@ fn checked_event(debrief: Debrief, id: EventId, entry: Entry) -> Event {
   time = events.parse_time(entry.day, entry.clock)
     else fail calls.invalid("Enter a 24-hour time, such as 23:14 or 23:14:05.", field: "clock")
   Event { id, label: entry.label, logged_at: time }
+}
+
+// Labels read the same if they differ only in case, in spacing, or in characters that aren't drawn.
+fn as_read(label: Str) -> Text {
+  var drawn = ""
+  for char in label.chars {
+    if not unicode.is_default_ignorable(char) { drawn.push_char(char) }
+  }
+
+  unicode.name_key(unicode.words(drawn).join(" "))
 }
