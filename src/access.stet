@@ -105,6 +105,7 @@ pub fn debrief_to(task: Task, db: State, _: Staff, id: Str) -> Debrief {
 // returns nothing but the timeline.
 pub fn merge_accounts(db: State, id: Str, closing: Debrief, seed: Str) -> Timeline {
   claim is_permutation(result.events, closing.events)
+  claim result.events == lot.shuffled(closing.events, seed)
   claim result.account_count == db.handed_in_count(id, closing)
   claim result.is_consistent()
   claim result.counts(accounts_by(authors_among(closing.crew, db, id), db, id))

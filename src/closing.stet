@@ -17,6 +17,15 @@ export mutation close(staff: Staff, edit db: State, edit tx: Tx, id: Text, seen:
   claim succeeds == is_due
   claim if succeeds { db.debriefs.row(id)?.stage == :closed }
 
+  // The lot is a new id. Nobody can know one in advance, so nobody can arrange how ties will fall.
+  claim before access.merge_accounts(_, _, merging, seed) {
+    Tx.new_id returned seed and (old db).debriefs.row(id) == merging
+  }
+
+  claim if succeeds {
+    db.timelines.row(id) is some(saved) and access.merge_accounts returned saved
+  }
+
   debrief = access.debrief_to(:amend, db, staff, id)
   count = db.handed_in_count(id, debrief)
   seen.check_unchanged(
@@ -29,7 +38,6 @@ export mutation close(staff: Staff, edit db: State, edit tx: Tx, id: Text, seen:
     )
   }
 
-  // Nobody can know a new id in advance, so nobody can arrange how ties will fall.
   merged = access.merge_accounts(db, id, debrief, seed: tx.new_id())
   db.timelines.insert(id, merged)
   db.debriefs.put(id, Debrief { ..debrief, stage: :closed })

@@ -23,6 +23,10 @@ import ./state { database }
 claim never uses private_rows.read_as except [access.own_recollection, access.merge_accounts]
 claim never uses access.merge_accounts except [closing.close]
 
+// Closing a copy of the data would show a timeline early, and two of those would give away an
+// account that came in between. This can't cover the other exports in closing.stet.
+claim never uses closing.close except [closing.add_routes]
+
 fn main() {
   system.private_file_modes()  // so that this machine's other users can't read what it saves
   host = settings.host("HOST") else "127.0.0.1"

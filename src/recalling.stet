@@ -48,6 +48,16 @@ export mutation arrange(
   spec replaced = account_by(user.id, old db, id)
   claim if succeeds { seen.value == replaced or unconfirmed.has(replaced) }
 
+  // None of the crew is kept from giving an account.
+  claim if (old db).debriefs.row(id) is some(found)
+      and found.stage is :open
+      and found.crew.has(user.id)
+      and not is_author(user.id, old db, id)
+      and (seen.value == replaced or unconfirmed.has(replaced))
+      and arranged.fits(found.events) {
+    succeeds
+  }
+
   debrief = access.debrief_to_recall(db, user, id)
   if db.has_handed_in(id, user.id) {
     fail calls.invalid("You've handed in your account. Take it back to change it.")
@@ -67,6 +77,9 @@ export mutation hand_in(user: User, edit db: State, id: Text, seen: Seen<Recolle
   claim if succeeds {
     account_by(user.id, db, id) == seen.value and is_author(user.id, db, id)
   }
+
+  // An account that said nothing would count toward the three that hide each other.
+  claim if succeeds { seen.value.sequences.any(sequence => sequence.size >= 2) }
 
   // Nobody on the crew is turned away, whatever their rank, and whoever disagrees with them.
   claim if (old db).debriefs.row(id) is some(found)
