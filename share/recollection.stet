@@ -37,7 +37,9 @@ pub fn Recollection.circle(self, events: [Event]) -> List<Event>? {
   // The log is left out, since a memory may differ from it, and this mustn't give its times away.
   var known = Precedence(events.map(event => Event { ..event, logged_at: none }))
   for sequence in @sequences {
-    indexes = sequence.filter_map(id => events.find_where(event => event.id == id))
+    indexes = sequence.map(
+      id => events.find_where(event => event.id == id) else panic("it fits the events")
+    )
     for at in 1..indexes.size {
       (earlier, later) = (indexes[at - 1], indexes[at])
       if known.chain(later, earlier) is some(chain) {

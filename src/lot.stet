@@ -7,7 +7,9 @@ import ../share/events { Event }
 pub fn shuffled(events: [Event], seed: Str) -> List<Event> {
   claim is_permutation(result, events)
 
-  events.sorted_by(event => sha256.sha256("{seed} {event.id}").be64(0) else 0)
+  events.sorted_by(
+    event => sha256.sha256("{seed} {event.id}").be64(0) else panic("a hash has 32 bytes")
+  )
 }
 
 test "each of three events comes first about as often as the others" {
