@@ -1,11 +1,18 @@
 # Notes
 
 ## Open questions
-- **Is three accounts the right minimum for closing?** The brief sets none. With one, the timeline is that person's account, and with two, each can subtract their own and read the other's. So a crew of two can't use the app. Even with three, a count such as "3 of 3" tells what each of them said, and people who pool their accounts can work out the rest.
-- **Should the count of accounts be shown as it changes?** We assume so, since a facilitator needs it to know when to close. But someone who sees a member put their phone down as the count goes up can tell that they've handed in, though not what they said.
-- **How should a tie be settled?** The brief doesn't say. Statements with equal support are taken in an order that's drawn by lot at closing, and one that loses only by the lot is marked as a toss-up.
+The first three let someone learn or sway what others said, so settle them before a brigade relies on the app.
+
+- **May the captain be a facilitator?** We allow it, so a facilitator has to be trusted, and also to copy the radio log honestly. One who invites two addresses of their own can add them to the crew, close when a single real account is in, and read that account from the timeline. They can outvote the crew in the same way, or close early, or disable a member until it has closed. Little of that shows afterward, since a closed debrief lists no crew. The alternatives are that only an admin invites and disables, that closing takes a second facilitator, or that the crew's names stay on show.
+- **Is three accounts the right minimum for closing?** The brief sets none. With one, the timeline is that person's account, and with two, each can subtract their own and read the other's. So a crew of two can't use the app. With three, each can still subtract their own, and two who disagree throughout can be read off, though without names. A count such as "3 of 3" tells what each of them said, and an event that only one person could have seen points to them. A higher minimum would hide more and shut out more crews. So would showing no counts, and sending the page less than the whole tally.
+- **Should the count of accounts be shown as it changes?** We assume so, since a facilitator needs it to know when to close. But someone who sees a member put their phone down as the count moves can tell that they've handed in or taken back, though not what they said. It could say only whether there are enough.
+- **Should a forgotten event send the accounts back?** No event can be added while an account is in, since what the timeline said of it could be traced to those who handed in later. The alternative is that adding one returns every account to its author to hand in again. That's easier, but lets a facilitator set aside accounts that are in.
+- **Should the app question a time that looks a day out?** The Day field starts at the callout's date for each event. If it's left there, 00:20 comes nearly a day before 23:58, and overrules every memory, for good once the debrief closes. Nor is a time in the future refused. It could warn of a gap of over 12 hours, or let a closed timeline be withdrawn.
+- **Is 23:14 before 23:14:30?** We take it as 23:14:00, so a crew who all recall those two the other way round are told that the radio log says otherwise. A time with no seconds could stand for its whole minute instead, and leave the order to memory.
+- **Do "A before B" and "B before C", in two sequences, also state "A before C"?** We assume not, so they add no support to it, though they would in one sequence.
+- **How should a tie be settled?** The brief doesn't say. The events are shuffled by lot at closing, and statements with equal support are taken in that order. One that loses to an equal is marked as a toss-up. One that loses to a better supported statement is "Outweighed", even if that one won a toss-up.
 - **Should the crew see the logged times while they recall?** We assume not, since the times would steer them. A facilitator who was on the crew can still see them.
-- **May the captain be a facilitator?** We allow it. A facilitator reads nobody else's account, but is trusted to copy the radio log honestly, to invite only real people, and to wait for the crew before closing.
+- **Should the server's log say who handed in an account?** It does, as for every change, so that deletions can be repeated after a restore. Turning off `audit_before_write` would stop both.
 
 ## Rules that always hold
 Who may see and do what:
@@ -15,7 +22,7 @@ Who may see and do what:
 - An **admin** is a facilitator who also gives out roles.
 
 Accounts:
-- Nobody but me sees my account. That includes facilitators and admins, before closing and after. Others see how many accounts are in, but not whose, and nothing of one that was never handed in or was taken back.
+- Nobody but me is shown my account. That includes facilitators and admins, before closing and after. Others see how many accounts are in, but not whose, and nothing of one that isn't handed in. The open questions say what can still be worked out.
 - Nobody but me changes my account, and I can change it only while the debrief is open.
 - Once a debrief is open, no event is reworded or removed, and nobody is taken off the crew.
 - No event is added while an account is in.
@@ -39,7 +46,7 @@ The timeline:
 - An account is up to 12 sequences. It states that each event in a sequence came before every later one in that sequence, and nothing about events that share no sequence.
 - An account is saved as it's made, but counts only while it's handed in. To hand it in, it must order at least two events and not contradict itself. To change it, its author takes it back.
 - In an outage, a member's moves are all saved if the connection returns within about 30 seconds of their last one. Otherwise the page says so, and goes back to what was saved.
-- An account that's been handed in still counts if its author is then disabled. A disabled member can't be added to a crew.
+- An account that's been handed in still counts if its author is then disabled. A disabled member can't be added to a crew. Someone who is disabled, or whose invitation is withdrawn, stays on any crew that they're on, and counts toward its size.
 - A rejected statement is marked "The radio log says otherwise" if the log alone contradicts it, "Outweighed" if it takes better supported statements to do so, and "Toss-up" if it takes one with equal support.
 - Where nothing settles the order, the timeline says so, and gives the positions that an event could have. An event that nothing ties to another is listed as not placed.
 - The crew's names aren't shown once a debrief has closed. Each of them can see, in private, which of their own statements were rejected.

@@ -23,7 +23,8 @@ Of every timeline that any mutation saves (src/fairness.stet):
 
 Of closing (src/closing.stet):
 - It succeeds just if the debrief is open, at least three accounts are in, and that's the number the facilitator saw.
-- For the same lot, the timeline is the same whoever closes, whatever anyone's rank or name is, and whichever of the crew gave which account. So it names no source.
+- The lot is drawn from an id that's made at closing, which Stet says can't be guessed.
+- For the same lot, the timeline is the same whoever closes, whatever anyone's rank or name is, and whichever of the crew gave which account. That doesn't stop someone from working out a source from the counts and what else they know (NOTES.md).
 
 Of the verdicts (share/story.stet):
 - A rejected statement gets "The radio log says otherwise" just if the log has its two events the other way round. It's a "Toss-up" just if no chain of logged times and better supported accepted statements contradicts it. Any other is "Outweighed".
@@ -31,7 +32,7 @@ Of the verdicts (share/story.stet):
 Of replies (src/privacy.stet):
 - No reply or refusal depends on what other people's accounts say, whose they are, or whether there are any that aren't handed in. All that shows is how many are in, and the timeline once it's made. That holds for a facilitator or an admin too, on the crew or not.
 - That's proved for each of today's exports that takes `db`. It leaves out the roll, the list of members to choose a crew from, inviting, signing in and passwords. It says nothing of timing.
-- The compiler checks, of all the code, that a saved account is looked inside only for its author or by closing.
+- The compiler checks, of all the code, that a saved account is looked inside only for its author or by closing, and that no export outside src/closing.stet closes a debrief. It wouldn't stop a new export from testing an exact guess at an account, or one in that file from closing a copy of the data.
 
 Of every mutation (src/state.stet):
 - Only its author changes an account, and only if they're on the crew and the debrief is open. Discarding a debrief deletes its accounts.
@@ -42,8 +43,9 @@ Of every mutation (src/state.stet):
 Those last four are also checked on every change. A new release checks the saved crews, event ids and accounts' authors before it starts, and that each closed debrief has a timeline. It doesn't check the timelines that an earlier release made.
 
 Of a member's own account (src/recalling.stet):
-- What they arrange is what's saved and shown back, and what's handed in is what they were looking at. The events that they're given have no times.
-- While it's open, any of the crew can take theirs back, or hand in one that orders two events and passes the check for contradictions. That check is only tested.
+- What they arrange is what's saved and shown back, and what's handed in is what they were looking at. A save replaces only a version that it says its screen has had. The events that they're given have no times.
+- An account is handed in only if it has a sequence of at least two events.
+- While it's open, any of the crew can save theirs, take it back, or hand in one that orders two events. A save has to pass a check that it has only the debrief's events, and handing in has to pass one for contradictions. Those checks are only tested.
 
 All of these are about calls that finish without a panic. They trust Stet's store, and its sign-in to say who is calling.
 
@@ -51,12 +53,12 @@ All of these are about calls that finish without a panic. They trust Stet's stor
 - That the lot is even, and that ties go by it.
 - That the remaining exports leak no account, and that a member can't learn the log's times before closing. Those tests play a scene with and without the secret, and compare the replies of every route.
 - That visitors and members are kept from what isn't for them. The functions that hide a draft from a member are proved, but not that every export asks them.
-- Reading typed times, the limits on a debrief, and what it takes to open one.
+- Reading and saving typed times, finding a repeated event, the limits on a debrief, and what it takes to open one.
 - An event's number and range of positions, what each step rests on, and finding that an account contradicts itself. share/slow_model.tests compares those, the merge and the verdicts with a search of every order of five events.
 - All that the page draws, including that it shows the order and the verdicts that it's given.
-- Races, lost replies, crashes, and a debrief of the largest size.
+- Races, lost replies, outages, crashes, and a debrief of the largest size.
 
-Accounts are private from other users, but not from whoever runs the server. Its data folder has them, and its log says who handed one in. So have someone outside the chain of command run it.
+A facilitator is trusted, since one who invites made-up members can read an account from the timeline (NOTES.md). Nor are accounts private from whoever runs the server. Its data folder has them, and its log says who handed one in. So have someone outside the chain of command run it.
 
 ## Finding your way
 - share/ has the merge, in plain functions. Read events, recollection, precedence, timeline and story, in that order.
