@@ -32,7 +32,7 @@ pub fn Recollection.fits(self, events: [Event]) -> Bool {
 }
 
 // If the sequences can't all be true, returns events that they put in a circle. The first of those
-// is also the last.
+// is also the last. The sequences have to fit `events`.
 pub fn Recollection.circle(self, events: [Event]) -> List<Event>? {
   // The log is left out, since a memory may differ from it, and this mustn't give its times away.
   var known = Precedence(events.map(event => Event { ..event, logged_at: none }))

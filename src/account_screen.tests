@@ -209,6 +209,20 @@ test "the chosen sequence stays chosen, whichever other is deleted" with scenari
   })
 }
 
+test "a sequence is deleted though a move was saved while the page was asking"
+    with scenarios, test_tabs {
+  play(() => {
+    Brigade { id, ann, .. } = with_open_debrief()
+    brigade.arrange(ann, id, [[paged], [power_off, roof_falls]])
+    tab = ann.open_tab("/debriefs/{id}/account")
+    tab.set_network(:late_request(1s))
+    for label in ["Add Water on", "Delete sequence 2"] { tab.click(label) }
+    wait(10s)
+    tab.click("Delete it")
+    expect seen_account(ann, id).value.sequences == [[paged, water_on]]
+  })
+}
+
 test "a twelfth sequence is the last" with scenarios, test_tabs {
   play(() => {
     Brigade { id, ann, .. } = with_open_debrief()
