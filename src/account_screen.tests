@@ -223,6 +223,28 @@ test "a sequence is deleted though a move was saved while the page was asking"
   })
 }
 
+test "a confirmed deletion is saved or else refused out loud, whatever happened meanwhile"
+    with scenarios, test_tabs {
+  set_time_limit(2m)
+  (is_offline, is_changed_elsewhere) = (each(false, true), each(false, true))
+  play(() => {
+    Brigade { id, ann, .. } = with_open_debrief()
+    brigade.arrange(ann, id, [[paged], [power_off, roof_falls]])
+    tab = ann.open_tab("/debriefs/{id}/account")
+    tab.set_network(if is_offline { :offline } else { :late_request(1s) })
+    for label in ["Add Water on", "Delete sequence 2"] { tab.click(label) }
+    wait(40s)
+    if is_changed_elsewhere { brigade.arrange(ann, id, [[roof_falls, paged]]) }
+    tab.set_network(:ok)
+    wait(15s)
+    tab.click("Delete it")
+    wait(15s)
+    first = if is_changed_elsewhere { [roof_falls, paged] } else { [paged, water_on] }
+    expect seen_account(ann, id).value.sequences == [first]
+    expect tab.screen().contains("another screen") == is_changed_elsewhere
+  })
+}
+
 test "a twelfth sequence is the last" with scenarios, test_tabs {
   play(() => {
     Brigade { id, ann, .. } = with_open_debrief()
