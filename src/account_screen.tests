@@ -234,13 +234,14 @@ test "a confirmed deletion is saved or else refused out loud, whatever happened 
     tab.set_network(if is_offline { :offline } else { :late_request(1s) })
     for label in ["Add Water on", "Delete sequence 2"] { tab.click(label) }
     wait(40s)
-    if is_changed_elsewhere { brigade.arrange(ann, id, [[roof_falls, paged]]) }
+    elsewhere: List<List<Int>> = [[roof_falls, paged], [water_on, power_off]]
+    if is_changed_elsewhere { brigade.arrange(ann, id, elsewhere) }
     tab.set_network(:ok)
     wait(15s)
     tab.click("Delete it")
     wait(15s)
-    first = if is_changed_elsewhere { [roof_falls, paged] } else { [paged, water_on] }
-    expect seen_account(ann, id).value.sequences == [first]
+    expected: List<List<Int>> = if is_changed_elsewhere { elsewhere } else { [[paged, water_on]] }
+    expect seen_account(ann, id).value.sequences == expected
     expect tab.screen().contains("another screen") == is_changed_elsewhere
   })
 }

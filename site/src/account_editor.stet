@@ -9,48 +9,55 @@ import ../../src/recalling { OwnAccount }
 import ./account_screen { Notice, with_ids }
 
 pub view AccountEditor(id: Text, account: OwnAccount) {
-  live shown = Server.recalling.arrange.pending_for(id)?.arranged else account.recollection
+  live on_their_way = Server.recalling.arrange.pending.filter(call => call.args.id == id)
+
+  // The account as it was last read, and then as each move that's on its way has it.
+  live versions: List<Recollection> =
+    [account.recollection] + @on_their_way.map(call => call.args.arranged)
+  live shown = @versions[@versions.size - 1]
   live circle = @shown.circle(account.events)
   live decision = calls.deciding_on(@shown)
   var chosen = 0
   live active = min(@chosen, @shown.sequences.size - 1)
 
-  fn save(sequences: List<Sequence>) {
-    on_their_way = Server.recalling.arrange.pending.filter(call => call.args.id == id)
-
+  fn save(made_on: [Recollection], sequences: List<Sequence>) {
     // allow(unchecked-edit): a move is made on the latest order, so it undoes no other change.
     Server.recalling.arrange(
       id,
-      Seen.of(account.recollection),
+      Seen.of(made_on[0]),
       Recollection { sequences },
-      unconfirmed: on_their_way.map(call => call.args.arranged),
+      unconfirmed: made_on[1..],
     )
   }
 
-  fn replace_sequence(at: Int, replacements: [Sequence]) {
-    save(@shown.sequences[..at] + replacements + @shown.sequences[at + 1..])
+  fn replace_sequence(at: Int, replacement: Sequence) {
+    var sequences = copy @shown.sequences
+    sequences[at] = replacement
+    save(@versions, sequences)
   }
 
+  // All that this needs is read before it asks, and the server says if that has changed since.
   action delete_sequence(at: Int) {
     skip if running
 
-    asked_about = copy @shown
-    is_sure = @shown.sequences[at].size < 2
+    (asked_about, was_active) = (copy @versions, @active)
+    var sequences = copy @shown.sequences
+    is_sure = sequences.remove(at).size < 2
       or await dialog.confirm(
         "Delete sequence {at + 1}?",
         accept: "Delete it",
         is_destructive: true,
       )
-    if not is_sure or @shown != asked_about { return }
-    if at < @active { @chosen = @active - 1 }
-    replace_sequence(at, [])
+    if not is_sure { return }
+    if at < was_active { @chosen = was_active - 1 }
+    save(asked_about, sequences)
   }
 
   fn add_sequence() {
     var sequences = copy @shown.sequences
     @chosen = sequences.size
     sequences.push([])
-    save(sequences)
+    save(@versions, sequences)
   }
 
   <Notice
@@ -76,7 +83,7 @@ pub view AccountEditor(id: Text, account: OwnAccount) {
         sequence={sequence}
         is_active={at == @active}
         on.activate={@chosen = at}
-        on.change={replace_sequence(at, [value])}
+        on.change={replace_sequence(at, value)}
       />
     </div>
   }
