@@ -1,5 +1,5 @@
 import test_tabs { open_tab }
-import server/scenarios { TestClient, anonymous, checkpoint }
+import server/scenarios { TestClient, anonymous, checkpoint, consistently }
 import ./account { mailed_code, signed_in }
 import ./main { play }
 import ./people
@@ -50,6 +50,33 @@ test "facilitators can't give a role, or change their equals or an admin" with s
     for person in ann.send(Server.people.list()) {
       expect ann.send(Server.people.set_disabled(person.id, true)) fails e and e.kind is :forbidden
     }
+  })
+}
+
+test "only an admin invites, withdraws an invitation, disables or enables" with scenarios {
+  play(() => {
+    ((fay, _), admin) = (invited("fay", :facilitator), signed_in("admin"))
+    ((_, ann_id), (_, bo_id), start) = (invited("ann"), invited("bo"), checkpoint())
+    admin.send(Server.people.set_disabled(bo_id, true))
+    admin.send(Server.people.invite("cy", "cy@example.com", :member))
+    _ = mailed_code("cy", start)
+    changes = [
+      Server.people.invite("di", "di@example.com", :member),
+      Server.people.invite("Cyril", "cy@example.com", :member),
+      Server.people.withdraw(id_of(admin, "cy")),
+      Server.people.set_disabled(ann_id, true),
+      Server.people.set_disabled(bo_id, false),
+    ]
+
+    (roll, since) = (admin.send(Server.people.list()), checkpoint())
+    for change in changes { expect fay.send(change) fails e and e.kind is :forbidden }
+    expect admin.send(Server.people.list()) == roll
+    expect consistently(20s, () => since.outgoing_calls("MAIL").is_empty())
+
+    for change in changes { admin.send(change) }
+    _ = mailed_code("di", since)
+    expect admin.send(Server.people.list()).map(it => (Text(it.name), it.is_disabled))
+      == [("Admin", false), ("fay", false), ("ann", true), ("bo", false), ("di", false)]
   })
 }
 
