@@ -10,12 +10,14 @@ import server/compression
 import server/config
 import server/earlier_pages
 import server/http
+import server/members
 import server/private_rows
 import server/saved_state
 import ./access
 import ./closing
 import ./people
 import ./privacy
+import ./roles { Role }
 import ./routes
 import ./state { database }
 
@@ -26,6 +28,12 @@ claim never uses access.merge_accounts except [closing.close]
 // Closing a copy of the data would show a timeline early, and two of those would give away an
 // account that came in between. This can't cover the other exports in closing.stet.
 claim never uses closing.close except [closing.add_routes]
+
+// Inviting, removing, disabling or enabling someone takes a permission, which only an admin gets.
+// The other two are ways round that.
+claim before members.as_staff(caller) { caller.role >= Role.admin.rank() }
+claim never uses members.allowed_by_app
+claim never uses members.add_account
 
 fn main() {
   system.private_file_modes()  // so that this machine's other users can't read what it saves

@@ -73,8 +73,8 @@ pub State is saved_state.Stored {
 
     only_own_name = names.all_changes(before.names, (member_id, _, _) => member_id == tx.user_id)
     kept_names = tx.keeps_rule(
-      "only a facilitator can set someone else's name",
-      only_own_name or tx.role >= Role.facilitator.rank(),
+      "only an admin can set someone else's name",
+      only_own_name or tx.role >= Role.admin.rank(),
     )
     proved require kept_names
 

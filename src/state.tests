@@ -46,11 +46,11 @@ fn broken_by(
   broken_from(state_at(stage), user_id, role, make_edit)
 }
 
-test "only a facilitator can set someone else's name" {
+test "only an admin can set someone else's name" {
   expect broken_by("ann", current => current.names.put("ann", "Ann")) is none
-  expect broken_by("bo", current => current.names.put("ann", "Ann"))
-    == "only a facilitator can set someone else's name"
-  expect broken_by("bo", facilitator, current => current.names.put("ann", "Ann")) is none
+  expect broken_by("bo", each(0, facilitator), current => current.names.put("ann", "Ann"))
+    == "only an admin can set someone else's name"
+  expect broken_by("bo", admin, current => current.names.put("ann", "Ann")) is none
 }
 
 test "only a facilitator changes a debrief" {
