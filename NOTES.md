@@ -1,9 +1,6 @@
 # Notes
 
 ## Open questions
-The first three let someone learn or sway what others said, so settle them before a brigade relies on the app.
-
-- **May the captain be a facilitator?** We allow it, so a facilitator has to be trusted, and also to copy the radio log honestly. One who invites two addresses of their own can add them to the crew, close when a single real account is in, and read that account from the timeline. They can outvote the crew in the same way, or close early, or disable a member until it has closed. Little of that shows afterward, since a closed debrief lists no crew. The alternatives are that only an admin invites and disables, that closing takes a second facilitator, or that the crew's names stay on show.
 - **Is three accounts the right minimum for closing?** The brief sets none. With one, the timeline is that person's account, and with two, each can subtract their own and read the other's. So a crew of two can't use the app. With three, each can still subtract their own, and two who disagree throughout can be read off, though without names. A count such as "3 of 3" tells what each of them said, and an event that only one person could have seen points to them. A higher minimum would hide more and shut out more crews. So would showing no counts, and sending the page less than the whole tally.
 - **Should the count of accounts be shown as it changes?** We assume so, since a facilitator needs it to know when to close. But someone who sees a member put their phone down as the count moves can tell that they've handed in or taken back, though not what they said. It could say only whether there are enough.
 - **Should a forgotten event send the accounts back?** No event can be added while an account is in, since what the timeline said of it could be traced to those who handed in later. The alternative is that adding one returns every account to its author to hand in again. That's easier, but lets a facilitator set aside accounts that are in.
@@ -18,8 +15,8 @@ The first three let someone learn or sway what others said, so settle them befor
 Who may see and do what:
 - A **visitor** sees no debrief, and can't join without an invitation.
 - A **member** sees every debrief that's been opened, and the timeline of each closed one. They give an account of a callout only if they were on its crew.
-- A **facilitator** is a member who also prepares, opens and closes debriefs, notes their lessons, invites members and records ranks.
-- An **admin** is a facilitator who also gives out roles.
+- A **facilitator** is a member who also prepares, opens and closes debriefs, notes their lessons, chooses their crews and records ranks.
+- An **admin** is a facilitator who also gives out roles, invites people, withdraws invitations, and disables and enables members. Only an admin decides who is in the brigade and who can sign in.
 
 Accounts:
 - Nobody but me is shown my account. That includes facilitators and admins, before closing and after. Others see how many accounts are in, but not whose, and nothing of one that isn't handed in. The open questions say what can still be worked out.
@@ -38,6 +35,7 @@ The timeline:
 
 ## Other rules
 - Any facilitator can run any debrief. Members don't see drafts.
+- A captain may facilitate. A facilitator still chooses the crew, copies the radio log and picks when to close. One who is on the crew with one ally can read a third account from the timeline. A closed debrief lists no crew, so little of that shows afterward.
 - A debrief opens with at least two events and a crew of three. It can have up to 40 events, no two of which differ only in case or spacing. Its date can't be one that's still to come everywhere on Earth.
 - While it's open, a facilitator can add crew, and correct the log times and the callout's details. Accounts that are already in stay in. To add a forgotten event, everyone who has handed in has to take theirs back first.
 - A debrief that hasn't closed can be discarded, which deletes its accounts. There's no deadline, and the app sends no reminders by mail.

@@ -34,9 +34,12 @@ Of replies (src/privacy.stet):
 - That's proved for each of today's exports that takes `db`. It leaves out the roll, the list of members to choose a crew from, inviting, signing in and passwords. It says nothing of timing.
 - The compiler checks, of all the code, that a saved account is looked inside only for its author or by closing, and that no export outside src/closing.stet closes a debrief. It wouldn't stop a new export from testing an exact guess at an account, or one in that file from closing a copy of the data.
 
+Of the roll (src/main.stet):
+- Nobody but an admin gets the permission that it takes to invite, remove, disable or enable someone, or to give a role. That nobody joins without an invitation is only tested.
+
 Of every mutation (src/state.stet):
 - Only its author changes an account, and only if they're on the crew and the debrief is open. Discarding a debrief deletes its accounts.
-- Only a facilitator or an admin changes a debrief, a rank, a lesson or someone else's name. Lessons wait for closing.
+- Only a facilitator or an admin changes a debrief, a rank or a lesson, and only an admin sets someone else's name. Lessons wait for closing.
 - While a debrief is open, it loses no crew, and no event is reworded or removed. None is added while an account is in. Nobody is on a crew twice, and no two of its events share an id.
 - A debrief has a timeline just if it's closed. Closing changes nothing else about it, and after that neither of them changes.
 
@@ -58,7 +61,8 @@ All of these are about calls that finish without a panic. They trust Stet's stor
 - All that the page draws, including that it shows the order and the verdicts that it's given.
 - Races, lost replies, outages, crashes, and a debrief of the largest size.
 
-A facilitator is trusted, since one who invites made-up members can read an account from the timeline (NOTES.md). Nor are accounts private from whoever runs the server. Its data folder has them, and its log says who handed one in. So have someone outside the chain of command run it.
+## Who is trusted
+An admin is trusted, and so should be outside the chain of command. One who invites made-up members can read an account from the timeline. The same goes for whoever runs the server, since its data folder has the accounts, and its log says who handed one in. NOTES.md says what a facilitator or a member can still work out.
 
 ## Finding your way
 - share/ has the merge, in plain functions. Read events, recollection, precedence, timeline and story, in that order.

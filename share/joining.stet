@@ -1,3 +1,3 @@
 // Whether people can create their own accounts. Every member may read the brigade's timelines, so
-// a facilitator has to invite each of them.
+// an admin has to invite each of them.
 pub const anyone_may_join = false

@@ -2,6 +2,7 @@
 // test the user themselves.
 import calls
 import server/backend { Staff, User }
+import server/members
 import server/private_rows
 import ../share/callout { Stage }
 import ../share/recollection { Recollection }
@@ -97,6 +98,16 @@ pub fn debrief_to(task: Task, db: State, _: Staff, id: Str) -> Debrief {
   found = db.debriefs.get(id) else fail calls.not_found(no_such_debrief)
   check_stage(task, found)
   found
+}
+
+// ## Admins
+
+// Whoever could make up members, or lock them out, could close a debrief with one real account in.
+pub fn as_admin(staff: Staff) -> members.Permission {
+  claim succeeds == (staff.role >= Role.admin.rank())
+
+  roles.check_at_least(staff.role, :admin)
+  members.as_staff(staff)
 }
 
 // ## Closing

@@ -1,7 +1,7 @@
 import calls { Edit }
 import test_tabs { BrowserTab, css, role }
 import server/scenarios
-import ./account { UserName }
+import ./account { UserName, signed_in }
 import ./brigade { Brigade, with_draft, with_open_debrief }
 import ./debriefs
 import ./main { play }
@@ -68,7 +68,7 @@ test "a disabled member isn't offered for a crew, and can't be put on one" with 
   play(() => {
     Brigade { id, fay, .. } = with_draft()
     (_, di_id) = invited("di")
-    fay.send(Server.people.set_disabled(di_id, true))
+    signed_in("admin").send(Server.people.set_disabled(di_id, true))
     expect fay.send(Server.crew.candidates()).all(member => member.id != di_id)
     expect fay.send(Server.crew.add(id, di_id)) fails e
       and e.message == "They're no longer in the brigade."

@@ -1,6 +1,5 @@
-// What facilitators and admins do to other people's accounts. Each can change those of a lower
-// rank, and admins can also demote or disable each other. Nobody can change their own, so an admin
-// is always left.
+// The brigade's roll. A facilitator reads it and records ranks, and the rest is for admins. They
+// can demote or disable each other, but not themselves, so an admin is always left.
 //
 // Nothing here sets a password or an address, since whoever can do that can sign in as anyone, and
 // read what's private to them. People choose their own passwords, by a link that's mailed to them.
@@ -10,6 +9,7 @@ import server/backend { After, Staff, Tx }
 import server/members
 import server/password_reset
 import ../share/ranks { Rank }
+import ./access
 import ./account
 import ./account { UserName }
 import ./account_mail
@@ -51,8 +51,7 @@ export query list(staff: Staff) -> List<Person> {
     rank: account.rank_of(database.state(), member.id),
     is_invited: member.invited,
     is_disabled: member.disabled,
-    may_change: member.role < staff.role
-      or (member.role == staff.role and staff.role >= Role.admin.rank() and member.id != staff.id),
+    may_change: staff.role >= Role.admin.rank() and member.id != staff.id,
   })
 }
 
@@ -68,16 +67,15 @@ data Invitation { name: UserName, email: Text, role: Role }
 
 Invitation is backend.Change {
   fn save(self, staff: Staff, edit db: State, edit tx: Tx) {
-    if @role is not :member { roles.check_at_least(staff.role, :admin) }
-    member = password_reset.invite(edit tx, @email, members.as_staff(staff), database)
-    members.set_role(edit tx, member.id, @role.rank(), members.as_staff(staff), database)
+    member = password_reset.invite(edit tx, @email, access.as_admin(staff), database)
+    members.set_role(edit tx, member.id, @role.rank(), access.as_admin(staff), database)
     db.names.put(member.id, @name)
   }
 }
 
 // Removes someone who hasn't accepted, which ends their link and frees their address.
 export mutation withdraw(staff: Staff, edit db: State, edit tx: Tx, id: Text) {
-  members.withdraw_invitation(edit tx, id, members.as_staff(staff), database)
+  members.withdraw_invitation(edit tx, id, access.as_admin(staff), database)
   db.names.remove(id)
   db.ranks.remove(id)
 }
@@ -88,8 +86,7 @@ export mutation set_rank(_: Staff, edit db: State, id: Text, rank: Rank) {
 }
 
 export mutation set_role(staff: Staff, edit _db: State, edit tx: Tx, id: Text, role: Role) {
-  roles.check_at_least(staff.role, :admin)
-  members.set_role(edit tx, id, role.rank(), members.as_staff(staff), database)
+  members.set_role(edit tx, id, role.rank(), access.as_admin(staff), database)
 }
 
 // For someone who has left. They're signed out and can't sign in, and their rows stay.
@@ -101,8 +98,8 @@ export mutation set_disabled(
   is_disabled: Bool,
 ) {
   if is_disabled {
-    members.disable(edit tx, id, members.as_staff(staff), database)
+    members.disable(edit tx, id, access.as_admin(staff), database)
   } else {
-    members.enable(edit tx, id, members.as_staff(staff), database)
+    members.enable(edit tx, id, access.as_admin(staff), database)
   }
 }

@@ -96,14 +96,21 @@ test "the roll shows who is invited or disabled, and what may be done about them
     with scenarios, test_tabs {
   play(() => {
     ((fay, _), (_, ann_id)) = (invited("fay", :facilitator), invited("ann"))
-    fay.send(Server.people.set_disabled(ann_id, true))
-    fay.send(Server.people.invite("bo", "bo@example.com", :member))
-    tab = fay.open_tab("/people")
-    expect tab.texts(css("td .row")) == ["Admin", "ann Disabled", "bo Invited", "fay"]
-    expect changes_offered(tab, "ann") == ["Enable"]
-    expect changes_offered(tab, "bo") == ["Disable", "Withdraw invitation"]
-    for name in ["admin", "fay"] { expect changes_offered(tab, name).is_empty() }
-    expect changes_offered(signed_in("admin").open_tab("/people"), "fay")
-      == ["Make member", "Make admin", "Disable"]
+    admin = signed_in("admin")
+    admin.send(Server.people.set_disabled(ann_id, true))
+    admin.send(Server.people.invite("bo", "bo@example.com", :member))
+    (tab, fays_tab) = (admin.open_tab("/people"), fay.open_tab("/people"))
+    for roll in [tab.texts(css("td .row")), fays_tab.texts(css("td .row"))] {
+      expect roll == ["Admin", "ann Disabled", "bo Invited", "fay"]
+    }
+
+    expect changes_offered(tab, "ann") == ["Make facilitator", "Make admin", "Enable"]
+    expect changes_offered(tab, "bo")
+      == ["Make facilitator", "Make admin", "Disable", "Withdraw invitation"]
+    expect changes_offered(tab, "fay") == ["Make member", "Make admin", "Disable"]
+    expect changes_offered(tab, "admin").is_empty()
+
+    expect tab.is_visible("Invite someone") and not fays_tab.is_visible("Invite someone")
+    for name in ["admin", "ann", "bo", "fay"] { expect changes_offered(fays_tab, name).is_empty() }
   })
 }

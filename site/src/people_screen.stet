@@ -29,22 +29,24 @@ view PeopleScreen() at "/people" in Shell {
       <h1>"Brigade"</h1>
       <p>"Rank is shown on crew lists. It adds no weight to anyone's account."</p>
     </hgroup>
-    <button class="primary" on.click={@is_inviting = true}>
-      <Icon name={icons.user_plus}/>"Invite someone"
-    </button>
+    if @is_admin {
+      <button class="primary" on.click={@is_inviting = true}>
+        <Icon name={icons.user_plus}/>"Invite someone"
+      </button>
+    }
   </header>
   <DataTable table={@table} label="Members">
     view cell(person, field) {
       match field {
         "name" => <Name person={person}/>
         "rank" => <RankPicker person={person}/>
-        "actions" => if person.may_change { <Changes person={person} is_admin={@is_admin}/> }
+        "actions" => if person.may_change { <Changes person={person}/> }
         else => "{@table.cell_text(person, field)}"
       }
     }
   </DataTable>
   if @is_inviting {
-    <InviteDialog is_admin={@is_admin} on.close={@is_inviting = false}/>
+    <InviteDialog on.close={@is_inviting = false}/>
   }
 }
 
@@ -68,10 +70,10 @@ view RankPicker(person: Person) {
   </select>
 }
 
-view Changes(person: Person, is_admin: Bool) {
+view Changes(person: Person) {
   <menus.Menu class="ghost icon" aria-label="Change {person.email}">
     view label() { <Icon name={icons.ellipsis}/> }
-    for role in Role.all.filter(it => is_admin and it != person.role) key role {
+    for role in Role.all.filter(it => it != person.role) key role {
       <menus.MenuItem on.click={Server.people.set_role(person.id, role)}>
         "Make {role.name}"
       </menus.MenuItem>
@@ -87,7 +89,7 @@ view Changes(person: Person, is_admin: Bool) {
   </menus.Menu>
 }
 
-view InviteDialog(is_admin: Bool, on.close) {
+view InviteDialog(on.close) {
   <dialog.Dialog aria-label="Invitation" on.close={on.close()}>
     <form
       on.submit={
@@ -101,14 +103,12 @@ view InviteDialog(is_admin: Bool, on.close) {
       <label>
         "Their role"
         <select name="role">
-          for role in Role.all.filter(it => is_admin or it is :member) key role {
+          for role in Role.all key role {
             <option value={role}>{role.name}</option>
           }
         </select>
       </label>
-      if is_admin {
-        <p class="muted">"An admin can demote or disable any other admin, including you."</p>
-      }
+      <p class="muted">"An admin can demote or disable any other admin, including you."</p>
       <footer>
         <button type="button" on.click={on.close()}>"Cancel"</button>
         <button class="primary">"Invite"</button>

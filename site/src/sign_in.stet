@@ -45,7 +45,7 @@ view SignInForm() {
         if @is_joining { "Back" } else { "Create an account" }
       </button>
     } else {
-      <small class="muted">"New to the brigade? Ask a facilitator to invite you."</small>
+      <small class="muted">"New to the brigade? Ask an admin to invite you."</small>
     }
   </div>
 }
