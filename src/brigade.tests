@@ -1,5 +1,6 @@
 // The brigade and the callout that most scenes use.
 import calls { Seen }
+import time
 import server/scenarios { TestClient }
 import ../share/callout { Callout }
 import ../share/recollection { Recollection, Sequence }
@@ -29,10 +30,10 @@ pub const entries: List<Entry> = [
 // Fay facilitates the debrief that has this id, and the other three are its crew.
 pub data Brigade { id: Text, fay: TestClient, ann: TestClient, bo: TestClient, cy: TestClient }
 
-pub fn with_draft() -> Brigade {
+pub fn with_draft(callout: Callout = shed_fire, listed: [Entry] = entries) -> Brigade {
   (fay, _) = invited("fay", :facilitator)
   ((ann, ann_id), (bo, bo_id), (cy, cy_id)) = (invited("ann"), invited("bo"), invited("cy"))
-  id = draft(fay, shed_fire, entries, [cy_id, ann_id, bo_id])
+  id = draft(fay, callout, listed, [cy_id, ann_id, bo_id])
   Brigade { id, fay, ann, bo, cy }
 }
 
@@ -86,6 +87,18 @@ pub fn with_three_accounts() -> Brigade {
   hand_in(brigade.ann, brigade.id, [[on_scene, water_on, power_off, roof_falls]])
   hand_in(brigade.bo, brigade.id, [[on_scene, power_off, water_on, roof_falls]])
   hand_in(brigade.cy, brigade.id, [[on_scene, power_off, water_on], [roof_falls, paged]])
+  brigade
+}
+
+// A callout on 1 December, whose crew have handed in one sequence each.
+pub fn with_log(listed: [Entry], said: [Sequence]) -> Brigade {
+  date = time.Date { year: 2026, month: 12, day: 1 }
+  brigade = with_draft(Callout { ..shed_fire, date }, listed)
+  open(brigade.fay, brigade.id)
+  for at, member in [copy brigade.ann, copy brigade.bo, copy brigade.cy] {
+    hand_in(member, brigade.id, [said[at]])
+  }
+
   brigade
 }
 

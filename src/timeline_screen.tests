@@ -1,6 +1,7 @@
 // Reading a closed debrief. The answers were worked out by hand.
 import test_tabs { BrowserTab, css }
 import server/scenarios
+import ../share/recollection { Sequence }
 import ./brigade {
   Brigade, on_scene, paged, power_off, roof_falls, water_on, with_open_debrief, with_three_accounts,
 }
@@ -172,6 +173,50 @@ test "a tie is shown as a toss-up, whichever way it fell" with scenarios, test_t
     expect tab.texts(css(".stop .step"))
       == ["then, by the radio log", "then, by 4 accounts", "then, by 2 accounts (2 against)"]
     expect tab.texts(css(".claimed .label")) == tab.texts(css(".stop .label"))[2..].reversed()
+  })
+}
+
+fn tab_with_log(clocks: [(Str, Str)], said: [Sequence]) -> BrowserTab {
+  listed = clocks.map(((label, clock)) => Entry { label, clock })
+  Brigade { id, fay, ann, .. } = brigade.with_log(listed, said)
+  brigade.close(fay, id)
+  ann.open_tab("/debriefs/{id}")
+}
+
+test "a time with no seconds leaves the order within its minute to memory"
+    with scenarios, test_tabs {
+  play(() => {
+    tab = tab_with_log([("Mayday", "23:14"), ("Roof falls", "23:14:30")], [[2, 1], [2, 1], [2, 1]])
+    expect tab.texts(css(".stop .label")) == ["Roof falls", "Mayday"]
+    expect tab.texts(css(".stop .log-time")) == ["23:14:30", "23:14"]
+    expect tab.texts(css(".stop .step")) == ["then, by 3 accounts"]
+    expect tab.count(css(".dispute")) == 0
+  })
+}
+
+test "a time that's typed with :00 is exact, and is shown so" with scenarios, test_tabs {
+  play(() => {
+    tab = tab_with_log(
+      [("Mayday", "23:14:00"), ("Roof falls", "23:14:30")],
+      [[2, 1], [2, 1], [2, 1]],
+    )
+    expect tab.texts(css(".stop .label")) == ["Mayday", "Roof falls"]
+    expect tab.texts(css(".stop .log-time")) == ["23:14:00", "23:14:30"]
+    expect tab.texts(css(".dispute h3"))
+      == ["Rejected: 3 of 3 recalled", "The radio log says otherwise"]
+  })
+}
+
+test "memory places a whole minute among the exact times that are within it"
+    with scenarios, test_tabs {
+  play(() => {
+    clocks: [(Str, Str)] = [("A", "23:14"), ("B", "23:14:10"), ("C", "23:14:50"), ("D", "23:15")]
+    tab = tab_with_log(clocks, [[3, 1], [3, 1], [1, 2]])
+    expect tab.texts(css(".stop .label")) == ["B", "C", "A", "D"]
+    expect tab.texts(css(".dispute h3")) == ["Rejected: 1 of 3 recalled", "Outweighed"]
+    expect tab.texts(css(".claimed .label")) == ["A", "B"]
+    expect tab.texts(css(".chain .label")) == ["B", "C", "A"]
+    expect tab.texts(css(".chain .step")) == ["then, by the radio log", "then, by 2 accounts"]
   })
 }
 
