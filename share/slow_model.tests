@@ -1,26 +1,36 @@
 // Compares the merge, and how its timeline reads, with a search of every order of five events. The
-// model has no chains, and calls none of the code that it checks.
+// model has no chains, and calls none of the code that it checks. It's given the times as typed.
 import random
-import ./events { Event }
+import ./events { Event, parse_time }
 import ./precedence { Statement }
 import ./recollection { Recollection, max_sequences }
 import ./story { Evidence, Stop, Story, Verdict }
 import ./timeline { Timeline, merge }
 
 type Index = Int where 0 <= it < 5
-type Minute = Int where 0 <= it < 3
+
+// A time as it's typed, and the first and last seconds after 23:14:00 that it could mean.
+table Typed    | clock: Str | first: Int | last: Int {
+  one_minute   | "23:14"    | 0          | 59
+  its_start    | "23:14:00" | 0          | 0
+  its_middle   | "23:14:30" | 30         | 30
+  its_end      | "23:14:59" | 59         | 59
+  next_minute  | "23:15"    | 60         | 119
+  next_start   | "23:15:00" | 60         | 60
+  third_minute | "2316"     | 120        | 179
+}
 
 // One account's sequences, before their repeats are dropped.
 type Picks = List<List<Index>> where it.size <= max_sequences
 
-test "the merge matches a search of every order" (times: [Minute?; 5], picks: List<Picks>) {
+test "the merge matches a search of every order" (times: [Typed?; 5], picks: List<Picks>) {
   compare(times, picks.map(recalled))
 }
 
 // Generated lists are mostly too short to make a long chain or a close vote.
 test "the merge matches a search of every order, for a crew who disagree" (seed: u32) {
   var rng = random.new(seed)
-  times = List.filled_by(5, _ => Minute.of(rng.below(7)))
+  times = List.filled_by(5, _ => Typed.all.get(rng.below(14)))
   var accounts = List<Recollection>()
   for _ in 0..3 + rng.below(7) {
     sequences = List.filled_by(1 + rng.below(3), _ => rng.sample([0, 1, 2, 3, 4], 2 + rng.below(3)))
@@ -35,7 +45,7 @@ test "an account contradicts itself just if no order has all that it says" (pick
   said = statements_in([account])
   could_be_true =
     every_order(5).any(order => said.all(it => has_in_order(order, it.earlier, it.later)))
-  circle = account.circle(five_events([0, 1, 2, none, none]))
+  circle = account.circle(five_events([:one_minute, :next_minute, :third_minute, none, none]))
   expect (circle is none) == could_be_true
   if circle is some(around) {
     expect around.size > 2 and around.first() == around.last()
@@ -59,8 +69,12 @@ fn without_repeats(indexes: [Index]) -> List<Int> {
 }
 
 // An event's id is its index.
-fn five_events(times: [Minute?]) -> List<Event> {
-  List.filled_by(5, id => Event { id, label: "e", logged_at: times[id].map(minute => minute * 60) })
+fn five_events(times: [Typed?]) -> List<Event> {
+  List.filled_by(5, id => Event {
+    id,
+    label: "e",
+    logged_at: parse_time(0, times[id]?.clock else ""),
+  })
 }
 
 // ## The model
@@ -74,12 +88,8 @@ data Model {
 }
 
 // A statement is accepted if an order that's still possible has it.
-fn Model.new(times: [Minute?], accounts: [Recollection]) -> Model {
-  logged = every_order(5).filter(order => {
-    minutes = order.filter_map(id => times[id])
-    minutes == minutes.sorted()
-  })
-
+fn Model.new(times: [Typed?], accounts: [Recollection]) -> Model {
+  logged = every_order(5).filter(order => could_happen_in_turn(order.filter_map(id => times[id])))
   var model = Model { logged, possible: logged }
   for statement in statements_in(accounts).sorted_by(it => -it.support) {
     agreeing = model.possible.filter(it => has_in_order(it, statement.earlier, statement.later))
@@ -92,6 +102,17 @@ fn Model.new(times: [Minute?], accounts: [Recollection]) -> Model {
   }
 
   model
+}
+
+// Whether a clock that never goes back could have been within each of these times in turn.
+fn could_happen_in_turn(times: [Typed]) -> Bool {
+  var now = 0
+  for time in times {
+    now = max(now, time.first)
+    if now > time.last { return false }
+  }
+
+  true
 }
 
 fn statements_in(accounts: [Recollection]) -> List<Statement> {
@@ -143,7 +164,7 @@ fn positions_of(id: Int, orders: [List<Int>]) -> List<Int> {
 
 // ## The comparison
 
-fn compare(times: [Minute?], accounts: [Recollection]) {
+fn compare(times: [Typed?], accounts: [Recollection]) {
   (model, merged) = (Model(times, accounts), merge(five_events(times), accounts))
   compare_timeline(model, merged)
   told = Story(merged)
