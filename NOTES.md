@@ -5,7 +5,6 @@
 - **Should the count of accounts be shown as it changes?** We assume so, since a facilitator needs it to know when to close. But someone who sees a member put their phone down as the count moves can tell that they've handed in or taken back, though not what they said. It could say only whether there are enough.
 - **Should a forgotten event send the accounts back?** No event can be added while an account is in, since what the timeline said of it could be traced to those who handed in later. The alternative is that adding one returns every account to its author to hand in again. That's easier, but lets a facilitator set aside accounts that are in.
 - **Should the app question a time that looks a day out?** The Day field starts at the callout's date for each event. If it's left there, 00:20 comes nearly a day before 23:58, and overrules every memory, for good once the debrief closes. Nor is a time in the future refused. It could warn of a gap of over 12 hours, or let a closed timeline be withdrawn.
-- **Is 23:14 before 23:14:30?** We take it as 23:14:00, so a crew who all recall those two the other way round are told that the radio log says otherwise. A time with no seconds could stand for its whole minute instead, and leave the order to memory.
 - **Do "A before B" and "B before C", in two sequences, also state "A before C"?** We assume not, so they add no support to it, though they would in one sequence.
 - **How should a tie be settled?** The brief doesn't say. The events are shuffled by lot at closing, and statements with equal support are taken in that order. One that loses to an equal is marked as a toss-up. One that loses to a better supported statement is "Outweighed", even if that one won a toss-up.
 - **Should the crew see the logged times while they recall?** We assume not, since the times would steer them. A facilitator who was on the crew can still see them.
@@ -31,7 +30,8 @@ The timeline:
 - A statement's support is the number of accounts that make it. Rank and role add nothing, and nor does saying it twice.
 - Statements are accepted from best supported to least. One is rejected only if it contradicts a chain of logged times and accepted statements that are at least as well supported, and it's shown beside the strongest such chain. A chain is as strong as its weakest link.
 - The merged order satisfies every accepted statement.
-- Memory never overrides the radio log.
+- Memory never overrides the radio log, and the log is never said to settle an order that it leaves open.
+- A debrief that has already closed keeps its order, times, chains and verdicts, whatever a later release changes.
 
 ## Other rules
 - Any facilitator can run any debrief. Members don't see drafts.
@@ -39,7 +39,9 @@ The timeline:
 - A debrief opens with at least two events and a crew of three. It can have up to 40 events, no two of which differ only in case or spacing. Its date can't be one that's still to come everywhere on Earth.
 - While it's open, a facilitator can add crew, and correct the log times and the callout's details. Accounts that are already in stay in. To add a forgotten event, everyone who has handed in has to take theirs back first.
 - A debrief that hasn't closed can be discarded, which deletes its accounts. There's no deadline, and the app sends no reminders by mail.
-- A log time is a 24-hour time on the callout's date or one of the six days after it, with no time zone. If the clocks change during a callout, enter all its times by one of them. A time with no seconds counts as :00, and memory orders events that have the same time.
+- A log time is a 24-hour time on the callout's date or one of the six days after it, with no time zone. If the clocks change during a callout, enter all its times by one of them.
+- A time typed without seconds stands for its whole minute. One typed with seconds, even :00, is exact, and is shown with them. The log puts one event before another only if all of its time comes before all of the other's, and otherwise memory decides.
+- Earlier releases didn't record whether :00 was typed. A time that they saved on the minute is shown without seconds, and stands for the whole minute unless they also closed the debrief.
 - Each of the crew gets the events in an order of their own, so that the facilitator's doesn't steer them.
 - An account is up to 12 sequences. It states that each event in a sequence came before every later one in that sequence, and nothing about events that share no sequence.
 - An account is saved as it's made, but counts only while it's handed in. To hand it in, it must order at least two events and not contradict itself. To change it, its author takes it back.

@@ -17,7 +17,7 @@ To check it, run `stet prove --thorough` and `stet test --thorough --scripts`.
 
 ## What's proved
 Of every timeline that any mutation saves (src/fairness.stet):
-- It has its debrief's events and log times. Its order has each event once, satisfies every accepted statement, and never puts a later logged time before an earlier one.
+- It has its debrief's events and log times. Its order has each event once, satisfies every accepted statement, and never puts an event after one whose logged time is all later than its own. A time with no seconds counts as its whole minute.
 - It counts each account that was handed in for that debrief exactly once, and no other, and there are at least three. Every statement in them is accepted or rejected, and its support is the number of them that make it.
 - A rejected statement is one that the order breaks. It comes with an unbroken chain against it, of logged times and of accepted statements that have at least as much support. No other chain against it has a stronger weakest link.
 
@@ -28,6 +28,8 @@ Of closing (src/closing.stet):
 
 Of the verdicts (share/story.stet):
 - A rejected statement gets "The radio log says otherwise" just if the log has its two events the other way round. It's a "Toss-up" just if no chain of logged times and better supported accepted statements contradicts it. Any other is "Outweighed".
+- A step is said to be by the radio log just if all of one time comes before all of the other.
+- Both are about timelines that this release makes.
 
 Of replies (src/privacy.stet):
 - No reply or refusal depends on what other people's accounts say, whose they are, or whether there are any that aren't handed in. All that shows is how many are in, and the timeline once it's made. That holds for a facilitator or an admin too, on the crew or not.
@@ -59,6 +61,7 @@ All of these are about calls that finish without a panic. They trust Stet's stor
 - Reading and saving typed times, finding a repeated event, the limits on a debrief, and what it takes to open one.
 - An event's number and range of positions, what each step rests on, and finding that an account contradicts itself. share/slow_model.tests compares those, the merge and the verdicts with a search of every order of five events.
 - All that the page draws, including that it shows the order and the verdicts that it's given.
+- That a debrief from an earlier release reads as it did if it had closed, and goes by whole minutes if it hadn't.
 - Races, lost replies, outages, crashes, and a debrief of the largest size.
 
 ## Who is trusted

@@ -1,6 +1,6 @@
 // What's settled so far about which events came before which, and why. It starts from the radio
 // log, and grows by one accepted statement at a time. An event is known by its index in `events`.
-import ./events { Event }
+import ./events { Event, is_all_before }
 
 // `support` accounts say that one event came before another.
 pub data Statement { earlier: Int, later: Int, support: Int }
@@ -147,7 +147,7 @@ pub spec fn rests_on(chain: [Link], events: [Event], accepted: [Statement]) -> B
     0 <= link.earlier < events.size and 0 <= link.later < events.size and match link.basis {
       :radio_log => events[link.earlier].logged_at is some(first)
         and events[link.later].logged_at is some(second)
-        and first < second
+        and is_all_before(first, second)
       :memory(support) =>
         accepted.has(Statement { earlier: link.earlier, later: link.later, support })
     }

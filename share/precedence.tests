@@ -1,8 +1,10 @@
+import ./events { exactly }
+
 // The log has the first two events, and not the others.
 fn four_events() -> Precedence {
   Precedence([
-    Event { id: 1, label: "Paged", logged_at: 100 },
-    Event { id: 2, label: "On scene", logged_at: 200 },
+    Event { id: 1, label: "Paged", logged_at: exactly(100) },
+    Event { id: 2, label: "On scene", logged_at: exactly(200) },
     Event { id: 3, label: "Water on" },
     Event { id: 4, label: "Roof falls" },
   ])

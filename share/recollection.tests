@@ -1,3 +1,5 @@
+import ./events { exactly }
+
 // Events whose ids are their letters, so that a sequence can be written as "abc".
 pub fn lettered(letters: Str) -> List<Event> {
   letters.bytes.map(letter => Event { id: letter, label: "{Char(letter)}" })
@@ -36,7 +38,7 @@ test "sequences that go round in a circle are found" {
 
 test "a memory that differs from the log doesn't contradict itself" {
   var events = lettered("ab")
-  (events[0].logged_at, events[1].logged_at) = (some(1), some(2))
+  (events[0].logged_at, events[1].logged_at) = (some(exactly(1)), some(exactly(2)))
   expect recalling("ba").circle(events) is none
 }
 

@@ -1,5 +1,5 @@
 // A timeline as it's read: its events numbered in order, with the evidence for each step.
-import ./events { Event }
+import ./events { Event, is_all_before }
 import ./precedence { Link, Statement, leads, rests_on, strength }
 import ./recollection { Recollection }
 import ./timeline { Conflict, Placing, Timeline }
@@ -62,11 +62,15 @@ fn stops_along(merged: Timeline, placed: [Placing], path: [Int]) -> List<Stop> {
 }
 
 fn evidence(merged: Timeline, earlier: Int, later: Int) -> Evidence {
+  claim if merged.has_whole_minutes {
+    (result is :logged(_)) == is_against_the_log(merged.events, later, earlier)
+  }
+
   opposite: read Conflict? = merged.rejected.first_where(
     it => it.statement.earlier == later and it.statement.later == earlier
   )
   against = opposite?.statement.support else 0
-  if merged.events[earlier].is_logged_before(merged.events[later]) { return :logged(against) }
+  if merged.is_settled_by_log(earlier, later) { return :logged(against) }
   statement = merged.accepted.first_where(it => it.earlier == earlier and it.later == later)
     else return :unsettled
   :recalled(statement.support, against)
@@ -134,7 +138,7 @@ spec fn shows(dispute: Dispute, conflict: Conflict, events: [Event]) -> Bool {
 spec fn is_against_the_log(events: [Event], earlier: Int, later: Int) -> Bool {
   events[later].logged_at is some(first)
     and events[earlier].logged_at is some(second)
-    and first < second
+    and is_all_before(first, second)
 }
 
 spec fn loses_without_a_tie(merged: Timeline, lost: Statement) -> Bool {

@@ -1,3 +1,4 @@
+import ./events { clock_of, parse_time }
 import ./timeline { merged }
 
 fn spelled(stops: [Stop]) -> Text { stops.map(stop => stop.event.label).join("") }
@@ -32,6 +33,19 @@ test "a tie isn't a toss-up if a stronger chain had already settled it" {
 test "the best supported dispute comes first" {
   story = Story(merged("abc", ["ba", "cb", "cb"], log: "abc"))
   expect story.disputes.map(dispute => dispute.support) == [2, 1]
+}
+
+// test/earlier_data.py shows that such a timeline is read as this one is written.
+test "a timeline that took 23:14 for 23:14:00 still reads as it did" {
+  var saved = Timeline { ..merged("ab", ["ba", "ba", "ba"], log: "ab"), has_whole_minutes: false }
+  saved.events[0].logged_at = parse_time(0, "23:14")
+  saved.events[1].logged_at = parse_time(0, "23:14:30")
+  story = Story(saved)
+  expect spelled(story.stops) == "ab" and story.stops[0].onward == :logged(3)
+  expect story.stops.filter_map(stop => stop.event.logged_at).map(clock_of) == ["23:14", "23:14:30"]
+  expect story.disputes.map(dispute => (spelled(dispute.chain), dispute.verdict))
+    == [("ab", :logged)]
+  expect story.disputes[0].chain[0].onward == :logged(3)
 }
 
 test "a range of positions is put in words" {

@@ -1,6 +1,6 @@
 // Merges the radio log and the crew's recollections into one timeline.
 import json { Json }
-import ./events { Event }
+import ./events { Event, is_all_before }
 import ./precedence { Link, Precedence, Statement, leads, rests_on, strength }
 import ./recollection { Recollection, support_for }
 
@@ -17,10 +17,20 @@ pub data Timeline {
   accepted: List<Statement>,
   rejected: List<Conflict>,
   account_count: Int,
+  // It's false if an earlier release made it, which took 23:14 to mean 23:14:00.
+  has_whole_minutes: Bool = false,
 }
 
 // Every member is sent all of this, so it must never have a field that says who said what.
 pub Timeline is Json
+
+// Whether the log put one event before the other, as it was read when this timeline was made.
+pub fn Timeline.is_settled_by_log(self, earlier: Int, later: Int) -> Bool {
+  if @has_whole_minutes { return @events[earlier].is_logged_before(@events[later]) }
+  @events[earlier].logged_at is some(first)
+    and @events[later].logged_at is some(second)
+    and first.start < second.start
+}
 
 // Statements that have equal support are taken in the order of `events`.
 pub fn merge(events: [Event], recollections: [Recollection]) -> Timeline {
@@ -39,7 +49,7 @@ fn decide(events: [Event], tallied: [Statement], account_count: Int) -> Timeline
   claim every statement in result.accepted { tallied.has(statement) }
   claim every conflict in result.rejected { tallied.has(conflict.statement) }
   claim is_arrangement(result.order, events.size)
-  claim result.follows_the_log()
+  claim result.has_whole_minutes and result.follows_the_log()
   claim every statement in result.accepted { result.satisfies(statement) }
   claim every conflict in result.rejected { result.justifies(conflict) }
   claim every conflict in result.rejected { result.has_no_stronger_chain(conflict) }
@@ -85,7 +95,14 @@ fn decide(events: [Event], tallied: [Statement], account_count: Int) -> Timeline
   }
 
   order = place_events(known)
-  Timeline { events, order, accepted: known.accepted, rejected, account_count }
+  Timeline {
+    events,
+    order,
+    accepted: known.accepted,
+    rejected,
+    account_count,
+    has_whole_minutes: true,
+  }
 }
 
 // An event that's only loosely tied down goes near the middle of the positions that it could have.
@@ -144,6 +161,7 @@ proof fn counts_follow_the_order(known: Precedence, indexes: [Int], earlier: Int
 // The order keeps to the log and to all that's accepted, and each rejection has its reason.
 pub spec fn Timeline.is_consistent(self) -> Bool {
   is_arrangement(@order, @events.size)
+    and @has_whole_minutes
     and @follows_the_log()
     and (every statement in @accepted { @satisfies(statement) })
     and (every conflict in @rejected { @justifies(conflict) })
@@ -182,7 +200,7 @@ pub spec fn Timeline.follows_the_log(self) -> Bool {
     every i in 0..j {
       if @events[@order[i].event].logged_at is some(first)
           and @events[@order[j].event].logged_at is some(second) {
-        first <= second
+        not is_all_before(second, first)
       }
     }
   }

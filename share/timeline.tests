@@ -1,10 +1,11 @@
+import ./events { exactly }
 import ./recollection { lettered, recalling }
 
 // `log` has the events that have a time, in order.
 pub fn merged(letters: Str, accounts: [Str], log: Str = "") -> Timeline {
   var events = lettered(letters)
   for edit event in events {
-    if log.find(u8(event.id)) is some(at) { event.logged_at = at * 60 }
+    if log.find(u8(event.id)) is some(at) { event.logged_at = exactly(at * 60) }
   }
 
   merge(events, accounts.map(recalling))

@@ -36,6 +36,20 @@ test "a facilitator lists events, with times on both sides of midnight" with sce
   })
 }
 
+test "a time keeps its :00, or its lack of seconds, when its event is edited"
+    with scenarios, test_tabs {
+  clock = each("23:14", "23:14:00")
+  play(() => {
+    (fay, id) = drafted()
+    fay.send(Server.event_list.add(id, Entry { label: "Mayday", clock }))
+    tab = fay.open_tab("/debriefs/{id}/setup")
+    tab.click("Edit Mayday")
+    tab.type(css("dialog select"), "1")
+    tab.click("Save")
+    expect tab.texts(css(".events .log-time")) == ["{clock} Feb 27"]
+  })
+}
+
 test "a bad time or a repeated event is explained" with scenarios, test_tabs {
   play(() => {
     (fay, id) = drafted()

@@ -2,6 +2,7 @@
 // would notice if a rule were weakened or removed. The same works for a rule that you add.
 
 import time
+import ../share/events { exactly }
 import ../share/recollection { lettered }
 
 fn shed_fire() -> Debrief {
@@ -74,7 +75,7 @@ fn broken_by_editing(stage: Stage = :open, make_edit: fn(edit Debrief)) -> Text?
 
 test "an open debrief keeps its events' wording and its crew" {
   rule = "an open debrief keeps its wording and its crew"
-  expect broken_by_editing(debrief => { debrief.events[0].logged_at = 60 }) is none
+  expect broken_by_editing(debrief => { debrief.events[0].logged_at = exactly(60) }) is none
   expect broken_by_editing(debrief => debrief.crew.push("ed")) is none
   expect broken_by_editing(debrief => { debrief.events[0].label = "Reworded" }) == rule
   expect broken_by_editing(debrief => debrief.events.truncate(1)) == rule
@@ -179,7 +180,7 @@ test "a timeline has its debrief's events, log times and number of accounts" {
     broken_by_closing_with(made => { made.events = lettered("aa") }),
     broken_by_closing_with(made => { made.events = lettered("abc") }),
     broken_by_closing_with(made => { made.events[0].label = "Reworded" }),
-    broken_by_closing_with(made => { made.events[0].logged_at = 60 }),
+    broken_by_closing_with(made => { made.events[0].logged_at = exactly(60) }),
     broken_by_closing_with(made => { made.account_count = 4 }),
   ] {
     expect broken == "a timeline has its debrief's events, log times and number of accounts"
@@ -191,8 +192,8 @@ test "a timeline has its debrief's events, log times and number of accounts" {
 test "closing changes nothing else about a debrief" {
   retimed = broken_by("fay", admin, current => {
     close(edit current, 3)
-    _ = current.debriefs.update("shed", debrief => { debrief.events[0].logged_at = 60 })
-    _ = current.timelines.update("shed", made => { made.events[0].logged_at = 60 })
+    _ = current.debriefs.update("shed", debrief => { debrief.events[0].logged_at = exactly(60) })
+    _ = current.timelines.update("shed", made => { made.events[0].logged_at = exactly(60) })
   })
 
   expect retimed == "closing changes nothing else about a debrief"

@@ -126,7 +126,7 @@ view TimeFields(edit entry: Draft<Entry>, callout_date: time.Date) {
       </select>
     </label>
     <small class="muted">
-      "Leave the time blank unless the radio log has it, since no memory can overrule it. If the log has seconds, give them for every time."
+      "Leave the time blank unless the radio log has it, since no memory can overrule it. A time without seconds stands for its whole minute."
     </small>
   </div>
 }
