@@ -120,6 +120,25 @@ test "a log time that's entered after the accounts are in still overrules them a
   })
 }
 
+const past_midnight: List<Entry> = [
+  Entry { label: "Pagers", clock: "23:58" },
+  Entry { label: "Water on", clock: "00:20" },
+]
+
+test "a callout past midnight doesn't close backwards without a word" with scenarios {
+  play(() => {
+    Brigade { id, fay, .. } = brigade.with_log(past_midnight, [[1, 2], [1, 2], [1, 2]])
+    expect fay.send(Server.closing.close(id, Seen.of(3))) fails e and e.kind is :invalid
+    expect fay.send(Server.debriefs.one(id)).summary.stage is :open
+
+    was = past_midnight[1]
+    _ = fay.send(Server.event_list.update(id, 2, Edit.of(was, Entry { ..was, day: 1 })))
+    fay.send(Server.closing.close(id, Seen.of(3)))
+    merged = timeline_for(fay, id)
+    expect labels_in_order(merged) == ["Pagers", "Water on"] and merged.rejected.is_empty()
+  })
+}
+
 test "nothing about a closed debrief can be changed" with scenarios {
   play(() => {
     Brigade { id, fay, ann, .. } = with_three_accounts()

@@ -36,6 +36,27 @@ test "a facilitator lists events, with times on both sides of midnight" with sce
   })
 }
 
+test "Day stays as it was chosen after an event is added" with scenarios, test_tabs {
+  play(() => {
+    (fay, id) = drafted()
+    tab = fay.open_tab("/debriefs/{id}/setup")
+    tab.type("Day", "1")
+    for (label, clock) in [("On scene", "00:06"), ("Power off", ""), ("Water on", "00:20")] {
+      tab.type("What happened", label)
+      tab.type("Log time", clock)
+      tab.click("Add event")
+      expect ["What happened", "Log time", "Day"].map(field => tab.value(field)) == ["", "", "1"]
+    }
+
+    tab.type("What happened", "Paged")
+    tab.type("Log time", "23:58")
+    tab.type("Day", "0")
+    tab.click("Add event")
+    expect tab.value("Day") == "0"
+    expect tab.texts(css(".events .log-time")) == ["00:06 Feb 27", "00:20 Feb 27", "23:58"]
+  })
+}
+
 test "a time keeps its :00, or its lack of seconds, when its event is edited"
     with scenarios, test_tabs {
   clock = each("23:14", "23:14:00")
