@@ -2,13 +2,21 @@
 import calls { Seen }
 import server/backend { Staff, Tx, User }
 import ../share/callout { min_accounts }
+import ../share/log_gaps { Gap }
 import ../share/timeline { Timeline }
 import ./access
 import ./fairness
 import ./state { Debrief, State }
 
 // `seen` is the number of accounts that were in, since someone may just have taken theirs back.
-export mutation close(staff: Staff, edit db: State, edit tx: Tx, id: Text, seen: Seen<Int>) {
+export mutation close(
+  staff: Staff,
+  edit db: State,
+  edit tx: Tx,
+  id: Text,
+  seen: Seen<Int>,
+  confirmed: List<Gap> = [],
+) {
   // A server that never closed anything would keep all of `State.rules`.
   spec is_due = (old db).debriefs.row(id) is some(found)
     and found.stage is :open
@@ -16,6 +24,12 @@ export mutation close(staff: Staff, edit db: State, edit tx: Tx, id: Text, seen:
     and seen.value >= 3
   claim succeeds == is_due
   claim if succeeds { db.debriefs.row(id)?.stage == :closed }
+
+  // No time that may be a day out becomes final unless the facilitator has seen it as it stands.
+  claim if succeeds {
+    db.debriefs.row(id) is some(closed)
+      and log_gaps.has_every_gap(confirmed, closed.callout.date, closed.events)
+  }
 
   // The lot is a new id. Nobody can know one in advance, so nobody can arrange how ties will fall.
   claim before access.merge_accounts(_, _, merging, seed) {
