@@ -102,7 +102,9 @@ pub fn with_log(listed: [Entry], said: [Sequence]) -> Brigade {
   brigade
 }
 
+// This confirms any long gaps in the log.
 pub fn close(facilitator: TestClient, id: Str) {
   count = facilitator.send(Server.debriefs.one(id)).summary.account_count
-  facilitator.send(Server.closing.close(id, Seen.of(count)))
+  gaps = facilitator.send(Server.event_list.gaps(id))
+  facilitator.send(Server.closing.close(id, Seen.of(count), confirmed: gaps))
 }

@@ -9,6 +9,7 @@ import ./fairness
 import ./state { Debrief, State }
 
 // `seen` is the number of accounts that were in, since someone may just have taken theirs back.
+// `confirmed` has the long gaps in the log that the facilitator has said are right.
 export mutation close(
   staff: Staff,
   edit db: State,
@@ -22,13 +23,14 @@ export mutation close(
     and found.stage is :open
     and fairness.authors_among(found.crew, old db, id).size == seen.value
     and seen.value >= 3
+    and every gap in log_gaps.find(found.callout.date, found.events) { confirmed.has(gap) }
   claim succeeds == is_due
   claim if succeeds { db.debriefs.row(id)?.stage == :closed }
 
   // No time that may be a day out becomes final unless the facilitator has seen it as it stands.
   claim if succeeds {
     db.debriefs.row(id) is some(closed)
-      and log_gaps.has_every_gap(confirmed, closed.callout.date, closed.events)
+      and log_gaps.has_every_gap(confirmed, closed.callout.date, log_gaps.log_of(closed.events))
   }
 
   // The lot is a new id. Nobody can know one in advance, so nobody can arrange how ties will fall.
@@ -49,6 +51,12 @@ export mutation close(
   if debrief.stage is :draft or count < min_accounts {
     fail calls.invalid(
       "It takes {min_accounts} accounts to close, since fewer would show who said what."
+    )
+  }
+
+  if not log_gaps.find(debrief.callout.date, debrief.events).all(gap => confirmed.has(gap)) {
+    fail calls.invalid(
+      "The log has a long gap that you haven't confirmed as it now stands. Check it and try again."
     )
   }
 
@@ -78,6 +86,7 @@ pub fn only_what_was_said_matters(
   other_staff: Staff,
   id: Text,
   seen: Seen<Int>,
+  confirmed: List<Gap>,
 ) -> ProofOnly<Bool> fails nothing {
   proved require identical(tx, same_tx) and identical(db.debriefs.row(id), other.debriefs.row(id))
   proved require is_permutation(fairness.handed_in(db, id), fairness.handed_in(other, id))
@@ -94,12 +103,19 @@ pub fn only_what_was_said_matters(
     }
   }
 
-  first = closed_by(staff, edit db, edit tx, id, seen)
-  second = closed_by(other_staff, edit other, edit same_tx, id, seen)
+  first = closed_by(staff, edit db, edit tx, id, seen, confirmed)
+  second = closed_by(other_staff, edit other, edit same_tx, id, seen, confirmed)
   proof_only(identical(first, second))
 }
 
-fn closed_by(staff: Staff, edit db: State, edit tx: Tx, id: Text, seen: Seen<Int>) -> Timeline? {
-  close(staff, edit db, edit tx, id, seen) catch _ { return none }
+fn closed_by(
+  staff: Staff,
+  edit db: State,
+  edit tx: Tx,
+  id: Text,
+  seen: Seen<Int>,
+  confirmed: List<Gap>,
+) -> Timeline? {
+  close(staff, edit db, edit tx, id, seen, confirmed: confirmed) catch _ { return none }
   db.timelines.get(id)
 }

@@ -1,5 +1,6 @@
 import calls { Edit }
 import server/scenarios { TestClient }
+import ../share/events { Day }
 import ./account { signed_in }
 import ./brigade {
   Brigade, on_scene, paged, power_off, water_on, with_open_debrief, with_three_accounts,
@@ -25,7 +26,7 @@ test "closing gives the whole brigade one timeline, with no names in it" with sc
     Brigade { id, fay, ann, .. } = with_three_accounts()
     members = fay.send(Server.debriefs.one(id)).crew
     expect fay.send(Server.closing.timeline_of(id)) is none
-    expect brigade.close(ann, id) fails e and e.kind is :forbidden
+    expect ann.send(Server.closing.close(id, Seen.of(3))) fails e and e.kind is :forbidden
     brigade.close(fay, id)
     merged = timeline_for(invited("di").0, id)
     expect labels_in_order(merged) == ["Paged", "On scene", "Power off", "Water on", "Roof falls"]
@@ -136,6 +137,56 @@ test "a callout past midnight doesn't close backwards without a word" with scena
     fay.send(Server.closing.close(id, Seen.of(3)))
     merged = timeline_for(fay, id)
     expect labels_in_order(merged) == ["Pagers", "Water on"] and merged.rejected.is_empty()
+  })
+}
+
+fn with_times(clocks: [(Day, Str)]) -> Brigade {
+  listed = clocks.map(((day, clock)) => Entry { label: "{day} {clock}", clock, day })
+  brigade.with_log(listed, [[1, 2], [1, 2], [1, 2]])
+}
+
+test "a debrief closes once each long gap is confirmed" with scenarios {
+  play(() => {
+    Brigade { id, fay, ann, .. } = with_times([(0, "08:00"), (0, "20:01"), (2, "09:00")])
+    expect ann.send(Server.event_list.gaps(id)) fails e and e.kind is :forbidden
+    gaps = fay.send(Server.event_list.gaps(id))
+    expect gaps.map(gap => (gap.earlier.id, gap.later.id)) == [(1, 2), (2, 3)]
+    for gap in gaps {
+      expect fay.send(Server.closing.close(id, Seen.of(3), confirmed: [gap, gap])) fails e
+        and e.message.contains("long gap")
+    }
+
+    fay.send(Server.closing.close(id, Seen.of(3), confirmed: gaps))
+    expect timeline_for(fay, id).rejected.is_empty()
+  })
+}
+
+type Correction = next_day | later_minute | exact_second | callout_date
+
+test "a confirmation is refused if the gap has changed since it was shown" with scenarios {
+  correction = each(Correction.all)
+  play(() => {
+    Brigade { id, fay, .. } = with_times([(0, "08:00"), (0, "20:01")])
+    (gus, _) = invited("gus", :facilitator)
+    shown = fay.send(Server.event_list.gaps(id))
+    was = copy gus.send(Server.event_list.list(id))[1].entry
+    retimed = match correction {
+      :next_day => Entry { ..was, day: 1 }
+      :later_minute => Entry { ..was, clock: "20:02" }
+      :exact_second => Entry { ..was, clock: "20:01:00" }
+      :callout_date => was
+    }
+
+    _ = gus.send(Server.event_list.update(id, 2, Edit.of(was, retimed)))
+    if correction is :callout_date {
+      callout = gus.send(Server.debriefs.one(id)).summary.callout
+      _ = gus.send(Server.facilitating.correct(id, Edit.of(callout, facilitating.shed_fire)))
+    }
+
+    expect fay.send(Server.closing.close(id, Seen.of(3), confirmed: shown)) fails e
+      and e.message.contains("long gap")
+    expect fay.send(Server.closing.timeline_of(id)) is none
+    brigade.close(fay, id)
   })
 }
 

@@ -3,6 +3,7 @@ import calls { Edit, Seen }
 import unicode
 import server/backend { Staff }
 import ../share/events { Day, Event, EventId, Label, max_events }
+import ../share/log_gaps { Gap }
 import ./access
 import ./state { Debrief, State }
 
@@ -22,6 +23,11 @@ fn Listed.new(event: Event) -> Listed {
 
 export query list(staff: Staff, db: State, id: Text) -> List<Listed> {
   access.debrief_to(:read, db, staff, id).events.map(event => Listed(event))
+}
+
+export query gaps(staff: Staff, db: State, id: Text) -> List<Gap> {
+  debrief = access.debrief_to(:read, db, staff, id)
+  log_gaps.find(debrief.callout.date, debrief.events)
 }
 
 export mutation add(staff: Staff, edit db: State, id: Text, entry: Entry) {

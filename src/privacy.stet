@@ -5,6 +5,7 @@
 import calls { Edit, Seen }
 import server/backend { Staff, Tx, User }
 import ../share/callout { Callout, LessonText, Stage }
+import ../share/log_gaps { Gap }
 import ../share/ranks { Rank }
 import ../share/recollection { Recollection }
 import ./account { UserName }
@@ -128,6 +129,12 @@ pub fn list_events(twins: Twins, id: Text) -> Kept {
   claim result
 
   twins.answer_alike(db => event_list.list(twins.staff, db, id))
+}
+
+pub fn list_gaps(twins: Twins, id: Text) -> Kept {
+  claim result
+
+  twins.answer_alike(db => event_list.gaps(twins.staff, db, id))
 }
 
 pub fn own_account(twins: Twins, id: Text) -> Kept {
@@ -277,7 +284,7 @@ pub fn set_disabled(twins: Twins, member_id: Text, is_disabled: Bool) -> Kept {
 
 // Only the reply is compared, since a timeline is meant to depend on what the accounts say.
 // `closing.only_what_was_said_matters` shows that it doesn't depend on whose they are.
-pub fn close(twins: Twins, id: Text, seen: Seen<Int>) -> Kept {
+pub fn close(twins: Twins, id: Text, seen: Seen<Int>, confirmed: List<Gap>) -> Kept {
   claim result
 
   proof counts_agree(twins, id)
@@ -285,7 +292,7 @@ pub fn close(twins: Twins, id: Text, seen: Seen<Int>) -> Kept {
     dry_run(
       copy given,
       copy twins.tx,
-      (db, tx) => closing.close(twins.staff, edit db, edit tx, id, seen),
+      (db, tx) => closing.close(twins.staff, edit db, edit tx, id, seen, confirmed: confirmed),
     ).0
   })
 }

@@ -1,5 +1,5 @@
 // What happens between people: races, screens that are out of date, and crashes.
-import calls { Seen }
+import calls { Edit, Seen }
 import tasks
 import test_tabs { css }
 import server/scenarios { becomes_true, kill, start, wait }
@@ -7,6 +7,7 @@ import ./brigade { Brigade, paged, seen_account, water_on, with_open_debrief, wi
 import ./closing { timeline_for }
 import ./crew
 import ./debriefs
+import ./event_list { Entry }
 import ./facilitating
 import ./main { play }
 import ./people { invited }
@@ -49,6 +50,28 @@ test "an account that's taken back as its debrief closes is counted, or else sto
       expect won[0] != won[1] and ann.send(Server.recalling.mine(id)).is_handed_in == won[0]
       counted = fay.send(Server.closing.timeline_of(id))?.account_count
       expect counted == if won[0] { some(3) } else { none }
+    })
+  })
+}
+
+test "a time that's moved as its gap is confirmed either stops the closing, or comes too late"
+    with scenarios {
+  set_time_limit(2m)
+  play(() => {
+    (first, last) = (Entry { label: "A", clock: "08:00" }, Entry { label: "B", clock: "20:01" })
+    Brigade { id, fay, .. } = brigade.with_log([first, last], [[1, 2], [1, 2], [1, 2]])
+    ((gus, _), shown) = (invited("gus", :facilitator), fay.send(Server.event_list.gaps(id)))
+    closing_it = Server.closing.close(id, Seen.of(3), confirmed: shown)
+    moving = Server.event_list.update(id, 2, Edit.of(last, Entry { ..last, day: 1 }))
+    simulate(only: [], () => {
+      won = tasks.map_index(2, at => {
+        reply = if at == 0 { fay.post_call(closing_it) } else { gus.post_call(moving) }
+        reply.status() == 200
+      })
+
+      expect won[0] != won[1]
+      expect (fay.send(Server.closing.timeline_of(id)) is not none) == won[0]
+      expect (fay.send(Server.event_list.gaps(id)) == shown) == won[0]
     })
   })
 }
