@@ -4,7 +4,6 @@
 - **Is three accounts the right minimum for closing?** The brief sets none. With one, the timeline is that person's account, and with two, each can subtract their own and read the other's. So a crew of two can't use the app. With three, each can still subtract their own, and two who disagree throughout can be read off, though without names. A count such as "3 of 3" tells what each of them said, and an event that only one person could have seen points to them. A higher minimum would hide more and shut out more crews. So would showing no counts, and sending the page less than the whole tally.
 - **Should the count of accounts be shown as it changes?** We assume so, since a facilitator needs it to know when to close. But someone who sees a member put their phone down as the count moves can tell that they've handed in or taken back, though not what they said. It could say only whether there are enough.
 - **Should a forgotten event send the accounts back?** No event can be added while an account is in, since what the timeline said of it could be traced to those who handed in later. The alternative is that adding one returns every account to its author to hand in again. That's easier, but lets a facilitator set aside accounts that are in.
-- **Should the app question a time that looks a day out?** The Day field starts at the callout's date for each event. If it's left there, 00:20 comes nearly a day before 23:58, and overrules every memory, for good once the debrief closes. Nor is a time in the future refused. It could warn of a gap of over 12 hours, or let a closed timeline be withdrawn.
 - **Do "A before B" and "B before C", in two sequences, also state "A before C"?** We assume not, so they add no support to it, though they would in one sequence.
 - **How should a tie be settled?** The brief doesn't say. The events are shuffled by lot at closing, and statements with equal support are taken in that order. One that loses to an equal is marked as a toss-up. One that loses to a better supported statement is "Outweighed", even if that one won a toss-up.
 - **Should the crew see the logged times while they recall?** We assume not, since the times would steer them. A facilitator who was on the crew can still see them.
@@ -42,6 +41,9 @@ The timeline:
 - A log time is a 24-hour time on the callout's date or one of the six days after it, with no time zone. If the clocks change during a callout, enter all its times by one of them.
 - A time typed without seconds stands for its whole minute. One typed with seconds, even :00, is exact, and is shown with them. The log puts one event before another only if all of its time comes before all of the other's, and otherwise memory decides.
 - Earlier releases didn't record whether :00 was typed. A time that they saved on the minute is shown without seconds, and stands for the whole minute unless they also closed the debrief.
+- With the log times sorted by when they start, two neighbors that start more than 12 hours apart make a gap. Facilitators are warned of each, in the event list and at closing, with both events' days and times. Where several times start together, the gap names the last listed of the earlier ones, and the first listed of the later. Members see none of this.
+- A debrief closes only once the facilitator has confirmed each gap as it then stands. A confirmation lapses if either time changes, or the callout's date does. One for a gap that has since gone does no harm.
+- After an event is added, Day stays as it was chosen, until the facilitator leaves that screen.
 - Each of the crew gets the events in an order of their own, so that the facilitator's doesn't steer them.
 - An account is up to 12 sequences. It states that each event in a sequence came before every later one in that sequence, and nothing about events that share no sequence.
 - An account is saved as it's made, but counts only while it's handed in. To hand it in, it must order at least two events and not contradict itself. To change it, its author takes it back.

@@ -6,6 +6,8 @@ Volunteer firefighters record separate memories of a callout, and this merges th
 2. Each of the crew privately puts the events that they saw in order, and hands that in.
 3. At closing, their statements are accepted from best supported to least. The brigade gets one timeline, with each rejected statement beside the chain that it contradicts, and notes its lessons.
 
+The app can't know which day a log time belongs to. It warns facilitators wherever two neighboring times start more than 12 hours apart, and has them confirm that before closing. A smaller slip goes unnoticed, and so does a wrong day that leaves no such gap.
+
 NOTES.md has the rules, and the questions that the brief left open.
 
 ## Starting it
@@ -22,7 +24,8 @@ Of every timeline that any mutation saves (src/fairness.stet):
 - A rejected statement is one that the order breaks. It comes with an unbroken chain against it, of logged times and of accepted statements that have at least as much support. No other chain against it has a stronger weakest link.
 
 Of closing (src/closing.stet):
-- It succeeds just if the debrief is open, at least three accounts are in, and that's the number the facilitator saw.
+- It succeeds just if the debrief is open, at least three accounts are in, that's the number the facilitator saw, and they've confirmed each gap in the log as it stands.
+- A gap is found just where two neighboring log times start more than 12 hours apart (share/log_gaps.stet).
 - The lot is drawn from an id that's made at closing, which Stet says can't be guessed.
 - For the same lot, the timeline is the same whoever closes, whatever anyone's rank or name is, and whichever of the crew gave which account. That doesn't stop someone from working out a source from the counts and what else they know (NOTES.md).
 

@@ -121,7 +121,7 @@ test "a log time that's entered after the accounts are in still overrules them a
   })
 }
 
-const past_midnight: List<Entry> = [
+pub const past_midnight: List<Entry> = [
   Entry { label: "Pagers", clock: "23:58" },
   Entry { label: "Water on", clock: "00:20" },
 ]

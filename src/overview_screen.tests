@@ -1,9 +1,12 @@
 // Following an open debrief, and closing it, through the page.
-import test_tabs { css }
+import calls { Edit }
+import test_tabs { BrowserTab, css }
 import server/scenarios { becomes_true }
 import ../share/callout { Callout }
 import ./brigade { Brigade, paged, water_on, with_open_debrief, with_three_accounts }
+import ./closing { past_midnight }
 import ./crew
+import ./event_list { Entry }
 import ./facilitating { shed_fire }
 import ./main { play }
 import ./people { invited }
@@ -73,4 +76,68 @@ test "a debrief isn't closed unawares on someone who has just taken their accoun
     expect tab.has_text(css("body"), "The number of accounts has just changed.")
       and tab.is_visible("Open")
   })
+}
+
+test "only a facilitator is warned of a time that may be a day out, until it's moved"
+    with scenarios, test_tabs {
+  play(() => {
+    Brigade { id, fay, ann, .. } = brigade.with_log(past_midnight, [[1, 2], [1, 2], [1, 2]])
+    warning = "The log has “Water on” (Dec 1, 00:20) more than 12 hours before “Pagers” (Dec 1, 23:58), and nothing in between."
+    (tab, anns_tab) = (fay.open_tab("/debriefs/{id}"), ann.open_tab("/debriefs/{id}"))
+    expect anns_tab.count(css(".gap")) == 0 and not anns_tab.received_text().contains("Pagers")
+    expect tab.texts(css(".gap")) == ["{warning} Is each on the right day?"]
+    tab.click("Close and merge")
+    expect tab.has_text(css("dialog"), warning)
+    tab.click("Cancel")
+    expect tab.count(css("dialog")) == 0 and tab.is_visible("Open")
+
+    tab.click("Setup")
+    expect tab.texts(css(".gap")) == ["{warning} Is each on the right day?"]
+    tab.click("Edit Water on")
+    tab.type(css("dialog select"), "1")
+    tab.click("Save")
+    expect tab.count(css(".gap")) == 0
+    tab.click("Overview")
+    expect tab.count(css(".gap")) == 0
+    tab.click("Close and merge")
+    tab.click("Close it")
+    expect tab.texts(css(".stop .label")) == ["Pagers", "Water on"]
+    expect tab.count(css(".dispute")) == 0
+  })
+}
+
+test "a facilitator confirms each gap, and again if one moves while they're being asked"
+    with scenarios, test_tabs {
+  play(() => {
+    listed = [
+      Entry { label: "A", clock: "08:00" },
+      Entry { label: "B", clock: "20:01" },
+      Entry { label: "C", clock: "09:00:00", day: 3 },
+    ]
+    Brigade { id, fay, .. } = brigade.with_log(listed, [[1, 2], [1, 2], [1, 2]])
+    tab = fay.open_tab("/debriefs/{id}")
+    tab.click("Close and merge")
+    moved = Edit.of(listed[1], Entry { ..listed[1], day: 1 })
+    _ = invited("gus", :facilitator).0.send(Server.event_list.update(id, 2, moved))
+    scenarios.wait(15s)
+    confirm_gaps(tab, "Dec 1")
+    expect tab.has_text(css("body"), "a long gap that you haven't confirmed as it now stands")
+    expect tab.is_visible("Open")
+
+    tab.click("Close and merge")
+    confirm_gaps(tab, "Dec 2")
+    expect tab.is_visible("Closed")
+  })
+}
+
+fn confirm_gaps(tab: BrowserTab, day_of_b: Str) {
+  for question in [
+    "“A” (Dec 1, 08:00) more than 12 hours before “B” ({day_of_b}, 20:01)",
+    "“B” ({day_of_b}, 20:01) more than 12 hours before “C” (Dec 4, 09:00:00)",
+  ] {
+    expect tab.has_text(css("dialog"), question)
+    tab.click("They're right")
+  }
+
+  tab.click("Close it")
 }

@@ -4,13 +4,14 @@ import editing { Draft }
 import icons { Icon }
 import time
 import widgets/dialog
-import ../../share/events { max_days, too_late_to_add }
+import ../../share/events { Day, max_days, too_late_to_add }
+import ../../share/log_gaps { Gap }
 import ../../src/debriefs { Summary }
 import ../../src/event_list { Entry, Listed }
 import ./layout { Field }
-import ./log_time { LoggedAt, day_name }
+import ./log_time { GapWarnings, LoggedAt, day_name }
 
-pub view EventEditor(summary: Summary, events: List<Listed>) {
+pub view EventEditor(summary: Summary, events: List<Listed>, gaps: List<Gap>) {
   <hgroup>
     <h2>"Events"</h2>
     <p>
@@ -23,6 +24,7 @@ pub view EventEditor(summary: Summary, events: List<Listed>) {
   <ul class="list events">
     for listed in events { <EventRow summary={summary} listed={listed}/> }
   </ul>
+  <GapWarnings gaps={gaps}/>
   if summary.account_count == 0 {
     <NewEventForm summary={summary}/>
   } else {
@@ -59,7 +61,8 @@ view EventRow(summary: Summary, listed: Listed) {
 }
 
 view NewEventForm(summary: Summary) {
-  var draft = Draft<Entry>.blank()
+  var last_day: Day = 0
+  var draft = Draft<Entry>.blank().preset((edit entry) => entry.day.set(@last_day))
 
   <form
     class="card"
@@ -67,6 +70,7 @@ view NewEventForm(summary: Summary) {
     key={summary.id}
     on.submit={
       await Server.event_list.add(summary.id, form)
+      @last_day = @draft.day.value() else @last_day
       form.reset()
       Window.focus("new-event")
     }

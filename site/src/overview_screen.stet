@@ -5,10 +5,12 @@ import widgets/dialog
 import ../../share/callout { min_accounts }
 import ../../src/closing
 import ../../src/debriefs { Overview, Summary }
+import ../../src/event_list
 import ../../src/lessons
 import ./crew_views { CrewList }
 import ./debrief_frame { DebriefFrame }
 import ./lesson_list { LessonList }
+import ./log_time { GapWarnings }
 import ./story_view { StoryView }
 
 view OverviewScreen(id: Text) at "/debriefs/{id}" in DebriefFrame {
@@ -62,14 +64,25 @@ pub view Progress(summary: Summary) {
 }
 
 view Closing(summary: Summary) {
+  // The screen can't await this, since a member would be refused.
+  live gaps = Server.event_list.gaps(summary.id)
+
   action close() {
     skip if running
+
+    shown = @gaps else return
+    for gap in shown {
+      question = "Are these days and times right?"
+      if not await dialog.confirm(question, log_time.describe(gap), accept: "They're right") {
+        return
+      }
+    }
 
     count = summary.account_count
     detail = "The timeline will be made from {count} of {summary.crew_size} accounts. It can't be reopened."
     if await dialog.confirm("Close this debrief?", detail, accept: "Close it") {
       // allow(unchecked-edit): this is the count that the question showed.
-      await Server.closing.close(summary.id, Seen.of(count))
+      await Server.closing.close(summary.id, Seen.of(count), confirmed: shown)
     }
   }
 
@@ -80,9 +93,10 @@ view Closing(summary: Summary) {
         "Check the log times first, since closing is final. It takes at least {min_accounts} accounts, since fewer would show who said what."
       </p>
     </hgroup>
+    <GapWarnings gaps={@gaps else []}/>
     <button
       class.primary={summary.own_part is not :not_handed_in}
-      disabled={summary.account_count < min_accounts}
+      disabled={summary.account_count < min_accounts or @gaps is none}
       on.click={close()}
     >
       "Close and merge"

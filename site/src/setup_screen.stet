@@ -16,6 +16,7 @@ import ./event_editor { EventEditor }
 view SetupScreen(id: Text) at "/debriefs/{id}/setup" in DebriefFrame {
   live overview = await Server.debriefs.one(id)
   live events = await Server.event_list.list(id)
+  live gaps = await Server.event_list.gaps(id)
   live candidates = await Server.crew.candidates()
   live stage = @overview.summary.stage
 
@@ -23,7 +24,7 @@ view SetupScreen(id: Text) at "/debriefs/{id}/setup" in DebriefFrame {
     <p class="empty">"This debrief has been closed, so it can't be changed."</p>
   } else {
     <div class="with-sidebar">
-      <div class="stack"><EventEditor summary={@overview.summary} events={@events}/></div>
+      <div class="stack"><EventEditor summary={@overview.summary} events={@events} gaps={@gaps}/></div>
       <div class="stack">
         <CrewPicker overview={@overview} candidates={@candidates}/>
         if @stage is :draft { <Opening overview={@overview} events={@events}/> }
