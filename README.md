@@ -36,8 +36,9 @@ Of the verdicts (share/story.stet):
 
 Of replies (src/privacy.stet):
 - No reply or refusal depends on what other people's accounts say, whose they are, or whether there are any that aren't handed in. All that shows is how many are in, and the timeline once it's made. That holds for a facilitator or an admin too, on the crew or not.
-- That's proved for each of today's exports that takes `db`. It leaves out the roll, the list of members to choose a crew from, inviting, signing in and passwords. It says nothing of timing.
-- The compiler checks, of all the code, that a saved account is looked inside only for its author or by closing, and that no export outside src/closing.stet closes a debrief. It wouldn't stop a new export from testing an exact guess at an account, or one in that file from closing a copy of the data.
+- That's proved for each export that takes `db`. It leaves out the roll, the list of members to choose a crew from, inviting, signing in and passwords. It says nothing of timing.
+- src/privacy.tests asks the server for its routes, and fails if one has neither such a proof nor an exemption that's stated there. It can't tell whether an exemption is true, or whether a proof tries every argument, so read any new one.
+- The compiler checks, of all the code, that a saved account is looked inside only for its author or by closing, that one is made only by its author's calls, so that there's no guess to compare it with, and that no export outside src/closing.stet closes a debrief.
 
 Of the roll (src/main.stet):
 - Nobody but an admin gets the permission that it takes to invite, remove, disable or enable someone, or to give a role. That nobody joins without an invitation is only tested.

@@ -17,6 +17,7 @@ import ./access
 import ./closing
 import ./people
 import ./privacy
+import ./recalling
 import ./roles { Role }
 import ./routes
 import ./state { database }
@@ -25,8 +26,11 @@ import ./state { database }
 claim never uses private_rows.read_as except [access.own_recollection, access.merge_accounts]
 claim never uses access.merge_accounts except [closing.close]
 
+// `==` on two of these would confirm a guess at an account, so one is made only for its author.
+claim never uses private_rows.Private.new except [recalling.arrange, recalling.hand_in, recalling.take_back]
+
 // Closing a copy of the data would show a timeline early, and two of those would give away an
-// account that came in between. This can't cover the other exports in closing.stet.
+// account that came in between. privacy.tests covers the other exports in closing.stet.
 claim never uses closing.close except [closing.add_routes]
 
 // Inviting, removing, disabling or enabling someone takes a permission, which only an admin gets.

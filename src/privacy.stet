@@ -1,7 +1,7 @@
 // Proves that no reply shows what someone else's account says, or who has one. Nothing calls this.
 //
 // Each proof makes the same call on two sets of data that differ in other people's accounts. Add
-// one for each new export that takes `db`. secrets.tests also covers those that have none.
+// one for each new export, or privacy.tests fails. secrets.tests also covers those that are exempt.
 import calls { Edit, Seen }
 import server/backend { Staff, Tx, User }
 import ../share/callout { Callout, LessonText, Stage }

@@ -3,7 +3,7 @@
 import calls { Edit, Seen }
 import server/scenarios { Reply, TestClient }
 import server/two_worlds
-import ../share/recollection { Sequence }
+import ../share/recollection { Recollection, Sequence }
 import ./account { signed_in }
 import ./brigade { Brigade, paged, on_scene, power_off, seen_account, water_on, with_open_debrief }
 import ./closing
@@ -157,6 +157,49 @@ fn withhold_accounts(is_closed: Bool) {
     for member in outsiders[..] + [di] { brigade.hand_in(member, id, [[power_off, water_on]]) }
     brigade.close(gus, id)
     for outsider in outsiders { try_other_writes(outsider, id) }
+  })
+}
+
+test "nobody else can confirm an exact guess at an account" with scenarios {
+  set_time_limit(5m)
+  two_worlds.run(play, worlds => {
+    Brigade { id, fay, ann, bo, .. } = with_open_debrief()
+    outsiders = [bo, captain_on_crew(fay, id)]
+    (blank, guess) = (Seen.of(Recollection {}), Recollection { sequences: [[water_on, power_off]] })
+    other = Recollection { sequences: [[power_off, water_on]] }
+    _ = worlds.secretly_either(
+      owner: ann,
+      outsiders: outsiders,
+      () => ann.post_call(Server.recalling.arrange(id, blank, guess)),
+      () => ann.post_call(Server.recalling.arrange(id, blank, other)),
+    )
+    for outsider in outsiders {
+      _ = outsider.post_call(Server.recalling.hand_in(id, Seen.of(guess)))
+      _ = outsider.post_call(Server.recalling.arrange(id, Seen.of(guess), guess))
+      _ = outsider.post_call(Server.recalling.arrange(id, blank, guess, unconfirmed: [guess]))
+      _ = outsider.post_call(Server.recalling.hand_in(id, Seen.of(guess)))
+      try_other_writes(outsider, id)
+    }
+
+    close_another(outsiders[1], id, [ann, outsiders[0], outsiders[1]])
+  })
+}
+
+test "with three accounts in, only closing shows a facilitator any of the timeline" with scenarios {
+  set_time_limit(5m)
+  two_worlds.run(play, except: ["POST /_calls/closing/close"], worlds => {
+    Brigade { id, fay, ann, bo, cy } = with_open_debrief()
+    admin = signed_in("admin")
+    _ = give(cy, id, [power_off, water_on])
+    _ = give(bo, id, [water_on, power_off])
+    _ = worlds.secretly_either(
+      owner: ann,
+      outsiders: [copy fay, copy admin],
+      () => give(ann, id, [power_off, water_on]),
+      () => give(ann, id, [water_on, power_off]),
+    )
+    try_other_writes(admin, id)
+    close_another(fay, id, [ann, bo, cy])
   })
 }
 
