@@ -1,13 +1,7 @@
 # Notes
 
 ## Open questions
-- **Is three accounts the right minimum for closing?** The brief sets none. With one, the timeline is that person's account, and with two, each can subtract their own and read the other's. So a crew of two can't use the app. With three, each can still subtract their own, and two who disagree throughout can be read off, though without names. A count such as "3 of 3" tells what each of them said, and an event that only one person could have seen points to them. A higher minimum would hide more and shut out more crews. So would showing no counts, and sending the page less than the whole tally.
-- **Should the count of accounts be shown as it changes?** We assume so, since a facilitator needs it to know when to close. But someone who sees a member put their phone down as the count moves can tell that they've handed in or taken back, though not what they said. It could say only whether there are enough.
-- **Should a forgotten event send the accounts back?** No event can be added while an account is in, since what the timeline said of it could be traced to those who handed in later. The alternative is that adding one returns every account to its author to hand in again. That's easier, but lets a facilitator set aside accounts that are in.
-- **Do "A before B" and "B before C", in two sequences, also state "A before C"?** We assume not, so they add no support to it, though they would in one sequence.
-- **How should a tie be settled?** The brief doesn't say. The events are shuffled by lot at closing, and statements with equal support are taken in that order. One that loses to an equal is marked as a toss-up. One that loses to a better supported statement is "Outweighed", even if that one won a toss-up.
-- **Should the crew see the logged times while they recall?** We assume not, since the times would steer them. A facilitator who was on the crew can still see them.
-- **Should the server's log say who handed in an account?** It does, as for every change, so that deletions can be repeated after a restore. Turning off `audit_before_write` would stop both.
+- **What about people whom a facilitator invited, disabled or enabled under an earlier release?** They stay as they are, and an invitation that's still waiting can be accepted, since the roll doesn't say who sent it. So an admin should go through the roll once, and withdraw or disable anyone they don't know. An account that such a member has already handed in still counts, unless its debrief is discarded.
 
 ## Rules that always hold
 Who may see and do what:
@@ -17,10 +11,10 @@ Who may see and do what:
 - An **admin** is a facilitator who also gives out roles, invites people, withdraws invitations, and disables and enables members. Only an admin decides who is in the brigade and who can sign in.
 
 Accounts:
-- Nobody but me is shown my account. That includes facilitators and admins, before closing and after. Others see how many accounts are in, but not whose, and nothing of one that isn't handed in. The open questions say what can still be worked out.
+- Nobody but me is shown my account. That includes facilitators and admins, before closing and after. Others see how many accounts are in, but not whose, and nothing of one that isn't handed in. The rules under “What can still be worked out” give the limits of that.
 - Nobody but me changes my account, and I can change it only while the debrief is open.
 - Once a debrief is open, no event is reworded or removed, and nobody is taken off the crew.
-- No event is added while an account is in.
+- No event is added while an account is in, since what the timeline said of it could be traced to those who handed in later.
 
 The timeline:
 - There's no timeline until the debrief is closed. It then has one, of its own events and log times, and neither of them ever changes.
@@ -33,8 +27,15 @@ The timeline:
 - A debrief that has already closed keeps its order, times, chains and verdicts, whatever a later release changes.
 
 ## Other rules
+What can still be worked out:
+- A captain may facilitate. A facilitator chooses the crew, copies the radio log and picks when to close. So one who joins the crew with an ally, or has two allies on it, can close with one other account in, and read that from the timeline. A closed debrief lists no crew, so little of that shows afterward.
+- Three accounts are enough to close, so a crew of two can't use the app. Each of three can subtract their own, and two who disagree throughout can then be read off, though without names. A count such as "3 of 3" tells what each of them said, and an event that only one person could have seen points to them.
+- The count of accounts is shown as it changes. Someone who sees a member put their phone down as it moves can tell that they've handed in or taken back, though not what they said.
+- Members see no log time until closing, since the times would steer them. A facilitator who was on the crew does see them.
+- The server's log says who handed in or took back an account, and when, as it does for every change. It doesn't have what they said.
+
+The rest:
 - Any facilitator can run any debrief. Members don't see drafts.
-- A captain may facilitate. A facilitator still chooses the crew, copies the radio log and picks when to close. One who is on the crew with one ally can read a third account from the timeline. A closed debrief lists no crew, so little of that shows afterward.
 - A debrief opens with at least two events and a crew of three. It can have up to 40 events, no two of which differ only in case or spacing. Its date can't be one that's still to come everywhere on Earth.
 - While it's open, a facilitator can add crew, and correct the log times and the callout's details. Accounts that are already in stay in. To add a forgotten event, everyone who has handed in has to take theirs back first.
 - A debrief that hasn't closed can be discarded, which deletes its accounts. There's no deadline, and the app sends no reminders by mail.
@@ -45,11 +46,12 @@ The timeline:
 - A debrief closes only once the facilitator has confirmed each gap as it then stands. A confirmation lapses if either time changes, or the callout's date does. One for a gap that has since gone does no harm.
 - After an event is added, Day stays as it was chosen, until the facilitator leaves that screen.
 - Each of the crew gets the events in an order of their own, so that the facilitator's doesn't steer them.
-- An account is up to 12 sequences. It states that each event in a sequence came before every later one in that sequence, and nothing about events that share no sequence.
+- An account is up to 12 sequences. It states that each event in a sequence came before every later one in that sequence, and nothing about events that share no sequence. So "A before B" and "B before C", in separate sequences, add no support to "A before C".
 - An account is saved as it's made, but counts only while it's handed in. To hand it in, it must order at least two events and not contradict itself. To change it, its author takes it back.
 - In an outage, a member's moves are all saved if the connection returns within about 30 seconds of their last one. Otherwise the page says so, and goes back to what was saved.
-- An account that's been handed in still counts if its author is then disabled. A disabled member can't be added to a crew. Someone who is disabled, or whose invitation is withdrawn, stays on any crew that they're on, and counts toward its size.
-- A rejected statement is marked "The radio log says otherwise" if the log alone contradicts it, "Outweighed" if it takes better supported statements to do so, and "Toss-up" if it takes one with equal support.
+- An account that's been handed in still counts if its author is then disabled. A disabled member can't be added to a crew. Someone who is disabled, or whose invitation is withdrawn, stays on any crew that they're on, and counts toward its size. So a debrief can open with fewer than three who are able to give an account.
+- Ties go by lot. The events are shuffled at closing, and statements with equal support are taken in that order.
+- A rejected statement is marked "The radio log says otherwise" if the log alone contradicts it, "Outweighed" if it takes better supported statements to do so, and "Toss-up" if it takes one with equal support. It's "Outweighed" even if what outweighs it won a toss-up.
 - Where nothing settles the order, the timeline says so, and gives the positions that an event could have. An event that nothing ties to another is listed as not placed.
 - The crew's names aren't shown once a debrief has closed. Each of them can see, in private, which of their own statements were rejected.
 - Lessons can be added and removed only after closing.

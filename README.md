@@ -8,7 +8,7 @@ Volunteer firefighters record separate memories of a callout, and this merges th
 
 The app can't know which day a log time belongs to. It warns facilitators wherever two neighboring times start more than 12 hours apart, and has them confirm that before closing. A smaller slip goes unnoticed, and so does a wrong day that leaves no such gap.
 
-NOTES.md has the rules, and the questions that the brief left open.
+NOTES.md has the rules, and any question that's still open.
 
 ## Starting it
     ADMIN_EMAIL=you@example.com ADMIN_PASSWORD=choose-a-long-one stet run --watch
@@ -29,10 +29,9 @@ Of closing (src/closing.stet):
 - The lot is drawn from an id that's made at closing, which Stet says can't be guessed.
 - For the same lot, the timeline is the same whoever closes, whatever anyone's rank or name is, and whichever of the crew gave which account. That doesn't stop someone from working out a source from the counts and what else they know (NOTES.md).
 
-Of the verdicts (share/story.stet):
+Of the verdicts on those timelines (share/story.stet):
 - A rejected statement gets "The radio log says otherwise" just if the log has its two events the other way round. It's a "Toss-up" just if no chain of logged times and better supported accepted statements contradicts it. Any other is "Outweighed".
 - A step is said to be by the radio log just if all of one time comes before all of the other.
-- Both are about timelines that this release makes.
 
 Of replies (src/privacy.stet):
 - No reply or refusal depends on what other people's accounts say, whose they are, or whether there are any that aren't handed in. All that shows is how many are in, and the timeline once it's made. That holds for a facilitator or an admin too, on the crew or not.
@@ -63,8 +62,8 @@ All of these are about calls that finish without a panic. They trust Stet's stor
 - That the remaining exports leak no account, and that a member can't learn the log's times before closing. Those tests play a scene with and without the secret, and compare the replies of every route.
 - That visitors and members are kept from what isn't for them. The functions that hide a draft from a member are proved, but not that every export asks them.
 - Reading and saving typed times, finding a repeated event, the limits on a debrief, and what it takes to open one.
-- An event's number and range of positions, what each step rests on, and finding that an account contradicts itself. share/slow_model.tests compares those, the merge and the verdicts with a search of every order of five events.
-- All that the page draws, including that it shows the order and the verdicts that it's given.
+- An event's number and range of positions, how many accounts each step rests on, and finding that an account contradicts itself. share/slow_model.tests compares those, the merge and the verdicts with a search of every order of five events.
+- All that the page draws, including that it shows the order, the verdicts and the gaps that it's given.
 - That a debrief from an earlier release reads as it did if it had closed, and goes by whole minutes if it hadn't.
 - Races, lost replies, outages, crashes, and a debrief of the largest size.
 
@@ -87,3 +86,5 @@ For a hosting service, run `stet release --verify --target x86_64-linux-gnu` and
 - DATA is the folder that it saves in, which has to be on a disk that lasts. After the first start, set DATA_THERE=1, so that it won't start empty if that disk is missing. Back it up with `out/backup --from FOLDER --to NEW_FOLDER`, and never with cp.
 - ADMIN_EMAIL and ADMIN_PASSWORD add an admin. Use an address that's yours, since its mail can reset the password. If no admin can sign in, a new address adds another.
 - SMTP is the mail relay's HOST:PORT, and SMTP_LOGIN is user:password@HOST if it needs a login. MAIL_FROM is the sender's address, and SITE_URL is where a mail's links lead.
+
+A release from before log times had whole minutes can't read this one's data, so take a backup before you upgrade from one.
