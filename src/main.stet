@@ -27,17 +27,22 @@ claim never uses private_rows.read_as except [access.own_recollection, access.me
 claim never uses access.merge_accounts except [closing.close]
 
 // `==` on two of these would confirm a guess at an account, so one is made only for its author.
-claim never uses private_rows.Private.new except [recalling.arrange, recalling.hand_in, recalling.take_back]
+claim never uses private_rows.Private.new except [
+  recalling.arrange,
+  recalling.hand_in,
+  recalling.take_back,
+]
 
 // Closing a copy of the data would show a timeline early, and two of those would give away an
 // account that came in between. privacy.tests covers the other exports in closing.stet.
 claim never uses closing.close except [closing.add_routes]
 
 // Inviting, removing, disabling or enabling someone takes a permission, which only an admin gets.
-// The other two are ways round that.
+// The other three are ways round that.
 claim before members.as_staff(caller) { caller.role >= Role.admin.rank() }
 claim never uses members.allowed_by_app
 claim never uses members.add_account
+claim never uses members.as_self
 
 fn main() {
   system.private_file_modes()  // so that this machine's other users can't read what it saves

@@ -24,7 +24,9 @@ view SetupScreen(id: Text) at "/debriefs/{id}/setup" in DebriefFrame {
     <p class="empty">"This debrief has been closed, so it can't be changed."</p>
   } else {
     <div class="with-sidebar">
-      <div class="stack"><EventEditor summary={@overview.summary} events={@events} gaps={@gaps}/></div>
+      <div class="stack">
+        <EventEditor summary={@overview.summary} events={@events} gaps={@gaps}/>
+      </div>
       <div class="stack">
         <CrewPicker overview={@overview} candidates={@candidates}/>
         if @stage is :draft { <Opening overview={@overview} events={@events}/> }
