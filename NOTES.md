@@ -1,13 +1,13 @@
 # Notes
 
 ## Open questions
-- **What about people whom a facilitator invited, disabled or enabled under an earlier release?** They stay as they are, and an invitation that's still waiting can be accepted, since the roll doesn't say who sent it. So an admin should go through the roll once, and withdraw or disable anyone they don't know. An account that such a member has already handed in still counts, unless its debrief is discarded.
+None.
 
 ## Rules that always hold
 Who may see and do what:
 - A **visitor** sees no debrief, and can't join without an invitation.
-- A **member** sees every debrief that's been opened, and the timeline of each closed one. They give an account of a callout only if they were on its crew.
-- A **facilitator** is a member who also prepares, opens and closes debriefs, notes their lessons, chooses their crews and records ranks.
+- A **member** sees every debrief that's been opened, and the timeline and agenda of each closed one. They give an account of a callout only if they were on its crew.
+- A **facilitator** is a member who also prepares, opens and closes debriefs, records their findings and lessons, chooses their crews and records ranks.
 - An **admin** is a facilitator who also gives out roles, invites people, withdraws invitations, and disables and enables members. Only an admin decides who is in the brigade and who can sign in.
 
 Accounts:
@@ -26,7 +26,32 @@ The timeline:
 - Memory never overrides the radio log, and the log is never said to settle an order that it leaves open.
 - A debrief that has already closed keeps its order, times, chains and verdicts, whatever a later release changes.
 
+The agenda:
+- Nobody but me is shown that I asked to talk about a topic. That includes facilitators and admins. Everyone sees the count. README.md gives the limits of that secrecy.
+- Nothing on the agenda depends on who gave which account.
+- Every rejected statement is in exactly one topic.
+- No ask, finding or lesson changes a timeline's order, times, chains or verdicts, and none exists before closing.
+
 ## Other rules
+Topics:
+- The event that's named in the most rejected statements not yet grouped gets those as its topic, and that's repeated until none is left. A statement names its two events, and not its chain. A tie goes to the earliest in the merged order. Debriefs that an earlier release closed have topics too.
+- Only an event that has a topic can have an ask, a finding or a tied lesson. Before closing, each is refused in the same way, whatever the accounts say.
+- A topic starts folded, showing its event, the events that it was recalled before and after, and any asks, finding and lessons. Unfolded, it has a card for each statement.
+- A card says how many accounts make its statement, how many say the opposite, and how many say neither.
+- Picking an event shows just its statements, within their topics, which it unfolds.
+
+Asks and findings:
+- Any member, on the crew or not, may ask to talk about a topic, and take that back. Each counts once per topic, whatever their rank, and even if they're later disabled.
+- A facilitator records, changes or removes one finding per topic, which every member sees. It has a note of up to 500 characters, which may be empty, and one outcome: "The timeline stands", "Still unsure", "We doubt the timeline" or "We doubt a log time".
+- "We doubt the timeline" is refused if all of the topic's statements are marked "The radio log says otherwise", and "We doubt a log time" if none is. Either doubt puts a mark beside the topic's event in the merged order, for as long as that finding is there.
+- Saving a finding, even unchanged, clears the topic's asks. Removing it brings none back, and leaves any newer asks and the topic's lessons.
+- Saving or removing a finding is refused if the finding, or the topic's count of asks, differs from what the facilitator was shown. Only the count is compared, so one member taking theirs back as another asks stops nothing. If a change reaches their screen while they're writing, their next press is stopped once.
+- Nothing that a facilitator has typed is lost by a refusal, or when topics move, fold or are hidden by a pick.
+- A topic is talked through just when it has a finding and no asks. With both, it's marked "Raised again".
+- The agenda has the topics that aren't talked through first. Within each part it goes by most asks, then by the highest support of any of the topic's statements, then by the merged order.
+- A closed debrief and its row in the list say "1 of 3 talked through", or "Nothing to talk through" if nothing was rejected.
+- Printing a closed debrief's timeline gives the minutes: the timeline, every topic unfolded in the agenda's order with its count of asks, the findings and the lessons. They're the same whoever prints, whatever they've picked, folded, asked or typed.
+
 What can still be worked out:
 - A captain may facilitate. A facilitator chooses the crew, copies the radio log and picks when to close. So one who joins the crew with an ally, or has two allies on it, can close with one other account in, and read that from the timeline. A closed debrief lists no crew, so little of that shows afterward.
 - Three accounts are enough to close, so a crew of two can't use the app. Each of three can subtract their own, and two who disagree throughout can then be read off, though without names. A count such as "3 of 3" tells what each of them said, and an event that only one person could have seen points to them.
@@ -54,6 +79,7 @@ The rest:
 - A rejected statement is marked "The radio log says otherwise" if the log alone contradicts it, "Outweighed" if it takes better supported statements to do so, and "Toss-up" if it takes one with equal support. It's "Outweighed" even if what outweighs it won a toss-up.
 - Where nothing settles the order, the timeline says so, and gives the positions that an event could have. An event that nothing ties to another is listed as not placed.
 - The crew's names aren't shown once a debrief has closed. Each of them can see, in private, which of their own statements were rejected.
-- Lessons can be added and removed only after closing.
+- Lessons can be added and removed only after closing. A new one may be tied to one topic of its debrief. It then shows with that topic, and names the topic's event in the list of lessons. Those from an earlier release stay untied.
+- People whom a facilitator invited, disabled or enabled under an earlier release stay as they are, and such an invitation that's still waiting can be accepted.
 - Members choose their own names, and two may have the same one. A facilitator who is choosing a crew sees each one's email address too.
 - A member's rank is Firefighter until a facilitator records another.
