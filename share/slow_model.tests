@@ -222,6 +222,13 @@ fn compare_disputes(model: Model, accounts: [Recollection], told: Story) {
     lost = model.rejected[dispute.index]
     expect (dispute.end().event.id, dispute.start().event.id) == (lost.earlier, lost.later)
     expect dispute.support == lost.support and dispute.verdict == model.verdict_on(lost)
+    expect dispute.opposite == support(accounts, lost.later, lost.earlier)
+
+    // A generated account may say both, but one like that can't be handed in.
+    said = accounts.map(
+      it => support([it], lost.earlier, lost.later) + support([it], lost.later, lost.earlier)
+    )
+    if not said.has(2) { expect dispute.neither == said.count(it => it == 0) }
     expect dispute.chain.all(stop => told.stops[stop.number - 1].event == stop.event)
     compare_steps(model, accounts, dispute.chain)
 

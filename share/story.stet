@@ -11,8 +11,16 @@ pub type Evidence = logged(against: Int) | recalled(support: Int, against: Int) 
 // `onward` is about the step to the next stop in the same list, if there is one.
 pub data Stop { key number: Int, event: Event, lowest: Int, highest: Int, onward: Evidence? }
 
-// `support` accounts put the last event of `chain` before its first.
-pub data Dispute { key index: Int, support: Int, chain: List<Stop>, verdict: Verdict }
+// `support` accounts put the last event of `chain` before its first, `opposite` put it after, and
+// `neither` don't say. `index` is its place among the timeline's rejected statements.
+pub data Dispute {
+  key index: Int,
+  support: Int,
+  opposite: Int,
+  neither: Int,
+  chain: List<Stop>,
+  verdict: Verdict,
+}
 
 pub table Verdict | label: Str {
   logged          | "The radio log says otherwise"
@@ -83,15 +91,24 @@ fn disputes_in(merged: Timeline, placed: [Placing]) -> List<Dispute> {
     var path = conflict.chain.map(link => link.earlier)
     path.push(conflict.statement.earlier)
     chain = stops_along(merged, placed, path)
+    (support, opposite) = (conflict.statement.support, support_against(merged, conflict.statement))
     disputes.push(Dispute {
       index,
-      support: conflict.statement.support,
+      support,
+      opposite,
+      neither: merged.account_count - support - opposite,  // No account that's in says both.
       chain,
       verdict: verdict_on(conflict),
     })
   }
 
   disputes.sorted_by(dispute => (-dispute.support, dispute.start().number, dispute.end().number))
+}
+
+// The opposite of a rejected statement agrees with its chain, so it was accepted if anyone made it.
+fn support_against(merged: Timeline, lost: Statement) -> Int {
+  merged.accepted.first_where(it => it.earlier == lost.later and it.later == lost.earlier)?.support
+    else 0
 }
 
 fn verdict_on(conflict: Conflict) -> Verdict {

@@ -150,7 +150,8 @@ test "after closing, each member sees which of their own statements were rejecte
     address = "/debriefs/{id}/account"
     expect ann.open_tab(address).texts(css(".claimed .label")) == ["Water on", "Power off"]
     expect cy.open_tab(address).texts(css(".claimed .label")) == ["Roof falls", "Paged"]
-    expect cy.open_tab(address).texts(css(".claimed h3")) == ["Rejected: 1 of 3 recalled"]
+    expect cy.open_tab(address).texts(css(".counts"))
+      == ["1 account says this, 0 say the opposite, 2 say neither"]
     expect bo.open_tab(address).texts(css(".notice h2")) == ["Your account was counted"]
     expect bo.open_tab(address).is_visible("The timeline agrees with everything that you said.")
 

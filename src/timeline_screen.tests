@@ -36,8 +36,11 @@ test "the timeline shows the order, what each step rests on, and no names"
 test "each rejected statement is beside its chain, and has an arc" with scenarios, test_tabs {
   play(() => {
     tab = closed_tab()
-    expect tab.texts(css(".dispute h3"))
-      == ["Rejected: 1 of 3 recalled", "Outweighed", "Rejected: 1 of 3 recalled", "Outweighed"]
+    expect tab.texts(css(".dispute h3")) == ["Rejected", "Outweighed", "Rejected", "Outweighed"]
+    expect tab.texts(css(".counts")) == [
+      "1 account says this, 0 say the opposite, 2 say neither",
+      "1 account says this, 2 say the opposite, 0 say neither",
+    ]
     expect tab.texts(css(".claimed .label")) == ["Roof falls", "Paged", "Water on", "Power off"]
     expect tab.texts(css(".chain .label"))
       == ["Paged", "On scene", "Roof falls", "Power off", "Water on"]
@@ -125,11 +128,11 @@ test "each figure on a timeline of five accounts is its own" with scenarios, tes
       "then, by 1 account",
       "then, by 1 account",
     ]
-    expect tab.texts(css(".dispute h3")) == [
-      "Rejected: 2 of 5 recalled",
-      "The radio log says otherwise",
-      "Rejected: 2 of 5 recalled",
-      "Outweighed",
+    expect tab.texts(css(".dispute h3"))
+      == ["Rejected", "The radio log says otherwise", "Rejected", "Outweighed"]
+    expect tab.texts(css(".counts")) == [
+      "2 accounts say this, 0 say the opposite, 3 say neither",
+      "2 accounts say this, 3 say the opposite, 0 say neither",
     ]
     expect tab.texts(css(".claimed .pin")) == ["2", "1", "4", "3"]
     expect tab.count(css(".stop .badge")) == 0 and not tab.is_visible("Not placed")
@@ -169,7 +172,8 @@ test "a tie is shown as a toss-up, whichever way it fell" with scenarios, test_t
 
     brigade.close(fay, id)
     tab = fay.open_tab("/debriefs/{id}")
-    expect tab.texts(css(".dispute h3")) == ["Rejected: 2 of 4 recalled", "Toss-up, settled by lot"]
+    expect tab.texts(css(".dispute h3")) == ["Rejected", "Toss-up, settled by lot"]
+    expect tab.texts(css(".counts")) == ["2 accounts say this, 2 say the opposite, 0 say neither"]
     expect tab.texts(css(".stop .step"))
       == ["then, by the radio log", "then, by 4 accounts", "then, by 2 accounts (2 against)"]
     expect tab.texts(css(".claimed .label")) == tab.texts(css(".stop .label"))[2..].reversed()
@@ -202,8 +206,8 @@ test "a time that's typed with :00 is exact, and is shown so" with scenarios, te
     )
     expect tab.texts(css(".stop .label")) == ["Mayday", "Roof falls"]
     expect tab.texts(css(".stop .log-time")) == ["23:14:00", "23:14:30"]
-    expect tab.texts(css(".dispute h3"))
-      == ["Rejected: 3 of 3 recalled", "The radio log says otherwise"]
+    expect tab.texts(css(".dispute h3")) == ["Rejected", "The radio log says otherwise"]
+    expect tab.texts(css(".counts")) == ["3 accounts say this, 0 say the opposite, 0 say neither"]
   })
 }
 
@@ -213,7 +217,8 @@ test "memory places a whole minute among the exact times that are within it"
     clocks: [(Str, Str)] = [("A", "23:14"), ("B", "23:14:10"), ("C", "23:14:50"), ("D", "23:15")]
     tab = tab_with_log(clocks, [[3, 1], [3, 1], [1, 2]])
     expect tab.texts(css(".stop .label")) == ["B", "C", "A", "D"]
-    expect tab.texts(css(".dispute h3")) == ["Rejected: 1 of 3 recalled", "Outweighed"]
+    expect tab.texts(css(".dispute h3")) == ["Rejected", "Outweighed"]
+    expect tab.texts(css(".counts")) == ["1 account says this, 0 say the opposite, 2 say neither"]
     expect tab.texts(css(".claimed .label")) == ["A", "B"]
     expect tab.texts(css(".chain .label")) == ["B", "C", "A"]
     expect tab.texts(css(".chain .step")) == ["then, by the radio log", "then, by 2 accounts"]
@@ -225,8 +230,11 @@ test "the guide's example has a close call, a longer chain and a clash with the 
   play(() => {
     tab = invited("ann").0.open_tab("/")
     tab.click("See an example")
-    expect tab.texts(css(".claimed h3"))
-      == ["Rejected: 2 of 6 recalled", "Rejected: 1 of 6 recalled", "Rejected: 1 of 6 recalled"]
+    expect tab.texts(css(".counts")) == [
+      "2 accounts say this, 3 say the opposite, 1 says neither",
+      "1 account says this, 1 says the opposite, 4 say neither",
+      "1 account says this, 1 says the opposite, 4 say neither",
+    ]
     expect tab.texts(css(".chain h3"))
       == ["Outweighed", "Outweighed", "The radio log says otherwise"]
     expect tab.texts(css(".chain .pin")) == ["3", "4", "2", "3", "5", "6", "7"]

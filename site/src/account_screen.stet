@@ -98,6 +98,6 @@ view OwnDisputes(account: OwnAccount, merged: Timeline, date: time.Date) {
     </p>
   </hgroup>
   for dispute in @own {
-    <DisputeCard dispute={dispute} account_count={merged.account_count} date={date}/>
+    <DisputeCard dispute={dispute} date={date}/>
   }
 }

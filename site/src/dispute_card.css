@@ -12,6 +12,7 @@
 
 h3 { margin-bottom: 0.6rem; color: var(--primary-text); font-size: 0.875rem }
 .claimed h3 { color: var(--ember) }
+.counts { display: block; margin-top: 0.6rem }
 p { display: flex; align-items: center; gap: 0.6rem; margin: 0; line-height: 1.3 }
 
 .between {

@@ -55,7 +55,6 @@ pub view StoryView(merged: Timeline, date: time.Date) {
       for dispute in @shown {
         <DisputeCard
           dispute={dispute}
-          account_count={merged.account_count}
           date={date}
           on.pointerenter={@traced = dispute}
           on.pointerleave={@traced = none}
