@@ -6,6 +6,7 @@ import ./precedence { Statement }
 import ./recollection { Recollection, max_sequences }
 import ./story { Evidence, Stop, Story, Verdict }
 import ./timeline { Timeline, merge }
+import ./topics
 
 type Index = Int where 0 <= it < 5
 
@@ -171,6 +172,7 @@ fn compare(times: [Typed?], accounts: [Recollection]) {
   compare_stops(model, told)
   compare_steps(model, accounts, told.stops)
   compare_disputes(model, accounts, told)
+  compare_topics(model, merged)
 
   // It makes no difference whose account comes first.
   expect merge(five_events(times), accounts.reversed()) == merged
@@ -239,6 +241,24 @@ fn compare_disputes(model: Model, accounts: [Recollection], told: Story) {
     expect weakest >= lost.support
     expect model.verdict_on(Statement { ..lost, support: weakest }) is :toss_up
   }
+}
+
+// Each topic in turn is of the first event that no other beats, among the statements that are left.
+fn compare_topics(model: Model, merged: Timeline) {
+  order = merged.order.map(placing => placing.event)
+  var left = model.rejected
+  for topic in topics.find(merged) {
+    naming = order.map(id => left.filter(it => it.earlier == id or it.later == id))
+    at = naming.find_where(mine => naming.all(other => other.size <= mine.size))
+      else panic("one is")
+    expect topic.position == at and topic.event.id == order[at] and not naming[at].is_empty()
+    expect topic.statements.map(index => model.rejected[index]) == naming[at]
+    expect topic.support == naming[at].map(it => it.support).max()
+    expect topic.against_log_count == naming[at].count(it => model.verdict_on(it) is :logged)
+    left.retain(it => not naming[at].has(it))
+  }
+
+  expect left.is_empty()
 }
 
 fn recalled_by(stop: Stop) -> Int? {

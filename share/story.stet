@@ -111,7 +111,7 @@ fn support_against(merged: Timeline, lost: Statement) -> Int {
     else 0
 }
 
-fn verdict_on(conflict: Conflict) -> Verdict {
+pub fn verdict_on(conflict: Conflict) -> Verdict {
   if conflict.chain.all(link => link.basis is :radio_log) { return :logged }
   if strength(conflict.chain) > conflict.statement.support { :outweighed } else { :toss_up }
 }
