@@ -1,5 +1,5 @@
 // A timeline as it's read: its events numbered in order, with the evidence for each step.
-import ./events { Event, is_all_before }
+import ./events { Event, EventId, is_all_before }
 import ./precedence { Link, Statement, leads, rests_on, strength }
 import ./recollection { Recollection }
 import ./timeline { Conflict, Placing, Timeline }
@@ -119,8 +119,14 @@ pub fn verdict_on(conflict: Conflict) -> Verdict {
 pub fn Dispute.start(self) -> Stop { @chain[0] }
 pub fn Dispute.end(self) -> Stop { @chain[@chain.size - 1] }
 
-pub fn Dispute.is_about(self, number: Int) -> Bool {
-  @start().number == number or @end().number == number
+// Whether it's about the event whose number is picked. They all fit while none is.
+pub fn Dispute.fits(self, picked: Int?) -> Bool {
+  picked is not some(number) or @start().number == number or @end().number == number
+}
+
+// Its two events, beginning with this one.
+pub fn Dispute.ends_from(self, event_id: EventId) -> (Stop, Stop) {
+  if @start().event.id == event_id { (@start(), @end()) } else { (@end(), @start()) }
 }
 
 pub fn Stop.leeway(self) -> Text {

@@ -116,6 +116,11 @@ fieldset[name=code] { display: contents }
 .reminder > .handed-in { flex: 1 1 10rem }
 .pin.logged { background: var(--primary-text); color: var(--background); print-color-adjust: exact }
 
+/* What's folded, or left out by a pick, is still printed. */
+@media screen {
+  .put-away { display: none !important }
+}
+
 @media print {
   .screen-only, .shell > header, [role="tablist"] { display: none }
 }

@@ -21,6 +21,7 @@ test "each route keeps users apart" with scenarios {
     :shared("/_calls/debriefs/*"),
     :shared("/_calls/lessons/list"),
     :shared("/_calls/closing/timeline_of"),
+    :shared("/_calls/meeting/items"),
   ])
 }
 

@@ -9,6 +9,7 @@ import ./debriefs
 import ./event_list { Entry }
 import ./lessons
 import ./recalling
+import ./meeting
 
 pub const shed_fire = Callout {
   title: "Shed fire",
@@ -64,6 +65,7 @@ test "a draft is hidden even from its crew" with scenarios {
       ann.post_call(Server.recalling.take_back(id)),
       ann.post_call(Server.closing.timeline_of(id)),
       ann.post_call(Server.lessons.list(id)),
+      ann.post_call(Server.meeting.items(id)),
     ] {
       expect reply.status() == 404
     }

@@ -16,6 +16,7 @@ import ./event_list { Entry, Listed }
 import ./facilitating { Plan }
 import ./fairness { is_author }
 import ./lessons
+import ./meeting
 import ./people
 import ./recalling
 import ./roles { Role }
@@ -153,6 +154,12 @@ pub fn list_lessons(twins: Twins, id: Text) -> Kept {
   claim result
 
   twins.answer_alike(db => lessons.list(twins.user, db, id))
+}
+
+pub fn agenda_items(twins: Twins, id: Text) -> Kept {
+  claim result
+
+  twins.answer_alike(db => meeting.items(twins.user, db, id))
 }
 
 // ## Mutations

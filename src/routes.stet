@@ -9,6 +9,7 @@ import ./debriefs
 import ./event_list
 import ./facilitating
 import ./lessons
+import ./meeting
 import ./people
 import ./recalling
 import ./reset
@@ -30,6 +31,7 @@ pub fn add(edit router: backend.Router) {
   event_list.add_routes(edit router)
   facilitating.add_routes(edit router)
   lessons.add_routes(edit router)
+  meeting.add_routes(edit router)
   people.add_routes(edit router)
   recalling.add_routes(edit router)
   reset.add_routes(edit router)

@@ -9,6 +9,7 @@ import ../share/events { Event, EventId }
 import ../share/ranks { Rank }
 import ../share/recollection { Recollection }
 import ../share/timeline { Timeline }
+import ../share/topics { Topic }
 import ./fairness
 import ./roles { Role }
 import ./rules
@@ -45,6 +46,11 @@ pub fn State.has_handed_in(self, id: Str, member_id: Str) -> Bool {
 
 pub fn State.handed_in_count(self, id: Str, debrief: Debrief) -> Int {
   debrief.crew.count(member_id => @has_handed_in(id, member_id))
+}
+
+// A debrief has none until it's closed.
+pub fn State.topics_of(self, id: Str) -> List<Topic> {
+  @timelines.read(id, merged => topics.find(merged)) else []
 }
 
 pub const database = saved_state.Database<State>.new()

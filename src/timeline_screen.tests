@@ -1,7 +1,8 @@
 // Reading a closed debrief. The answers were worked out by hand.
 import test_tabs { BrowserTab, css }
-import server/scenarios
+import server/scenarios { TestClient }
 import ../share/recollection { Sequence }
+import ./barn { unfold_all }
 import ./brigade {
   Brigade, on_scene, paged, power_off, roof_falls, water_on, with_open_debrief, with_three_accounts,
 }
@@ -9,10 +10,16 @@ import ./event_list { Entry }
 import ./main { play }
 import ./people { invited }
 
+fn unfolded_tab(member: TestClient, id: Str) -> BrowserTab {
+  tab = member.open_tab("/debriefs/{id}")
+  unfold_all(tab)
+  tab
+}
+
 fn closed_tab() -> BrowserTab {
   Brigade { id, fay, .. } = with_three_accounts()
   brigade.close(fay, id)
-  fay.open_tab("/debriefs/{id}")
+  unfolded_tab(fay, id)
 }
 
 test "the timeline shows the order, what each step rests on, and no names"
@@ -62,7 +69,7 @@ test "pointing at a statement traces its chain, and picking an event narrows the
     with scenarios, test_tabs {
   play(() => {
     tab = closed_tab()
-    tab.hover(css(".dispute:first-of-type"))
+    tab.hover(css(".topic:first-of-type .dispute"))
     expect tab.texts(css(".stop.traced .pin")) == ["1", "2", "5"]
     tab.click(css(".stop button", text: "Water on"))
     expect tab.texts(css(".claimed .label")) == ["Water on", "Power off"]
@@ -103,7 +110,7 @@ fn tab_with_five_accounts() -> BrowserTab {
   brigade.hand_in(di, id, [[power_off, water_on], [water_on, roof_falls]])
   brigade.hand_in(ed, id, [[power_off, water_on], [roof_falls, tanker_leaves]])
   brigade.close(fay, id)
-  fay.open_tab("/debriefs/{id}")
+  unfolded_tab(fay, id)
 }
 
 test "each figure on a timeline of five accounts is its own" with scenarios, test_tabs {
@@ -142,10 +149,10 @@ test "each figure on a timeline of five accounts is its own" with scenarios, tes
 test "the arcs follow what's traced and what's picked" with scenarios, test_tabs {
   play(() => {
     tab = tab_with_five_accounts()
-    tab.hover(css(".dispute:first-of-type"))
+    tab.hover(css(".topic:first-of-type .dispute"))
     tab.hover(css("h1"))
     expect tab.count(css(".traced")) == 0
-    tab.focus(css(".dispute:last-of-type"))
+    tab.focus(css(".topic:last-of-type .dispute"))
     expect tab.texts(css(".stop.traced .pin")) == ["3", "4"]
     expect tab.count(css(".arc.traced")) == 1 and tab.count(css(".arc.traced:last-child")) == 1
 
@@ -171,7 +178,7 @@ test "a tie is shown as a toss-up, whichever way it fell" with scenarios, test_t
     }
 
     brigade.close(fay, id)
-    tab = fay.open_tab("/debriefs/{id}")
+    tab = unfolded_tab(fay, id)
     expect tab.texts(css(".dispute h3")) == ["Rejected", "Toss-up, settled by lot"]
     expect tab.texts(css(".counts")) == ["2 accounts say this, 2 say the opposite, 0 say neither"]
     expect tab.texts(css(".stop .step"))
@@ -184,7 +191,7 @@ fn tab_with_log(clocks: [(Str, Str)], said: [Sequence]) -> BrowserTab {
   listed = clocks.map(((label, clock)) => Entry { label, clock })
   Brigade { id, fay, ann, .. } = brigade.with_log(listed, said)
   brigade.close(fay, id)
-  ann.open_tab("/debriefs/{id}")
+  unfolded_tab(ann, id)
 }
 
 test "a time with no seconds leaves the order within its minute to memory"
@@ -230,6 +237,7 @@ test "the guide's example has a close call, a longer chain and a clash with the 
   play(() => {
     tab = invited("ann").0.open_tab("/")
     tab.click("See an example")
+    unfold_all(tab)
     expect tab.texts(css(".counts")) == [
       "2 accounts say this, 3 say the opposite, 1 says neither",
       "1 account says this, 1 says the opposite, 4 say neither",

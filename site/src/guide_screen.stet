@@ -1,11 +1,16 @@
 // Explains the method with a worked example, since people only speak freely if they trust it.
 import icons { Icon }
+import ../../share/agenda { Item }
 import ../../share/example
 import ../../share/timeline
+import ../../share/topics
 import ./layout { Shell }
 import ./story_view { StoryView }
 
 view GuideScreen() at "/guide" in Shell {
+  live merged = timeline.merge(example.listed, example.accounts)
+  live items = agenda.in_order(topics.find(@merged).map(topic => Item { topic }))
+
   <title>"How it works"</title>
   <hgroup>
     <h1>"How it works"</h1>
@@ -28,7 +33,7 @@ view GuideScreen() at "/guide" in Shell {
   <section>
     <h2>"An example: six accounts of a shed fire"</h2>
     <div class="stack debrief">
-      <StoryView merged={timeline.merge(example.listed, example.accounts)} date={example.date}/>
+      <StoryView merged={@merged} items={@items} date={example.date}/>
     </div>
   </section>
 }

@@ -7,6 +7,7 @@ import ../../src/closing
 import ../../src/debriefs { Overview, Summary }
 import ../../src/event_list
 import ../../src/lessons
+import ../../src/meeting
 import ./crew_views { CrewList }
 import ./debrief_frame { DebriefFrame }
 import ./lesson_list { LessonList }
@@ -16,6 +17,7 @@ import ./story_view { StoryView }
 view OverviewScreen(id: Text) at "/debriefs/{id}" in DebriefFrame {
   live overview = await Server.debriefs.one(id)
   live merged = await Server.closing.timeline_of(id)
+  live items = await Server.meeting.items(id)
   live noted = await Server.lessons.list(id)
 
   match @overview.summary.stage {
@@ -24,7 +26,7 @@ view OverviewScreen(id: Text) at "/debriefs/{id}" in DebriefFrame {
     </p>
     :open => <Collecting overview={@overview}/>
     :closed => if @merged is some(merged) {
-      <StoryView merged={merged} date={@overview.summary.callout.date}/>
+      <StoryView merged={merged} items={@items} date={@overview.summary.callout.date}/>
       <LessonList id={id} noted={@noted} may_edit={@overview.may_facilitate}/>
     }
   }

@@ -1,17 +1,17 @@
-// A closed debrief's timeline, beside the statements that were rejected.
+// A closed debrief's timeline, beside its agenda, which has the statements that were rejected.
 import icons { Icon }
 import time
+import ../../share/agenda { Item }
 import ../../share/story { Dispute, Story }
 import ../../share/timeline { Timeline }
-import ./dispute_card { DisputeCard }
 import ./timeline_view { TimelineView }
+import ./topic_card { TopicCard }
 
-pub view StoryView(merged: Timeline, date: time.Date) {
+pub view StoryView(merged: Timeline, items: List<Item>, date: time.Date) {
   live story = Story(merged)
   var picked: Int? = none
   var traced: Dispute? = none
-  live shown =
-    @story.disputes.filter(dispute => @picked is not some(number) or dispute.is_about(number))
+  live shown = @story.disputes.filter(dispute => dispute.fits(@picked))
 
   <Totals merged={merged}/>
   <div class="story">
@@ -38,8 +38,8 @@ pub view StoryView(merged: Timeline, date: time.Date) {
     </div>
     <div class="stack">
       <hgroup>
-        <h2>"Where memories differ"</h2>
-        <p>"Rejected doesn't mean wrong. These are the moments to talk through."</p>
+        <h2>"The agenda"</h2>
+        <p>"These are the moments where memories differ. Rejected doesn't mean wrong."</p>
       </hgroup>
       if @picked is some(number) {
         <p class="row" role="status">
@@ -52,14 +52,13 @@ pub view StoryView(merged: Timeline, date: time.Date) {
           <Icon name={icons.check_check}/>"No account contradicts another, or the radio log."
         </p>
       }
-      for dispute in @shown {
-        <DisputeCard
-          dispute={dispute}
+      for item in items key item.topic.event.id {
+        <TopicCard
+          item={item}
+          disputes={@story.disputes.filter(dispute => item.topic.statements.has(dispute.index))}
           date={date}
-          on.pointerenter={@traced = dispute}
-          on.pointerleave={@traced = none}
-          on.focus={@traced = dispute}
-          on.blur={@traced = none}
+          picked={@picked}
+          traced={edit @traced}
         />
       }
     </div>

@@ -1,0 +1,9 @@
+.topic { --gap: 0.75rem; padding: 1rem }
+h3 { margin: 0; font-size: 1rem }
+h3 button { display: flex; align-items: center; gap: 0.6rem; width: 100%; font: inherit; text-align: start }
+h3 .label { flex: 1 }
+h3 :global(svg) { flex: none; color: var(--muted-foreground) }
+
+.others { display: flex; flex-wrap: wrap; align-items: center; gap: 0.3rem 0.8rem; max-width: none; margin: 0 }
+.other { display: inline-flex; align-items: center; gap: 0.35rem }
+.other :global(.pin) { width: 1.4rem; height: 1.4rem; border-width: 1px; font-size: 0.75rem }

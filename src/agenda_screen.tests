@@ -1,0 +1,47 @@
+// Reading a closed debrief's agenda. The answers were worked out by hand.
+import test_tabs { css }
+import server/scenarios
+import ./barn { agenda_on, cards_on, heading_of, lettered, with_accounts, with_barn }
+import ./brigade { Brigade }
+import ./main { play }
+
+test "topics start folded, with the best supported first" with scenarios, test_tabs {
+  play(() => {
+    Brigade { id, ann, .. } = with_barn()
+    tab = ann.open_tab("/debriefs/{id}")
+    expect tab.texts(css(".stop .label")).join("") == "ABCDEFGH"
+    expect agenda_on(tab) == "GAE" and cards_on(tab).is_empty()
+    expect tab.texts(css(".topic > h3 .pin")) == ["7", "1", "5"]
+    expect tab.texts(css(".others .muted, .others .label"))
+      == ["Recalled after", "H", "Recalled after", "B", "Recalled before", "B", "C", "D"]
+
+    tab.click(heading_of("E"))
+    expect cards_on(tab) == ["EB", "EC", "ED"]
+    expect tab.texts(css(".counts"))[0] == "1 account says this, 3 say the opposite, 1 says neither"
+    for label in ["G", "A", "E"] { tab.click(heading_of(label)) }
+    expect cards_on(tab) == ["HG", "BA"]
+  })
+}
+
+test "picking an event shows just its statements, within their topics" with scenarios, test_tabs {
+  play(() => {
+    Brigade { id, ann, .. } = with_barn()
+    tab = ann.open_tab("/debriefs/{id}")
+    tab.click(css(".stop button", text: "B"))
+    expect agenda_on(tab) == "AE" and cards_on(tab) == ["BA", "EB"]
+    expect tab.texts(css(".others .label")) == ["B", "B"]
+    expect tab.is_visible("Showing 2 of 5, about event 2.")
+    tab.click("Show all")
+    expect agenda_on(tab) == "GAE"
+  })
+}
+
+test "an event whose statements are all in other topics has none" with scenarios, test_tabs {
+  play(() => {
+    Brigade { id, fay, .. } = with_accounts(lettered("ABC"), ["ABC", "ABC", "CBA"])
+    brigade.close(fay, id)
+    tab = fay.open_tab("/debriefs/{id}")
+    barn.unfold_all(tab)
+    expect agenda_on(tab) == "AB" and cards_on(tab) == ["BA", "CA", "CB"]
+  })
+}

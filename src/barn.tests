@@ -1,0 +1,51 @@
+// "The barn" is the debrief that most scenes about the agenda use.
+import test_tabs { BrowserTab, css }
+import server/scenarios { TestClient }
+import ../share/events { EventId }
+import ./brigade { Brigade }
+import ./event_list { Entry }
+import ./facilitating { shed_fire }
+import ./meeting
+
+// The events that have topics, and one that doesn't.
+pub const event_a = 1
+pub const event_c = 3
+pub const event_e = 5
+pub const event_g = 7
+
+pub fn lettered(letters: Str) -> List<Entry> {
+  letters.bytes.map(letter => Entry { label: "{Char(letter)}" })
+}
+
+fn sequence(letters: Str) -> List<EventId> { letters.bytes.map(letter => Int(letter) - 'A' + 1) }
+
+pub fn with_barn() -> Brigade {
+  Brigade { id, fay, ann, bo, cy } = brigade.with_draft(shed_fire, lettered("ABCDEFGH"))
+  (di, ed) = (brigade.latecomer(fay, id, "di"), brigade.latecomer(fay, id, "ed"))
+  brigade.open(fay, id)
+  said: [Str] = ["ABCDEFGH", "ABCDEFHG", "ABCDEFHG", "AEBCDFGH", "BACDFGH"]
+  for at, member in [copy ann, copy bo, copy cy, di, ed] {
+    brigade.hand_in(member, id, [sequence(said[at])])
+  }
+
+  brigade.close(fay, id)
+  Brigade { id, fay, ann, bo, cy }
+}
+
+// A debrief with three accounts in, which hasn't closed.
+pub fn with_accounts(listed: [Entry], said: [Str]) -> Brigade {
+  brigade.with_log(listed, said.map(sequence))
+}
+
+pub fn agenda_on(tab: BrowserTab) -> Text { tab.texts(css(".topic > h3 .label")).join("") }
+
+// The statements whose cards are showing, where "HG" is "H before G".
+pub fn cards_on(tab: BrowserTab) -> List<Text> {
+  tab.texts(css(".claimed .label")).chunks(2).map(pair => pair.join(""))
+}
+
+pub fn heading_of(label: Str) -> Text { css(".topic > h3 .label", text: label) }
+
+pub fn unfold_all(tab: BrowserTab) {
+  for label in tab.texts(css(".topic > h3 .label")) { tab.click(heading_of(label)) }
+}
