@@ -5,8 +5,10 @@ import server/backend { Staff, User }
 import server/members
 import server/private_rows
 import ../share/callout { Stage }
+import ../share/events { EventId }
 import ../share/recollection { Recollection }
 import ../share/timeline { Timeline }
+import ../share/topics { Topic }
 import ./fairness { accounts_by, authors_among }
 import ./lot
 import ./roles { Role }
@@ -72,6 +74,22 @@ pub fn own_recollection(db: State, user: User, id: Str) -> Recollection {
 
   account = db.accounts.get((id, user.id)) else return Recollection {}
   account.recollection.read(private_rows.read_as(user.id)) else panic("an account is its author's")
+}
+
+// ## The meeting
+
+// `found` is the debrief that has this id.
+pub fn topic(db: State, found: Debrief, id: Str, event_id: EventId) -> Topic {
+  if found.stage is not :closed {
+    fail calls.invalid("There's nothing to talk through until the debrief has closed.")
+  }
+
+  db.topics_of(id).first_where(it => it.event.id == event_id)
+    else fail calls.invalid("That event has no topic.")
+}
+
+pub fn has_asked(db: State, user: User, id: Str, event_id: EventId) -> Bool {
+  db.askers(id, event_id).has(user.id)
 }
 
 // ## Facilitators

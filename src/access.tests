@@ -22,6 +22,7 @@ test "each route keeps users apart" with scenarios {
     :shared("/_calls/lessons/list"),
     :shared("/_calls/closing/timeline_of"),
     :shared("/_calls/meeting/items"),
+    :shared("/_calls/meeting/set_ask"),
   ])
 }
 

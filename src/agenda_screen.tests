@@ -1,6 +1,6 @@
 // Reading a closed debrief's agenda. The answers were worked out by hand.
 import test_tabs { css }
-import server/scenarios
+import server/scenarios { becomes_true, wait }
 import ./barn { agenda_on, cards_on, heading_of, lettered, with_accounts, with_barn }
 import ./brigade { Brigade }
 import ./main { play }
@@ -43,5 +43,28 @@ test "an event whose statements are all in other topics has none" with scenarios
     tab = fay.open_tab("/debriefs/{id}")
     barn.unfold_all(tab)
     expect agenda_on(tab) == "AB" and cards_on(tab) == ["BA", "CA", "CB"]
+  })
+}
+
+test "everyone sees the count of asks, and only I see mine" with scenarios, test_tabs {
+  play(() => {
+    Brigade { id, fay, ann, .. } = with_barn()
+    (tab, fays_tab) = (ann.open_tab("/debriefs/{id}"), fay.open_tab("/debriefs/{id}"))
+    tab.click("Ask to talk about E")
+    expect becomes_true(15s, () => agenda_on(fays_tab) == "EGA")
+    expect fays_tab.texts(css(".topic .badge")) == ["1 ask"]
+    expect tab.is_visible("Only you can see that you asked.")
+    expect not fays_tab.is_visible("Only you can see that you asked.")
+
+    wait(1s)
+    fays_tab.click("Ask to talk about E")
+    expect fays_tab.texts(css(".topic .badge")) == ["2 asks"]
+    for it in [copy tab, fays_tab] {
+      wait(5s)
+      it.click("Take back my ask about E")
+    }
+
+    expect becomes_true(15s, () => agenda_on(tab) == "GAE")
+    expect tab.count(css(".topic .badge")) == 0
   })
 }

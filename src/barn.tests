@@ -6,6 +6,7 @@ import ./brigade { Brigade }
 import ./event_list { Entry }
 import ./facilitating { shed_fire }
 import ./meeting
+import ./people
 
 // The events that have topics, and one that doesn't.
 pub const event_a = 1
@@ -35,6 +36,21 @@ pub fn with_barn() -> Brigade {
 // A debrief with three accounts in, which hasn't closed.
 pub fn with_accounts(listed: [Entry], said: [Str]) -> Brigade {
   brigade.with_log(listed, said.map(sequence))
+}
+
+pub fn ask(member: TestClient, id: Str, event_id: EventId, is_asking: Bool = true) {
+  member.send(Server.meeting.set_ask(id, event_id, is_asking))
+}
+
+// The topics in order, each with its count of asks, as in "E2 A1 G0".
+pub fn agenda_for(member: TestClient, id: Str) -> Text {
+  items = member.send(Server.meeting.items(id))
+  items.map(item => "{item.topic.event.label}{item.standing.ask_count}").join(" ")
+}
+
+pub fn id_of(facilitator: TestClient, name: Str) -> Text {
+  facilitator.send(Server.people.list()).first_where(person => person.name == name)?.id
+    else panic("they're on the roll")
 }
 
 pub fn agenda_on(tab: BrowserTab) -> Text { tab.texts(css(".topic > h3 .label")).join("") }

@@ -66,6 +66,7 @@ test "a draft is hidden even from its crew" with scenarios {
       ann.post_call(Server.closing.timeline_of(id)),
       ann.post_call(Server.lessons.list(id)),
       ann.post_call(Server.meeting.items(id)),
+      ann.post_call(Server.meeting.set_ask(id, 1, true)),
     ] {
       expect reply.status() == 404
     }

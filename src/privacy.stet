@@ -1,10 +1,13 @@
-// Proves that no reply shows what someone else's account says, or who has one. Nothing calls this.
+// Proves that no reply shows what someone else's account says, who has one, or who else has asked
+// for a topic. Nothing calls this.
 //
-// Each proof makes the same call on two sets of data that differ in other people's accounts. Add
-// one for each new export, or privacy.tests fails. secrets.tests also covers those that are exempt.
+// Each proof makes the same call on two sets of data that differ in other people's accounts and
+// asks. Add one for each new export, or privacy.tests fails. secrets.tests also covers those that
+// are exempt.
 import calls { Edit, Seen }
 import server/backend { Staff, Tx, User }
 import ../share/callout { Callout, LessonText, Stage }
+import ../share/events { EventId }
 import ../share/log_gaps { Gap }
 import ../share/ranks { Rank }
 import ../share/recollection { Recollection }
@@ -29,9 +32,13 @@ pub type Twins { user: User, staff: Staff, tx: Tx, first: State, second: State }
   claim look_alike(@first, @second, @user.id)
 
 // Other people's accounts may differ in any way, and may exist in just one of the two, so long as
-// each debrief has as many handed in.
+// each debrief has as many handed in. So may their asks, so long as each topic has as many.
 spec fn look_alike(first: State, second: State, viewer_id: Str) -> Bool {
-  identical(second, State { ..first, accounts: second.accounts })
+  identical(second, State { ..first, accounts: second.accounts, asks: second.asks })
+    and (every key: (Text, EventId) {
+      first.askers(key.0, key.1).size == second.askers(key.0, key.1).size
+        and first.askers(key.0, key.1).has(viewer_id) == second.askers(key.0, key.1).has(viewer_id)
+    })
     and (every id: Text {
       identical(first.accounts.row((id, viewer_id)), second.accounts.row((id, viewer_id)))
     })
@@ -261,6 +268,12 @@ pub fn remove_lesson(twins: Twins, id: Text, lesson_id: Text) -> Kept {
   claim result
 
   twins.change_alike((db, _) => lessons.remove(twins.staff, edit db, id, lesson_id))
+}
+
+pub fn set_ask(twins: Twins, id: Text, event_id: EventId, is_asking: Bool) -> Kept {
+  claim result
+
+  twins.change_alike((db, _) => meeting.set_ask(twins.user, edit db, id, event_id, is_asking))
 }
 
 pub fn set_rank(twins: Twins, member_id: Text, rank: Rank) -> Kept {

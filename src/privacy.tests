@@ -1,5 +1,5 @@
-// Any route can reach the accounts, by `db` or by `database`. So each one that the server has needs
-// a proof in privacy.stet, or else a line here that says why it has none.
+// Any route can reach the accounts and the asks, by `db` or by `database`. So each one that the
+// server has needs a proof in privacy.stet, or else a line here that says why it has none.
 import server/scenarios { served_routes }
 import ./main { play }
 

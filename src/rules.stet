@@ -87,3 +87,10 @@ pub fn is_from_crew(db: State, id: Str, author_id: Str) -> Bool {
     and debrief.stage is not :draft
     and debrief.crew.has(author_id)
 }
+
+// Everyone else's ask is as it was.
+pub fn is_own_ask(user_id: Str, was: Set<Text>?, now: Set<Text>?) -> Bool {
+  (earlier, later) = (was else Set<Text>(), now else Set<Text>())
+  earlier.all(member_id => member_id == user_id or later.has(member_id))
+    and later.all(member_id => member_id == user_id or earlier.has(member_id))
+}

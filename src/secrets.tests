@@ -5,6 +5,7 @@ import server/scenarios { Reply, TestClient }
 import server/two_worlds
 import ../share/recollection { Recollection, Sequence }
 import ./account { signed_in }
+import ./barn { event_e, with_barn }
 import ./brigade { Brigade, paged, on_scene, power_off, seen_account, water_on, with_open_debrief }
 import ./closing
 import ./crew
@@ -13,6 +14,7 @@ import ./event_list { Entry }
 import ./facilitating { shed_fire }
 import ./lessons
 import ./main { play }
+import ./meeting
 import ./people { invited }
 import ./recalling
 
@@ -34,6 +36,7 @@ fn try_other_writes(outsider: TestClient, id: Str) {
   name = outsider.send(Server.account.my_name())
   _ = outsider.send(Server.account.rename(Edit.of(name, "ann")))
   _ = outsider.post_call(Server.recalling.take_back(id))
+  try_asking(outsider, id, power_off)
   if not outsider.send(Server.account.is_facilitator()) { return try_facilitating(outsider, id) }
 
   // These times contradict some of the secret accounts, and agree with others.
@@ -56,6 +59,13 @@ fn try_other_writes(outsider: TestClient, id: Str) {
   }
 }
 
+fn try_asking(member: TestClient, id: Str, event_id: Int) {
+  for is_asking in [true, false, true] {
+    _ = member.post_call(Server.meeting.set_ask(id, event_id, is_asking))
+    _ = member.post_call(Server.meeting.items(id))
+  }
+}
+
 pub fn try_facilitating(member: TestClient, id: Str) {
   first = brigade.entries[0]
   for reply in [
@@ -75,16 +85,21 @@ fn try_lessons(facilitator: TestClient, id: Str) {
   _ = facilitator.post_call(Server.lessons.remove(id, lesson_id))
 }
 
-// While the secret's debrief is open, closing and lessons can only succeed on another one.
+// While the secret's debrief is open, closing and the meeting can only succeed on another one.
 fn close_another(facilitator: TestClient, id: Str, members: [TestClient]) {
   crew_ids = facilitator.send(Server.debriefs.one(id)).crew.map(member => member.id)
   other_id = brigade.draft(facilitator, shed_fire, brigade.entries, crew_ids)
   last = copy facilitator.send(Server.event_list.list(other_id))[4]
   facilitator.send(Server.event_list.remove(other_id, Seen.of(last)))
   brigade.open(facilitator, other_id)
-  for member in members { brigade.hand_in(member, other_id, [[power_off, water_on]]) }
+  for at, member in members {
+    sequence: Sequence = if at == 0 { [water_on, power_off] } else { [power_off, water_on] }
+    brigade.hand_in(member, other_id, [sequence])
+  }
+
   brigade.close(facilitator, other_id)
   try_lessons(facilitator, other_id)
+  try_asking(facilitator, other_id, power_off)
 }
 
 test "nobody else can tell what an account says, or who handed it in" with scenarios {
@@ -215,5 +230,20 @@ test "until closing, a member can't tell what the radio log says" with scenarios
     _ = give(ann, id, [paged, on_scene])
     try_other_writes(ann, id)
     _ = give(ann, id, [paged, on_scene])
+  })
+}
+
+test "nobody else can tell who asked for a topic" with scenarios {
+  set_time_limit(5m)
+  two_worlds.run(play, worlds => {
+    Brigade { id, fay, ann, bo, cy } = with_barn()
+    outsiders = [bo, fay, signed_in("admin")]
+    _ = worlds.secretly_either(
+      owner: ann,
+      outsiders: outsiders,
+      () => ann.post_call(Server.meeting.set_ask(id, event_e, true)),
+      () => cy.post_call(Server.meeting.set_ask(id, event_e, true)),
+    )
+    for outsider in outsiders { try_asking(outsider, id, event_e) }
   })
 }

@@ -4,6 +4,7 @@ import server/members
 import server/private_rows { Private }
 import server/saved_state
 import server/store
+import ../share/agenda { Standing }
 import ../share/callout { Callout, LessonText, Stage }
 import ../share/events { Event, EventId }
 import ../share/ranks { Rank }
@@ -36,6 +37,9 @@ pub type State {
   pub accounts: store.Table<(Text, Text), Account> = store.Table(),    // by debrief and author
   pub timelines: store.Table<Text, Timeline> = store.Table(),          // by debrief
   pub lessons: store.Table<(Text, Text), LessonText> = store.Table(),  // by debrief and id
+
+  // The ids of the members who have asked to talk about a topic, by debrief and the topic's event.
+  pub asks: store.Table<(Text, EventId), Set<Text>> = store.Table(),
 }
 
 pub State is store.Tables
@@ -51,6 +55,18 @@ pub fn State.handed_in_count(self, id: Str, debrief: Debrief) -> Int {
 // A debrief has none until it's closed.
 pub fn State.topics_of(self, id: Str) -> List<Topic> {
   @timelines.read(id, merged => topics.find(merged)) else []
+}
+
+pub fn State.has_topic(self, id: Str, event_id: EventId) -> Bool {
+  @topics_of(id).any(topic => topic.event.id == event_id)
+}
+
+pub fn State.askers(self, id: Str, event_id: EventId) -> Set<Text> {
+  @asks.get((id, event_id)) else Set<Text>()
+}
+
+pub fn State.standing(self, id: Str, event_id: EventId) -> Standing {
+  Standing { ask_count: @askers(id, event_id).size }
 }
 
 pub const database = saved_state.Database<State>.new()
@@ -75,7 +91,7 @@ pub State is saved_state.Stored {
   // nothing is saved. Each `proved require` shows that no mutation breaks one.
   fn rules(before: State, after: State, edit tx: saved_state.Tx) {
     // A new table won't compile until it's listed here. Give it a rule, or write `name: _`.
-    State { names, ranks, debriefs, accounts, timelines, lessons } = after
+    State { names, ranks, debriefs, accounts, timelines, lessons, asks } = after
 
     only_own_name = names.all_changes(before.names, (member_id, _, _) => member_id == tx.user_id)
     kept_names = tx.keeps_rule(
@@ -152,6 +168,15 @@ pub State is saved_state.Stored {
       (key, _, _) => tx.role >= Role.facilitator.rank() and timelines.has(key.0),
     )
     tx.guard_rule("only a facilitator records lessons, and only after closing", after_closing)
+
+    own_asks =
+      asks.all_changes(before.asks, (_, was, now) => rules.is_own_ask(tx.user_id, was, now))
+    kept_own_asks = tx.keeps_rule("only its member makes an ask or takes it back", own_asks)
+    proved require kept_own_asks
+
+    on_topic = asks.all_changes(before.asks, (key, _, _) => before.has_topic(key.0, key.1))
+    kept_on_topic = tx.keeps_rule("an ask is about a closed debrief's topic", on_topic)
+    proved require kept_on_topic
 
     // These rest on the invariants. Only state.tests skips their proofs.
     if not tx.skips_proof {

@@ -4,6 +4,7 @@
 import time
 import ../share/events { exactly }
 import ../share/recollection { lettered }
+import ../share/timeline { merged }
 
 fn shed_fire() -> Debrief {
   date = time.Date { year: 2027, month: 2, day: 26 }
@@ -221,6 +222,43 @@ test "only a facilitator records lessons, and only after closing" {
   expect broken_by("fay", facilitator, :closed, add_lesson) is none
   expect broken_by("fay", facilitator, :open, add_lesson) == rule
   expect broken_by("ann", Role.member.rank(), :closed, add_lesson) == rule
+}
+
+const event_a: EventId = 'a'
+const event_b: EventId = 'b'
+
+// A closed debrief whose one topic is event a's, which Ann has asked for.
+fn state_with_topic() -> State {
+  var current = state_at(:closed)
+  current.timelines.put("shed", merged("ab", ["ab", "ab", "ba"]))
+  put_asks(edit current, ["ann"])
+  current
+}
+
+fn put_asks(edit current: State, member_ids: [Text], event_id: EventId = event_a) {
+  current.asks.put(("shed", event_id), Set.of(member_ids))
+}
+
+fn broken_in_meeting(user_id: Str, role: Int = 0, make_edit: fn(edit State)) -> Text? {
+  broken_from(state_with_topic(), user_id, role, make_edit)
+}
+
+test "only its member makes an ask or takes it back" {
+  expect broken_in_meeting("ed", current => put_asks(edit current, ["ann", "ed"])) is none
+  expect broken_in_meeting("ann", current => put_asks(edit current, [])) is none
+  for broken in [
+    broken_in_meeting("ed", admin, current => put_asks(edit current, ["ann", "bo"])),
+    broken_in_meeting("ed", admin, current => put_asks(edit current, ["ed"])),
+    broken_in_meeting("ed", admin, current => current.asks.remove(("shed", event_a))),
+  ] {
+    expect broken == "only its member makes an ask or takes it back"
+  }
+}
+
+test "an ask is about a closed debrief's topic" {
+  rule = "an ask is about a closed debrief's topic"
+  expect broken_by("ann", current => put_asks(edit current, ["ann"])) == rule
+  expect broken_in_meeting("ann", current => put_asks(edit current, ["ann"], event_b)) == rule
 }
 
 test "a discarded debrief leaves no account behind" {

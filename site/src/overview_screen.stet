@@ -13,6 +13,7 @@ import ./debrief_frame { DebriefFrame }
 import ./lesson_list { LessonList }
 import ./log_time { GapWarnings }
 import ./story_view { StoryView }
+import ./topic_controls { TopicControls }
 
 view OverviewScreen(id: Text) at "/debriefs/{id}" in DebriefFrame {
   live overview = await Server.debriefs.one(id)
@@ -26,7 +27,9 @@ view OverviewScreen(id: Text) at "/debriefs/{id}" in DebriefFrame {
     </p>
     :open => <Collecting overview={@overview}/>
     :closed => if @merged is some(merged) {
-      <StoryView merged={merged} items={@items} date={@overview.summary.callout.date}/>
+      <StoryView merged={merged} items={@items} date={@overview.summary.callout.date}>
+        view topic_end(item) { <TopicControls id={id} item={item}/> }
+      </StoryView>
       <LessonList id={id} noted={@noted} may_edit={@overview.may_facilitate}/>
     }
   }

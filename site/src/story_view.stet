@@ -7,7 +7,8 @@ import ../../share/timeline { Timeline }
 import ./timeline_view { TimelineView }
 import ./topic_card { TopicCard }
 
-pub view StoryView(merged: Timeline, items: List<Item>, date: time.Date) {
+// `topic_end` is drawn at the end of each topic.
+pub view StoryView(merged: Timeline, items: List<Item>, date: time.Date, topic_end: view(Item) = view(_) {}) {
   live story = Story(merged)
   var picked: Int? = none
   var traced: Dispute? = none
@@ -39,7 +40,7 @@ pub view StoryView(merged: Timeline, items: List<Item>, date: time.Date) {
     <div class="stack">
       <hgroup>
         <h2>"The agenda"</h2>
-        <p>"These are the moments where memories differ. Rejected doesn't mean wrong."</p>
+        <p>"These are the moments where memories differ. Rejected doesn't mean wrong. Asking to talk moves one up, and nobody is shown who asked."</p>
       </hgroup>
       if @picked is some(number) {
         <p class="row" role="status">
@@ -59,7 +60,9 @@ pub view StoryView(merged: Timeline, items: List<Item>, date: time.Date) {
           date={date}
           picked={@picked}
           traced={edit @traced}
-        />
+        >
+          topic_end(item)
+        </TopicCard>
       }
     </div>
   </div>

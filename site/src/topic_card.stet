@@ -13,6 +13,7 @@ pub view TopicCard(
   date: time.Date,
   picked: Int?,
   edit traced: Dispute?,
+  children: view(),
 ) {
   var is_unfolded = false
   live event_id = item.topic.event.id
@@ -29,6 +30,9 @@ pub view TopicCard(
       <button class="plain" aria-expanded={@is_unfolded} on.click={@is_unfolded = not @is_unfolded}>
         <Pin stop={disputes[0].ends_from(@event_id).0}/>
         <span class="label">{item.topic.event.label}</span>
+        if item.standing.ask_count > 0 {
+          <span class="badge primary">{item.standing.ask_count.with_noun("ask", "asks")}</span>
+        }
         <Icon name={if @is_unfolded { icons.chevron_up } else { icons.chevron_down }}/>
       </button>
     </h3>
@@ -55,6 +59,7 @@ pub view TopicCard(
         on.blur={@traced = none}
       />
     }
+    children()
   </div>
 }
 
