@@ -1,6 +1,8 @@
 // "The barn" is the debrief that most scenes about the agenda use.
+import calls { Seen }
 import test_tabs { BrowserTab, css }
 import server/scenarios { TestClient }
+import ../share/agenda { Finding, Outcome, Standing }
 import ../share/events { EventId }
 import ./brigade { Brigade }
 import ./event_list { Entry }
@@ -22,10 +24,10 @@ fn sequence(letters: Str) -> List<EventId> { letters.bytes.map(letter => Int(let
 
 pub fn with_barn() -> Brigade {
   Brigade { id, fay, ann, bo, cy } = brigade.with_draft(shed_fire, lettered("ABCDEFGH"))
-  (di, ed) = (brigade.latecomer(fay, id, "di"), brigade.latecomer(fay, id, "ed"))
+  (di, hal) = (brigade.latecomer(fay, id, "di"), brigade.latecomer(fay, id, "hal"))
   brigade.open(fay, id)
   said: [Str] = ["ABCDEFGH", "ABCDEFHG", "ABCDEFHG", "AEBCDFGH", "BACDFGH"]
-  for at, member in [copy ann, copy bo, copy cy, di, ed] {
+  for at, member in [copy ann, copy bo, copy cy, di, hal] {
     brigade.hand_in(member, id, [sequence(said[at])])
   }
 
@@ -40,6 +42,19 @@ pub fn with_accounts(listed: [Entry], said: [Str]) -> Brigade {
 
 pub fn ask(member: TestClient, id: Str, event_id: EventId, is_asking: Bool = true) {
   member.send(Server.meeting.set_ask(id, event_id, is_asking))
+}
+
+pub fn seen(member: TestClient, id: Str, event_id: EventId) -> Seen<Standing> {
+  items = member.send(Server.meeting.items(id))
+  Seen.of(items.first_where(item => item.topic.event.id == event_id)?.standing else Standing {})
+}
+
+pub fn conclude(member: TestClient, id: Str, event_id: EventId, outcome: Outcome) {
+  member.send(Server.meeting.save_finding(id, event_id, seen(member, id, event_id), Finding { outcome }))
+}
+
+pub fn remove_finding(member: TestClient, id: Str, event_id: EventId) {
+  member.send(Server.meeting.remove_finding(id, event_id, seen(member, id, event_id)))
 }
 
 // The topics in order, each with its count of asks, as in "E2 A1 G0".

@@ -6,6 +6,7 @@
 // are exempt.
 import calls { Edit, Seen }
 import server/backend { Staff, Tx, User }
+import ../share/agenda { Finding, Standing }
 import ../share/callout { Callout, LessonText, Stage }
 import ../share/events { EventId }
 import ../share/log_gaps { Gap }
@@ -274,6 +275,26 @@ pub fn set_ask(twins: Twins, id: Text, event_id: EventId, is_asking: Bool) -> Ke
   claim result
 
   twins.change_alike((db, _) => meeting.set_ask(twins.user, edit db, id, event_id, is_asking))
+}
+
+pub fn save_finding(
+  twins: Twins,
+  id: Text,
+  event_id: EventId,
+  seen: Seen<Standing>,
+  finding: Finding,
+) -> Kept {
+  claim result
+
+  twins.change_alike(
+    (db, _) => meeting.save_finding(twins.staff, edit db, id, event_id, seen, finding)
+  )
+}
+
+pub fn remove_finding(twins: Twins, id: Text, event_id: EventId, seen: Seen<Standing>) -> Kept {
+  claim result
+
+  twins.change_alike((db, _) => meeting.remove_finding(twins.staff, edit db, id, event_id, seen))
 }
 
 pub fn set_rank(twins: Twins, member_id: Text, rank: Rank) -> Kept {

@@ -3,9 +3,10 @@
 import calls { Edit, Seen }
 import server/scenarios { Reply, TestClient }
 import server/two_worlds
+import ../share/agenda { Finding, Standing }
 import ../share/recollection { Recollection, Sequence }
 import ./account { signed_in }
-import ./barn { event_e, with_barn }
+import ./barn { event_e, event_g, with_barn }
 import ./brigade { Brigade, paged, on_scene, power_off, seen_account, water_on, with_open_debrief }
 import ./closing
 import ./crew
@@ -53,6 +54,7 @@ fn try_other_writes(outsider: TestClient, id: Str) {
   }
 
   try_lessons(outsider, id)
+  try_findings(outsider, id, power_off)
   outsider.send(Server.people.invite("Ed", "ed@example.com", :member))
   for person in outsider.send(Server.people.list()).filter(it => it.name == "Ed") {
     outsider.send(Server.people.withdraw(person.id))
@@ -66,14 +68,27 @@ fn try_asking(member: TestClient, id: Str, event_id: Int) {
   }
 }
 
+fn try_findings(facilitator: TestClient, id: Str, event_id: Int) {
+  finding = Finding { outcome: :unsure }
+  for shown in [Seen.of(Standing {}), barn.seen(facilitator, id, event_id)] {
+    _ = facilitator.post_call(Server.meeting.save_finding(id, event_id, shown, finding))
+  }
+
+  _ = facilitator.post_call(Server.meeting.remove_finding(id, event_id, Seen.of(Standing {
+    finding,
+  })))
+}
+
 pub fn try_facilitating(member: TestClient, id: Str) {
-  first = brigade.entries[0]
+  (first, blank) = (brigade.entries[0], Seen.of(Standing {}))
   for reply in [
     member.post_call(Server.event_list.add(id, first)),
     member.post_call(Server.event_list.update(id, paged, Edit.of(first, first))),
     member.post_call(Server.closing.close(id, Seen.of(3))),
     member.post_call(Server.lessons.add(id, "Power off first")),
     member.post_call(Server.lessons.remove(id, "none")),
+    member.post_call(Server.meeting.save_finding(id, paged, blank, Finding { outcome: :stands })),
+    member.post_call(Server.meeting.remove_finding(id, paged, blank)),
   ] {
     expect reply.status() == 403
   }
@@ -100,6 +115,7 @@ fn close_another(facilitator: TestClient, id: Str, members: [TestClient]) {
   brigade.close(facilitator, other_id)
   try_lessons(facilitator, other_id)
   try_asking(facilitator, other_id, power_off)
+  try_findings(facilitator, other_id, power_off)
 }
 
 test "nobody else can tell what an account says, or who handed it in" with scenarios {
@@ -233,17 +249,25 @@ test "until closing, a member can't tell what the radio log says" with scenarios
   })
 }
 
+// A finding then clears one of them, and the other is still there when the scene ends.
+fn ask_for_two(member: TestClient, id: Str) -> Reply {
+  barn.ask(member, id, event_g)
+  member.post_call(Server.meeting.set_ask(id, event_e, true))
+}
+
 test "nobody else can tell who asked for a topic" with scenarios {
   set_time_limit(5m)
   two_worlds.run(play, worlds => {
     Brigade { id, fay, ann, bo, cy } = with_barn()
-    outsiders = [bo, fay, signed_in("admin")]
+    outsiders = [bo, copy fay, signed_in("admin")]
     _ = worlds.secretly_either(
       owner: ann,
       outsiders: outsiders,
-      () => ann.post_call(Server.meeting.set_ask(id, event_e, true)),
-      () => cy.post_call(Server.meeting.set_ask(id, event_e, true)),
+      () => ask_for_two(ann, id),
+      () => ask_for_two(cy, id),
     )
     for outsider in outsiders { try_asking(outsider, id, event_e) }
+    for outsider in [copy outsiders[0], copy outsiders[2]] { try_other_writes(outsider, id) }
+    try_findings(fay, id, event_g)
   })
 }

@@ -4,7 +4,7 @@ import server/members
 import server/private_rows { Private }
 import server/saved_state
 import server/store
-import ../share/agenda { Standing }
+import ../share/agenda { Finding, Standing }
 import ../share/callout { Callout, LessonText, Stage }
 import ../share/events { Event, EventId }
 import ../share/ranks { Rank }
@@ -38,8 +38,9 @@ pub type State {
   pub timelines: store.Table<Text, Timeline> = store.Table(),          // by debrief
   pub lessons: store.Table<(Text, Text), LessonText> = store.Table(),  // by debrief and id
 
-  // The ids of the members who have asked to talk about a topic, by debrief and the topic's event.
+  // These go by debrief and the topic's event. `asks` has the ids of the members who have asked.
   pub asks: store.Table<(Text, EventId), Set<Text>> = store.Table(),
+  pub findings: store.Table<(Text, EventId), Finding> = store.Table(),
 }
 
 pub State is store.Tables
@@ -66,7 +67,7 @@ pub fn State.askers(self, id: Str, event_id: EventId) -> Set<Text> {
 }
 
 pub fn State.standing(self, id: Str, event_id: EventId) -> Standing {
-  Standing { ask_count: @askers(id, event_id).size }
+  Standing { finding: @findings.get((id, event_id)), ask_count: @askers(id, event_id).size }
 }
 
 pub const database = saved_state.Database<State>.new()
@@ -91,7 +92,7 @@ pub State is saved_state.Stored {
   // nothing is saved. Each `proved require` shows that no mutation breaks one.
   fn rules(before: State, after: State, edit tx: saved_state.Tx) {
     // A new table won't compile until it's listed here. Give it a rule, or write `name: _`.
-    State { names, ranks, debriefs, accounts, timelines, lessons, asks } = after
+    State { names, ranks, debriefs, accounts, timelines, lessons, asks, findings } = after
 
     only_own_name = names.all_changes(before.names, (member_id, _, _) => member_id == tx.user_id)
     kept_names = tx.keeps_rule(
@@ -169,13 +170,25 @@ pub State is saved_state.Stored {
     )
     tx.guard_rule("only a facilitator records lessons, and only after closing", after_closing)
 
-    own_asks =
-      asks.all_changes(before.asks, (_, was, now) => rules.is_own_ask(tx.user_id, was, now))
-    kept_own_asks = tx.keeps_rule("only its member makes an ask or takes it back", own_asks)
+    own_asks = asks.all_changes(before.asks, (key, was, now) => {
+      rules.is_own_ask(tx.user_id, was, now)
+        or (now is none and tx.role >= Role.facilitator.rank() and findings.has(key))
+    })
+
+    kept_own_asks =
+      tx.keeps_rule("only its member changes an ask, unless a finding clears it", own_asks)
     proved require kept_own_asks
 
+    same_findings = findings.all_changes(before.findings, (_, _, _) => false)
+    kept_findings = tx.keeps_rule(
+      "only a facilitator records a finding",
+      same_findings or tx.role >= Role.facilitator.rank(),
+    )
+    proved require kept_findings
+
     on_topic = asks.all_changes(before.asks, (key, _, _) => before.has_topic(key.0, key.1))
-    kept_on_topic = tx.keeps_rule("an ask is about a closed debrief's topic", on_topic)
+      and findings.all_changes(before.findings, (key, _, _) => before.has_topic(key.0, key.1))
+    kept_on_topic = tx.keeps_rule("an ask or a finding is about a closed debrief's topic", on_topic)
     proved require kept_on_topic
 
     // These rest on the invariants. Only state.tests skips their proofs.

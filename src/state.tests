@@ -243,7 +243,7 @@ fn broken_in_meeting(user_id: Str, role: Int = 0, make_edit: fn(edit State)) -> 
   broken_from(state_with_topic(), user_id, role, make_edit)
 }
 
-test "only its member makes an ask or takes it back" {
+test "only its member changes an ask, unless a finding clears it" {
   expect broken_in_meeting("ed", current => put_asks(edit current, ["ann", "ed"])) is none
   expect broken_in_meeting("ann", current => put_asks(edit current, [])) is none
   for broken in [
@@ -251,14 +251,34 @@ test "only its member makes an ask or takes it back" {
     broken_in_meeting("ed", admin, current => put_asks(edit current, ["ed"])),
     broken_in_meeting("ed", admin, current => current.asks.remove(("shed", event_a))),
   ] {
-    expect broken == "only its member makes an ask or takes it back"
+    expect broken == "only its member changes an ask, unless a finding clears it"
   }
 }
 
-test "an ask is about a closed debrief's topic" {
-  rule = "an ask is about a closed debrief's topic"
+test "an ask or a finding is about a closed debrief's topic" {
+  rule = "an ask or a finding is about a closed debrief's topic"
   expect broken_by("ann", current => put_asks(edit current, ["ann"])) == rule
   expect broken_in_meeting("ann", current => put_asks(edit current, ["ann"], event_b)) == rule
+  expect broken_by("fay", facilitator, current => put_finding(edit current)) == rule
+  expect broken_in_meeting("fay", facilitator, current => put_finding(edit current, event_b))
+    == rule
+}
+
+fn put_finding(edit current: State, event_id: EventId = event_a) {
+  current.findings.put(("shed", event_id), Finding { outcome: :stands })
+}
+
+test "only a facilitator records a finding, or clears asks by one" {
+  expect broken_in_meeting("bo", current => put_finding(edit current))
+    == "only a facilitator records a finding"
+  role = each(0, facilitator)
+  broken = broken_in_meeting("bo", role, current => {
+    put_finding(edit current)
+    current.asks.remove(("shed", event_a))
+  })
+
+  rule: Text = "only its member changes an ask, unless a finding clears it"
+  expect broken == if role == facilitator { none } else { some(rule) }
 }
 
 test "a discarded debrief leaves no account behind" {

@@ -3,6 +3,8 @@ import calls { Edit, Seen }
 import tasks
 import test_tabs { css }
 import server/scenarios { becomes_true, kill, start, wait }
+import ../share/agenda { Finding, Standing }
+import ./barn { event_e, with_barn }
 import ./brigade { Brigade, paged, seen_account, water_on, with_open_debrief, with_three_accounts }
 import ./closing { timeline_for }
 import ./crew
@@ -10,6 +12,7 @@ import ./debriefs
 import ./event_list { Entry }
 import ./facilitating
 import ./main { play }
+import ./meeting
 import ./people { invited }
 import ./recalling
 
@@ -130,5 +133,26 @@ test "a member is told if the debrief that they're working on is discarded"
     tab = ann.open_tab("/debriefs/{id}/account")
     fay.send(Server.facilitating.discard(id, Seen.of(:open)))
     expect becomes_true(15s, () => tab.has_text(css("h1"), "It may have been discarded."))
+  })
+}
+
+test "no ask is lost to a finding that races it, and at most one finding wins" with scenarios {
+  set_time_limit(2m)
+  play(() => {
+    Brigade { id, fay, ann, bo, .. } = with_barn()
+    ((gus, _), blank) = (invited("gus", :facilitator), barn.seen(fay, id, event_e))
+    findings = [Finding { outcome: :stands }, Finding { outcome: :unsure }]
+    racers = [
+      (copy fay, Server.meeting.save_finding(id, event_e, blank, findings[0])),
+      (gus, Server.meeting.save_finding(id, event_e, blank, findings[1])),
+      (ann, Server.meeting.set_ask(id, event_e, true)),
+      (bo, Server.meeting.set_ask(id, event_e, true)),
+    ]
+    simulate(only: [], () => {
+      won = tasks.map_index(4, at => racers[at].0.post_call(racers[at].1).status() == 200)
+      expect won[2] and won[3] and not (won[0] and won[1])
+      finding = won[..2].find(true).map(at => findings[at])
+      expect barn.seen(fay, id, event_e).value == Standing { finding, ask_count: 2 }
+    })
   })
 }
