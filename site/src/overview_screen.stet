@@ -28,7 +28,7 @@ view OverviewScreen(id: Text) at "/debriefs/{id}" in DebriefFrame {
     :open => <Collecting overview={@overview}/>
     :closed => if @merged is some(merged) {
       <StoryView merged={merged} items={@items} date={@overview.summary.callout.date}>
-        view topic_end(item) { <TopicControls id={id} item={item}/> }
+        view topic_end(item) { <TopicControls id={id} item={item} may_facilitate={@overview.may_facilitate}/> }
       </StoryView>
       <LessonList id={id} noted={@noted} may_edit={@overview.may_facilitate}/>
     }

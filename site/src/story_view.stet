@@ -24,6 +24,7 @@ pub view StoryView(merged: Timeline, items: List<Item>, date: time.Date, topic_e
       <TimelineView
         stops={@story.stops}
         disputes={@shown}
+        items={items}
         traced={@traced}
         date={date}
         picked={edit @picked}

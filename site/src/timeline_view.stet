@@ -1,5 +1,6 @@
 // The merged order as a line of events, with an arc for each rejected statement.
 import time
+import ../../share/agenda { Item }
 import ../../share/events { Event, clock_of, day_of }
 import ../../share/story { Dispute, Evidence, Stop }
 import ./log_time { LoggedAt }
@@ -7,6 +8,7 @@ import ./log_time { LoggedAt }
 pub view TimelineView(
   stops: List<Stop>,
   disputes: List<Dispute>,
+  items: List<Item>,
   traced: Dispute?,
   date: time.Date,
   edit picked: Int?,
@@ -32,6 +34,10 @@ pub view TimelineView(
           </button>
           if stop.lowest < stop.highest {
             <span class="badge">{stop.leeway()}</span>
+          }
+          if items.first_where(item => item.topic.event.id == stop.event.id)?.standing.finding is some(finding)
+              and finding.outcome.is_doubt {
+            <span class="badge warning doubt">{finding.outcome.label}</span>
           }
           if stop.onward is some(evidence) { <Step evidence={evidence}/> }
         </div>

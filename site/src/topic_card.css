@@ -7,3 +7,6 @@ h3 :global(svg) { flex: none; color: var(--muted-foreground) }
 .others { display: flex; flex-wrap: wrap; align-items: center; gap: 0.3rem 0.8rem; max-width: none; margin: 0 }
 .other { display: inline-flex; align-items: center; gap: 0.35rem }
 .other :global(.pin) { width: 1.4rem; height: 1.4rem; border-width: 1px; font-size: 0.75rem }
+
+.finding { padding: 0.6rem 0.9rem; border-radius: var(--radius); background: var(--navy-wash); break-inside: avoid }
+.finding p { margin: 0.2rem 0 0; white-space: pre-wrap }

@@ -30,6 +30,8 @@ pub view TopicCard(
       <button class="plain" aria-expanded={@is_unfolded} on.click={@is_unfolded = not @is_unfolded}>
         <Pin stop={disputes[0].ends_from(@event_id).0}/>
         <span class="label">{item.topic.event.label}</span>
+        if item.standing.is_talked_through() { <span class="badge success">"Talked through"</span> }
+        if item.standing.is_raised_again() { <span class="badge warning">"Raised again"</span> }
         if item.standing.ask_count > 0 {
           <span class="badge primary">{item.standing.ask_count.with_noun("ask", "asks")}</span>
         }
@@ -58,6 +60,12 @@ pub view TopicCard(
         on.focus={@traced = dispute}
         on.blur={@traced = none}
       />
+    }
+    if item.standing.finding is some(finding) {
+      <div class="finding">
+        <strong>{finding.outcome.label}</strong>
+        if not finding.note.is_blank() { <p class="label">{finding.note}</p> }
+      </div>
     }
     children()
   </div>
