@@ -32,6 +32,18 @@ pub data Standing { finding: Finding? = none, ask_count: Int = 0 }
 pub fn Standing.is_talked_through(self) -> Bool { @finding is not none and @ask_count == 0 }
 pub fn Standing.is_raised_again(self) -> Bool { @finding is not none and @ask_count > 0 }
 
+// How far a meeting has got.
+pub data Headway { talked_through: Int, topic_count: Int }
+
+pub fn Headway.new(standings: [Standing]) -> Headway {
+  Headway { talked_through: standings.count(it => it.is_talked_through()), topic_count: standings.size }
+}
+
+pub fn Headway.label(self) -> Text {
+  if @topic_count == 0 { return "Nothing to talk through" }
+  "{@talked_through} of {@topic_count} talked through"
+}
+
 // `has_asked` is about the member who is looking.
 pub data Item { topic: Topic, standing: Standing = Standing {}, has_asked: Bool = false }
 

@@ -1,7 +1,9 @@
 // Reading a closed debrief's agenda. The answers were worked out by hand.
 import test_tabs { css }
-import server/scenarios { becomes_true, wait }
-import ./barn { agenda_on, cards_on, heading_of, lettered, with_accounts, with_barn }
+import server/scenarios { TestClient, becomes_true, wait }
+import ./barn {
+  agenda_on, ask, cards_on, conclude, event_g, heading_of, lettered, with_accounts, with_barn,
+}
 import ./brigade { Brigade }
 import ./main { play }
 
@@ -66,5 +68,33 @@ test "everyone sees the count of asks, and only I see mine" with scenarios, test
 
     expect becomes_true(15s, () => agenda_on(tab) == "GAE")
     expect tab.count(css(".topic .badge")) == 0
+  })
+}
+
+fn expect_headway(member: TestClient, id: Str, expected: Str) {
+  expect member.open_tab("/debriefs/{id}").texts(css(".headway")) == [expected]
+  expect member.open_tab("/").texts(css("td")).last() == expected
+}
+
+test "a debrief and its row say how many topics are talked through" with scenarios, test_tabs {
+  play(() => {
+    Brigade { id, fay, cy, .. } = with_barn()
+    expect_headway(cy, id, "0 of 3 talked through")
+    conclude(fay, id, event_g, :stands)
+    expect_headway(cy, id, "1 of 3 talked through")
+    ask(cy, id, event_g)
+    expect_headway(cy, id, "0 of 3 talked through")
+    conclude(fay, id, event_g, :stands)
+    expect_headway(cy, id, "1 of 3 talked through")
+  })
+}
+
+test "there's nothing to talk through if all agree, which isn't said before closing"
+    with scenarios, test_tabs {
+  play(() => {
+    Brigade { id, fay, .. } = with_accounts(lettered("ABC"), ["ABC", "ABC", "ABC"])
+    expect not fay.open_tab("/").screen().contains("talk")
+    brigade.close(fay, id)
+    expect_headway(fay, id, "Nothing to talk through")
   })
 }

@@ -1,5 +1,6 @@
 // The brigade's debriefs, as any member may see them.
 import server/backend { User }
+import ../share/agenda { Headway }
 import ../share/callout { Callout, Stage }
 import ./access
 import ./crew { Member }
@@ -8,7 +9,7 @@ import ./state { Debrief, State }
 // The asking member's own part in a debrief.
 pub type Part = not_on_crew | not_handed_in | handed_in
 
-// This says how many accounts are in, but not whose.
+// This says how many accounts are in, but not whose. `headway` is none until the debrief is closed.
 pub data Summary {
   key id: Text,
   callout: Callout,
@@ -16,6 +17,7 @@ pub data Summary {
   crew_size: Int,
   account_count: Int,
   own_part: Part,
+  headway: Headway?,
 }
 
 fn summarize(db: State, user: User, id: Str, debrief: Debrief) -> Summary {
@@ -26,7 +28,12 @@ fn summarize(db: State, user: User, id: Str, debrief: Debrief) -> Summary {
     crew_size: debrief.crew.size,
     account_count: db.handed_in_count(id, debrief),
     own_part: part_for(access.is_on_crew(user, debrief), db.has_handed_in(id, user.id)),
+    headway: if debrief.stage is :closed { headway_in(db, id) } else { none },
   }
+}
+
+fn headway_in(db: State, id: Str) -> Headway {
+  Headway(db.topics_of(id).map(topic => db.standing(id, topic.event.id)))
 }
 
 table part_for(is_on_crew: Bool, has_handed_in: Bool) -> Part {

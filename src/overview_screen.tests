@@ -18,7 +18,7 @@ test "the first screen reminds just those who still owe an account" with scenari
     brigade.hand_in(ann, id, [[paged, water_on]])
     for member in [fay, ann] { expect member.open_tab("/").count(css(".reminder")) == 0 }
     tab = bo.open_tab("/")
-    expect tab.texts(css("td")) == ["Shed fire", "Feb 26, 2027", "Mill Road", "Open", "1 of 3"]
+    expect tab.texts(css("td")) == ["Shed fire", "Feb 26, 2027", "Mill Road", "Open", "1 of 3", ""]
     expect tab.texts(css(".reminder .handed-in")) == ["1 of 3 handed in"]
     expect ["value", "max"].filter_map(name => tab.attribute(css("progress"), name)) == ["1", "3"]
     tab.click("Give your account")

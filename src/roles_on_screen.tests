@@ -62,7 +62,8 @@ test "only a facilitator is offered a facilitator's controls" with scenarios, te
     fay.send(Server.lessons.add(id, "Do a lap"))
     for (member, is_offered) in [(fay, true), (ann, false), (invited("di").0, false)] {
       tab = member.open_tab("/")
-      expect tab.texts(css("td")) == ["Shed fire", "Feb 26, 2027", "Mill Road", "Closed", "3 of 3"]
+      expect tab.texts(css("td"))
+        == ["Shed fire", "Feb 26, 2027", "Mill Road", "Closed", "3 of 3", "0 of 2 talked through"]
       expect tab.is_visible("New debrief") == is_offered
       expect tab.texts(css("nav a")).has("Brigade") == is_offered
       tab.click("Shed fire")

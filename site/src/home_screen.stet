@@ -61,6 +61,7 @@ data Row {
   stage: Stage,
   account_count: Int,
   crew_size: Int,
+  agenda: Text,
 }
 
 Row is fields.Fields
@@ -75,6 +76,7 @@ fn Row.new(summary: Summary) -> Row {
     stage,
     account_count,
     crew_size,
+    agenda: summary.headway.map(it => it.label()) else "",
   }
 }
 
@@ -89,6 +91,7 @@ view DebriefTable(summaries: List<Summary>) {
     data_table.column("place", "Place", cell_class: "wrap"),
     data_table.column("stage", "Stage", filter: true),
     data_table.column("account_count", "Accounts"),
+    data_table.column("agenda", "Agenda", sortable: false),
   ]
   live table = data_table.table(
     summaries.map(summary => Row(summary)),

@@ -11,3 +11,5 @@
 @media (width >= 40rem) {
   .stats { display: grid; grid-template-columns: repeat(4, 1fr) }
 }
+
+.headway { margin-inline-start: 0.4rem; vertical-align: middle }

@@ -1,7 +1,7 @@
 // A closed debrief's timeline, beside its agenda, which has the statements that were rejected.
 import icons { Icon }
 import time
-import ../../share/agenda { Item }
+import ../../share/agenda { Headway, Item }
 import ../../share/story { Dispute, Story }
 import ../../share/timeline { Timeline }
 import ./timeline_view { TimelineView }
@@ -40,7 +40,7 @@ pub view StoryView(merged: Timeline, items: List<Item>, date: time.Date, topic_e
     </div>
     <div class="stack">
       <hgroup>
-        <h2>"The agenda"</h2>
+        <h2>"The agenda " <span class="badge headway">{Headway(items.map(item => item.standing)).label()}</span></h2>
         <p>"These are the moments where memories differ. Rejected doesn't mean wrong. Asking to talk moves one up, and nobody is shown who asked."</p>
       </hgroup>
       if @picked is some(number) {
