@@ -1,8 +1,10 @@
 import test_tabs { css }
-import server/scenarios
+import server/scenarios { kill, start }
+import ./barn { ask, conclude, event_a, event_e, event_g, with_barn }
 import ./brigade { Brigade, with_three_accounts }
 import ./facilitating { shed_fire }
 import ./main { play }
+import ./meeting
 
 test "a facilitator notes lessons after closing, and members read them" with scenarios, test_tabs {
   play(() => {
@@ -25,5 +27,33 @@ test "a facilitator notes lessons after closing, and members read them" with sce
 
     other_id = fay.send(Server.facilitating.create(shed_fire))
     expect fay.send(Server.lessons.list(other_id)).is_empty()
+  })
+}
+
+test "a tied lesson shows with its topic, and outlasts the finding and a restart"
+    with scenarios, test_tabs {
+  play(() => {
+    Brigade { id, fay, ann, .. } = with_barn()
+    conclude(fay, id, event_e, :unsure)
+    conclude(fay, id, event_g, :stands)
+    ask(ann, id, event_a)
+    tab = fay.open_tab("/debriefs/{id}")
+    expect tab.texts(css("select option")) == ["No topic", "A", "E", "G"]
+    tab.type("New lesson", "Call it on the radio")
+    tab.type("Topic of the new lesson", "E")
+    tab.click("Add lesson")
+    tab.type("New lesson", "Do a lap first")
+    tab.click("Add lesson")
+    barn.remove_finding(fay, id, event_e)
+
+    items = ann.send(Server.meeting.items(id))
+    kill()
+    start([])
+    expect ann.send(Server.meeting.items(id)) == items
+    anns_tab = ann.open_tab("/debriefs/{id}")
+    expect anns_tab.texts(css(".topic > h3 .label, .topic .badge, .finding, .tied-lesson"))
+      == ["A", "1 ask", "E", "Call it on the radio", "G", "Talked through", "The timeline stands"]
+    expect anns_tab.texts(css(".lessons span, .lessons small"))
+      == ["Call it on the radio", "Topic: E", "Do a lap first"]
   })
 }

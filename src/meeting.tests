@@ -10,6 +10,7 @@ import ./event_list { Entry }
 import ./main { play }
 import ./people { invited }
 import ./closing
+import ./lessons
 
 test "each member's ask counts once, whatever their rank, and even once they're disabled"
     with scenarios {
@@ -41,6 +42,8 @@ test "only an event that has a topic can be taken up, and only after closing" wi
     too_soon = "There's nothing to talk through until the debrief has closed."
     expect agenda_for(fay, id) == ""
     for event_id in 0..5 {
+      expect fay.send(Server.lessons.add(id, "Do a lap", event_id: event_id)) fails e
+        and e.message.contains("Lessons wait")
       expect ask(ann, id, event_id) fails e and e.message == too_soon
       expect barn.remove_finding(fay, id, event_id) fails e and e.message == too_soon
       for outcome in Outcome.all {
@@ -50,6 +53,8 @@ test "only an event that has a topic can be taken up, and only after closing" wi
 
     brigade.close(fay, id)
     for event_id in [event_c, 99] {
+      expect fay.send(Server.lessons.add(id, "Do a lap", event_id: event_id)) fails e
+        and e.message == "That event has no topic."
       expect ask(ann, id, event_id) fails e and e.message == "That event has no topic."
       expect conclude(fay, id, event_id, :stands) fails e
         and e.message == "That event has no topic."

@@ -259,10 +259,12 @@ pub fn remove_from_crew(twins: Twins, id: Text, member_id: Text) -> Kept {
   twins.change_alike((db, _) => crew.remove(twins.staff, edit db, id, member_id))
 }
 
-pub fn add_lesson(twins: Twins, id: Text, text: LessonText) -> Kept {
+pub fn add_lesson(twins: Twins, id: Text, text: LessonText, event_id: EventId?) -> Kept {
   claim result
 
-  twins.change_alike((db, tx) => lessons.add(twins.staff, edit db, edit tx, id, text))
+  twins.change_alike(
+    (db, tx) => lessons.add(twins.staff, edit db, edit tx, id, text, event_id: event_id)
+  )
 }
 
 pub fn remove_lesson(twins: Twins, id: Text, lesson_id: Text) -> Kept {

@@ -96,6 +96,7 @@ pub fn try_facilitating(member: TestClient, id: Str) {
 
 fn try_lessons(facilitator: TestClient, id: Str) {
   _ = facilitator.post_call(Server.lessons.add(id, "Power off first"))
+  _ = facilitator.post_call(Server.lessons.add(id, "Call it on the radio", event_id: power_off))
   lesson_id = facilitator.send(Server.lessons.list(id)).first()?.id else "none"
   _ = facilitator.post_call(Server.lessons.remove(id, lesson_id))
 }

@@ -29,14 +29,23 @@ pub data Debrief {
 // A member's account of a callout. It counts only once it's handed in.
 pub data Account { recollection: Private<Recollection>, is_handed_in: Bool }
 
+// A lesson may be tied to a topic of its debrief, by that topic's event.
+pub data SavedLesson { text: LessonText, event_id: EventId? = none }
+
+pub SavedLesson is store.Row {
+  version = 2
+
+  fn upgrade(take old: LessonText) -> SavedLesson { SavedLesson { text: old } }
+}
+
 pub type State {
   // By user id. Show these to others, and not email addresses.
   pub names: store.Table<Text, UserName> = store.Table(),
-  pub ranks: store.Table<Text, Rank> = store.Table(),                  // by user id
-  pub debriefs: store.Table<Text, Debrief> = store.Table(),            // by id
-  pub accounts: store.Table<(Text, Text), Account> = store.Table(),    // by debrief and author
-  pub timelines: store.Table<Text, Timeline> = store.Table(),          // by debrief
-  pub lessons: store.Table<(Text, Text), LessonText> = store.Table(),  // by debrief and id
+  pub ranks: store.Table<Text, Rank> = store.Table(),                   // by user id
+  pub debriefs: store.Table<Text, Debrief> = store.Table(),             // by id
+  pub accounts: store.Table<(Text, Text), Account> = store.Table(),     // by debrief and author
+  pub timelines: store.Table<Text, Timeline> = store.Table(),           // by debrief
+  pub lessons: store.Table<(Text, Text), SavedLesson> = store.Table(),  // by debrief and id
 
   // These go by debrief and the topic's event. `asks` has the ids of the members who have asked.
   pub asks: store.Table<(Text, EventId), Set<Text>> = store.Table(),
@@ -188,7 +197,14 @@ pub State is saved_state.Stored {
 
     on_topic = asks.all_changes(before.asks, (key, _, _) => before.has_topic(key.0, key.1))
       and findings.all_changes(before.findings, (key, _, _) => before.has_topic(key.0, key.1))
-    kept_on_topic = tx.keeps_rule("an ask or a finding is about a closed debrief's topic", on_topic)
+      and lessons.all_changes(
+        before.lessons,
+        (key, _, now) => now?.event_id is not some(event_id) or before.has_topic(key.0, event_id),
+      )
+    kept_on_topic = tx.keeps_rule(
+      "an ask, a finding or a tied lesson is about a closed debrief's topic",
+      on_topic,
+    )
     proved require kept_on_topic
 
     // These rest on the invariants. Only state.tests skips their proofs.

@@ -215,7 +215,9 @@ test "a closed debrief, its accounts and its timeline never change" {
   expect broken_by("di", admin, :closed, current => put_timeline(edit current, 4)) == rule
 }
 
-fn add_lesson(edit current: State) { current.lessons.put(("shed", "1"), "Check the power.") }
+fn add_lesson(edit current: State) {
+  current.lessons.put(("shed", "1"), SavedLesson { text: "Check the power." })
+}
 
 test "only a facilitator records lessons, and only after closing" {
   rule = "only a facilitator records lessons, and only after closing"
@@ -255,13 +257,19 @@ test "only its member changes an ask, unless a finding clears it" {
   }
 }
 
-test "an ask or a finding is about a closed debrief's topic" {
-  rule = "an ask or a finding is about a closed debrief's topic"
+test "an ask, a finding or a tied lesson is about a closed debrief's topic" {
+  rule = "an ask, a finding or a tied lesson is about a closed debrief's topic"
   expect broken_by("ann", current => put_asks(edit current, ["ann"])) == rule
   expect broken_in_meeting("ann", current => put_asks(edit current, ["ann"], event_b)) == rule
   expect broken_by("fay", facilitator, current => put_finding(edit current)) == rule
   expect broken_in_meeting("fay", facilitator, current => put_finding(edit current, event_b))
     == rule
+  expect broken_in_meeting("fay", facilitator, current => tie_lesson(edit current, event_a)) is none
+  expect broken_in_meeting("fay", facilitator, current => tie_lesson(edit current, event_b)) == rule
+}
+
+fn tie_lesson(edit current: State, event_id: EventId) {
+  current.lessons.put(("shed", "1"), SavedLesson { text: "Check the power.", event_id })
 }
 
 fn put_finding(edit current: State, event_id: EventId = event_a) {

@@ -1,9 +1,10 @@
 // The lessons that are noted under a timeline.
 import icons { Icon }
 import widgets/dialog
+import ../../share/topics { Topic }
 import ../../src/lessons { Lesson }
 
-pub view LessonList(id: Text, noted: List<Lesson>, may_edit: Bool) {
+pub view LessonList(id: Text, noted: List<Lesson>, topics: List<Topic>, may_edit: Bool) {
   <div class="card stack">
     <hgroup>
       <h2>"Lessons for next time"</h2>
@@ -14,7 +15,7 @@ pub view LessonList(id: Text, noted: List<Lesson>, may_edit: Bool) {
     if not noted.is_empty() {
       <ul class="list lessons">
         for lesson in noted {
-          <LessonRow id={id} lesson={lesson} may_edit={may_edit}/>
+          <LessonRow id={id} lesson={lesson} topic={topics.first_where(it => it.event.id == lesson.event_id)?.event.label} may_edit={may_edit}/>
         }
       </ul>
     }
@@ -35,16 +36,34 @@ pub view LessonList(id: Text, noted: List<Lesson>, may_edit: Bool) {
             autocomplete="off"
           />
         </div>
+        if not topics.is_empty() {
+          <select name="event_id" aria-label="Topic of the new lesson" value="">
+            <option value="">"No topic"</option>
+            for topic in topics.sorted_by(it => it.position) key topic.event.id {
+              <option value="{topic.event.id}">{topic.event.label}</option>
+            }
+          </select>
+        }
         <button>"Add lesson"</button>
       </form>
     }
   </div>
 }
 
-view LessonRow(id: Text, lesson: Lesson, may_edit: Bool) {
+// The lessons that are tied to one topic.
+pub view TiedLessons(tied: List<Lesson>) {
+  for lesson in tied {
+    <p class="tied-lesson"><Icon name={icons.lightbulb}/><span class="label">{lesson.text}</span></p>
+  }
+}
+
+view LessonRow(id: Text, lesson: Lesson, topic: Str?, may_edit: Bool) {
   <li>
     <Icon name={icons.lightbulb}/>
-    <div class="label">{lesson.text}</div>
+    <div class="label">
+      <span>{lesson.text}</span>
+      if topic is some(label) { <small>"Topic: {label}"</small> }
+    </div>
     if may_edit {
       <button
         class="ghost icon small screen-only"

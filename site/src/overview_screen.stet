@@ -10,7 +10,7 @@ import ../../src/lessons
 import ../../src/meeting
 import ./crew_views { CrewList }
 import ./debrief_frame { DebriefFrame }
-import ./lesson_list { LessonList }
+import ./lesson_list { LessonList, TiedLessons }
 import ./log_time { GapWarnings }
 import ./story_view { StoryView }
 import ./topic_controls { TopicControls }
@@ -28,9 +28,12 @@ view OverviewScreen(id: Text) at "/debriefs/{id}" in DebriefFrame {
     :open => <Collecting overview={@overview}/>
     :closed => if @merged is some(merged) {
       <StoryView merged={merged} items={@items} date={@overview.summary.callout.date}>
-        view topic_end(item) { <TopicControls id={id} item={item} may_facilitate={@overview.may_facilitate}/> }
+        view topic_end(item) {
+          <TiedLessons tied={@noted.filter(lesson => lesson.event_id == item.topic.event.id)}/>
+          <TopicControls id={id} item={item} may_facilitate={@overview.may_facilitate}/>
+        }
       </StoryView>
-      <LessonList id={id} noted={@noted} may_edit={@overview.may_facilitate}/>
+      <LessonList id={id} noted={@noted} topics={@items.map(item => item.topic)} may_edit={@overview.may_facilitate}/>
     }
   }
 }
