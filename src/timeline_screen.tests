@@ -248,3 +248,23 @@ test "the guide's example has a close call, a longer chain and a clash with the 
     expect tab.texts(css(".chain .pin")) == ["3", "4", "2", "3", "5", "6", "7"]
   })
 }
+
+test "a long timeline is shown whole, and a short one stays in view beside the agenda"
+    with scenarios, test_tabs {
+  play(() => {
+    (letters, backward) = each(("ABCDEFGHIJKLMN", "NMLKJIHGFEDCBA"), ("ABCDEF", "FEDCBA"))
+    Brigade { id, fay, .. } =
+      barn.with_accounts(barn.lettered(letters), [letters, letters, backward])
+    brigade.close(fay, id)
+    tab = fay.open_tab("/debriefs/{id}")
+    tab.resize(1280, 800)
+    tab.click(barn.heading_of("A"))
+    (column, events) = (tab.bounding_box(css(".order")), tab.bounding_box(css(".timeline")))
+    expect events.y + events.height <= column.y + column.height + 1.0
+
+    tab.hover(barn.heading_of("C"))
+    pins = tab.bounding_boxes(css(".stop .pin"))
+    expect pins.size == letters.size and 0.0 < pins[pins.size - 1].y < 770.0
+    if letters.size == 6 { expect pins[0].y > 64.0 }
+  })
+}
