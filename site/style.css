@@ -122,5 +122,6 @@ fieldset[name=code] { display: contents }
 }
 
 @media print {
-  .screen-only, .shell > header, [role="tablist"] { display: none }
+  .screen-only, .shell > header, [role="tablist"], #notices { display: none }
+  :focus-visible { outline: none }
 }

@@ -55,8 +55,8 @@ test "everyone sees the count of asks, and only I see mine" with scenarios, test
     tab.click("Ask to talk about E")
     expect becomes_true(15s, () => agenda_on(fays_tab) == "EGA")
     expect fays_tab.texts(css(".topic .badge")) == ["1 ask"]
-    expect tab.is_visible("Only you can see that you asked.")
-    expect not fays_tab.is_visible("Only you can see that you asked.")
+    expect tab.is_visible("Only your screen shows that you asked.")
+    expect not fays_tab.is_visible("Only your screen shows that you asked.")
 
     wait(1s)
     fays_tab.click("Ask to talk about E")

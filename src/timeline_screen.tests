@@ -77,7 +77,7 @@ test "pointing at a statement traces its chain, and picking an event narrows the
     tab.click(css(".stop button", text: "Power off"))
     expect tab.is_visible("Showing 1 of 2, about event 3.")
     tab.click("Show all")
-    expect tab.count(css(".dispute")) == 2
+    expect tab.texts(css(".dispute")).size == 2
   })
 }
 
@@ -158,10 +158,10 @@ test "the arcs follow what's traced and what's picked" with scenarios, test_tabs
 
     undisputed = css(".stop button", text: "Roof falls")
     tab.click(undisputed)
-    expect tab.is_visible("Showing 0 of 2, about event 5.") and tab.count(css(".arc")) == 0
+    expect tab.is_visible("Showing 0 of 2, about event 5.") and tab.texts(css(".arc")).size == 0
     expect not tab.is_visible("No account contradicts another, or the radio log.")
     tab.click(undisputed)
-    expect tab.count(css(".arc")) == 2
+    expect tab.texts(css(".arc")).size == 2
   })
 }
 

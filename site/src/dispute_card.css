@@ -6,7 +6,9 @@
   border-radius: calc(var(--radius) * 1.5);
   break-inside: avoid;
 }
-.dispute:hover { border-color: var(--ember) }
+@media screen {
+  .dispute:hover { border-color: var(--ember) }
+}
 .dispute > div { margin: 0; padding: 0.9rem 1rem 1rem }
 .claimed { background: var(--ember-wash) }
 

@@ -12,18 +12,18 @@ pub view StoryView(merged: Timeline, items: List<Item>, date: time.Date, topic_e
   live story = Story(merged)
   var picked: Int? = none
   var traced: Dispute? = none
-  live shown = @story.disputes.filter(dispute => dispute.fits(@picked))
+  live shown_count = @story.disputes.count(dispute => dispute.fits(@picked))
 
   <Totals merged={merged}/>
   <div class="story">
     <div class="stack order">
       <hgroup>
         <h2>"The merged order"</h2>
-        <p>"Each arc is a rejected statement. Pick an event to see just its own."</p>
+        <p>"Each arc is a rejected statement." <span class="screen-only">" Pick an event to see just its own."</span></p>
       </hgroup>
       <TimelineView
         stops={@story.stops}
-        disputes={@shown}
+        disputes={@story.disputes}
         items={items}
         traced={@traced}
         date={date}
@@ -41,11 +41,11 @@ pub view StoryView(merged: Timeline, items: List<Item>, date: time.Date, topic_e
     <div class="stack">
       <hgroup>
         <h2>"The agenda " <span class="badge headway">{Headway(items.map(item => item.standing)).label()}</span></h2>
-        <p>"These are the moments where memories differ. Rejected doesn't mean wrong. Asking to talk moves one up, and nobody is shown who asked."</p>
+        <p>"These are the moments where memories differ. Rejected doesn't mean wrong." <span class="screen-only">" Asking to talk moves one up, and nobody is shown who asked."</span></p>
       </hgroup>
       if @picked is some(number) {
-        <p class="row" role="status">
-          <span>"Showing {@shown.size} of {@story.disputes.size}, about event {number}."</span>
+        <p class="row screen-only" role="status">
+          <span>"Showing {@shown_count} of {@story.disputes.size}, about event {number}."</span>
           <button class="link" on.click={@picked = none}>"Show all"</button>
         </p>
       }

@@ -13,8 +13,6 @@
 }
 .stop.unsettled::before { border-inline-start: 2px dotted var(--muted-foreground) }
 .stop button { padding: 0.15rem 0.4rem; border-radius: var(--radius); font-weight: 600; text-align: start }
-.stop button:hover, .stop button[aria-pressed="true"] { background: var(--navy-wash) }
-.stop.traced button { background: var(--ember-wash); box-shadow: inset 0 0 0 1px var(--ember) }
 .stop .badge { margin-inline-start: 0.4rem }
 .stop .step { padding: 0.1rem 0.4rem 0.5rem }
 
@@ -33,5 +31,11 @@
   border-end-start-radius: 100% 50%;
   opacity: 0.5;
 }
-.arc.traced { border-block-width: 3px; border-inline-start-width: 3px; opacity: 1 }
-.timeline:has(.traced) .arc:not(.traced) { opacity: 0.15 }
+
+/* The minutes don't show what the person who prints them has picked, or is pointing at. */
+@media screen {
+  .stop button:hover, .stop button[aria-pressed="true"] { background: var(--navy-wash) }
+  .stop.traced button { background: var(--ember-wash); box-shadow: inset 0 0 0 1px var(--ember) }
+  .arc.traced { border-block-width: 3px; border-inline-start-width: 3px; opacity: 1 }
+  .timeline:has(.traced) .arc:not(.traced) { opacity: 0.15 }
+}

@@ -47,6 +47,7 @@ pub view TimelineView(
       (from, to) = (dispute.start().number, dispute.end().number)
       <li
         class="arc"
+        class.put-away={not dispute.fits(@picked)}
         class.traced={traced?.index == dispute.index}
         aria-hidden="true"
         style.grid-row-start="{from}"

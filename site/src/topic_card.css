@@ -10,3 +10,9 @@ h3 :global(svg) { flex: none; color: var(--muted-foreground) }
 
 .finding { padding: 0.6rem 0.9rem; border-radius: var(--radius); background: var(--navy-wash); break-inside: avoid }
 .finding p { margin: 0.2rem 0 0; white-space: pre-wrap }
+
+@media print {
+  .topic { break-inside: auto }
+  h3, .others { break-after: avoid }
+  h3 :global(svg) { display: none }
+}

@@ -19,7 +19,7 @@ pub view TopicControls(id: Text, item: Item, may_facilitate: Bool) {
     >
       <Icon name={icons.hand}/>{@asking}
     </button>
-    if item.has_asked { <small class="muted">"Only you can see that you asked."</small> }
+    if item.has_asked { <small class="muted">"Only your screen shows that you asked."</small> }
     if may_facilitate and not @is_writing {
       <button class="ghost small end" aria-label="{@writing} for {@label}" on.click={@is_writing = true}>
         <Icon name={icons.pencil}/>{@writing}
