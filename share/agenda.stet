@@ -2,11 +2,11 @@
 import json { Json }
 import ./topics { Topic }
 
-pub table Outcome | label: Str | is_doubt: Bool {
-  stands | "The timeline stands" | false
-  unsure | "Still unsure" | false
-  doubt_timeline | "We doubt the timeline" | true
-  doubt_log | "We doubt a log time" | true
+pub table Outcome | label: Str              | is_doubt: Bool {
+  stands          | "The timeline stands"   | false
+  unsure          | "Still unsure"          | false
+  doubt_timeline  | "We doubt the timeline" | true
+  doubt_log       | "We doubt a log time"   | true
 }
 
 pub type Note = Text where it.char_count() <= 500, "Keep the note to 500 characters."
@@ -21,7 +21,8 @@ pub fn Outcome.refusal(self, topic: Topic) -> Str? {
   match self {
     :doubt_timeline if topic.against_log_count == topic.statements.size =>
       "The radio log settles all of this topic, so only a log time can be in doubt."
-    :doubt_log if topic.against_log_count == 0 => "Nothing in this topic goes against the radio log."
+    :doubt_log if topic.against_log_count == 0 =>
+      "Nothing in this topic goes against the radio log."
     else => none
   }
 }
@@ -36,7 +37,10 @@ pub fn Standing.is_raised_again(self) -> Bool { @finding is not none and @ask_co
 pub data Headway { talked_through: Int, topic_count: Int }
 
 pub fn Headway.new(standings: [Standing]) -> Headway {
-  Headway { talked_through: standings.count(it => it.is_talked_through()), topic_count: standings.size }
+  Headway {
+    talked_through: standings.count(it => it.is_talked_through()),
+    topic_count: standings.size,
+  }
 }
 
 pub fn Headway.label(self) -> Text {
@@ -49,14 +53,18 @@ pub data Item { topic: Topic, standing: Standing = Standing {}, has_asked: Bool 
 
 pub fn in_order(items: [Item]) -> List<Item> {
   claim is_permutation(result, items)
-  claim every j, later in result { every i in 0..j { not goes_before(later, result[i]) } }
+  claim every j, later in result {
+    every i in 0..j { not goes_before(later, result[i]) }
+  }
 
-  items.sorted_by(item => (
-    item.standing.is_talked_through(),
-    -item.standing.ask_count,
-    -item.topic.support,
-    item.topic.position,
-  ))
+  items.sorted_by(
+    item => (
+      item.standing.is_talked_through(),
+      -item.standing.ask_count,
+      -item.topic.support,
+      item.topic.position,
+    )
+  )
 }
 
 spec fn goes_before(one: Item, other: Item) -> Bool {

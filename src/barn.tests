@@ -50,7 +50,9 @@ pub fn seen(member: TestClient, id: Str, event_id: EventId) -> Seen<Standing> {
 }
 
 pub fn conclude(member: TestClient, id: Str, event_id: EventId, outcome: Outcome) {
-  member.send(Server.meeting.save_finding(id, event_id, seen(member, id, event_id), Finding { outcome }))
+  member.send(Server.meeting.save_finding(id, event_id, seen(member, id, event_id), Finding {
+    outcome,
+  }))
 }
 
 pub fn remove_finding(member: TestClient, id: Str, event_id: EventId) {

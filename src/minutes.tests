@@ -48,6 +48,5 @@ test "the minutes are the same whoever prints, whatever they've asked, picked or
     for words in ["ann", "my ask", "you asked", "Ask to talk"] {
       expect not minutes.0.contains(words)
     }
-
   })
 }

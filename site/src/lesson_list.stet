@@ -15,7 +15,12 @@ pub view LessonList(id: Text, noted: List<Lesson>, topics: List<Topic>, may_edit
     if not noted.is_empty() {
       <ul class="list lessons">
         for lesson in noted {
-          <LessonRow id={id} lesson={lesson} topic={topics.first_where(it => it.event.id == lesson.event_id)?.event.label} may_edit={may_edit}/>
+          <LessonRow
+            id={id}
+            lesson={lesson}
+            topic={topics.first_where(it => it.event.id == lesson.event_id)?.event.label}
+            may_edit={may_edit}
+          />
         }
       </ul>
     }
@@ -53,7 +58,9 @@ pub view LessonList(id: Text, noted: List<Lesson>, topics: List<Topic>, may_edit
 // The lessons that are tied to one topic.
 pub view TiedLessons(tied: List<Lesson>) {
   for lesson in tied {
-    <p class="tied-lesson"><Icon name={icons.lightbulb}/><span class="label">{lesson.text}</span></p>
+    <p class="tied-lesson">
+      <Icon name={icons.lightbulb}/><span class="label">{lesson.text}</span>
+    </p>
   }
 }
 

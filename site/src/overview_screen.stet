@@ -33,7 +33,12 @@ view OverviewScreen(id: Text) at "/debriefs/{id}" in DebriefFrame {
           <TopicControls id={id} item={item} may_facilitate={@overview.may_facilitate}/>
         }
       </StoryView>
-      <LessonList id={id} noted={@noted} topics={@items.map(item => item.topic)} may_edit={@overview.may_facilitate}/>
+      <LessonList
+        id={id}
+        noted={@noted}
+        topics={@items.map(item => item.topic)}
+        may_edit={@overview.may_facilitate}
+      />
     }
   }
 }

@@ -8,7 +8,12 @@ import ./timeline_view { TimelineView }
 import ./topic_card { TopicCard }
 
 // `topic_end` is drawn at the end of each topic.
-pub view StoryView(merged: Timeline, items: List<Item>, date: time.Date, topic_end: view(Item) = view(_) {}) {
+pub view StoryView(
+  merged: Timeline,
+  items: List<Item>,
+  date: time.Date,
+  topic_end: view(Item) = view(_) {},
+) {
   live story = Story(merged)
   var picked: Int? = none
   var traced: Dispute? = none
@@ -19,7 +24,10 @@ pub view StoryView(merged: Timeline, items: List<Item>, date: time.Date, topic_e
     <div class="stack order">
       <hgroup>
         <h2>"The merged order"</h2>
-        <p>"Each arc is a rejected statement." <span class="screen-only">" Pick an event to see just its own."</span></p>
+        <p>
+          "Each arc is a rejected statement."
+          <span class="screen-only">" Pick an event to see just its own."</span>
+        </p>
       </hgroup>
       <TimelineView
         stops={@story.stops}
@@ -40,8 +48,16 @@ pub view StoryView(merged: Timeline, items: List<Item>, date: time.Date, topic_e
     </div>
     <div class="stack">
       <hgroup>
-        <h2>"The agenda " <span class="badge headway">{Headway(items.map(item => item.standing)).label()}</span></h2>
-        <p>"These are the moments where memories differ. Rejected doesn't mean wrong." <span class="screen-only">" Asking to talk moves one up, and nobody is shown who asked."</span></p>
+        <h2>
+          "The agenda "
+          <span class="badge headway">{Headway(items.map(item => item.standing)).label()}</span>
+        </h2>
+        <p>
+          "These are the moments where memories differ. Rejected doesn't mean wrong."
+          <span class="screen-only">
+            " Asking to talk moves one up, and nobody is shown who asked."
+          </span>
+        </p>
       </hgroup>
       if @picked is some(number) {
         <p class="row screen-only" role="status">

@@ -35,7 +35,8 @@ pub view TimelineView(
           if stop.lowest < stop.highest {
             <span class="badge">{stop.leeway()}</span>
           }
-          if items.first_where(item => item.topic.event.id == stop.event.id)?.standing.finding is some(finding)
+          if items.first_where(item => item.topic.event.id == stop.event.id)?.standing.finding
+                is some(finding)
               and finding.outcome.is_doubt {
             <span class="badge warning doubt">{finding.outcome.label}</span>
           }

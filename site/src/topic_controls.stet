@@ -19,15 +19,23 @@ pub view TopicControls(id: Text, item: Item, may_facilitate: Bool) {
     >
       <Icon name={icons.hand}/>{@asking}
     </button>
-    if item.has_asked { <small class="muted">"Only your screen shows that you asked."</small> }
+    if item.has_asked {
+      <small class="muted">"Only your screen shows that you asked."</small>
+    }
     if may_facilitate and not @is_writing {
-      <button class="ghost small end" aria-label="{@writing} for {@label}" on.click={@is_writing = true}>
+      <button
+        class="ghost small end"
+        aria-label="{@writing} for {@label}"
+        on.click={@is_writing = true}
+      >
         <Icon name={icons.pencil}/>{@writing}
       </button>
       if item.standing.finding is not none { <RemoveFinding id={id} item={item}/> }
     }
   </div>
-  if may_facilitate and @is_writing { <FindingForm id={id} item={item} on.close={@is_writing = false}/> }
+  if may_facilitate and @is_writing {
+    <FindingForm id={id} item={item} on.close={@is_writing = false}/>
+  }
 }
 
 view RemoveFinding(id: Text, item: Item) {
@@ -64,15 +72,27 @@ view FindingForm(id: Text, item: Item, on.close) {
       <legend>"What did we conclude?"</legend>
       for outcome in Outcome.all if outcome.refusal(item.topic) is none {
         <label>
-          <input type="radio" name="outcome" value={outcome.name} checked={@began?.outcome == outcome} required/>
+          <input
+            type="radio"
+            name="outcome"
+            value={outcome.name}
+            checked={@began?.outcome == outcome}
+            required
+          />
           {outcome.label}
         </label>
       }
     </fieldset>
-    <div><label>"Note (optional)" <textarea name="note" value={@began?.note else ""}></textarea></label></div>
+    <div>
+      <label>
+        "Note (optional)" <textarea name="note" value={@began?.note else ""}></textarea>
+      </label>
+    </div>
     <footer>
       if item.standing.ask_count > 0 {
-        <small class="muted">"Saving clears {item.standing.ask_count.with_noun("ask", "asks")}."</small>
+        <small class="muted">
+          "Saving clears {item.standing.ask_count.with_noun("ask", "asks")}."
+        </small>
       }
       <button type="button" on.click={on.close()}>"Cancel"</button>
       <button class="primary">"Save finding"</button>
