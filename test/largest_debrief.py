@@ -1,5 +1,5 @@
 #!/usr/bin/env python3
-"""Closes a debrief of the most events, with a crew who all disagree, on the built server."""
+"""Closes and talks through a debrief of the most events, with a crew who all disagree."""
 import random, re, time
 from built_server import PASSWORD, client, eventually, run, signed_in
 
@@ -26,6 +26,22 @@ def open_debrief(admin):
     return id
 
 
+def talk_through(admin, members, id, rejected_count):
+    topics = [item["topic"] for item in admin("meeting/items", id=id)]
+    assert sorted(at for topic in topics for at in topic["statements"]) == list(range(rejected_count))
+    started = time.monotonic()
+    for topic in topics:
+        about = {"id": id, "event_id": topic["event"]["id"]}
+        for member in members:
+            member("meeting/set_ask", **about, is_asking=True)
+        finding = {"outcome": "unsure", "note": "\U0001f692" * 500}
+        admin("meeting/save_finding", **about, seen={"ask_count": CREW}, finding=finding)
+        admin("lessons/add", **about, text="\U0001f692" * 500)
+    print(f"{len(topics)} topics took {time.monotonic() - started:.2f} s")
+    headway = members[0]("debriefs/list")[0]["headway"]
+    assert headway == {"talked_through": len(topics), "topic_count": len(topics)}
+
+
 def play():
     admin = eventually(lambda: signed_in("admin"))
     members = [invite(admin, number) for number in range(CREW)]
@@ -46,6 +62,7 @@ def play():
     assert len(position) == EVENTS
     assert all(position[it["earlier"]] < position[it["later"]] for it in timeline["accepted"])
     assert sum(it["support"] for it in statements) == CREW * EVENTS * (EVENTS - 1) // 2
+    talk_through(admin, members, id, len(timeline["rejected"]))
 
 
 run(play)
