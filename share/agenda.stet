@@ -53,9 +53,7 @@ pub data Item { topic: Topic, standing: Standing = Standing {}, has_asked: Bool 
 
 pub fn in_order(items: [Item]) -> List<Item> {
   claim is_permutation(result, items)
-  claim every j, later in result {
-    every i in 0..j { not goes_before(later, result[i]) }
-  }
+  claim is_in_order(result)
 
   items.sorted_by(
     item => (
@@ -65,6 +63,12 @@ pub fn in_order(items: [Item]) -> List<Item> {
       item.topic.position,
     )
   )
+}
+
+pub spec fn is_in_order(items: [Item]) -> Bool {
+  every j, later in items {
+    every i in 0..j { not goes_before(later, items[i]) }
+  }
 }
 
 spec fn goes_before(one: Item, other: Item) -> Bool {

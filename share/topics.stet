@@ -25,6 +25,11 @@ pub fn find(merged: Timeline) -> List<Topic> {
 
   var topics = List<Topic>(), left = List.filled_by(merged.rejected.size, index => index)
   while not left.is_empty() {
+    invariant every index in left { 0 <= index < merged.rejected.size }
+    invariant every index in 0..merged.rejected.size {
+      topics.count(topic => topic.statements.has(index)) == Int(not left.has(index))
+    }
+
     position = most_named(merged, left)
     event = merged.order[position].event
     topics.push(Topic(merged, position, left.filter(index => names(merged, index, event))))

@@ -32,7 +32,7 @@ fn summarize(db: State, user: User, id: Str, debrief: Debrief) -> Summary {
   }
 }
 
-fn headway_in(db: State, id: Str) -> Headway {
+pub fn headway_in(db: State, id: Str) -> Headway {
   Headway(db.topics_of(id).map(topic => db.standing(id, topic.event.id)))
 }
 

@@ -8,6 +8,18 @@ import ./state { State }
 
 // It's empty until the debrief is closed.
 export query items(user: User, db: State, id: Text) -> List<Item> {
+  claim if succeeds {
+    is_permutation(result.map(item => item.topic), db.topics_of(id))
+  }
+
+  claim if succeeds { agenda.is_in_order(result) }
+  claim if succeeds {
+    every item in result {
+      is_saved_as(db, id, item.topic.event.id, item.standing)
+        and item.has_asked == db.askers(id, item.topic.event.id).has(user.id)
+    }
+  }
+
   _ = access.debrief(db, user, id)
   in_order(db.topics_of(id).map(topic => Item {
     topic,
@@ -87,6 +99,10 @@ export mutation remove_finding(
 spec fn is_as_shown(db: State, id: Str, event_id: EventId, shown: Standing) -> Bool {
   db.debriefs.row(id)?.stage == :closed
     and db.has_topic(id, event_id)
-    and shown.finding == db.findings.row((id, event_id))
-    and shown.ask_count == (db.asks.row((id, event_id))?.size else 0)
+    and is_saved_as(db, id, event_id, shown)
+}
+
+spec fn is_saved_as(db: State, id: Str, event_id: EventId, standing: Standing) -> Bool {
+  standing.finding == db.findings.row((id, event_id))
+    and standing.ask_count == (db.asks.row((id, event_id))?.size else 0)
 }

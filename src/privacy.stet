@@ -73,6 +73,26 @@ proof fn counts_agree(twins: Twins, id: Text) {
   if twins.first.debriefs.row(id) is some(debrief) { own_part_agrees(twins, id, debrief.crew) }
 }
 
+proof fn topics_agree(twins: Twins, id: Text) {
+  claim identical(twins.first.topics_of(id), twins.second.topics_of(id))
+  claim every event_id: EventId {
+    identical(twins.first.standing(id, event_id), twins.second.standing(id, event_id))
+  }
+}
+
+spec fn have_same_headway(twins: Twins, id: Text) -> Bool {
+  if debriefs.headway_in(twins.first, id) returns one
+      and debriefs.headway_in(twins.second, id) returns other {
+    identical(one, other)
+  }
+}
+
+proof fn headways_agree(twins: Twins, id: Text) {
+  claim have_same_headway(twins, id)
+
+  topics_agree(twins, id)
+}
+
 // Whether the secret was kept.
 pub type Kept = ProofOnly<Bool>
 
@@ -120,8 +140,10 @@ pub fn list_debriefs(twins: Twins) -> Kept {
     twins.first.handed_in_count(id, debrief) == twins.second.handed_in_count(id, debrief)
       and twins.first.has_handed_in(id, twins.user.id)
         == twins.second.has_handed_in(id, twins.user.id)
+      and have_same_headway(twins, id)
   } by {
     counts_agree(twins, id)
+    headways_agree(twins, id)
   }
 
   twins.answer_alike(db => debriefs.list(twins.user, db))
@@ -167,6 +189,7 @@ pub fn list_lessons(twins: Twins, id: Text) -> Kept {
 pub fn agenda_items(twins: Twins, id: Text) -> Kept {
   claim result
 
+  proof topics_agree(twins, id)
   twins.answer_alike(db => meeting.items(twins.user, db, id))
 }
 
