@@ -138,3 +138,23 @@ test "doubting a log time leaves the log's order and its verdict" with scenarios
     expect tab.texts(css(".chain h3")) == ["The radio log says otherwise"]
   })
 }
+
+// Measuring where it is has this run in Chromium, where moving a field can take the focus from it.
+test "a facilitator types on as their topic moves down and up" with scenarios, test_tabs {
+  play(() => {
+    Brigade { id, fay, cy, .. } = with_barn()
+    tab = fay.open_tab("/debriefs/{id}")
+    write(tab, "Record finding for G", "Still unsure", "a")
+    for (event_id, order, key) in [
+      (event_e, "EGA", "b"),
+      (barn.event_a, "AEG", "c"),
+      (event_g, "GAE", "d"),
+    ] {
+      ask(cy, id, event_id)
+      expect becomes_true(15s, () => agenda_on(tab) == order)
+      tab.press(key)
+    }
+
+    expect tab.value(note) == "abcd" and 0.0 < tab.bounding_box(note).y
+  })
+}
