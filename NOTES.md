@@ -54,7 +54,7 @@ Asks and findings:
 
 What can still be worked out:
 - A captain may facilitate. A facilitator chooses the crew, copies the radio log and picks when to close. So one who joins the crew with an ally, or has two allies on it, can close with one other account in, and read that from the timeline. A closed debrief lists no crew, so little of that shows afterward.
-- Three accounts are enough to close, so a crew of two can't use the app. Each of three can subtract their own, and two who disagree throughout can then be read off, though without names. A count such as "3 of 3" tells what each of them said, and an event that only one person could have seen points to them.
+- Three accounts are enough to close, so a crew of two can't use the app. Each of three can subtract their own, and two who disagree throughout can then be read off, though without names. A statement that every account makes tells what each of them said, and an event that only one person could have seen points to them.
 - The count of accounts is shown as it changes. Someone who sees a member put their phone down as it moves can tell that they've handed in or taken back, though not what they said.
 - Members see no log time until closing, since the times would steer them. A facilitator who was on the crew does see them.
 - The server's log says who handed in or took back an account, and when, as it does for every change. It doesn't have what they said.

@@ -4,7 +4,8 @@ Volunteer firefighters record separate memories of a callout, and this merges th
 
 1. A facilitator lists the events, enters the times that the radio log has, and chooses the crew.
 2. Each of the crew privately puts the events that they saw in order, and hands that in.
-3. At closing, their statements are accepted from best supported to least. The brigade gets one timeline, with each rejected statement beside the chain that it contradicts, and notes its lessons.
+3. At closing, their statements are accepted from best supported to least. The brigade gets one timeline, with each rejected statement beside the chain that it contradicts.
+4. The rejected statements are grouped into topics, which make the meeting's agenda. Any member can privately ask to talk about one. A facilitator records a finding for each and notes the lessons, and printing gives the minutes.
 
 The app can't know which day a log time belongs to. It warns facilitators wherever two neighboring times start more than 12 hours apart, and has them confirm that before closing. A smaller slip goes unnoticed, and so does a wrong day that leaves no such gap.
 
@@ -33,8 +34,16 @@ Of the verdicts on those timelines (share/story.stet):
 - A rejected statement gets "The radio log says otherwise" just if the log has its two events the other way round. It's a "Toss-up" just if no chain of logged times and better supported accepted statements contradicts it. Any other is "Outweighed".
 - A step is said to be by the radio log just if all of one time comes before all of the other.
 
+Of the agenda (share/topics.stet, share/agenda.stet and src/meeting.stet):
+- Every rejected statement is in exactly one topic, and names that topic's event. Which events get topics is only tested.
+- The agenda that a member is sent has each topic once, with its saved finding, its count of asks, and whether they asked. Topics that aren't talked through come first, and then it goes by asks, support and the merged order. Working out a topic's support and position is only tested.
+- Asking, or taking that back, succeeds for any member just if the debrief is closed and the event has a topic. It counts them once.
+- Saving or removing a finding succeeds just if the debrief is closed, the event has a topic, and its finding and count of asks are the ones that the facilitator says they were shown. To be saved, the outcome also has to suit the topic. Which outcomes do is only tested.
+- Saving a finding clears that topic's asks, and no other's. Removing one changes nothing else.
+
 Of replies (src/privacy.stet):
 - No reply or refusal depends on what other people's accounts say, whose they are, or whether there are any that aren't handed in. All that shows is how many are in, and the timeline once it's made. That holds for a facilitator or an admin too, on the crew or not.
+- No reply or refusal depends on who else has asked for a topic. All that shows is how many have.
 - That's proved for each export that takes `db`. It leaves out the roll, the list of members to choose a crew from, inviting, signing in and passwords. It says nothing of timing.
 - src/privacy.tests asks the server for its routes, and fails if one has neither such a proof nor an exemption that's stated there. It can't tell whether an exemption is true, or whether a proof tries every argument, so read any new one.
 - The compiler checks, of all the code, that a saved account is looked inside only for its author or by closing, that one is made only by its author's calls, so that there's no guess to compare it with, and that no export outside src/closing.stet closes a debrief.
@@ -44,11 +53,12 @@ Of the roll (src/main.stet):
 
 Of every mutation (src/state.stet):
 - Only its author changes an account, and only if they're on the crew and the debrief is open. Discarding a debrief deletes its accounts.
-- Only a facilitator or an admin changes a debrief, a rank or a lesson, and only an admin sets someone else's name. Lessons wait for closing.
+- Only a facilitator or an admin changes a debrief, a rank, a finding or a lesson, and only an admin sets someone else's name. Lessons wait for closing.
+- Only its member makes an ask or takes it back, though a facilitator can clear all the asks of a topic that has a finding. An ask, a finding or a tied lesson is about a topic of a closed debrief.
 - While a debrief is open, it loses no crew, and no event is reworded or removed. None is added while an account is in. Nobody is on a crew twice, and no two of its events share an id.
 - A debrief has a timeline just if it's closed. Closing changes nothing else about it, and after that neither of them changes.
 
-Those last four are also checked on every change. A new release checks the saved crews, event ids and accounts' authors before it starts, and that each closed debrief has a timeline. It doesn't check the timelines that an earlier release made.
+Those last five are also checked on every change. A new release checks the saved crews, event ids and accounts' authors before it starts, and that each closed debrief has a timeline. It doesn't check the timelines that an earlier release made.
 
 Of a member's own account (src/recalling.stet):
 - What they arrange is what's saved and shown back, and what's handed in is what they were looking at. A save replaces only a version that it says its screen has had. The events that they're given have no times.
@@ -59,23 +69,32 @@ All of these are about calls that finish without a panic. They trust Stet's stor
 
 ## What's only tested
 - That the lot is even, and that ties go by it.
-- That the remaining exports leak no account, and that a member can't learn the log's times before closing. Those tests play a scene with and without the secret, and compare the replies of every route.
+- That the remaining exports leak no account or ask, and that a member can't learn the log's times before closing. Those tests play a scene with and without the secret, and compare the replies of every route.
 - That visitors and members are kept from what isn't for them. The functions that hide a draft from a member are proved, but not that every export asks them.
 - Reading and saving typed times, finding a repeated event, the limits on a debrief, and what it takes to open one.
-- An event's number and range of positions, how many accounts each step rests on, and finding that an account contradicts itself. share/slow_model.tests compares those, the merge and the verdicts with a search of every order of five events.
-- All that the page draws, including that it shows the order, the verdicts and the gaps that it's given.
-- That a debrief from an earlier release reads as it did if it had closed, and goes by whole minutes if it hadn't.
+- An event's number and range of positions, how many accounts each step rests on, a card's three counts, and finding that an account contradicts itself. share/slow_model.tests compares those, the merge, the verdicts and the topics with a search of every order of five events.
+- All that the page draws, including that it shows the order, the verdicts, the agenda and the gaps that it's given, that typing outlasts a refusal or a move, and that the minutes are the same for everyone.
+- The count of topics that are talked through.
+- That a debrief from an earlier release reads as it did if it had closed, with topics and with its lessons untied, and goes by whole minutes if it hadn't.
 - Races, lost replies, outages, crashes, and a debrief of the largest size.
 
 ## Who is trusted
 An admin is trusted, and so should be outside the chain of command. One who invites made-up members can read an account from the timeline. The same goes for whoever runs the server, since its data folder has the accounts, and its log says who handed one in. NOTES.md says what a facilitator or a member can still work out.
 
+## How secret an ask is
+Nobody else is shown who asked, not even an admin, and the minutes don't say. But:
+- The count is shown as it changes. Someone who sees you tap your phone as it moves, or knows that only you were signed in, can tell that it was you. Asking before the meeting is safer than asking in it.
+- A count can be subtracted. People who tell each other what they asked learn how many of the rest did, and if everyone has asked, the count says so. An admin who disables the others can tell whose ask moves it.
+- People may guess from the topic, if only one member could have seen its event.
+- Your own screen shows your asks. That includes a facilitator's on a projector, and anyone's that's left signed in.
+- Whoever runs the server can find out. Its data folder has who asked for which topic, and it and its backups may still have asks that were cleared or taken back. Its log says who asked or took back an ask, when and in which debrief, though not for which topic.
+
 ## Finding your way
-- share/ has the merge, in plain functions. Read events, recollection, precedence, timeline and story, in that order.
+- share/ has the merge, in plain functions. Read events, recollection, precedence, timeline, story, topics and agenda, in that order.
 - src/ is the server. state.stet has the data and its rules, and access.stet says who may see and do what. fairness.stet and privacy.stet are only for proofs.
 - site/ is the page, which starts in site/src/app.stet.
 
-The page uses Stet's look, data table, sortable list, icons, dialogs, tabs, menus, toasts, tooltips and MultiSelect. The timeline and its arcs are drawn here, since there's no part for them. An account uses a plain sortable list and not a board, because an event may be in several sequences at once, which a board doesn't allow.
+The page uses Stet's look, data table, sortable list, icons, dialogs, tabs, menus, toasts, tooltips and MultiSelect. The timeline and its arcs are drawn here, since there's no part for them. An account uses a plain sortable list and not a board, because an event may be in several sequences at once, which a board doesn't allow. A finding is written in its topic and not in a dialog, which would cover the asks and be printed in place of the minutes. Topics fold by a button, and not by tree_view or `<details>`, since they hold forms, and have to print unfolded.
 
 ## Putting it online
 Stet's pages are experimental, and `stet doc KNOWN.pages` lists their known bugs.
@@ -87,4 +106,4 @@ For a hosting service, run `stet release --verify --target x86_64-linux-gnu` and
 - ADMIN_EMAIL and ADMIN_PASSWORD add an admin. Use an address that's yours, since its mail can reset the password. If no admin can sign in, a new address adds another.
 - SMTP is the mail relay's HOST:PORT, and SMTP_LOGIN is user:password@HOST if it needs a login. MAIL_FROM is the sender's address, and SITE_URL is where a mail's links lead.
 
-A release from before log times had whole minutes can't read this one's data, so take a backup before you upgrade from one.
+A release from before debriefs had agendas can't read this one's data, so take a backup before you upgrade from one.

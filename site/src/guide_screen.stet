@@ -28,7 +28,7 @@ view GuideScreen() at "/guide" in Shell {
     </Point>
   </div>
   <p class="muted">
-    "The timeline shows counts and no names. In a small crew, people may still guess who saw what, and “4 of 4” tells what all four said."
+    "The timeline shows counts and no names. In a small crew, people may still guess who saw what, and a statement that every account makes tells what each of them said."
   </p>
   <section>
     <h2>"An example: six accounts of a shed fire"</h2>
