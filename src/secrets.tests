@@ -115,7 +115,7 @@ fn close_another(facilitator: TestClient, id: Str, members: [TestClient]) {
 
   brigade.close(facilitator, other_id)
   try_lessons(facilitator, other_id)
-  try_asking(facilitator, other_id, power_off)
+  for member in [copy facilitator, copy members[0]] { try_asking(member, other_id, power_off) }
   try_findings(facilitator, other_id, power_off)
 }
 
@@ -186,7 +186,8 @@ fn withhold_accounts(is_closed: Bool) {
 
     for outsider in outsiders { try_other_writes(outsider, id) }
     if not is_closed { return close_another(gus, id, [ann, bo, di]) }
-    for member in outsiders[..] + [di] { brigade.hand_in(member, id, [[power_off, water_on]]) }
+    for member in outsiders { brigade.hand_in(member, id, [[power_off, water_on]]) }
+    brigade.hand_in(di, id, [[water_on, power_off]])  // so that there's a topic
     brigade.close(gus, id)
     for outsider in outsiders { try_other_writes(outsider, id) }
   })
@@ -238,7 +239,7 @@ test "with three accounts in, only closing shows a facilitator any of the timeli
 test "until closing, a member can't tell what the radio log says" with scenarios {
   set_time_limit(5m)
   two_worlds.run(play, worlds => {
-    Brigade { id, fay, ann, .. } = with_open_debrief()
+    Brigade { id, fay, ann, bo, cy } = with_open_debrief()
     was = brigade.entries[0]
     _ = worlds.secretly(owner: fay, outsiders: [copy ann], () => {
       fay.post_call(Server.event_list.update(id, paged, Edit.of(was, Entry { ..was, day: 1 })))
@@ -247,6 +248,7 @@ test "until closing, a member can't tell what the radio log says" with scenarios
     _ = give(ann, id, [paged, on_scene])
     try_other_writes(ann, id)
     _ = give(ann, id, [paged, on_scene])
+    close_another(fay, id, [ann, bo, cy])
   })
 }
 
