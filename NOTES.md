@@ -7,7 +7,7 @@ None.
 Who may see and do what:
 - A **visitor** sees no debrief, and can't join without an invitation.
 - A **member** sees every debrief that's been opened, and the timeline and agenda of each closed one. They give an account of a callout only if they were on its crew.
-- A **facilitator** is a member who also prepares, opens and closes debriefs, records their findings and lessons, chooses their crews and records ranks.
+- A **facilitator** is a member who also prepares, opens and closes debriefs, records their findings and lessons, chooses and reminds their crews, and records ranks.
 - An **admin** is a facilitator who also gives out roles, invites people, withdraws invitations, and disables and enables members. Only an admin decides who is in the brigade and who can sign in.
 
 Accounts:
@@ -32,6 +32,12 @@ The agenda:
 - Every rejected statement is in exactly one topic.
 - No ask, finding or lesson changes a timeline's order, times, chains or verdicts, and none exists before closing.
 
+Reminders:
+- A reminder goes only to those of the crew who hadn't handed in when it was pressed, and none goes without a press.
+- No debrief sends two reminders within 24 hours, even if two facilitators press at once or the server restarts. The hours run from press to press.
+- A reminder changes no account.
+- Nothing that a facilitator is told of a reminder depends on whose accounts are in.
+
 ## Other rules
 Topics:
 - The event that's named in the most rejected statements not yet grouped gets those as its topic, and that's repeated until none is left. A statement names its two events, and not its chain. A tie goes to the earliest in the merged order. Debriefs that an earlier release closed have topics too.
@@ -52,18 +58,27 @@ Asks and findings:
 - A closed debrief and its row in the list say "1 of 3 talked through", or "Nothing to talk through" if nothing was rejected.
 - Printing a closed debrief's timeline gives the minutes: the timeline, every topic unfolded in the agenda's order with its count of asks, the findings and the lessons. They're the same whoever prints, whatever they've picked, folded, asked or typed.
 
+Sending a reminder:
+- A facilitator can send one for an open debrief. It mails each of the crew whose account isn't handed in, including one that's half made or was taken back, and including whoever pressed. The mail has the callout's title and date, and a link to their account, which needs them to sign in.
+- It skips anyone who is disabled, or whose invitation is waiting or was withdrawn. The facilitator is told that it's on its way, and given the names of all such crew, even one who has handed in, since leaving them out would show that they had. Someone whose invitation was withdrawn is "Former member", as in the crew's list.
+- A press is refused, with the reason, if every account is in, if the last was less than 24 hours ago, or if the site can't send email. A refused press sends nothing, and doesn't start the 24 hours. One that reaches nobody isn't refused, since that would show whose accounts are in.
+- Facilitators see how long ago the last one was. Members don't.
+- Mail that's held up, or that the relay refuses, is tried until it goes, even to someone who has handed in since. It's dropped if the debrief is no longer open or the member has been disabled, or if a later reminder has taken its place, so that two don't go together.
+- If the server or the connection fails just as the relay takes a mail, that mail may go again. The copy has the same id, so most mailboxes hide it.
+
 What can still be worked out:
 - A captain may facilitate. A facilitator chooses the crew, copies the radio log and picks when to close. So one who joins the crew with an ally, or has two allies on it, can close with one other account in, and read that from the timeline. A closed debrief lists no crew, so little of that shows afterward.
 - Three accounts are enough to close, so a crew of two can't use the app. Each of three can subtract their own, and two who disagree throughout can then be read off, though without names. A statement that every account makes tells what each of them said, and an event that only one person could have seen points to them.
 - The count of accounts is shown as it changes. Someone who sees a member put their phone down as it moves can tell that they've handed in or taken back, though not what they said.
 - Members see no log time until closing, since the times would steer them. A facilitator who was on the crew does see them.
 - The server's log says who handed in or took back an account, and when, as it does for every change. It doesn't have what they said.
+- Getting a reminder shows that your account wasn't in, to anyone who sees your mail. That includes whoever runs the mail relay, and whoever reads the bounces and replies that go to the sender's address.
 
 The rest:
 - Any facilitator can run any debrief. Members don't see drafts.
 - A debrief opens with at least two events and a crew of three. It can have up to 40 events, no two of which differ only in case or spacing. Its date can't be one that's still to come everywhere on Earth.
 - While it's open, a facilitator can add crew, and correct the log times and the callout's details. Accounts that are already in stay in. To add a forgotten event, everyone who has handed in has to take theirs back first.
-- A debrief that hasn't closed can be discarded, which deletes its accounts. There's no deadline, and the app sends no reminders by mail.
+- A debrief that hasn't closed can be discarded, which deletes its accounts. There's no deadline.
 - A log time is a 24-hour time on the callout's date or one of the six days after it, with no time zone. If the clocks change during a callout, enter all its times by one of them.
 - A time typed without seconds stands for its whole minute. One typed with seconds, even :00, is exact, and is shown with them. The log puts one event before another only if all of its time comes before all of the other's, and otherwise memory decides.
 - Earlier releases didn't record whether :00 was typed. A time that they saved on the minute is shown without seconds, and stands for the whole minute unless they also closed the debrief.
