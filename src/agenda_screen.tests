@@ -5,6 +5,7 @@ import ./barn {
   agenda_on, ask, cards_on, conclude, event_g, heading_of, lettered, with_accounts, with_barn,
 }
 import ./brigade { Brigade }
+import ./event_list { Entry }
 import ./main { play }
 
 test "topics start folded, with the best supported first" with scenarios, test_tabs {
@@ -96,5 +97,26 @@ test "there's nothing to talk through if all agree, which isn't said before clos
     expect not fay.open_tab("/").screen().contains("talk")
     brigade.close(fay, id)
     expect_headway(fay, id, "Nothing to talk through")
+  })
+}
+
+test "on a phone, a topic's badges leave its heading its width" with scenarios, test_tabs {
+  play(() => {
+    label = "Owner says there are gas cylinders inside"
+    listed = [Entry { label: Text(label) }, Entry { label: "Water on" }]
+    Brigade { id, fay, ann, .. } = with_accounts(listed, ["AB", "AB", "BA"])
+    brigade.close(fay, id)
+    conclude(fay, id, barn.event_a, :unsure)
+    ask(ann, id, barn.event_a)
+    tab = fay.open_tab("/debriefs/{id}")
+    line_height = tab.bounding_box(heading_of(label)).height
+    tab.resize(390, 800)
+    heading = tab.bounding_box(heading_of(label))
+    expect line_height < 30.0 and heading.height <= 2.0 * line_height + 1.0
+
+    expect tab.texts(css(".topic .badge")) == ["Raised again", "1 ask"]
+    for badge in tab.bounding_boxes(css(".topic .badge")) {
+      expect 0.0 < badge.x and badge.x + badge.width < 390.0 and not badge.overlaps(heading)
+    }
   })
 }

@@ -1,8 +1,12 @@
 .topic { --gap: 0.75rem; padding: 1rem }
 h3 { margin: 0; font-size: 1rem }
 h3 button { display: flex; align-items: center; gap: 0.6rem; width: 100%; font: inherit; text-align: start }
-h3 .label { flex: 1 }
 h3 :global(svg) { flex: none; color: var(--muted-foreground) }
+
+/* Badges that don't fit beside the label go under it, together. */
+.heading { display: flex; flex: 1; flex-wrap: wrap; align-items: center; gap: 0.3rem 0.6rem }
+.heading > .label { flex: auto }
+.asked { display: flex; flex-wrap: wrap; gap: inherit }
 
 .others { display: flex; flex-wrap: wrap; align-items: center; gap: 0.3rem 0.8rem; max-width: none; margin: 0 }
 .other { display: inline-flex; align-items: center; gap: 0.35rem }

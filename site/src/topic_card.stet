@@ -1,7 +1,7 @@
 // One topic on the agenda, which unfolds to show its statements.
 import icons { Icon }
 import time
-import ../../share/agenda { Item }
+import ../../share/agenda { Item, Standing }
 import ../../share/story { Dispute, Stop }
 import ./dispute_card { DisputeCard }
 import ./timeline_view { Pin }
@@ -29,12 +29,10 @@ pub view TopicCard(
     <h3>
       <button class="plain" aria-expanded={@is_unfolded} on.click={@is_unfolded = not @is_unfolded}>
         <Pin stop={disputes[0].ends_from(@event_id).0}/>
-        <span class="label">{item.topic.event.label}</span>
-        if item.standing.is_talked_through() { <span class="badge success">"Talked through"</span> }
-        if item.standing.is_raised_again() { <span class="badge warning">"Raised again"</span> }
-        if item.standing.ask_count > 0 {
-          <span class="badge primary">{item.standing.ask_count.with_noun("ask", "asks")}</span>
-        }
+        <span class="heading">
+          <span class="label">{item.topic.event.label}</span>
+          <Badges standing={item.standing}/>
+        </span>
         <Icon name={if @is_unfolded { icons.chevron_up } else { icons.chevron_down }}/>
       </button>
     </h3>
@@ -69,6 +67,16 @@ pub view TopicCard(
     }
     children()
   </div>
+}
+
+view Badges(standing: Standing) {
+  if standing.is_talked_through() { <span class="badge success">"Talked through"</span> }
+  if standing.ask_count > 0 {
+    <span class="asked">
+      if standing.is_raised_again() { <span class="badge warning">"Raised again"</span> }
+      <span class="badge primary">{standing.ask_count.with_noun("ask", "asks")}</span>
+    </span>
+  }
 }
 
 // The other event of each of these statements, in the merged order.
