@@ -96,11 +96,13 @@ pub fn has_asked(db: State, user: User, id: Str, event_id: EventId) -> Bool {
 
 // To amend a debrief is to add to it or correct a fact. To rework it is to change something that an
 // account may already rest on.
-pub type Task = read | amend | rework | draw_lessons
+pub type Task = read | amend | rework | remind | draw_lessons
 
 // Why a task can't be done at this stage, or none if it can. The first row that matches wins.
 table refusal(task: Task, stage: Stage) -> Str? {
   :read         | _       => none
+  :remind       | :open   => none
+  :remind       | _       => "Only an open debrief can send a reminder."
   :draw_lessons | :closed => none
   :draw_lessons | _       => "Lessons wait until the debrief has closed, so that they steer nobody."
   _             | :closed => "This debrief has been closed, so it can't be changed."

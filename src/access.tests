@@ -65,7 +65,7 @@ fn set_up_users(name: Str) -> Customer {
     staff_only: [
       "/_calls/people/*", "/_calls/facilitating/*", "/_calls/event_list/*", "/_calls/crew/*",
       "/_calls/closing/close", "/_calls/lessons/add", "/_calls/lessons/remove",
-      "/_calls/meeting/save_finding", "/_calls/meeting/remove_finding",
+      "/_calls/meeting/save_finding", "/_calls/meeting/remove_finding", "/_calls/reminding/*",
     ],
     refused: [(signed_out, "/_calls/account/my_name"), (clerk, only_for_admins)],
     leavers: [(leaver, admin.new_call(Server.people.set_disabled(leaver_id, true)))],

@@ -23,6 +23,7 @@ import ./lessons
 import ./meeting
 import ./people
 import ./recalling
+import ./reminding { Press }
 import ./roles { Role }
 import ./state { State }
 
@@ -280,6 +281,13 @@ pub fn remove_from_crew(twins: Twins, id: Text, member_id: Text) -> Kept {
   claim result
 
   twins.change_alike((db, _) => crew.remove(twins.staff, edit db, id, member_id))
+}
+
+pub fn remind(twins: Twins, press: Press) -> Kept {
+  claim result
+
+  proof counts_agree(twins, press.id)
+  twins.change_alike((db, tx) => press.save(twins.staff, edit db, edit tx))
 }
 
 pub fn add_lesson(twins: Twins, id: Text, text: LessonText, event_id: EventId?) -> Kept {

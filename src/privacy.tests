@@ -5,6 +5,7 @@ import ./main { play }
 
 const exemptions: List<(Text, Text)> = [
   ("POST /_calls/closing/close", "It's meant to merge the accounts. Its reply has a proof."),
+  ("POST /_calls/reminding/send", "It only checks the mail settings. Its change has a proof."),
   ("POST /_calls/account/is_admin", "It reads only the caller's role."),
   ("POST /_calls/account/is_facilitator", "It reads only the caller's role."),
   ("POST /_calls/account/join", "It saves only a member and their name."),

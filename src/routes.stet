@@ -12,6 +12,8 @@ import ./lessons
 import ./meeting
 import ./people
 import ./recalling
+import ./reminder_mail
+import ./reminding
 import ./reset
 import ./state { database }
 
@@ -34,10 +36,12 @@ pub fn add(edit router: backend.Router) {
   meeting.add_routes(edit router)
   people.add_routes(edit router)
   recalling.add_routes(edit router)
+  reminding.add_routes(edit router)
   reset.add_routes(edit router)
   backend.add_sign_out(edit router, database)
   router.background(() => account_mail.send_codes(database))
   router.background(() => account_mail.send_links(database))
+  router.background(() => reminder_mail.send_queued())
 }
 
 // Says who sent each request.

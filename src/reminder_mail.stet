@@ -1,0 +1,101 @@
+// The mail that reminds one of the crew. It waits in a queue, which outlasts an outage or a
+// restart.
+import error
+import json { Json }
+import smtp
+import zone
+import server/backend { Tx }
+import server/jobs { Job }
+import server/mail
+import server/members { Member }
+import ../share/callout { Callout }
+import ./account_mail
+import ./mail_settings { Mailer }
+import ./state { database }
+
+data Reminder { debrief_id: Text, member_id: Text }
+
+Reminder is Json { is_saved = true }
+
+// This is private, since what's waiting in it shows who hadn't handed in.
+data Outbox {}
+
+Outbox is jobs.Queue {
+  name = "reminders"
+  Value = Reminder
+}
+
+// Someone whose invitation was withdrawn is no longer a member.
+pub fn can_reach(member: Member?) -> Bool {
+  member is some(found) and not found.disabled and not found.invited
+}
+
+pub fn queue(edit tx: Tx, debrief_id: Str, member_id: Str) {
+  Outbox {}.add(edit tx, debrief_id, Reminder { debrief_id, member_id })
+}
+
+// Sends reminders until the server stops. `account_mail.send_links` logs what's wrong with the
+// settings.
+pub fn send_queued() {
+  (mailer, site_url) = account_mail.read_settings() catch _ { return }
+  Outbox {}.run_calls(
+    database,
+    :one_peer,
+    job => deliver(mailer, site_url, job),
+    options: jobs.Options { give_up: :not_ever },
+  )
+}
+
+// If this fails, it's called again later.
+fn deliver(mailer: Mailer, site_url: Href, job: Job<Reminder>) {
+  (callout, email) = still_due(job.value) else return
+  address =
+    smtp.Address.parse_international(email) else fail jobs.give_up(error.other("bad address"))
+  message = smtp.Mail {
+    sender: smtp.Mailbox { name: "", address: mailer.sender },
+    to: [smtp.Mailbox { name: "", address }],
+    subject: "Please give your account: {on_one_line(callout.title)}",
+    text: wording(callout, "{site_url}/debriefs/{job.value.debrief_id}/account"),
+  }
+
+  // The debrief may close while a slow relay keeps this waiting. The key has a mailbox hide a
+  // second copy, which is right even if the title was corrected in between.
+  jobs.require_sent(
+    mail.try_send_smtp_if(
+      mailer.relay,
+      job.idempotency_key,
+      message,
+      () => still_due(job.value) is not none,
+    )
+  )
+}
+
+// The callout and the member's address as they now stand, or none if the mail should be dropped.
+fn still_due(reminder: Reminder) -> (Callout, Text)? {
+  debrief = try database.state().debriefs.get(reminder.debrief_id)
+  member = try database.members().get(reminder.member_id)
+  if debrief.stage is :open and can_reach(member) { (debrief.callout, member.name) } else { none }
+}
+
+// A title may have a tab or a line break, but a mail with one in its subject can't be sent.
+fn on_one_line(title: Str) -> Text {
+  title.chars
+    .map(letter => if letter < ' ' or letter == '\u{7f}' { " " } else { "{letter}" })
+    .join("")
+}
+
+fn wording(callout: Callout, link: Href) -> Text {
+  """
+    The debrief of this callout is waiting for your account:
+
+    {on_one_line(callout.title)}
+    {zone.format("%b %-d, %Y", callout.date.start_of_day())}
+
+    Sign in here to give it, and hand it in while you still remember:
+
+    {link}
+
+    If you've handed it in since this reminder was sent, there's nothing more to do.
+
+    """
+}

@@ -1,0 +1,97 @@
+// What becomes of a reminder that's held up.
+import calls { Seen }
+import server/scenarios { checkpoint, kill, listen_at, set_peer, start, wait, write }
+import ./brigade { Brigade }
+import ./crew
+import ./facilitating
+import ./main { play }
+import ./people
+import ./recalling
+import ./reminding { disable, hand_in_all, mailed, refusal_of, with_crew_of_four }
+
+// Only Di's account is missing.
+fn waiting_for_di() -> Brigade {
+  (shed, _) = with_crew_of_four()
+  hand_in_all([copy shed.ann, copy shed.bo, copy shed.cy], shed.id)
+  shed
+}
+
+test "a reminder goes once the relay is back, however long that takes" with scenarios {
+  play(() => {
+    Brigade { id, fay, .. } = waiting_for_di()
+    (outage, is_restarted) = each((10m, false), (10m, true), (100h, false))
+    since = checkpoint()
+    set_peer("smtp", :down)
+    expect refusal_of(fay, id) is none
+    if is_restarted {
+      kill()
+      start([])
+    }
+
+    wait(outage)
+    expect mailed(since).is_empty()
+    set_peer("smtp", :ok)
+    wait(15m)
+    expect mailed(since) == ["di"]
+  })
+}
+
+type Meanwhile = closed | discarded | disabled
+
+fn happen(meanwhile: Meanwhile, shed: Brigade) {
+  match meanwhile {
+    :closed => brigade.close(shed.fay, shed.id)
+    :discarded => shed.fay.send(Server.facilitating.discard(shed.id, Seen.of(:open)))
+    :disabled => disable("di")
+  }
+}
+
+test "a held reminder is dropped if its debrief is no longer open, or its member is disabled"
+    with scenarios {
+  play(() => {
+    (shed, since) = (waiting_for_di(), checkpoint())
+    set_peer("smtp", :down)
+    expect refusal_of(shed.fay, shed.id) is none
+    happen(each(:closed, :discarded, :disabled), shed)
+    wait(10m)
+    set_peer("smtp", :ok)
+    wait(15m)
+    expect mailed(since).is_empty()
+  })
+}
+
+// The fake relay takes a mail at once, even when it's slow to say so. So the scene plays this one.
+test "a reminder isn't completed if its debrief closes while the relay keeps it waiting"
+    with scenarios {
+  play(() => {
+    (Brigade { id, fay, .. }, is_closed) = (waiting_for_di(), each(false, true))
+    listen_at("relay", 2525)
+    start(["SMTP=127.0.0.1:2525"])
+    expect refusal_of(fay, id) is none
+    for answer in ["220 ready", "250 hello", "250 sender", "250 recipient"] {
+      expect not write("relay", "{answer}\r\n", 1s).is_empty()
+    }
+
+    if is_closed { brigade.close(fay, id) }
+    sent = scenarios.write_bytes("relay", "354 go on\r\n", 1s)
+    expect sent.body.ends_with("\r\n.\r\n") == not is_closed
+  })
+}
+
+test "a held reminder goes to those who hadn't handed in when it was pressed" with scenarios {
+  play(() => {
+    Brigade { id, fay, ann, bo, .. } = with_crew_of_four().0
+    hand_in_all([copy ann], id)
+    (_, ed_id) = people.invited("ed")
+    since = checkpoint()
+    set_peer("smtp", :down)
+    expect refusal_of(fay, id) is none
+    ann.send(Server.recalling.take_back(id))
+    hand_in_all([bo], id)
+    fay.send(Server.crew.add(id, ed_id))
+    wait(10m)
+    set_peer("smtp", :ok)
+    wait(15m)
+    expect mailed(since) == ["bo", "cy", "di"]
+  })
+}

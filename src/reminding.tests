@@ -1,0 +1,160 @@
+import calls { Seen }
+import server/scenarios {
+  Checkpoint, TestClient, anonymous, checkpoint, last_as_reply, start, wait,
+}
+import ../share/callout { Callout }
+import ./account { signed_in }
+import ./barn { id_of }
+import ./brigade { Brigade, paged, water_on, with_draft, with_open_debrief }
+import ./debriefs
+import ./facilitating { shed_fire }
+import ./main { play }
+import ./people { invited }
+import ./recalling
+
+// The shed fire, with Di as the fourth of its crew.
+pub fn with_crew_of_four() -> (Brigade, TestClient) {
+  shed = with_open_debrief()
+  di = brigade.latecomer(shed.fay, shed.id, "di")
+  (shed, di)
+}
+
+pub fn hand_in_all(members: [TestClient], id: Str) {
+  for member in members { brigade.hand_in(member, id, [[paged, water_on]]) }
+}
+
+// Who has been mailed, once for each mail, after allowing a few seconds for it.
+pub fn mailed(since: Checkpoint) -> List<Text> {
+  wait(5s)
+  mails = since.outgoing_calls("MAIL")
+  mails.map(mail => Text(mail.text["MAIL ".size..].cut('@').0)).sorted()
+}
+
+pub fn mail_to(name: Str, since: Checkpoint) -> Text {
+  copy last_as_reply(since.outgoing_calls("MAIL {name}@example.com")).body
+}
+
+// Why the press was refused, or none if it wasn't.
+pub fn refusal_of(presser: TestClient, id: Str) -> Text? {
+  _ = presser.send(Server.reminding.send(id)) catch refused { return Text(refused.message) }
+  none
+}
+
+test "a reminder mails those whose account is half made, taken back or not begun" with scenarios {
+  play(() => {
+    (Brigade { id, fay, ann, bo, cy }, di) = with_crew_of_four()
+    _ = invited("gus", :facilitator)
+    hand_in_all([copy ann, copy cy], id)
+    cy.send(Server.recalling.take_back(id))
+    brigade.arrange(bo, id, [[water_on]])
+    members = [ann, bo, cy, di]
+    (accounts, since) = (members.map(it => it.send(Server.recalling.mine(id))), checkpoint())
+
+    expect fay.send(Server.reminding.send(id)).is_empty()
+    expect mailed(since) == ["bo", "cy", "di"]
+    for name in ["bo", "cy", "di"] {
+      lines = mail_to(name, since).lines().map(line => Text(line))
+      expect lines.has("Shed fire") and lines.has("Feb 26, 2027")
+      expect lines.has("https://app.example/debriefs/{id}/account")
+    }
+
+    expect members.map(it => it.send(Server.recalling.mine(id))) == accounts
+    summary = fay.send(Server.debriefs.one(id)).summary
+    expect (summary.account_count, summary.crew_size) == (1, 4)
+  })
+}
+
+// Adds someone to the crew who has been invited, but hasn't accepted.
+pub fn add_invitee(facilitator: TestClient, id: Str, name: Str) {
+  signed_in("admin").send(Server.people.invite(name, "{name}@example.com", :member))
+  facilitator.send(Server.crew.add(id, id_of(facilitator, name)))
+  wait(5s)  // for the invitation's own mail
+}
+
+pub fn disable(name: Str) {
+  admin = signed_in("admin")
+  admin.send(Server.people.set_disabled(id_of(admin, name), true))
+}
+
+test "those out of reach are skipped and named, whether or not they've handed in" with scenarios {
+  play(() => {
+    (Brigade { id, fay, .. }, di) = with_crew_of_four()
+    add_invitee(fay, id, "ed")
+    (has_handed_in, is_withdrawn) = each((false, false), (true, false), (false, true))
+    if has_handed_in { hand_in_all([di], id) }
+    if is_withdrawn {
+      signed_in("admin").send(Server.people.withdraw(id_of(fay, "ed")))
+    }
+
+    disable("di")
+    since = checkpoint()
+    expect fay.send(Server.reminding.send(id))
+      == ["di", if is_withdrawn { "Former member" } else { "ed" }]
+    expect mailed(since) == ["ann", "bo", "cy"]
+  })
+}
+
+test "a press that reaches nobody is answered like any other" with scenarios {
+  play(() => {
+    (Brigade { id, fay, ann, bo, cy }, _) = with_crew_of_four()
+    hand_in_all([ann, bo, cy], id)
+    disable("di")
+    since = checkpoint()
+    expect fay.send(Server.reminding.send(id)) == ["di"] and mailed(since).is_empty()
+  })
+}
+
+test "a press is refused while every account is in" with scenarios {
+  play(() => {
+    (Brigade { id, fay, ann, bo, cy }, di) = with_crew_of_four()
+    hand_in_all([ann, copy bo, cy, di], id)
+    since = checkpoint()
+    expect refusal_of(fay, id) == "Every account is in, so there's nobody to remind."
+    wait(1m)
+    bo.send(Server.recalling.take_back(id))
+    expect refusal_of(fay, id) is none and mailed(since) == ["bo"]
+  })
+}
+
+test "only a facilitator sends a reminder, and only for an open debrief" with scenarios {
+  play(() => {
+    Brigade { id, fay, ann, bo, cy } = with_draft()
+    _ = brigade.latecomer(fay, id, "di")
+    since = checkpoint()
+    expect refusal_of(fay, id) == "Only an open debrief can send a reminder."
+    brigade.open(fay, id)
+    expect ann.send(Server.reminding.send(id)) fails e and e.kind is :forbidden
+    expect anonymous().send(Server.reminding.send(id)) fails e and e.kind is :signed_out
+    expect fay.send(Server.reminding.send("none")) fails e and e.kind is :not_found
+    hand_in_all([ann, bo, cy], id)
+    brigade.close(fay, id)
+    expect refusal_of(fay, id) == "Only an open debrief can send a reminder."
+    expect mailed(since).is_empty()
+  })
+}
+
+test "a site that can't send email refuses a press, and sends nothing once it can" with scenarios {
+  play(() => {
+    Brigade { id, fay, .. } = with_open_debrief()
+    since = checkpoint()
+    start(["MAIL_FROM="])
+    expect refusal_of(fay, id) == "This site can't send email yet."
+    start(["MAIL_FROM=app@example.com"])
+    expect mailed(since).is_empty()
+    expect refusal_of(fay, id) is none and mailed(since) == ["ann", "bo", "cy"]
+  })
+}
+
+test "any title can be mailed" with scenarios {
+  play(() => {
+    (title, shown) = each(
+      ("Shed\tfire\r\nBcc: fay@example.com\u{7f}", "Shed fire  Bcc: fay@example.com "),
+      ("Grange brûlée \u{1f692}", "Grange brûlée \u{1f692}"),
+    )
+    Brigade { id, fay, .. } = with_draft(Callout { ..shed_fire, title: Text(title) })
+    brigade.open(fay, id)
+    since = checkpoint()
+    expect refusal_of(fay, id) is none and mailed(since) == ["ann", "bo", "cy"]
+    expect mail_to("ann", since).contains(shown)
+  })
+}
