@@ -54,6 +54,7 @@ export mutation discard(staff: Staff, edit db: State, id: Text, seen: Seen<Stage
   debrief = access.debrief_to(:amend, db, staff, id)
   seen.check_unchanged(debrief.stage)
   delete_accounts(edit db, id, debrief.crew)
+  db.reminders.remove(id)
   db.debriefs.remove(id)
 }
 

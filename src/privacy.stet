@@ -194,6 +194,12 @@ pub fn agenda_items(twins: Twins, id: Text) -> Kept {
   twins.answer_alike(db => meeting.items(twins.user, db, id))
 }
 
+pub fn last_reminder(twins: Twins, id: Text) -> Kept {
+  claim result
+
+  twins.answer_alike(db => reminding.last_sent(twins.staff, db, id))
+}
+
 // ## Mutations
 
 pub fn arrange(

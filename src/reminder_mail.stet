@@ -13,7 +13,7 @@ import ./account_mail
 import ./mail_settings { Mailer }
 import ./state { database }
 
-data Reminder { debrief_id: Text, member_id: Text }
+data Reminder { debrief_id: Text, member_id: Text, pressed_at: Moment }
 
 Reminder is Json { is_saved = true }
 
@@ -31,7 +31,7 @@ pub fn can_reach(member: Member?) -> Bool {
 }
 
 pub fn queue(edit tx: Tx, debrief_id: Str, member_id: Str) {
-  Outbox {}.add(edit tx, debrief_id, Reminder { debrief_id, member_id })
+  Outbox {}.add(edit tx, debrief_id, Reminder { debrief_id, member_id, pressed_at: tx.now })
 }
 
 // Sends reminders until the server stops. `account_mail.send_links` logs what's wrong with the
@@ -72,6 +72,8 @@ fn deliver(mailer: Mailer, site_url: Href, job: Job<Reminder>) {
 
 // The callout and the member's address as they now stand, or none if the mail should be dropped.
 fn still_due(reminder: Reminder) -> (Callout, Text)? {
+  // A later reminder takes this one's place, or else an outage would end with both going at once.
+  if database.state().reminders.get(reminder.debrief_id) != reminder.pressed_at { return none }
   debrief = try database.state().debriefs.get(reminder.debrief_id)
   member = try database.members().get(reminder.member_id)
   if debrief.stage is :open and can_reach(member) { (debrief.callout, member.name) } else { none }

@@ -1,13 +1,13 @@
 // What becomes of a reminder that's held up.
 import calls { Seen }
-import server/scenarios { checkpoint, kill, listen_at, set_peer, start, wait, write }
+import server/scenarios { checkpoint, kill, last_as_reply, listen_at, set_peer, start, wait, write }
 import ./brigade { Brigade }
 import ./crew
 import ./facilitating
 import ./main { play }
 import ./people
 import ./recalling
-import ./reminding { disable, hand_in_all, mailed, refusal_of, with_crew_of_four }
+import ./reminding { disable, hand_in_all, mailed, refusal_of, too_soon, with_crew_of_four }
 
 // Only Di's account is missing.
 fn waiting_for_di() -> Brigade {
@@ -93,5 +93,37 @@ test "a held reminder goes to those who hadn't handed in when it was pressed" wi
     set_peer("smtp", :ok)
     wait(15m)
     expect mailed(since) == ["bo", "cy", "di"]
+  })
+}
+
+test "a later reminder takes the place of one that's still held" with scenarios {
+  play(() => {
+    (Brigade { id, fay, .. }, since) = (waiting_for_di(), checkpoint())
+    set_peer("smtp", :down)
+    expect refusal_of(fay, id) is none
+    wait(25h)
+    expect refusal_of(fay, id) is none
+    set_peer("smtp", :ok)
+    wait(15m)
+    expect mailed(since) == ["di"]
+  })
+}
+
+// A mail that the relay took without confirming goes again, under the same id.
+test "a crash or a failing disk neither loses a reminder nor makes a second" with scenarios {
+  set_time_limit(2m)
+  play(() => {
+    (Brigade { id, fay, .. }, since) = (waiting_for_di(), checkpoint())
+    same_call = fay.with_header("idempotency-key", "reminding")
+    simulate(() => {
+      _ = same_call.post_call(Server.reminding.send(id))
+      wait(1s)
+    })
+
+    expect refusal_of(same_call, id) is none and refusal_of(fay, id) == too_soon
+    wait(15m)
+    expect Set.of(mailed(since)) == Set.of(["di"])
+    ids = since.outgoing_calls("MAIL").map(sent => last_as_reply([sent]).header("message-id"))
+    expect Set.of(ids).size == 1
   })
 }

@@ -7,6 +7,11 @@ import ./crew
 import ./reminder_mail { can_reach }
 import ./state { State }
 
+export query last_sent(staff: Staff, db: State, id: Text) -> Moment? {
+  _ = access.debrief_to(:read, db, staff, id)
+  db.reminders.get(id)
+}
+
 // Returns the names of the crew whom mail can't reach. Checking the mail settings needs a port, so
 // Press's `save` is the transaction.
 export mutation send(_: Staff, id: Text) -> After<Press, List<Text>> {
@@ -22,6 +27,14 @@ pub Press is backend.Change {
     if db.handed_in_count(@id, debrief) == debrief.crew.size {
       fail calls.invalid("Every account is in, so there's nobody to remind.")
     }
+
+    if db.reminders.get(@id) is some(last) and tx.now - last < 24h {
+      fail calls.invalid(
+        "A reminder was sent less than 24 hours ago, so it's too soon for another."
+      )
+    }
+
+    db.reminders.put(@id, tx.now)
 
     // This includes anyone who has handed in, since leaving them out would show that they had.
     out_of_reach = debrief.crew.filter(member_id => not can_reach(tx.members.get(member_id)))

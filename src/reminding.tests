@@ -1,6 +1,7 @@
 import calls { Seen }
+import tasks
 import server/scenarios {
-  Checkpoint, TestClient, anonymous, checkpoint, last_as_reply, start, wait,
+  Checkpoint, TestClient, anonymous, checkpoint, kill, last_as_reply, start, wait,
 }
 import ../share/callout { Callout }
 import ./account { signed_in }
@@ -129,7 +130,8 @@ test "only a facilitator sends a reminder, and only for an open debrief" with sc
     hand_in_all([ann, bo, cy], id)
     brigade.close(fay, id)
     expect refusal_of(fay, id) == "Only an open debrief can send a reminder."
-    expect mailed(since).is_empty()
+    expect mailed(since).is_empty() and fay.send(Server.reminding.last_sent(id)) is none
+    expect ann.send(Server.reminding.last_sent(id)) fails e and e.kind is :forbidden
   })
 }
 
@@ -156,5 +158,61 @@ test "any title can be mailed" with scenarios {
     since = checkpoint()
     expect refusal_of(fay, id) is none and mailed(since) == ["ann", "bo", "cy"]
     expect mail_to("ann", since).contains(shown)
+  })
+}
+
+pub const too_soon = "A reminder was sent less than 24 hours ago, so it's too soon for another."
+
+fn wait_until(moment: Moment) { wait(Duration.from_ms(moment.ms() - checkpoint().at)) }
+
+test "a debrief's next reminder is allowed 24 hours later, whoever presses" with scenarios {
+  play(() => {
+    (Brigade { id, fay, ann, .. }, _) = with_crew_of_four()
+    (gus, _) = invited("gus", :facilitator)
+    crew_ids = ["ann", "bo", "cy", "di"].map(name => id_of(fay, name))
+    other_id = brigade.draft(fay, shed_fire, brigade.entries, crew_ids)
+    brigade.open(fay, other_id)
+    monday = checkpoint()
+    expect refusal_of(fay, id) is none and mailed(monday) == ["ann", "bo", "cy", "di"]
+    first = gus.send(Server.reminding.last_sent(id)) else panic("one was sent")
+    expect 0 <= first.ms() - monday.at < 1000
+
+    wait_until(first + 1m)
+    other = checkpoint()
+    expect refusal_of(fay, other_id) is none and mailed(other) == ["ann", "bo", "cy", "di"]
+
+    tuesday = checkpoint()
+    kill()
+    start([])
+    hand_in_all([ann], id)
+    wait_until(first + 24h - 1s)
+    expect refusal_of(gus, id) == too_soon
+    wait_until(first + 24h)
+    expect tuesday.outgoing_calls("MAIL").is_empty()
+    expect refusal_of(gus, id) is none and mailed(tuesday) == ["bo", "cy", "di"]
+    expect refusal_of(fay, id) == too_soon
+  })
+}
+
+test "discarding a debrief forgets its reminder" with scenarios {
+  play(() => {
+    Brigade { id, fay, .. } = with_open_debrief()
+    expect refusal_of(fay, id) is none and scenarios.stored_rows("reminders").size == 1
+    fay.send(Server.facilitating.discard(id, Seen.of(:open)))
+    expect scenarios.stored_rows("reminders").is_empty()
+  })
+}
+
+test "of two facilitators who press at once, one is refused" with scenarios {
+  set_time_limit(2m)
+  play(() => {
+    (Brigade { id, fay, .. }, _) = with_crew_of_four()
+    (pressers, since) = ([fay, invited("gus", :facilitator).0], checkpoint())
+    simulate(only: [], () => {
+      refusals = tasks.map_index(2, at => refusal_of(pressers[at], id))
+      expect refusals.filter_map(it => copy it) == [too_soon]
+    })
+
+    expect mailed(since) == ["ann", "bo", "cy", "di"]
   })
 }

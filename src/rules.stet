@@ -94,3 +94,8 @@ pub fn is_own_ask(user_id: Str, was: Set<Text>?, now: Set<Text>?) -> Bool {
   earlier.all(member_id => member_id == user_id or later.has(member_id))
     and later.all(member_id => member_id == user_id or earlier.has(member_id))
 }
+
+// The time that's saved is the real one, so a reminder can't be backdated to let in the next.
+pub fn is_a_day_later(was: Moment?, now: Moment?, pressed_at: Moment) -> Bool {
+  now == pressed_at and (was is not some(earlier) or pressed_at - earlier >= 24h)
+}

@@ -50,6 +50,9 @@ pub type State {
   // These go by debrief and the topic's event. `asks` has the ids of the members who have asked.
   pub asks: store.Table<(Text, EventId), Set<Text>> = store.Table(),
   pub findings: store.Table<(Text, EventId), Finding> = store.Table(),
+
+  // When each debrief's last reminder was pressed. Whom it went to isn't kept.
+  pub reminders: store.Table<Text, Moment> = store.Table(),
 }
 
 pub State is store.Tables
@@ -101,7 +104,8 @@ pub State is saved_state.Stored {
   // nothing is saved. Each `proved require` shows that no mutation breaks one.
   fn rules(before: State, after: State, edit tx: saved_state.Tx) {
     // A new table won't compile until it's listed here. Give it a rule, or write `name: _`.
-    State { names, ranks, debriefs, accounts, timelines, lessons, asks, findings } = after
+    State { names, ranks, debriefs, accounts, timelines, lessons, asks, findings, reminders } =
+      after
 
     only_own_name = names.all_changes(before.names, (member_id, _, _) => member_id == tx.user_id)
     kept_names = tx.keeps_rule(
@@ -206,6 +210,23 @@ pub State is saved_state.Stored {
       on_topic,
     )
     proved require kept_on_topic
+
+    by_press = reminders.all_changes(before.reminders, (id, _, now) => {
+      now is none
+        or (tx.role >= Role.facilitator.rank() and before.debriefs.get(id)?.stage == :open)
+    })
+
+    kept_by_press =
+      tx.keeps_rule("only a facilitator sends a reminder, and only while it's open", by_press)
+    proved require kept_by_press
+
+    once_a_day = reminders.all_changes(
+      before.reminders,
+      (id, was, now) => rules.is_a_day_later(was, now, tx.now)
+        or (now is none and not debriefs.has(id)),
+    )
+    kept_once_a_day = tx.keeps_rule("a debrief's reminders are 24 hours apart", once_a_day)
+    proved require kept_once_a_day
 
     // These rest on the invariants. Only state.tests skips their proofs.
     if not tx.skips_proof {

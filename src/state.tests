@@ -294,3 +294,28 @@ test "a discarded debrief leaves no account behind" {
     == "a discarded debrief leaves no account behind"
   expect broken_by("fay", facilitator, discard) is none
 }
+
+test "only a facilitator sends a reminder, and only while it's open" {
+  rule: Text = "only a facilitator sends a reminder, and only while it's open"
+  (role, stage) = (each(0, facilitator), each(Stage.draft, Stage.open, Stage.closed))
+  broken = broken_by("fay", role, stage, current => current.reminders.put("shed", Moment.epoch()))
+  expect broken == if role == facilitator and stage is :open { none } else { some(rule) }
+}
+
+fn broken_after_reminder(age: Duration, make_edit: fn(edit State)) -> Text? {
+  var before = state_at(:open)
+  before.reminders.put("shed", Moment.epoch() - age)
+  broken_from(before, "fay", facilitator, make_edit)
+}
+
+test "a debrief's reminders are 24 hours apart" {
+  now = Moment.epoch()
+  expect broken_after_reminder(24h, current => current.reminders.put("shed", now)) is none
+  for broken in [
+    broken_after_reminder(24h - 1ms, current => current.reminders.put("shed", now)),
+    broken_after_reminder(48h, current => current.reminders.put("shed", now - 24h)),
+    broken_after_reminder(1h, current => current.reminders.remove("shed")),
+  ] {
+    expect broken == "a debrief's reminders are 24 hours apart"
+  }
+}
