@@ -12,6 +12,7 @@ import ./crew_views { CrewList }
 import ./debrief_frame { DebriefFrame }
 import ./lesson_list { LessonList, TiedLessons }
 import ./log_time { GapWarnings }
+import ./reminder_card { ReminderCard }
 import ./story_view { StoryView }
 import ./topic_controls { TopicControls }
 
@@ -63,7 +64,10 @@ view Collecting(overview: Overview) {
           </p>
         }
       </div>
-      if overview.may_facilitate { <Closing summary={@summary}/> }
+      if overview.may_facilitate {
+        <ReminderCard id={@summary.id}/>
+        <Closing summary={@summary}/>
+      }
     </div>
     <div class="stack"><h2>"Crew"</h2><CrewList crew={overview.crew}/></div>
   </div>
