@@ -18,6 +18,7 @@ import ./main { play }
 import ./meeting
 import ./people { invited }
 import ./recalling
+import ./reminding
 
 fn give(member: TestClient, id: Str, sequence: Sequence) -> Reply {
   brigade.arrange(member, id, [sequence])
@@ -53,6 +54,7 @@ fn try_other_writes(outsider: TestClient, id: Str) {
     _ = outsider.post_call(Server.closing.close(id, Seen.of(count)))
   }
 
+  _ = outsider.post_call(Server.reminding.send(id))
   try_lessons(outsider, id)
   try_findings(outsider, id, power_off)
   outsider.send(Server.people.invite("Ed", "ed@example.com", :member))
@@ -85,6 +87,7 @@ pub fn try_facilitating(member: TestClient, id: Str) {
     member.post_call(Server.event_list.add(id, first)),
     member.post_call(Server.event_list.update(id, paged, Edit.of(first, first))),
     member.post_call(Server.closing.close(id, Seen.of(3))),
+    member.post_call(Server.reminding.send(id)),
     member.post_call(Server.lessons.add(id, "Power off first")),
     member.post_call(Server.lessons.remove(id, "none")),
     member.post_call(Server.meeting.save_finding(id, paged, blank, Finding { outcome: :stands })),
@@ -108,6 +111,7 @@ fn close_another(facilitator: TestClient, id: Str, members: [TestClient]) {
   last = copy facilitator.send(Server.event_list.list(other_id))[4]
   facilitator.send(Server.event_list.remove(other_id, Seen.of(last)))
   brigade.open(facilitator, other_id)
+  _ = facilitator.send(Server.reminding.send(other_id))
   for at, member in members {
     sequence: Sequence = if at == 0 { [water_on, power_off] } else { [power_off, water_on] }
     brigade.hand_in(member, other_id, [sequence])
@@ -132,6 +136,28 @@ test "nobody else can tell what an account says, or who handed it in" with scena
     )
     for outsider in outsiders { try_other_writes(outsider, id) }
     for facilitator in outsiders[1..] { close_another(facilitator, id, [ann, bo, cy]) }
+  })
+}
+
+// In one world the reminder mails Cy, and in the other it mails nobody.
+test "a reminder doesn't tell whether someone who is out of reach had handed in" with scenarios {
+  set_time_limit(20m)
+  two_worlds.run(play, worlds => {
+    Brigade { id, fay, ann, bo, cy } = with_open_debrief()
+    admin = signed_in("admin")
+    _ = give(ann, id, [power_off, water_on])
+    _ = worlds.secretly_either(
+      owner: cy,
+      outsiders: [copy fay, copy admin],
+      () => give(bo, id, [water_on, power_off]),
+      () => give(cy, id, [water_on, power_off]),
+    )
+    bo_id = barn.id_of(admin, "bo")
+    admin.send(Server.people.set_disabled(bo_id, true))
+    expect fay.send(Server.reminding.send(id)) == ["bo"]
+    try_other_writes(admin, id)
+    admin.send(Server.people.set_disabled(bo_id, false))
+    close_another(fay, id, [ann, signed_in("bo"), cy])
   })
 }
 
