@@ -18,6 +18,8 @@ import ./closing
 import ./people
 import ./privacy
 import ./recalling
+import ./reminder_mail
+import ./reminding
 import ./roles { Role }
 import ./routes
 import ./state { database }
@@ -36,6 +38,9 @@ claim never uses private_rows.Private.new except [
 // Closing a copy of the data would show a timeline early, and two of those would give away an
 // account that came in between. privacy.tests covers the other exports in closing.stet.
 claim never uses closing.close except [closing.add_routes]
+
+// No reminder goes out without a press.
+claim never uses reminder_mail.queue except [reminding.Press.save]
 
 // Inviting, removing, disabling or enabling someone takes a permission, which only an admin gets.
 // The other three are ways round that.

@@ -289,11 +289,17 @@ pub fn remove_from_crew(twins: Twins, id: Text, member_id: Text) -> Kept {
   twins.change_alike((db, _) => crew.remove(twins.staff, edit db, id, member_id))
 }
 
+// This is `change_alike`, written out for a step that the prover needs halfway.
 pub fn remind(twins: Twins, press: Press) -> Kept {
   claim result
 
   proof counts_agree(twins, press.id)
-  twins.change_alike((db, tx) => press.save(twins.staff, edit db, edit tx))
+  (one, first, _) =
+    dry_run(copy twins.first, copy twins.tx, (db, tx) => press.save(twins.staff, edit db, edit tx))
+  (other, second, _) =
+    dry_run(copy twins.second, copy twins.tx, (db, tx) => press.save(twins.staff, edit db, edit tx))
+  prove (one is :replied(_)) == (other is :replied(_))
+  proof_only(identical(one, other) and look_alike(first, second, twins.user.id))
 }
 
 pub fn add_lesson(twins: Twins, id: Text, text: LessonText, event_id: EventId?) -> Kept {

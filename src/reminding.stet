@@ -1,11 +1,13 @@
 // How a facilitator reminds the crew to give their accounts.
 import calls
 import server/backend { After, Staff, Tx }
+import server/members { Members }
 import ./access
 import ./account_mail
 import ./crew
+import ./fairness { is_author }
 import ./reminder_mail { can_reach }
-import ./state { State }
+import ./state { Debrief, State }
 
 export query last_sent(staff: Staff, db: State, id: Text) -> Moment? {
   _ = access.debrief_to(:read, db, staff, id)
@@ -23,6 +25,28 @@ pub data Press { id: Text }
 
 pub Press is backend.Change {
   fn save(self, staff: Staff, edit db: State, edit tx: Tx) -> List<Text> {
+    spec is_due = (old db).debriefs.row(@id) is some(found)
+      and found.stage is :open
+      and found.crew.any(member_id => not is_author(member_id, old db, @id))
+      and ((old db).reminders.row(@id) is not some(previous) or previous + 24h <= (old tx).now)
+    claim succeeds == is_due
+    claim if succeeds { db.reminders.row(@id) == tx.now }
+    claim if succeeds {
+      (old db).debriefs.row(@id) is some(reminded)
+        and identical(result, names_of(old db, out_of_reach(reminded, (old tx).members)))
+    }
+
+    claim if fails { identical(db, old db) and reminder_mail.queue never called }
+
+    // No account changes, and nobody is bothered who has done their part or wasn't there.
+    claim identical(db, State { ..old db, reminders: db.reminders })
+    claim before reminder_mail.queue(_, debrief_id, member_id) {
+      debrief_id == @id
+        and (old db).debriefs.row(@id) is some(reminded)
+        and reminded.crew.has(member_id)
+        and not is_author(member_id, old db, @id)
+    }
+
     debrief = access.debrief_to(:remind, db, staff, @id)
     if db.handed_in_count(@id, debrief) == debrief.crew.size {
       fail calls.invalid("Every account is in, so there's nobody to remind.")
@@ -36,14 +60,20 @@ pub Press is backend.Change {
 
     db.reminders.put(@id, tx.now)
 
-    // This includes anyone who has handed in, since leaving them out would show that they had.
-    out_of_reach = debrief.crew.filter(member_id => not can_reach(tx.members.get(member_id)))
+    skipped = out_of_reach(debrief, tx.members)
     for member_id in debrief.crew {
-      if not db.has_handed_in(@id, member_id) and not out_of_reach.has(member_id) {
+      if not db.has_handed_in(@id, member_id) and not skipped.has(member_id) {
         reminder_mail.queue(edit tx, @id, member_id)
       }
     }
 
-    crew.named(db, out_of_reach).map(member => member.name)
+    names_of(db, skipped)
   }
 }
+
+// This includes anyone who has handed in, since leaving them out would show that they had.
+fn out_of_reach(debrief: Debrief, roll: Members) -> List<Text> {
+  debrief.crew.filter(member_id => not can_reach(roll.get(member_id)))
+}
+
+fn names_of(db: State, ids: [Text]) -> List<Text> { crew.named(db, ids).map(member => member.name) }

@@ -25,7 +25,9 @@ pub view ReminderCard(id: Text) {
     if @last_sent is some(some(at)) {
       <p class="muted">"Last sent: " <RelativeTime at={at} is_past={true}/></p>
     }
-    if @is_on_its_way { <p class="status success" role="status">"The reminder is on its way."</p> }
+    if @is_on_its_way {
+      <p class="status success" role="status">"The reminder is on its way."</p>
+    }
     if not @out_of_reach.is_empty() {
       <p class="alert warning label" role="status">
         "It can't reach {locale.list(@out_of_reach)}, whether or not they've handed in. Ask an admin to sort that out."
