@@ -36,6 +36,19 @@ test "a reminder goes once the relay is back, however long that takes" with scen
   })
 }
 
+test "a reminder that the relay refuses is tried again, as when a mailbox was full" with scenarios {
+  play(() => {
+    Brigade { id, fay, .. } = waiting_for_di()
+    set_peer("smtp", :status(550))
+    expect refusal_of(fay, id) is none
+    wait(10m)
+    set_peer("smtp", :ok)
+    since = checkpoint()
+    wait(15m)
+    expect mailed(since) == ["di"]
+  })
+}
+
 type Meanwhile = closed | discarded | disabled
 
 fn happen(meanwhile: Meanwhile, shed: Brigade) {

@@ -1,5 +1,5 @@
 #!/usr/bin/env python3
-"""Closes and talks through a debrief of the most events, with a crew who all disagree."""
+"""Reminds, closes and talks through a debrief of the most events, with a crew who all disagree."""
 import random, re, time
 from built_server import PASSWORD, client, eventually, run, signed_in
 
@@ -26,6 +26,16 @@ def open_debrief(admin):
     return id
 
 
+def remind(admin, id):
+    """The admin is on the crew too."""
+    def check_mailed():
+        links = re.findall(f"/debriefs/{id}/account", open("server.log").read())
+        assert links[CREW] and len(links) == CREW + 1
+
+    assert admin("reminding/send", id=id) == []
+    eventually(check_mailed)
+
+
 def talk_through(admin, members, id, rejected_count):
     topics = [item["topic"] for item in admin("meeting/items", id=id)]
     assert sorted(at for topic in topics for at in topic["statements"]) == list(range(rejected_count))
@@ -46,6 +56,7 @@ def play():
     admin = eventually(lambda: signed_in("admin"))
     members = [invite(admin, number) for number in range(CREW)]
     id = open_debrief(admin)
+    remind(admin, id)
     for seed, member in enumerate(members):
         order = random.Random(seed).sample(range(1, EVENTS + 1), EVENTS)
         account = {"sequences": [order] * SEQUENCES}
