@@ -3,7 +3,7 @@
 Volunteer firefighters record separate memories of a callout, and this merges them into one timeline that shows where they conflict.
 
 1. A facilitator lists the events, enters the times that the radio log has, and chooses the crew.
-2. Each of the crew privately puts the events that they saw in order, and hands that in.
+2. Each of the crew privately puts the events that they saw in order, and hands that in. Once in 24 hours, a facilitator can mail a reminder to those who haven't, without learning who they are.
 3. At closing, their statements are accepted from best supported to least. The brigade gets one timeline, with each rejected statement beside the chain that it contradicts.
 4. The rejected statements are grouped into topics, which make the meeting's agenda. Any member can privately ask to talk about one. A facilitator records a finding for each and notes the lessons, and printing gives the minutes.
 
@@ -14,7 +14,7 @@ NOTES.md has the rules, and any question that's still open.
 ## Starting it
     ADMIN_EMAIL=you@example.com ADMIN_PASSWORD=choose-a-long-one stet run --watch
 
-Open http://127.0.0.1:8081, sign in, and invite people from the Brigade screen. `stet run` prints the invitations in place of mailing them, and needs Node 22.15 or later. "How it works" shows a finished example. The server also starts with no settings, but nobody can join by themselves, so it takes an admin to get in. Any admin can demote or disable the others.
+Open http://127.0.0.1:8081, sign in, and invite people from the Brigade screen. `stet run` prints invitations and reminders in place of mailing them, and needs Node 22.15 or later. "How it works" shows a finished example. The server also starts with no settings, but nobody can join by themselves, so it takes an admin to get in. Any admin can demote or disable the others.
 
 To check it, run `stet prove --thorough` and `stet test --thorough --scripts`.
 
@@ -41,10 +41,15 @@ Of the agenda (share/topics.stet, share/agenda.stet and src/meeting.stet):
 - Saving or removing a finding succeeds just if the debrief is closed, the event has a topic, and its finding and count of asks are the ones that the facilitator says they were shown. To be saved, the outcome also has to suit the topic. Which outcomes do is only tested.
 - Saving a finding clears that topic's asks, and no other's. Removing one changes nothing else.
 
+Of a reminder (src/reminding.stet):
+- On a site that can send email, a facilitator's press succeeds just if the debrief is open, one of its crew hasn't handed in, and any earlier reminder was at least 24 hours ago. A refused press saves and queues nothing.
+- Mail is queued only by a press, and only for those of that debrief's crew who hadn't handed in. That each of them gets one, who is out of reach, and sending what's queued are only tested.
+- A press changes no account, and no other table but that of the reminders' times.
+
 Of replies (src/privacy.stet):
 - No reply or refusal depends on what other people's accounts say, whose they are, or whether there are any that aren't handed in. All that shows is how many are in, and the timeline once it's made. That holds for a facilitator or an admin too, on the crew or not.
 - No reply or refusal depends on who else has asked for a topic. All that shows is how many have.
-- That's proved for each export that takes `db`. It leaves out the roll, the list of members to choose a crew from, inviting, signing in and passwords. It says nothing of timing.
+- That's proved for each export that takes `db`, and for the change that a reminder makes, including whom it names as out of reach. It leaves out the roll, the list of members to choose a crew from, inviting, signing in and passwords. It says nothing of timing.
 - src/privacy.tests asks the server for its routes, and fails if one has neither such a proof nor an exemption that's stated there. It can't tell whether an exemption is true, or whether a proof tries every argument, so read any new one.
 - The compiler checks, of all the code, that a saved account is looked inside only for its author or by closing, that one is made only by its author's calls, so that there's no guess to compare it with, and that no export outside src/closing.stet closes a debrief.
 
@@ -57,8 +62,9 @@ Of every mutation (src/state.stet):
 - Only its member makes an ask or takes it back, though a facilitator can clear all the asks of a topic that has a finding. An ask, a finding or a tied lesson is about a topic of a closed debrief.
 - While a debrief is open, it loses no crew, and no event is reworded or removed. None is added while an account is in. Nobody is on a crew twice, and no two of its events share an id.
 - A debrief has a timeline just if it's closed. Closing changes nothing else about it, and after that neither of them changes.
+- Only a facilitator or an admin records a reminder, for an open debrief, and at least 24 hours after its last by the server's clock. That time is kept unless the debrief is discarded.
 
-Those last five are also checked on every change. A new release checks the saved crews, event ids and accounts' authors before it starts, and that each closed debrief has a timeline. It doesn't check the timelines that an earlier release made.
+Those last six are also checked on every change. A new release checks the saved crews, event ids and accounts' authors before it starts, and that each closed debrief has a timeline. It doesn't check the timelines that an earlier release made.
 
 Of a member's own account (src/recalling.stet):
 - What they arrange is what's saved and shown back, and what's handed in is what they were looking at. A save replaces only a version that it says its screen has had. The events that they're given have no times.
@@ -75,11 +81,12 @@ All of these are about calls that finish without a panic. They trust Stet's stor
 - An event's number and range of positions, how many accounts each step rests on, a card's three counts, and finding that an account contradicts itself. share/slow_model.tests compares those, the merge, the verdicts and the topics with a search of every order of five events.
 - All that the page draws, including that it shows the order, the verdicts, the agenda and the gaps that it's given, that typing outlasts a refusal or a move, and that the minutes are the same for everyone.
 - The count of topics that are talked through.
+- What a reminder says and where its link leads, that it's refused if the site can't send email, and when a held one goes or is dropped. Those tests use a simulated relay, and the built server's log.
 - That a debrief from an earlier release reads as it did if it had closed, with topics and with its lessons untied, and goes by whole minutes if it hadn't.
 - Races, lost replies, outages, crashes, and a debrief of the largest size.
 
 ## Who is trusted
-An admin is trusted, and so should be outside the chain of command. One who invites made-up members can read an account from the timeline. The same goes for whoever runs the server, since its data folder has the accounts, and its log says who handed one in. NOTES.md says what a facilitator or a member can still work out.
+An admin is trusted, and so should be outside the chain of command. One who invites made-up members can read an account from the timeline. The same goes for whoever runs the server, since its data folder has the accounts, and its log says who handed one in. Whoever runs the mail relay, or reads the sender's mailbox, can learn who was reminded, and so who had handed in. NOTES.md says what a facilitator or a member can still work out.
 
 ## How secret an ask is
 Nobody else is shown who asked, not even an admin, and the minutes don't say. But:
@@ -94,7 +101,7 @@ Nobody else is shown who asked, not even an admin, and the minutes don't say. Bu
 - src/ is the server. state.stet has the data and its rules, and access.stet says who may see and do what. fairness.stet and privacy.stet are only for proofs.
 - site/ is the page, which starts in site/src/app.stet.
 
-The page uses Stet's look, data table, sortable list, icons, dialogs, tabs, menus, toasts, tooltips and MultiSelect. The timeline and its arcs are drawn here, since there's no part for them. An account uses a plain sortable list and not a board, because an event may be in several sequences at once, which a board doesn't allow. A finding is written in its topic and not in a dialog, which would cover the asks and be printed in place of the minutes. Topics fold by a button, and not by tree_view or `<details>`, since they hold forms, and have to print unfolded.
+The page uses Stet's look, data table, sortable list, icons, dialogs, tabs, menus, toasts, tooltips, relative time and MultiSelect. The timeline and its arcs are drawn here, since there's no part for them. An account uses a plain sortable list and not a board, because an event may be in several sequences at once, which a board doesn't allow. A finding is written in its topic and not in a dialog, which would cover the asks and be printed in place of the minutes. Topics fold by a button, and not by tree_view or `<details>`, since they hold forms, and have to print unfolded.
 
 ## Putting it online
 Stet's pages are experimental, and `stet doc KNOWN.pages` lists their known bugs.
@@ -104,6 +111,6 @@ For a hosting service, run `stet release --verify --target x86_64-linux-gnu` and
 - STET_BEHIND_PROXY=https says that a proxy in front of it handles TLS. With no proxy, as on a local network, set it to `none`. Passwords and cookies then travel unencrypted.
 - DATA is the folder that it saves in, which has to be on a disk that lasts. After the first start, set DATA_THERE=1, so that it won't start empty if that disk is missing. Back it up with `out/backup --from FOLDER --to NEW_FOLDER`, and never with cp.
 - ADMIN_EMAIL and ADMIN_PASSWORD add an admin. Use an address that's yours, since its mail can reset the password. If no admin can sign in, a new address adds another.
-- SMTP is the mail relay's HOST:PORT, and SMTP_LOGIN is user:password@HOST if it needs a login. MAIL_FROM is the sender's address, and SITE_URL is where a mail's links lead.
+- SMTP is the mail relay's HOST:PORT, and SMTP_LOGIN is user:password@HOST if it needs a login. MAIL_FROM is the sender's address, and SITE_URL is where a mail's links lead. A bounce or an automatic reply to a reminder shows who hadn't handed in, so don't send from a mailbox that a facilitator reads.
 
-A release from before debriefs had agendas can't read this one's data, so take a backup before you upgrade from one.
+A release from before debriefs had reminders can't read this one's data, so take a backup before you upgrade from one.
