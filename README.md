@@ -19,64 +19,63 @@ Open http://127.0.0.1:8081, sign in, and invite people from the Brigade screen. 
 To check it, run `stet prove --thorough` and `stet test --thorough --scripts`.
 
 ## What's proved
-Of every timeline that any mutation saves (src/fairness.stet):
-- It has its debrief's events and log times. Its order has each event once, satisfies every accepted statement, and never puts an event after one whose logged time is all later than its own. A time with no seconds counts as its whole minute.
+The proofs cover what the server saves and replies, and how a timeline is worked out. What the page draws, and sending mail, are only tested. The proofs trust Stet's store, and its sign-in to say who is calling, and they say nothing of a call that crashes.
+
+Of every new timeline (src/fairness.stet), but not one that an earlier release made:
+- It has its debrief's events and log times. Its order has each event once, satisfies every accepted statement, and never goes against the log. A time with no seconds counts as its whole minute, and the log says nothing of two times that overlap.
 - It counts each account that was handed in for that debrief exactly once, and no other, and there are at least three. Every statement in them is accepted or rejected, and its support is the number of them that make it.
-- A rejected statement is one that the order breaks. It comes with an unbroken chain against it, of logged times and of accepted statements that have at least as much support. No other chain against it has a stronger weakest link.
+- The order goes against every rejected statement. Each comes with a chain that contradicts it, made of logged times and of accepted statements that have at least as much support. It's the strongest such chain, where a chain is as strong as its weakest link.
 
 Of closing (src/closing.stet):
-- It succeeds just if the debrief is open, at least three accounts are in, that's the number the facilitator saw, and they've confirmed each gap in the log as it stands.
-- A gap is found just where two neighboring log times start more than 12 hours apart (share/log_gaps.stet).
-- The lot is drawn from an id that's made at closing, which Stet says can't be guessed.
+- A facilitator can close a debrief exactly when it's open, at least three accounts are in, that's the number they saw, and they've confirmed each gap in the log as it stands.
+- A gap is found exactly where two neighboring log times start more than 12 hours apart (share/log_gaps.stet).
+- The lot that settles ties is given an id that's made at closing, which Stet says can't be guessed. That the lot is even, and that ties go by it, are only tested.
 - For the same lot, the timeline is the same whoever closes, whatever anyone's rank or name is, and whichever of the crew gave which account. That doesn't stop someone from working out a source from the counts and what else they know (NOTES.md).
 
 Of the verdicts on those timelines (share/story.stet):
-- A rejected statement gets "The radio log says otherwise" just if the log has its two events the other way round. It's a "Toss-up" just if no chain of logged times and better supported accepted statements contradicts it. Any other is "Outweighed".
-- A step is said to be by the radio log just if all of one time comes before all of the other.
+- A rejected statement gets "The radio log says otherwise" if the log has its two events the other way round. Otherwise it's "Outweighed" if a chain of logged times and better supported accepted statements contradicts it, and a "Toss-up" if none does.
+- A step from one event to the next is "by the radio log" exactly when all of the first time comes before all of the second. That each step is shown between the right two events is only tested.
 
 Of the agenda (share/topics.stet, share/agenda.stet and src/meeting.stet):
 - Every rejected statement is in exactly one topic, and names that topic's event. Which events get topics is only tested.
 - The agenda that a member is sent has each topic once, with its saved finding, its count of asks, and whether they asked. Topics that aren't talked through come first, and then it goes by asks, support and the merged order. Working out a topic's support and position is only tested.
-- Asking, or taking that back, succeeds for any member just if the debrief is closed and the event has a topic. It counts them once.
-- Saving or removing a finding succeeds just if the debrief is closed, the event has a topic, and its finding and count of asks are the ones that the facilitator says they were shown. To be saved, the outcome also has to suit the topic. Which outcomes do is only tested.
+- Any member can ask about a topic of a closed debrief, or take that back. They count once.
+- A facilitator can save or remove a topic's finding exactly when its finding and its count of asks are still the ones that they say they saw. To be saved, the outcome also has to suit the topic. Which outcomes do is only tested.
 - Saving a finding clears that topic's asks, and no other's. Removing one changes nothing else.
 
 Of a reminder (src/reminding.stet):
-- On a site that can send email, a facilitator's press succeeds just if the debrief is open, one of its crew hasn't handed in, and any earlier reminder was at least 24 hours ago. A refused press saves and queues nothing.
-- Mail is queued only by a press, and only for those of that debrief's crew who hadn't handed in. That each of them gets one, who is out of reach, and sending what's queued are only tested.
-- A press changes no account, and no other table but that of the reminders' times.
+- On a site that can send email, a facilitator's press succeeds exactly when the debrief is open, one of its crew hasn't handed in, and its last reminder, if any, was pressed at least 24 hours ago. The hours run from press to press, so a mail that was held up can arrive just before the next.
+- Only a press picks people to remind, and it picks only those of the crew who hadn't handed in. That it misses none of them, that the mail goes to them and to nobody else, and who counts as out of reach are only tested.
+- A press changes no account or debrief. One that's refused changes nothing, and picks nobody.
 
 Of replies (src/privacy.stet):
-- No reply or refusal depends on what other people's accounts say, whose they are, or whether there are any that aren't handed in. All that shows is how many are in, and the timeline once it's made. That holds for a facilitator or an admin too, on the crew or not.
+- No reply or refusal depends on what other people's accounts say, whose they are, or whether there are any that aren't handed in. All that shows is how many are in, and the timeline once it's made. That holds for a facilitator or an admin too, on the crew or not. But the timeline itself can give an account away, as when a facilitator and an ally hand in two of its three (NOTES.md).
 - No reply or refusal depends on who else has asked for a topic. All that shows is how many have.
-- That's proved for each export that takes `db`, and for the change that a reminder makes, including whom it names as out of reach. It leaves out the roll, the list of members to choose a crew from, inviting, signing in and passwords. It says nothing of timing.
+- Both are proved for every call about a debrief, including a reminder and whom it names as out of reach. They aren't proved for listing the members, inviting, signing in or passwords, and say nothing of timing, of mail or of the server's log.
 - src/privacy.tests asks the server for its routes, and fails if one has neither such a proof nor an exemption that's stated there. It can't tell whether an exemption is true, or whether a proof tries every argument, so read any new one.
-- The compiler checks, of all the code, that a saved account is looked inside only for its author or by closing, that one is made only by its author's calls, so that there's no guess to compare it with, and that no export outside src/closing.stet closes a debrief.
+- In all of the code, what a saved account says is read only for its author, or by closing. Nobody else's call can check a guess against it, and only src/closing.stet closes a debrief.
 
-Of the roll (src/main.stet):
+Of who is in the brigade (src/main.stet):
 - Nobody but an admin gets the permission that it takes to invite, remove, disable or enable someone, or to give a role. That nobody joins without an invitation is only tested.
 
-Of every mutation (src/state.stet):
+Of every change that's saved (src/state.stet):
 - Only its author changes an account, and only if they're on the crew and the debrief is open. Discarding a debrief deletes its accounts.
 - Only a facilitator or an admin changes a debrief, a rank, a finding or a lesson, and only an admin sets someone else's name. Lessons wait for closing.
 - Only its member makes an ask or takes it back, though a facilitator can clear all the asks of a topic that has a finding. An ask, a finding or a tied lesson is about a topic of a closed debrief.
 - While a debrief is open, it loses no crew, and no event is reworded or removed. None is added while an account is in. Nobody is on a crew twice, and no two of its events share an id.
-- A debrief has a timeline just if it's closed. Closing changes nothing else about it, and after that neither of them changes.
+- A debrief has a timeline exactly when it's closed. Closing changes nothing else about it, and after that neither of them changes.
 - Only a facilitator or an admin records a reminder, for an open debrief, and at least 24 hours after its last by the server's clock. That time is kept unless the debrief is discarded.
 
-Those last six are also checked on every change. A new release checks the saved crews, event ids and accounts' authors before it starts, and that each closed debrief has a timeline. It doesn't check the timelines that an earlier release made.
+The server also checks those six rules on every change. Before a new release starts, it checks the saved crews, event ids and accounts' authors, and that each closed debrief has a timeline.
 
 Of a member's own account (src/recalling.stet):
-- What they arrange is what's saved and shown back, and what's handed in is what they were looking at. A save replaces only a version that it says its screen has had. The events that they're given have no times.
+- What they arrange is what's saved and shown back, and what's handed in is what they were looking at. A save replaces only a version that their screen says it has shown. The events that they're given have no times.
 - An account is handed in only if it has a sequence of at least two events.
-- While it's open, any of the crew can save theirs, take it back, or hand in one that orders two events. A save has to pass a check that it has only the debrief's events, and handing in has to pass one for contradictions. Those checks are only tested.
-
-All of these are about calls that finish without a panic. They trust Stet's store, and its sign-in to say who is calling.
+- While the debrief is open, any of the crew can save their account until they hand it in, and can take it back. It has to use only the debrief's events, and to be handed in it mustn't contradict itself. Those two checks are only tested.
 
 ## What's only tested
-- That the lot is even, and that ties go by it.
-- That the remaining exports leak no account or ask, and that a member can't learn the log's times before closing. Those tests play a scene with and without the secret, and compare the replies of every route.
-- That visitors and members are kept from what isn't for them. The functions that hide a draft from a member are proved, but not that every export asks them.
+- That the calls with no privacy proof leak no account or ask, and that a member can't learn the log's times before closing. Those tests play a scene with and without the secret, and compare the replies of every route.
+- That visitors and members are kept from what isn't for them. The functions that hide a draft from a member are proved, but not that every call uses them.
 - Reading and saving typed times, finding a repeated event, the limits on a debrief, and what it takes to open one.
 - An event's number and range of positions, how many accounts each step rests on, a card's three counts, and finding that an account contradicts itself. share/slow_model.tests compares those, the merge, the verdicts and the topics with a search of every order of five events.
 - All that the page draws, including that it shows the order, the verdicts, the agenda and the gaps that it's given, that typing outlasts a refusal or a move, and that the minutes are the same for everyone.
