@@ -22,3 +22,28 @@ README.md or NOTES.md allows each of these, but they could hurt someone. I saw e
 7. **The server's log has who handed in or asked, and when,** by member id. Is whoever reads it outside the chain of command?
 
 Two smaller things: a kill just as the relay took a mail sent it twice, under one id, and a title that's one very long word runs off the screen.
+
+## 2027-01-08, a second review, of 1d3f590
+**No bug found.** This one looked where the first didn't, and the first one's questions still stand.
+
+### What I tried
+It ran on the built server with Chromium, except that links were left to expire in a simulation.
+- **Joining and roles:** inviting an address twice, or in another case, odd addresses, links after a withdrawal, a disabling, a new password or their expiry, invitations held through a kill, two admins demoting each other at once, a demotion with the screen open, and calls from another site.
+- **Setting up:** odd times, dates and labels, typing ahead on a slow line, two facilitators editing one event, and a debrief or finding that changes while "Discard", "Close" or "Remove" is being confirmed.
+- **Giving an account:** moving events by mouse, finger and keyboard, double clicks, leaving or signing out with moves on their way, and another member signing in on that browser. No move went into the wrong account.
+- **The timeline:** A4 minutes from a light and a dark screen, a chain longer than a sheet, and far time zones. In 300 equal ties, the event listed first won 158.
+- **Running it:** upgrading from the release before reminders with a page open, going back, a second server on the same data, a linked or missing data folder, and plain HTTP under a local name. When the disk stopped taking writes, the next save was refused, and all 2,122 before it were kept. With 600 closed debriefs, the list took 22 ms.
+
+I didn't try backups or Docker, since `stet deploy docker` didn't run with this copy of Stet, nor TLS or any other browser.
+
+### For the owner to decide
+Nothing in SPEC.md, README.md or NOTES.md rules these out, but they could hurt someone. I saw each happen. The worst is first.
+
+1. **A facilitator can overrule the whole crew by typing log times.** Four accounts said "Water on" before "Power off", and neither had a time. Fay then entered 10:00 and 10:01 the other way round, and closed. All four got "The radio log says otherwise". The crew can't see the times until they're final, and the page doesn't show who entered them or when. Since a captain may facilitate, should someone else check the times?
+2. **Closing doesn't notice that a log time has just changed.** "Power off" was at 10:00 and "Water on" at 10:05. While Fay had "Close this debrief?" open, another facilitator changed 10:00 to 11:00. She wasn't told, and it closed backwards, against all three accounts, for good. A changed count of accounts does stop her. Should a changed time?
+3. **In a crew of three, one member can read the other two accounts, with no ally or role.** Ann took her own statements from the counts that her page is sent. What was left was exactly the statements of C A B and E D B, without names. You've settled that three are enough, but the account's screen says only "No other member sees your account". Should it warn a small crew?
+4. **A disabled admin's invitations still work.** Al invited another address as an admin, and was then disabled. The link still worked, and made a new admin. Should disabling an admin end the invitations that they sent?
+5. **Nothing on the page says what to do when the clocks go back.** "Water on" at 02:50 and "Roof falls" at 02:10, twenty minutes later, closed backwards with no warning. Only NOTES.md says to enter all times by one clock. Should the form say so?
+6. **"Outweighed" can rest on the lot.** Two accounts said A before B, two the opposite, and four B before C. A fifth said C before A, which no account contradicts by itself. The same accounts closed once with that accepted, and twice with it "Outweighed". Should its card say that the lot decided it?
+
+Two smaller things: a half-typed finding is lost without warning on going to another screen, and once a member who has handed in is disabled, no event can be added until they're enabled and take their account back.
