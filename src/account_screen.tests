@@ -38,6 +38,19 @@ test "a member picks events, moves one, leaves one out and hands in" with scenar
   })
 }
 
+test "a member is promised only that their account isn't shown, and is warned of the timeline"
+    with scenarios, test_tabs {
+  play(() => {
+    Brigade { id, bo, .. } = with_open_debrief()
+    tab = bo.open_tab("/debriefs/{id}/account")
+    expect tab.texts(css(".notice p")) == [
+      "Use only what you saw or heard yourself, and leave out the rest. It's saved as you go, and counts once you hand it in. Nobody else is shown your account, but others may work out what you said from the timeline, most easily when few accounts are in.",
+    ]
+    for label in ["Add Paged", "Add Water on", "Hand in my account"] { tab.click(label) }
+    expect tab.has_text(css(".notice p"), "Nobody else is shown it. You can take it back")
+  })
+}
+
 test "a member is shown where their sequences contradict each other" with scenarios, test_tabs {
   play(() => {
     Brigade { id, ann, .. } = with_open_debrief()

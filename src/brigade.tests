@@ -90,11 +90,17 @@ pub fn with_three_accounts() -> Brigade {
   brigade
 }
 
-// A callout on 1 December, whose crew have handed in one sequence each.
-pub fn with_log(listed: [Entry], said: [Sequence]) -> Brigade {
+// The open debrief of a callout on 1 December.
+pub fn in_december(listed: [Entry] = entries) -> Brigade {
   date = time.Date { year: 2026, month: 12, day: 1 }
   brigade = with_draft(Callout { ..shed_fire, date }, listed)
   open(brigade.fay, brigade.id)
+  brigade
+}
+
+// The same, once its crew have handed in one sequence each.
+pub fn with_log(listed: [Entry], said: [Sequence]) -> Brigade {
+  brigade = in_december(listed)
   for at, member in [copy brigade.ann, copy brigade.bo, copy brigade.cy] {
     hand_in(member, brigade.id, [said[at]])
   }

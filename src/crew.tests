@@ -1,11 +1,13 @@
 import calls { Edit }
 import test_tabs { BrowserTab, css, role }
-import server/scenarios
+import server/scenarios { TestClient, becomes_true, wait }
 import ./account { UserName, signed_in }
-import ./brigade { Brigade, with_draft, with_open_debrief }
+import ./barn { id_of }
+import ./brigade { Brigade, in_december, paged, water_on, with_draft, with_open_debrief }
 import ./debriefs
 import ./main { play }
 import ./people { invited }
+import ./recalling
 
 fn pick(tab: BrowserTab, name: Str) {
   tab.type("Add to the crew", name)
@@ -72,5 +74,56 @@ test "a disabled member isn't offered for a crew, and can't be put on one" with 
     expect fay.send(Server.crew.candidates()).all(member => member.id != di_id)
     expect fay.send(Server.crew.add(id, di_id)) fails e
       and e.message == "They're no longer in the brigade."
+  })
+}
+
+const takes_an_admin = "While an account is in, it takes an admin to add to the crew."
+
+// With two more accounts that say next to nothing, the timeline would be Cy's.
+test "while an account is in, only an admin adds crew" with scenarios {
+  play(() => {
+    Brigade { id, fay, cy, .. } = in_december()
+    ((_, di_id), (_, ed_id)) = (invited("di"), invited("ed"))
+    brigade.hand_in(cy, id, [[paged, water_on]])
+    for member_id in [id_of(fay, "fay"), copy di_id] {
+      expect fay.send(Server.crew.add(id, member_id)) fails e
+        and e.kind is :forbidden
+        and e.message == takes_an_admin
+    }
+
+    expect progress(fay, id) == (1, 3)
+    signed_in("admin").send(Server.crew.add(id, di_id))
+    expect progress(fay, id) == (1, 4)
+    cy.send(Server.recalling.take_back(id))
+    fay.send(Server.crew.add(id, ed_id))
+    expect progress(fay, id) == (0, 5)
+  })
+}
+
+fn progress(member: TestClient, id: Str) -> (Int, Int) {
+  summary = member.send(Server.debriefs.one(id)).summary
+  (summary.account_count, summary.crew_size)
+}
+
+test "a facilitator's screen says that it takes an admin, even if an account has only just come in"
+    with scenarios, test_tabs {
+  play(() => {
+    Brigade { id, fay, cy, .. } = in_december()
+    _ = invited("di")
+    tab = fay.open_tab("/debriefs/{id}/setup")
+    pick(tab, "di")
+    brigade.hand_in(cy, id, [[paged, water_on]])
+    wait(15s)
+    tab.click("Add them")
+    expect tab.has_text(role(:alert), takes_an_admin) and progress(fay, id) == (1, 3)
+    tab.reload()
+    expect tab.is_visible(takes_an_admin) and not tab.is_visible("Add to the crew")
+
+    admins_tab = signed_in("admin").open_tab("/debriefs/{id}/setup")
+    pick(admins_tab, "di")
+    admins_tab.click("Add them")
+    expect admins_tab.texts(css(".crew li > div")) == ["ann", "bo", "cy", "di"]
+    cy.send(Server.recalling.take_back(id))
+    expect becomes_true(15s, () => tab.is_visible("Add to the crew"))
   })
 }
