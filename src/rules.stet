@@ -28,6 +28,14 @@ pub fn offers_every_event(after: State, id: Str, was: Debrief?, now: Debrief?) -
     or later.crew.all(member_id => after.accounts.get((id, member_id))?.is_handed_in != true)
 }
 
+// Allies who joined once an account was in could make up the three, and then read it.
+pub fn adds_no_late_crew(before: State, id: Str, was: Debrief?, now: Debrief?) -> Bool {
+  earlier = was else return true
+  later = now else return true
+  later.crew.all(member_id => earlier.crew.has(member_id))
+    or earlier.crew.all(member_id => before.accounts.get((id, member_id))?.is_handed_in != true)
+}
+
 pub fn is_authors_change(before: State, user_id: Str, key: (Text, Text), now: Account?) -> Bool {
   (id, author_id) = key
   debrief = before.debriefs.get(id) else return false

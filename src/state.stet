@@ -138,6 +138,16 @@ pub State is saved_state.Stored {
       tx.keeps_rule("every account that's in was given of the same events", same_events)
     proved require kept_same_events
 
+    same_crew = debriefs.all_changes(
+      before.debriefs,
+      (id, was, now) => rules.adds_no_late_crew(before, id, was, now),
+    )
+    kept_same_crew = tx.keeps_rule(
+      "only an admin adds crew while an account is in",
+      same_crew or tx.role >= Role.admin.rank(),
+    )
+    proved require kept_same_crew
+
     own_accounts = accounts.all_changes(before.accounts, (key, _, now) => {
       rules.is_authors_change(before, tx.user_id, key, now)
         or (now is none and not debriefs.has(key.0))

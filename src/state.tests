@@ -77,7 +77,7 @@ fn broken_by_editing(stage: Stage = :open, make_edit: fn(edit Debrief)) -> Text?
 test "an open debrief keeps its events' wording and its crew" {
   rule = "an open debrief keeps its wording and its crew"
   expect broken_by_editing(debrief => { debrief.events[0].logged_at = exactly(60) }) is none
-  expect broken_by_editing(debrief => debrief.crew.push("ed")) is none
+  expect broken_by("al", admin, add_ed) is none
   expect broken_by_editing(debrief => { debrief.events[0].label = "Reworded" }) == rule
   expect broken_by_editing(debrief => debrief.events.truncate(1)) == rule
   expect broken_by_editing(debrief => debrief.crew.truncate(3)) == rule
@@ -100,6 +100,20 @@ test "an event is added only while no account is in" {
   expect broken == if is_handed_in { some(rule) } else { none }
 }
 
+fn add_ed(edit current: State) {
+  _ = current.debriefs.update("shed", debrief => debrief.crew.push("ed"))
+}
+
+test "only an admin adds crew while an account is in" {
+  (role, is_handed_in) = (each(facilitator, admin), each(false, true))
+  var before = State {}
+  before.debriefs.insert("shed", shed_fire())
+  before.accounts.put(("shed", "di"), Account { ..account_by("di"), is_handed_in })
+  rule: Text = "only an admin adds crew while an account is in"
+  expect broken_from(before, "fay", role, add_ed)
+    == if is_handed_in and role == facilitator { some(rule) } else { none }
+}
+
 test "nobody is on a crew twice" {
   expect broken_by_editing(each(:draft, :open), debrief => debrief.crew.push("bo"))
     == "nobody is on a crew twice"
@@ -116,11 +130,8 @@ test "an account is from the crew of a debrief that's been opened" {
   (stage, owner_id) = each((Stage.draft, "ann"), (Stage.open, "bo"))
   var before = state_at(stage)
   before.accounts.put(("shed", "ann"), account_by(owner_id))
-  broken = broken_from(before, "fay", facilitator, current => {
-    _ = current.debriefs.update("shed", debrief => debrief.crew.push("ed"))
-  })
-
-  expect broken == "an account is from the crew of a debrief that's been opened"
+  expect broken_from(before, "al", admin, add_ed)
+    == "an account is from the crew of a debrief that's been opened"
 }
 
 fn account_by(author_id: Str) -> Account {
