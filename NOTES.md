@@ -15,6 +15,7 @@ Accounts:
 - Nobody but me changes my account, and I can change it only while the debrief is open.
 - Once a debrief is open, no event is reworded or removed, and nobody is taken off the crew.
 - No event is added while an account is in, since what the timeline said of it could be traced to those who handed in later.
+- While an account is in, only an admin adds crew.
 
 The timeline:
 - There's no timeline until the debrief is closed. It then has one, of its own events and log times, and neither of them ever changes.
@@ -67,7 +68,7 @@ Sending a reminder:
 - If the server or the connection fails just as the relay takes a mail, that mail may go again. The copy has the same id, so most mailboxes hide it.
 
 What can still be worked out:
-- A captain may facilitate. A facilitator chooses the crew, copies the radio log and picks when to close. So one who joins the crew with an ally, or has two allies on it, can close with one other account in, and read that from the timeline. A closed debrief lists no crew, so little of that shows afterward.
+- A captain may facilitate. A facilitator chooses the crew, copies the radio log and picks when to close. So one who is on the crew with an ally before any account is in, or has two allies on it, can close with one other account in, and read that from the timeline. A closed debrief lists no crew, so little of that shows afterward.
 - Three accounts are enough to close, so a crew of two can't use the app. Each of three can subtract their own, and two who disagree throughout can then be read off, though without names. A statement that every account makes tells what each of them said, and an event that only one person could have seen points to them.
 - The count of accounts is shown as it changes. Someone who sees a member put their phone down as it moves can tell that they've handed in or taken back, though not what they said.
 - Members see no log time until closing, since the times would steer them. A facilitator who was on the crew does see them.
@@ -77,7 +78,7 @@ What can still be worked out:
 The rest:
 - Any facilitator can run any debrief. Members don't see drafts.
 - A debrief opens with at least two events and a crew of three. It can have up to 40 events, no two of which differ only in case or spacing. Its date can't be one that's still to come everywhere on Earth.
-- While it's open, a facilitator can add crew, and correct the log times and the callout's details. Accounts that are already in stay in. To add a forgotten event, everyone who has handed in has to take theirs back first.
+- While it's open, a facilitator can correct the log times and the callout's details, and can add crew whenever no account is in. Accounts that are already in stay in. To add a forgotten event, everyone who has handed in has to take theirs back first.
 - A debrief that hasn't closed can be discarded, which deletes its accounts. There's no deadline.
 - A log time is a 24-hour time on the callout's date or one of the six days after it, with no time zone. If the clocks change during a callout, enter all its times by one of them.
 - A time typed without seconds stands for its whole minute. One typed with seconds, even :00, is exact, and is shown with them. The log puts one event before another only if all of its time comes before all of the other's, and otherwise memory decides.
@@ -87,6 +88,7 @@ The rest:
 - After an event is added, Day stays as it was chosen, until the facilitator leaves that screen.
 - Each of the crew gets the events in an order of their own, so that the facilitator's doesn't steer them.
 - An account is up to 12 sequences. It states that each event in a sequence came before every later one in that sequence, and nothing about events that share no sequence. So "A before B" and "B before C", in separate sequences, add no support to "A before C".
+- Before they hand in, a member's screen warns that others may work out what they said from the timeline. It promises only that nobody else is shown their account.
 - An account is saved as it's made, but counts only while it's handed in. To hand it in, it must order at least two events and not contradict itself. To change it, its author takes it back.
 - In an outage, a member's moves are all saved if the connection returns within about 30 seconds of their last one. Otherwise the page says so, and goes back to what was saved.
 - An account that's been handed in still counts if its author is then disabled. A disabled member can't be added to a crew. Someone who is disabled, or whose invitation is withdrawn, stays on any crew that they're on, and counts toward its size. So a debrief can open with fewer than three who are able to give an account.

@@ -62,7 +62,7 @@ Of every change that's saved (src/state.stet):
 - Only its author changes an account, and only if they're on the crew and the debrief is open. Discarding a debrief deletes its accounts.
 - Only a facilitator or an admin changes a debrief, a rank, a finding or a lesson, and only an admin sets someone else's name. Lessons wait for closing.
 - Only its member makes an ask or takes it back, though a facilitator can clear all the asks of a topic that has a finding. An ask, a finding or a tied lesson is about a topic of a closed debrief.
-- While a debrief is open, it loses no crew, and no event is reworded or removed. None is added while an account is in. Nobody is on a crew twice, and no two of its events share an id.
+- While a debrief is open, it loses no crew, and no event is reworded or removed. While an account is in, no event is added, and only an admin adds crew. Nobody is on a crew twice, and no two of its events share an id.
 - A debrief has a timeline exactly when it's closed. Closing changes nothing else about it, and after that neither of them changes.
 - Only a facilitator or an admin records a reminder, for an open debrief, and at least 24 hours after its last by the server's clock. That time is kept unless the debrief is discarded.
 
@@ -85,7 +85,9 @@ Of a member's own account (src/recalling.stet):
 - Races, lost replies, outages, crashes, and a debrief of the largest size.
 
 ## Who is trusted
-An admin is trusted, and so should be outside the chain of command. One who invites made-up members can read an account from the timeline. The same goes for whoever runs the server, since its data folder has the accounts, and its log says who handed one in. Whoever runs the mail relay, or reads the sender's mailbox, can learn who was reminded, and so who had handed in. NOTES.md says what a facilitator or a member can still work out.
+An admin is trusted, and so should be outside the chain of command. One who invites made-up members can read an account from the timeline. The same goes for whoever runs the server, since its data folder has the accounts, and its log says who handed one in. Whoever runs the mail relay, or reads the sender's mailbox, can learn who was reminded, and so who had handed in.
+
+Once an account is in, it takes an admin to add crew. But no rule can stop allies who are already on the crew. Two of them can hand in next to nothing, have the debrief closed with one other account in, and read that from the timeline. So a member is warned, before handing in, that others may work out what they said. NOTES.md says what else a facilitator or a member can still work out.
 
 ## How secret an ask is
 Nobody else is shown who asked, not even an admin, and the minutes don't say. But:

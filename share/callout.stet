@@ -4,6 +4,8 @@ import time
 // With fewer accounts than this, the timeline would show who said what.
 pub const min_accounts = 3
 
+pub const takes_an_admin = "While an account is in, it takes an admin to add to the crew."
+
 // A form shows the message that follows each `where`.
 pub type Title = Text
   where not it.is_blank() and it.char_count() <= 100, "Name the callout in up to 100 characters."

@@ -4,7 +4,7 @@ import calls
 import server/backend { Staff, User }
 import server/members
 import server/private_rows
-import ../share/callout { Stage }
+import ../share/callout { Stage, takes_an_admin }
 import ../share/events { EventId }
 import ../share/recollection { Recollection }
 import ../share/timeline { Timeline }
@@ -128,6 +128,21 @@ pub fn as_admin(staff: Staff) -> members.Permission {
 
   roles.check_at_least(staff.role, :admin)
   members.as_staff(staff)
+}
+
+// So could a facilitator who brought in allies once an account was in.
+pub fn debrief_to_add_crew(db: State, staff: Staff, id: Str) -> Debrief {
+  claim succeeds
+    == (db.debriefs.row(id) is some(saved)
+      and saved.stage is not :closed
+      and (staff.role >= Role.admin.rank() or authors_among(saved.crew, db, id).size == 0))
+
+  found = debrief_to(:amend, db, staff, id)
+  if db.handed_in_count(id, found) > 0 and staff.role < Role.admin.rank() {
+    fail calls.forbidden(takes_an_admin)
+  }
+
+  found
 }
 
 // ## Closing

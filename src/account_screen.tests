@@ -1,6 +1,7 @@
 // Giving an account through the page.
 import test_tabs { BrowserTab, css }
 import server/scenarios { kill, start, wait }
+import ./account { signed_in }
 import ./brigade {
   Brigade, paged, power_off, roof_falls, seen_account, water_on, with_open_debrief,
   with_three_accounts,
@@ -274,7 +275,7 @@ test "after closing, an account that wasn't handed in is shown as not counted"
     with scenarios, test_tabs {
   play(() => {
     Brigade { id, fay, .. } = with_three_accounts()
-    di = brigade.latecomer(fay, id, "di")
+    di = brigade.latecomer(signed_in("admin"), id, "di")
     brigade.arrange(di, id, [[water_on, power_off]])
     brigade.close(fay, id)
     tab = di.open_tab("/debriefs/{id}/account")

@@ -71,7 +71,7 @@ test "closing takes three accounts, and one that isn't handed in adds nothing" w
     expect brigade.close(fay, id) fails e and e.message.contains("It takes 3 accounts")
 
     (di, di_id) = invited("di")
-    fay.send(Server.crew.add(id, di_id))
+    signed_in("admin").send(Server.crew.add(id, di_id))
     brigade.hand_in(di, id, [[power_off, water_on]])
 
     // Disabling a member mustn't be a way to silence them.
@@ -239,7 +239,7 @@ test "a facilitator can't single out an account by adding events that only its a
       _ = fay.post_call(Server.event_list.add(id, Entry { label }))
     }
 
-    di = brigade.latecomer(fay, id, "di")
+    di = brigade.latecomer(signed_in("admin"), id, "di")
     brigade.hand_in(di, id, [di.send(Server.recalling.mine(id)).events.map(event => event.id)])
     brigade.close(fay, id)
     expect labels_in_order(timeline_for(fay, id)).sorted()

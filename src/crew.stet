@@ -30,7 +30,7 @@ export query candidates(_: Staff) -> List<Candidate> {
 }
 
 export mutation add(staff: Staff, edit db: State, edit tx: Tx, id: Text, member_id: Text) {
-  var debrief = access.debrief_to(:amend, db, staff, id)
+  var debrief = access.debrief_to_add_crew(db, staff, id)
   if tx.members.get(member_id)?.disabled != false {
     fail calls.not_found("They're no longer in the brigade.")
   }

@@ -1,6 +1,7 @@
 import calls { Edit }
 import test_tabs { BrowserTab, css, role }
 import server/scenarios { TestClient, becomes_true, wait }
+import ../share/callout { takes_an_admin }
 import ./account { UserName, signed_in }
 import ./barn { id_of }
 import ./brigade { Brigade, in_december, paged, water_on, with_draft, with_open_debrief }
@@ -76,8 +77,6 @@ test "a disabled member isn't offered for a crew, and can't be put on one" with 
       and e.message == "They're no longer in the brigade."
   })
 }
-
-const takes_an_admin = "While an account is in, it takes an admin to add to the crew."
 
 // With two more accounts that say next to nothing, the timeline would be Cy's.
 test "while an account is in, only an admin adds crew" with scenarios {

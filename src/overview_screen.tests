@@ -3,6 +3,7 @@ import calls { Edit }
 import test_tabs { BrowserTab, css }
 import server/scenarios { becomes_true }
 import ../share/callout { Callout }
+import ./account { signed_in }
 import ./brigade { Brigade, paged, water_on, with_open_debrief, with_three_accounts }
 import ./closing { past_midnight }
 import ./crew
@@ -31,7 +32,7 @@ test "the latest callout is listed first, and a closed one reminds nobody"
   play(() => {
     Brigade { id, fay, .. } = with_three_accounts()
     (gus, gus_id) = invited("gus", :facilitator)
-    fay.send(Server.crew.add(id, gus_id))
+    signed_in("admin").send(Server.crew.add(id, gus_id))
     brigade.close(fay, id)
     for day in [28, 3] {
       callout = Callout { title: "Fire {day}", date: shed_fire.date.with_day(day), place: "" }
@@ -65,7 +66,10 @@ test "a debrief isn't closed unawares on someone who has just taken their accoun
   play(() => {
     Brigade { id, fay, ann, .. } = with_three_accounts()
     (di, di_id) = invited("di")
-    for member_id in [di_id, invited("ed").1] { fay.send(Server.crew.add(id, member_id)) }
+    for member_id in [di_id, invited("ed").1] {
+      signed_in("admin").send(Server.crew.add(id, member_id))
+    }
+
     brigade.hand_in(di, id, [[paged, water_on]])
     tab = fay.open_tab("/debriefs/{id}")
     tab.click("Close and merge")

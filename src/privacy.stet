@@ -280,6 +280,7 @@ pub fn remove_event(twins: Twins, id: Text, seen: Seen<Listed>) -> Kept {
 pub fn add_to_crew(twins: Twins, id: Text, member_id: Text) -> Kept {
   claim result
 
+  proof counts_agree(twins, id)
   twins.change_alike((db, tx) => crew.add(twins.staff, edit db, edit tx, id, member_id))
 }
 

@@ -1,6 +1,7 @@
 // What becomes of a reminder that's held up.
 import calls { Seen }
 import server/scenarios { checkpoint, kill, last_as_reply, listen_at, set_peer, start, wait, write }
+import ./account { signed_in }
 import ./brigade { Brigade }
 import ./crew
 import ./facilitating
@@ -101,7 +102,7 @@ test "a held reminder goes to those who hadn't handed in when it was pressed" wi
     expect refusal_of(fay, id) is none
     ann.send(Server.recalling.take_back(id))
     hand_in_all([bo], id)
-    fay.send(Server.crew.add(id, ed_id))
+    signed_in("admin").send(Server.crew.add(id, ed_id))
     wait(10m)
     set_peer("smtp", :ok)
     wait(15m)

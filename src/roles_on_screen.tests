@@ -46,8 +46,10 @@ test "setup offers less once a debrief is open, and nothing once it's closed"
     tab.click("Edit Paged")
     expect tab.count(css("dialog input")) == 1 and tab.value(css("dialog .clock")) == "23:58"
     tab.click("Cancel")
-    tab.type("Add to the crew", "a")
-    expect tab.texts(css(`[role="option"]`)) == ["Admin admin@example.com", "fay fay@example.com"]
+    admins_tab = signed_in("admin").open_tab("/debriefs/{id}/setup")
+    admins_tab.type("Add to the crew", "a")
+    expect admins_tab.texts(css(`[role="option"]`))
+      == ["Admin admin@example.com", "fay fay@example.com"]
 
     brigade.close(fay, id)
     tab.reload()

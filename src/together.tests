@@ -4,6 +4,7 @@ import tasks
 import test_tabs { css }
 import server/scenarios { becomes_true, kill, start, wait }
 import ../share/agenda { Finding, Standing }
+import ./account { signed_in }
 import ./barn { event_e, with_barn }
 import ./brigade { Brigade, paged, seen_account, water_on, with_open_debrief, with_three_accounts }
 import ./closing { timeline_for }
@@ -22,7 +23,7 @@ test "an account that races two closings is either counted or refused, and one c
   play(() => {
     Brigade { id, fay, .. } = with_three_accounts()
     ((di, di_id), (gus, _)) = (invited("di"), invited("gus", :facilitator))
-    fay.send(Server.crew.add(id, di_id))
+    signed_in("admin").send(Server.crew.add(id, di_id))
     brigade.arrange(di, id, [[paged, water_on]])
     closing_it = Server.closing.close(id, Seen.of(3))
     racers = [
@@ -53,6 +54,24 @@ test "an account that's taken back as its debrief closes is counted, or else sto
       expect won[0] != won[1] and ann.send(Server.recalling.mine(id)).is_handed_in == won[0]
       counted = fay.send(Server.closing.timeline_of(id))?.account_count
       expect counted == if won[0] { some(3) } else { none }
+    })
+  })
+}
+
+test "a facilitator's addition to the crew that races the first account comes first, or is refused"
+    with scenarios {
+  set_time_limit(2m)
+  play(() => {
+    (Brigade { id, fay, ann, .. }, (_, di_id)) = (with_open_debrief(), invited("di"))
+    brigade.arrange(ann, id, [[paged, water_on]])
+    racers = [
+      (copy fay, Server.crew.add(id, di_id)),
+      (copy ann, Server.recalling.hand_in(id, seen_account(ann, id))),
+    ]
+    simulate(only: [], () => {
+      statuses = tasks.map_index(2, at => racers[at].0.post_call(racers[at].1).status())
+      crew_size = fay.send(Server.debriefs.one(id)).summary.crew_size
+      expect statuses[1] == 200 and (statuses[0], crew_size) is (200, 4) | (403, 3)
     })
   })
 }
@@ -102,7 +121,7 @@ test "a member whose account arrives after closing is told that it wasn't counte
   play(() => {
     Brigade { id, fay, .. } = with_three_accounts()
     (di, di_id) = invited("di")
-    fay.send(Server.crew.add(id, di_id))
+    signed_in("admin").send(Server.crew.add(id, di_id))
     brigade.arrange(di, id, [[paged, water_on]])
     tab = di.open_tab("/debriefs/{id}/account")
     tab.set_network(:late_request(2s))

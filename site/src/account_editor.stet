@@ -62,7 +62,7 @@ pub view AccountEditor(id: Text, account: OwnAccount) {
 
   <Notice
     title="What came before what?"
-    detail="Use only what you saw or heard yourself, and leave out the rest. No other member sees your account, not even the facilitator. It's saved as you go, and counts once you hand it in."
+    detail="Use only what you saw or heard yourself, and leave out the rest. It's saved as you go, and counts once you hand it in. Nobody else is shown your account, but others may work out what you said from the timeline, most easily when few accounts are in."
   />
   for at, sequence in @shown.sequences key at {
     <div class="card stack" role="group" aria-label="Sequence {at + 1}">

@@ -23,7 +23,7 @@ view AccountScreen(id: Text) at "/debriefs/{id}/account" in DebriefFrame {
     (:open, true) => {
       <Notice
         title="Your account is in"
-        detail="Only you can see it. You can take it back until the debrief closes, and it then counts only if you hand it in again."
+        detail="Nobody else is shown it. You can take it back until the debrief closes, and it then counts only if you hand it in again."
       >
         <button on.click={await Server.recalling.take_back(id)}>"Take it back"</button>
       </Notice>

@@ -3,6 +3,7 @@ import avatar { Avatar }
 import text_search
 import widgets/combobox { MultiSelect, Option }
 import widgets/dialog
+import ../../share/callout { takes_an_admin }
 import ../../src/crew { Candidate, Member }
 import ../../src/debriefs { Overview }
 
@@ -23,7 +24,7 @@ fn email_of(option: Option, candidates: [Candidate]) -> Text {
   candidates.first_where(candidate => candidate.id == option.value)?.email else "disabled"
 }
 
-pub view CrewPicker(overview: Overview, candidates: List<Candidate>) {
+pub view CrewPicker(overview: Overview, candidates: List<Candidate>, is_admin: Bool) {
   var search = ""
   live id = overview.summary.id
   live is_draft = overview.summary.stage is :draft
@@ -58,17 +59,21 @@ pub view CrewPicker(overview: Overview, candidates: List<Candidate>) {
   }
 
   <hgroup><h2>"Crew"</h2><p>"Only those who attended can give an account."</p></hgroup>
-  <MultiSelect
-    aria-label="Add to the crew"
-    placeholder="Add a member"
-    chosen={@chips}
-    options={@offered}
-    on.search={@search = value}
-    on.change={choose(value)}
-  >
-    view row(option) {
-      <span>"{option.label} " <small class="muted">{email_of(option, candidates)}</small></span>
-    }
-  </MultiSelect>
+  if is_admin or overview.summary.account_count == 0 {
+    <MultiSelect
+      aria-label="Add to the crew"
+      placeholder="Add a member"
+      chosen={@chips}
+      options={@offered}
+      on.search={@search = value}
+      on.change={choose(value)}
+    >
+      view row(option) {
+        <span>"{option.label} " <small class="muted">{email_of(option, candidates)}</small></span>
+      }
+    </MultiSelect>
+  } else {
+    <p class="muted">{takes_an_admin}</p>
+  }
   if not @is_draft { <CrewList crew={overview.crew}/> }
 }

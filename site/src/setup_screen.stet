@@ -4,6 +4,7 @@ import icons { Icon }
 import router
 import widgets/dialog
 import ../../share/callout { min_accounts }
+import ../../src/account
 import ../../src/crew
 import ../../src/debriefs { Overview, Summary }
 import ../../src/event_list { Listed }
@@ -18,6 +19,7 @@ view SetupScreen(id: Text) at "/debriefs/{id}/setup" in DebriefFrame {
   live events = await Server.event_list.list(id)
   live gaps = await Server.event_list.gaps(id)
   live candidates = await Server.crew.candidates()
+  live is_admin = await Server.account.is_admin()
   live stage = @overview.summary.stage
 
   if @stage is :closed {
@@ -28,7 +30,7 @@ view SetupScreen(id: Text) at "/debriefs/{id}/setup" in DebriefFrame {
         <EventEditor summary={@overview.summary} events={@events} gaps={@gaps}/>
       </div>
       <div class="stack">
-        <CrewPicker overview={@overview} candidates={@candidates}/>
+        <CrewPicker overview={@overview} candidates={@candidates} is_admin={@is_admin}/>
         if @stage is :draft { <Opening overview={@overview} events={@events}/> }
         <Housekeeping summary={@overview.summary}/>
       </div>
@@ -46,7 +48,7 @@ view Opening(overview: Overview, events: List<Listed>) {
   <div class="card stack">
     <h2>"Ready?"</h2>
     <p class="muted">
-      "You need two events and a crew of {min_accounts}. Once it's open, you can add crew and correct times, but you can't reword or remove anything. You can add events only until the first account is in."
+      "You need two events and a crew of {min_accounts}. Once it's open, you can correct times, but you can't reword or remove anything. You can add events and crew until the first account is in, and after that only an admin can add crew."
     </p>
     <button
       class="primary"
