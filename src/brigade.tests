@@ -3,6 +3,7 @@ import calls { Seen }
 import time
 import server/scenarios { TestClient }
 import ../share/callout { Callout }
+import ../share/radio_log { RadioLog }
 import ../share/recollection { Recollection, Sequence }
 import ./closing
 import ./crew
@@ -108,9 +109,15 @@ pub fn with_log(listed: [Entry], said: [Sequence]) -> Brigade {
   brigade
 }
 
+pub fn seen_log(facilitator: TestClient, id: Str) -> Seen<RadioLog> {
+  Seen.of(facilitator.send(Server.event_list.log(id)))
+}
+
 // This confirms any long gaps in the log.
 pub fn close(facilitator: TestClient, id: Str) {
   count = facilitator.send(Server.debriefs.one(id)).summary.account_count
   gaps = facilitator.send(Server.event_list.gaps(id))
-  facilitator.send(Server.closing.close(id, Seen.of(count), confirmed: gaps))
+  facilitator.send(
+    Server.closing.close(id, Seen.of(count), seen_log(facilitator, id), confirmed: gaps)
+  )
 }

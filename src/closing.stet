@@ -3,19 +3,22 @@ import calls { Seen }
 import server/backend { Staff, Tx, User }
 import ../share/callout { min_accounts }
 import ../share/log_gaps { Gap }
+import ../share/radio_log { RadioLog }
 import ../share/timeline { Timeline }
 import ./access
 import ./fairness
 import ./state { Debrief, State }
 
 // `seen` is the number of accounts that were in, since someone may just have taken theirs back.
-// `confirmed` has the long gaps in the log that the facilitator has said are right.
+// `shown` is the log that the facilitator was asked about, and `confirmed` has the long gaps in it
+// that they've said are right.
 export mutation close(
   staff: Staff,
   edit db: State,
   edit tx: Tx,
   id: Text,
   seen: Seen<Int>,
+  shown: Seen<RadioLog>,
   confirmed: List<Gap> = [],
 ) {
   // A server that never closed anything would keep all of `State.rules`.
@@ -26,6 +29,11 @@ export mutation close(
     and every gap in log_gaps.find(found.callout.date, found.events) { confirmed.has(gap) }
   claim succeeds == is_due
   claim if succeeds { db.debriefs.row(id)?.stage == :closed }
+
+  // A debrief closes only on the log that its closer was shown.
+  claim if succeeds {
+    db.debriefs.row(id) is some(closed) and shown.value.shows(closed.callout.date, closed.events)
+  }
 
   // No time that may be a day out becomes final unless the facilitator has seen it as it stands.
   claim if succeeds {
@@ -86,6 +94,7 @@ pub fn only_what_was_said_matters(
   other_staff: Staff,
   id: Text,
   seen: Seen<Int>,
+  shown: Seen<RadioLog>,
   confirmed: List<Gap>,
 ) -> ProofOnly<Bool> fails nothing {
   proved require identical(tx, same_tx) and identical(db.debriefs.row(id), other.debriefs.row(id))
@@ -103,8 +112,8 @@ pub fn only_what_was_said_matters(
     }
   }
 
-  first = closed_by(staff, edit db, edit tx, id, seen, confirmed)
-  second = closed_by(other_staff, edit other, edit same_tx, id, seen, confirmed)
+  first = closed_by(staff, edit db, edit tx, id, seen, shown, confirmed)
+  second = closed_by(other_staff, edit other, edit same_tx, id, seen, shown, confirmed)
   proof_only(identical(first, second))
 }
 
@@ -114,8 +123,9 @@ fn closed_by(
   edit tx: Tx,
   id: Text,
   seen: Seen<Int>,
+  shown: Seen<RadioLog>,
   confirmed: List<Gap>,
 ) -> Timeline? {
-  close(staff, edit db, edit tx, id, seen, confirmed: confirmed) catch _ { return none }
+  close(staff, edit db, edit tx, id, seen, shown, confirmed: confirmed) catch _ { return none }
   db.timelines.get(id)
 }

@@ -3,7 +3,7 @@ import server/scenarios { TestClient }
 import ../share/events { Day }
 import ./account { signed_in }
 import ./brigade {
-  Brigade, on_scene, paged, power_off, water_on, with_open_debrief, with_three_accounts,
+  Brigade, on_scene, paged, power_off, seen_log, water_on, with_open_debrief, with_three_accounts,
 }
 import ./crew
 import ./debriefs
@@ -26,7 +26,8 @@ test "closing gives the whole brigade one timeline, with no names in it" with sc
     Brigade { id, fay, ann, .. } = with_three_accounts()
     members = fay.send(Server.debriefs.one(id)).crew
     expect fay.send(Server.closing.timeline_of(id)) is none
-    expect ann.send(Server.closing.close(id, Seen.of(3))) fails e and e.kind is :forbidden
+    expect ann.send(Server.closing.close(id, Seen.of(3), seen_log(fay, id))) fails e
+      and e.kind is :forbidden
     brigade.close(fay, id)
     merged = timeline_for(invited("di").0, id)
     expect labels_in_order(merged) == ["Paged", "On scene", "Power off", "Water on", "Roof falls"]
@@ -129,12 +130,13 @@ pub const past_midnight: List<Entry> = [
 test "a callout past midnight doesn't close backwards without a word" with scenarios {
   play(() => {
     Brigade { id, fay, .. } = brigade.with_log(past_midnight, [[1, 2], [1, 2], [1, 2]])
-    expect fay.send(Server.closing.close(id, Seen.of(3))) fails e and e.kind is :invalid
+    expect fay.send(Server.closing.close(id, Seen.of(3), seen_log(fay, id))) fails e
+      and e.kind is :invalid
     expect fay.send(Server.debriefs.one(id)).summary.stage is :open
 
     was = past_midnight[1]
     _ = fay.send(Server.event_list.update(id, 2, Edit.of(was, Entry { ..was, day: 1 })))
-    fay.send(Server.closing.close(id, Seen.of(3)))
+    fay.send(Server.closing.close(id, Seen.of(3), seen_log(fay, id)))
     merged = timeline_for(fay, id)
     expect labels_in_order(merged) == ["Pagers", "Water on"] and merged.rejected.is_empty()
   })
@@ -152,11 +154,13 @@ test "a debrief closes once each long gap is confirmed" with scenarios {
     gaps = fay.send(Server.event_list.gaps(id))
     expect gaps.map(gap => (gap.earlier.id, gap.later.id)) == [(1, 2), (2, 3)]
     for gap in gaps {
-      expect fay.send(Server.closing.close(id, Seen.of(3), confirmed: [gap, gap])) fails e
-        and e.message.contains("long gap")
+      expect fay.send(Server.closing.close(id, Seen.of(3), seen_log(fay, id), confirmed: [
+        gap,
+        gap,
+      ])) fails e and e.message.contains("long gap")
     }
 
-    fay.send(Server.closing.close(id, Seen.of(3), confirmed: gaps))
+    fay.send(Server.closing.close(id, Seen.of(3), seen_log(fay, id), confirmed: gaps))
     expect timeline_for(fay, id).rejected.is_empty()
   })
 }
@@ -183,8 +187,9 @@ test "a confirmation is refused if the gap has changed since it was shown" with 
       _ = gus.send(Server.facilitating.correct(id, Edit.of(callout, facilitating.shed_fire)))
     }
 
-    expect fay.send(Server.closing.close(id, Seen.of(3), confirmed: shown)) fails e
-      and e.message.contains("long gap")
+    expect fay.send(
+      Server.closing.close(id, Seen.of(3), seen_log(fay, id), confirmed: shown)
+    ) fails e and e.message.contains("long gap")
     expect fay.send(Server.closing.timeline_of(id)) is none
     brigade.close(fay, id)
   })
@@ -196,7 +201,7 @@ test "nothing about a closed debrief can be changed" with scenarios {
     brigade.close(fay, id)
     (first, callout) = (brigade.entries[0], facilitating.shed_fire)
     for reply in [
-      fay.post_call(Server.closing.close(id, Seen.of(3))),
+      fay.post_call(Server.closing.close(id, Seen.of(3), seen_log(fay, id))),
       fay.post_call(Server.facilitating.open(id, brigade.plan_of(fay, id))),
       fay.post_call(Server.facilitating.correct(id, Edit.of(callout, callout))),
       fay.post_call(Server.facilitating.discard(id, Seen.of(:closed))),

@@ -4,6 +4,7 @@ import unicode
 import server/backend { Staff }
 import ../share/events { Day, Event, EventId, Label, max_events }
 import ../share/log_gaps { Gap }
+import ../share/radio_log { RadioLog }
 import ./access
 import ./state { Debrief, State }
 
@@ -23,6 +24,11 @@ fn Listed.new(event: Event) -> Listed {
 
 export query list(staff: Staff, db: State, id: Text) -> List<Listed> {
   access.debrief_to(:read, db, staff, id).events.map(event => Listed(event))
+}
+
+export query log(staff: Staff, db: State, id: Text) -> RadioLog {
+  debrief = access.debrief_to(:read, db, staff, id)
+  RadioLog(debrief.callout.date, debrief.events)
 }
 
 export query gaps(staff: Staff, db: State, id: Text) -> List<Gap> {

@@ -10,6 +10,7 @@ import ../share/agenda { Finding, Standing }
 import ../share/callout { Callout, LessonText, Stage }
 import ../share/events { EventId }
 import ../share/log_gaps { Gap }
+import ../share/radio_log { RadioLog }
 import ../share/ranks { Rank }
 import ../share/recollection { Recollection }
 import ./account { UserName }
@@ -161,6 +162,12 @@ pub fn list_events(twins: Twins, id: Text) -> Kept {
   claim result
 
   twins.answer_alike(db => event_list.list(twins.staff, db, id))
+}
+
+pub fn list_log(twins: Twins, id: Text) -> Kept {
+  claim result
+
+  twins.answer_alike(db => event_list.log(twins.staff, db, id))
 }
 
 pub fn list_gaps(twins: Twins, id: Text) -> Kept {
@@ -371,7 +378,13 @@ pub fn set_disabled(twins: Twins, member_id: Text, is_disabled: Bool) -> Kept {
 
 // Only the reply is compared, since a timeline is meant to depend on what the accounts say.
 // `closing.only_what_was_said_matters` shows that it doesn't depend on whose they are.
-pub fn close(twins: Twins, id: Text, seen: Seen<Int>, confirmed: List<Gap>) -> Kept {
+pub fn close(
+  twins: Twins,
+  id: Text,
+  seen: Seen<Int>,
+  shown: Seen<RadioLog>,
+  confirmed: List<Gap>,
+) -> Kept {
   claim result
 
   proof counts_agree(twins, id)
@@ -379,7 +392,15 @@ pub fn close(twins: Twins, id: Text, seen: Seen<Int>, confirmed: List<Gap>) -> K
     dry_run(
       copy given,
       copy twins.tx,
-      (db, tx) => closing.close(twins.staff, edit db, edit tx, id, seen, confirmed: confirmed),
+      (db, tx) => closing.close(
+        twins.staff,
+        edit db,
+        edit tx,
+        id,
+        seen,
+        shown,
+        confirmed: confirmed,
+      ),
     ).0
   })
 }

@@ -4,6 +4,7 @@ import calls { Edit, Seen }
 import server/scenarios { Reply, TestClient }
 import server/two_worlds
 import ../share/agenda { Finding, Standing }
+import ../share/radio_log { RadioLog }
 import ../share/recollection { Recollection, Sequence }
 import ./account { signed_in }
 import ./barn { event_e, event_g, with_barn }
@@ -51,7 +52,7 @@ fn try_other_writes(outsider: TestClient, id: Str) {
 
   _ = outsider.post_call(Server.event_list.add(id, Entry { label: "Tanker {listed.size} leaves" }))
   for count in 0..3 {
-    _ = outsider.post_call(Server.closing.close(id, Seen.of(count)))
+    _ = outsider.post_call(Server.closing.close(id, Seen.of(count), brigade.seen_log(outsider, id)))
   }
 
   _ = outsider.post_call(Server.reminding.send(id))
@@ -86,7 +87,7 @@ pub fn try_facilitating(member: TestClient, id: Str) {
   for reply in [
     member.post_call(Server.event_list.add(id, first)),
     member.post_call(Server.event_list.update(id, paged, Edit.of(first, first))),
-    member.post_call(Server.closing.close(id, Seen.of(3))),
+    member.post_call(Server.closing.close(id, Seen.of(3), Seen.of(RadioLog(shed_fire.date, [])))),
     member.post_call(Server.reminding.send(id)),
     member.post_call(Server.lessons.add(id, "Power off first")),
     member.post_call(Server.lessons.remove(id, "none")),

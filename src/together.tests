@@ -6,7 +6,9 @@ import server/scenarios { becomes_true, kill, start, wait }
 import ../share/agenda { Finding, Standing }
 import ./account { signed_in }
 import ./barn { event_e, with_barn }
-import ./brigade { Brigade, paged, seen_account, water_on, with_open_debrief, with_three_accounts }
+import ./brigade {
+  Brigade, paged, seen_account, seen_log, water_on, with_open_debrief, with_three_accounts,
+}
 import ./closing { timeline_for }
 import ./crew
 import ./debriefs
@@ -25,7 +27,7 @@ test "an account that races two closings is either counted or refused, and one c
     ((di, di_id), (gus, _)) = (invited("di"), invited("gus", :facilitator))
     signed_in("admin").send(Server.crew.add(id, di_id))
     brigade.arrange(di, id, [[paged, water_on]])
-    closing_it = Server.closing.close(id, Seen.of(3))
+    closing_it = Server.closing.close(id, Seen.of(3), seen_log(fay, id))
     racers = [
       (copy fay, copy closing_it),
       (copy di, Server.recalling.hand_in(id, seen_account(di, id))),
@@ -46,7 +48,7 @@ test "an account that's taken back as its debrief closes is counted, or else sto
   play(() => {
     Brigade { id, fay, ann, .. } = with_three_accounts()
     racers = [
-      (copy fay, Server.closing.close(id, Seen.of(3))),
+      (copy fay, Server.closing.close(id, Seen.of(3), seen_log(fay, id))),
       (copy ann, Server.recalling.take_back(id)),
     ]
     simulate(only: [], () => {
@@ -83,7 +85,7 @@ test "a time that's moved as its gap is confirmed either stops the closing, or c
     (first, last) = (Entry { label: "A", clock: "08:00" }, Entry { label: "B", clock: "20:01" })
     Brigade { id, fay, .. } = brigade.with_log([first, last], [[1, 2], [1, 2], [1, 2]])
     ((gus, _), shown) = (invited("gus", :facilitator), fay.send(Server.event_list.gaps(id)))
-    closing_it = Server.closing.close(id, Seen.of(3), confirmed: shown)
+    closing_it = Server.closing.close(id, Seen.of(3), seen_log(fay, id), confirmed: shown)
     moving = Server.event_list.update(id, 2, Edit.of(last, Entry { ..last, day: 1 }))
     simulate(only: [], () => {
       won = tasks.map_index(2, at => {
@@ -102,8 +104,10 @@ test "closing is all or nothing, even if the server crashes or its disk fails" w
   set_time_limit(2m)
   play(() => {
     Brigade { id, fay, .. } = with_three_accounts()
-    (same_call, closing_it) =
-      (fay.with_header("idempotency-key", "closing"), Server.closing.close(id, Seen.of(3)))
+    (same_call, closing_it) = (
+      fay.with_header("idempotency-key", "closing"),
+      Server.closing.close(id, Seen.of(3), seen_log(fay, id)),
+    )
     _ = simulate(() => same_call.post_call(closing_it))
     is_closed = fay.send(Server.debriefs.one(id)).summary.stage is :closed
     expect is_closed == (fay.send(Server.closing.timeline_of(id)) is not none)

@@ -26,7 +26,7 @@ def play():
 
     listed = admin("event_list/list", id=ids["Open"])
     assert [it["entry"]["clock"] for it in listed] == ["23:14", "23:14:30"]
-    admin("closing/close", id=ids["Open"], seen=3)
+    admin("closing/close", id=ids["Open"], seen=3, shown=admin("event_list/log", id=ids["Open"]))
     later = admin("closing/timeline_of", id=ids["Open"])
     assert in_order(later) == [ROOF_FALLS, MAYDAY] and later["rejected"] == []
 

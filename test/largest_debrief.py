@@ -64,7 +64,7 @@ def play():
         member("recalling/hand_in", id=id, seen=account)
 
     started = time.monotonic()
-    admin("closing/close", id=id, seen=CREW)
+    admin("closing/close", id=id, seen=CREW, shown=admin("event_list/log", id=id))
     print(f"closing took {time.monotonic() - started:.2f} s")
 
     timeline = members[0]("closing/timeline_of", id=id)

@@ -81,7 +81,8 @@ pub view Progress(summary: Summary) {
 }
 
 view Closing(summary: Summary) {
-  // The screen can't await this, since a member would be refused.
+  // The screen can't await these, since a member would be refused.
+  live log = Server.event_list.log(summary.id)
   live gaps = Server.event_list.gaps(summary.id)
 
   action close() {
@@ -96,10 +97,11 @@ view Closing(summary: Summary) {
     }
 
     count = summary.account_count
+    times = @log else return
     detail = "The timeline will be made from {count} of {summary.crew_size} accounts. It can't be reopened."
     if await dialog.confirm("Close this debrief?", detail, accept: "Close it") {
       // allow(unchecked-edit): this is the count that the question showed.
-      await Server.closing.close(summary.id, Seen.of(count), confirmed: shown)
+      await Server.closing.close(summary.id, Seen.of(count), Seen.of(times), confirmed: shown)
     }
   }
 
@@ -113,7 +115,7 @@ view Closing(summary: Summary) {
     <GapWarnings gaps={@gaps else []}/>
     <button
       class.primary={summary.own_part is not :not_handed_in}
-      disabled={summary.account_count < min_accounts or @gaps is none}
+      disabled={summary.account_count < min_accounts or @log is none or @gaps is none}
       on.click={close()}
     >
       "Close and merge"
