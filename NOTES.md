@@ -19,6 +19,7 @@ Accounts:
 
 The timeline:
 - There's no timeline until the debrief is closed. It then has one, of its own events and log times, and neither of them ever changes.
+- A debrief closes only on the log that its closer was shown.
 - The timeline counts each account that was handed in for its debrief once, and no other. Nobody is on a crew twice.
 - The timeline names no source.
 - A statement's support is the number of accounts that make it. Rank and role add nothing, and nor does saying it twice.
@@ -84,6 +85,7 @@ The rest:
 - A time typed without seconds stands for its whole minute. One typed with seconds, even :00, is exact, and is shown with them. The log puts one event before another only if all of its time comes before all of the other's, and otherwise memory decides.
 - Earlier releases didn't record whether :00 was typed. A time that they saved on the minute is shown without seconds, and stands for the whole minute unless they also closed the debrief.
 - With the log times sorted by when they start, two neighbors that start more than 12 hours apart make a gap. Facilitators are warned of each, in the event list and at closing, with both events' days and times. Where several times start together, the gap names the last listed of the earlier ones, and the first listed of the later. Members see none of this.
+- "Close this debrief?" gives the callout's date, and lists every logged event, earliest first, with its day and time, or says that there are none. It doesn't change while it's open. Closing is refused, with the reason, if a log time or that date then differs, even if only by gaining :00. A change that's been undone stops nothing.
 - A debrief closes only once the facilitator has confirmed each gap as it then stands. A confirmation lapses if either time changes, or the callout's date does. One for a gap that has since gone does no harm.
 - After an event is added, Day stays as it was chosen, until the facilitator leaves that screen.
 - Each of the crew gets the events in an order of their own, so that the facilitator's doesn't steer them.

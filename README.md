@@ -7,7 +7,7 @@ Volunteer firefighters record separate memories of a callout, and this merges th
 3. At closing, their statements are accepted from best supported to least. The brigade gets one timeline, with each rejected statement beside the chain that it contradicts.
 4. The rejected statements are grouped into topics, which make the meeting's agenda. Any member can privately ask to talk about one. A facilitator records a finding for each and notes the lessons, and printing gives the minutes.
 
-The app can't know which day a log time belongs to. It warns facilitators wherever two neighboring times start more than 12 hours apart, and has them confirm that before closing. A smaller slip goes unnoticed, and so does a wrong day that leaves no such gap.
+The app can't know which day a log time belongs to. It warns facilitators wherever two neighboring times start more than 12 hours apart, and has them confirm that before closing. A smaller slip gets no warning, and nor does a wrong day that leaves no such gap, so read the times that the last question lists.
 
 NOTES.md has the rules, and any question that's still open.
 
@@ -27,7 +27,8 @@ Of every new timeline (src/fairness.stet), but not one that an earlier release m
 - The order goes against every rejected statement. Each comes with a chain that contradicts it, made of logged times and of accepted statements that have at least as much support. It's the strongest such chain, where a chain is as strong as its weakest link.
 
 Of closing (src/closing.stet):
-- A facilitator can close a debrief exactly when it's open, at least three accounts are in, that's the number they saw, and they've confirmed each gap in the log as it stands.
+- A facilitator can close a debrief exactly when it's open, at least three accounts are in, that's the number they saw, the log that they say they saw is the one that it has, and they've confirmed each gap in that log.
+- The log that they say they saw has the closed debrief's date, each of its log times and no other (share/radio_log.stet). That the question lists that log, and sends back what it listed, is only tested.
 - A gap is found exactly where two neighboring log times start more than 12 hours apart (share/log_gaps.stet).
 - The lot that settles ties is given an id that's made at closing, which Stet says can't be guessed. That the lot is even, and that ties go by it, are only tested.
 - For the same lot, the timeline is the same whoever closes, whatever anyone's rank or name is, and whichever of the crew gave which account. That doesn't stop someone from working out a source from the counts and what else they know (NOTES.md).

@@ -26,6 +26,7 @@ export mutation close(
     and found.stage is :open
     and fairness.authors_among(found.crew, old db, id).size == seen.value
     and seen.value >= 3
+    and shown.value == RadioLog(found.callout.date, found.events)
     and every gap in log_gaps.find(found.callout.date, found.events) { confirmed.has(gap) }
   claim succeeds == is_due
   claim if succeeds { db.debriefs.row(id)?.stage == :closed }
@@ -62,6 +63,10 @@ export mutation close(
     )
   }
 
+  shown.check_unchanged(
+    RadioLog(debrief.callout.date, debrief.events),
+    message: "A log time or the callout's date has just changed. Check it and try again.",
+  )
   if not log_gaps.find(debrief.callout.date, debrief.events).all(gap => confirmed.has(gap)) {
     fail calls.invalid(
       "The log has a long gap that you haven't confirmed as it now stands. Check it and try again."

@@ -151,6 +151,7 @@ test "a debrief closes once each long gap is confirmed" with scenarios {
   play(() => {
     Brigade { id, fay, ann, .. } = with_times([(0, "08:00"), (0, "20:01"), (2, "09:00")])
     expect ann.send(Server.event_list.gaps(id)) fails e and e.kind is :forbidden
+    expect ann.send(Server.event_list.log(id)) fails e and e.kind is :forbidden
     gaps = fay.send(Server.event_list.gaps(id))
     expect gaps.map(gap => (gap.earlier.id, gap.later.id)) == [(1, 2), (2, 3)]
     for gap in gaps {

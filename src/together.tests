@@ -78,15 +78,18 @@ test "a facilitator's addition to the crew that races the first account comes fi
   })
 }
 
-test "a time that's moved as its gap is confirmed either stops the closing, or comes too late"
+test "a time that's moved as its debrief closes either stops the closing, or comes too late"
     with scenarios {
   set_time_limit(2m)
+  (clock, moved_to) = each(("20:01", (1, "20:01")), ("08:05", (0, "07:00")))  // with a gap, or none
   play(() => {
-    (first, last) = (Entry { label: "A", clock: "08:00" }, Entry { label: "B", clock: "20:01" })
+    (first, last) = (Entry { label: "A", clock: "08:00" }, Entry { label: "B", clock })
     Brigade { id, fay, .. } = brigade.with_log([first, last], [[1, 2], [1, 2], [1, 2]])
-    ((gus, _), shown) = (invited("gus", :facilitator), fay.send(Server.event_list.gaps(id)))
-    closing_it = Server.closing.close(id, Seen.of(3), seen_log(fay, id), confirmed: shown)
-    moving = Server.event_list.update(id, 2, Edit.of(last, Entry { ..last, day: 1 }))
+    ((gus, _), shown) = (invited("gus", :facilitator), seen_log(fay, id))
+    gaps = fay.send(Server.event_list.gaps(id))
+    closing_it = Server.closing.close(id, Seen.of(3), shown, confirmed: gaps)
+    moved = Entry { ..last, day: moved_to.0, clock: moved_to.1 }
+    moving = Server.event_list.update(id, 2, Edit.of(last, moved))
     simulate(only: [], () => {
       won = tasks.map_index(2, at => {
         reply = if at == 0 { fay.post_call(closing_it) } else { gus.post_call(moving) }
@@ -95,7 +98,7 @@ test "a time that's moved as its gap is confirmed either stops the closing, or c
 
       expect won[0] != won[1]
       expect (fay.send(Server.closing.timeline_of(id)) is not none) == won[0]
-      expect (fay.send(Server.event_list.gaps(id)) == shown) == won[0]
+      expect (seen_log(fay, id).value == shown.value) == won[0]
     })
   })
 }

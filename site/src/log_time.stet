@@ -2,11 +2,15 @@
 import icons { Icon }
 import locale
 import time
-import ../../share/events { clock_of, day_of }
+import ../../share/events { LogTime, clock_of, day_of }
 import ../../share/log_gaps { Gap, Logged, max_quiet_hours }
 
 pub fn day_name(callout_date: time.Date, day: Int) -> Text {
   locale.date(callout_date.plus_days(day) else callout_date, :month_and_day)
+}
+
+pub fn day_and_time(at: LogTime, callout_date: time.Date) -> Text {
+  "{day_name(callout_date, day_of(at))}, {clock_of(at)}"
 }
 
 // The day is left out if it's the callout's own.
@@ -34,5 +38,5 @@ pub fn describe(gap: Gap) -> Text {
 }
 
 fn with_day_and_time(logged: Logged, callout_date: time.Date) -> Text {
-  "“{logged.label}” ({day_name(callout_date, day_of(logged.at))}, {clock_of(logged.at)})"
+  "“{logged.label}” ({day_and_time(logged.at, callout_date)})"
 }
