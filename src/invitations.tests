@@ -68,3 +68,108 @@ test "an invitation whose mail is still held is withdrawn too, and isn't sent" w
     expect joins_by(invite(bea, "zed"))
   })
 }
+
+type Sender = al | bea
+type Invitee = xi | zed
+type Removal = disabled | made_facilitator | made_member
+
+// Someone who is removed is then restored, so that there's always an admin to take the next step.
+type Step =
+  | invite(Sender, Invitee, Role)
+  | accept(Invitee)
+  | ask_for_another_link(Invitee)
+  | set_role_of(Invitee, Sender)
+  | disable_for_a_while(Invitee)
+  | withdraw(Invitee)
+  | remove(Sender, Removal)
+  | confirm(Sender)
+  | restart
+
+type Steps = List<Step> where it.size <= 6
+
+// The model keeps who last invited each of those who are waiting.
+test "an invitation waits, and can be accepted, just while its last sender has stayed an admin" (
+  earlier: Steps,
+  removed: (Sender, Removal),
+  later: Steps,
+) with scenarios {
+  set_time_limit(3m)
+  play(() => {
+    first = signed_in("admin")
+    var admins = Sender.all.map(sender => invited(sender.name, :admin))
+    var waiting = Map<Invitee, Sender>(), joined = Set<Invitee>(), links = Map<Invitee, Text>()
+    opening: List<Step> = [:invite(:al, :xi, :member), :invite(:bea, :zed, :admin)]
+    middle: List<Step> = [:remove(removed.0, removed.1)]
+    closing: List<Step> = [:accept(:xi), :accept(:zed)]
+    for step in opening + earlier + middle + later + closing {
+      match step {
+        :invite(sender, invitee, role) => if not joined.has(invitee) {
+          links[invitee] = invite(admins[Int(sender)].0, invitee.name, role)
+          waiting[invitee] = sender
+        }
+        :accept(invitee) => {
+          link = links.swap_remove(invitee) else continue
+          is_waiting = waiting.swap_remove(invitee) is not none
+          expect joins_by(link) == is_waiting
+          if is_waiting { _ = joined.add(invitee) }
+        }
+        :ask_for_another_link(invitee) => if not joined.has(invitee) {
+          links[invitee] = another_link(invitee.name) else continue
+        }
+        :set_role_of(invitee, sender) => if waiting.has(invitee) {
+          promoting = Server.people.set_role(id_of(first, invitee.name), :admin)
+          _ = admins[Int(sender)].0.post_call(promoting)
+        }
+        :disable_for_a_while(invitee) => if waiting.has(invitee) {
+          for is_disabled in [true, false] {
+            _ = first.post_call(Server.people.set_disabled(id_of(first, invitee.name), is_disabled))
+          }
+
+          // That ends their link, though they stay on the roll.
+          if links.swap_remove(invitee) is some(link) { expect not joins_by(link) }
+        }
+        :withdraw(invitee) => if waiting.swap_remove(invitee) is not none {
+          first.send(Server.people.withdraw(id_of(first, invitee.name)))
+        }
+        :remove(sender, removal) => {
+          id = copy admins[Int(sender)].1
+          _ = first.post_call(match removal {
+            :disabled => Server.people.set_disabled(id, true)
+            :made_facilitator => Server.people.set_role(id, :facilitator)
+            :made_member => Server.people.set_role(id, :member)
+          })
+
+          waiting.retain((_, last_sender) => last_sender != sender)
+          restore(first, id)
+          admins[Int(sender)].0 = signed_in(sender.name)
+        }
+        :confirm(sender) => restore(first, admins[Int(sender)].1)
+        :restart => {
+          kill()
+          start([])
+        }
+      }
+
+      roll = first.send(Server.people.list())
+      for invitee in Invitee.all {
+        listed = roll.first_where(person => person.name == invitee.name)
+        expect (listed?.is_invited == true) == waiting.has(invitee)
+        expect (listed?.is_invited == false) == joined.has(invitee)
+      }
+    }
+  })
+}
+
+fn restore(admin: TestClient, id: Str) {
+  for call in [Server.people.set_disabled(id, false), Server.people.set_role(id, :admin)] {
+    expect admin.post_call(call).status() == 200
+  }
+}
+
+// "Forgot your password?" also mails a link to someone who has lost their invitation.
+fn another_link(name: Str) -> Text? {
+  wait(11m)
+  since = checkpoint()
+  anonymous().send(Server.reset.send_link("{name}@example.com"))
+  if mailed(since).is_empty() { none } else { mailed_code(name, since) }
+}
