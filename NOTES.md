@@ -9,6 +9,7 @@ Who may see and do what:
 - A **member** sees every debrief that's been opened, and the timeline and agenda of each closed one. They give an account of a callout only if they were on its crew.
 - A **facilitator** is a member who also prepares, opens and closes debriefs, records their findings and lessons, chooses and reminds their crews, and records ranks.
 - An **admin** is a facilitator who also gives out roles, invites people, withdraws invitations, and disables and enables members. Only an admin decides who is in the brigade and who can sign in.
+- Nobody joins by an invitation whose last sender has since stopped being an admin, unless an earlier release sent it.
 
 Accounts:
 - Nobody but me is shown my account. That includes facilitators and admins, before closing and after. Others see how many accounts are in, but not whose, and nothing of one that isn't handed in. The rules under “What can still be worked out” give the limits of that.
@@ -99,6 +100,7 @@ The rest:
 - Where nothing settles the order, the timeline says so, and gives the positions that an event could have. An event that nothing ties to another is listed as not placed.
 - The crew's names aren't shown once a debrief has closed. Each of them can see, in private, which of their own statements were rejected.
 - Lessons can be added and removed only after closing. A new one may be tied to one topic of its debrief. It then shows with that topic, and names the topic's event in the list of lessons. Those from an earlier release stay untied.
+- Disabling an admin, or giving them a lower role, withdraws every waiting invitation that they were the last to send, even one that has expired or whose mail is still held. Whoever did that is told each invitee's name and address. Restoring the admin brings none back. Only inviting counts as sending, and not changing an invitee's role or their asking for another link.
 - People whom a facilitator invited, disabled or enabled under an earlier release stay as they are, and such an invitation that's still waiting can be accepted.
 - Members choose their own names, and two may have the same one. A facilitator who is choosing a crew sees each one's email address too.
 - A member's rank is Firefighter until a facilitator records another.

@@ -58,6 +58,7 @@ Of replies (src/privacy.stet):
 
 Of who is in the brigade (src/main.stet):
 - Nobody but an admin gets the permission that it takes to invite, remove, disable or enable someone, or to give a role. That nobody joins without an invitation is only tested.
+- That an admin's waiting invitations go when they stop being one isn't proved. It's tested against a model, and the server checks on every change that each waiting invitation's last sender is still an admin.
 
 Of every change that's saved (src/state.stet):
 - Only its author changes an account, and only if they're on the crew and the debrief is open. Discarding a debrief deletes its accounts.
@@ -88,6 +89,8 @@ Of a member's own account (src/recalling.stet):
 ## Who is trusted
 An admin is trusted, and so should be outside the chain of command. One who invites made-up members can read an account from the timeline. The same goes for whoever runs the server, since its data folder has the accounts, and its log says who handed one in. Whoever runs the mail relay, or reads the sender's mailbox, can learn who was reminded, and so who had handed in.
 
+When an admin is disabled or given a lower role, the waiting invitations that they were the last to send are withdrawn. That has two limits. Anyone who has already joined stays, even as an admin. So does an invitation that was sent under an earlier release, which didn't record its sender. So look through the Brigade screen afterward.
+
 Once an account is in, it takes an admin to add crew. But no rule can stop allies who are already on the crew. Two of them can hand in next to nothing, have the debrief closed with one other account in, and read that from the timeline. So a member is warned, before handing in, that others may work out what they said. NOTES.md says what else a facilitator or a member can still work out.
 
 ## How secret an ask is
@@ -115,4 +118,4 @@ For a hosting service, run `stet release --verify --target x86_64-linux-gnu` and
 - ADMIN_EMAIL and ADMIN_PASSWORD add an admin. Use an address that's yours, since its mail can reset the password. If no admin can sign in, a new address adds another.
 - SMTP is the mail relay's HOST:PORT, and SMTP_LOGIN is user:password@HOST if it needs a login. MAIL_FROM is the sender's address, and SITE_URL is where a mail's links lead. A bounce or an automatic reply to a reminder shows who hadn't handed in, so don't send from a mailbox that a facilitator reads.
 
-A release from before debriefs had reminders can't read this one's data, so take a backup before you upgrade from one.
+An earlier release may not be able to read this one's data, so take a backup before you upgrade.

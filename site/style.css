@@ -22,6 +22,7 @@
 }
 .shell > header nav a:is([aria-current], :hover) { background: #ffffff1f }
 .brand svg { background: #d9480f; color: white }
+.toasts [data-kind] { align-items: start; max-height: 60dvh; overflow-y: auto }
 .short-form { max-width: 28rem }
 
 .welcome { display: grid; align-items: center; min-height: 100dvh; grid-template-columns: 1.1fr 1fr }

@@ -76,7 +76,7 @@ test "closing takes three accounts, and one that isn't handed in adds nothing" w
     brigade.hand_in(di, id, [[power_off, water_on]])
 
     // Disabling a member mustn't be a way to silence them.
-    signed_in("admin").send(Server.people.set_disabled(di_id, true))
+    _ = signed_in("admin").send(Server.people.set_disabled(di_id, true))
     brigade.close(fay, id)
     merged = timeline_for(fay, id)
     expect merged.accepted.map(it => it.support) == [3] and merged.rejected.is_empty()

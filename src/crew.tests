@@ -71,7 +71,7 @@ test "a disabled member isn't offered for a crew, and can't be put on one" with 
   play(() => {
     Brigade { id, fay, .. } = with_draft()
     (_, di_id) = invited("di")
-    signed_in("admin").send(Server.people.set_disabled(di_id, true))
+    _ = signed_in("admin").send(Server.people.set_disabled(di_id, true))
     expect fay.send(Server.crew.candidates()).all(member => member.id != di_id)
     expect fay.send(Server.crew.add(id, di_id)) fails e
       and e.message == "They're no longer in the brigade."

@@ -1,8 +1,12 @@
 // What becomes of an invitation when whoever sent it stops being an admin.
+import tasks
 import test_tabs { css }
 import server/scenarios { TestClient, anonymous, checkpoint, kill, set_peer, start, wait }
 import ./account { mailed_code, signed_in }
 import ./barn { id_of }
+import ./brigade
+import ./crew
+import ./debriefs
 import ./main { play }
 import ./people { invited }
 import ./reminding { mailed }
@@ -38,9 +42,9 @@ test "an admin's waiting invitations go when they're disabled or demoted, and do
       tab.click(change)
       expect not joins_by(zeds) and not joins_by(xis)
       wait(1m)
-      expect tab.count(css("li"), showing: "withdrawn") == 1
+      expect tab.count(css("[data-kind]"), showing: "Withdrew") == 1
       expect tab.is_visible(
-        "The invitations that al sent to xi (xi@example.com) and zed (zed@example.com) were withdrawn."
+        "Withdrew the invitations that al sent to xi (xi@example.com) and zed (zed@example.com)."
       )
     }
 
@@ -59,13 +63,59 @@ test "an invitation whose mail is still held is withdrawn too, and isn't sent" w
     set_peer("smtp", :down)
     al.send(Server.people.invite("zed", "zed@example.com", :admin))
     wait(1m)
-    _ = bea.post_call(Server.people.set_disabled(al_id, true))
-    _ = bea.post_call(Server.people.set_disabled(al_id, false))
+    expect bea.send(Server.people.set_disabled(al_id, true)).map(it => copy it.name) == ["zed"]
+    restore(bea, al_id)
     set_peer("smtp", :ok)
     anonymous().send(Server.reset.send_link("zed@example.com"))
     wait(2h)
     expect mailed(since).is_empty()
     expect joins_by(invite(bea, "zed"))
+  })
+}
+
+test "an invitation is withdrawn even if it has expired, or its invitee is disabled or on a crew"
+    with scenarios, test_tabs {
+  play(() => {
+    (shed, (al, _), admin) =
+      (brigade.with_open_debrief(), invited("al", :admin), signed_in("admin"))
+    _ = invite(al, "zed", :admin)
+    shed.fay.send(Server.crew.add(shed.id, id_of(admin, "zed")))
+    if each(false, true) { reminding.disable("zed") } else { wait(200h) }
+    tab = signed_in("admin").open_tab("/people")
+    tab.click("Change al@example.com")
+    tab.click("Disable")
+    expect tab.is_visible("Withdrew the invitation that al sent to zed (zed@example.com).")
+    expect signed_in("admin").send(Server.debriefs.one(shed.id)).crew.map(it => copy it.name)
+      == ["ann", "bo", "cy", "Former member"]
+  })
+}
+
+test "an invitation that's sent or accepted as its sender is removed doesn't outlast them"
+    with scenarios {
+  set_time_limit(2m)
+  is_disabled = each(false, true)
+  play(() => {
+    ((al, al_id), bea) = (invited("al", :admin), signed_in("admin"))
+    zeds = invite(al, "zed", :admin)
+    removing = if is_disabled {
+      Server.people.set_disabled(al_id, true)
+    } else {
+      Server.people.set_role(al_id, :facilitator)
+    }
+
+    simulate(only: [], () => {
+      replies = tasks.map_index(3, at => match at {
+        0 => al.post_call(Server.people.invite("xi", "xi@example.com", :admin))
+        1 => anonymous().post_call(Server.reset.set_password(zeds, "a-password"))
+        else => bea.post_call(removing)
+      })
+
+      (was_invited, has_joined) = (replies[0].status() == 200, replies[1].status() == 200)
+      expect replies.all(reply => reply.status() < 500)
+      expect replies[2].contains("xi@") == was_invited and replies[2].contains("zed@") != has_joined
+      roll = bea.send(Server.people.list())
+      expect roll.all(person => not person.is_invited) and roll.size == 2 + Int(has_joined)
+    })
   })
 }
 
@@ -133,12 +183,14 @@ test "an invitation waits, and can be accepted, just while its last sender has s
         }
         :remove(sender, removal) => {
           id = copy admins[Int(sender)].1
-          _ = first.post_call(match removal {
+          told = first.send(match removal {
             :disabled => Server.people.set_disabled(id, true)
             :made_facilitator => Server.people.set_role(id, :facilitator)
             :made_member => Server.people.set_role(id, :member)
           })
 
+          theirs = Invitee.all.filter(invitee => waiting.get(invitee) == sender)
+          expect told.map(it => copy it.name) == theirs.map(invitee => Text(invitee.name))
           waiting.retain((_, last_sender) => last_sender != sender)
           restore(first, id)
           admins[Int(sender)].0 = signed_in(sender.name)
@@ -162,7 +214,7 @@ test "an invitation waits, and can be accepted, just while its last sender has s
 
 fn restore(admin: TestClient, id: Str) {
   for call in [Server.people.set_disabled(id, false), Server.people.set_role(id, :admin)] {
-    expect admin.post_call(call).status() == 200
+    expect admin.send(call).is_empty()
   }
 }
 

@@ -11,6 +11,7 @@ import server/config
 import server/earlier_pages
 import server/http
 import server/members
+import server/password_reset
 import server/private_rows
 import server/saved_state
 import ./access
@@ -48,6 +49,10 @@ claim before members.as_staff(caller) { caller.role >= Role.admin.rank() }
 claim never uses members.allowed_by_app
 claim never uses members.add_account
 claim never uses members.as_self
+
+// Each invitation's sender is recorded, so that it can be withdrawn when they stop being an admin.
+claim never uses password_reset.invite except [people.Invitation.save]
+claim never uses password_reset.invite_by_hand
 
 fn main() {
   system.private_file_modes()  // so that this machine's other users can't read what it saves

@@ -23,7 +23,7 @@ test "each member's ask counts once, whatever their rank, and even once they're 
     expect agenda_for(cy, id) == "A1 E1 G0"
     ask(fay, id, event_e)
     expect agenda_for(cy, id) == "E2 A1 G0"
-    signed_in("admin").send(Server.people.set_disabled(id_of(fay, "ann"), true))
+    _ = signed_in("admin").send(Server.people.set_disabled(id_of(fay, "ann"), true))
     ask(cy, id, event_e, is_asking: false)
     expect agenda_for(cy, id) == "E2 A1 G0"
     ask(bo, id, event_a, is_asking: false)

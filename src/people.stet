@@ -8,6 +8,7 @@ import fields
 import server/backend { After, Staff, Tx }
 import server/members
 import server/password_reset
+import server/store
 import ../share/ranks { Rank }
 import ./access
 import ./account
@@ -70,14 +71,30 @@ Invitation is backend.Change {
     member = password_reset.invite(edit tx, @email, access.as_admin(staff), database)
     members.set_role(edit tx, member.id, @role.rank(), access.as_admin(staff), database)
     db.names.put(member.id, @name)
+    db.inviters.put(member.id, tx.user_id)
   }
 }
 
 // Removes someone who hasn't accepted, which ends their link and frees their address.
 export mutation withdraw(staff: Staff, edit db: State, edit tx: Tx, id: Text) {
-  members.withdraw_invitation(edit tx, id, access.as_admin(staff), database)
-  db.names.remove(id)
-  db.ranks.remove(id)
+  remove_invitees(staff, edit db.names, edit db.ranks, edit db.inviters, edit tx, [id])
+}
+
+// This takes only the tables that it edits, so that privacy.stet can tell that it reads no account.
+fn remove_invitees(
+  staff: Staff,
+  edit names: store.Table<Text, UserName>,
+  edit ranks: store.Table<Text, Rank>,
+  edit inviters: store.Table<Text, Text>,
+  edit tx: Tx,
+  ids: [Text],
+) {
+  for id in ids {
+    members.withdraw_invitation(edit tx, id, access.as_admin(staff), database)
+    names.remove(id)
+    ranks.remove(id)
+    inviters.remove(id)
+  }
 }
 
 export mutation set_rank(_: Staff, edit db: State, id: Text, rank: Rank) {
@@ -85,21 +102,46 @@ export mutation set_rank(_: Staff, edit db: State, id: Text, rank: Rank) {
   db.ranks.put(id, rank)
 }
 
-export mutation set_role(staff: Staff, edit _db: State, edit tx: Tx, id: Text, role: Role) {
+// This and `set_disabled` return the invitations that were withdrawn.
+export mutation set_role(
+  staff: Staff,
+  edit db: State,
+  edit tx: Tx,
+  id: Text,
+  role: Role,
+) -> List<Invitee> {
   members.set_role(edit tx, id, role.rank(), access.as_admin(staff), database)
+  if role is :admin { [] } else { withdraw_all_from(staff, edit db, edit tx, id) }
 }
 
 // For someone who has left. They're signed out and can't sign in, and their rows stay.
 export mutation set_disabled(
   staff: Staff,
-  edit _db: State,
+  edit db: State,
   edit tx: Tx,
   id: Text,
   is_disabled: Bool,
-) {
-  if is_disabled {
-    members.disable(edit tx, id, access.as_admin(staff), database)
-  } else {
+) -> List<Invitee> {
+  if not is_disabled {
     members.enable(edit tx, id, access.as_admin(staff), database)
+    return []
   }
+
+  members.disable(edit tx, id, access.as_admin(staff), database)
+  withdraw_all_from(staff, edit db, edit tx, id)
+}
+
+// This is enough to invite them again.
+pub data Invitee { name: Text, email: Text }
+
+// Otherwise someone whom they'd invited could join as an admin, and let them back in.
+fn withdraw_all_from(staff: Staff, edit db: State, edit tx: Tx, sender_id: Str) -> List<Invitee> {
+  ids = db.inviters.all().keys().filter(id => db.inviters.get(id) == sender_id)
+  withdrawn = ids.map(id => Invitee {
+    name: account.name_of(db, id),
+    email: tx.members.get(id)?.name else panic("an invitee is a member"),
+  })
+
+  remove_invitees(staff, edit db.names, edit db.ranks, edit db.inviters, edit tx, ids)
+  withdrawn.sorted_by(invitee => invitee.name.lower_ascii())
 }

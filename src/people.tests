@@ -57,23 +57,24 @@ test "only an admin invites, withdraws an invitation, disables or enables" with 
   play(() => {
     ((fay, _), admin) = (invited("fay", :facilitator), signed_in("admin"))
     ((_, ann_id), (_, bo_id), start) = (invited("ann"), invited("bo"), checkpoint())
-    admin.send(Server.people.set_disabled(bo_id, true))
+    _ = admin.send(Server.people.set_disabled(bo_id, true))
     admin.send(Server.people.invite("cy", "cy@example.com", :member))
     _ = mailed_code("cy", start)
     changes = [
       Server.people.invite("di", "di@example.com", :member),
       Server.people.invite("Cyril", "cy@example.com", :member),
       Server.people.withdraw(id_of(admin, "cy")),
-      Server.people.set_disabled(ann_id, true),
-      Server.people.set_disabled(bo_id, false),
     ]
+    switches = [Server.people.set_disabled(ann_id, true), Server.people.set_disabled(bo_id, false)]
 
     (roll, since) = (admin.send(Server.people.list()), checkpoint())
     for change in changes { expect fay.send(change) fails e and e.kind is :forbidden }
+    for switch in switches { expect fay.send(switch) fails e and e.kind is :forbidden }
     expect admin.send(Server.people.list()) == roll
     expect consistently(20s, () => since.outgoing_calls("MAIL").is_empty())
 
     for change in changes { admin.send(change) }
+    for switch in switches { expect admin.send(switch).is_empty() }
     _ = mailed_code("di", since)
     expect admin.send(Server.people.list()).map(it => (Text(it.name), it.is_disabled))
       == [("Admin", false), ("fay", false), ("ann", true), ("bo", false), ("di", false)]
@@ -83,7 +84,7 @@ test "only an admin invites, withdraws an invitation, disables or enables" with 
 test "an admin can disable another, even the first, but not themselves" with scenarios {
   play(() => {
     ((ann, ann_id), first) = (invited("ann", :admin), signed_in("admin"))
-    ann.send(Server.people.set_disabled(id_of(ann, "admin"), true))
+    _ = ann.send(Server.people.set_disabled(id_of(ann, "admin"), true))
     expect first.send(Server.people.list()) fails e and e.kind is :signed_out
     expect ann.send(Server.people.set_disabled(ann_id, true)) fails e and e.kind is :forbidden
   })

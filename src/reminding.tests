@@ -74,7 +74,7 @@ pub fn add_invitee(facilitator: TestClient, id: Str, name: Str) {
 
 pub fn disable(name: Str) {
   admin = signed_in("admin")
-  admin.send(Server.people.set_disabled(id_of(admin, name), true))
+  _ = admin.send(Server.people.set_disabled(id_of(admin, name), true))
 }
 
 test "those out of reach are skipped and named, whether or not they've handed in" with scenarios {

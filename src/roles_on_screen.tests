@@ -100,7 +100,7 @@ test "the roll shows who is invited or disabled, and what may be done about them
   play(() => {
     ((fay, _), (_, ann_id)) = (invited("fay", :facilitator), invited("ann"))
     admin = signed_in("admin")
-    admin.send(Server.people.set_disabled(ann_id, true))
+    _ = admin.send(Server.people.set_disabled(ann_id, true))
     admin.send(Server.people.invite("bo", "bo@example.com", :member))
     (tab, fays_tab) = (admin.open_tab("/people"), fay.open_tab("/people"))
     for roll in [tab.texts(css("td .row")), fays_tab.texts(css("td .row"))] {

@@ -1,7 +1,9 @@
 // What `State.rules` asks of each row that changes. No mutation calls them, so that a
 // slip in one can't hide the same slip in a mutation.
+import server/members { Member }
 import ../share/callout { min_accounts }
 import ../share/timeline { Timeline }
+import ./roles { Role }
 import ./state { Account, Debrief, State }
 
 // A row is none before it's added, and after it's removed.
@@ -106,4 +108,8 @@ pub fn is_own_ask(user_id: Str, was: Set<Text>?, now: Set<Text>?) -> Bool {
 // The time that's saved is the real one, so a reminder can't be backdated to let in the next.
 pub fn is_a_day_later(was: Moment?, now: Moment?, pressed_at: Moment) -> Bool {
   now == pressed_at and (was is not some(earlier) or pressed_at - earlier >= 24h)
+}
+
+pub fn is_serving_admin(member: Member?) -> Bool {
+  member is some(found) and not found.disabled and found.role >= Role.admin.rank()
 }

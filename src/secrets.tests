@@ -154,10 +154,10 @@ test "a reminder doesn't tell whether someone who is out of reach had handed in"
       () => give(cy, id, [water_on, power_off]),
     )
     bo_id = barn.id_of(admin, "bo")
-    admin.send(Server.people.set_disabled(bo_id, true))
+    _ = admin.send(Server.people.set_disabled(bo_id, true))
     expect fay.send(Server.reminding.send(id)) == ["bo"]
     try_other_writes(admin, id)
-    admin.send(Server.people.set_disabled(bo_id, false))
+    _ = admin.send(Server.people.set_disabled(bo_id, false))
     close_another(fay, id, [ann, signed_in("bo"), cy])
   })
 }

@@ -53,6 +53,10 @@ pub type State {
 
   // When each debrief's last reminder was pressed. Whom it went to isn't kept.
   pub reminders: store.Table<Text, Moment> = store.Table(),
+
+  // The id of whoever last sent each waiting invitation, by the invitee's id. One that an earlier
+  // release sent has no row.
+  pub inviters: store.Table<Text, Text> = store.Table(),
 }
 
 pub State is store.Tables
@@ -104,8 +108,18 @@ pub State is saved_state.Stored {
   // nothing is saved. Each `proved require` shows that no mutation breaks one.
   fn rules(before: State, after: State, edit tx: saved_state.Tx) {
     // A new table won't compile until it's listed here. Give it a rule, or write `name: _`.
-    State { names, ranks, debriefs, accounts, timelines, lessons, asks, findings, reminders } =
-      after
+    State {
+      names,
+      ranks,
+      debriefs,
+      accounts,
+      timelines,
+      lessons,
+      asks,
+      findings,
+      reminders,
+      inviters,
+    } = after
 
     only_own_name = names.all_changes(before.names, (member_id, _, _) => member_id == tx.user_id)
     kept_names = tx.keeps_rule(
@@ -237,6 +251,18 @@ pub State is saved_state.Stored {
     )
     kept_once_a_day = tx.keeps_rule("a debrief's reminders are 24 hours apart", once_a_day)
     proved require kept_once_a_day
+
+    // These two are only guarded, since a proof can't follow what's done to `tx.members`.
+    true_sender = inviters.all_changes(before.inviters, (id, _, now) => if now is some(sender_id) {
+      sender_id == tx.user_id
+    } else {
+      tx.members.get(id)?.invited != true
+    })
+
+    tx.guard_rule("an invitation's last sender is kept while it's waiting", true_sender)
+
+    from_admins = inviters.all().values().all(id => rules.is_serving_admin(tx.members.get(id)))
+    tx.guard_rule("a waiting invitation's last sender is still an admin", from_admins)
 
     // These rest on the invariants. Only state.tests skips their proofs.
     if not tx.skips_proof {

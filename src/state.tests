@@ -330,3 +330,14 @@ test "a debrief's reminders are 24 hours apart" {
     expect broken == "a debrief's reminders are 24 hours apart"
   }
 }
+
+// A test's Tx has no members, so here nobody is an admin.
+test "a waiting invitation has its true sender, who is still an admin" {
+  expect broken_by("al", admin, current => current.inviters.put("zed", "bea"))
+    == "an invitation's last sender is kept while it's waiting"
+  var before = State {}
+  before.inviters.put("zed", "al")
+  expect broken_from(before, "bea", admin, _ => {})
+    == "a waiting invitation's last sender is still an admin"
+  expect broken_from(before, "bea", admin, current => current.inviters.remove("zed")) is none
+}

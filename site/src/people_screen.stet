@@ -1,12 +1,14 @@
 // The brigade's roll. For anyone but a facilitator the query is refused, and they get the error
 // page.
 import icons { Icon }
+import locale
 import extra/data_table { DataTable }
 import widgets/dialog
 import widgets/menus
+import widgets/toasts
 import ../../share/ranks { Rank }
 import ../../src/account
-import ../../src/people { Person }
+import ../../src/people { Invitee, Person }
 import ../../src/roles { Role }
 import ./layout { Field, Shell }
 
@@ -70,15 +72,23 @@ view RankPicker(person: Person) {
   </select>
 }
 
+// It stays until it's dismissed, since they're no longer on the roll.
+fn tell_of_withdrawn(sender: Person, withdrawn: [Invitee]) {
+  if withdrawn.is_empty() { return }
+  names = locale.list(withdrawn.map(invitee => "{invitee.name} ({invitee.email})"))
+  noun = if withdrawn.size == 1 { "invitation" } else { "invitations" }
+  toasts.show("Withdrew the {noun} that {sender.name} sent to {names}.", kind: :warning, duration: 0s)
+}
+
 view Changes(person: Person) {
   <menus.Menu class="ghost icon" aria-label="Change {person.email}">
     view label() { <Icon name={icons.ellipsis}/> }
     for role in Role.all.filter(it => it != person.role) key role {
-      <menus.MenuItem on.click={Server.people.set_role(person.id, role)}>
+      <menus.MenuItem on.click={tell_of_withdrawn(person, await Server.people.set_role(person.id, role))}>
         "Make {role.name}"
       </menus.MenuItem>
     }
-    <menus.MenuItem on.click={Server.people.set_disabled(person.id, not person.is_disabled)}>
+    <menus.MenuItem on.click={tell_of_withdrawn(person, await Server.people.set_disabled(person.id, not person.is_disabled))}>
       if person.is_disabled { "Enable" } else { "Disable" }
     </menus.MenuItem>
     if person.is_invited {
