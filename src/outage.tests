@@ -1,6 +1,7 @@
 // What becomes of the moves that a member makes while their connection is down.
+import test_server { every_time }
 import test_tabs { BrowserTab, css, role }
-import server/scenarios { wait }
+import server/scenarios { kill, program_is_running, start, wait }
 import ../share/recollection { Sequence }
 import ./brigade {
   Brigade, in_december, on_scene, paged, power_off, roof_falls, seen_account, water_on,
@@ -85,5 +86,69 @@ test "held moves don't change a debrief that has closed, and their member is tol
     expect seen_account(shed.ann, shed.id).value.sequences == [[]]
     expect tab.has_text(role(:alert), "This debrief has closed, so your account stays as it was.")
     expect tab.is_visible("You didn't hand in an account") and not is_marked(tab)
+  })
+}
+
+type Trouble = offline | calls_lost | replies_lost | saves_unanswered | reads_lost | server_down
+
+table Pause | time: Duration {
+  moment    | 1s
+  short     | 12s
+  long      | 50s
+  very_long | 4m
+}
+
+type Place = Int where 0 <= it < 5
+
+// A move adds an event, or leaves it out if it's there.
+type Step = move(Place) | begin(Trouble) | recover | pause(Pause)
+type Steps = List<Step> where it.size <= 8
+
+fn begin(trouble: Trouble, tab: BrowserTab) {
+  match trouble {
+    :offline => tab.set_network(:offline)
+    :calls_lost => tab.set_network(:lost_request(every_time), only: "/_calls/", optional: true)
+    :replies_lost => tab.set_network(:lost_reply(every_time), only: "/_calls/", optional: true)
+    :saves_unanswered => tab.set_network(:lost_reply(every_time), optional: true)
+    :reads_lost => tab.set_network(:lost_request(every_time), only: "/mine", optional: true)
+    :server_down => if program_is_running() { kill() }
+  }
+}
+
+test "whatever the connection does, a member sees their moves, which are saved unless they're marked" (
+  earlier: Steps,
+  trouble: Trouble,
+  later: Steps,
+) with scenarios, test_tabs {
+  set_time_limit(3m)
+  play(() => {
+    Brigade { id, ann, .. } = in_december()
+    tab = ann.open_tab("/debriefs/{id}/account")
+    var wanted = List<Int>()
+    middle: List<Step> = [:begin(trouble), :move(0), :move(1), :pause(:long), :move(2)]
+    for step in earlier + middle + later + [Step.recover] {
+      match step {
+        :move(at) => if wanted.has(in_order[at]) {
+          tab.click("Leave out {all_five[at]}")
+          wanted.retain(other => other != in_order[at])
+        } else {
+          tab.click("Add {all_five[at]}")
+          wanted.push(in_order[at])
+        }
+        :begin(next) => begin(next, tab)
+        :pause(pause) => wait(pause.time)
+        :recover => {
+          tab.set_network(:ok)
+          if not program_is_running() { start([]) }
+          wait(1m)
+          expect not is_marked(tab) and notices(tab).is_empty()
+        }
+      }
+
+      expect placed(tab) == wanted.map(event_id => copy all_five[event_id - 1])
+      if program_is_running() and not is_marked(tab) {
+        expect seen_account(ann, id).value.sequences == [wanted]
+      }
+    }
   })
 }
