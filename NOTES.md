@@ -93,7 +93,9 @@ The rest:
 - An account is up to 12 sequences. It states that each event in a sequence came before every later one in that sequence, and nothing about events that share no sequence. So "A before B" and "B before C", in separate sequences, add no support to "A before C".
 - Before they hand in, a member's screen warns that others may work out what they said from the timeline. It promises only that nobody else is shown their account.
 - An account is saved as it's made, but counts only while it's handed in. To hand it in, it must order at least two events and not contradict itself. To change it, its author takes it back.
-- In an outage, a member's moves are all saved if the connection returns within about 30 seconds of their last one. Otherwise the page says so, and goes back to what was saved.
+- A member's moves stay in view, marked "Not saved yet", until they're saved or refused. After an outage of any length they're saved within a minute of the connection returning, or of that member signing in again if their session has ended. README.md says what loses them.
+- Such moves are refused if another screen has changed or handed in the account since they began, or the debrief has closed. The member is told why, and is shown what's saved.
+- Handing in waits for moves that are on their way. It's refused while an outage is holding them, or if another is made meanwhile, and then takes another press.
 - An account that's been handed in still counts if its author is then disabled. A disabled member can't be added to a crew. Someone who is disabled, or whose invitation is withdrawn, stays on any crew that they're on, and counts toward its size. So a debrief can open with fewer than three who are able to give an account.
 - Ties go by lot. The events are shuffled at closing, and statements with equal support are taken in that order.
 - A rejected statement is marked "The radio log says otherwise" if the log alone contradicts it, "Outweighed" if it takes better supported statements to do so, and "Toss-up" if it takes one with equal support. It's "Outweighed" even if what outweighs it won a toss-up.

@@ -9,6 +9,8 @@ Volunteer firefighters record separate memories of a callout, and this merges th
 
 The app can't know which day a log time belongs to. It warns facilitators wherever two neighboring times start more than 12 hours apart, and has them confirm that before closing. A smaller slip gets no warning, and nor does a wrong day that leaves no such gap, so read the times that the last question lists.
 
+A member who loses their signal can go on placing events. The moves are marked "Not saved yet", and are saved once the connection is back. Until then they're only in that page's memory. So reloading or closing it, signing out, or a phone discarding the tab loses every move since the mark appeared, though nothing that was saved before. A desktop browser asks before a reload or a close, but a phone may not. Going to another of the app's screens loses none.
+
 NOTES.md has the rules, and any question that's still open.
 
 ## Starting it
@@ -81,6 +83,7 @@ Of a member's own account (src/recalling.stet):
 - Reading and saving typed times, finding a repeated event, the limits on a debrief, and what it takes to open one.
 - An event's number and range of positions, how many accounts each step rests on, a card's three counts, and finding that an account contradicts itself. share/slow_model.tests compares those, the merge, the verdicts and the topics with a search of every order of five events.
 - All that the page draws, including that it shows the order, the verdicts, the agenda and the gaps that it's given, that typing outlasts a refusal or a move, and that the minutes are the same for everyone.
+- That a member's moves outlast an outage, are marked until they're saved, and reach no other account.
 - The count of topics that are talked through.
 - What a reminder says and where its link leads, that it's refused if the site can't send email, and when a held one goes or is dropped. Those tests use a simulated relay, and the built server's log.
 - That a debrief from an earlier release reads as it did if it had closed, with topics and with its lessons untied, and goes by whole minutes if it hadn't.

@@ -2,11 +2,14 @@
 import test_server { every_time }
 import test_tabs { BrowserTab, css, role }
 import server/scenarios { kill, program_is_running, start, wait }
-import ../share/recollection { Sequence }
+import ../share/recollection { Sequence, max_sequences }
+import ./account { sign_in_by_form, signed_in }
+import ./barn
 import ./brigade {
   Brigade, in_december, on_scene, paged, power_off, roof_falls, seen_account, water_on,
 }
 import ./main { play }
+import ./people
 import ./recalling
 import ./reminding
 
@@ -89,6 +92,141 @@ test "held moves don't change a debrief that has closed, and their member is tol
   })
 }
 
+test "an account isn't handed in while its moves are held, nor by itself once they're saved"
+    with scenarios, test_tabs {
+  pause = each(0s, 1m)
+  play(() => {
+    shed = in_december()
+    tab = place_offline(shed)
+    wait(pause)
+    tab.click("Hand in my account")
+    wait(1m)
+    expect tab.has_text(role(:alert), "Your account wasn't handed in")
+    tab.set_network(:ok)
+    wait(1m)
+    saved = shed.ann.send(Server.recalling.mine(shed.id))
+    expect saved.recollection.sequences == [in_order] and not saved.is_handed_in
+    tab.click("Hand in my account")
+    expect tab.is_visible("Your account is in") and notices(tab).is_empty()
+  })
+}
+
+test "a hand-in that waits for moves isn't of an account that has changed since the press"
+    with scenarios, test_tabs {
+  is_changed_elsewhere = each(false, true)
+  play(() => {
+    Brigade { id, ann, .. } = in_december()
+    tab = ann.open_tab("/debriefs/{id}/account")
+    tab.set_network(:late_request(1s))
+    for label in ["Add Paged", "Add Water on", "Hand in my account"] { tab.click(label) }
+    if is_changed_elsewhere {
+      brigade.arrange(ann, id, [[power_off, roof_falls]])
+    } else {
+      tab.click("Add Roof falls")
+    }
+
+    wait(1m)
+    expect not ann.send(Server.recalling.mine(id)).is_handed_in
+    expect tab.screen().contains("Your account wasn't handed in") != is_changed_elsewhere
+    expect tab.screen().contains("another screen") == is_changed_elsewhere
+  })
+}
+
+test "held moves don't change an account that was handed in on another screen"
+    with scenarios, test_tabs {
+  play(() => {
+    shed = in_december()
+    tab = place_offline(shed)
+    wait(2m)
+    brigade.hand_in(shed.ann, shed.id, [[power_off, roof_falls]])
+    tab.set_network(:ok)
+    wait(1m)
+    expect tab.texts(css(".recalled .label")) == ["Power off", "Roof falls"]
+    expect tab.has_text(role(:alert), "You've handed in your account.")
+  })
+}
+
+test "moves that are on their way are saved though their member goes elsewhere or signs out"
+    with scenarios, test_tabs {
+  (way_out, delay) = (each("Overview", "Sign out"), each(1s, 5s))
+  play(() => {
+    Brigade { id, ann, .. } = in_december()
+    tab = ann.open_tab("/debriefs/{id}/account")
+    tab.set_network(:late_reply(delay))
+    for label in all_five { tab.click("Add {label}") }
+    tab.click(way_out)
+    wait(1m)
+    expect seen_account(signed_in("ann"), id).value.sequences == [in_order]
+  })
+}
+
+test "if a session ends in an outage, held moves wait for their member, and reach nobody else"
+    with scenarios, test_tabs {
+  set_time_limit(2m)
+  next = each("ann", "bo")
+  play(() => {
+    shed = in_december()
+    tab = place_offline(shed)
+    (admin, ann_id) = (signed_in("admin"), barn.id_of(shed.fay, "ann"))
+    for is_disabled in [true, false] {
+      _ = admin.send(Server.people.set_disabled(ann_id, is_disabled))
+    }
+
+    wait(2m)
+    tab.set_network(:ok)
+    wait(1m)
+    expect tab.is_visible("Your session has ended.")
+    sign_in_by_form(tab, next, "a-password")
+    wait(1m)
+    kept: Sequence = if next == "ann" { in_order } else { [] }
+    expect seen_account(signed_in("ann"), shed.id).value.sequences == [kept]
+    expect seen_account(shed.bo, shed.id).value.sequences == [[]]
+    expect placed(tab).size == kept.size and not is_marked(tab) and notices(tab).is_empty()
+  })
+}
+
+test "held moves don't reach someone who signs in on another tab" with scenarios, test_tabs {
+  play(() => {
+    Brigade { id, ann, bo, .. } = in_december()
+    (tab, other) = (ann.open_tab("/debriefs/{id}/account"), ann.open_tab("/"))
+    tab.set_network(:lost_request(every_time), only: "/arrange")
+    tab.click("Add Paged")
+    wait(2m)
+    other.click("Sign out")
+    wait(1m)
+    sign_in_by_form(other, "bo", "a-password")
+    tab.set_network(:ok)
+    wait(2m)
+    expect seen_account(bo, id).value.sequences == [[]]
+    expect not tab.screen().contains("Leave out Paged")
+  })
+}
+
+test "held moves outlast a visit to another screen" with scenarios, test_tabs {
+  play(() => {
+    Brigade { id, ann, .. } = in_december()
+    tab = ann.open_tab("/debriefs/{id}/account")
+    tab.set_network(each(:offline, :lost_request(every_time)))
+    for label in all_five { tab.click("Add {label}") }
+    wait(2m)
+    tab.click(each("Overview", "How it works"))
+    wait(5m)
+    tab.set_network(:ok)
+    wait(1m)
+    expect seen_account(ann, id).value.sequences == [in_order]
+  })
+}
+
+test "the browser asks before a reload loses held moves" with scenarios, test_tabs {
+  play(() => {
+    shed = in_december()
+    tab = place_offline(shed)
+    wait(each(10m, 10m + 32s))
+    tab.reload()
+    expect tab.browser_messages() == ["Leave site?"]
+  })
+}
+
 type Trouble = offline | calls_lost | replies_lost | saves_unanswered | reads_lost | server_down
 
 table Pause | time: Duration {
@@ -98,11 +236,12 @@ table Pause | time: Duration {
   very_long | 4m
 }
 
-type Place = Int where 0 <= it < 5
+// Leaving an event out would need Chromium, which is too slow here. account_screen.tests has that.
+type Step = add_event | add_sequence | delete_sequence | begin(Trouble) | recover | pause(Pause)
+type Steps = List<Step> where it.size <= 6
 
-// A move adds an event, or leaves it out if it's there.
-type Step = move(Place) | begin(Trouble) | recover | pause(Pause)
-type Steps = List<Step> where it.size <= 8
+// Stet says this if a reply was lost for long. It isn't a failure.
+const saved_after_all = "The change that this page was checking on was saved after all. Dismiss"
 
 fn begin(trouble: Trouble, tab: BrowserTab) {
   match trouble {
@@ -122,18 +261,26 @@ test "whatever the connection does, a member sees their moves, which are saved u
 ) with scenarios, test_tabs {
   set_time_limit(3m)
   play(() => {
-    Brigade { id, ann, .. } = in_december()
+    listed = barn.lettered("ABCDEFGHIJKLMNOP")
+    Brigade { id, ann, .. } = in_december(listed)
     tab = ann.open_tab("/debriefs/{id}/account")
-    var wanted = List<Int>()
-    middle: List<Step> = [:begin(trouble), :move(0), :move(1), :pause(:long), :move(2)]
+    var wanted: List<Sequence> = [[]]
+    middle: List<Step> = [:begin(trouble), :add_event, :add_event, :pause(:long), :add_event]
     for step in earlier + middle + later + [Step.recover] {
+      last = wanted.size - 1
       match step {
-        :move(at) => if wanted.has(in_order[at]) {
-          tab.click("Leave out {all_five[at]}")
-          wanted.retain(other => other != in_order[at])
-        } else {
-          tab.click("Add {all_five[at]}")
-          wanted.push(in_order[at])
+        :add_event => {
+          at = wanted.sum(sequence => sequence.size)
+          tab.click("Add {listed[at].label}")
+          wanted[last].push(at + 1)
+        }
+        :add_sequence => if wanted.size < max_sequences {
+          tab.click("Add a sequence")
+          wanted.push([])
+        }
+        :delete_sequence => if last > 0 {
+          tab.click("Delete sequence {last + 1}")
+          if wanted.remove(last).size > 1 { tab.click("Delete it") }
         }
         :begin(next) => begin(next, tab)
         :pause(pause) => wait(pause.time)
@@ -141,13 +288,14 @@ test "whatever the connection does, a member sees their moves, which are saved u
           tab.set_network(:ok)
           if not program_is_running() { start([]) }
           wait(1m)
-          expect not is_marked(tab) and notices(tab).is_empty()
+          expect not is_marked(tab) and notices(tab).all(notice => notice == saved_after_all)
         }
       }
 
-      expect placed(tab) == wanted.map(event_id => copy all_five[event_id - 1])
+      expect placed(tab)
+        == wanted.flat_map(it => it.map(event_id => Text(listed[event_id - 1].label)))
       if program_is_running() and not is_marked(tab) {
-        expect seen_account(ann, id).value.sequences == [wanted]
+        expect seen_account(ann, id).value.sequences == wanted
       }
     }
   })

@@ -14,3 +14,8 @@
 .label { flex: 1 }
 .pin { margin-inline-end: 0.4rem }
 .empty { border-radius: var(--radius); background: var(--muted) }
+
+/* This takes no room, so that no button moves as it comes and goes, and a quick save doesn't flash. */
+.unsaved { position: sticky; top: 4.5rem; z-index: 1; display: grid; place-content: center; width: 100%; height: 0; margin-block: -0.875rem; pointer-events: none }
+.unsaved .badge { animation: appear 0s 0.5s backwards }
+@keyframes appear { from { opacity: 0 } }

@@ -1,5 +1,5 @@
 // Where a member puts the events that they saw in order. Each move is saved as it's made.
-import calls { Seen }
+import calls
 import icons { Icon }
 import extra/sortable { Sortable }
 import widgets/dialog
@@ -7,40 +7,31 @@ import ../../share/events { Event }
 import ../../share/recollection { Recollection, Sequence, max_sequences }
 import ../../src/recalling { OwnAccount }
 import ./account_screen { Notice, with_ids }
+import ./moves
 
 pub view AccountEditor(id: Text, account: OwnAccount) {
-  live on_their_way = Server.recalling.arrange.pending.filter(call => call.args.id == id)
-
-  // The account as it was last read, and then as each move that's on its way has it.
-  live versions: List<Recollection> =
-    [account.recollection] + @on_their_way.map(call => call.args.arranged)
-  live shown = @versions[@versions.size - 1]
+  live unsaved = moves.unsaved(id)
+  live shown = @unsaved else account.recollection
   live circle = @shown.circle(account.events)
   live decision = calls.deciding_on(@shown)
   var chosen = 0
   live active = min(@chosen, @shown.sequences.size - 1)
 
-  fn save(made_on: [Recollection], sequences: List<Sequence>) {
-    // allow(unchecked-edit): a move is made on the latest order, so it undoes no other change.
-    Server.recalling.arrange(
-      id,
-      Seen.of(made_on[0]),
-      Recollection { sequences },
-      unconfirmed: made_on[1..],
-    )
+  fn save(made_on: Recollection, sequences: List<Sequence>) {
+    moves.make(id, made_on, Recollection { sequences })
   }
 
   fn replace_sequence(at: Int, replacement: Sequence) {
     var sequences = copy @shown.sequences
     sequences[at] = replacement
-    save(@versions, sequences)
+    save(@shown, sequences)
   }
 
   // All that this needs is read before it asks, and the server says if that has changed since.
   action delete_sequence(at: Int) {
     skip if running
 
-    (asked_about, was_active) = (copy @versions, @active)
+    (asked_about, was_active) = (copy @shown, @active)
     var sequences = copy @shown.sequences
     is_sure = sequences.remove(at).size < 2
       or await dialog.confirm(
@@ -57,13 +48,25 @@ pub view AccountEditor(id: Text, account: OwnAccount) {
     var sequences = copy @shown.sequences
     @chosen = sequences.size
     sequences.push([])
-    save(@versions, sequences)
+    save(@shown, sequences)
+  }
+
+  fn hand_in() {
+    seen = @decision.seen
+    if not await moves.settle(id) {
+      fail calls.invalid("Your account wasn't handed in, since your moves weren't saved yet.")
+    }
+
+    await Server.recalling.hand_in(id, seen)
   }
 
   <Notice
     title="What came before what?"
     detail="Use only what you saw or heard yourself, and leave out the rest. It's saved as you go, and counts once you hand it in. Nobody else is shown your account, but others may work out what you said from the timeline, most easily when few accounts are in."
   />
+  <div class="unsaved" role="status">
+    if @unsaved is not none { <span class="badge warning">"Not saved yet. Keep this page open."</span> }
+  </div>
   for at, sequence in @shown.sequences key at {
     <div class="card stack" role="group" aria-label="Sequence {at + 1}">
       if @shown.sequences.size > 1 {
@@ -99,7 +102,7 @@ pub view AccountEditor(id: Text, account: OwnAccount) {
     <small class="muted">
       "For events that you can order among themselves, but not against the rest."
     </small>
-    <button class="primary end" on.click={await Server.recalling.hand_in(id, @decision.seen)}>
+    <button class="primary end" on.click={await hand_in()}>
       "Hand in my account"
     </button>
   </div>
