@@ -1,7 +1,7 @@
 // The receipt that a press mails to whoever pressed, and the warning while it's held.
 import test_tabs { BrowserTab, css }
 import server/scenarios {
-  Behavior, PeerResponse, becomes_true, checkpoint, kill, set_peer, set_peer_behavior, start, wait,
+  Behavior, Checkpoint, PeerResponse, checkpoint, kill, set_peer, set_peer_behavior, start, wait,
 }
 import ./brigade { Brigade, in_december }
 import ./main { play }
@@ -73,5 +73,65 @@ test "a receipt and its facilitator's screen don't show that a dead mailbox was 
     }
 
     expect since.outgoing_calls("MAIL fay@example.com").size == 1
+  })
+}
+
+type Presser = fay | gus
+type Relay = working | down | refusing | deferring | refusing_bo | refusing_fay
+
+table Pause | time: Duration {
+  short     | 4m
+  long      | 7m
+  next_day  | 25h
+}
+
+type Step = press(Presser) | set_relay(Relay) | pause(Pause) | restart
+type Steps = List<Step> where it.size <= 5
+
+fn set_relay(relay: Relay) {
+  set_peer("smtp", :ok, optional: true)
+  for name in ["bo", "fay"] { refuse_only(name, :ok) }
+  match relay {
+    :working => {}
+    :down => set_peer("smtp", :down, optional: true)
+    :refusing => set_peer("smtp", :status(550), optional: true)
+    :deferring => set_peer("smtp", :status(451), optional: true)
+    :refusing_bo => refuse_only("bo")
+    :refusing_fay => refuse_only("fay")
+  }
+}
+
+// The model goes by what has reached the last presser's mailbox since their press.
+test "whatever the relay does, facilitators are warned just while the last receipt is overdue" (
+  earlier: Steps,
+  later: Steps,
+) with scenarios, test_tabs {
+  set_time_limit(3m)
+  play(() => {
+    shed = in_december()
+    pressers = [copy shed.fay, invited("gus", :facilitator).0]
+    var last: (Presser, Checkpoint)? = none
+    middle: List<Step> = [:press(:fay), :pause(:long), :pause(:short)]
+    for step in [Step.set_relay(:refusing)] + earlier + middle + later {
+      match step {
+        :press(presser) => {
+          since = checkpoint()
+          if refusal_of(pressers[Int(presser)], shed.id) is none { last = (presser, since) }
+        }
+        :set_relay(relay) => set_relay(relay)
+        :pause(pause) => wait(pause.time)
+        :restart => {
+          kill()
+          start([])
+        }
+      }
+
+      (presser, pressed) = last else continue
+      receipts = pressed.outgoing_calls("MAIL {presser.name}@example.com")
+      is_overdue = receipts.is_empty() and checkpoint().at - pressed.at >= 10m.ms()
+      tab = pressers[1].open_tab("/debriefs/{shed.id}")
+      expect receipts.size <= 1 and told(tab).has(warning) == is_overdue
+      tab.close()
+    }
   })
 }
