@@ -10,7 +10,8 @@ export mutation send_link(edit session: Session, email: Text) by anyone {
   backend_password_reset.request(session, email, database)
 }
 
-// A link works once, and accepts any invitation. This signs the member out everywhere, and doesn't sign them in.
+// A link works once, and accepts any invitation. This signs the member out everywhere, and doesn't
+// sign them in.
 export mutation set_password(edit session: Session, code: Text, password: Password) by anyone {
   backend_password_reset.finish(session, code, password, database, (draft, user) => {
     draft.state.inviters.remove(user.id)

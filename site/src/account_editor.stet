@@ -65,7 +65,9 @@ pub view AccountEditor(id: Text, account: OwnAccount) {
     detail="Use only what you saw or heard yourself, and leave out the rest. It's saved as you go, and counts once you hand it in. Nobody else is shown your account, but others may work out what you said from the timeline, most easily when few accounts are in."
   />
   <div class="unsaved" role="status">
-    if @unsaved is not none { <span class="badge warning">"Not saved yet. Keep this page open."</span> }
+    if @unsaved is not none {
+      <span class="badge warning">"Not saved yet. Keep this page open."</span>
+    }
   </div>
   for at, sequence in @shown.sequences key at {
     <div class="card stack" role="group" aria-label="Sequence {at + 1}">
@@ -102,9 +104,7 @@ pub view AccountEditor(id: Text, account: OwnAccount) {
     <small class="muted">
       "For events that you can order among themselves, but not against the rest."
     </small>
-    <button class="primary end" on.click={await hand_in()}>
-      "Hand in my account"
-    </button>
+    <button class="primary end" on.click={await hand_in()}>"Hand in my account"</button>
   </div>
 }
 

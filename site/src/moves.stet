@@ -17,8 +17,8 @@ pub fn make(id: Text, made_on: Recollection, arranged: Recollection) {
   save(id)
 }
 
-// Waits for the server's answer to the moves so far. It gives up, and returns false, if they're held
-// or another is made.
+// Waits for the server's answer to the moves so far. It gives up, and returns false, if they're
+// held or another is made.
 pub fn settle(id: Text) -> Bool {
   so_far = unsaved(id) else return true
   await until unsaved(id) != so_far or @by_debrief.get(id)?.is_held == true
@@ -35,7 +35,12 @@ action save(id: Text) {
     Unsaved { made_on, latest, .. } = copy found
 
     // allow(unchecked-edit): `made_on` is what the screen showed before these moves.
-    await Server.recalling.arrange(id, Seen.of(made_on), latest, unconfirmed: in_doubt) catch error {
+    await Server.recalling.arrange(
+      id,
+      Seen.of(made_on),
+      latest,
+      unconfirmed: in_doubt,
+    ) catch error {
       if not may_pass(error) {
         _ = @by_debrief.swap_remove(id)
         fail error

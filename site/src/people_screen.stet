@@ -77,18 +77,29 @@ fn tell_of_withdrawn(sender: Person, withdrawn: [Invitee]) {
   if withdrawn.is_empty() { return }
   names = locale.list(withdrawn.map(invitee => "{invitee.name} ({invitee.email})"))
   noun = if withdrawn.size == 1 { "invitation" } else { "invitations" }
-  toasts.show("Withdrew the {noun} that {sender.name} sent to {names}.", kind: :warning, duration: 0s)
+  toasts.show(
+    "Withdrew the {noun} that {sender.name} sent to {names}.",
+    kind: :warning,
+    duration: 0s,
+  )
 }
 
 view Changes(person: Person) {
   <menus.Menu class="ghost icon" aria-label="Change {person.email}">
     view label() { <Icon name={icons.ellipsis}/> }
     for role in Role.all.filter(it => it != person.role) key role {
-      <menus.MenuItem on.click={tell_of_withdrawn(person, await Server.people.set_role(person.id, role))}>
+      <menus.MenuItem
+        on.click={tell_of_withdrawn(person, await Server.people.set_role(person.id, role))}
+      >
         "Make {role.name}"
       </menus.MenuItem>
     }
-    <menus.MenuItem on.click={tell_of_withdrawn(person, await Server.people.set_disabled(person.id, not person.is_disabled))}>
+    <menus.MenuItem
+      on.click={tell_of_withdrawn(
+        person,
+        await Server.people.set_disabled(person.id, not person.is_disabled),
+      )}
+    >
       if person.is_disabled { "Enable" } else { "Disable" }
     </menus.MenuItem>
     if person.is_invited {
