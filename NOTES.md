@@ -39,7 +39,7 @@ Reminders:
 - A reminder goes only to those of the crew who hadn't handed in when it was pressed, and none goes without a press.
 - No debrief sends two reminders within 24 hours, even if two facilitators press at once or the server restarts. The hours run from press to press.
 - A reminder changes no account.
-- Nothing that a facilitator is told of a reminder depends on whose accounts are in.
+- Nothing that a facilitator is shown or mailed about a reminder depends on whether anyone else has handed in, beyond the count.
 
 ## Other rules
 Topics:
@@ -67,6 +67,8 @@ Sending a reminder:
 - A press is refused, with the reason, if every account is in, if the last was less than 24 hours ago, or if the site can't send email. A refused press sends nothing, and doesn't start the 24 hours. One that reaches nobody isn't refused, since that would show whose accounts are in.
 - Facilitators see how long ago the last one was. Members don't.
 - Mail that's held up, or that the relay refuses, is tried until it goes, even to someone who has handed in since. It's dropped if the debrief is no longer open or the member has been disabled, or if a later reminder has taken its place, so that two don't go together.
+- Each press that succeeds also mails whoever pressed a receipt, with the callout's title and nothing of who or how many were reminded. It's held, replaced and dropped as a reminder is. One of the crew who presses before handing in gets both.
+- While a receipt has been held for ten minutes or more, every facilitator sees "Mail isn't going out. Tell an admin." on that debrief's overview, in place of "on its way". Only the receipt decides that. So it ends when the receipt goes or is dropped, and a later press starts the ten minutes again. Held mail is tried about every ten minutes, so the warning can outlast the fault by that long.
 - If the server or the connection fails just as the relay takes a mail, that mail may go again. The copy has the same id, so most mailboxes hide it.
 
 What can still be worked out:

@@ -9,6 +9,8 @@ Volunteer firefighters record separate memories of a callout, and this merges th
 
 The app can't know which day a log time belongs to. It warns facilitators wherever two neighboring times start more than 12 hours apart, and has them confirm that before closing. A smaller slip gets no warning, and nor does a wrong day that leaves no such gap, so read the times that the last question lists.
 
+Whoever sends a reminder is mailed a receipt. If that's been held for ten minutes, the debrief tells every facilitator that mail isn't going out. Only the receipt decides that. So a member's dead mailbox stays unreported, since reporting it would show that they hadn't handed in, and only the server's log has the failure. If the presser's own mailbox is dead, the warning shows though the crew's mail has gone.
+
 A member who loses their signal can go on placing events. The moves are marked "Not saved yet", and are saved once the connection is back. Until then they're only in that page's memory. So reloading or closing it, signing out, or a phone discarding the tab loses every move since the mark appeared, though nothing that was saved before. A desktop browser asks before a reload or a close, but a phone may not. Going to another of the app's screens loses none.
 
 NOTES.md has the rules, and any question that's still open.
@@ -16,7 +18,7 @@ NOTES.md has the rules, and any question that's still open.
 ## Starting it
     ADMIN_EMAIL=you@example.com ADMIN_PASSWORD=choose-a-long-one stet run --watch
 
-Open http://127.0.0.1:8081, sign in, and invite people from the Brigade screen. `stet run` prints invitations and reminders in place of mailing them, and needs Node 22.15 or later. "How it works" shows a finished example. The server also starts with no settings, but nobody can join by themselves, so it takes an admin to get in. Any admin can demote or disable the others.
+Open http://127.0.0.1:8081, sign in, and invite people from the Brigade screen. `stet run` prints invitations, reminders and receipts in place of mailing them, and needs Node 22.15 or later. "How it works" shows a finished example. The server also starts with no settings, but nobody can join by themselves, so it takes an admin to get in. Any admin can demote or disable the others.
 
 To check it, run `stet prove --thorough` and `stet test --thorough --scripts`.
 
@@ -50,6 +52,7 @@ Of a reminder (src/reminding.stet):
 - On a site that can send email, a facilitator's press succeeds exactly when the debrief is open, one of its crew hasn't handed in, and its last reminder, if any, was pressed at least 24 hours ago. The hours run from press to press, so a mail that was held up can arrive just before the next.
 - Only a press picks people to remind, and it picks only those of the crew who hadn't handed in. That it misses none of them, that the mail goes to them and to nobody else, and who counts as out of reach are only tested.
 - A press changes no account or debrief. One that's refused changes nothing, and picks nobody.
+- A press that succeeds queues one receipt, for whoever pressed, and nothing else queues any. The server says that mail is stuck exactly when that receipt has been on record as held for ten minutes. That the record goes just when the receipt is sent or dropped is only tested.
 
 Of replies (src/privacy.stet):
 - No reply or refusal depends on what other people's accounts say, whose they are, or whether there are any that aren't handed in. All that shows is how many are in, and the timeline once it's made. That holds for a facilitator or an admin too, on the crew or not. But the timeline itself can give an account away, as when a facilitator and an ally hand in two of its three (NOTES.md).
@@ -68,7 +71,7 @@ Of every change that's saved (src/state.stet):
 - Only its member makes an ask or takes it back, though a facilitator can clear all the asks of a topic that has a finding. An ask, a finding or a tied lesson is about a topic of a closed debrief.
 - While a debrief is open, it loses no crew, and no event is reworded or removed. While an account is in, no event is added, and only an admin adds crew. Nobody is on a crew twice, and no two of its events share an id.
 - A debrief has a timeline exactly when it's closed. Closing changes nothing else about it, and after that neither of them changes.
-- Only a facilitator or an admin records a reminder, for an open debrief, and at least 24 hours after its last by the server's clock. That time is kept unless the debrief is discarded.
+- Only a facilitator or an admin records a reminder, for an open debrief, and at least 24 hours after its last by the server's clock. That time is kept unless the debrief is discarded. Its receipt is recorded as held in the same change, and no signed-in person's call clears that, except by discarding the debrief.
 
 The server also checks those six rules on every change. Before a new release starts, it checks the saved crews, event ids and accounts' authors, and that each closed debrief has a timeline.
 
@@ -85,7 +88,7 @@ Of a member's own account (src/recalling.stet):
 - All that the page draws, including that it shows the order, the verdicts, the agenda and the gaps that it's given, that typing outlasts a refusal or a move, and that the minutes are the same for everyone.
 - That a member's moves outlast an outage, are marked until they're saved, and reach no other account.
 - The count of topics that are talked through.
-- What a reminder says and where its link leads, that it's refused if the site can't send email, and when a held one goes or is dropped. Those tests use a simulated relay, and the built server's log.
+- What a reminder and a receipt say, where the link leads, that a press is refused if the site can't send email, when a held mail goes or is dropped, and that a member's dead mailbox doesn't delay a receipt. Those tests use a simulated relay, and the built server's log.
 - That a debrief from an earlier release reads as it did if it had closed, with topics and with its lessons untied, and goes by whole minutes if it hadn't.
 - Races, lost replies, outages, crashes, and a debrief of the largest size.
 

@@ -55,6 +55,7 @@ export mutation discard(staff: Staff, edit db: State, id: Text, seen: Seen<Stage
   seen.check_unchanged(debrief.stage)
   delete_accounts(edit db, id, debrief.crew)
   db.reminders.remove(id)
+  db.held_receipts.remove(id)
   db.debriefs.remove(id)
 }
 

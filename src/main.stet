@@ -40,8 +40,9 @@ claim never uses private_rows.Private.new except [
 // account that came in between. privacy.tests covers the other exports in closing.stet.
 claim never uses closing.close except [closing.add_routes]
 
-// No reminder goes out without a press.
+// No reminder or receipt goes out without a press.
 claim never uses reminder_mail.queue except [reminding.Press.save]
+claim never uses reminder_mail.queue_receipt except [reminding.Press.save]
 
 // Inviting, removing, disabling or enabling someone takes a permission, which only an admin gets.
 // The other three are ways round that.

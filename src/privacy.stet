@@ -5,7 +5,7 @@
 // asks. Add one for each new export, or privacy.tests fails. secrets.tests also covers those that
 // are exempt.
 import calls { Edit, Seen }
-import server/backend { Staff, Tx, User }
+import server/backend { Now, Staff, Tx, User }
 import ../share/agenda { Finding, Standing }
 import ../share/callout { Callout, LessonText, Stage }
 import ../share/events { EventId }
@@ -205,6 +205,12 @@ pub fn last_reminder(twins: Twins, id: Text) -> Kept {
   claim result
 
   twins.answer_alike(db => reminding.last_sent(twins.staff, db, id))
+}
+
+pub fn is_mail_stuck(twins: Twins, now: Now, id: Text) -> Kept {
+  claim result
+
+  twins.answer_alike(db => reminding.is_mail_stuck(twins.staff, db, now, id))
 }
 
 // ## Mutations

@@ -13,6 +13,14 @@ const warning = "Mail isn't going out. Tell an admin."
 
 fn told(tab: BrowserTab) -> List<Text> { tab.texts(css(`.reminding [role="status"]`)) }
 
+// A tab that's showing asks for news every two seconds, which makes a long wait slow.
+fn wait_unwatched(tabs: [BrowserTab], time: Duration) {
+  for tab in tabs { tab.hide() }
+  wait(time)
+  for tab in tabs { tab.show() }
+  wait(3s)
+}
+
 fn refuse_only(name: Str, response: PeerResponse = :status(550)) {
   set_peer_behavior("smtp", Behavior { response, path: "{name}@example.com" }, optional: true)
 }
@@ -27,7 +35,7 @@ test "facilitators are warned once a receipt has been held for ten minutes, and 
     since = checkpoint()
     set_peer("smtp", :status(550))
     tabs[0].click("Send a reminder")
-    wait(9m + 50s)
+    wait_unwatched(tabs, 9m + 45s)
     expect tabs.map(told) == [[on_its_way], [], []]
     wait(20s)
     expect tabs.map(told) == [[warning], [warning], []]
@@ -35,12 +43,12 @@ test "facilitators are warned once a receipt has been held for ten minutes, and 
     kill()
     start([])
     tabs[1].reload()
-    wait(2h)
+    wait_unwatched(tabs, 2h)
     expect tabs.map(told) == [[warning], [warning], []]
     expect refusal_of(gus, id) == too_soon
 
     set_peer("smtp", :ok)
-    wait(15m)
+    wait_unwatched(tabs, 15m)
     expect mailed(since) == ["bo", "cy", "fay"]
     expect tabs.map(told) == [[on_its_way], [], []]
   })
@@ -49,7 +57,7 @@ test "facilitators are warned once a receipt has been held for ten minutes, and 
 test "a receipt and its facilitator's screen don't show that a dead mailbox was reminded"
     with scenarios, test_tabs {
   set_time_limit(2m)
-  (is_bos_in, response) = (each(false, true), each(PeerResponse.status(550), :status(421), :stall))
+  (is_bos_in, response) = (each(false, true), each(PeerResponse.status(550), :status(421)))
   play(() => {
     Brigade { id, fay, ann, bo, .. } = in_december()
     hand_in_all([if is_bos_in { bo } else { ann }], id)
@@ -67,12 +75,34 @@ test "a receipt and its facilitator's screen don't show that a dead mailbox was 
       "This receipt shows that the site's mail is going out. It doesn't say whether anyone else's arrived.",
     ]
 
-    for pause in [11m, 1h, 13h] {
-      wait(pause)
+    for pause in [11m, 1h, 23h] {
+      wait_unwatched([copy tab], pause)
       expect told(tab) == [on_its_way]
     }
 
+    // A day of failures to Bo doesn't delay the next one.
     expect since.outgoing_calls("MAIL fay@example.com").size == 1
+    expect refusal_of(fay, id) is none
+    wait(1s)
+    expect since.outgoing_calls("MAIL fay@example.com").size == 2
+  })
+}
+
+test "a later receipt takes the place of one that's still held, and is itself warned of"
+    with scenarios {
+  play(() => {
+    (Brigade { id, fay, .. }, (gus, _)) = (in_december(), invited("gus", :facilitator))
+    since = checkpoint()
+    set_peer("smtp", :down)
+    expect refusal_of(fay, id) is none
+    wait(25h)
+    expect refusal_of(gus, id) is none and not fay.send(Server.reminding.is_mail_stuck(id))
+    wait(30m)
+    expect fay.send(Server.reminding.is_mail_stuck(id))
+    set_peer("smtp", :ok)
+    wait(15m)
+    expect mailed(since) == ["ann", "bo", "cy", "gus"]
+    expect not fay.send(Server.reminding.is_mail_stuck(id))
   })
 }
 

@@ -1,5 +1,5 @@
-// The mail that reminds one of the crew. It waits in a queue, which outlasts an outage or a
-// restart.
+// The mail that reminds one of the crew, and the receipt for whoever pressed. Each waits in a
+// queue, which outlasts an outage or a restart.
 import error
 import json { Json }
 import smtp
@@ -11,8 +11,9 @@ import server/members { Member }
 import ../share/callout { Callout }
 import ./account_mail
 import ./mail_settings { Mailer }
-import ./state { database }
+import ./state { database, State }
 
+// `member_id` is whom the mail is for, which for a receipt is whoever pressed.
 data Reminder { debrief_id: Text, member_id: Text, pressed_at: Moment }
 
 Reminder is Json { is_saved = true }
@@ -25,6 +26,15 @@ Outbox is jobs.Queue {
   Value = Reminder
 }
 
+// A queue slows down while its mail fails. If receipts shared the one above, a late receipt could
+// show that someone with a dead mailbox hadn't handed in.
+data Receipts {}
+
+Receipts is jobs.Queue {
+  name = "receipts"
+  Value = Reminder
+}
+
 // Someone whose invitation was withdrawn is no longer a member.
 pub fn can_reach(member: Member?) -> Bool {
   member is some(found) and not found.disabled and not found.invited
@@ -34,28 +44,53 @@ pub fn queue(edit tx: Tx, debrief_id: Str, member_id: Str) {
   Outbox {}.add(edit tx, debrief_id, Reminder { debrief_id, member_id, pressed_at: tx.now })
 }
 
-// Sends reminders until the server stops. `account_mail.send_links` logs what's wrong with the
+pub fn queue_receipt(edit tx: Tx, debrief_id: Str, member_id: Str) {
+  Receipts {}.add(edit tx, debrief_id, Reminder { debrief_id, member_id, pressed_at: tx.now })
+}
+
+// These two run until the server stops. `account_mail.send_links` logs what's wrong with the
 // settings.
-pub fn send_queued() {
+pub fn send_reminders() {
   (mailer, site_url) = account_mail.read_settings() catch _ { return }
   Outbox {}.run_calls(
     database,
     :one_peer,
-    job => deliver(mailer, site_url, job),
+    job => {
+      link: Href = "{site_url}/debriefs/{job.value.debrief_id}/account"
+      deliver(mailer, job, "Please give your account", callout => reminder_text(callout, link))
+    },
     options: jobs.Options { give_up: :not_ever },
   )
 }
 
+pub fn send_receipts() {
+  (mailer, _) = account_mail.read_settings() catch _ { return }
+  Receipts {}.run(
+    database,
+    :one_peer,
+    job => deliver(mailer, job, "You sent a reminder", receipt_text),
+    (db, _, receipt, _) => stop_holding(edit db, receipt),
+    options: jobs.Options { give_up: :not_ever },
+  )
+}
+
+// If a later receipt has taken this one's place, that one is still held.
+fn stop_holding(edit db: State, receipt: Reminder) {
+  if db.held_receipts.get(receipt.debrief_id) == receipt.pressed_at {
+    db.held_receipts.remove(receipt.debrief_id)
+  }
+}
+
 // If this fails, it's called again later.
-fn deliver(mailer: Mailer, site_url: Href, job: Job<Reminder>) {
+fn deliver(mailer: Mailer, job: Job<Reminder>, subject: Str, wording: fn(Callout) -> Text) {
   (callout, email) = still_due(job.value) else return
   address =
     smtp.Address.parse_international(email) else fail jobs.give_up(error.other("bad address"))
   message = smtp.Mail {
     sender: smtp.Mailbox { name: "", address: mailer.sender },
     to: [smtp.Mailbox { name: "", address }],
-    subject: "Please give your account: {on_one_line(callout.title)}",
-    text: wording(callout, "{site_url}/debriefs/{job.value.debrief_id}/account"),
+    subject: "{subject}: {on_one_line(callout.title)}",
+    text: wording(callout),
   }
 
   // The debrief may close while a slow relay keeps this waiting. The key has a mailbox hide a
@@ -86,7 +121,7 @@ fn on_one_line(title: Str) -> Text {
     .join("")
 }
 
-fn wording(callout: Callout, link: Href) -> Text {
+fn reminder_text(callout: Callout, link: Href) -> Text {
   """
     The debrief of this callout is waiting for your account:
 
@@ -98,6 +133,17 @@ fn wording(callout: Callout, link: Href) -> Text {
     {link}
 
     If you've handed it in since this reminder was sent, there's nothing more to do.
+
+    """
+}
+
+fn receipt_text(callout: Callout) -> Text {
+  """
+    You pressed "Send a reminder" for the debrief of this callout:
+
+    {on_one_line(callout.title)}
+
+    This receipt shows that the site's mail is going out. It doesn't say whether anyone else's arrived.
 
     """
 }

@@ -33,7 +33,7 @@ test "a reminder goes once the relay is back, however long that takes" with scen
     expect mailed(since).is_empty()
     set_peer("smtp", :ok)
     wait(15m)
-    expect mailed(since) == ["di"]
+    expect mailed(since) == ["di", "fay"]
   })
 }
 
@@ -46,31 +46,39 @@ test "a reminder that the relay refuses is tried again, as when a mailbox was fu
     set_peer("smtp", :ok)
     since = checkpoint()
     wait(15m)
-    expect mailed(since) == ["di"]
+    expect mailed(since) == ["di", "fay"]
   })
 }
 
-type Meanwhile = closed | discarded | disabled
+type Meanwhile = closed | discarded | disabled | presser_disabled
 
 fn happen(meanwhile: Meanwhile, shed: Brigade) {
   match meanwhile {
     :closed => brigade.close(shed.fay, shed.id)
     :discarded => shed.fay.send(Server.facilitating.discard(shed.id, Seen.of(:open)))
     :disabled => disable("di")
+    :presser_disabled => disable("fay")
   }
 }
 
-test "a held reminder is dropped if its debrief is no longer open, or its member is disabled"
+test "a held mail is dropped if its debrief is no longer open, or its recipient is disabled"
     with scenarios {
   play(() => {
     (shed, since) = (waiting_for_di(), checkpoint())
     set_peer("smtp", :down)
     expect refusal_of(shed.fay, shed.id) is none
-    happen(each(:closed, :discarded, :disabled), shed)
+    meanwhile = each(Meanwhile.all)
+    happen(meanwhile, shed)
     wait(10m)
     set_peer("smtp", :ok)
     wait(15m)
-    expect mailed(since).is_empty()
+    expect mailed(since) == match meanwhile {
+      :closed | :discarded => []
+      :disabled => ["fay"]
+      :presser_disabled => ["di"]
+    }
+
+    expect scenarios.stored_rows("held_receipts").is_empty()
   })
 }
 
@@ -79,16 +87,21 @@ test "a reminder isn't completed if its debrief closes while the relay keeps it 
     with scenarios {
   play(() => {
     (Brigade { id, fay, .. }, is_closed) = (waiting_for_di(), each(false, true))
-    listen_at("relay", 2525)
+    connections = ["first", "second"]  // One has the reminder, and the other the receipt.
+    for connection in connections { listen_at(connection, 2525) }
     start(["SMTP=127.0.0.1:2525"])
     expect refusal_of(fay, id) is none
-    for answer in ["220 ready", "250 hello", "250 sender", "250 recipient"] {
-      expect not write("relay", "{answer}\r\n", 1s).is_empty()
+    for connection in connections {
+      for answer in ["220 ready", "250 hello", "250 sender", "250 recipient"] {
+        expect not write(connection, "{answer}\r\n", 1s).is_empty()
+      }
     }
 
     if is_closed { brigade.close(fay, id) }
-    sent = scenarios.write_bytes("relay", "354 go on\r\n", 1s)
-    expect sent.body.ends_with("\r\n.\r\n") == not is_closed
+    for connection in connections {
+      sent = scenarios.write_bytes(connection, "354 go on\r\n", 1s)
+      expect sent.body.ends_with("\r\n.\r\n") == not is_closed
+    }
   })
 }
 
@@ -106,7 +119,7 @@ test "a held reminder goes to those who hadn't handed in when it was pressed" wi
     wait(10m)
     set_peer("smtp", :ok)
     wait(15m)
-    expect mailed(since) == ["bo", "cy", "di"]
+    expect mailed(since) == ["bo", "cy", "di", "fay"]
   })
 }
 
@@ -119,7 +132,7 @@ test "a later reminder takes the place of one that's still held" with scenarios 
     expect refusal_of(fay, id) is none
     set_peer("smtp", :ok)
     wait(15m)
-    expect mailed(since) == ["di"]
+    expect mailed(since) == ["di", "fay"]
   })
 }
 
@@ -136,8 +149,9 @@ test "a crash or a failing disk neither loses a reminder nor makes a second" wit
 
     expect refusal_of(same_call, id) is none and refusal_of(fay, id) == too_soon
     wait(15m)
-    expect Set.of(mailed(since)) == Set.of(["di"])
+    expect Set.of(mailed(since)) == Set.of(["di", "fay"])
+    expect not fay.send(Server.reminding.is_mail_stuck(id))
     ids = since.outgoing_calls("MAIL").map(sent => last_as_reply([sent]).header("message-id"))
-    expect Set.of(ids).size == 1
+    expect Set.of(ids).size == 2
   })
 }

@@ -26,7 +26,7 @@ test "a facilitator is told that it's on its way, and the others see how long ag
     tab.set_network(each(:ok, :lost_reply(1)))
     tab.click(button)
     expect becomes_true(15s, () => told(tab) == [on_its_way])
-    expect mailed(since) == ["bo", "cy", "di"] and tab.is_visible("1 of 4 handed in")
+    expect mailed(since) == ["bo", "cy", "di", "fay"] and tab.is_visible("1 of 4 handed in")
 
     wait(3m + 30s)
     expect gus_tab.texts(css(".reminding time")) == ["3 minutes ago"]

@@ -1,6 +1,6 @@
 // How a facilitator reminds the crew to give their accounts.
 import calls
-import server/backend { After, Staff, Tx }
+import server/backend { After, Now, Staff, Tx }
 import server/members { Members }
 import ./access
 import ./account_mail
@@ -12,6 +12,16 @@ import ./state { Debrief, State }
 export query last_sent(staff: Staff, db: State, id: Text) -> Moment? {
   _ = access.debrief_to(:read, db, staff, id)
   db.reminders.get(id)
+}
+
+// Only the receipt decides this, since a reminder that's held would show whose account isn't in.
+export query is_mail_stuck(staff: Staff, db: State, now: Now, id: Text) -> Bool {
+  claim if succeeds {
+    result == (db.held_receipts.row(id) is some(since) and since + 10m <= now)
+  }
+
+  _ = access.debrief_to(:read, db, staff, id)
+  db.held_receipts.get(id) is some(pressed_at) and now - pressed_at >= 10m
 }
 
 // Returns the names of the crew whom mail can't reach. Checking the mail settings needs a port, so
@@ -38,8 +48,21 @@ pub Press is backend.Change {
 
     claim if fails { identical(db, old db) and reminder_mail.queue never called }
 
+    // Whoever presses gets one receipt, whatever has been handed in.
+    claim reminder_mail.queue_receipt.calls.size == if succeeds { 1 } else { 0 }
+    claim before reminder_mail.queue_receipt(_, debrief_id, member_id) {
+      debrief_id == @id and member_id == staff.id
+    }
+
+    claim if succeeds { db.held_receipts.row(@id) == tx.now }
+
     // No account changes, and nobody is bothered who has done their part or wasn't there.
-    claim identical(db, State { ..old db, reminders: db.reminders })
+    claim identical(db, State {
+      ..old db,
+      reminders: db.reminders,
+      held_receipts: db.held_receipts,
+    })
+
     claim before reminder_mail.queue(_, debrief_id, member_id) {
       debrief_id == @id
         and (old db).debriefs.row(@id) is some(reminded)
@@ -59,6 +82,8 @@ pub Press is backend.Change {
     }
 
     db.reminders.put(@id, tx.now)
+    db.held_receipts.put(@id, tx.now)
+    reminder_mail.queue_receipt(edit tx, @id, staff.id)
 
     skipped = out_of_reach(debrief, tx.members)
     for member_id in debrief.crew {

@@ -52,7 +52,7 @@ test "a reminder mails those whose account is half made, taken back or not begun
     (accounts, since) = (members.map(it => it.send(Server.recalling.mine(id))), checkpoint())
 
     expect fay.send(Server.reminding.send(id)).is_empty()
-    expect mailed(since) == ["bo", "cy", "di"]
+    expect mailed(since) == ["bo", "cy", "di", "fay"]
     for name in ["bo", "cy", "di"] {
       lines = mail_to(name, since).lines().map(line => Text(line))
       expect lines.has("Shed fire") and lines.has("Feb 26, 2027")
@@ -91,7 +91,7 @@ test "those out of reach are skipped and named, whether or not they've handed in
     since = checkpoint()
     expect fay.send(Server.reminding.send(id))
       == ["di", if is_withdrawn { "Former member" } else { "ed" }]
-    expect mailed(since) == ["ann", "bo", "cy"]
+    expect mailed(since) == ["ann", "bo", "cy", "fay"]
   })
 }
 
@@ -101,7 +101,7 @@ test "a press that reaches nobody is answered like any other" with scenarios {
     hand_in_all([ann, bo, cy], id)
     disable("di")
     since = checkpoint()
-    expect fay.send(Server.reminding.send(id)) == ["di"] and mailed(since).is_empty()
+    expect fay.send(Server.reminding.send(id)) == ["di"] and mailed(since) == ["fay"]
   })
 }
 
@@ -113,7 +113,7 @@ test "a press is refused while every account is in" with scenarios {
     expect refusal_of(fay, id) == "Every account is in, so there's nobody to remind."
     wait(1m)
     bo.send(Server.recalling.take_back(id))
-    expect refusal_of(fay, id) is none and mailed(since) == ["bo"]
+    expect refusal_of(fay, id) is none and mailed(since) == ["bo", "fay"]
   })
 }
 
@@ -132,6 +132,7 @@ test "only a facilitator sends a reminder, and only for an open debrief" with sc
     expect refusal_of(fay, id) == "Only an open debrief can send a reminder."
     expect mailed(since).is_empty() and fay.send(Server.reminding.last_sent(id)) is none
     expect ann.send(Server.reminding.last_sent(id)) fails e and e.kind is :forbidden
+    expect ann.send(Server.reminding.is_mail_stuck(id)) fails e and e.kind is :forbidden
   })
 }
 
@@ -143,7 +144,7 @@ test "a site that can't send email refuses a press, and sends nothing once it ca
     expect refusal_of(fay, id) == "This site can't send email yet."
     start(["MAIL_FROM=app@example.com"])
     expect mailed(since).is_empty()
-    expect refusal_of(fay, id) is none and mailed(since) == ["ann", "bo", "cy"]
+    expect refusal_of(fay, id) is none and mailed(since) == ["ann", "bo", "cy", "fay"]
   })
 }
 
@@ -156,8 +157,8 @@ test "any title can be mailed" with scenarios {
     Brigade { id, fay, .. } = with_draft(Callout { ..shed_fire, title: Text(title) })
     brigade.open(fay, id)
     since = checkpoint()
-    expect refusal_of(fay, id) is none and mailed(since) == ["ann", "bo", "cy"]
-    expect mail_to("ann", since).contains(shown)
+    expect refusal_of(fay, id) is none and mailed(since) == ["ann", "bo", "cy", "fay"]
+    for name in ["ann", "fay"] { expect mail_to(name, since).contains(shown) }
   })
 }
 
@@ -173,13 +174,13 @@ test "a debrief's next reminder is allowed 24 hours later, whoever presses" with
     other_id = brigade.draft(fay, shed_fire, brigade.entries, crew_ids)
     brigade.open(fay, other_id)
     monday = checkpoint()
-    expect refusal_of(fay, id) is none and mailed(monday) == ["ann", "bo", "cy", "di"]
+    expect refusal_of(fay, id) is none and mailed(monday) == ["ann", "bo", "cy", "di", "fay"]
     first = gus.send(Server.reminding.last_sent(id)) else panic("one was sent")
     expect 0 <= first.ms() - monday.at < 1000
 
     wait_until(first + 1m)
     other = checkpoint()
-    expect refusal_of(fay, other_id) is none and mailed(other) == ["ann", "bo", "cy", "di"]
+    expect refusal_of(fay, other_id) is none and mailed(other) == ["ann", "bo", "cy", "di", "fay"]
 
     tuesday = checkpoint()
     kill()
@@ -189,7 +190,7 @@ test "a debrief's next reminder is allowed 24 hours later, whoever presses" with
     expect refusal_of(gus, id) == too_soon
     wait_until(first + 24h)
     expect tuesday.outgoing_calls("MAIL").is_empty()
-    expect refusal_of(gus, id) is none and mailed(tuesday) == ["bo", "cy", "di"]
+    expect refusal_of(gus, id) is none and mailed(tuesday) == ["bo", "cy", "di", "gus"]
     expect refusal_of(fay, id) == too_soon
   })
 }
@@ -197,9 +198,11 @@ test "a debrief's next reminder is allowed 24 hours later, whoever presses" with
 test "discarding a debrief forgets its reminder" with scenarios {
   play(() => {
     Brigade { id, fay, .. } = with_open_debrief()
-    expect refusal_of(fay, id) is none and scenarios.stored_rows("reminders").size == 1
+    scenarios.set_peer("smtp", :down, optional: true)
+    expect refusal_of(fay, id) is none
+    for name in ["reminders", "held_receipts"] { expect scenarios.stored_rows(name).size == 1 }
     fay.send(Server.facilitating.discard(id, Seen.of(:open)))
-    expect scenarios.stored_rows("reminders").is_empty()
+    for name in ["reminders", "held_receipts"] { expect scenarios.stored_rows(name).is_empty() }
   })
 }
 
@@ -208,11 +211,9 @@ test "of two facilitators who press at once, one is refused" with scenarios {
   play(() => {
     (Brigade { id, fay, .. }, _) = with_crew_of_four()
     (pressers, since) = ([fay, invited("gus", :facilitator).0], checkpoint())
-    simulate(only: [], () => {
-      refusals = tasks.map_index(2, at => refusal_of(pressers[at], id))
-      expect refusals.filter_map(it => copy it) == [too_soon]
-    })
-
-    expect mailed(since) == ["ann", "bo", "cy", "di"]
+    refusals = simulate(only: [], () => tasks.map_index(2, at => refusal_of(pressers[at], id)))
+    expect refusals.filter_map(it => copy it) == [too_soon]
+    presser = if refusals[0] is none { "fay" } else { "gus" }
+    expect mailed(since) == ["ann", "bo", "cy", "di", presser]
   })
 }

@@ -41,7 +41,8 @@ pub fn add(edit router: backend.Router) {
   backend.add_sign_out(edit router, database)
   router.background(() => account_mail.send_codes(database))
   router.background(() => account_mail.send_links(database))
-  router.background(() => reminder_mail.send_queued())
+  router.background(() => reminder_mail.send_reminders())
+  router.background(() => reminder_mail.send_receipts())
 }
 
 // Says who sent each request.

@@ -54,6 +54,9 @@ pub type State {
   // When each debrief's last reminder was pressed. Whom it went to isn't kept.
   pub reminders: store.Table<Text, Moment> = store.Table(),
 
+  // The same time, for as long as that press's receipt has been neither sent nor dropped.
+  pub held_receipts: store.Table<Text, Moment> = store.Table(),
+
   // The id of whoever last sent each waiting invitation, by the invitee's id. One that an earlier
   // release sent has no row.
   pub inviters: store.Table<Text, Text> = store.Table(),
@@ -118,6 +121,7 @@ pub State is saved_state.Stored {
       asks,
       findings,
       reminders,
+      held_receipts,
       inviters,
     } = after
 
@@ -252,6 +256,19 @@ pub State is saved_state.Stored {
     kept_once_a_day = tx.keeps_rule("a debrief's reminders are 24 hours apart", once_a_day)
     proved require kept_once_a_day
 
+    // A job has no user, so nobody's call can end the warning that mail isn't going out.
+    with_receipt = reminders.all_changes(
+      before.reminders,
+      (id, _, now) => held_receipts.get(id) == now,
+    )
+      and held_receipts.all_changes(
+        before.held_receipts,
+        (id, _, now) => now == reminders.get(id) or (now is none and tx.user_id == ""),
+      )
+    kept_receipt =
+      tx.keeps_rule("a press holds a receipt, which only its job lets go", with_receipt)
+    proved require kept_receipt
+
     // These two are only guarded, since a proof can't follow what's done to `tx.members`.
     true_sender = inviters.all_changes(before.inviters, (id, _, now) => if now is some(sender_id) {
       sender_id == tx.user_id
@@ -320,6 +337,23 @@ pub State is saved_state.Stored {
         (id, _, _) => rules.has_timeline_if_closed(after, id),
       )
     checks.guard_rule("a debrief has a timeline just if it's closed", in_step)
+
+    // At a start every row is new, so each has been tested.
+    prove every id: Text {
+      if checks.have_passed()
+          and before.timelines.row(id) is none
+          and timelines.row(id) is not none {
+        rules.has_timeline_if_closed(after, id)
+      }
+    }
+
+    prove every key: (Text, Text) {
+      if checks.have_passed()
+          and before.accounts.row(key) is none
+          and accounts.row(key) is not none {
+        rules.is_from_crew(after, key.0, key.1)
+      }
+    }
 
     proved require if before.is_valid() and checks.have_passed() { after.is_valid() }
   }

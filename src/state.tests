@@ -306,10 +306,28 @@ test "a discarded debrief leaves no account behind" {
   expect broken_by("fay", facilitator, discard) is none
 }
 
+fn press(edit current: State) {
+  current.reminders.put("shed", Moment.epoch())
+  current.held_receipts.put("shed", Moment.epoch())
+}
+
+test "a press holds a receipt, which only its job lets go" {
+  var pressed = state_at(:open)
+  press(edit pressed)
+  expect broken_from(pressed, "", 0, current => current.held_receipts.remove("shed")) is none
+  for broken in [
+    broken_by("fay", facilitator, current => current.reminders.put("shed", Moment.epoch())),
+    broken_by("", current => current.held_receipts.put("shed", Moment.epoch())),
+    broken_from(pressed, "al", admin, current => current.held_receipts.remove("shed")),
+  ] {
+    expect broken == "a press holds a receipt, which only its job lets go"
+  }
+}
+
 test "only a facilitator sends a reminder, and only while it's open" {
   rule: Text = "only a facilitator sends a reminder, and only while it's open"
   (role, stage) = (each(0, facilitator), each(Stage.draft, Stage.open, Stage.closed))
-  broken = broken_by("fay", role, stage, current => current.reminders.put("shed", Moment.epoch()))
+  broken = broken_by("fay", role, stage, current => press(edit current))
   expect broken == if role == facilitator and stage is :open { none } else { some(rule) }
 }
 
@@ -321,7 +339,7 @@ fn broken_after_reminder(age: Duration, make_edit: fn(edit State)) -> Text? {
 
 test "a debrief's reminders are 24 hours apart" {
   now = Moment.epoch()
-  expect broken_after_reminder(24h, current => current.reminders.put("shed", now)) is none
+  expect broken_after_reminder(24h, current => press(edit current)) is none
   for broken in [
     broken_after_reminder(24h - 1ms, current => current.reminders.put("shed", now)),
     broken_after_reminder(48h, current => current.reminders.put("shed", now - 24h)),

@@ -29,8 +29,10 @@ def open_debrief(admin):
 def remind(admin, id):
     """The admin is on the crew too."""
     def check_mailed():
-        links = re.findall(f"/debriefs/{id}/account", open("server.log").read())
+        log = open("server.log").read()
+        links, receipts = re.findall(f"/debriefs/{id}/account", log), re.findall("This receipt", log)
         assert links[CREW] and len(links) == CREW + 1
+        assert receipts[0] and len(receipts) == 1
 
     assert admin("reminding/send", id=id) == []
     eventually(check_mailed)

@@ -5,8 +5,9 @@ import widgets/relative_time { RelativeTime }
 import ../../src/reminding
 
 pub view ReminderCard(id: Text) {
-  // The screen can't await this, since a member would be refused.
+  // The screen can't await these, since a member would be refused.
   live last_sent = Server.reminding.last_sent(id)
+  live is_mail_stuck = Server.reminding.is_mail_stuck(id)
   var is_on_its_way = false
   var out_of_reach: List<Text> = []
 
@@ -25,7 +26,9 @@ pub view ReminderCard(id: Text) {
     if @last_sent is some(some(at)) {
       <p class="muted">"Last sent: " <RelativeTime at={at} is_past={true}/></p>
     }
-    if @is_on_its_way {
+    if @is_mail_stuck == true {
+      <p class="alert danger" role="status">"Mail isn't going out. Tell an admin."</p>
+    } else if @is_on_its_way {
       <p class="status success" role="status">"The reminder is on its way."</p>
     }
     if not @out_of_reach.is_empty() {
