@@ -47,3 +47,6 @@ Nothing in SPEC.md, README.md or NOTES.md rules these out, but they could hurt s
 6. **"Outweighed" can rest on the lot.** Two accounts said A before B, two the opposite, and four B before C. A fifth said C before A, which no account contradicts by itself. The same accounts closed once with that accepted, and twice with it "Outweighed". Should its card say that the lot decided it?
 
 Two smaller things: a half-typed finding is lost without warning on going to another screen, and once a member who has handed in is disabled, no event can be added until they're enabled and take their account back.
+
+## Since those reviews
+The owner had five of these mended: late crew, a changed log, a removed admin's invitations, moves in an outage, and mail that doesn't go. A member is also now warned that the timeline may give them away. The other questions above are settled as built.

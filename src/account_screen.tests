@@ -82,7 +82,7 @@ test "quick moves are each saved once on a bad line, and outlast a restart"
   })
 }
 
-// The page gives up on a save after 30 seconds, so here it gives up on just the first.
+// A call is given up after 30 seconds, so here the first one is.
 test "a member who works through an outage keeps their moves" with scenarios, test_tabs {
   play(() => {
     Brigade { id, ann, .. } = with_open_debrief()

@@ -12,10 +12,10 @@ const exemptions: List<(Text, Text)> = [
   ("POST /_calls/account/sign_in", "It only calls Stet's sign-in."),
   ("POST /_calls/account/change_password", "It only calls Stet's sign-in."),
   ("POST /_calls/reset/send_link", "It only calls Stet's password reset."),
-  ("POST /_calls/reset/set_password", "It only calls Stet's password reset."),
+  ("POST /_calls/reset/set_password", "It only calls that too, and forgets who invited them."),
   ("POST /_calls/crew/candidates", "It reads only members and their names."),
   ("POST /_calls/people/list", "It reads only members, their names and their ranks."),
-  ("POST /_calls/people/invite", "It saves only a member and their name."),
+  ("POST /_calls/people/invite", "It saves only a member, their name and who invited them."),
   ("POST /_calls/session", "It's Stet's, and reads only the caller's session."),
   ("POST /_calls/sign_out", "It's Stet's, and ends the caller's session."),
   ("POST /_calls/live", "It's Stet's, and sends only what the caller's queries return."),

@@ -269,7 +269,7 @@ pub State is saved_state.Stored {
       tx.keeps_rule("a press holds a receipt, which only its job lets go", with_receipt)
     proved require kept_receipt
 
-    // These two are only guarded, since a proof can't follow what's done to `tx.members`.
+    // These two are only guarded, since they rest on the members, which `is_valid` can't describe.
     true_sender = inviters.all_changes(before.inviters, (id, _, now) => if now is some(sender_id) {
       sender_id == tx.user_id
     } else {
