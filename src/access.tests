@@ -3,9 +3,8 @@ import server/access_test { Customer }
 import server/scenarios { anonymous }
 import server/two_worlds
 import ./account { joined, signed_in }
-import ./brigade { paged, water_on }
+import ./brigade { paged, shed_fire, water_on }
 import ./event_list { Entry }
-import ./facilitating { shed_fire }
 import ./main { play }
 import ./people { invited }
 import ./recalling

@@ -9,7 +9,7 @@ import ./brigade {
 import ./main { play }
 import ./recalling
 
-fn placed(tab: BrowserTab) -> List<Text> { tab.texts(css(".placed .label")) }
+pub fn placed(tab: BrowserTab) -> List<Text> { tab.texts(css(".placed .label")) }
 
 test "a member picks events, moves one, leaves one out and hands in" with scenarios, test_tabs {
   play(() => {

@@ -1,10 +1,8 @@
 // Reading a closed debrief's agenda. The answers were worked out by hand.
 import test_tabs { css }
 import server/scenarios { TestClient, becomes_true, wait }
-import ./barn {
-  agenda_on, ask, cards_on, conclude, event_g, heading_of, lettered, with_accounts, with_barn,
-}
-import ./brigade { Brigade }
+import ./barn { agenda_on, ask, cards_on, conclude, event_g, heading_of, with_barn }
+import ./brigade { Brigade, lettered, with_accounts }
 import ./event_list { Entry }
 import ./main { play }
 

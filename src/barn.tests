@@ -4,11 +4,8 @@ import test_tabs { BrowserTab, css }
 import server/scenarios { TestClient }
 import ../share/agenda { Finding, Outcome, Standing }
 import ../share/events { EventId }
-import ./brigade { Brigade }
-import ./event_list { Entry }
-import ./facilitating { shed_fire }
+import ./brigade { Brigade, lettered, sequence_of, shed_fire }
 import ./meeting
-import ./people
 
 // The events that have topics, and one that doesn't.
 pub const event_a = 1
@@ -16,28 +13,17 @@ pub const event_c = 3
 pub const event_e = 5
 pub const event_g = 7
 
-pub fn lettered(letters: Str) -> List<Entry> {
-  letters.bytes.map(letter => Entry { label: "{Char(letter)}" })
-}
-
-fn sequence(letters: Str) -> List<EventId> { letters.bytes.map(letter => Int(letter) - 'A' + 1) }
-
 pub fn with_barn() -> Brigade {
   Brigade { id, fay, ann, bo, cy } = brigade.with_draft(shed_fire, lettered("ABCDEFGH"))
   (di, hal) = (brigade.latecomer(fay, id, "di"), brigade.latecomer(fay, id, "hal"))
   brigade.open(fay, id)
   said: [Str] = ["ABCDEFGH", "ABCDEFHG", "ABCDEFHG", "AEBCDFGH", "BACDFGH"]
   for at, member in [copy ann, copy bo, copy cy, di, hal] {
-    brigade.hand_in(member, id, [sequence(said[at])])
+    brigade.hand_in(member, id, [sequence_of(said[at])])
   }
 
   brigade.close(fay, id)
   Brigade { id, fay, ann, bo, cy }
-}
-
-// A debrief with three accounts in, which hasn't closed.
-pub fn with_accounts(listed: [Entry], said: [Str]) -> Brigade {
-  brigade.with_log(listed, said.map(sequence))
 }
 
 pub fn ask(member: TestClient, id: Str, event_id: EventId, is_asking: Bool = true) {
@@ -63,11 +49,6 @@ pub fn remove_finding(member: TestClient, id: Str, event_id: EventId) {
 pub fn agenda_for(member: TestClient, id: Str) -> Text {
   items = member.send(Server.meeting.items(id))
   items.map(item => "{item.topic.event.label}{item.standing.ask_count}").join(" ")
-}
-
-pub fn id_of(facilitator: TestClient, name: Str) -> Text {
-  facilitator.send(Server.people.list()).first_where(person => person.name == name)?.id
-    else panic("they're on the roll")
 }
 
 pub fn agenda_on(tab: BrowserTab) -> Text { tab.texts(css(".topic > h3 .label")).join("") }

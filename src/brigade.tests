@@ -1,17 +1,25 @@
-// The brigade and the callout that most scenes use.
+// The brigade and the callout that most scenes use, and the steps from a draft to a timeline.
 import calls { Seen }
 import time
-import server/scenarios { TestClient }
+import server/scenarios { TestClient, wait }
 import ../share/callout { Callout }
 import ../share/radio_log { RadioLog }
 import ../share/recollection { Recollection, Sequence }
+import ../share/timeline { Timeline }
+import ./account { signed_in }
 import ./closing
 import ./crew
 import ./debriefs
 import ./event_list { Entry }
-import ./facilitating { Plan, shed_fire }
-import ./people { invited }
+import ./facilitating { Plan }
+import ./people { id_of, invited }
 import ./recalling
+
+pub const shed_fire = Callout {
+  title: "Shed fire",
+  date: time.Date { year: 2027, month: 2, day: 26 },
+  place: "Mill Road",
+}
 
 // The events' ids, which go by the order in which they're listed.
 pub const paged = 1
@@ -26,6 +34,12 @@ pub const entries: List<Entry> = [
   Entry { label: "Power off" },
   Entry { label: "Water on" },
   Entry { label: "Roof falls" },
+]
+
+// The second is on the wrong day, which leaves a long gap.
+pub const past_midnight: List<Entry> = [
+  Entry { label: "Pagers", clock: "23:58" },
+  Entry { label: "Water on", clock: "00:20" },
 ]
 
 // Fay facilitates the debrief that has this id, and the other three are its crew.
@@ -68,6 +82,20 @@ pub fn latecomer(facilitator: TestClient, id: Str, name: Str) -> TestClient {
   member
 }
 
+// Adds someone to the crew who has been invited, but hasn't accepted.
+pub fn add_invitee(facilitator: TestClient, id: Str, name: Str) {
+  signed_in("admin").send(Server.people.invite(name, "{name}@example.com", :member))
+  facilitator.send(Server.crew.add(id, id_of(facilitator, name)))
+  wait(5s)  // for the invitation's own mail
+}
+
+// The shed fire, with Di as the fourth of its crew.
+pub fn with_crew_of_four() -> (Brigade, TestClient) {
+  shed = with_open_debrief()
+  di = latecomer(shed.fay, shed.id, "di")
+  (shed, di)
+}
+
 pub fn seen_account(member: TestClient, id: Str) -> Seen<Recollection> {
   Seen.of(member.send(Server.recalling.mine(id)).recollection)
 }
@@ -79,6 +107,10 @@ pub fn arrange(member: TestClient, id: Str, sequences: List<Sequence>) {
 pub fn hand_in(member: TestClient, id: Str, sequences: List<Sequence>) {
   arrange(member, id, sequences)
   member.send(Server.recalling.hand_in(id, seen_account(member, id)))
+}
+
+pub fn hand_in_all(members: [TestClient], id: Str) {
+  for member in members { hand_in(member, id, [[paged, water_on]]) }
 }
 
 // Ann has the water on before the power was off, which the other two outweigh. Cy has the roof down
@@ -109,6 +141,18 @@ pub fn with_log(listed: [Entry], said: [Sequence]) -> Brigade {
   brigade
 }
 
+pub fn lettered(letters: Str) -> List<Entry> {
+  letters.bytes.map(letter => Entry { label: "{Char(letter)}" })
+}
+
+// The ids of those events, where "BA" is B and then A.
+pub fn sequence_of(letters: Str) -> Sequence { letters.bytes.map(letter => Int(letter) - 'A' + 1) }
+
+// This is `with_log`, for sequences that are written as letters.
+pub fn with_accounts(listed: [Entry], said: [Str]) -> Brigade {
+  with_log(listed, said.map(sequence_of))
+}
+
 pub fn seen_log(facilitator: TestClient, id: Str) -> Seen<RadioLog> {
   Seen.of(facilitator.send(Server.event_list.log(id)))
 }
@@ -120,4 +164,8 @@ pub fn close(facilitator: TestClient, id: Str) {
   facilitator.send(
     Server.closing.close(id, Seen.of(count), seen_log(facilitator, id), confirmed: gaps)
   )
+}
+
+pub fn timeline_for(member: TestClient, id: Str) -> Timeline {
+  member.send(Server.closing.timeline_of(id)) else panic("it's closed")
 }

@@ -3,7 +3,8 @@ import server/scenarios { TestClient }
 import ../share/events { Day }
 import ./account { signed_in }
 import ./brigade {
-  Brigade, on_scene, paged, power_off, seen_log, water_on, with_open_debrief, with_three_accounts,
+  Brigade, on_scene, paged, past_midnight, power_off, seen_log, shed_fire, timeline_for, water_on,
+  with_open_debrief, with_three_accounts,
 }
 import ./crew
 import ./debriefs
@@ -12,10 +13,6 @@ import ./facilitating
 import ./main { play }
 import ./people { invited }
 import ./recalling
-
-pub fn timeline_for(member: TestClient, id: Str) -> Timeline {
-  member.send(Server.closing.timeline_of(id)) else panic("it's closed")
-}
 
 fn labels_in_order(merged: Timeline) -> List<Text> {
   merged.order.map(placing => Text(merged.events[placing.event].label))
@@ -52,7 +49,7 @@ test "two recruits outweigh a captain who is an admin, and says it three times" 
 
     id = brigade.draft(
       cap,
-      facilitating.shed_fire,
+      shed_fire,
       [Entry { label: "Water on" }, Entry { label: "Power off" }],
       [cap_id, ann_id, bo_id],
     )
@@ -89,7 +86,7 @@ test "an account that was taken back, or is of another callout, adds nothing" wi
     (di, di_id) = invited("di")
     fay.send(Server.crew.add(id, di_id))
     crew_ids = fay.send(Server.debriefs.one(id)).crew.map(member => member.id)
-    other_id = brigade.draft(fay, facilitating.shed_fire, brigade.entries, crew_ids)
+    other_id = brigade.draft(fay, shed_fire, brigade.entries, crew_ids)
     brigade.open(fay, other_id)
     for member in [ann, bo, cy] {
       brigade.hand_in(member, id, [[power_off, water_on]])
@@ -121,11 +118,6 @@ test "a log time that's entered after the accounts are in still overrules them a
     expect merged.rejected[0].chain.map(link => link.basis) == [:radio_log]
   })
 }
-
-pub const past_midnight: List<Entry> = [
-  Entry { label: "Pagers", clock: "23:58" },
-  Entry { label: "Water on", clock: "00:20" },
-]
 
 test "a callout past midnight doesn't close backwards without a word" with scenarios {
   play(() => {
@@ -185,7 +177,7 @@ test "a confirmation is refused if the gap has changed since it was shown" with 
     _ = gus.send(Server.event_list.update(id, 2, Edit.of(was, retimed)))
     if correction is :callout_date {
       callout = gus.send(Server.debriefs.one(id)).summary.callout
-      _ = gus.send(Server.facilitating.correct(id, Edit.of(callout, facilitating.shed_fire)))
+      _ = gus.send(Server.facilitating.correct(id, Edit.of(callout, shed_fire)))
     }
 
     expect fay.send(
@@ -200,7 +192,7 @@ test "nothing about a closed debrief can be changed" with scenarios {
   play(() => {
     Brigade { id, fay, ann, .. } = with_three_accounts()
     brigade.close(fay, id)
-    (first, callout) = (brigade.entries[0], facilitating.shed_fire)
+    (first, callout) = (brigade.entries[0], shed_fire)
     for reply in [
       fay.post_call(Server.closing.close(id, Seen.of(3), seen_log(fay, id))),
       fay.post_call(Server.facilitating.open(id, brigade.plan_of(fay, id))),
@@ -222,7 +214,7 @@ test "a tie doesn't always go the way that the facilitator listed the events" wi
     crew_ids = fay.send(Server.debriefs.one(id)).crew.map(member => member.id)
     var losers = Set<Int>()
     for _ in 0..16 {
-      tied = brigade.draft(fay, facilitating.shed_fire, brigade.entries, crew_ids)
+      tied = brigade.draft(fay, shed_fire, brigade.entries, crew_ids)
       brigade.open(fay, tied)
       brigade.hand_in(ann, tied, [[power_off, water_on]])
       brigade.hand_in(bo, tied, [[water_on, power_off]])

@@ -4,8 +4,7 @@ import test_tabs { BrowserTab, css, role }
 import server/scenarios { TestClient, wait }
 import ../share/callout { Callout }
 import ../share/events { Day, max_events }
-import ./barn
-import ./brigade { Brigade }
+import ./brigade { Brigade, lettered, with_accounts }
 import ./closing
 import ./debriefs
 import ./event_list { Entry }
@@ -110,7 +109,7 @@ test "closing is stopped by any change to the log, and by nothing else" with sce
 
 test "the question says if nothing is logged, and can be declined" with scenarios, test_tabs {
   play(() => {
-    Brigade { id, fay, .. } = barn.with_accounts(barn.lettered("AB"), ["AB", "AB", "AB"])
+    Brigade { id, fay, .. } = with_accounts(lettered("AB"), ["AB", "AB", "AB"])
     tab = ask_to_close(fay, id)
     expect tab.has_text(css("dialog"), "The callout was on Dec 1, 2026. No event has a log time.")
     expect listed_in(tab).is_empty()

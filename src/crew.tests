@@ -3,11 +3,10 @@ import test_tabs { BrowserTab, css, role }
 import server/scenarios { TestClient, becomes_true, wait }
 import ../share/callout { takes_an_admin }
 import ./account { UserName, signed_in }
-import ./barn { id_of }
 import ./brigade { Brigade, in_december, paged, water_on, with_draft, with_open_debrief }
 import ./debriefs
 import ./main { play }
-import ./people { invited }
+import ./people { id_of, invited }
 import ./recalling
 
 fn pick(tab: BrowserTab, name: Str) {

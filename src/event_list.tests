@@ -1,7 +1,7 @@
 import test_tabs { css }
 import server/scenarios { TestClient, becomes_true }
-import ./brigade { Brigade, paged, water_on, with_open_debrief }
-import ./facilitating { shed_fire }
+import ./brigade { Brigade, paged, shed_fire, water_on, with_open_debrief }
+import ./facilitating
 import ./main { play }
 import ./people { invited }
 import ./recalling

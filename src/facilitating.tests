@@ -2,7 +2,7 @@ import test_tabs { css }
 import server/scenarios
 import ./main { play }
 import ./people { invited }
-import ./brigade { Brigade, paged, plan_of, with_draft, with_open_debrief }
+import ./brigade { Brigade, paged, plan_of, shed_fire, with_draft, with_open_debrief }
 import ./closing
 import ./crew
 import ./debriefs
@@ -10,12 +10,6 @@ import ./event_list { Entry }
 import ./lessons
 import ./recalling
 import ./meeting
-
-pub const shed_fire = Callout {
-  title: "Shed fire",
-  date: time.Date { year: 2027, month: 2, day: 26 },
-  place: "Mill Road",
-}
 
 test "a facilitator drafts a debrief, corrects it and discards it" with scenarios, test_tabs {
   play(() => {

@@ -2,10 +2,8 @@
 import test_tabs { BrowserTab, css }
 import server/scenarios { becomes_true, wait }
 import ../share/agenda { Finding, Standing }
-import ./barn {
-  agenda_on, ask, conclude, event_e, event_g, heading_of, seen, with_accounts, with_barn,
-}
-import ./brigade { Brigade }
+import ./barn { agenda_on, ask, conclude, event_e, event_g, heading_of, seen, with_barn }
+import ./brigade { Brigade, with_accounts }
 import ./event_list { Entry }
 import ./main { play }
 import ./people { invited }

@@ -2,14 +2,13 @@
 import tasks
 import test_tabs { css }
 import server/scenarios { TestClient, anonymous, checkpoint, kill, set_peer, start, wait }
-import ./account { mailed_code, signed_in }
-import ./barn { id_of }
+import ./account { signed_in }
 import ./brigade
 import ./crew
 import ./debriefs
+import ./inbox { mailed, mailed_code }
 import ./main { play }
-import ./people { invited }
-import ./reminding { mailed }
+import ./people { disable, id_of, invited }
 import ./reset
 import ./roles { Role }
 
@@ -80,7 +79,7 @@ test "an invitation is withdrawn even if it has expired, or its invitee is disab
       (brigade.with_open_debrief(), invited("al", :admin), signed_in("admin"))
     _ = invite(al, "zed", :admin)
     shed.fay.send(Server.crew.add(shed.id, id_of(admin, "zed")))
-    if each(false, true) { reminding.disable("zed") } else { wait(200h) }
+    if each(false, true) { disable("zed") } else { wait(200h) }
     tab = signed_in("admin").open_tab("/people")
     tab.click("Change al@example.com")
     tab.click("Disable")

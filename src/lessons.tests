@@ -1,8 +1,8 @@
 import test_tabs { css }
 import server/scenarios { kill, start }
 import ./barn { ask, conclude, event_a, event_e, event_g, with_barn }
-import ./brigade { Brigade, with_three_accounts }
-import ./facilitating { shed_fire }
+import ./brigade { Brigade, shed_fire, with_three_accounts }
+import ./facilitating
 import ./main { play }
 import ./meeting
 

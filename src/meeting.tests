@@ -1,14 +1,11 @@
 import server/scenarios { anonymous }
 import ../share/agenda { Outcome }
 import ./account { signed_in }
-import ./barn {
-  agenda_for, ask, conclude, event_a, event_c, event_e, event_g, seen, id_of, lettered,
-  with_accounts, with_barn,
-}
-import ./brigade { Brigade }
+import ./barn { agenda_for, ask, conclude, event_a, event_c, event_e, event_g, seen, with_barn }
+import ./brigade { Brigade, lettered, with_accounts }
 import ./event_list { Entry }
 import ./main { play }
-import ./people { invited }
+import ./people { id_of, invited }
 import ./closing
 import ./lessons
 

@@ -4,19 +4,18 @@ import test_tabs { BrowserTab, css, role }
 import server/scenarios { kill, program_is_running, start, wait }
 import ../share/recollection { Sequence, max_sequences }
 import ./account { sign_in_by_form, signed_in }
-import ./barn
+import ./account_screen { placed }
 import ./brigade {
-  Brigade, in_december, on_scene, paged, power_off, roof_falls, seen_account, water_on,
+  Brigade, hand_in_all, in_december, lettered, on_scene, paged, power_off, roof_falls, seen_account,
+  water_on,
 }
 import ./main { play }
-import ./people
+import ./people { id_of }
 import ./recalling
-import ./reminding
 
 const all_five: List<Text> = ["Paged", "On scene", "Power off", "Water on", "Roof falls"]
 const in_order: Sequence = [paged, on_scene, power_off, water_on, roof_falls]
 
-fn placed(tab: BrowserTab) -> List<Text> { tab.texts(css(".placed .label")) }
 fn is_marked(tab: BrowserTab) -> Bool { tab.screen().contains("Not saved yet") }
 fn notices(tab: BrowserTab) -> List<Text> { tab.texts(css("#notices > *")) }
 
@@ -81,7 +80,7 @@ test "held moves don't change a debrief that has closed, and their member is tol
     shed = in_december()
     di = brigade.latecomer(shed.fay, shed.id, "di")
     tab = place_offline(shed)
-    reminding.hand_in_all([copy shed.bo, copy shed.cy, di], shed.id)
+    hand_in_all([copy shed.bo, copy shed.cy, di], shed.id)
     brigade.close(shed.fay, shed.id)
     wait(outage)
     tab.set_network(:ok)
@@ -167,7 +166,7 @@ test "if a session ends in an outage, held moves wait for their member, and reac
   play(() => {
     shed = in_december()
     tab = place_offline(shed)
-    (admin, ann_id) = (signed_in("admin"), barn.id_of(shed.fay, "ann"))
+    (admin, ann_id) = (signed_in("admin"), id_of(shed.fay, "ann"))
     for is_disabled in [true, false] {
       _ = admin.send(Server.people.set_disabled(ann_id, is_disabled))
     }
@@ -261,7 +260,7 @@ test "whatever the connection does, a member sees their moves, which are saved u
 ) with scenarios, test_tabs {
   set_time_limit(3m)
   play(() => {
-    listed = barn.lettered("ABCDEFGHIJKLMNOP")
+    listed = lettered("ABCDEFGHIJKLMNOP")
     Brigade { id, ann, .. } = in_december(listed)
     tab = ann.open_tab("/debriefs/{id}/account")
     var wanted: List<Sequence> = [[]]

@@ -4,11 +4,12 @@ import test_tabs { BrowserTab, css }
 import server/scenarios { becomes_true }
 import ../share/callout { Callout }
 import ./account { signed_in }
-import ./brigade { Brigade, paged, water_on, with_open_debrief, with_three_accounts }
-import ./closing { past_midnight }
+import ./brigade {
+  Brigade, paged, past_midnight, shed_fire, water_on, with_open_debrief, with_three_accounts,
+}
 import ./crew
 import ./event_list { Entry }
-import ./facilitating { shed_fire }
+import ./facilitating
 import ./main { play }
 import ./people { invited }
 import ./recalling

@@ -1,6 +1,7 @@
 import test_tabs { open_tab }
 import server/scenarios { TestClient, anonymous, checkpoint, consistently }
-import ./account { mailed_code, signed_in }
+import ./account { signed_in }
+import ./inbox { mailed_code }
 import ./main { play }
 import ./people
 import ./reset
@@ -14,9 +15,15 @@ pub fn invited(name: Str, role: Role = :member) -> (TestClient, Text) {
   (signed_in(name), id_of(admin, name))
 }
 
-fn id_of(staff: TestClient, name: Str) -> Text {
-  everyone = staff.send(Server.people.list())
-  copy (everyone.first_where(it => it.email == "{name}@example.com") else panic("not listed")).id
+// This goes by their address, since members can change their names.
+pub fn id_of(staff: TestClient, name: Str) -> Text {
+  staff.send(Server.people.list()).first_where(person => person.email == "{name}@example.com")?.id
+    else panic("they're on the roll")
+}
+
+pub fn disable(name: Str) {
+  admin = signed_in("admin")
+  _ = admin.send(Server.people.set_disabled(id_of(admin, name), true))
 }
 
 test "an admin invites someone as a facilitator, demotes them, and disables them"

@@ -3,15 +3,14 @@ import test_tabs { BrowserTab, css }
 import server/scenarios {
   Behavior, Checkpoint, PeerResponse, checkpoint, kill, set_peer, set_peer_behavior, start, wait,
 }
-import ./brigade { Brigade, in_december }
+import ./brigade { Brigade, hand_in_all, in_december }
+import ./inbox { mail_to, mailed }
 import ./main { play }
 import ./people { invited }
-import ./reminding { hand_in_all, mail_to, mailed, refusal_of, too_soon }
+import ./reminder_screen { on_its_way, told }
+import ./reminding { refusal_of, too_soon }
 
-const on_its_way = "The reminder is on its way."
 const warning = "Mail isn't going out. Tell an admin."
-
-fn told(tab: BrowserTab) -> List<Text> { tab.texts(css(`.reminding [role="status"]`)) }
 
 // A tab that's showing asks for news every two seconds, which makes a long wait slow.
 fn wait_unwatched(tabs: [BrowserTab], time: Duration) {

@@ -2,13 +2,14 @@
 import calls { Seen }
 import server/scenarios { checkpoint, kill, last_as_reply, listen_at, set_peer, start, wait, write }
 import ./account { signed_in }
-import ./brigade { Brigade }
+import ./brigade { Brigade, hand_in_all, with_crew_of_four }
 import ./crew
 import ./facilitating
+import ./inbox { mailed }
 import ./main { play }
-import ./people
+import ./people { disable }
 import ./recalling
-import ./reminding { disable, hand_in_all, mailed, refusal_of, too_soon, with_crew_of_four }
+import ./reminding { refusal_of, too_soon }
 
 // Only Di's account is missing.
 fn waiting_for_di() -> Brigade {

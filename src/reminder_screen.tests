@@ -2,17 +2,16 @@
 import test_tabs { BrowserTab, css, open_tab }
 import server/scenarios { becomes_true, checkpoint, wait }
 import ./account { sign_in_by_form }
-import ./brigade { Brigade, with_draft }
+import ./brigade { Brigade, add_invitee, hand_in_all, with_crew_of_four, with_draft }
+import ./inbox { mail_to, mailed }
 import ./main { play }
-import ./people { invited }
-import ./reminding {
-  add_invitee, disable, hand_in_all, mail_to, mailed, refusal_of, too_soon, with_crew_of_four,
-}
+import ./people { disable, invited }
+import ./reminding { refusal_of, too_soon }
 
 const button = "Send a reminder"
-const on_its_way = "The reminder is on its way."
+pub const on_its_way = "The reminder is on its way."
 
-fn told(tab: BrowserTab) -> List<Text> { tab.texts(css(`.reminding [role="status"]`)) }
+pub fn told(tab: BrowserTab) -> List<Text> { tab.texts(css(`.reminding [role="status"]`)) }
 
 test "a facilitator is told that it's on its way, and the others see how long ago that was"
     with scenarios, test_tabs {

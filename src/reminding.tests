@@ -5,35 +5,16 @@ import server/scenarios {
 }
 import ../share/callout { Callout }
 import ./account { signed_in }
-import ./barn { id_of }
-import ./brigade { Brigade, paged, water_on, with_draft, with_open_debrief }
+import ./brigade {
+  Brigade, add_invitee, hand_in_all, paged, shed_fire, water_on, with_crew_of_four, with_draft,
+  with_open_debrief,
+}
 import ./debriefs
-import ./facilitating { shed_fire }
+import ./facilitating
+import ./inbox { mail_to, mailed }
 import ./main { play }
-import ./people { invited }
+import ./people { disable, id_of, invited }
 import ./recalling
-
-// The shed fire, with Di as the fourth of its crew.
-pub fn with_crew_of_four() -> (Brigade, TestClient) {
-  shed = with_open_debrief()
-  di = brigade.latecomer(shed.fay, shed.id, "di")
-  (shed, di)
-}
-
-pub fn hand_in_all(members: [TestClient], id: Str) {
-  for member in members { brigade.hand_in(member, id, [[paged, water_on]]) }
-}
-
-// Who has been mailed, once for each mail, after allowing a few seconds for it.
-pub fn mailed(since: Checkpoint) -> List<Text> {
-  wait(5s)
-  mails = since.outgoing_calls("MAIL")
-  mails.map(mail => Text(mail.text["MAIL ".size..].cut('@').0)).sorted()
-}
-
-pub fn mail_to(name: Str, since: Checkpoint) -> Text {
-  copy last_as_reply(since.outgoing_calls("MAIL {name}@example.com")).body
-}
 
 // Why the press was refused, or none if it wasn't.
 pub fn refusal_of(presser: TestClient, id: Str) -> Text? {
@@ -63,18 +44,6 @@ test "a reminder mails those whose account is half made, taken back or not begun
     summary = fay.send(Server.debriefs.one(id)).summary
     expect (summary.account_count, summary.crew_size) == (1, 4)
   })
-}
-
-// Adds someone to the crew who has been invited, but hasn't accepted.
-pub fn add_invitee(facilitator: TestClient, id: Str, name: Str) {
-  signed_in("admin").send(Server.people.invite(name, "{name}@example.com", :member))
-  facilitator.send(Server.crew.add(id, id_of(facilitator, name)))
-  wait(5s)  // for the invitation's own mail
-}
-
-pub fn disable(name: Str) {
-  admin = signed_in("admin")
-  _ = admin.send(Server.people.set_disabled(id_of(admin, name), true))
 }
 
 test "those out of reach are skipped and named, whether or not they've handed in" with scenarios {

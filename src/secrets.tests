@@ -8,16 +8,17 @@ import ../share/radio_log { RadioLog }
 import ../share/recollection { Recollection, Sequence }
 import ./account { signed_in }
 import ./barn { event_e, event_g, with_barn }
-import ./brigade { Brigade, paged, on_scene, power_off, seen_account, water_on, with_open_debrief }
+import ./brigade {
+  Brigade, on_scene, paged, power_off, seen_account, shed_fire, water_on, with_open_debrief,
+}
 import ./closing
 import ./crew
 import ./debriefs
 import ./event_list { Entry }
-import ./facilitating { shed_fire }
 import ./lessons
 import ./main { play }
 import ./meeting
-import ./people { invited }
+import ./people { id_of, invited }
 import ./recalling
 import ./reminding
 
@@ -153,7 +154,7 @@ test "a reminder doesn't tell whether someone who is out of reach had handed in"
       () => give(bo, id, [water_on, power_off]),
       () => give(cy, id, [water_on, power_off]),
     )
-    bo_id = barn.id_of(admin, "bo")
+    bo_id = id_of(admin, "bo")
     _ = admin.send(Server.people.set_disabled(bo_id, true))
     expect fay.send(Server.reminding.send(id)) == ["bo"]
     try_other_writes(admin, id)

@@ -4,7 +4,8 @@ import server/scenarios { TestClient }
 import ../share/recollection { Sequence }
 import ./barn { unfold_all }
 import ./brigade {
-  Brigade, on_scene, paged, power_off, roof_falls, water_on, with_open_debrief, with_three_accounts,
+  Brigade, lettered, on_scene, paged, power_off, roof_falls, water_on, with_accounts,
+  with_open_debrief, with_three_accounts,
 }
 import ./event_list { Entry }
 import ./main { play }
@@ -253,8 +254,7 @@ test "a long timeline is shown whole, and a short one stays in view beside the a
     with scenarios, test_tabs {
   play(() => {
     (letters, backward) = each(("ABCDEFGHIJKLMN", "NMLKJIHGFEDCBA"), ("ABCDEF", "FEDCBA"))
-    Brigade { id, fay, .. } =
-      barn.with_accounts(barn.lettered(letters), [letters, letters, backward])
+    Brigade { id, fay, .. } = with_accounts(lettered(letters), [letters, letters, backward])
     brigade.close(fay, id)
     tab = fay.open_tab("/debriefs/{id}")
     tab.resize(1280, 800)

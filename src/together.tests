@@ -7,9 +7,10 @@ import ../share/agenda { Finding, Standing }
 import ./account { signed_in }
 import ./barn { event_e, with_barn }
 import ./brigade {
-  Brigade, paged, seen_account, seen_log, water_on, with_open_debrief, with_three_accounts,
+  Brigade, paged, seen_account, seen_log, timeline_for, water_on, with_open_debrief,
+  with_three_accounts,
 }
-import ./closing { timeline_for }
+import ./closing
 import ./crew
 import ./debriefs
 import ./event_list { Entry }

@@ -1,0 +1,22 @@
+// Reading the mail that a scene's server has sent.
+import server/scenarios { Checkpoint, becomes_true, last_as_reply, wait }
+
+// Who has been mailed, once for each mail, after allowing a few seconds for it.
+pub fn mailed(since: Checkpoint) -> List<Text> {
+  wait(5s)
+  mails = since.outgoing_calls("MAIL")
+  mails.map(mail => Text(mail.text["MAIL ".size..].cut('@').0)).sorted()
+}
+
+pub fn mail_to(name: Str, since: Checkpoint) -> Text {
+  copy last_as_reply(since.outgoing_calls("MAIL {name}@example.com")).body
+}
+
+// Returns the code in the newest mail to them, which starts with that or with a link that ends in
+// it.
+pub fn mailed_code(name: Str, since: Checkpoint) -> Text {
+  to_them: Text = "MAIL {name.lower_ascii()}@example.com"
+  expect becomes_true(20s, () => not since.outgoing_calls(to_them).is_empty())
+  line = copy last_as_reply(since.outgoing_calls(to_them)).body.lines()[0]
+  Text(line.cut('#').1 else line)
+}
