@@ -1,10 +1,9 @@
-import calls { Edit }
 import server/access_test { Customer }
 import server/scenarios { anonymous }
 import server/two_worlds
 import ./account { joined, signed_in }
 import ./brigade { paged, shed_fire, water_on }
-import ./event_list { Entry }
+import ./lessons
 import ./main { play }
 import ./people { invited }
 import ./recalling
@@ -56,8 +55,12 @@ fn set_up_users(name: Str) -> Customer {
   brigade.open(admin, id)
   brigade.hand_in(user, id, [[paged, water_on]])
   user.send(Server.recalling.take_back(id))
-  retimed = Edit.of(brigade.entries[0], Entry { label: "Paged", clock: "23:57" })
-  _ = admin.send(Server.event_list.update(id, paged, retimed))
+  closed_id = brigade.open_another(admin, id)
+  brigade.hand_in_all([copy clerk, copy leaver], closed_id)
+  brigade.hand_in(user, closed_id, [[water_on, paged]])  // so that there's a topic
+  brigade.close(admin, closed_id)
+  admin.send(Server.lessons.add(closed_id, "Do a lap", event_id: paged))
+  brigade.retime(admin, id, paged, "23:57")
   Customer {
     people: [user],
     staff: [copy admin, copy clerk],  // secrets.tests shows what even they can't see.

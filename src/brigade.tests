@@ -1,8 +1,9 @@
 // The brigade and the callout that most scenes use, and the steps from a draft to a timeline.
-import calls { Seen }
+import calls { Edit, ExportCall, Seen }
 import time
 import server/scenarios { TestClient, wait }
 import ../share/callout { Callout }
+import ../share/events { Day, EventId }
 import ../share/radio_log { RadioLog }
 import ../share/recollection { Recollection, Sequence }
 import ../share/timeline { Timeline }
@@ -65,10 +66,20 @@ pub fn draft(facilitator: TestClient, callout: Callout, listed: [Entry], crew_id
   id
 }
 
+// Opens a second debrief of the shed fire, with the same crew as the first, and returns its id.
+pub fn open_another(facilitator: TestClient, id: Str) -> Text {
+  other_id = draft(facilitator, shed_fire, entries, crew_of(facilitator, id))
+  open(facilitator, other_id)
+  other_id
+}
+
+pub fn crew_of(member: TestClient, id: Str) -> List<Text> {
+  member.send(Server.debriefs.one(id)).crew.map(it => it.id)
+}
+
 pub fn plan_of(facilitator: TestClient, id: Str) -> Seen<Plan> {
   labels = facilitator.send(Server.event_list.list(id)).map(listed => Text(listed.entry.label))
-  crew_ids = facilitator.send(Server.debriefs.one(id)).crew.map(member => member.id)
-  Seen.of(Plan { labels: Set.of(labels), crew: Set.of(crew_ids) })
+  Seen.of(Plan { labels: Set.of(labels), crew: Set.of(crew_of(facilitator, id)) })
 }
 
 pub fn open(facilitator: TestClient, id: Str) {
@@ -151,6 +162,30 @@ pub fn sequence_of(letters: Str) -> Sequence { letters.bytes.map(letter => Int(l
 // This is `with_log`, for sequences that are written as letters.
 pub fn with_accounts(listed: [Entry], said: [Str]) -> Brigade {
   with_log(listed, said.map(sequence_of))
+}
+
+// The call that gives an event another log time, or with a blank clock takes its time away.
+pub fn retiming(
+  facilitator: TestClient,
+  id: Str,
+  event_id: EventId,
+  clock: Str,
+  day: Day = 0,
+) -> ExportCall<Entry> {
+  was = facilitator.send(Server.event_list.list(id)).first_where(it => it.id == event_id)?.entry
+    else panic("it's listed")
+  Server.event_list.update(id, event_id, Edit.of(was, Entry { ..was, clock, day }))
+}
+
+pub fn retime(facilitator: TestClient, id: Str, event_id: EventId, clock: Str, day: Day = 0) {
+  _ = facilitator.send(retiming(facilitator, id, event_id, clock, day: day))
+}
+
+pub fn correct(facilitator: TestClient, id: Str, make_edit: fn(edit Callout)) {
+  was = facilitator.send(Server.debriefs.one(id)).summary.callout
+  var corrected = copy was
+  make_edit(edit corrected)
+  _ = facilitator.send(Server.facilitating.correct(id, Edit.of(was, corrected)))
 }
 
 pub fn seen_log(facilitator: TestClient, id: Str) -> Seen<RadioLog> {

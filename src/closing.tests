@@ -1,17 +1,17 @@
 import calls { Edit }
-import server/scenarios { TestClient }
+import server/scenarios
 import ../share/events { Day }
 import ./account { signed_in }
 import ./brigade {
-  Brigade, on_scene, paged, past_midnight, power_off, seen_log, shed_fire, timeline_for, water_on,
-  with_open_debrief, with_three_accounts,
+  Brigade, correct, on_scene, paged, past_midnight, power_off, retime, retiming, seen_log,
+  shed_fire, timeline_for, water_on, with_crew_of_four, with_open_debrief, with_three_accounts,
 }
 import ./crew
 import ./debriefs
 import ./event_list { Entry }
 import ./facilitating
 import ./main { play }
-import ./people { invited }
+import ./people { disable, invited }
 import ./recalling
 
 fn labels_in_order(merged: Timeline) -> List<Text> {
@@ -68,12 +68,11 @@ test "closing takes three accounts, and one that isn't handed in adds nothing" w
     brigade.arrange(cy, id, [[on_scene, paged]])
     expect brigade.close(fay, id) fails e and e.message.contains("It takes 3 accounts")
 
-    (di, di_id) = invited("di")
-    signed_in("admin").send(Server.crew.add(id, di_id))
+    di = brigade.latecomer(signed_in("admin"), id, "di")
     brigade.hand_in(di, id, [[power_off, water_on]])
 
     // Disabling a member mustn't be a way to silence them.
-    _ = signed_in("admin").send(Server.people.set_disabled(di_id, true))
+    disable("di")
     brigade.close(fay, id)
     merged = timeline_for(fay, id)
     expect merged.accepted.map(it => it.support) == [3] and merged.rejected.is_empty()
@@ -82,12 +81,8 @@ test "closing takes three accounts, and one that isn't handed in adds nothing" w
 
 test "an account that was taken back, or is of another callout, adds nothing" with scenarios {
   play(() => {
-    Brigade { id, fay, ann, bo, cy } = with_open_debrief()
-    (di, di_id) = invited("di")
-    fay.send(Server.crew.add(id, di_id))
-    crew_ids = fay.send(Server.debriefs.one(id)).crew.map(member => member.id)
-    other_id = brigade.draft(fay, shed_fire, brigade.entries, crew_ids)
-    brigade.open(fay, other_id)
+    (Brigade { id, fay, ann, bo, cy }, di) = with_crew_of_four()
+    other_id = brigade.open_another(fay, id)
     for member in [ann, bo, cy] {
       brigade.hand_in(member, id, [[power_off, water_on]])
       brigade.hand_in(member, other_id, [[water_on, power_off]])
@@ -106,12 +101,7 @@ test "a log time that's entered after the accounts are in still overrules them a
   play(() => {
     Brigade { id, fay, ann, bo, cy } = with_open_debrief()
     for member in [ann, bo, cy] { brigade.hand_in(member, id, [[on_scene, water_on]]) }
-    was = brigade.entries[water_on - 1]
-    _ = fay.send(Server.event_list.update(id, water_on, Edit.of(was, Entry {
-      ..was,
-      clock: "23:59",
-    })))
-
+    retime(fay, id, water_on, "23:59")
     brigade.close(fay, id)
     merged = timeline_for(fay, id)
     expect merged.accepted.is_empty() and merged.rejected.map(it => it.statement.support) == [3]
@@ -126,8 +116,7 @@ test "a callout past midnight doesn't close backwards without a word" with scena
       and e.kind is :invalid
     expect fay.send(Server.debriefs.one(id)).summary.stage is :open
 
-    was = past_midnight[1]
-    _ = fay.send(Server.event_list.update(id, 2, Edit.of(was, Entry { ..was, day: 1 })))
+    retime(fay, id, 2, "00:20", day: 1)
     fay.send(Server.closing.close(id, Seen.of(3), seen_log(fay, id)))
     merged = timeline_for(fay, id)
     expect labels_in_order(merged) == ["Pagers", "Water on"] and merged.rejected.is_empty()
@@ -166,18 +155,11 @@ test "a confirmation is refused if the gap has changed since it was shown" with 
     Brigade { id, fay, .. } = with_times([(0, "08:00"), (0, "20:01")])
     (gus, _) = invited("gus", :facilitator)
     shown = fay.send(Server.event_list.gaps(id))
-    was = copy gus.send(Server.event_list.list(id))[1].entry
-    retimed = match correction {
-      :next_day => Entry { ..was, day: 1 }
-      :later_minute => Entry { ..was, clock: "20:02" }
-      :exact_second => Entry { ..was, clock: "20:01:00" }
-      :callout_date => was
-    }
-
-    _ = gus.send(Server.event_list.update(id, 2, Edit.of(was, retimed)))
-    if correction is :callout_date {
-      callout = gus.send(Server.debriefs.one(id)).summary.callout
-      _ = gus.send(Server.facilitating.correct(id, Edit.of(callout, shed_fire)))
+    match correction {
+      :next_day => retime(gus, id, 2, "20:01", day: 1)
+      :later_minute => retime(gus, id, 2, "20:02")
+      :exact_second => retime(gus, id, 2, "20:01:00")
+      :callout_date => correct(gus, id, callout => { callout.date = shed_fire.date })
     }
 
     expect fay.send(
@@ -192,14 +174,13 @@ test "nothing about a closed debrief can be changed" with scenarios {
   play(() => {
     Brigade { id, fay, ann, .. } = with_three_accounts()
     brigade.close(fay, id)
-    (first, callout) = (brigade.entries[0], shed_fire)
     for reply in [
       fay.post_call(Server.closing.close(id, Seen.of(3), seen_log(fay, id))),
       fay.post_call(Server.facilitating.open(id, brigade.plan_of(fay, id))),
-      fay.post_call(Server.facilitating.correct(id, Edit.of(callout, callout))),
+      fay.post_call(Server.facilitating.correct(id, Edit.of(shed_fire, shed_fire))),
       fay.post_call(Server.facilitating.discard(id, Seen.of(:closed))),
       fay.post_call(Server.event_list.add(id, Entry { label: "More" })),
-      fay.post_call(Server.event_list.update(id, paged, Edit.of(first, Entry { label: "Paged" }))),
+      fay.post_call(retiming(fay, id, paged, "")),
       fay.post_call(Server.crew.add(id, invited("di").1)),
       ann.post_call(Server.recalling.take_back(id)),
     ] {
@@ -211,11 +192,9 @@ test "nothing about a closed debrief can be changed" with scenarios {
 test "a tie doesn't always go the way that the facilitator listed the events" with scenarios {
   play(() => {
     Brigade { id, fay, ann, bo, cy } = with_open_debrief()
-    crew_ids = fay.send(Server.debriefs.one(id)).crew.map(member => member.id)
     var losers = Set<Int>()
     for _ in 0..16 {
-      tied = brigade.draft(fay, shed_fire, brigade.entries, crew_ids)
-      brigade.open(fay, tied)
+      tied = brigade.open_another(fay, id)
       brigade.hand_in(ann, tied, [[power_off, water_on]])
       brigade.hand_in(bo, tied, [[water_on, power_off]])
       brigade.hand_in(cy, tied, [[paged, on_scene]])

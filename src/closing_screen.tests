@@ -1,42 +1,25 @@
 // The question that's asked before closing, and what happens if the log changes while it's open.
-import calls { Edit }
 import test_tabs { BrowserTab, css, role }
 import server/scenarios { TestClient, wait }
-import ../share/callout { Callout }
-import ../share/events { Day, max_events }
-import ./brigade { Brigade, lettered, with_accounts }
+import ../share/events { max_events }
+import ./brigade {
+  Brigade, correct, lettered, power_off, retime, roof_falls, water_on, with_accounts,
+}
 import ./closing
-import ./debriefs
 import ./event_list { Entry }
-import ./facilitating
 import ./main { play }
 import ./people { invited }
-
-const water_on = 1
-const roof_falls = 2
-const power_off = 3
 
 // All three say that the power was off before the water was on.
 fn with_power_and_water() -> Brigade {
   listed = [
+    Entry { label: "Paged" },
+    Entry { label: "On scene" },
+    Entry { label: "Power off", clock: "10:00" },
     Entry { label: "Water on", clock: "10:05" },
     Entry { label: "Roof falls" },
-    Entry { label: "Power off", clock: "10:00" },
   ]
   brigade.with_log(listed, [[power_off, water_on], [power_off, water_on], [power_off, water_on]])
-}
-
-fn retime(facilitator: TestClient, id: Str, event_id: Int, clock: Str, day: Day = 0) {
-  was = copy facilitator.send(Server.event_list.list(id))[event_id - 1].entry
-  change = Edit.of(was, Entry { ..was, clock, day })
-  _ = facilitator.send(Server.event_list.update(id, event_id, change))
-}
-
-fn correct(facilitator: TestClient, id: Str, make_edit: fn(edit Callout)) {
-  was = facilitator.send(Server.debriefs.one(id)).summary.callout
-  var corrected = copy was
-  make_edit(edit corrected)
-  _ = facilitator.send(Server.facilitating.correct(id, Edit.of(was, corrected)))
 }
 
 fn ask_to_close(facilitator: TestClient, id: Str) -> BrowserTab {

@@ -6,7 +6,7 @@ import ./account { UserName, signed_in }
 import ./brigade { Brigade, in_december, paged, water_on, with_draft, with_open_debrief }
 import ./debriefs
 import ./main { play }
-import ./people { id_of, invited }
+import ./people { disable, id_of, invited }
 import ./recalling
 
 fn pick(tab: BrowserTab, name: Str) {
@@ -70,7 +70,7 @@ test "a disabled member isn't offered for a crew, and can't be put on one" with 
   play(() => {
     Brigade { id, fay, .. } = with_draft()
     (_, di_id) = invited("di")
-    _ = signed_in("admin").send(Server.people.set_disabled(di_id, true))
+    disable("di")
     expect fay.send(Server.crew.candidates()).all(member => member.id != di_id)
     expect fay.send(Server.crew.add(id, di_id)) fails e
       and e.message == "They're no longer in the brigade."

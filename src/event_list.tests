@@ -120,11 +120,7 @@ test "one facilitator doesn't undo another's correction unseen" with scenarios {
     (fay, id) = drafted()
     fay.send(Server.event_list.add(id, Entry { label: "Paged" }))
     seen = copy fay.send(Server.event_list.list(id))[0]
-    correction = Server.event_list.update(id, seen.id, Edit.of(seen.entry, Entry {
-      label: "Paged",
-      clock: "2358",
-    }))
-
+    correction = brigade.retiming(fay, id, seen.id, "2358")
     _ = invited("gus", :facilitator).0.send(correction)
     expect fay.send(correction) fails e and e.code == "changed_elsewhere"
     expect fay.send(Server.event_list.remove(id, Seen.of(seen))) fails e

@@ -103,8 +103,7 @@ test "an open debrief can be added to and its times corrected, but not reworded"
     expect fay.send(Server.event_list.remove(id, Seen.of(first))) fails e and e.message == refusal
     expect fay.send(Server.crew.remove(id, ann_id)) fails e and e.message == refusal
 
-    retimed = Edit.of(first.entry, Entry { label: "Paged", clock: "23:57" })
-    _ = fay.send(Server.event_list.update(id, paged, retimed))
+    brigade.retime(fay, id, paged, "23:57")
     fay.send(Server.event_list.add(id, Entry { label: "Tanker leaves" }))
     fay.send(Server.crew.add(id, invited("al").1))
     expect ann.send(Server.debriefs.one(id)).crew.map(it => it.name) == ["al", "ann", "bo", "cy"]

@@ -1,11 +1,10 @@
 import server/scenarios { anonymous }
 import ../share/agenda { Outcome }
-import ./account { signed_in }
 import ./barn { agenda_for, ask, conclude, event_a, event_c, event_e, event_g, seen, with_barn }
 import ./brigade { Brigade, lettered, with_accounts }
 import ./event_list { Entry }
 import ./main { play }
-import ./people { id_of, invited }
+import ./people { disable, id_of, invited }
 import ./closing
 import ./lessons
 
@@ -20,7 +19,7 @@ test "each member's ask counts once, whatever their rank, and even once they're 
     expect agenda_for(cy, id) == "A1 E1 G0"
     ask(fay, id, event_e)
     expect agenda_for(cy, id) == "E2 A1 G0"
-    _ = signed_in("admin").send(Server.people.set_disabled(id_of(fay, "ann"), true))
+    disable("ann")
     ask(cy, id, event_e, is_asking: false)
     expect agenda_for(cy, id) == "E2 A1 G0"
     ask(bo, id, event_a, is_asking: false)

@@ -5,7 +5,8 @@ import server/scenarios { becomes_true }
 import ../share/callout { Callout }
 import ./account { signed_in }
 import ./brigade {
-  Brigade, paged, past_midnight, shed_fire, water_on, with_open_debrief, with_three_accounts,
+  Brigade, hand_in_all, paged, past_midnight, retime, shed_fire, water_on, with_open_debrief,
+  with_three_accounts,
 }
 import ./crew
 import ./event_list { Entry }
@@ -50,7 +51,7 @@ test "a facilitator watches accounts come in, and closes" with scenarios, test_t
   play(() => {
     Brigade { id, fay, ann, bo, cy } = with_open_debrief()
     (tab, anns_tab) = (fay.open_tab("/debriefs/{id}"), ann.open_tab("/debriefs/{id}"))
-    for member in [ann, bo] { brigade.hand_in(member, id, [[paged, water_on]]) }
+    hand_in_all([ann, bo], id)
     expect becomes_true(15s, () => tab.is_visible("2 of 3 handed in"))
     expect tab.is_disabled("Close and merge") and not anns_tab.is_visible("Close and merge")
 
@@ -122,8 +123,7 @@ test "a facilitator confirms each gap, and again if one moves while they're bein
     Brigade { id, fay, .. } = brigade.with_log(listed, [[1, 2], [1, 2], [1, 2]])
     tab = fay.open_tab("/debriefs/{id}")
     tab.click("Close and merge")
-    moved = Edit.of(listed[1], Entry { ..listed[1], day: 1 })
-    _ = invited("gus", :facilitator).0.send(Server.event_list.update(id, 2, moved))
+    retime(invited("gus", :facilitator).0, id, 2, "20:01", day: 1)
     scenarios.wait(15s)
     confirm_gaps(tab, "Dec 1")
     expect tab.has_text(css("body"), "a long gap that you haven't confirmed as it now stands")

@@ -1,5 +1,5 @@
 // The receipt that a press mails to whoever pressed, and the warning while it's held.
-import test_tabs { BrowserTab, css }
+import test_tabs { BrowserTab }
 import server/scenarios {
   Behavior, Checkpoint, PeerResponse, checkpoint, kill, set_peer, set_peer_behavior, start, wait,
 }

@@ -1,12 +1,10 @@
 import calls { Seen }
 import tasks
-import server/scenarios {
-  Checkpoint, TestClient, anonymous, checkpoint, kill, last_as_reply, start, wait,
-}
+import server/scenarios { TestClient, anonymous, checkpoint, kill, start, wait }
 import ../share/callout { Callout }
 import ./account { signed_in }
 import ./brigade {
-  Brigade, add_invitee, hand_in_all, paged, shed_fire, water_on, with_crew_of_four, with_draft,
+  Brigade, add_invitee, hand_in_all, shed_fire, water_on, with_crew_of_four, with_draft,
   with_open_debrief,
 }
 import ./debriefs
@@ -139,9 +137,7 @@ test "a debrief's next reminder is allowed 24 hours later, whoever presses" with
   play(() => {
     (Brigade { id, fay, ann, .. }, _) = with_crew_of_four()
     (gus, _) = invited("gus", :facilitator)
-    crew_ids = ["ann", "bo", "cy", "di"].map(name => id_of(fay, name))
-    other_id = brigade.draft(fay, shed_fire, brigade.entries, crew_ids)
-    brigade.open(fay, other_id)
+    other_id = brigade.open_another(fay, id)
     monday = checkpoint()
     expect refusal_of(fay, id) is none and mailed(monday) == ["ann", "bo", "cy", "di", "fay"]
     first = gus.send(Server.reminding.last_sent(id)) else panic("one was sent")

@@ -19,7 +19,7 @@ test "a debrief's tabs go by its stage, and by who is looking" with scenarios, t
     expect tabs_of(fay, id) == ["Overview", "Setup"]
     expect tabs_of(ann, id) == ["Overview", "Your account"]
     expect tabs_of(invited("di").0, id) == ["Overview"]
-    for member in [copy ann, bo, cy] { brigade.hand_in(member, id, [[paged, water_on]]) }
+    brigade.hand_in_all([copy ann, bo, cy], id)
     brigade.close(fay, id)
     expect tabs_of(fay, id) == ["Timeline"] and tabs_of(ann, id) == ["Timeline", "Your account"]
   })

@@ -9,11 +9,11 @@ import ../share/recollection { Recollection, Sequence }
 import ./account { signed_in }
 import ./barn { event_e, event_g, with_barn }
 import ./brigade {
-  Brigade, on_scene, paged, power_off, seen_account, shed_fire, water_on, with_open_debrief,
+  Brigade, crew_of, on_scene, paged, power_off, retiming, seen_account, shed_fire, water_on,
+  with_open_debrief,
 }
 import ./closing
 import ./crew
-import ./debriefs
 import ./event_list { Entry }
 import ./lessons
 import ./main { play }
@@ -44,13 +44,11 @@ fn try_other_writes(outsider: TestClient, id: Str) {
   if not outsider.send(Server.account.is_facilitator()) { return try_facilitating(outsider, id) }
 
   // These times contradict some of the secret accounts, and agree with others.
-  listed = outsider.send(Server.event_list.list(id))
   for (event_id, clock) in [(power_off, "00:10"), (water_on, "00:20")] {
-    was = listed[event_id - 1].entry
-    timed = Edit.of(was, Entry { ..was, clock, day: 1 })
-    _ = outsider.post_call(Server.event_list.update(id, event_id, timed))
+    _ = outsider.post_call(retiming(outsider, id, event_id, clock, day: 1))
   }
 
+  listed = outsider.send(Server.event_list.list(id))
   _ = outsider.post_call(Server.event_list.add(id, Entry { label: "Tanker {listed.size} leaves" }))
   for count in 0..3 {
     _ = outsider.post_call(Server.closing.close(id, Seen.of(count), brigade.seen_log(outsider, id)))
@@ -108,8 +106,7 @@ fn try_lessons(facilitator: TestClient, id: Str) {
 
 // While the secret's debrief is open, closing and the meeting can only succeed on another one.
 fn close_another(facilitator: TestClient, id: Str, members: [TestClient]) {
-  crew_ids = facilitator.send(Server.debriefs.one(id)).crew.map(member => member.id)
-  other_id = brigade.draft(facilitator, shed_fire, brigade.entries, crew_ids)
+  other_id = brigade.draft(facilitator, shed_fire, brigade.entries, crew_of(facilitator, id))
   last = copy facilitator.send(Server.event_list.list(other_id))[4]
   facilitator.send(Server.event_list.remove(other_id, Seen.of(last)))
   brigade.open(facilitator, other_id)
@@ -268,11 +265,8 @@ test "until closing, a member can't tell what the radio log says" with scenarios
   set_time_limit(5m)
   two_worlds.run(play, worlds => {
     Brigade { id, fay, ann, bo, cy } = with_open_debrief()
-    was = brigade.entries[0]
-    _ = worlds.secretly(owner: fay, outsiders: [copy ann], () => {
-      fay.post_call(Server.event_list.update(id, paged, Edit.of(was, Entry { ..was, day: 1 })))
-    })
-
+    to_next_day = retiming(fay, id, paged, "23:58", day: 1)
+    _ = worlds.secretly(owner: fay, outsiders: [copy ann], () => fay.post_call(to_next_day))
     _ = give(ann, id, [paged, on_scene])
     try_other_writes(ann, id)
     _ = give(ann, id, [paged, on_scene])

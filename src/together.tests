@@ -1,5 +1,5 @@
 // What happens between people: races, screens that are out of date, and crashes.
-import calls { Edit, Seen }
+import calls { Seen }
 import tasks
 import test_tabs { css }
 import server/scenarios { becomes_true, kill, start, wait }
@@ -25,8 +25,8 @@ test "an account that races two closings is either counted or refused, and one c
   set_time_limit(2m)
   play(() => {
     Brigade { id, fay, .. } = with_three_accounts()
-    ((di, di_id), (gus, _)) = (invited("di"), invited("gus", :facilitator))
-    signed_in("admin").send(Server.crew.add(id, di_id))
+    di = brigade.latecomer(signed_in("admin"), id, "di")
+    (gus, _) = invited("gus", :facilitator)
     brigade.arrange(di, id, [[paged, water_on]])
     closing_it = Server.closing.close(id, Seen.of(3), seen_log(fay, id))
     racers = [
@@ -89,8 +89,7 @@ test "a time that's moved as its debrief closes either stops the closing, or com
     ((gus, _), shown) = (invited("gus", :facilitator), seen_log(fay, id))
     gaps = fay.send(Server.event_list.gaps(id))
     closing_it = Server.closing.close(id, Seen.of(3), shown, confirmed: gaps)
-    moved = Entry { ..last, day: moved_to.0, clock: moved_to.1 }
-    moving = Server.event_list.update(id, 2, Edit.of(last, moved))
+    moving = brigade.retiming(gus, id, 2, moved_to.1, day: moved_to.0)
     simulate(only: [], () => {
       won = tasks.map_index(2, at => {
         reply = if at == 0 { fay.post_call(closing_it) } else { gus.post_call(moving) }
@@ -128,8 +127,7 @@ test "a member whose account arrives after closing is told that it wasn't counte
     with scenarios, test_tabs {
   play(() => {
     Brigade { id, fay, .. } = with_three_accounts()
-    (di, di_id) = invited("di")
-    signed_in("admin").send(Server.crew.add(id, di_id))
+    di = brigade.latecomer(signed_in("admin"), id, "di")
     brigade.arrange(di, id, [[paged, water_on]])
     tab = di.open_tab("/debriefs/{id}/account")
     tab.set_network(:late_request(2s))
