@@ -1,6 +1,6 @@
-// Giving an account through the page.
+// Giving an account through the page, on a good connection. outage.tests has the bad ones.
 import test_tabs { BrowserTab, css }
-import server/scenarios { kill, start, wait }
+import server/scenarios
 import ./account { signed_in }
 import ./brigade {
   Brigade, paged, power_off, roof_falls, seen_account, water_on, with_open_debrief,
@@ -64,95 +64,6 @@ test "a member is shown where their sequences contradict each other" with scenar
     tab.click("Delete sequence 1")
     tab.click("Delete it")
     expect tab.count(css(".alert")) == 0 and placed(tab) == ["Roof falls", "Power off"]
-  })
-}
-
-test "quick moves are each saved once on a bad line, and outlast a restart"
-    with scenarios, test_tabs {
-  play(() => {
-    Brigade { id, ann, .. } = with_open_debrief()
-    tab = ann.open_tab("/debriefs/{id}/account")
-    tab.set_network(each(:lost_reply(1), :lost_request(1), :late_request(5s)))
-    for label in ["Add Paged", "Add Water on", "Add Roof falls"] { tab.click(label) }
-    expect placed(tab) == ["Paged", "Water on", "Roof falls"]
-    wait(45s)
-    kill()
-    start([])
-    expect seen_account(ann, id).value.sequences == [[paged, water_on, roof_falls]]
-  })
-}
-
-// A call is given up after 30 seconds, so here the first one is.
-test "a member who works through an outage keeps their moves" with scenarios, test_tabs {
-  play(() => {
-    Brigade { id, ann, .. } = with_open_debrief()
-    tab = ann.open_tab("/debriefs/{id}/account")
-    tab.set_network(:offline)
-    tab.click("Add Paged")
-    wait(20s)
-    for label in ["Add Water on", "Add Roof falls"] { tab.click(label) }
-    wait(15s)
-    tab.set_network(:ok)
-    wait(45s)
-    expect seen_account(ann, id).value.sequences == [[paged, water_on, roof_falls]]
-    expect placed(tab) == ["Paged", "Water on", "Roof falls"]
-    expect not tab.screen().contains("another screen")
-  })
-}
-
-test "if a member's last move gets through, all that they were looking at is saved"
-    with scenarios, test_tabs {
-  set_time_limit(2m)
-  (outage_starts_at, pause) = (each(0..4), each(6s, 12s, 18s))
-  play(() => {
-    Brigade { id, ann, .. } = with_open_debrief()
-    tab = ann.open_tab("/debriefs/{id}/account")
-    moves = ["Add Paged", "Add Water on", "Leave out Paged", "Add a sequence", "Add Roof falls"]
-    for at, label in moves {
-      if at == outage_starts_at { tab.set_network(:offline) }
-      tab.click(label)
-      wait(pause)
-    }
-
-    tab.set_network(:ok)
-    wait(45s)
-    expect seen_account(ann, id).value.sequences == [[water_on], [roof_falls]]
-    expect placed(tab) == ["Water on", "Roof falls"] and not tab.screen().contains("another screen")
-  })
-}
-
-test "a move that follows a slow one and a lost one is saved" with scenarios, test_tabs {
-  play(() => {
-    Brigade { id, ann, .. } = with_open_debrief()
-    tab = ann.open_tab("/debriefs/{id}/account")
-    tab.set_network(:late_request(1s))
-    for label in ["Add Paged", "Add Water on"] { tab.click(label) }
-    tab.set_network(:lost_request(99), only: "/_calls/")
-    wait(20s)
-    expect seen_account(ann, id).value.sequences == [[paged]]
-    tab.click("Add Roof falls")
-    wait(15s)
-    tab.set_network(:ok)
-    wait(45s)
-    expect seen_account(ann, id).value.sequences == [[paged, water_on, roof_falls]]
-  })
-}
-
-test "moves that were made in an outage don't undo what another screen has saved"
-    with scenarios, test_tabs {
-  play(() => {
-    Brigade { id, ann, .. } = with_open_debrief()
-    tab = ann.open_tab("/debriefs/{id}/account")
-    tab.set_network(:offline)
-    for label in ["Add Paged", "Add Water on"] {
-      tab.click(label)
-      wait(18s)
-    }
-
-    brigade.arrange(ann, id, [[power_off, roof_falls]])
-    tab.set_network(:ok)
-    wait(45s)
-    expect placed(tab) == ["Power off", "Roof falls"] and tab.screen().contains("another screen")
   })
 }
 
@@ -221,43 +132,6 @@ test "the chosen sequence stays chosen, whichever other is deleted" with scenari
     sequences[chosen].push(water_on)
     _ = sequences.remove(deleted)
     expect seen_account(ann, id).value.sequences == sequences
-  })
-}
-
-test "a sequence is deleted though a move was saved while the page was asking"
-    with scenarios, test_tabs {
-  play(() => {
-    Brigade { id, ann, .. } = with_open_debrief()
-    brigade.arrange(ann, id, [[paged], [power_off, roof_falls]])
-    tab = ann.open_tab("/debriefs/{id}/account")
-    tab.set_network(:late_request(1s))
-    for label in ["Add Water on", "Delete sequence 2"] { tab.click(label) }
-    wait(10s)
-    tab.click("Delete it")
-    expect seen_account(ann, id).value.sequences == [[paged, water_on]]
-  })
-}
-
-test "a confirmed deletion is saved or else refused out loud, whatever happened meanwhile"
-    with scenarios, test_tabs {
-  set_time_limit(2m)
-  (is_offline, is_changed_elsewhere) = (each(false, true), each(false, true))
-  play(() => {
-    Brigade { id, ann, .. } = with_open_debrief()
-    brigade.arrange(ann, id, [[paged], [power_off, roof_falls]])
-    tab = ann.open_tab("/debriefs/{id}/account")
-    tab.set_network(if is_offline { :offline } else { :late_request(1s) })
-    for label in ["Add Water on", "Delete sequence 2"] { tab.click(label) }
-    wait(40s)
-    elsewhere: List<List<Int>> = [[roof_falls, paged], [water_on, power_off]]
-    if is_changed_elsewhere { brigade.arrange(ann, id, elsewhere) }
-    tab.set_network(:ok)
-    wait(15s)
-    tab.click("Delete it")
-    wait(15s)
-    expected: List<List<Int>> = if is_changed_elsewhere { elsewhere } else { [[paged, water_on]] }
-    expect seen_account(ann, id).value.sequences == expected
-    expect tab.screen().contains("another screen") == is_changed_elsewhere
   })
 }
 

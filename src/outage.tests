@@ -1,13 +1,13 @@
-// What becomes of the moves that a member makes while their connection is down.
+// What becomes of the moves that a member makes while their connection is slow or down.
 import test_server { every_time }
 import test_tabs { BrowserTab, css, role }
-import server/scenarios { kill, program_is_running, start, wait }
+import server/scenarios { becomes_true, kill, program_is_running, start, wait }
 import ../share/recollection { Sequence, max_sequences }
 import ./account { sign_in_by_form, signed_in }
 import ./account_screen { placed }
 import ./brigade {
   Brigade, hand_in_all, in_december, lettered, on_scene, paged, power_off, roof_falls, seen_account,
-  water_on,
+  water_on, with_open_debrief,
 }
 import ./main { play }
 import ./people { id_of }
@@ -27,6 +27,77 @@ fn place_offline(shed: Brigade) -> BrowserTab {
   tab
 }
 
+test "quick moves are each saved once on a bad line, and outlast a restart"
+    with scenarios, test_tabs {
+  play(() => {
+    Brigade { id, ann, .. } = with_open_debrief()
+    tab = ann.open_tab("/debriefs/{id}/account")
+    tab.set_network(each(:lost_reply(1), :lost_request(1), :late_request(5s)))
+    for label in ["Add Paged", "Add Water on", "Add Roof falls"] { tab.click(label) }
+    expect placed(tab) == ["Paged", "Water on", "Roof falls"]
+    wait(45s)
+    kill()
+    start([])
+    expect seen_account(ann, id).value.sequences == [[paged, water_on, roof_falls]]
+  })
+}
+
+// A call is given up after 30 seconds, so here the first one is.
+test "a member who works through an outage keeps their moves" with scenarios, test_tabs {
+  play(() => {
+    Brigade { id, ann, .. } = with_open_debrief()
+    tab = ann.open_tab("/debriefs/{id}/account")
+    tab.set_network(:offline)
+    tab.click("Add Paged")
+    wait(20s)
+    for label in ["Add Water on", "Add Roof falls"] { tab.click(label) }
+    wait(15s)
+    tab.set_network(:ok)
+    wait(45s)
+    expect seen_account(ann, id).value.sequences == [[paged, water_on, roof_falls]]
+    expect placed(tab) == ["Paged", "Water on", "Roof falls"]
+    expect not tab.screen().contains("another screen")
+  })
+}
+
+test "if a member's last move gets through, all that they were looking at is saved"
+    with scenarios, test_tabs {
+  set_time_limit(2m)
+  (outage_starts_at, pause) = (each(0..4), each(6s, 12s, 18s))
+  play(() => {
+    Brigade { id, ann, .. } = with_open_debrief()
+    tab = ann.open_tab("/debriefs/{id}/account")
+    moves = ["Add Paged", "Add Water on", "Leave out Paged", "Add a sequence", "Add Roof falls"]
+    for at, label in moves {
+      if at == outage_starts_at { tab.set_network(:offline) }
+      tab.click(label)
+      wait(pause)
+    }
+
+    tab.set_network(:ok)
+    wait(45s)
+    expect seen_account(ann, id).value.sequences == [[water_on], [roof_falls]]
+    expect placed(tab) == ["Water on", "Roof falls"] and not tab.screen().contains("another screen")
+  })
+}
+
+test "a move that follows a slow one and a lost one is saved" with scenarios, test_tabs {
+  play(() => {
+    Brigade { id, ann, .. } = with_open_debrief()
+    tab = ann.open_tab("/debriefs/{id}/account")
+    tab.set_network(:late_request(1s))
+    for label in ["Add Paged", "Add Water on"] { tab.click(label) }
+    tab.set_network(:lost_request(99), only: "/_calls/")
+    wait(20s)
+    expect seen_account(ann, id).value.sequences == [[paged]]
+    tab.click("Add Roof falls")
+    wait(15s)
+    tab.set_network(:ok)
+    wait(45s)
+    expect seen_account(ann, id).value.sequences == [[paged, water_on, roof_falls]]
+  })
+}
+
 test "moves stay in view through an outage, and are saved within a minute of its end"
     with scenarios, test_tabs {
   set_time_limit(2m)
@@ -44,6 +115,24 @@ test "moves stay in view through an outage, and are saved within a minute of its
     expect placed(tab) == all_five and not is_marked(tab) and notices(tab).is_empty()
     tab.click("Hand in my account")
     expect tab.texts(css(".recalled .label")) == all_five
+  })
+}
+
+test "moves that were made in an outage don't undo what another screen has saved"
+    with scenarios, test_tabs {
+  play(() => {
+    Brigade { id, ann, .. } = with_open_debrief()
+    tab = ann.open_tab("/debriefs/{id}/account")
+    tab.set_network(:offline)
+    for label in ["Add Paged", "Add Water on"] {
+      tab.click(label)
+      wait(18s)
+    }
+
+    brigade.arrange(ann, id, [[power_off, roof_falls]])
+    tab.set_network(:ok)
+    wait(45s)
+    expect placed(tab) == ["Power off", "Roof falls"] and tab.screen().contains("another screen")
   })
 }
 
@@ -88,6 +177,55 @@ test "held moves don't change a debrief that has closed, and their member is tol
     expect seen_account(shed.ann, shed.id).value.sequences == [[]]
     expect tab.has_text(role(:alert), "This debrief has closed, so your account stays as it was.")
     expect tab.is_visible("You didn't hand in an account") and not is_marked(tab)
+  })
+}
+
+test "a sequence is deleted though a move was saved while the page was asking"
+    with scenarios, test_tabs {
+  play(() => {
+    Brigade { id, ann, .. } = with_open_debrief()
+    brigade.arrange(ann, id, [[paged], [power_off, roof_falls]])
+    tab = ann.open_tab("/debriefs/{id}/account")
+    tab.set_network(:late_request(1s))
+    for label in ["Add Water on", "Delete sequence 2"] { tab.click(label) }
+    wait(10s)
+    tab.click("Delete it")
+    expect seen_account(ann, id).value.sequences == [[paged, water_on]]
+  })
+}
+
+test "a confirmed deletion is saved or else refused out loud, whatever happened meanwhile"
+    with scenarios, test_tabs {
+  set_time_limit(2m)
+  (is_offline, is_changed_elsewhere) = (each(false, true), each(false, true))
+  play(() => {
+    Brigade { id, ann, .. } = with_open_debrief()
+    brigade.arrange(ann, id, [[paged], [power_off, roof_falls]])
+    tab = ann.open_tab("/debriefs/{id}/account")
+    tab.set_network(if is_offline { :offline } else { :late_request(1s) })
+    for label in ["Add Water on", "Delete sequence 2"] { tab.click(label) }
+    wait(40s)
+    elsewhere: List<List<Int>> = [[roof_falls, paged], [water_on, power_off]]
+    if is_changed_elsewhere { brigade.arrange(ann, id, elsewhere) }
+    tab.set_network(:ok)
+    wait(15s)
+    tab.click("Delete it")
+    wait(15s)
+    expected: List<List<Int>> = if is_changed_elsewhere { elsewhere } else { [[paged, water_on]] }
+    expect seen_account(ann, id).value.sequences == expected
+    expect tab.screen().contains("another screen") == is_changed_elsewhere
+  })
+}
+
+test "handing in while moves are still on their way hands in all of them"
+    with scenarios, test_tabs {
+  play(() => {
+    Brigade { id, ann, .. } = with_open_debrief()
+    tab = ann.open_tab("/debriefs/{id}/account")
+    tab.set_network(each(:late_request(2s), :lost_reply(1)))
+    for label in ["Add Paged", "Add Water on", "Hand in my account"] { tab.click(label) }
+    expect becomes_true(45s, () => tab.is_visible("Your account is in"))
+    expect seen_account(ann, id).value.sequences == [[paged, water_on]]
   })
 }
 
@@ -235,7 +373,7 @@ table Pause | time: Duration {
   very_long | 4m
 }
 
-// Leaving an event out would need Chromium, which is too slow here. account_screen.tests has that.
+// Leaving an event out would need Chromium, which is too slow here. A test above has that.
 type Step = add_event | add_sequence | delete_sequence | begin(Trouble) | recover | pause(Pause)
 type Steps = List<Step> where it.size <= 6
 

@@ -139,18 +139,6 @@ test "a member whose account arrives after closing is told that it wasn't counte
   })
 }
 
-test "handing in while moves are still on their way hands in all of them"
-    with scenarios, test_tabs {
-  play(() => {
-    Brigade { id, ann, .. } = with_open_debrief()
-    tab = ann.open_tab("/debriefs/{id}/account")
-    tab.set_network(each(:late_request(2s), :lost_reply(1)))
-    for label in ["Add Paged", "Add Water on", "Hand in my account"] { tab.click(label) }
-    expect becomes_true(45s, () => tab.is_visible("Your account is in"))
-    expect seen_account(ann, id).value.sequences == [[paged, water_on]]
-  })
-}
-
 test "a member is told if the debrief that they're working on is discarded"
     with scenarios, test_tabs {
   play(() => {
