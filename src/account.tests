@@ -1,7 +1,7 @@
 // Scenes get their users from `joined`, `signed_in` and `join_by_form`, and from people.tests.
-import test_tabs { BrowserTab, open_tab }
+import test_tabs { BrowserTab, css, open_tab }
 import server/scenarios { Reply, TestClient, anonymous, as_user, checkpoint }
-import ./inbox { mailed_code }
+import ./inbox { mailed, mailed_code }
 import ./main { play }
 import ./people { invited }
 
@@ -67,6 +67,22 @@ test "nobody joins without the code that was mailed to their address" with scena
     code = if anyone_may_join { mailed_code("ann", since) } else { "" }
     refusal = if anyone_may_join { "That code is wrong" } else { "You need an invitation" }
     expect post_join("bo", code).contains(refusal)
+    expect anonymous().send(Server.account.sign_in("bo@example.com", "a-password")) fails _
+  })
+}
+
+test "a visitor is told to ask for an invitation, and can't join without one"
+    with scenarios, test_tabs {
+  code: Text? = each(none, some("k7qm-2x9d-ht4b"))
+  play(() => {
+    (tab, admin, since) = (open_tab("/"), signed_in("admin"), checkpoint())
+    expect tab.is_visible("New to the brigade? Ask an admin to invite you.")
+    expect tab.texts(css("button, a")) == ["Sign in", "Forgot your password?"]
+
+    joining = Server.account.join("bo", "bo@example.com", "a-password", code)
+    expect anonymous().post_call(joining).status() == 403
+    expect anonymous().send(joining) fails e and e.message == "You need an invitation to join."
+    expect mailed(since).is_empty() and admin.send(Server.people.list()).size == 1
     expect anonymous().send(Server.account.sign_in("bo@example.com", "a-password")) fails _
   })
 }

@@ -170,6 +170,27 @@ test "a confirmation is refused if the gap has changed since it was shown" with 
   })
 }
 
+test "closing is refused for a changed count, then for a changed log, and then for a gap"
+    with scenarios {
+  play(() => {
+    listed = [Entry { label: "A", clock: "08:00" }, Entry { label: "B", clock: "09:00" }]
+    Brigade { id, fay, ann, bo, cy } = brigade.in_december(listed)
+    (di, (gus, _)) = (brigade.latecomer(fay, id, "di"), invited("gus", :facilitator))
+    for member in [ann, bo, cy, copy di] { brigade.hand_in(member, id, [[1, 2]]) }
+    as_shown = Server.closing.close(id, Seen.of(4), seen_log(fay, id))
+    retime(gus, id, 2, "21:00")
+    di.send(Server.recalling.take_back(id))
+    expect fay.send(as_shown) fails e and e.message.starts_with("The number of accounts has just")
+
+    brigade.hand_in(di, id, [[1, 2]])
+    expect fay.send(as_shown) fails e and e.message.starts_with("A log time or the callout's date")
+    expect fay.send(Server.closing.close(id, Seen.of(4), seen_log(fay, id))) fails e
+      and e.message.contains("long gap")
+    brigade.close(fay, id)
+    expect timeline_for(fay, id).account_count == 4
+  })
+}
+
 test "nothing about a closed debrief can be changed" with scenarios {
   play(() => {
     Brigade { id, fay, ann, .. } = with_three_accounts()

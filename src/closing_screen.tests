@@ -3,6 +3,7 @@ import test_tabs { BrowserTab, css, role }
 import server/scenarios { TestClient, becomes_true, wait }
 import ../share/events { max_events }
 import ./account { signed_in }
+import ./barn { agenda_on, unfold_all }
 import ./brigade {
   Brigade, correct, hand_in_all, lettered, paged, past_midnight, power_off, retime, roof_falls,
   water_on, with_accounts, with_open_debrief, with_three_accounts,
@@ -49,6 +50,46 @@ test "a facilitator watches accounts come in, and closes" with scenarios, test_t
     tab.click("Close and merge")
     tab.click("Close it")
     expect becomes_true(15s, () => anns_tab.is_visible("Closed"))
+  })
+}
+
+test "closing gives a timeline in which two accounts outweigh the third" with scenarios, test_tabs {
+  play(() => {
+    listed = [
+      Entry { label: "Paged", clock: "21:40" },
+      Entry { label: "Power off" },
+      Entry { label: "Water on" },
+      Entry { label: "Roof falls", clock: "22:10" },
+    ]
+    Brigade { id, fay, .. } = brigade.with_log(listed, [[1, 2, 3, 4], [1, 2, 3, 4], [1, 3, 2, 4]])
+    tab = ask_to_close(fay, id)
+    tab.click("Close it")
+    expect tab.texts(css(".stop .label")) == ["Paged", "Power off", "Water on", "Roof falls"]
+    expect tab.texts(css(".stats dt, .stats dd"))[4..]
+      == ["Statements accepted", "6", "Statements rejected", "1"]
+    expect agenda_on(tab) == "Power off"
+    unfold_all(tab)
+    expect tab.texts(css(".claimed .label")) == ["Water on", "Power off"]
+    expect tab.texts(css(".dispute h3")) == ["Rejected", "Outweighed"]
+    expect tab.texts(css(".counts")) == ["1 account says this, 2 say the opposite, 0 say neither"]
+  })
+}
+
+test "the question keeps times that start together as they're listed, and memory orders them"
+    with scenarios, test_tabs {
+  play(() => {
+    listed = [
+      Entry { label: "Mayday", clock: "10:00:00" },
+      Entry { label: "Roof falls", clock: "10:00" },
+      Entry { label: "Paged", clock: "09:59:59" },
+    ]
+    Brigade { id, fay, .. } = brigade.with_log(listed, [[2, 1], [2, 1], [2, 1]])
+    tab = ask_to_close(fay, id)
+    expect listed_in(tab)
+      == ["Paged Dec 1, 09:59:59", "Mayday Dec 1, 10:00:00", "Roof falls Dec 1, 10:00"]
+    tab.click("Close it")
+    expect tab.texts(css(".stop .label")) == ["Paged", "Roof falls", "Mayday"]
+    expect tab.texts(css(".headway")) == ["Nothing to talk through"]
   })
 }
 

@@ -98,6 +98,18 @@ test "while an account is in, only an admin adds crew" with scenarios {
   })
 }
 
+test "while an account is in, it takes an admin even to add someone who is already on the crew"
+    with scenarios {
+  play(() => {
+    Brigade { id, fay, cy, .. } = in_december()
+    brigade.hand_in(cy, id, [[paged, water_on]])
+    adding_ann = Server.crew.add(id, id_of(fay, "ann"))
+    expect fay.post_call(adding_ann).status() == 403
+    signed_in("admin").send(adding_ann)
+    expect progress(fay, id) == (1, 3)
+  })
+}
+
 fn progress(member: TestClient, id: Str) -> (Int, Int) {
   summary = member.send(Server.debriefs.one(id)).summary
   (summary.account_count, summary.crew_size)

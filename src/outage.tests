@@ -354,6 +354,31 @@ test "held moves outlast a visit to another screen" with scenarios, test_tabs {
   })
 }
 
+test "moves that are held for two debriefs are each saved to their own" with scenarios, test_tabs {
+  play(() => {
+    Brigade { id, fay, ann, .. } = in_december()
+    other_id = brigade.open_another(fay, id)
+    tab = ann.open_tab("/debriefs/{id}/account")
+    tab.set_network(:lost_request(every_time), only: "/arrange")
+    for label in ["Add Paged", "Add Water on"] { tab.click(label) }
+    wait(each(1s, 2m))
+
+    // A screen's queries wait behind a save that's still being tried.
+    tab.click("Debriefs")
+    expect becomes_true(45s, () => tab.is_visible("Give your account"))
+    tab.click(css("a[href='/debriefs/{other_id}/account']"))
+    expect becomes_true(45s, () => tab.is_visible("What came first?"))
+    expect placed(tab).is_empty() and not is_marked(tab)
+    for label in ["Add Roof falls", "Add Power off"] { tab.click(label) }
+    expect is_marked(tab)
+
+    tab.set_network(:ok)
+    wait(1m)
+    expect seen_account(ann, id).value.sequences == [[paged, water_on]]
+    expect seen_account(ann, other_id).value.sequences == [[roof_falls, power_off]]
+  })
+}
+
 test "the browser asks before a reload loses held moves" with scenarios, test_tabs {
   play(() => {
     shed = in_december()

@@ -88,6 +88,19 @@ test "only an admin invites, withdraws an invitation, disables or enables" with 
   })
 }
 
+test "an invitation that has been accepted can't be withdrawn" with scenarios {
+  play(() => {
+    ((_, bo_id), admin) = (invited("bo"), signed_in("admin"))
+    admin.send(Server.people.set_rank(bo_id, :captain))
+    withdrawing = Server.people.withdraw(bo_id)
+    expect admin.post_call(withdrawing).status() == 409
+    expect admin.send(withdrawing) fails e
+      and e.message == "That account may be in use, so it can't be withdrawn."
+    expect admin.send(Server.people.list()).first_where(it => it.id == bo_id)?.rank == :captain
+    expect signed_in("bo").send(Server.account.my_name()) == "bo"
+  })
+}
+
 test "an admin can disable another, even the first, but not themselves" with scenarios {
   play(() => {
     ((ann, ann_id), first) = (invited("ann", :admin), signed_in("admin"))

@@ -4,9 +4,10 @@ import server/scenarios {
   Behavior, Checkpoint, PeerResponse, checkpoint, kill, set_peer, set_peer_behavior, start, wait,
 }
 import ./brigade { Brigade, hand_in_all, in_december }
+import ./crew
 import ./inbox { mail_to, mailed }
 import ./main { play }
-import ./people { invited }
+import ./people { id_of, invited }
 import ./reminder_screen { on_its_way, told }
 import ./reminding { refusal_of, too_soon }
 
@@ -84,6 +85,28 @@ test "a receipt and its facilitator's screen don't show that a dead mailbox was 
     expect refusal_of(fay, id) is none
     wait(1s)
     expect since.outgoing_calls("MAIL fay@example.com").size == 2
+  })
+}
+
+test "a presser who is on the crew gets both mails, with the title as it stands when they go"
+    with scenarios {
+  play(() => {
+    Brigade { id, fay, ann, .. } = in_december()
+    fay.send(Server.crew.add(id, id_of(fay, "fay")))
+    hand_in_all([ann], id)
+    since = checkpoint()
+    set_peer("smtp", :down)
+    expect refusal_of(fay, id) is none
+    brigade.correct(fay, id, callout => { callout.title = "Barn fire" })
+    wait(11m)
+    expect fay.send(Server.reminding.is_mail_stuck(id))
+
+    set_peer("smtp", :ok)
+    wait(15m)
+    expect mailed(since) == ["bo", "cy", "fay", "fay"]
+    expect since.outgoing_calls("MAIL fay@example.com").map(it => it.header("subject")).sorted()
+      == ["Please give your account: Barn fire", "You sent a reminder: Barn fire"]
+    expect not fay.send(Server.reminding.is_mail_stuck(id))
   })
 }
 
