@@ -50,7 +50,6 @@
 .sign-in-again[open] { display: grid; gap: 1rem }
 .sign-in-again > .row { order: -1 }
 .sign-in-again::backdrop { background: var(--background) }
-fieldset[name=code] { display: contents }
 
 .crew > li, .recalled > li { align-items: center }
 .row-link { font-weight: 600 }

@@ -1,7 +1,7 @@
 import server/access_test { Customer }
 import server/scenarios { anonymous }
 import server/two_worlds
-import ./account { joined, signed_in }
+import ./account { signed_in }
 import ./brigade { paged, shed_fire, water_on }
 import ./lessons
 import ./main { play }
@@ -47,7 +47,8 @@ const only_for_admins = "/_calls/people/* except /_calls/people/list /_calls/peo
 // This is called for each of two users, on one server. If the test can't make an export work, it
 // prints a line to add here, and a release waits for that.
 fn set_up_users(name: Str) -> Customer {
-  ((user, user_id), signed_out, admin) = (invited(name), joined("old-{name}"), signed_in("admin"))
+  ((user, user_id), (signed_out, _)) = (invited(name), invited("old-{name}"))
+  admin = signed_in("admin")
   expect signed_out.post("/_calls/sign_out", "").status() == 204
   ((clerk, clerk_id), (leaver, leaver_id)) =
     (invited("clerk-{name}", :facilitator), invited("left-{name}", :facilitator))

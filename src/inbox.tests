@@ -12,11 +12,9 @@ pub fn mail_to(name: Str, since: Checkpoint) -> Text {
   copy last_as_reply(since.outgoing_calls("MAIL {name}@example.com")).body
 }
 
-// Returns the code in the newest mail to them, which starts with that or with a link that ends in
-// it.
+// The code at the end of the link that starts the newest mail to them.
 pub fn mailed_code(name: Str, since: Checkpoint) -> Text {
-  to_them: Text = "MAIL {name.lower_ascii()}@example.com"
-  expect becomes_true(20s, () => not since.outgoing_calls(to_them).is_empty())
-  line = copy last_as_reply(since.outgoing_calls(to_them)).body.lines()[0]
-  Text(line.cut('#').1 else line)
+  expect becomes_true(20s, () => not since.outgoing_calls("MAIL {name}@example.com").is_empty())
+  link = copy mail_to(name, since).lines()[0]
+  Text(link.cut('#').1 else panic("a link ends in its code"))
 }

@@ -8,7 +8,7 @@ const exemptions: List<(Text, Text)> = [
   ("POST /_calls/reminding/send", "It only checks the mail settings. Its change has a proof."),
   ("POST /_calls/account/is_admin", "It reads only the caller's role."),
   ("POST /_calls/account/is_facilitator", "It reads only the caller's role."),
-  ("POST /_calls/account/join", "It saves only a member and their name."),
+  ("POST /_calls/account/join", "It reads nothing, and always refuses."),
   ("POST /_calls/account/sign_in", "It only calls Stet's sign-in."),
   ("POST /_calls/account/change_password", "It only calls Stet's sign-in."),
   ("POST /_calls/reset/send_link", "It only calls Stet's password reset."),

@@ -106,7 +106,7 @@ pub State is saved_state.Stored {
   keeps_jobs = true
   staff_role = Role.facilitator.rank()  // The lowest rank for an export that takes `Staff`.
 
-  // This runs after every change, whichever mutation, job or sign-up made it.
+  // This runs after every change, whichever mutation or job made it.
   fn rules(before: State, after: State, edit tx: saved_state.Tx) {
     // A new table won't compile until it's listed here. Give it a rule in rules.stet.
     State {
