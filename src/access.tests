@@ -41,7 +41,7 @@ test "only facilitators can tell what a member's email address is" with scenario
   })
 }
 
-// List what a lower role may use after `except`, so that a route that's added later is refused too.
+// What a facilitator may use follows `except`, so a new route is taken to be for admins.
 const only_for_admins = "/_calls/people/* except /_calls/people/list /_calls/people/set_rank"
 
 // This is called for each of two users, on one server. If the test can't make an export work, it

@@ -4,7 +4,7 @@ import calls
 
 pub type Role = member | facilitator | admin
 
-// The gap is for roles that you add later, since a saved rank can't change its meaning.
+// These numbers are saved, so none can change its meaning.
 pub table Role.rank(self) -> Int {
   :member      => 0
   :facilitator => 1
