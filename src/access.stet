@@ -1,5 +1,6 @@
-// Who may see and do what. Queries and mutations get their rows from these functions, and don't
-// test the user themselves.
+// Who may see and do what, and at which stage of a debrief. A query or mutation that takes `Staff`
+// is kept from members by Stet. Any other test of its caller is here, and it gets its debrief from
+// here too. rules.stet repeats some of these tests on purpose, as a check on this file.
 import calls
 import server/backend { Staff, User }
 import server/members
@@ -7,16 +8,15 @@ import server/private_rows
 import ../share/callout { Stage, takes_an_admin }
 import ../share/events { EventId }
 import ../share/recollection { Recollection }
-import ../share/timeline { Timeline }
 import ../share/topics { Topic }
-import ./fairness { accounts_by, authors_among }
-import ./lot
+import ./fairness { authors_among }
 import ./roles { Role }
 import ./state { Debrief, State }
 
 const no_such_debrief = "There's no such debrief. It may have been discarded."
 
 pub fn is_facilitator(user: User) -> Bool { user.role >= Role.facilitator.rank() }
+pub fn is_admin(user: User) -> Bool { user.role >= Role.admin.rank() }
 
 fn may_see(user: User, debrief: Debrief) -> Bool {
   debrief.stage is not :draft or is_facilitator(user)
@@ -126,11 +126,17 @@ pub fn debrief_to(task: Task, db: State, _: Staff, id: Str) -> Debrief {
 pub fn as_admin(staff: Staff) -> members.Permission {
   claim succeeds == (staff.role >= Role.admin.rank())
 
-  roles.check_at_least(staff.role, :admin)
+  if staff.role < Role.admin.rank() { fail calls.forbidden("You aren't allowed to do that.") }
   members.as_staff(staff)
 }
 
-// So could a facilitator who brought in allies once an account was in.
+// Whether to offer the caller a change to this member's role or standing. Stet refuses an admin's
+// change to their own, so one admin is always left.
+pub fn may_change(staff: Staff, member_id: Str) -> Bool {
+  staff.role >= Role.admin.rank() and member_id != staff.id
+}
+
+// A facilitator who brought in allies once an account was in could close, and read that account.
 pub fn debrief_to_add_crew(db: State, staff: Staff, id: Str) -> Debrief {
   claim succeeds
     == (db.debriefs.row(id) is some(saved)
@@ -143,56 +149,4 @@ pub fn debrief_to_add_crew(db: State, staff: Staff, id: Str) -> Debrief {
   }
 
   found
-}
-
-// ## Closing
-
-// This is the only code that reads other people's accounts. It gives the merge no name or rank, and
-// returns nothing but the timeline.
-pub fn merge_accounts(db: State, id: Str, closing: Debrief, seed: Str) -> Timeline {
-  claim is_permutation(result.events, closing.events)
-  claim result.events == lot.shuffled(closing.events, seed)
-  claim result.account_count == db.handed_in_count(id, closing)
-  claim result.is_consistent()
-  claim result.counts(accounts_by(authors_among(closing.crew, db, id), db, id))
-
-  timeline.merge(lot.shuffled(closing.events, seed), handed_in(db, id, closing))
-}
-
-fn handed_in(db: State, id: Str, closing: Debrief) -> List<Recollection> {
-  claim result == accounts_by(authors_among(closing.crew, db, id), db, id)
-
-  var recollections = List<Recollection>()
-  for at, member_id in closing.crew {
-    invariant identical(
-      recollections[..],
-      accounts_by(authors_among(closing.crew[..at], db, id), db, id),
-    )
-
-    account = db.accounts.get((id, member_id)) else continue
-    if not account.is_handed_in { continue }
-    recalled = account.recollection.read(private_rows.read_as(member_id))
-      else panic("an account is its author's")
-    recollections.push(recalled)
-  }
-
-  recollections
-}
-
-// Nothing in the data matters to a timeline but its debrief, and what the accounts say.
-pub proof fn merges_agree(db: State, other: State, id: Str, closing: Debrief, seed: Str) {
-  require is_permutation(
-    accounts_by(authors_among(closing.crew, db, id), db, id),
-    accounts_by(authors_among(closing.crew, other, id), other, id),
-  )
-  claim if merge_accounts(db, id, closing, seed) returns made
-      and merge_accounts(other, id, closing, seed) returns remade {
-    identical(made, remade)
-  }
-
-  timeline.whose_account_is_ignored(
-    lot.shuffled(closing.events, seed),
-    handed_in(db, id, closing),
-    handed_in(other, id, closing),
-  )
 }

@@ -3,7 +3,6 @@ import calls { Edit }
 import server/backend { Password, Session, User }
 import ../share/ranks { Rank }
 import ./access
-import ./roles { Role }
 import ./state { database, State }
 
 pub type UserName = state.UserName
@@ -20,7 +19,7 @@ export mutation rename(user: User, edit db: State, name: Edit<UserName>) -> User
 }
 
 export query is_facilitator(user: User) -> Bool { access.is_facilitator(user) }
-export query is_admin(user: User) -> Bool { user.role >= Role.admin.rank() }
+export query is_admin(user: User) -> Bool { access.is_admin(user) }
 
 // Every member may read the brigade's timelines, so an admin has to invite each of them. This is
 // only here to say so. It keeps its parameters, so that its callers get the answers that they did.

@@ -7,6 +7,7 @@ import ../share/radio_log { RadioLog }
 import ../share/timeline { Timeline }
 import ./access
 import ./fairness
+import ./merging
 import ./state { Debrief, State }
 
 // `seen` is the number of accounts that were in, since someone may just have taken theirs back.
@@ -43,12 +44,12 @@ export mutation close(
   }
 
   // The lot is a new id. Nobody can know one in advance, so nobody can arrange how ties will fall.
-  claim before access.merge_accounts(_, _, merging, seed) {
+  claim before merging.merge_accounts(_, _, merging, seed) {
     Tx.new_id returned seed and (old db).debriefs.row(id) == merging
   }
 
   claim if succeeds {
-    db.timelines.row(id) is some(saved) and access.merge_accounts returned saved
+    db.timelines.row(id) is some(saved) and merging.merge_accounts returned saved
   }
 
   debrief = access.debrief_to(:amend, db, staff, id)
@@ -73,7 +74,7 @@ export mutation close(
     )
   }
 
-  merged = access.merge_accounts(db, id, debrief, seed: tx.new_id())
+  merged = merging.merge_accounts(db, id, debrief, seed: tx.new_id())
   db.timelines.insert(id, merged)
   db.debriefs.put(id, Debrief { ..debrief, stage: :closed })
 }
@@ -108,12 +109,12 @@ pub fn only_what_was_said_matters(
 
   if db.debriefs.get(id) is some(debrief) {
     prove every seed: Text {
-      if access.merge_accounts(db, id, debrief, seed) returns made
-          and access.merge_accounts(other, id, debrief, seed) returns remade {
+      if merging.merge_accounts(db, id, debrief, seed) returns made
+          and merging.merge_accounts(other, id, debrief, seed) returns remade {
         identical(made, remade)
       }
     } by {
-      access.merges_agree(db, other, id, debrief, seed)
+      merging.merges_agree(db, other, id, debrief, seed)
     }
   }
 

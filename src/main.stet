@@ -16,6 +16,7 @@ import server/private_rows
 import server/saved_state
 import ./access
 import ./closing
+import ./merging
 import ./people
 import ./privacy
 import ./recalling
@@ -26,8 +27,8 @@ import ./routes
 import ./state { database }
 
 // A saved account is read only for its author, or to be merged when its debrief closes.
-claim never uses private_rows.read_as except [access.own_recollection, access.merge_accounts]
-claim never uses access.merge_accounts except [closing.close]
+claim never uses private_rows.read_as except [access.own_recollection, merging.merge_accounts]
+claim never uses merging.merge_accounts except [closing.close]
 
 // `==` on two of these would confirm a guess at an account, so one is made only for its author.
 claim never uses private_rows.Private.new except [

@@ -52,7 +52,7 @@ export query list(staff: Staff) -> List<Person> {
     rank: account.rank_of(database.state(), member.id),
     is_invited: member.invited,
     is_disabled: member.disabled,
-    may_change: staff.role >= Role.admin.rank() and member.id != staff.id,
+    may_change: access.may_change(staff, member.id),
   })
 }
 
