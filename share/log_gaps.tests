@@ -1,4 +1,4 @@
-import ./events { Day, parse_time }
+import ./events { Day, Event, parse_time }
 
 // Returns each gap's two events, which are known by their positions in `clocks`.
 fn gaps_in(clocks: [(Day, Str)]) -> List<(Int, Int)> {
@@ -8,7 +8,7 @@ fn gaps_in(clocks: [(Day, Str)]) -> List<(Int, Int)> {
     logged_at: parse_time(clocks[id].0, clocks[id].1),
   })
 
-  find(time.Date { year: 2026, month: 12, day: 1 }, listed)
+  find(RadioLog(time.Date { year: 2026, month: 12, day: 1 }, listed))
     .map(gap => (gap.earlier.id, gap.later.id))
 }
 

@@ -1,18 +1,20 @@
-// The times that closing makes final, as a facilitator is shown them.
+// A debrief's radio log: the times that closing makes final, as a facilitator is shown them.
 import time
-import ./events { Event }
-import ./log_gaps { Logged, log_of }
+import ./events { Event, EventId, Label, LogTime }
+
+// An event that the log has.
+pub data Logged { id: EventId, label: Label, at: LogTime }
 
 pub data RadioLog { callout_date: time.Date, logged: List<Logged> }
 
-// The earliest comes first, and times that start together stay as they're listed.
+// Times that start together stay as they're listed.
 pub fn RadioLog.new(callout_date: time.Date, events: [Event]) -> RadioLog {
   claim result.shows(callout_date, events)
-  claim every i in 1..result.logged.size {
-    result.logged[i - 1].at.start <= result.logged[i].at.start
-  }
+  claim result.is_earliest_first()
 
-  RadioLog { callout_date, logged: log_of(events).sorted_by(logged => logged.at.start) }
+  logged =
+    events.filter_map(event => Logged { id: event.id, label: event.label, at: try event.logged_at })
+  RadioLog { callout_date, logged: logged.sorted_by(it => it.at.start) }
 }
 
 // It has this date, each of these events that has a time, with that time, and nothing else.
@@ -26,4 +28,11 @@ pub spec fn RadioLog.shows(self, callout_date: time.Date, events: [Event]) -> Bo
     and every logged in @logged {
       events.has(Event { id: logged.id, label: logged.label, logged_at: logged.at })
     }
+}
+
+// This isn't a rule of the type, since a caller may say that they saw any log at all.
+pub spec fn RadioLog.is_earliest_first(self) -> Bool {
+  every j in 0..@logged.size {
+    every i in 0..j { @logged[i].at.start <= @logged[j].at.start }
+  }
 }

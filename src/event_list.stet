@@ -27,13 +27,11 @@ export query list(staff: Staff, db: State, id: Text) -> List<Listed> {
 }
 
 export query log(staff: Staff, db: State, id: Text) -> RadioLog {
-  debrief = access.debrief_to(:read, db, staff, id)
-  RadioLog(debrief.callout.date, debrief.events)
+  access.debrief_to(:read, db, staff, id).log()
 }
 
 export query gaps(staff: Staff, db: State, id: Text) -> List<Gap> {
-  debrief = access.debrief_to(:read, db, staff, id)
-  log_gaps.find(debrief.callout.date, debrief.events)
+  log_gaps.find(access.debrief_to(:read, db, staff, id).log())
 }
 
 export mutation add(staff: Staff, edit db: State, id: Text, entry: Entry) {

@@ -387,8 +387,8 @@ pub fn set_disabled(twins: Twins, member_id: Text, is_disabled: Bool) -> Kept {
 pub fn close(
   twins: Twins,
   id: Text,
-  seen: Seen<Int>,
-  shown: Seen<RadioLog>,
+  seen_count: Seen<Int>,
+  seen_log: Seen<RadioLog>,
   confirmed: List<Gap>,
 ) -> Kept {
   claim result
@@ -403,8 +403,8 @@ pub fn close(
         edit db,
         edit tx,
         id,
-        seen,
-        shown,
+        seen_count,
+        seen_log,
         confirmed: confirmed,
       ),
     ).0

@@ -7,6 +7,7 @@ import server/store
 import ../share/agenda { Finding, Standing }
 import ../share/callout { Callout, LessonText, Stage }
 import ../share/events { Event, EventId }
+import ../share/radio_log { RadioLog }
 import ../share/ranks { Rank }
 import ../share/recollection { Recollection }
 import ../share/timeline { Timeline }
@@ -24,6 +25,8 @@ pub data Debrief {
   next_event_id: EventId = 1,
   crew: List<Text> = [],  // The ids of the members who attended.
 }
+
+pub fn Debrief.log(self) -> RadioLog { RadioLog(@callout.date, @events) }
 
 // A member's account of a callout. It counts only once it's handed in.
 pub data Account { recollection: Private<Recollection>, is_handed_in: Bool }

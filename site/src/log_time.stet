@@ -3,7 +3,8 @@ import icons { Icon }
 import locale
 import time
 import ../../share/events { LogTime, clock_of, day_of }
-import ../../share/log_gaps { Gap, Logged, max_quiet_hours }
+import ../../share/log_gaps { Gap, max_quiet_hours }
+import ../../share/radio_log { Logged }
 
 pub fn day_name(callout_date: time.Date, day: Int) -> Text {
   locale.date(callout_date.plus_days(day) else callout_date, :month_and_day)
