@@ -5,13 +5,19 @@
 // - SMTP_LOGIN: user:password@HOST, if the relay needs a login.
 // - MAIL_FROM: the sender's address.
 // - SITE_URL: where a mail's links lead, such as https://app.example.com.
+import calls
 import error
+import logging
 import settings
 import smtp
 import web
 import server/mail
 
-pub type Mailer { pub readonly relay: mail.Relay, pub readonly sender: smtp.Address }
+pub type Mailer {
+  pub readonly relay: mail.Relay,
+  pub readonly sender: smtp.Address,
+  pub readonly site_url: Href,
+}
 
 // Fails if a setting is missing or wrong, with a message that names it.
 pub fn mailer() -> Mailer {
@@ -20,11 +26,24 @@ pub fn mailer() -> Mailer {
   address = smtp.Address.parse(sender)
     else fail error.new(500, "mail: set MAIL_FROM to the sender's address, such as app@example.com")
 
-  Mailer { relay, sender: address }
+  Mailer { relay, sender: address, site_url: site_url() }
+}
+
+// Keeps someone from waiting for a mail that can't come.
+pub fn check_can_send() {
+  _ = mailer() catch _ { fail calls.forbidden("This site can't send email yet.") }
+}
+
+// This runs once at each start, so whatever sends mail just stops if it can't get a Mailer.
+pub fn log_any_fault() {
+  _ = mailer() catch e {
+    logging.warn("nobody can join, be invited or reset a password, since mail can't be sent: {e}")
+    return
+  }
 }
 
 // It's an Href, so that the values in a link that starts with it are escaped.
-pub fn site_url() -> Href {
+fn site_url() -> Href {
   url = settings.url("SITE_URL") catch invalid { fail error.other("mail: {invalid}") }
   if url is some(public_url) { return "{public_url}" }
   if not prints_mail() {

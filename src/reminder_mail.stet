@@ -9,7 +9,6 @@ import server/jobs { Job }
 import server/mail
 import server/members { Member }
 import ../share/callout { Callout }
-import ./account_mail
 import ./mail_settings { Mailer }
 import ./state { database, State }
 
@@ -48,15 +47,14 @@ pub fn queue_receipt(edit tx: Tx, debrief_id: Str, member_id: Str) {
   Receipts {}.add(edit tx, debrief_id, Reminder { debrief_id, member_id, pressed_at: tx.now })
 }
 
-// These two run until the server stops. `account_mail.send_links` logs what's wrong with the
-// settings.
+// These two run until the server stops.
 pub fn send_reminders() {
-  (mailer, site_url) = account_mail.read_settings() catch _ { return }
+  mailer = mail_settings.mailer() catch _ { return }
   Outbox {}.run_calls(
     database,
     :one_peer,
     job => {
-      link: Href = "{site_url}/debriefs/{job.value.debrief_id}/account"
+      link: Href = "{mailer.site_url}/debriefs/{job.value.debrief_id}/account"
       deliver(mailer, job, "Please give your account", callout => reminder_text(callout, link))
     },
     options: jobs.Options { give_up: :not_ever },
@@ -64,7 +62,7 @@ pub fn send_reminders() {
 }
 
 pub fn send_receipts() {
-  (mailer, _) = account_mail.read_settings() catch _ { return }
+  mailer = mail_settings.mailer() catch _ { return }
   Receipts {}.run(
     database,
     :one_peer,

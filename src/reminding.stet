@@ -3,9 +3,9 @@ import calls
 import server/backend { After, Now, Staff, Tx }
 import server/members { Members }
 import ./access
-import ./account_mail
 import ./crew
 import ./fairness { is_author }
+import ./mail_settings
 import ./reminder_mail { can_reach }
 import ./state { Debrief, State }
 
@@ -27,7 +27,7 @@ export query is_mail_stuck(staff: Staff, db: State, now: Now, id: Text) -> Bool 
 // Returns the names of the crew whom mail can't reach. Checking the mail settings needs a port, so
 // Press's `save` is the transaction.
 export mutation send(_: Staff, id: Text) -> After<Press, List<Text>> {
-  account_mail.check_can_send()
+  mail_settings.check_can_send()
   After(Press { id })
 }
 

@@ -9,6 +9,7 @@ import ./debriefs
 import ./event_list
 import ./facilitating
 import ./lessons
+import ./mail_settings
 import ./meeting
 import ./people
 import ./recalling
@@ -38,6 +39,7 @@ pub fn add(edit router: backend.Router) {
   reminding.add_routes(edit router)
   reset.add_routes(edit router)
   backend.add_sign_out(edit router, database)
+  router.background(() => mail_settings.log_any_fault())
   router.background(() => account_mail.send_links(database))
   router.background(() => reminder_mail.send_reminders())
   router.background(() => reminder_mail.send_receipts())
