@@ -104,7 +104,7 @@
 
 .handed-in { width: 100%; font-weight: 600 }
 .handed-in progress { width: 100% }
-.reminder {
+.account-prompt {
   display: flex;
   flex-wrap: wrap;
   align-items: center;
@@ -112,8 +112,8 @@
   border-color: transparent;
   background: var(--navy-wash);
 }
-.reminder > hgroup { flex: 2 1 14rem }
-.reminder > .handed-in { flex: 1 1 10rem }
+.account-prompt > hgroup { flex: 2 1 14rem }
+.account-prompt > .handed-in { flex: 1 1 10rem }
 .pin.logged { background: var(--primary-text); color: var(--background); print-color-adjust: exact }
 
 /* What's folded, or left out by a pick, is still printed. */

@@ -42,7 +42,7 @@ claim never uses private_rows.Private.new except [
 claim never uses closing.close except [closing.add_routes]
 
 // No reminder or receipt goes out without a press.
-claim never uses reminder_mail.queue except [reminding.Press.save]
+claim never uses reminder_mail.queue_reminder except [reminding.Press.save]
 claim never uses reminder_mail.queue_receipt except [reminding.Press.save]
 
 // Inviting, removing, disabling or enabling someone takes a permission, which only an admin gets.

@@ -12,17 +12,17 @@ import ../share/callout { Callout }
 import ./mail_settings { Mailer }
 import ./state { database, State }
 
-// `member_id` is whom the mail is for, which for a receipt is whoever pressed.
-data Reminder { debrief_id: Text, member_id: Text, pressed_at: Moment }
+// A reminder or a receipt, according to which queue it's in. `member_id` is whom it's for.
+data QueuedMail { debrief_id: Text, member_id: Text, pressed_at: Moment }
 
-Reminder is Json { is_saved = true }
+QueuedMail is Json { is_saved = true }
 
 // This is private, since what's waiting in it shows who hadn't handed in.
-data Outbox {}
+data Reminders {}
 
-Outbox is jobs.Queue {
+Reminders is jobs.Queue {
   name = "reminders"
-  Value = Reminder
+  Value = QueuedMail
 }
 
 // A queue slows down while its mail fails. If receipts shared the one above, a late receipt could
@@ -31,7 +31,7 @@ data Receipts {}
 
 Receipts is jobs.Queue {
   name = "receipts"
-  Value = Reminder
+  Value = QueuedMail
 }
 
 // Someone whose invitation was withdrawn is no longer a member.
@@ -39,18 +39,18 @@ pub fn can_reach(member: Member?) -> Bool {
   member is some(found) and not found.disabled and not found.invited
 }
 
-pub fn queue(edit tx: Tx, debrief_id: Str, member_id: Str) {
-  Outbox {}.add(edit tx, debrief_id, Reminder { debrief_id, member_id, pressed_at: tx.now })
+pub fn queue_reminder(edit tx: Tx, debrief_id: Str, member_id: Str) {
+  Reminders {}.add(edit tx, debrief_id, QueuedMail { debrief_id, member_id, pressed_at: tx.now })
 }
 
 pub fn queue_receipt(edit tx: Tx, debrief_id: Str, member_id: Str) {
-  Receipts {}.add(edit tx, debrief_id, Reminder { debrief_id, member_id, pressed_at: tx.now })
+  Receipts {}.add(edit tx, debrief_id, QueuedMail { debrief_id, member_id, pressed_at: tx.now })
 }
 
 // These two run until the server stops.
 pub fn send_reminders() {
   mailer = mail_settings.mailer() catch _ { return }
-  Outbox {}.run_calls(
+  Reminders {}.run_calls(
     database,
     :one_peer,
     job => {
@@ -73,14 +73,14 @@ pub fn send_receipts() {
 }
 
 // If a later receipt has taken this one's place, that one is still held.
-fn stop_holding(edit db: State, receipt: Reminder) {
+fn stop_holding(edit db: State, receipt: QueuedMail) {
   if db.held_receipts.get(receipt.debrief_id) == receipt.pressed_at {
     db.held_receipts.remove(receipt.debrief_id)
   }
 }
 
 // If this fails, it's called again later.
-fn deliver(mailer: Mailer, job: Job<Reminder>, subject: Str, wording: fn(Callout) -> Text) {
+fn deliver(mailer: Mailer, job: Job<QueuedMail>, subject: Str, wording: fn(Callout) -> Text) {
   (callout, email) = still_due(job.value) else return
   address =
     smtp.Address.parse_international(email) else fail jobs.give_up(error.other("bad address"))
@@ -104,11 +104,12 @@ fn deliver(mailer: Mailer, job: Job<Reminder>, subject: Str, wording: fn(Callout
 }
 
 // The callout and the member's address as they now stand, or none if the mail should be dropped.
-fn still_due(reminder: Reminder) -> (Callout, Text)? {
-  // A later reminder takes this one's place, or else an outage would end with both going at once.
-  if database.state().reminders.get(reminder.debrief_id) != reminder.pressed_at { return none }
-  debrief = try database.state().debriefs.get(reminder.debrief_id)
-  member = try database.members().get(reminder.member_id)
+fn still_due(queued: QueuedMail) -> (Callout, Text)? {
+  // A later press's mail takes this one's place, or else an outage would end with both going at
+  // once.
+  if database.state().reminders.get(queued.debrief_id) != queued.pressed_at { return none }
+  debrief = try database.state().debriefs.get(queued.debrief_id)
+  member = try database.members().get(queued.member_id)
   if debrief.stage is :open and can_reach(member) { (debrief.callout, member.name) } else { none }
 }
 

@@ -11,7 +11,7 @@ import ./reminding { refusal_of, too_soon }
 const button = "Send a reminder"
 pub const on_its_way = "The reminder is on its way."
 
-pub fn told(tab: BrowserTab) -> List<Text> { tab.texts(css(`.reminding [role="status"]`)) }
+pub fn told(tab: BrowserTab) -> List<Text> { tab.texts(css(`.reminder-card [role="status"]`)) }
 
 test "a facilitator is told that it's on its way, and the others see how long ago that was"
     with scenarios, test_tabs {
@@ -20,7 +20,7 @@ test "a facilitator is told that it's on its way, and the others see how long ag
     hand_in_all([ann], id)
     tab = fay.open_tab("/debriefs/{id}")
     gus_tab = invited("gus", :facilitator).0.open_tab("/debriefs/{id}")
-    expect gus_tab.count(css(".reminding time")) == 0
+    expect gus_tab.count(css(".reminder-card time")) == 0
     since = checkpoint()
     tab.set_network(each(:ok, :lost_reply(1)))
     tab.click(button)
@@ -28,7 +28,7 @@ test "a facilitator is told that it's on its way, and the others see how long ag
     expect mailed(since) == ["bo", "cy", "di", "fay"] and tab.is_visible("1 of 4 handed in")
 
     wait(3m + 30s)
-    expect gus_tab.texts(css(".reminding time")) == ["3 minutes ago"]
+    expect gus_tab.texts(css(".reminder-card time")) == ["3 minutes ago"]
     gus_tab.click(button)
     expect gus_tab.has_text(css("body"), too_soon) and told(gus_tab).is_empty()
   })

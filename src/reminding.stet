@@ -46,7 +46,9 @@ pub Press is backend.Change {
         and identical(result, names_of(old db, out_of_reach(reminded, (old tx).members)))
     }
 
-    claim if fails { identical(db, old db) and reminder_mail.queue never called }
+    claim if fails {
+      identical(db, old db) and reminder_mail.queue_reminder never called
+    }
 
     // Whoever presses gets one receipt, whatever has been handed in.
     claim reminder_mail.queue_receipt.calls.size == if succeeds { 1 } else { 0 }
@@ -63,7 +65,7 @@ pub Press is backend.Change {
       held_receipts: db.held_receipts,
     })
 
-    claim before reminder_mail.queue(_, debrief_id, member_id) {
+    claim before reminder_mail.queue_reminder(_, debrief_id, member_id) {
       debrief_id == @id
         and (old db).debriefs.row(@id) is some(reminded)
         and reminded.crew.has(member_id)
@@ -88,7 +90,7 @@ pub Press is backend.Change {
     skipped = out_of_reach(debrief, tx.members)
     for member_id in debrief.crew {
       if not db.has_handed_in(@id, member_id) and not skipped.has(member_id) {
-        reminder_mail.queue(edit tx, @id, member_id)
+        reminder_mail.queue_reminder(edit tx, @id, member_id)
       }
     }
 

@@ -38,15 +38,15 @@ view HomeScreen() at "/" in Shell {
     </div>
   } else {
     for summary in @summaries if summary.stage is :open and summary.own_part is :not_handed_in {
-      <Reminder summary={summary}/>
+      <AccountPrompt summary={summary}/>
     }
     <DebriefTable summaries={@summaries}/>
   }
   if @is_creating { <NewDebriefDialog on.close={@is_creating = false}/> }
 }
 
-view Reminder(summary: Summary) {
-  <div class="card reminder">
+view AccountPrompt(summary: Summary) {
+  <div class="card account-prompt">
     <hgroup><h2>{summary.callout.title}</h2><p>{when_and_where(summary.callout)}</p></hgroup>
     <Progress summary={summary}/>
     <a class="button primary" href="/debriefs/{summary.id}/account">"Give your account"</a>

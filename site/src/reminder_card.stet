@@ -18,7 +18,7 @@ pub view ReminderCard(id: Text) {
     @is_on_its_way = true
   }
 
-  <div class="card stack reminding">
+  <div class="card stack reminder-card">
     <hgroup>
       <h2>"Reminder"</h2>
       <p>"Mail each of the crew who hasn't handed in, at most once in 24 hours."</p>
